@@ -5,7 +5,7 @@ type Kilometers = Decimal(3)
 // The length of a reach, a portage or a day.
 pub type Length = u32 where it > 0
 
-pub const length_hint = "a length such as 6.5 km or 400 m, in whole meters from 1 m to 4294967 km"
+pub const length_hint = "expected a length such as 6.5 km or 400 m, from 1 m to 4294967 km"
 
 const max_length = 4_294_967_000
 

@@ -1,0 +1,92 @@
+const small_map = """
+  # A comment, and then a blank line.
+
+  Old Mill, camp
+  Loon Lake > Old Mill, 6.5 km, portage 400 m, rapid 2
+    Old Mill>Baie-Sainte-Thérèse,900m
+  """
+
+test "a map's lines can be in any order" {
+  survey = parse(small_map)
+  expect survey.landing_count() == 3 and survey.campsites == [0]
+  expect survey.name(2) == "Baie-Sainte-Thérèse"
+  expect survey.find("Loon Lake") == 1 and survey.find("loon lake") is none
+  expect survey.reaches == [
+    Reach { upper: 1, lower: 0, length: 6500, rapid: 2, portage: 400 },
+    Reach { upper: 0, lower: 2, length: 900 },
+  ]
+}
+
+test "a file from Windows reads the same" {
+  expect parse("\u{feff}" + small_map.replace("\n", "\r\n")) == parse(small_map)
+}
+
+fn mistake_in(line: Str) -> Mistake? {
+  _ = parse("A > B, 1 km\n{line}") catch :bad_line(2, mistake) { return mistake }
+  none
+}
+
+test mistake_in {
+  "B > C, 1 km, portage 1 km"             => none
+  "B > C"                                 => :unknown_line
+  "B, 1 km"                               => :unknown_line
+  "B, camp, camp"                         => :unknown_line
+  "B > , 1 km"                            => :bad_name
+  "B > C > D, 1 km"                       => :bad_name
+  "B > #3, 1 km"                          => :bad_name
+  "B > \u{1b}[2J, 1 km"                   => :bad_name
+  "B > C, 0 km"                           => :bad_length
+  "B > C, camp"                           => :bad_length
+  "B > C, 1 km, portage"                  => :bad_length
+  "B > C, 1 km, rapid 0"                  => :bad_class
+  "B > C, 1 km, rapid 7"                  => :bad_class
+  "B > C, 1 km, dam"                      => :unknown_obstacle
+  "B > C, 1 km,"                          => :unknown_obstacle
+  "B > C, 1 km, rapid 1, rapid 2"         => :repeated_obstacle
+  "B > C, 1 km, portage 1 m, portage 2 m" => :repeated_obstacle
+  "B > C, 1 km, portage 1001 m"           => :long_portage
+  "B > B, 1 km"                           => :closes_loop
+  "A > B, 2 km"                           => :closes_loop
+  "B > A, 1 km"                           => :closes_loop
+}
+
+test "a map has to be one river system without loops" {
+  expect parse("A > B, 1 km\nA > C, 1 km\nB > D, 1 km\nC > D, 1 km") fails :bad_line(
+    4,
+    :closes_loop,
+  )
+  expect parse("A > B, 1 km\nC > D, 1 km") fails :not_joined("A", "C")
+  expect parse("A > B, 1 km\nb, camp") fails :not_joined("A", "b")
+  expect parse("") fails :no_reaches
+  expect parse("A, camp") fails :no_reaches
+  expect parse([0xff]) fails :bad_line(1, :not_utf8)
+}
+
+test "of all maps with up to four reaches among four landings, just the trees are accepted" {
+  for count in 1..=4 {
+    for choice in 0..1 << (4 * count) {
+      ends = List.filled_by(count, i => ((choice >> (4 * i)) & 3, (choice >> (4 * i + 2)) & 3))
+      named = Set.of(ends.flat_map(((upper, lower)) => [upper, lower]))
+
+      // A tree is all joined up, and has one more landing than it has reaches.
+      var reached = Set.of([ends[0].0])
+      for _ in ends {
+        for (upper, lower) in ends {
+          if reached.has(upper) or reached.has(lower) { reached.extend([upper, lower]) }
+        }
+      }
+
+      map = ends.map(((upper, lower)) => "{upper} > {lower}, 1 m").join("\n")
+      is_accepted = (parse(map).reaches.size == count) catch _ { false }
+      expect is_accepted == (reached == named and named.size == count + 1)
+    }
+  }
+}
+
+test "a damaged map is read or refused, with no panic" (position: u16, new_byte: u8?) {
+  var map = copy small_map.bytes
+  index = Int(position) % map.size
+  if new_byte is some(byte) { map[index] = byte } else { map.truncate(index) }
+  survey = parse(map) catch _ { return }
+  expect survey.landing_count() == survey.reaches.size + 1
+}
