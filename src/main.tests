@@ -14,6 +14,29 @@ fn refused(message: Str) -> CommandResult {
   CommandResult { exit_code: 2, stderr: "river: {message}\n" }
 }
 
+test "a trip down one branch and up another" with scenarios {
+  with_tool(() => {
+    expect run_command("trip heron 'Loon Lake' 'Otter Pond'") == printed("""
+      Loon Lake to Otter Pond
+        distance    47.5 km
+        downstream  27.7 km
+        upstream    19.8 km
+        reaches     6
+        campsites   4
+        rapids      4
+        portages    2
+        carried     0.42 km
+      """)
+  })
+}
+
+test "a landing that isn't on the map is refused" with scenarios {
+  with_tool(() => {
+    expect run_command("trip heron Harbor Harbour")
+      == refused("the map has no landing named \"Harbour\"")
+  })
+}
+
 test "paths lists every reach once, with the way that it flows" with scenarios {
   with_tool(() => {
     expect run_command("paths heron") == printed("""

@@ -75,3 +75,5 @@ pub fn System.walk(self, start: Int, finish: Int) -> List<Step> {
 
   outward + inward.reversed()
 }
+
+pub fn System.meters(self, step: Step) -> Int { @reaches[step.reach].meters }

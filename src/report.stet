@@ -1,6 +1,21 @@
 // Words the answers. Each function adds whole lines to `out`.
-import ./heavy_paths { HeavyPaths }
+import ./distance
+import ./heavy_paths { HeavyPaths, Position }
+import ./river { River }
 import ./survey { Survey }
+
+pub fn add_summary(edit out: Text, river: River, start: Position, finish: Position) {
+  summary = river.summary(start, finish)
+  out.add("{river.name(start)} to {river.name(finish)}\n")
+  out.add("  distance    {distance.text(summary.distance)}\n")
+  out.add("  downstream  {distance.text(summary.downstream)}\n")
+  out.add("  upstream    {distance.text(summary.upstream)}\n")
+  out.add("  reaches     {summary.reaches}\n")
+  out.add("  campsites   {summary.campsites}\n")
+  out.add("  rapids      {summary.rapids}\n")
+  out.add("  portages    {summary.portages}\n")
+  out.add("  carried     {distance.text(summary.carried)}\n")
+}
 
 // Each path runs from its far end to the fork where it joins another, or else to the root.
 pub fn add_paths(edit out: Text, map: Survey, paths: HeavyPaths) {

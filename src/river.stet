@@ -1,0 +1,108 @@
+// A river system, packed into arrays in the order of its heavy paths. A trip is a few ranges of
+// those, so it's summarized without walking its reaches.
+import ./bit_vector { BitVector }
+import ./heavy_paths { HeavyPaths, Position }
+import ./running_sum { RunningSum }
+import ./survey { Reach, Survey }
+
+pub type River {
+  pub readonly map: Survey,
+  pub readonly paths: HeavyPaths,
+
+  // These have an item for each position.
+  meters: RunningSum,
+  rootward_meters: RunningSum,  // This counts only the reaches that flow toward the root.
+  rapids: BitVector,
+  portages: BitVector,
+  campsites: BitVector,
+
+  // This has an item for each portage.
+  carried_meters: RunningSum,
+}
+
+// Distances are in meters. `campsites` leaves out the trip's own two ends.
+pub data Summary {
+  distance: Int = 0,
+  downstream: Int = 0,
+  upstream: Int = 0,
+  reaches: Int = 0,
+  rapids: Int = 0,
+  portages: Int = 0,
+  carried: Int = 0,
+  campsites: Int = 0,
+}
+
+pub fn River.new(take map: Survey) -> River {
+  paths = HeavyPaths.new(map)
+  var is_campsite = List.filled(map.landing_count(), false)
+  for landing in map.campsites { is_campsite[landing] = true }
+
+  var meters = RunningSum.new(), rootward_meters = RunningSum.new()
+  var rapids = BitVector.new(), portages = BitVector.new(), campsites = BitVector.new()
+  var carried_meters = RunningSum.new()
+  for position, landing in paths.landings {
+    campsites.push(is_campsite[landing])
+    if position == 0 {
+      // The root has no reach.
+      meters.push(0)
+      rootward_meters.push(0)
+      rapids.push(false)
+      portages.push(false)
+      continue
+    }
+
+    reach = map.reaches[paths.reach_index(u32(position))]
+    meters.push(reach.length)
+    rootward_meters.push(if reach.upper == landing { reach.length } else { 0 })
+    rapids.push(reach.rapid is not none)
+    portages.push(reach.portage is not none)
+    if reach.portage is some(carried) { carried_meters.push(carried) }
+  }
+
+  River { map, paths, meters, rootward_meters, rapids, portages, campsites, carried_meters }
+}
+
+pub fn River.find(self, name: Str) -> Position? { @paths.position(try @map.find(name)) }
+
+pub fn River.name(self, position: Position) -> Str { @map.name(@paths.landings[position]) }
+
+pub fn River.summary(self, start: Position, finish: Position) -> Summary {
+  if start == finish { return Summary {} }
+
+  // The second half of the trip is the finish's way to the meeting, run backward.
+  meeting = @paths.meeting(start, finish)
+  first = @toward_root(start, meeting)
+  second = @toward_root(finish, meeting)
+  Summary {
+    distance: first.distance + second.distance,
+    downstream: first.downstream + second.upstream,
+    upstream: first.upstream + second.downstream,
+    reaches: first.reaches + second.reaches,
+    rapids: first.rapids + second.rapids,
+    portages: first.portages + second.portages,
+    carried: first.carried + second.carried,
+    campsites: first.campsites
+      + second.campsites
+      + Int(meeting != start and meeting != finish and @campsites.get(meeting)),
+  }
+}
+
+// Summarizes a trip to a landing that's on the way to the root.
+fn River.toward_root(self, start: Position, ancestor: Position) -> Summary {
+  var summary = Summary {}
+  @paths.each_span(start, ancestor, span => {
+    summary.distance += @meters.between(span.first, span.end)
+    summary.downstream += @rootward_meters.between(span.first, span.end)
+    summary.reaches += span.end - span.first
+    summary.rapids += @rapids.rank(span.end) - @rapids.rank(span.first)
+    summary.campsites += @campsites.rank(min(span.end, start)) - @campsites.rank(span.first)
+
+    first_portage = @portages.rank(span.first)
+    end_portage = @portages.rank(span.end)
+    summary.portages += end_portage - first_portage
+    summary.carried += @carried_meters.between(first_portage, end_portage)
+  })
+
+  summary.upstream = summary.distance - summary.downstream
+  summary
+}

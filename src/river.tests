@@ -1,0 +1,46 @@
+import ./model { Shape, System }
+
+// Builds a generated system, and tries a trip from each landing to a few others, and to itself.
+fn each_trip(system: System, check: fn(River, Int, Int)) {
+  river = River.new(survey.parse(system.map()))
+  count = system.has_campsite.size
+  for start in 0..count {
+    for finish in [start, 0, (start * 7 + 3) % count] { check(river, start, finish) }
+  }
+}
+
+fn River.landing(self, number: Int) -> Position {
+  @find("L{number}") else panic("the model names every landing")
+}
+
+test "a summary is what walking every reach gives" (shape: Shape, size: u8, seed: Int) {
+  system = model.generate(shape, Int(size) + 1, seed)
+  each_trip(system, (river, start, finish) => {
+    steps = system.walk(start, finish)
+    reaches = steps.map(step => system.reaches[step.reach])
+    expect river.summary(river.landing(start), river.landing(finish)) == Summary {
+      distance: reaches.sum(reach => reach.meters),
+      downstream: steps.filter(step => step.is_downstream).sum(step => system.meters(step)),
+      upstream: steps.filter(step => not step.is_downstream).sum(step => system.meters(step)),
+      reaches: reaches.size,
+      rapids: reaches.count(reach => reach.class is not none),
+      portages: reaches.count(reach => reach.carried is not none),
+      carried: reaches.sum(reach => reach.carried else 0),
+      campsites: steps.count(step => step.to != finish and system.has_campsite[step.to]),
+    }
+  })
+}
+
+test "reversing a trip only swaps upstream and downstream" (shape: Shape, size: u8, seed: Int) {
+  each_trip(model.generate(shape, Int(size) + 1, seed), (river, start, finish) => {
+    there = river.summary(river.landing(start), river.landing(finish))
+    back = river.summary(river.landing(finish), river.landing(start))
+    expect back == Summary { ..there, downstream: there.upstream, upstream: there.downstream }
+  })
+}
+
+test "totals can be larger than any one reach may be" {
+  river = River.new(survey.parse("L0 > L1, 4294967 km\nL1 > L2, 4294967 km\nL3 > L2, 1 m"))
+  summary = river.summary(river.landing(0), river.landing(3))
+  expect summary.downstream == 8_589_934_000 and summary.upstream == 1
+}
