@@ -26,7 +26,16 @@ test "a trip down one branch and up another" with scenarios {
         rapids      4
         portages    2
         carried     0.42 km
+        hardest     0.3 km portage between Cedar Bend and Slate Ledge
       """)
+  })
+}
+
+test "a dangerous rapid outranks a portage, and calm water has no obstacle" with scenarios {
+  with_tool(() => {
+    expect run_command("trip heron 'Loon Lake' 'High Tarn'").stdout
+      .ends_with("  hardest     class IV rapid between High Tarn and Gorge Foot\n")
+    expect run_command("trip heron Harbor 'Salt Marsh'").stdout.ends_with("  hardest     none\n")
   })
 }
 

@@ -77,3 +77,23 @@ pub fn System.walk(self, start: Int, finish: Int) -> List<Step> {
 }
 
 pub fn System.meters(self, step: Step) -> Int { @reaches[step.reach].meters }
+
+pub type Hardest = rapid(reach: Int, class: Int) | portage(reach: Int, meters: Int)
+
+// The worst rapid if it's class IV or more, or else the longest portage, or else the worst rapid.
+// Of equals, it's the one that the map lists first.
+pub fn System.hardest(self, steps: [Step]) -> Hardest? {
+  var worst_rapid: Hardest? = none, worst_class = 0
+  var longest_portage: Hardest? = none, longest = 0
+  for index in steps.map(step => step.reach).sorted() {
+    if @reaches[index].class is some(class) and class > worst_class {
+      (worst_rapid, worst_class) = (:rapid(index, class), class)
+    }
+
+    if @reaches[index].carried is some(carried) and carried > longest {
+      (longest_portage, longest) = (:portage(index, carried), carried)
+    }
+  }
+
+  if worst_class >= 4 { worst_rapid } else { longest_portage else worst_rapid }
+}

@@ -1,8 +1,11 @@
 // Words the answers. Each function adds whole lines to `out`.
 import ./distance
 import ./heavy_paths { HeavyPaths, Position }
+import ./obstacle { Located }
 import ./river { River }
 import ./survey { Survey }
+
+const class_numerals: List<Text> = ["I", "II", "III", "IV", "V", "VI"]
 
 pub fn add_summary(edit out: Text, river: River, start: Position, finish: Position) {
   summary = river.summary(start, finish)
@@ -15,6 +18,18 @@ pub fn add_summary(edit out: Text, river: River, start: Position, finish: Positi
   out.add("  rapids      {summary.rapids}\n")
   out.add("  portages    {summary.portages}\n")
   out.add("  carried     {distance.text(summary.carried)}\n")
+  out.add("  hardest     {describe(river.map, summary.hardest())}\n")
+}
+
+fn describe(map: Survey, hardest: Located?) -> Text {
+  located = hardest else return "none"
+  reach = map.reaches[located.reach_index]
+  what = match located.obstacle {
+    :rapid(class) => "class {class_numerals[class - 1]} rapid"
+    :portage(length) => "{distance.text(length)} portage"
+  }
+
+  "{what} between {map.name(reach.upper)} and {map.name(reach.lower)}"
 }
 
 // Each path runs from its far end to the fork where it joins another, or else to the root.

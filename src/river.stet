@@ -2,8 +2,10 @@
 // those, so it's summarized without walking its reaches.
 import ./bit_vector { BitVector }
 import ./heavy_paths { HeavyPaths, Position }
+import ./obstacle { Located }
+import ./range_max { RangeMax }
 import ./running_sum { RunningSum }
-import ./survey { Reach, Survey }
+import ./survey { Survey }
 
 pub type River {
   pub readonly map: Survey,
@@ -16,7 +18,9 @@ pub type River {
   portages: BitVector,
   campsites: BitVector,
 
-  // This has an item for each portage.
+  // These have an item for each rapid or each portage, which its bit vector's rank finds.
+  rapid_keys: RangeMax,
+  portage_keys: RangeMax,
   carried_meters: RunningSum,
 }
 
@@ -30,7 +34,10 @@ pub data Summary {
   portages: Int = 0,
   carried: Int = 0,
   campsites: Int = 0,
+  hardest_key: u64 = 0,
 }
+
+pub fn Summary.hardest(self) -> Located? { obstacle.from_key(@hardest_key) }
 
 pub fn River.new(take map: Survey) -> River {
   paths = HeavyPaths.new(map)
@@ -39,7 +46,7 @@ pub fn River.new(take map: Survey) -> River {
 
   var meters = RunningSum.new(), rootward_meters = RunningSum.new()
   var rapids = BitVector.new(), portages = BitVector.new(), campsites = BitVector.new()
-  var carried_meters = RunningSum.new()
+  var rapid_keys = List<u64>(), portage_keys = List<u64>(), carried_meters = RunningSum.new()
   for position, landing in paths.landings {
     campsites.push(is_campsite[landing])
     if position == 0 {
@@ -51,15 +58,34 @@ pub fn River.new(take map: Survey) -> River {
       continue
     }
 
-    reach = map.reaches[paths.reach_index(u32(position))]
+    reach_index = paths.reach_index(u32(position))
+    reach = map.reaches[reach_index]
     meters.push(reach.length)
     rootward_meters.push(if reach.upper == landing { reach.length } else { 0 })
     rapids.push(reach.rapid is not none)
     portages.push(reach.portage is not none)
-    if reach.portage is some(carried) { carried_meters.push(carried) }
+    if reach.rapid is some(class) {
+      rapid_keys.push(Located { obstacle: :rapid(class), reach_index }.key())
+    }
+
+    if reach.portage is some(carried) {
+      portage_keys.push(Located { obstacle: :portage(carried), reach_index }.key())
+      carried_meters.push(carried)
+    }
   }
 
-  River { map, paths, meters, rootward_meters, rapids, portages, campsites, carried_meters }
+  River {
+    map,
+    paths,
+    meters,
+    rootward_meters,
+    rapids,
+    portages,
+    campsites,
+    rapid_keys: RangeMax.new(rapid_keys),
+    portage_keys: RangeMax.new(portage_keys),
+    carried_meters,
+  }
 }
 
 pub fn River.find(self, name: Str) -> Position? { @paths.position(try @map.find(name)) }
@@ -84,6 +110,7 @@ pub fn River.summary(self, start: Position, finish: Position) -> Summary {
     campsites: first.campsites
       + second.campsites
       + Int(meeting != start and meeting != finish and @campsites.get(meeting)),
+    hardest_key: max(first.hardest_key, second.hardest_key),
   }
 }
 
@@ -94,13 +121,19 @@ fn River.toward_root(self, start: Position, ancestor: Position) -> Summary {
     summary.distance += @meters.between(span.first, span.end)
     summary.downstream += @rootward_meters.between(span.first, span.end)
     summary.reaches += span.end - span.first
-    summary.rapids += @rapids.rank(span.end) - @rapids.rank(span.first)
     summary.campsites += @campsites.rank(min(span.end, start)) - @campsites.rank(span.first)
+
+    first_rapid = @rapids.rank(span.first)
+    end_rapid = @rapids.rank(span.end)
+    summary.rapids += end_rapid - first_rapid
+    summary.hardest_key = max(summary.hardest_key, @rapid_keys.between(first_rapid, end_rapid))
 
     first_portage = @portages.rank(span.first)
     end_portage = @portages.rank(span.end)
     summary.portages += end_portage - first_portage
     summary.carried += @carried_meters.between(first_portage, end_portage)
+    summary.hardest_key =
+      max(summary.hardest_key, @portage_keys.between(first_portage, end_portage))
   })
 
   summary.upstream = summary.distance - summary.downstream

@@ -18,7 +18,8 @@ test "a summary is what walking every reach gives" (shape: Shape, size: u8, seed
   each_trip(system, (river, start, finish) => {
     steps = system.walk(start, finish)
     reaches = steps.map(step => system.reaches[step.reach])
-    expect river.summary(river.landing(start), river.landing(finish)) == Summary {
+    summary = river.summary(river.landing(start), river.landing(finish))
+    expect summary == Summary {
       distance: reaches.sum(reach => reach.meters),
       downstream: steps.filter(step => step.is_downstream).sum(step => system.meters(step)),
       upstream: steps.filter(step => not step.is_downstream).sum(step => system.meters(step)),
@@ -27,7 +28,15 @@ test "a summary is what walking every reach gives" (shape: Shape, size: u8, seed
       portages: reaches.count(reach => reach.carried is not none),
       carried: reaches.sum(reach => reach.carried else 0),
       campsites: steps.count(step => step.to != finish and system.has_campsite[step.to]),
+      hardest_key: summary.hardest_key,
     }
+
+    hardest = summary.hardest().map(located => match located.obstacle {
+      :rapid(class) => model.Hardest.rapid(located.reach_index, class)
+      :portage(length) => model.Hardest.portage(located.reach_index, length)
+    })
+
+    expect hardest == system.hardest(steps)
   })
 }
 
