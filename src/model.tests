@@ -97,3 +97,14 @@ pub fn System.hardest(self, steps: [Step]) -> Hardest? {
 
   if worst_class >= 4 { worst_rapid } else { longest_portage else worst_rapid }
 }
+
+// Lists the start, the campsites on the way and the finish, each with its distance from the start.
+pub fn System.stops(self, start: Int, finish: Int) -> List<(Int, Int)> {
+  var stops: List<(Int, Int)> = [(start, 0)], meters = 0
+  for step in @walk(start, finish) {
+    meters += @meters(step)
+    if step.to == finish or @has_campsite[step.to] { stops.push((step.to, meters)) }
+  }
+
+  stops
+}

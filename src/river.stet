@@ -1,10 +1,11 @@
 // A river system, packed into arrays in the order of its heavy paths. A trip is a few ranges of
 // those, so it's summarized without walking its reaches.
 import ./bit_vector { BitVector }
-import ./heavy_paths { HeavyPaths, Position }
+import ./heavy_paths { HeavyPaths, Position, Span }
 import ./obstacle { Located }
 import ./range_max { RangeMax }
 import ./running_sum { RunningSum }
+import ./stops { Campsite, Stops }
 import ./survey { Survey }
 
 pub type River {
@@ -18,10 +19,11 @@ pub type River {
   portages: BitVector,
   campsites: BitVector,
 
-  // These have an item for each rapid or each portage, which its bit vector's rank finds.
+  // These have an item for each rapid, portage or campsite, which its bit vector's rank finds.
   rapid_keys: RangeMax,
   portage_keys: RangeMax,
   carried_meters: RunningSum,
+  campsite_marks: List<Campsite>,
 }
 
 // Distances are in meters. `campsites` leaves out the trip's own two ends.
@@ -74,6 +76,13 @@ pub fn River.new(take map: Survey) -> River {
     }
   }
 
+  var campsite_marks = List<Campsite>()
+  for position in 0..campsites.size {
+    if campsites.get(position) {
+      campsite_marks.push(Campsite { position: u32(position), mark: meters.before(position + 1) })
+    }
+  }
+
   River {
     map,
     paths,
@@ -85,6 +94,7 @@ pub fn River.new(take map: Survey) -> River {
     rapid_keys: RangeMax.new(rapid_keys),
     portage_keys: RangeMax.new(portage_keys),
     carried_meters,
+    campsite_marks,
   }
 }
 
@@ -138,4 +148,31 @@ fn River.toward_root(self, start: Position, ancestor: Position) -> Summary {
 
   summary.upstream = summary.distance - summary.downstream
   summary
+}
+
+pub fn River.stops(self, start: Position, finish: Position) -> Stops {
+  meeting = @paths.meeting(start, finish)
+  var stops = Stops.new(start, finish)
+  @paths.each_span(start, meeting, span => {
+    campsites = @campsites_between(span.first, min(span.end, start))
+    stops.add(campsites, @meters.before(span.end), @meters.before(span.first))
+  })
+
+  if meeting != start and meeting != finish {
+    mark = @meters.before(meeting + 1)
+    stops.add(@campsites_between(meeting, meeting + 1), mark, mark)
+  }
+
+  var from_finish = List<Span>()
+  @paths.each_span(finish, meeting, span => from_finish.push(span))
+  for span in reverse from_finish {
+    campsites = @campsites_between(span.first, min(span.end, finish))
+    stops.add(campsites, @meters.before(span.first), @meters.before(span.end))
+  }
+
+  stops
+}
+
+fn River.campsites_between(self, first: Position, end: Position) -> [Campsite] {
+  @campsite_marks[@campsites.rank(first)..@campsites.rank(end)]
 }

@@ -53,3 +53,13 @@ test "totals can be larger than any one reach may be" {
   summary = river.summary(river.landing(0), river.landing(3))
   expect summary.downstream == 8_589_934_000 and summary.upstream == 1
 }
+
+test "a trip's stops are the ones that walking it passes" (shape: Shape, size: u8, seed: Int) {
+  system = model.generate(shape, Int(size) + 1, seed)
+  each_trip(system, (river, start, finish) => {
+    stops = river.stops(river.landing(start), river.landing(finish))
+    found = List.filled_by(stops.last() + 1, number => stops.get(number))
+    expect found.map(stop => (stop.position, stop.meters))
+      == system.stops(start, finish).map(((landing, meters)) => (river.landing(landing), meters))
+  })
+}

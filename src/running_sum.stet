@@ -7,4 +7,6 @@ pub fn RunningSum.new() -> RunningSum { RunningSum { totals: [0] } }
 
 pub fn RunningSum.push(edit self, number: u32) { @totals.push(@totals[@totals.size - 1] + number) }
 
+pub fn RunningSum.before(self, end: Size) -> Int { @totals[end] }
+
 pub fn RunningSum.between(self, first: Size, end: Size) -> Int { @totals[end] - @totals[first] }
