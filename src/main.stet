@@ -1,6 +1,8 @@
 import cli
 import io
 import system
+import ./days
+import ./distance { Length }
 import ./heavy_paths { HeavyPaths, Position }
 import ./report
 import ./river { River }
@@ -8,10 +10,18 @@ import ./survey { Survey }
 
 // Summarizes canoe trips between the landings of a river system.
 type Command =
-  | trip(map: cli.File, from: Text, to: Text)  // summarize the trip between two landings
-  | paths(map: cli.File)                       // list the heavy paths that the system is cut into
+  | trip(map: cli.File, from: Text, to: Text, Party)  // summarize the trip between two landings
+  | paths(map: cli.File)                              // list the system's heavy paths
+
+data Party {
+  day: Text?,  // divide the trip into days of at most this length, such as 25km
+}
 
 Command is cli.Cli
+Party is cli.Cli { day as "-d --day LENGTH" }
+
+const exit_too_far: u8 = 1
+const exit_bad_input: u8 = 2
 
 // The input is wrong, or can't be read.
 type BadInput { message: Text }
@@ -21,16 +31,33 @@ fn read_map(path: Path) -> Survey {
   survey.parse(bytes) catch e { fail BadInput { message: "{path}: {e}" } }
 }
 
+fn parse_limit(day: Str?) -> Length? {
+  text = day else return none
+  distance.parse(text) else fail BadInput { message: "the day's limit: {distance.length_hint}" }
+}
+
 fn find_landing(river: River, name: Str) -> Position {
   river.find(name) else fail BadInput { message: "the map has no landing named \"{name}\"" }
 }
 
+// Adds one trip's answer to `out`, and returns its exit code.
+fn answer(edit out: Text, river: River, from: Str, to: Str, day_limit: Length?) -> u8 {
+  start = find_landing(river, from)
+  finish = find_landing(river, to)
+  report.add_summary(edit out, river, start, finish)
+
+  limit = day_limit else return 0
+  plan = days.plan(river.stops(start, finish), limit)
+  report.add_plan(edit out, river, plan, limit)
+  if plan is :too_far(_) { exit_too_far } else { 0 }
+}
+
 fn run(command: Command) -> u8 {
-  var out = ""
+  var out = "", exit_code: u8 = 0
   match command {
-    :trip(file, from, to) => {
-      river = River.new(read_map(file.path()))
-      report.add_summary(edit out, river, find_landing(river, from), find_landing(river, to))
+    :trip(file, from, to, party) => {
+      limit = parse_limit(party.day)
+      exit_code = answer(edit out, River.new(read_map(file.path())), from, to, limit)
     }
     :paths(file) => {
       map = read_map(file.path())
@@ -39,10 +66,14 @@ fn run(command: Command) -> u8 {
   }
 
   io.with_stdout(add => add(out))
-  0
+  exit_code
+}
+
+fn report_bad_input(message: Str) -> u8 {
+  io.report(exit_bad_input, "river: {system.unquoted_line(message)}")
 }
 
 fn main() -> u8 {
   command = cli.read<Command>("river") catch e { return cli.report(e) }
-  run(command) catch BadInput(e) { io.report(2, "river: {system.unquoted_line(e.message)}") }
+  run(command) catch BadInput(e) { report_bad_input(e.message) }
 }

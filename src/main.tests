@@ -39,6 +39,64 @@ test "a dangerous rapid outranks a portage, and calm water has no obstacle" with
   })
 }
 
+// Returns the exit code, and the lines that follow the summary.
+fn plan_of(arguments: Str) -> (Int, List<Text>) {
+  result = run_command("trip heron {arguments}")
+  (result.exit_code, result.stdout.lines()[10..].map(line => "{line}"))
+}
+
+test "a day may be exactly the limit, but not a meter more" with scenarios {
+  with_tool(() => {
+    expect plan_of("'Loon Lake' Harbor --day 20.4km")
+      == (
+        0,
+        [
+          "  day 1       18.5 km to Three Pines",
+          "  day 2       9.2 km to The Forks",
+          "  day 3       20.4 km to Miller's Ferry",
+          "  day 4       20 km to Harbor",
+        ],
+      )
+
+    expect plan_of("'Loon Lake' Harbor --day 20399m")
+      == (
+        1,
+        [
+          "  no plan     the campsites are too far apart for 20.399 km a day",
+          "  too far     20.4 km from The Forks to Miller's Ferry",
+        ],
+      )
+  })
+}
+
+test "every stretch that's too long is named, even the first and the last" with scenarios {
+  with_tool(() => {
+    expect plan_of("'High Tarn' 'Otter Pond' --day 6km")
+      == (
+        1,
+        [
+          "  no plan     the campsites are too far apart for 6 km a day",
+          "  too far     44 km from High Tarn to The Forks",
+          "  too far     13.5 km from The Forks to Cedar Bend",
+          "  too far     6.3 km from Cedar Bend to Otter Pond",
+        ],
+      )
+  })
+}
+
+test "a trip that goes nowhere takes no days" with scenarios {
+  with_tool(() => { expect plan_of("Harbor Harbor --day 1m") == (0, []) })
+}
+
+test "a limit needs a unit, and has to be more than nothing" with scenarios {
+  with_tool(() => {
+    for limit in ["25", "0km"] {
+      expect run_command("trip heron Harbor 'Old Mill' --day {limit}")
+        == refused("the day's limit: {distance.length_hint}")
+    }
+  })
+}
+
 test "a landing that isn't on the map is refused" with scenarios {
   with_tool(() => {
     expect run_command("trip heron Harbor Harbour")

@@ -1,5 +1,6 @@
 // Words the answers. Each function adds whole lines to `out`.
-import ./distance
+import ./days { Plan }
+import ./distance { Length }
 import ./heavy_paths { HeavyPaths, Position }
 import ./obstacle { Located }
 import ./river { River }
@@ -30,6 +31,22 @@ fn describe(map: Survey, hardest: Located?) -> Text {
   }
 
   "{what} between {map.name(reach.upper)} and {map.name(reach.lower)}"
+}
+
+pub fn add_plan(edit out: Text, river: River, plan: Plan, limit: Length) {
+  match plan {
+    :days(days) => for index, day in days {
+      label = "day {index + 1}".pad_end(11)
+      out.add("  {label} {distance.text(day.meters())} to {river.name(day.to.position)}\n")
+    }
+    :too_far(gaps) => {
+      out.add("  no plan     the campsites are too far apart for {distance.text(limit)} a day\n")
+      for gap in gaps {
+        ends = "from {river.name(gap.from.position)} to {river.name(gap.to.position)}"
+        out.add("  too far     {distance.text(gap.meters())} {ends}\n")
+      }
+    }
+  }
 }
 
 // Each path runs from its far end to the fork where it joins another, or else to the root.

@@ -1,0 +1,62 @@
+import ./model { Shape }
+import ./river { River }
+import ./survey
+
+type SmallLimit = u32 where 1 <= it <= 60
+
+// Tries every way to end the days. Returns none if no way keeps to the limit.
+fn fewest_days(marks: [Int], limit: Int) -> Int? {
+  var fewest: List<Int?> = [0]
+  for to in 1..marks.size {
+    starts = List.filled_by(to, from => from).filter(from => marks[to] - marks[from] <= limit)
+    fewest.push(starts.filter_map(from => fewest[from]).min().map(count => count + 1))
+  }
+
+  fewest[marks.size - 1]
+}
+
+test "a plan has the fewest days within the limit, or else names every gap" (
+  shape: Shape,
+  size: u8,
+  seed: Int,
+  limit: SmallLimit,
+) {
+  system = model.generate(shape, Int(size) + 1, seed)
+  river = River.new(survey.parse(system.map()))
+  finish = system.reaches.size
+  for start in [0, 1, finish / 2, finish - 1, finish] {
+    walked = system.stops(start, finish)
+    marks = walked.map(((_, meters)) => meters)
+    stops = river.stops(try river.find("L{start}"), try river.find("L{finish}"))
+    match plan(stops, limit) {
+      :days(days) => {
+        expect days.size == fewest_days(marks, limit)
+
+        var here = 0
+        for day in days {
+          end = try walked.find_where(((landing, _)) => "L{landing}" == river.name(day.to.position))
+          expect river.name(day.from.position) == "L{walked[here].0}"
+          expect 0 < day.meters() <= limit and day.meters() == marks[end] - marks[here]
+          here = end
+        }
+
+        expect walked[here].0 == finish
+      }
+      :too_far(gaps) => {
+        expect fewest_days(marks, limit) is none
+
+        var expected = List<(Text, Text, Int)>()
+        for i in 1..walked.size {
+          meters = marks[i] - marks[i - 1]
+          if meters > limit {
+            expected.push(("L{walked[i - 1].0}", "L{walked[i].0}", meters))
+          }
+        }
+
+        expect expected == gaps.map(
+          gap => ("{river.name(gap.from.position)}", "{river.name(gap.to.position)}", gap.meters())
+        )
+      }
+    }
+  }
+}
