@@ -11,7 +11,8 @@ import ./survey { Survey }
 // Summarizes canoe trips between the landings of a river system.
 type Command =
   | trip(map: cli.File, from: Text, to: Text, Party)  // summarize the trip between two landings
-  | paths(map: cli.File)                              // list the system's heavy paths
+  | trips(map: cli.File)  // answer each line of input: FROM, TO or FROM, TO, LENGTH
+  | paths(map: cli.File)  // list the system's heavy paths
 
 data Party {
   day: Text?,  // divide the trip into days of at most this length, such as 25km
@@ -23,17 +24,17 @@ Party is cli.Cli { day as "-d --day LENGTH" }
 const exit_too_far: u8 = 1
 const exit_bad_input: u8 = 2
 
-// The input is wrong, or can't be read.
 type BadInput { message: Text }
 
 fn read_map(path: Path) -> Survey {
-  bytes = io.read(path) catch e { fail BadInput { message: e.unquoted() } }
+  bytes = io.read(path)
   survey.parse(bytes) catch e { fail BadInput { message: "{path}: {e}" } }
 }
 
 fn parse_limit(day: Str?) -> Length? {
   text = day else return none
-  distance.parse(text) else fail BadInput { message: "the day's limit: {distance.length_hint}" }
+  distance.parse(text.trim())
+    else fail BadInput { message: "the day's limit: {distance.length_hint}" }
 }
 
 fn find_landing(river: River, name: Str) -> Position {
@@ -52,6 +53,35 @@ fn answer(edit out: Text, river: River, from: Str, to: Str, day_limit: Length?) 
   if plan is :too_far(_) { exit_too_far } else { 0 }
 }
 
+fn answer_line(edit out: Text, river: River, line: [u8]) -> u8 {
+  text = line.utf8() else fail BadInput { message: "the line isn't UTF-8" }
+  (from, some(rest)) = text.cut(',')
+    else fail BadInput { message: "expected FROM, TO or FROM, TO, LENGTH" }
+  (to, day) = rest.cut(',')
+  answer(edit out, river, from.trim(), to.trim(), parse_limit(day))
+}
+
+// Answers each line as it arrives, and carries on past a bad one. Returns the highest exit code.
+fn answer_input(river: River) -> u8 {
+  var out = "", exit_code: u8 = 0, line_number = 0
+  io.with_stdout(add => io.each_stdin_line(line => {
+    line_number += 1
+    if line.trim().is_empty() { return }
+
+    out.clear()
+    code = answer_line(edit out, river, line) catch e {
+      exit_code = report_bad_input("line {line_number}: {e.message}")
+      return
+    }
+
+    exit_code = max(exit_code, code)
+    out.add("\n")
+    add(out)
+  }))
+
+  exit_code
+}
+
 fn run(command: Command) -> u8 {
   var out = "", exit_code: u8 = 0
   match command {
@@ -59,6 +89,7 @@ fn run(command: Command) -> u8 {
       limit = parse_limit(party.day)
       exit_code = answer(edit out, River.new(read_map(file.path())), from, to, limit)
     }
+    :trips(file) => return answer_input(River.new(read_map(file.path())))
     :paths(file) => {
       map = read_map(file.path())
       report.add_paths(edit out, map, HeavyPaths.new(map))
@@ -75,5 +106,10 @@ fn report_bad_input(message: Str) -> u8 {
 
 fn main() -> u8 {
   command = cli.read<Command>("river") catch e { return cli.report(e) }
-  run(command) catch BadInput(e) { report_bad_input(e.message) }
+  run(command) catch e {
+    match e {
+      BadInput(problem) => report_bad_input(problem.message)
+      io.Error(problem) => report_bad_input(problem.unquoted())
+    }
+  }
 }

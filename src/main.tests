@@ -104,6 +104,29 @@ test "a landing that isn't on the map is refused" with scenarios {
   })
 }
 
+test "trips answers each line as trip would, and carries on past a bad one" with scenarios {
+  with_tool(() => {
+    first = run_command("trip heron Harbor 'Old Mill'").stdout
+    second = run_command("trip heron Harbor 'High Tarn' --day 30km").stdout
+    expect run_command("trips heron") == CommandResult {}
+    expect run_command("trips heron", input: "Harbor, Old Mill") == printed(first)
+    expect run_command("trips heron", input: "Harbor,High Tarn, 30 km\r\n\nHarbor, Old Mill\n")
+      == CommandResult { exit_code: 1, stdout: "{second}\n{first}\n" }
+
+    input = concat(["Harbor\nHarbor, Sea\n", [0xff], "\nHarbor, High Tarn, 30 km\n"])
+    expect run_command("trips heron", input: input) == CommandResult {
+      exit_code: 2,
+      stdout: "{second}\n",
+      stderr: """
+        river: line 1: expected FROM, TO or FROM, TO, LENGTH
+        river: line 2: the map has no landing named "Sea"
+        river: line 3: the line isn't UTF-8
+
+        """,
+    }
+  })
+}
+
 test "paths lists every reach once, with the way that it flows" with scenarios {
   with_tool(() => {
     expect run_command("paths heron") == printed("""

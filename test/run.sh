@@ -22,6 +22,23 @@ printf 'Lake > Mill, 6.5 km, rapid 2\nMill > Sea, 4 km\nMill, camp\n' > map
 expect_exit 0 "$PROGRAM" paths map
 expect_text out 'Lake > Mill > Sea'
 
+expect_exit 0 "$PROGRAM" trip map Sea Lake --day 7km
+expect_text out 'upstream    10.5 km'
+expect_text out 'day 2       6.5 km to Lake'
+
+expect_exit 1 "$PROGRAM" trip map Sea Lake --day 5km
+expect_text out 'too far     6.5 km from Mill to Lake'
+
+# An answer has to arrive while the input is still open.
+mkfifo questions answers
+"$PROGRAM" trips map < questions > answers &
+exec 3> questions 4< answers
+echo 'Lake, Sea' >&3
+timeout 20 head -n 10 <&4 > out
+expect_text out 'hardest     class II rapid between Lake and Mill'
+exec 3>&-
+wait $!
+
 expect_exit 2 "$PROGRAM" paths missing
 expect_text err 'no such file or folder'
 
