@@ -1,0 +1,47 @@
+#!/bin/sh
+# Runs the built program, $PROGRAM, on systems of a million landings, whose answers are easy to work
+# out by hand.
+set -eu
+
+expect_count() {
+  count=$(grep -cxF -- "$2" out || true)
+  [ "$count" = "$1" ] || { echo "expected $1 of '$2', but got $count"; exit 1; }
+}
+
+# One river, with reaches of 1 km, a campsite every 10 km and a single rapid.
+awk 'BEGIN {
+  for (i = 1; i <= 1000000; i++) {
+    printf "L%d > L%d, 1 km%s\n", i, i - 1, i == 654321 ? ", rapid 5" : ""
+    if (i % 10 == 0) printf "L%d, camp\n", i
+  }
+}' > line
+
+"$PROGRAM" trip line L1000000 L0 --day 25km > out
+expect_count 1 '  downstream  1000000 km'
+expect_count 1 '  campsites   99999'
+expect_count 1 '  day 50000   20 km to L0'
+
+"$PROGRAM" paths line > out
+[ "$(wc -l < out)" -eq 1 ]
+
+# These take about a second. Walking their reaches, or even their campsites, would take minutes.
+awk 'BEGIN { for (i = 0; i < 300000; i++) printf "L%d, L%d, 300000 km\n", i, i + 700000 }' > trips
+timeout 30 "$PROGRAM" trips line < trips > out
+expect_count 300000 '  upstream    700000 km'
+expect_count 300000 '  hardest     class V rapid between L654321 and L654320'
+
+# A system that forks at every landing has the most paths on one trip. Each trip here goes from a
+# source on one side, through the mouth, to a source on the other.
+awk 'BEGIN {
+  for (i = 2; i < 1048576; i++) printf "L%d > L%d, 1 km, portage 10 m\nL%d, camp\n", i, i / 2, i
+}' > forks
+
+awk 'BEGIN { for (i = 0; i < 100000; i++) printf "L%d, L%d, 10 km\n", 524288 + i, 1048575 - i }' > trips
+timeout 30 "$PROGRAM" trips forks < trips > out
+expect_count 100000 '  downstream  19 km'
+expect_count 100000 '  upstream    19 km'
+expect_count 100000 '  carried     0.38 km'
+expect_count 100000 '  campsites   36'
+
+"$PROGRAM" paths forks > out
+[ "$(wc -l < out)" -eq 524288 ]
