@@ -13,8 +13,28 @@ pub type Plan =
 
 // Each day goes as far as it can, which takes the fewest days.
 pub fn plan(stops: Stops, limit: Length) -> Plan {
+  // No day is longer than the limit, and together they go from the start to the finish.
+  claim if result is :days(planned) {
+    (every day in planned {
+      joins_stops(stops, day) and day.to.meters - day.from.meters <= limit
+    }) and leads_to(planned, stops.last())
+  }
+
+  // A refusal names a stretch, and each one is between neighboring stops that are too far apart.
+  claim if result is :too_far(named) {
+    named.size > 0 and every gap in named { is_gap(stops, gap, limit) }
+  }
+
   var days = List<Stretch>(), gaps = List<Stretch>(), here = stops.get(0)
   while here.number < stops.last() {
+    invariant is_stop(stops, here)
+    invariant every day in days {
+      joins_stops(stops, day) and day.to.meters - day.from.meters <= limit
+    }
+
+    invariant every gap in gaps { is_gap(stops, gap, limit) }
+    invariant gaps.size > 0 or leads_to(days, here.number)
+
     farthest = farthest_within(stops, here, limit)
     if farthest.number > here.number {
       days.push(Stretch { from: here, to: farthest })
@@ -30,11 +50,43 @@ pub fn plan(stops: Stops, limit: Length) -> Plan {
   if gaps.is_empty() { :days(days) } else { :too_far(gaps) }
 }
 
+spec fn is_stop(stops: Stops, stop: Stop) -> Bool {
+  stop.number <= stops.last() and stop == stops.get(stop.number)
+}
+
+spec fn joins_stops(stops: Stops, stretch: Stretch) -> Bool {
+  is_stop(stops, stretch.from)
+    and is_stop(stops, stretch.to)
+    and stretch.from.number < stretch.to.number
+}
+
+spec fn is_gap(stops: Stops, stretch: Stretch, limit: Int) -> Bool {
+  joins_stops(stops, stretch)
+    and stretch.to.number == stretch.from.number + 1
+    and stretch.to.meters - stretch.from.meters > limit
+}
+
+// Whether the days lead from the start to a stop, each beginning where the one before it ended.
+spec fn leads_to(days: [Stretch], number: Int) -> Bool {
+  (every i, day in days {
+    day.from.number == if i == 0 { 0 } else { days[i - 1].to.number }
+  }) and number == if days.size == 0 { 0 } else { days[days.size - 1].to.number }
+}
+
 // Returns `here` if even the next stop is too far. It doubles its stride until it overshoots, and
 // then bisects, so its cost depends on the size of the day and not on the size of the trip.
 fn farthest_within(stops: Stops, here: Stop, limit: Length) -> Stop {
+  proved require is_stop(stops, here)
+  claim is_stop(stops, result) and result.number >= here.number
+  claim result.meters - here.meters <= limit
+  claim result.number == stops.last() or stops.get(result.number + 1).meters - here.meters > limit
+
   var within = here, beyond = stops.last() + 1
   while within.number + 1 < beyond {
+    invariant is_stop(stops, within) and here.number <= within.number < beyond <= stops.last() + 1
+    invariant within.meters - here.meters <= limit
+    invariant beyond > stops.last() or stops.get(beyond).meters - here.meters > limit
+
     stride = min(within.number - here.number + 1, (beyond - within.number) / 2)
     stop = stops.get(within.number + stride)
     if stop.meters - here.meters <= limit { within = stop } else { beyond = stop.number }

@@ -18,6 +18,8 @@ const reach_slots: u64 = survey.max_landings
 
 // No key is 0, so that stands for a stretch with no obstacle.
 pub fn Located.key(self) -> u64 {
+  claim result > 0 and from_key(result) == self
+
   hardness: Int = match @obstacle {
     :rapid(class) if class <= max_easy_class => class
     :portage(length) => max_easy_class + Int(length)
@@ -42,4 +44,19 @@ pub fn from_key(key: u64) -> Located? {
   }
 
   Located { obstacle, reach_index: u32(reach_slots - 1 - key % reach_slots) }
+}
+
+spec fn is_harder(a: Obstacle, b: Obstacle) -> Bool {
+  match (a, b) {
+    (:rapid(first), :rapid(second)) => first > second
+    (:portage(first), :portage(second)) => first > second
+    (:rapid(class), :portage(_)) => class >= 4
+    (:portage(_), :rapid(class)) => class <= 3
+  }
+}
+
+// The harder of two obstacles has the larger key, wherever they are.
+pub proof fn keys_rank_obstacles(a: Located, b: Located) {
+  claim if is_harder(a.obstacle, b.obstacle) { a.key() > b.key() }
+  claim if a.obstacle == b.obstacle and a.reach_index < b.reach_index { a.key() > b.key() }
 }

@@ -103,6 +103,8 @@ pub fn River.find(self, name: Str) -> Position? { @paths.position(try @map.find(
 pub fn River.name(self, position: Position) -> Str { @map.name(@paths.landings[position]) }
 
 pub fn River.summary(self, start: Position, finish: Position) -> Summary {
+  claim result.distance == result.downstream + result.upstream
+
   if start == finish { return Summary {} }
 
   // The second half of the trip is the finish's way to the meeting, run backward.
@@ -121,6 +123,13 @@ pub fn River.summary(self, start: Position, finish: Position) -> Summary {
       + second.campsites
       + Int(meeting != start and meeting != finish and @campsites.get(meeting)),
     hardest_key: max(first.hardest_key, second.hardest_key),
+  }
+}
+
+// Going back the other way swaps upstream and downstream, and changes nothing else.
+pub proof fn reversing_swaps_directions(river: River, a: Position, b: Position) {
+  claim if river.summary(a, b) returns there and river.summary(b, a) returns back {
+    back == Summary { ..there, downstream: there.upstream, upstream: there.downstream }
   }
 }
 
