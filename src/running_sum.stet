@@ -1,12 +1,33 @@
 // A list of numbers that adds up any range in constant time.
 
 // totals[i] is the sum of the first i numbers.
-pub type RunningSum { totals: List<Int> } where totals.size > 0
+pub type RunningSum { totals: List<Int>, pub readonly numbers: ProofOnly<List<u32>> }
+  where totals.size > 0
+  claim @totals.size == @numbers.size + 1
+  claim every i, total in @totals { total == @numbers[..i].sum() }
 
-pub fn RunningSum.new() -> RunningSum { RunningSum { totals: [0] } }
+pub fn RunningSum.new() -> RunningSum {
+  claim result.numbers.size == 0
 
-pub fn RunningSum.push(edit self, number: u32) { @totals.push(@totals[@totals.size - 1] + number) }
+  RunningSum { totals: [0], numbers: proof_only([]) }
+}
 
-pub fn RunningSum.before(self, end: Size) -> Int { @totals[end] }
+pub fn RunningSum.push(edit self, number: u32) {
+  claim @numbers == old @numbers + [number]
 
-pub fn RunningSum.between(self, first: Size, end: Size) -> Int { @totals[end] - @totals[first] }
+  @totals.push(@totals[@totals.size - 1] + number)
+  @numbers = proof_only(@numbers + [number])
+}
+
+pub fn RunningSum.before(self, end: Size) -> Int {
+  claim result == @numbers[..end].sum()
+
+  @totals[end]
+}
+
+pub fn RunningSum.between(self, first: Size, end: Size) -> Int {
+  require first <= end
+  claim result == @numbers[first..end].sum()
+
+  @totals[end] - @totals[first]
+}
