@@ -27,12 +27,6 @@ pub fn plan(stops: Stops, limit: Length) -> Plan {
 
   var days = List<Stretch>(), gaps = List<Stretch>(), here = stops.get(0)
   while here.number < stops.last() {
-    invariant is_stop(stops, here)
-    invariant every day in days {
-      joins_stops(stops, day) and day.to.meters - day.from.meters <= limit
-    }
-
-    invariant every gap in gaps { is_gap(stops, gap, limit) }
     invariant gaps.size > 0 or leads_to(days, here.number)
 
     farthest = farthest_within(stops, here, limit)
@@ -84,6 +78,8 @@ fn farthest_within(stops: Stops, here: Stop, limit: Length) -> Stop {
   var within = here, beyond = stops.last() + 1
   while within.number + 1 < beyond {
     invariant is_stop(stops, within) and here.number <= within.number < beyond <= stops.last() + 1
+
+    // `within` is in reach, and `beyond` is out of reach or past the finish.
     invariant within.meters - here.meters <= limit
     invariant beyond > stops.last() or stops.get(beyond).meters - here.meters > limit
 

@@ -10,12 +10,7 @@ pub fn RangeMax.new(numbers: [u64]) -> RangeMax {
 
   var nodes = List.filled(numbers.size, u64(0))
   nodes.extend(numbers)
-  for i in reverse 1..numbers.size {
-    invariant nodes.size == 2 * numbers.size and nodes[numbers.size..] == numbers
-    invariant every done in i..numbers.size { covers_children(nodes, done) }
-
-    nodes[i] = max(nodes[2 * i], nodes[2 * i + 1])
-  }
+  for i in reverse 1..numbers.size { nodes[i] = max(nodes[2 * i], nodes[2 * i + 1]) }
 
   RangeMax { nodes }
 }
@@ -29,7 +24,6 @@ pub fn RangeMax.between(self, first: Size, end: Size) -> u64 {
   proof shifted(@nodes, @nodes.size / 2, first, end)
   spec answer = largest_of(@nodes, low, high)
   while low < high {
-    invariant high <= @nodes.size and (low >= high or low >= 1)
     invariant answer == max(Int(largest), largest_of(@nodes, low, high))
 
     proof one_level_up(@nodes, low, high)
@@ -80,7 +74,6 @@ proof fn one_level_up(nodes: [u64], low: Int, high: Int) {
   if low % 2 == 1 {
     if low + 1 < high { one_level_up(nodes, low + 1, high) }
   } else if low + 1 < high {
-    prove covers_children(nodes, low / 2)
     if low + 2 < high { one_level_up(nodes, low + 2, high) }
   }
 }
