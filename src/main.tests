@@ -4,7 +4,13 @@ import server/scenarios { CommandResult, run_command, start_command }
 const heron: [u8] = embed "../maps/heron.txt"
 
 fn with_tool(scene: fn()) {
-  files = [("heron", heron), ("loop", "A > B, 1 km\nB > A, 1 km\n".bytes)]
+  files = [
+    ("heron", heron),
+    ("loop", "A > B, 1 km\nB > A, 1 km\n".bytes),
+    ("apart", "A > B, 1 km\nC > D, 1 km\n".bytes),
+    ("empty", "".bytes),
+  ]
+
   scenarios.run(main, autostart: false, files: files, scene)
 }
 
@@ -142,6 +148,15 @@ test "a map that's missing or wrong is refused" with scenarios {
   with_tool(() => {
     expect run_command("paths x") == refused("x: no such file or folder")
     expect run_command("paths loop") == refused("loop: line 2: this reach closes a loop")
+    expect run_command("trip apart A B") == refused("apart: no water joins \"A\" to \"C\"")
+    expect run_command("trips empty") == refused("empty: the map has no reaches")
+  })
+}
+
+test "a trip needs both of its landings" with scenarios {
+  with_tool(() => {
+    result = run_command("trip heron Harbor")
+    expect result.exit_code == 2 and result.stdout == ""
   })
 }
 
