@@ -11,4 +11,17 @@
 4. No planned day is longer than my party's limit.
 5. The days take me the whole way, and I spend every night at a campsite.
 6. I'm only refused a plan if the campsites really are too far apart, and then I'm told where.
-7. A map with a loop or a mistake in it is refused, and never gives me a wrong trip.
+7. A map with a loop, a missing link or a line that makes no sense is refused, and never gives me a wrong trip.
+
+## Other rules
+- A trip may start and finish at any landing. Its count of campsites leaves out those two.
+- Each day goes to the farthest campsite within the limit, so the days aren't evened out. A day of exactly the limit is allowed.
+- A plan never leaves the direct route to reach a campsite.
+- A trip from a landing to itself has totals of zero, and no days.
+- Of equally hard obstacles, the one that the map lists first is named, with its upper landing first, whichever way the trip goes.
+- A rapid and a portage on the same reach are two obstacles, and both are counted.
+- Names are matched exactly, apart from spaces around them in a map or a line of `trips`. They can't begin with `#`, or hold a comma, a `>` or a control character.
+- A comment takes a whole line. Naming a campsite twice is the same as naming it once.
+- A length is a whole number of meters, from 1 m to 4,294,967 km, and a map has at most 2^31 landings. Those are what the packed arrays hold.
+- `trips` skips blank lines, prints a blank line after each answer, reports a bad line on standard error and carries on, and exits with the highest code of any line.
+- `paths` prints each path from its far end to the fork where it joins another. The first ends at the root, which is the first landing in the map that nothing flows out of.
