@@ -1,5 +1,8 @@
 // These tests run the real main on a simulated machine.
 import server/scenarios { CommandResult, run_command, start_command }
+import ./model { Shape }
+import ./plain
+import ./samples { Sample, Scale }
 
 const heron: [u8] = embed "../maps/heron.txt"
 
@@ -166,4 +169,42 @@ test "a reader that goes away ends the tool with 141" with scenarios {
     process.close_output()
     expect process.wait_for_exit(1m) == 141
   })
+}
+
+fn expect_plain_answers(map: [u8], trips: [u8]) {
+  scenarios.run(main, autostart: false, files: [("map", map)], () => {
+    chart = plain.parse(map) catch e {
+      expect run_command("trips map", input: trips) == refused("map: {e.message}")
+      return
+    }
+
+    expected = chart.trips(trips)
+    result = run_command("trips map", input: trips)
+    expect result.stdout.lines() == expected.stdout.lines() and result.stdout == expected.stdout
+    expect result.stderr == expected.stderr and result.exit_code == expected.exit_code
+    expect run_command("paths map") == CommandResult { stdout: chart.paths() }
+  })
+}
+
+test "it prints what the plain version does, on the sample map" with scenarios {
+  names = ["Loon Lake", "Harbor", "Salt Marsh", "Otter Pond", "High Tarn", "The Forks", "Old Mill"]
+  var trips = ""
+  for from in names {
+    for to in names {
+      trips.add("{from}, {to}\n{from}, {to}, 13 km\n{from}, {to}, 44.5km\n")
+    }
+  }
+
+  expect_plain_answers(heron, trips)
+}
+
+test "it prints what the plain version does, on generated maps" (
+  shape: Shape,
+  size: u8,
+  scale: Scale,
+  seed: Int,
+) with scenarios {
+  var sample = Sample.new(shape, Int(size) + 1, scale, seed)
+  trips = sample.trips(150)
+  expect_plain_answers(sample.map, trips)
 }

@@ -1,3 +1,7 @@
+import ./model { Shape }
+import ./plain
+import ./samples { Sample, Scale }
+
 const small_map = """
   # A comment, and then a blank line.
 
@@ -89,4 +93,20 @@ test "a damaged map is read or refused, with no panic" (position: u16, new_byte:
   if new_byte is some(byte) { map[index] = byte } else { map.truncate(index) }
   survey = parse(map) catch _ { return }
   expect survey.landing_count() == survey.reaches.size + 1
+}
+
+test "a damaged map is refused just as the plain version refuses it" (
+  shape: Shape,
+  size: u8,
+  scale: Scale,
+  seed: Int,
+) {
+  var sample = Sample.new(shape, Int(size) % 40 + 1, scale, seed)
+  for _ in 0..20 {
+    map = sample.damaged_map()
+    var message = "", expected = ""
+    _ = parse(map) catch e { message = "{e}" }
+    _ = plain.parse(map) catch e { expected = e.message }
+    expect message == expected
+  }
 }

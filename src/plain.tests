@@ -1,0 +1,288 @@
+// A plain version of the whole program, for the tests. It reads a line at a time, walks every reach
+// and calls none of the program's code.
+
+type Kilometers = Decimal(3)
+
+pub type Refusal { pub message: Text }
+
+pub data Output { exit_code: Int = 0, stdout: Text = "", stderr: Text = "" }
+
+data Reach { upper: Int, lower: Int, meters: Int, class: Int? = none, carried: Int? = none }
+
+pub type Chart {
+  names: Set<Text> = Set(),
+  reaches: List<Reach> = [],
+  campsites: Set<Int> = Set(),
+  groups: List<Int> = [],          // Two landings have the same number here if water joins them.
+  touching: List<List<Int>> = [],  // These are each landing's reaches.
+}
+
+const length_hint = "expected a length such as 6.5 km or 400 m, from 1 m to 4294967 km"
+
+fn refuse(take message: Text) -> Refusal { Refusal { message } }
+
+pub fn parse_length(text: Str) -> Int? {
+  meters = if text.strip_suffix("km") is some(number) {
+    (try Kilometers.read(number.trim_end())).units
+  } else {
+    try (try text.strip_suffix("m")).trim_end().to_int()
+  }
+
+  if 0 < meters <= 4_294_967_000 { meters } else { none }
+}
+
+pub fn km(meters: Int) -> Text {
+  "{Kilometers.units(meters).text().without_trailing_zeros()} km"
+}
+
+fn lines_of(bytes: [u8]) -> List<[u8]> {
+  (bytes.strip_prefix("\u{feff}") else bytes).split('\n').list()
+}
+
+pub fn parse(bytes: [u8]) -> Chart {
+  var map = Chart {}
+  for index, line in lines_of(bytes) {
+    map.add_line(line) catch e { fail refuse("line {index + 1}: {e.message}") }
+  }
+
+  if map.reaches.is_empty() { fail refuse("the map has no reaches") }
+  if map.groups.find_where(group => group != map.groups[0]) is some(apart) {
+    fail refuse("no water joins \"{map.name(0)}\" to \"{map.name(apart)}\"")
+  }
+
+  map
+}
+
+fn Chart.name(self, landing: Int) -> Str { @names.key_at(landing) }
+
+fn Chart.add_line(edit self, bytes: [u8]) {
+  unknown = "expected UPPER > LOWER, LENGTH or LANDING, camp"
+  line = (bytes.utf8() else fail refuse("the line isn't UTF-8")).trim()
+  if line.is_empty() or line.starts_with("#") { return }
+
+  (subject, some(details)) = line.cut(',') else fail refuse(unknown)
+  (first, second) = subject.cut('>')
+  if second is some(lower_name) {
+    upper = @add_landing(first.trim())
+    lower = @add_landing(lower_name.trim())
+    reach = parse_reach(upper, lower, details.split(',').map(part => part.trim()))
+    (kept, merged) = (@groups[upper], @groups[lower])
+    if kept == merged { fail refuse("this reach closes a loop") }
+    for edit group in @groups {
+      if group == merged { group = kept }
+    }
+
+    @touching[upper].push(@reaches.size)
+    @touching[lower].push(@reaches.size)
+    @reaches.push(reach)
+  } else if details.trim() == "camp" {
+    campsite = @add_landing(first.trim())
+    @campsites.add(campsite)
+  } else {
+    fail refuse(unknown)
+  }
+}
+
+fn Chart.add_landing(edit self, name: Str) -> Int {
+  if name.is_empty() or name.starts_with("#") or name.has('>') or name.has_controls() {
+    fail refuse("a name can't be empty, begin with #, or hold > or a control character")
+  }
+
+  if @names.position(name) is some(known) { return known }
+  @groups.push(@names.size)
+  @touching.push([])
+  @names.add(name)
+  @names.size - 1
+}
+
+fn parse_reach(upper: Int, lower: Int, parts: [Str]) -> Reach {
+  repeated = "a reach can have one rapid and one portage, so put a landing between them"
+  var reach = Reach { upper, lower, meters: parse_length(parts[0]) else fail refuse(length_hint) }
+  for part in parts[1..] {
+    if part.strip_prefix("rapid") is some(text) {
+      if reach.class is not none { fail refuse(repeated) }
+      class = text.trim().parse_digits(10) else 0
+      if not 1 <= class <= 6 { fail refuse("a rapid's class is a number from 1 to 6") }
+      reach.class = class
+    } else if part.strip_prefix("portage") is some(text) {
+      if reach.carried is not none { fail refuse(repeated) }
+      carried = parse_length(text.trim()) else fail refuse(length_hint)
+      if carried > reach.meters { fail refuse("the portage is longer than its reach") }
+      reach.carried = carried
+    } else {
+      fail refuse("expected rapid CLASS or portage LENGTH")
+    }
+  }
+
+  reach
+}
+
+fn Chart.across(self, reach: Int, landing: Int) -> Int {
+  @reaches[reach].upper + @reaches[reach].lower - landing
+}
+
+// Returns the reaches from one landing to another, each with the landing that it leads to.
+fn Chart.walk(self, start: Int, finish: Int) -> List<(Int, Int)> {
+  var toward_finish = List<Int?>.filled(@names.size, none), waiting: List<Int> = [finish]
+  while waiting.pop() is some(landing) {
+    for reach in @touching[landing] {
+      if toward_finish[landing] == reach { continue }
+      toward_finish[@across(reach, landing)] = reach
+      waiting.push(@across(reach, landing))
+    }
+  }
+
+  var steps = List<(Int, Int)>(), here = start
+  while toward_finish[here] is some(reach) {
+    here = @across(reach, here)
+    steps.push((reach, here))
+  }
+
+  steps
+}
+
+fn Chart.hardest(self, reaches: [Reach]) -> Text {
+  class = reaches.filter_map(reach => reach.class).max() else 0
+  carried = reaches.filter_map(reach => reach.carried).max() else 0
+  is_rapid = class >= 4 or carried == 0
+  found = reaches.first_where(reach => if is_rapid {
+    reach.class == class
+  } else {
+    reach.carried == carried
+  }) else return "none"
+
+  numerals = ["", "I", "II", "III", "IV", "V", "VI"]
+  what = if is_rapid { "class {numerals[class]} rapid" } else { "{km(carried)} portage" }
+  "{what} between {@name(found.upper)} and {@name(found.lower)}"
+}
+
+fn Chart.summary(self, start: Int, finish: Int, steps: [(Int, Int)]) -> Text {
+  reaches = steps.map(step => step.0).sorted().map(reach => @reaches[reach])
+  meters = reaches.sum(reach => reach.meters)
+  downstream =
+    steps.sum(((reach, to)) => if @reaches[reach].lower == to { @reaches[reach].meters } else { 0 })
+  """
+    {@name(start)} to {@name(finish)}
+      distance    {km(meters)}
+      downstream  {km(downstream)}
+      upstream    {km(meters - downstream)}
+      reaches     {reaches.size}
+      campsites   {steps.count(((_, to)) => to != finish and @campsites.has(to))}
+      rapids      {reaches.count(reach => reach.class is not none)}
+      portages    {reaches.count(reach => reach.carried is not none)}
+      carried     {km(reaches.sum(reach => reach.carried else 0))}
+      hardest     {@hardest(reaches)}
+
+    """
+}
+
+fn Chart.add_plan(self, edit output: Output, start: Int, steps: [(Int, Int)], limit: Int) {
+  var stops: List<(Str, Int)> = [(@name(start), 0)], meters = 0
+  for index, (reach, to) in steps {
+    meters += @reaches[reach].meters
+    if index == steps.size - 1 or @campsites.has(to) { stops.push((@name(to), meters)) }
+  }
+
+  var gaps = "", days = "", day = 0, here = 0
+  for i in 1..stops.size {
+    (name, mark) = stops[i]
+    gap = mark - stops[i - 1].1
+    if gap > limit {
+      gaps.add("  too far     {km(gap)} from {stops[i - 1].0} to {name}\n")
+    }
+
+    if i == stops.size - 1 or stops[i + 1].1 - here > limit {
+      day += 1
+      label = "day {day}".pad_end(11)
+      days.add("  {label} {km(mark - here)} to {name}\n")
+      here = mark
+    }
+  }
+
+  if gaps.is_empty() {
+    output.stdout.add(days)
+  } else {
+    output.stdout.add("  no plan     the campsites are too far apart for {km(limit)} a day\n{gaps}")
+    output.exit_code = max(output.exit_code, 1)
+  }
+}
+
+fn Chart.find(self, name: Str) -> Int {
+  @names.position(name) else fail refuse("the map has no landing named \"{name}\"")
+}
+
+fn Chart.answer(self, edit output: Output, line: [u8]) {
+  text = line.utf8() else fail refuse("the line isn't UTF-8")
+  (from, some(rest)) = text.cut(',') else fail refuse("expected FROM, TO or FROM, TO, LENGTH")
+  (to, day) = rest.cut(',')
+  var limit: Int? = none
+  if day is some(length) {
+    limit = parse_length(length.trim()) else fail refuse("the day's limit: {length_hint}")
+  }
+
+  start = @find(from.trim())
+  finish = @find(to.trim())
+  steps = @walk(start, finish)
+  output.stdout.add(@summary(start, finish, steps))
+  if limit is some(meters) { @add_plan(edit output, start, steps, meters) }
+  output.stdout.add("\n")
+}
+
+// Returns what `river trips` prints.
+pub fn Chart.trips(self, input: [u8]) -> Output {
+  var output = Output {}
+  for index, line in lines_of(input) {
+    if line.trim().is_empty() { continue }
+    @answer(edit output, line) catch e {
+      output.stderr.add("river: line {index + 1}: {e.message}\n")
+      output.exit_code = 2
+    }
+  }
+
+  output
+}
+
+// Returns what `river paths` prints. Landings are removed from the leaves in, and that order
+// settles a tie between branches, and the order of the lines.
+pub fn Chart.paths(self) -> Text {
+  root = List
+      .filled_by(@names.size, landing => landing)
+      .find_where(landing => @reaches.all(reach => reach.upper != landing))
+    else panic("no outlet")
+  var left = copy @touching, sizes = List.filled(@names.size, 1)
+  var heavy = List<Int?>.filled(@names.size, none), removed = List<Int>()
+  for first in 0..@names.size {
+    var landing = first
+    while landing != root and left[landing].size == 1 and not removed.has(landing) {
+      reach = left[landing][0]
+      parent = @across(reach, landing)
+      left[parent].retain(each => each != reach)
+      sizes[parent] += sizes[landing]
+      if sizes[landing] > (heavy[parent].map(child => sizes[child]) else 0) {
+        heavy[parent] = landing
+      }
+
+      removed.push(landing)
+      landing = parent
+    }
+  }
+
+  var text = ""
+  for top in reverse removed + [root] {
+    if heavy.has(top) { continue }
+    var line = "\n", landing = top
+    loop {
+      if landing != root {
+        reach = @reaches[left[landing][0]]
+        arrow = if reach.upper == landing { ">" } else { "<" }
+        line = " {arrow} {@name(@across(left[landing][0], landing))}{line}"
+      }
+
+      landing = heavy[landing] else break
+    }
+
+    text.add("{@name(landing)}{line}")
+  }
+
+  text
+}

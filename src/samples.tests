@@ -1,0 +1,128 @@
+// Generates maps and lines of trips, spelled in all the ways that people might, and some wrongly.
+import random
+import ./model { Shape }
+import ./plain
+
+// How long the reaches are. With `vast` ones, a few of them add up to more than 32 bits.
+pub table Scale | unit: Int {
+  tiny          | 1
+  usual         | 700
+  vast          | 477_000_000
+}
+
+pub type Sample {
+  rng: random.Rng,
+  scale: Scale,
+  oddness: F64,  // This is the chance of each unusual spelling.
+  names: List<Text> = [],
+  pub readonly map: List<u8> = [],
+}
+
+pub fn Sample.new(shape: Shape, reach_count: Size, scale: Scale, seed: Int) -> Sample {
+  system = model.generate(shape, reach_count, seed)
+  var sample = Sample { rng: random.new(seed), scale, oddness: 0.0 }
+  sample.oddness = [0.0, 0.02, 0.3][sample.rng.below(3)]
+  var lines = List<Text>()
+  for landing, is_campsite in system.has_campsite {
+    name = sample.any_name(landing)
+    if is_campsite { lines.push("{name}{sample.padded(",", "", " ")}camp") }
+    sample.names.push(name)
+  }
+
+  for index, reach in system.reaches {
+    (upper, lower) = system.ends(index)
+    arrow = sample.padded(">", " ", " ")
+    var line = "{sample.names[upper]}{arrow}{sample.names[lower]}"
+    line.add("{sample.padded(",", "", " ")}{sample.length(reach.meters * scale.unit)}")
+    var obstacles = List<Text>()
+    if reach.class is some(class) { obstacles.push("{sample.padded("rapid", " ", " ")}{class}") }
+    if reach.carried is some(carried) {
+      obstacles.push("{sample.padded("portage", " ", " ")}{sample.length(carried * scale.unit)}")
+    }
+
+    if sample.is_odd() { obstacles.reverse() }
+    for obstacle in obstacles { line.add(",{obstacle}") }
+    lines.push(line)
+  }
+
+  match sample.rng.below(3) {
+    0 => sample.rng.shuffle(edit lines)
+    1 => lines.reverse()
+    else => {}
+  }
+
+  sample.map = sample.joined(lines, "# A > B, 1 km")
+  sample
+}
+
+pub fn Sample.trips(edit self, count: Size) -> List<u8> {
+  var lines = List<Text>()
+  for _ in 0..count {
+    (start, finish) = (@rng.below(@names.size), @rng.below(@names.size))
+    var line = "{@names[start]}{@padded(",", "", " ")}{@names[finish]}"
+    if @rng.chance(0.6) {
+      limit = (1 + @rng.below(1 + @rng.below(90))) * @scale.unit
+      line.add("{@padded(",", "", " ")}{@length(min(limit, 4_294_967_000))}")
+    }
+
+    if @is_odd() {
+      line.add(["x", ",", ", 0 km", ", 5 km, 6 km"][@rng.below(4)])
+    }
+
+    lines.push(line)
+  }
+
+  @joined(lines, "# no trip")
+}
+
+// Returns the map with one byte changed, or with a line added from another place in it.
+pub fn Sample.damaged_map(edit self) -> List<u8> {
+  var map = copy @map
+  at = @rng.below(map.size)
+  if @rng.chance(0.2) { return concat([map, "\n", map[at..].cut('\n').0]) }
+
+  replacements = concat(["\n\n  ,,>>##..\t\r-+e019kmp\u{7f}", [0, 0xc2, 0x85, 0xff]])
+  map[at] = replacements[@rng.below(replacements.size)]
+  map
+}
+
+fn Sample.is_odd(edit self) -> Bool { @rng.chance(@oddness) }
+
+// Long names differ only at their ends.
+fn Sample.any_name(edit self, landing: Int) -> Text {
+  if not @is_odd() { return "{["Cedar Bend ", "L", ""][@rng.below(3)]}{landing}" }
+  if @rng.chance(0.3) { return "Sainte-Thérèse\u{a0}#{landing}" }
+  "{"n".repeat([20, 24, 28, 60, 400][@rng.below(5)] + @rng.below(5))}{landing}"
+}
+
+fn Sample.padded(edit self, word: Str, before: Str, after: Str) -> Text {
+  if not @is_odd() { return "{before}{word}{after}" }
+  spaces = ["", " ", "  ", "\t"]
+  "{spaces[@rng.below(4)]}{word}{spaces[@rng.below(4)]}"
+}
+
+fn Sample.length(edit self, meters: Int) -> Text {
+  if @is_odd() {
+    return match @rng.below(4) {
+      0 => "{meters}m"
+      1 => "+{meters}  m"
+      2 => "{meters}e-3 km"
+      else => "0{meters / 1000}.{(meters % 1000).zero_pad(3)}km"
+    }
+  }
+
+  if meters < 1000 { "{meters} m" } else { plain.km(meters) }
+}
+
+fn Sample.joined(edit self, lines: [Text], extra: Str) -> List<u8> {
+  var text = if @is_odd() { "\u{feff}" } else { "" }
+  for index, line in lines {
+    if @is_odd() { text.add(["\n", " \r\n", " ", "{extra}\n"][@rng.below(4)]) }
+    text.add(line)
+    if index < lines.size - 1 or @rng.chance(0.5) {
+      text.add(if @is_odd() { ["\r\n", " \n"][@rng.below(2)] } else { "\n" })
+    }
+  }
+
+  text.into_bytes()
+}
