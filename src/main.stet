@@ -1,9 +1,10 @@
 import cli
+import cores
 import io
 import system
-import ./days
-import ./distance { Length }
-import ./heavy_paths { HeavyPaths, Position }
+import ./answers { Answers, BadInput }
+import ./blocks
+import ./heavy_paths { HeavyPaths }
 import ./report
 import ./river { River }
 import ./survey { Survey }
@@ -24,80 +25,70 @@ Party is cli.Cli { day as "-d --day LENGTH" }
 const exit_too_far: u8 = 1
 const exit_bad_input: u8 = 2
 
-type BadInput { message: Text }
-
 fn read_map(path: Path) -> Survey {
   bytes = io.read(path)
   survey.parse(bytes) catch e { fail BadInput { message: "{path}: {e}" } }
 }
 
-fn parse_limit(day: Str?) -> Length? {
-  text = day else return none
-  distance.parse(text.trim())
-    else fail BadInput { message: "the day's limit: {distance.length_hint}" }
-}
+// How far the printing of answers has got.
+type Progress { line_count: Size = 0, exit_code: u8 = 0 }
 
-fn find_landing(river: River, name: Str) -> Position {
-  river.find(name) else fail BadInput { message: "the map has no landing named \"{name}\"" }
-}
+// Prints answers, with the report of each bad line in its place among them.
+fn Progress.print(edit self, answered: Answers) {
+  io.with_stdout(add => {
+    var printed = 0
+    for bad in answered.bad_lines {
+      add(answered.text[printed..bad.at])
+      printed = bad.at
+      @exit_code = report_bad_input("line {@line_count + bad.line_index + 1}: {bad.message}")
+    }
 
-// Adds one trip's answer to `out`, and returns its exit code.
-fn answer(edit out: Text, river: River, from: Str, to: Str, day_limit: Length?) -> u8 {
-  start = find_landing(river, from)
-  finish = find_landing(river, to)
-  report.add_summary(edit out, river, start, finish)
+    add(answered.text[printed..])
+  })
 
-  limit = day_limit else return 0
-  plan = days.plan(river.stops(start, finish), limit)
-  report.add_plan(edit out, river, plan, limit)
-  if plan is :too_far(_) { exit_too_far } else { 0 }
-}
-
-fn answer_line(edit out: Text, river: River, line: [u8]) -> u8 {
-  text = line.utf8() else fail BadInput { message: "the line isn't UTF-8" }
-  (from, some(rest)) = text.cut(',')
-    else fail BadInput { message: "expected FROM, TO or FROM, TO, LENGTH" }
-  (to, day) = rest.cut(',')
-  answer(edit out, river, from.trim(), to.trim(), parse_limit(day))
+  @line_count += answered.line_count
+  if answered.has_too_far { @exit_code = max(@exit_code, exit_too_far) }
 }
 
 // Answers each line as it arrives, and carries on past a bad one. Returns the highest exit code.
 fn answer_input(river: River) -> u8 {
-  var out = "", exit_code: u8 = 0, line_number = 0
-  io.with_stdout(add => io.each_stdin_line(line => {
-    line_number += 1
-    if line.trim().is_empty() { return }
+  (final, _) = cores.fold_stream(
+    blocks.Source.new(io.stdin()),
+    blocks.Source.next,
+    :in_order,
+    Progress {},
+    (take block) => (answers.to_lines(river, block, 0), block),
+    (edit progress, take (first, block)) => {
+      progress.print(first)
+      var end = first.end
+      while end < block.size() {
+        more = answers.to_lines(river, block, end)
+        progress.print(more)
+        end = more.end
+      }
+    },
+  )
 
-    out.clear()
-    code = answer_line(edit out, river, line) catch e {
-      exit_code = report_bad_input("line {line_number}: {e.message}")
-      return
-    }
-
-    exit_code = max(exit_code, code)
-    out.add("\n")
-    add(out)
-  }))
-
-  exit_code
+  final.exit_code
 }
 
 fn run(command: Command) -> u8 {
-  var out = "", exit_code: u8 = 0
   match command {
     :trip(file, from, to, party) => {
-      limit = parse_limit(party.day)
-      exit_code = answer(edit out, River.new(read_map(file.path())), from, to, limit)
+      limit = answers.parse_limit(party.day)
+      var progress = Progress {}
+      progress.print(answers.to_trip(River.new(read_map(file.path())), from, to, limit))
+      progress.exit_code
     }
-    :trips(file) => return answer_input(River.new(read_map(file.path())))
+    :trips(file) => answer_input(River.new(read_map(file.path())))
     :paths(file) => {
       map = read_map(file.path())
+      var out = ""
       report.add_paths(edit out, map, HeavyPaths.new(map))
+      io.with_stdout(add => add(out))
+      0
     }
   }
-
-  io.with_stdout(add => add(out))
-  exit_code
 }
 
 fn report_bad_input(message: Str) -> u8 {

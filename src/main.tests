@@ -3,6 +3,7 @@ import server/scenarios { CommandResult, run_command, start_command }
 import ./model { Shape }
 import ./plain
 import ./samples { Sample, Scale }
+import ./distance
 
 const heron: [u8] = embed "../maps/heron.txt"
 

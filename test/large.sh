@@ -30,6 +30,22 @@ timeout 30 "$PROGRAM" trips line < trips > out
 expect_count 300000 '  upstream    700000 km'
 expect_count 300000 '  hardest     class V rapid between L654321 and L654320'
 
+# Answers and complaints come in the order of their lines, whichever core worked on them.
+awk 'BEGIN { for (i = 1; i <= 100000; i++) printf "L%d, %s\n", i, i % 997 ? "L0" : "Sea" }' > trips
+"$PROGRAM" trips line < trips > out 2>&1 || [ $? -eq 2 ]
+grep '^[Lr]' out > headings
+awk '{
+  if ($2 == "L0") print "L" NR " to L0"
+  else print "river: line " NR ": the map has no landing named \"Sea\""
+}' trips | cmp - headings
+
+# These few lines ask for more text than is held at once.
+awk 'BEGIN { for (i = 0; i < 9; i++) print "L1000000, L0, 10 km\nL1" }' > trips
+"$PROGRAM" trips line < trips > out 2>&1 || [ $? -eq 2 ]
+expect_count 9 '  day 100000  10 km to L0'
+expect_count 1 'river: line 18: expected FROM, TO or FROM, TO, LENGTH'
+[ "$(wc -l < out)" -eq 900108 ]
+
 # A system that forks at every landing has the most paths on one trip. Each trip here goes from a
 # source on one side, through the mouth, to a source on the other.
 awk 'BEGIN {

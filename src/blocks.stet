@@ -1,0 +1,41 @@
+// Cuts input into blocks of whole lines, which can then be handled on different cores.
+import io
+
+// A block can be read this far past its last line, so that lines can be read a vector at a time.
+pub const padding = 128
+
+// Each line ends with a line feed, even the last of the input.
+pub type Block { pub readonly bytes: List<u8> }
+
+// Some editors begin a file with a byte-order mark, so the first block drops one.
+pub fn Block.new(lines: [u8], is_first: Bool) -> Block {
+  var bytes = List<u8>()
+  bytes.reserve_exact(lines.size + 1 + padding)
+  bytes.extend(if is_first { lines.strip_prefix("\u{feff}") else lines } else { lines })
+  if not bytes.ends_with("\n") { bytes.push('\n') }
+  bytes.grow_by(padding, 0)
+  Block { bytes }
+}
+
+// This leaves out the padding.
+pub fn Block.size(self) -> Size { @bytes.size - padding }
+
+pub type Source { reader: io.Reader, is_first: Bool = true }
+
+pub fn Source.new(take reader: io.Reader) -> Source { Source { reader } }
+
+// Returns the whole lines that have arrived, and only waits if there are none.
+pub fn Source.next(edit self) -> Block? {
+  var searched = 0, end = 0
+  while end == 0 and @reader.fill(searched + 1) > searched {
+    if @reader.buffered()[searched..].find_last('\n') is some(at) { end = searched + at + 1 }
+    searched = @reader.buffered().size
+  }
+
+  if searched == 0 { return none }
+  if end == 0 { end = searched }
+  block = Block.new(@reader.buffered()[..end], @is_first)
+  @reader.skip(end)
+  @is_first = false
+  block
+}
