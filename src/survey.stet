@@ -4,6 +4,7 @@
 //   Loon Lake > Old Mill, 6.5 km, rapid 2, portage 400 m
 //   Old Mill, camp
 import ./distance { Length }
+import ./names { Names }
 
 // Ids, and the positions that are made from them, fit in 31 bits.
 pub const max_landings = 1 << 31
@@ -24,7 +25,7 @@ pub data Reach {
 
 // Only `parse` makes a Survey, so its reaches join all of its landings, and have no loop.
 pub type Survey {
-  names: Set<Text>,
+  names: Names,
   pub readonly reaches: List<Reach>,
   pub readonly campsites: List<LandingId>,
 }
@@ -54,14 +55,16 @@ pub MapError is Shown {
   }
 }
 
-pub fn Survey.landing_count(self) -> Size { @names.size }
+pub fn Survey.landing_count(self) -> Size { @names.size() }
 
-pub fn Survey.name(self, landing: LandingId) -> Str { @names.key_at(landing) }
+pub fn Survey.name(self, landing: LandingId) -> Str {
+  @names.list.text(landing).utf8() else panic("a name is checked before it's added")
+}
 
-pub fn Survey.find(self, name: Str) -> LandingId? { u32(try @names.position(name)) }
+pub fn Survey.find(self, name: Str) -> LandingId? { @names.find(name) }
 
 pub fn parse(map: [u8]) -> Survey {
-  var survey = Survey { names: Set(), reaches: [], campsites: [] }
+  var survey = Survey { names: Names.new(), reaches: [], campsites: [] }
   var groups = Groups { leaders: [] }, line_number = 0
 
   // Some editors begin a file with a byte-order mark.
@@ -107,9 +110,8 @@ fn Survey.add_landing(edit self, name: Str, edit groups: Groups) -> LandingId {
     fail Mistake.bad_name
   }
 
-  if @names.size >= max_landings { fail Mistake.too_many_landings }
-  landing = u32(@names.size)
-  @names.add(name)
+  if @names.size() >= max_landings { fail Mistake.too_many_landings }
+  landing = @names.add(name)
   groups.leaders.push(landing)
   landing
 }

@@ -1,0 +1,187 @@
+// The names of landings, and a hash table that finds them. Most of the time that goes into finding
+// or printing a name is spent waiting for memory, so a name is usually in one piece of 32 bytes.
+import arrays
+import masks
+
+pub const max_short_size = 27
+
+pub type ShortSize = Int where 0 <= it <= max_short_size
+
+// A short name is its bytes and then zeros. A long one is where it starts and ends in its list's
+// `long_text`. After either come its size, or `long_mark`, and a number. That is the name's hash,
+// until the owner of the names puts a value there.
+pub type Name { pub readonly bytes: [u8; 32] }
+
+const size_at = 27
+const number_at = 28
+const long_mark = 255
+
+// Reads the name that `window` begins with.
+pub inline fn Name.short(window: [u8], size: ShortSize) -> Name {
+  require window.size >= 32
+
+  mask = kept_bytes[size]
+  words = [
+    window.load_le64(0) & mask[0],
+    window.load_le64(8) & mask[1],
+    window.load_le64(16) & mask[2],
+    (window.load_le64(24) & mask[3]) | (u64(size) << 24),
+  ]
+
+  hash = finish_hash(mix(words[0] ^ salts[0], words[1] ^ salts[1]), words[2], words[3])
+  var bytes = [u8(0); 32]
+  for k in 0..3 { bytes.store_le64(8 * k, words[k]) }
+  bytes.store_le64(24, words[3] | (u64(hash) << 32))
+  Name { bytes }
+}
+
+// For each size, these have ones in the bytes that a name of that size takes.
+const kept_bytes: List<[u64; 4]> = List.filled_by(max_short_size + 1, size => {
+  arrays.map([0, 8, 16, 24], at => {
+    if size >= at + 8 { u64.max_value() } else { (u64(1) << (8 * max(size - at, 0))) - 1 }
+  })
+})
+
+// A word that equaled its salt would wipe out the other half of a product. None can, since each
+// salt has a byte that's never in UTF-8.
+const salts: [u64; 4] = [
+  0xa076_1d64_78bd_fe2f, 0xe703_7ed1_a0b4_f8db, 0x8ebc_6af0_9c88_fbe3, 0x5899_65cc_7537_fdc3,
+]
+
+inline fn mix(a: u64, b: u64) -> u64 { (a *% b) ^ a.mul_high(b) }
+
+inline fn finish_hash(state: u64, a: u64, b: u64) -> u32 {
+  u32.wrap(mix(state ^ a ^ salts[2], b ^ salts[3]))
+}
+
+fn long_hash(text: [u8]) -> u32 {
+  var state = u64(text.size)
+  for word in text.chunks(8) {
+    state = mix(word.load_le64_padded() ^ salts[0], state ^ salts[1])
+  }
+
+  finish_hash(state, 0, 0)
+}
+
+// This is more than `max_short_size` for a long name.
+pub inline fn Name.short_size(self) -> u8 { @bytes[size_at] }
+
+pub inline fn Name.number(self) -> u32 { @bytes.load_le32(number_at) }
+
+// `other` has to be short.
+pub inline fn Name.matches(self, other: Name) -> Bool {
+  masks.bitmask_x32(k => @bytes[k] != other.bytes[k]) & ((1 << number_at) - 1) == 0
+}
+
+pub type NameList { pub readonly items: List<Name> = [], long_text: List<u8> = [] }
+
+pub fn NameList.new() -> NameList { NameList {} }
+
+pub fn NameList.text(self, index: Int) -> [u8] {
+  bytes = @items[index].bytes[..]
+  if bytes[size_at] != long_mark { return bytes[..bytes[size_at]] }
+  @long_text[Int(bytes.load_le64(0))..Int(bytes.load_le64(8))]
+}
+
+pub fn NameList.push(edit self, text: [u8]) {
+  @items.push(name_of(text, @long_text.size))
+  if text.size > max_short_size { @long_text.extend(text) }
+}
+
+// If the text is long, its name says that it's at `start`.
+fn name_of(text: [u8], start: Size) -> Name {
+  var bytes = [u8(0); 32]
+  if text.size <= max_short_size {
+    bytes[..text.size].copy_from(text)
+    return Name.short(bytes, text.size)
+  }
+
+  bytes.store_le64(0, u64(start))
+  bytes.store_le64(8, u64(start + text.size))
+  bytes[size_at] = long_mark
+  bytes.store_le32(number_at, long_hash(text))
+  Name { bytes }
+}
+
+// Each slot has an id in its low bits, and above those a tag, which is as much of the name's hash
+// as fits. A bucket fills from the front, and then overflows into the next.
+type Bucket = [u32; 16]
+
+const empty_slot = u32.max_value()
+const names_per_bucket = 13
+
+// Different names, whose ids count up from 0 in the order that they were added.
+pub type Names {
+  pub readonly list: NameList = NameList {},
+  buckets: List<Bucket> = [[empty_slot; 16]],
+  id_bits: Int where 0 <= it <= 32 = 4,
+}
+
+pub fn Names.new() -> Names { Names {} }
+
+pub inline fn Names.size(self) -> Size { @list.items.size }
+
+pub fn Names.find(self, text: [u8]) -> u32? {
+  @search(name_of(text, 0).number(), id => @list.text(id) == text)
+}
+
+// Returns the name's id, which is a new one unless it was there already.
+pub fn Names.add(edit self, text: [u8]) -> u32 {
+  if @find(text) is some(id) { return id }
+
+  if @size() == @capacity() { @reserve(2 * @size()) }
+  id = u32(@size())
+  @list.push(text)
+  @insert(id, @list.items[id].number())
+  id
+}
+
+fn Names.capacity(self) -> Size { @buckets.size * names_per_bucket }
+
+// Makes room for `count` names in all.
+fn Names.reserve(edit self, count: Size) {
+  if count <= @capacity() { return }
+
+  @buckets = []
+  @buckets = List.filled(count.ceil_div(names_per_bucket), [empty_slot; 16])
+  @id_bits = min(u64(@capacity()).bit_width(), 32)
+  @list.items.reserve_exact(@capacity() - @size())
+  for id in 0..@size() { @insert(u32(id), @list.items[id].number()) }
+}
+
+// The high bits of a hash choose its bucket, and the low bits are its tag.
+inline fn Names.home(self, hash: u32) -> Int { Int((u64(hash) << 32).mul_high(u64(@buckets.size))) }
+
+inline fn Names.tag(self, hash: u32) -> u32 { u32.wrap(u64(hash) << @id_bits) }
+
+inline fn Names.after(self, bucket: Int) -> Int {
+  if bucket + 1 < @buckets.size { bucket + 1 } else { 0 }
+}
+
+// Returns the first id that has the hash's tag, and passes the test.
+inline fn Names.search(self, hash: u32, is_wanted: fn(u32) -> Bool) -> u32? {
+  tag = @tag(hash)
+  size = u32(@size())
+  var at = @home(hash)
+  loop {
+    // Taking off any other tag, or taking one off an empty slot, leaves too much to be an id.
+    bucket = @buckets[at][..]
+    var found = u64(masks.bitmask_x16(k => bucket[k] ^ tag < size))
+    while found != 0 {
+      id = bucket[found.trailing_zeros()] ^ tag
+      if is_wanted(id) { return id }
+      found &= found - 1
+    }
+
+    if bucket[15] == empty_slot { return none }
+    at = @after(at)
+  }
+}
+
+inline fn Names.insert(edit self, id: u32, hash: u32) {
+  var at = @home(hash)
+  while @buckets[at][15] != empty_slot { at = @after(at) }
+  slot = @tag(hash) | id
+  edit bucket = @buckets[at]
+  bucket[masks.bitmask_x16(k => bucket[k] == empty_slot).trailing_zeros()] = slot
+}
