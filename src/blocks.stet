@@ -20,6 +20,17 @@ pub fn Block.new(lines: [u8], is_first: Bool) -> Block {
 // This leaves out the padding.
 pub fn Block.size(self) -> Size { @bytes.size - padding }
 
+// Cuts bytes into blocks, each of which ends at the first line's end after `size` bytes.
+pub inline fn each<E>(bytes: [u8], size: Size, visit: fn(Block) fails E) {
+  var start = 0
+  while start < bytes.size {
+    cut = min(start + size, bytes.size)
+    end = min(cut + bytes[cut..].find_or_end('\n') + 1, bytes.size)
+    visit(Block.new(bytes[start..end], start == 0))
+    start = end
+  }
+}
+
 pub type Source { reader: io.Reader, is_first: Bool = true }
 
 pub fn Source.new(take reader: io.Reader) -> Source { Source { reader } }

@@ -5,9 +5,10 @@ import system
 import ./answers { Answers, BadInput }
 import ./blocks
 import ./heavy_paths { HeavyPaths }
+import ./map_lines
 import ./report
 import ./river { River }
-import ./survey { Survey }
+import ./survey { Survey, Surveyor }
 
 // Summarizes canoe trips between the landings of a river system.
 type Command =
@@ -25,9 +26,34 @@ Party is cli.Cli { day as "-d --day LENGTH" }
 const exit_too_far: u8 = 1
 const exit_bad_input: u8 = 2
 
+// A map that's smaller than this is read sooner than other cores can start.
+const large_map_bytes = 1 << 19
+
 fn read_map(path: Path) -> Survey {
-  bytes = io.read(path)
-  survey.parse(bytes) catch e { fail BadInput { message: "{path}: {e}" } }
+  (read_large_map(path) else survey.parse(io.read(path))) catch survey.MapError(e) {
+    fail BadInput { message: "{path}: {e}" }
+  }
+}
+
+// Reads a map on all cores, a block at a time. Returns none if it isn't a large file, or if it
+// changed meanwhile, so that what was read may be parts of two maps.
+fn read_large_map(path: Path) -> Survey? {
+  before = try (io.stat(path) catch _ { none })
+  if before.kind is not :file or before.size < large_map_bytes { return none }
+
+  (surveyor, _) = cores.fold_stream(
+    blocks.Source.new(io.reader(path)),
+    blocks.Source.next,
+    :in_order,
+    Surveyor.new(before.size),
+    (take block) => map_lines.read(block),
+    (edit so_far, take part) => so_far.add(part),
+  ) catch e {
+    if io.stat(path) != before { return none }
+    fail e
+  }
+
+  if io.stat(path) == before { surveyor.finish() } else { none }
 }
 
 // How far the printing of answers has got.

@@ -125,21 +125,46 @@ pub fn Names.find(self, text: [u8]) -> u32? {
   @search(name_of(text, 0).number(), id => @list.text(id) == text)
 }
 
-// Returns the name's id, which is a new one unless it was there already.
-pub fn Names.add(edit self, text: [u8]) -> u32 {
-  if @find(text) is some(id) { return id }
+// Returns the id of each name, and adds those that are new. It stops at one that would make more
+// than `most`. It sends for each name's bucket, and then for its likely match, ahead of time.
+pub simd fn Names.add_all(edit self, more: NameList, most: Size) -> List<u32> {
+  if @size() + more.items.size > @capacity() { @reserve(2 * @size() + more.items.size) }
 
-  if @size() == @capacity() { @reserve(2 * @size()) }
-  id = u32(@size())
-  @list.push(text)
-  @insert(id, @list.items[id].number())
-  id
+  var ids = List<u32>()
+  ids.reserve_exact(more.items.size)
+  for index, name in more.items {
+    if more.items.get(index + 32) is some(later) { @prefetch_bucket(later) }
+    if more.items.get(index + 16) is some(later) and @guess(later) is some(id) { @prefetch(id) }
+
+    is_short = name.short_size() != long_mark
+    known = @search(name.number(), id => {
+      if is_short { @list.items[id].matches(name) } else { @list.text(id) == more.text(index) }
+    })
+
+    if known is some(id) {
+      ids.push(id)
+    } else {
+      if @size() == most { break }
+      ids.push(u32(@size()))
+      @insert(u32(@size()), name.number())
+      if is_short { @list.items.push(name) } else { @list.push(more.text(index)) }
+    }
+  }
+
+  ids
 }
 
-fn Names.capacity(self) -> Size { @buckets.size * names_per_bucket }
+pub inline fn Names.prefetch_bucket(self, name: Name) { @buckets.prefetch(@home(name.number())) }
+
+pub inline fn Names.prefetch(self, id: u32) { @list.items.prefetch(id) }
+
+// Returns an id that is nearly always the name's, if it has one, without reading any other name.
+pub inline fn Names.guess(self, name: Name) -> u32? { @search(name.number(), _ => true) }
+
+pub fn Names.capacity(self) -> Size { @buckets.size * names_per_bucket }
 
 // Makes room for `count` names in all.
-fn Names.reserve(edit self, count: Size) {
+pub fn Names.reserve(edit self, count: Size) {
   if count <= @capacity() { return }
 
   @buckets = []

@@ -1,9 +1,14 @@
+fn list_of(texts: [List<u8>]) -> NameList {
+  var list = NameList.new()
+  for text in texts { list.push(text) }
+  list
+}
+
 test "it agrees with a plain set" (texts: List<List<u8>>, others: List<List<u8>>) {
-  var names = Names.new(), plain = Set<List<u8>>()
-  for text in texts + texts {
-    plain.add(text)
-    expect Int(names.add(text)) == plain.position(text)
-  }
+  var names = Names.new()
+  plain = Set.of(texts)
+  ids = names.add_all(list_of(texts + texts), 1 << 31)
+  expect ids.map(id => Int(id)) == (texts + texts).filter_map(text => plain.position(text))
 
   for text in texts + others {
     expect names.find(text).map(id => Int(id)) == plain.position(text)
@@ -17,7 +22,10 @@ fn numbered(n: Int) -> Text { "{"n".repeat(n % 40)}{n / 40}" }
 
 test "names are still found after the table has grown many times" {
   var names = Names.new()
-  for n in 0..5000 { expect Int(names.add(numbered(n))) == n }
+  for n in 0..5000 {
+    expect names.add_all(list_of([numbered(n).into_bytes()]), 5000) == [u32(n)]
+  }
+
   for n in 0..5000 {
     expect names.find(numbered(n)) == u32(n) and names.list.text(n) == numbered(n).bytes
     expect names.find(numbered(n + 5000)) is none and names.find("{numbered(n)}\0") is none
@@ -38,4 +46,9 @@ test "names with the same hash overflow their bucket, and are told apart" {
       expect found == if n < 60 { u32(n) } else { none }
     }
   }
+}
+
+test "it stops at the first new name that there's no room for" {
+  var names = Names.new()
+  expect names.add_all(list_of([[1], [2], [1], [3], [2]]), 2) == [0, 1, 0] and names.size() == 2
 }

@@ -1,6 +1,8 @@
 // Ranks rapids and portages on one scale, as numbers whose largest is the hardest obstacle.
 import ./distance { Length }
-import ./survey { RapidClass }
+import ./survey
+
+pub type RapidClass = u8 where 1 <= it <= 6
 
 pub type Obstacle = rapid(RapidClass) | portage(Length)
 

@@ -1,18 +1,15 @@
-// Reads a river map, which has a line for each reach and for each campsite, in any order:
-//
-//   # The water runs the way that the arrow points.
-//   Loon Lake > Old Mill, 6.5 km, rapid 2, portage 400 m
-//   Old Mill, camp
+// Puts the parts of a river map together, and checks that they make one system with no loop.
+import ./blocks
 import ./distance { Length }
+import ./map_lines { MapPart, Mistake }
 import ./names { Names }
+import ./obstacle { RapidClass }
 
 // Ids, and the positions that are made from them, fit in 31 bits.
 pub const max_landings = 1 << 31
 
 // Landings are numbered in the order that the map first names them.
 pub type LandingId = u32
-
-pub type RapidClass = u8 where 1 <= it <= 6
 
 // The water from one landing down to the next. A portage is a part of its length.
 pub data Reach {
@@ -23,24 +20,11 @@ pub data Reach {
   portage: Length? = none,
 }
 
-// Only `parse` makes a Survey, so its reaches join all of its landings, and have no loop.
+// Only a Surveyor makes a Survey, so its reaches join all of its landings, and have no loop.
 pub type Survey {
   names: Names,
   pub readonly reaches: List<Reach>,
   pub readonly campsites: List<LandingId>,
-}
-
-pub table Mistake   | message: Str {
-  not_utf8          | "the line isn't UTF-8"
-  unknown_line      | "expected UPPER > LOWER, LENGTH or LANDING, camp"
-  bad_name          | "a name can't be empty, begin with #, or hold > or a control character"
-  bad_length        | distance.length_hint
-  bad_class         | "a rapid's class is a number from 1 to 6"
-  unknown_obstacle  | "expected rapid CLASS or portage LENGTH"
-  repeated_obstacle | "a reach can have one rapid and one portage, so put a landing between them"
-  long_portage      | "the portage is longer than its reach"
-  closes_loop       | "this reach closes a loop"
-  too_many_landings | "there are too many landings"
 }
 
 pub type MapError = bad_line(number: Int, Mistake) | no_reaches | not_joined(Text, Text)
@@ -63,81 +47,85 @@ pub fn Survey.name(self, landing: LandingId) -> Str {
 
 pub fn Survey.find(self, name: Str) -> LandingId? { @names.find(name) }
 
-pub fn parse(map: [u8]) -> Survey {
-  var survey = Survey { names: Names.new(), reaches: [], campsites: [] }
-  var groups = Groups { leaders: [] }, line_number = 0
+pub fn parse(map: [u8], block_size: Size = 1 << 16) -> Survey {
+  var surveyor = Surveyor.new(map.size)
+  blocks.each(map, block_size, block => surveyor.add(map_lines.read(block)))
+  surveyor.finish()
+}
 
-  // Some editors begin a file with a byte-order mark.
-  for line in (map.strip_prefix("\u{feff}") else map).split('\n') {
-    line_number += 1
-    survey.add_line(line, edit groups) catch mistake {
-      fail MapError.bad_line(line_number, mistake)
+// A survey that's under way.
+pub type Surveyor {
+  survey: Survey,
+  groups: Groups,
+  map_size: Size,
+  bytes_read: Size = 0,
+  line_count: Size = 0,
+}
+
+// The map's size in bytes is only used to guess how many landings it has.
+pub fn Surveyor.new(map_size: Size) -> Surveyor {
+  Surveyor {
+    survey: Survey { names: Names.new(), reaches: [], campsites: [] },
+    groups: Groups { leaders: [] },
+    map_size,
+  }
+}
+
+// The parts have to come in the map's order, so that the mistake that's reported is its first.
+pub fn Surveyor.add(edit self, part: MapPart) {
+  @bytes_read += part.byte_count
+  @make_room(part.name_lines.size, part.reaches.size)
+  ids = @survey.names.add_all(part.names, max_landings)
+  for landing in @groups.leaders.size..@survey.landing_count() {
+    @groups.leaders.push(u32(landing))
+  }
+
+  first_reach = @survey.reaches.size
+  for reach in part.reaches {
+    if reach.lower >= ids.size { break }
+    (upper, lower) = (ids[reach.upper], ids[reach.lower])
+    if not @groups.join(upper, lower) { fail @error(part.name_lines[reach.lower], :closes_loop) }
+    @survey.reaches.push(Reach { upper, lower, length: reach.length })
+  }
+
+  if part.name_lines.get(ids.size) is some(line) { fail @error(line, :too_many_landings) }
+  if part.mistake is some(mistake) { fail @error(part.line_count, mistake) }
+  for (index, found) in part.obstacles {
+    edit reach = @survey.reaches[first_reach + index]
+    match found {
+      :rapid(class) => reach.rapid = class
+      :portage(length) => reach.portage = length
     }
   }
 
+  for mention in part.campsites { @survey.campsites.push(ids[mention]) }
+  @line_count += part.line_count
+}
+
+pub fn Surveyor.finish(take self) -> Survey {
+  Surveyor { survey, groups, .. } = take self
   if survey.reaches.is_empty() { fail MapError.no_reaches }
-  for landing in 1..survey.landing_count() {
-    if groups.leader(u32(landing)) != 0 {
-      fail MapError.not_joined(survey.name(0), survey.name(u32(landing)))
-    }
+
+  // With no loop, each reach has joined two groups. So there's one left if the counts are right.
+  if survey.landing_count() > survey.reaches.size + 1 {
+    fail MapError.not_joined(survey.name(0), survey.name(groups.second_leader()))
   }
 
   survey
 }
 
-fn Survey.add_line(edit self, bytes: [u8], edit groups: Groups) {
-  line = (bytes.utf8() else fail Mistake.not_utf8).trim()
-  if line.is_empty() or line.starts_with("#") { return }
-
-  (subject, some(details)) = line.cut(',') else fail Mistake.unknown_line
-  (first, second) = subject.cut('>')
-  if second is some(lower_name) {
-    upper = @add_landing(first.trim(), edit groups)
-    lower = @add_landing(lower_name.trim(), edit groups)
-    @reaches.push(parse_reach(upper, lower, details))
-    if not groups.join(upper, lower) { fail Mistake.closes_loop }
-  } else if details.trim() == "camp" {
-    campsite = @add_landing(first.trim(), edit groups)
-    @campsites.push(campsite)
-  } else {
-    fail Mistake.unknown_line
-  }
+fn Surveyor.error(self, line_index: u32, mistake: Mistake) -> MapError {
+  :bad_line(@line_count + line_index + 1, mistake)
 }
 
-fn Survey.add_landing(edit self, name: Str, edit groups: Groups) -> LandingId {
-  if @find(name) is some(known) { return known }
-  if name.is_empty() or name.starts_with("#") or name.has('>') or name.has_controls() {
-    fail Mistake.bad_name
-  }
+// Moving a large table is slow, so this guesses that the rest of the map is like what's been read.
+// A system has about as many landings as reaches.
+fn Surveyor.make_room(edit self, name_count: Size, reach_count: Size) {
+  needed = @survey.landing_count() + name_count
+  if needed <= @survey.names.capacity() { return }
 
-  if @names.size() >= max_landings { fail Mistake.too_many_landings }
-  landing = @names.add(name)
-  groups.leaders.push(landing)
-  landing
-}
-
-// Reads what follows the names, as in "6.5 km, rapid 2".
-fn parse_reach(upper: LandingId, lower: LandingId, details: Str) -> Reach {
-  (length_text, obstacles) = details.cut(',')
-  length = distance.parse(length_text.trim()) else fail Mistake.bad_length
-  var reach = Reach { upper, lower, length }
-  for obstacle in (obstacles else return reach).split(',') { reach.add_obstacle(obstacle.trim()) }
-  reach
-}
-
-fn Reach.add_obstacle(edit self, text: Str) {
-  if text.strip_prefix("rapid") is some(class_text) {
-    if @rapid is not none { fail Mistake.repeated_obstacle }
-    class = class_text.trim().parse_digits(10) else fail Mistake.bad_class
-    @rapid = RapidClass.of(class) else fail Mistake.bad_class
-  } else if text.strip_prefix("portage") is some(length_text) {
-    if @portage is not none { fail Mistake.repeated_obstacle }
-    carried = distance.parse(length_text.trim()) else fail Mistake.bad_length
-    if carried > @length { fail Mistake.long_portage }
-    @portage = carried
-  } else {
-    fail Mistake.unknown_obstacle
-  }
+  reaches = i128(@survey.reaches.size + reach_count) * @map_size / @bytes_read
+  @survey.names.reserve(max(Int(reaches) + name_count, needed + needed / 2))
 }
 
 // The groups of landings that the reaches so far have joined (a union-find). Following `leaders`
@@ -160,4 +148,13 @@ fn Groups.join(edit self, a: LandingId, b: LandingId) -> Bool {
   second = @leader(b)
   @leaders[max(first, second)] = min(first, second)
   first != second
+}
+
+// Returns the first landing that isn't in the first one's group.
+fn Groups.second_leader(self) -> LandingId {
+  for landing in 1..@leaders.size {
+    if @leaders[landing] == landing { return u32(landing) }
+  }
+
+  panic("there's more than one group")
 }

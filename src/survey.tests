@@ -100,12 +100,13 @@ test "a damaged map is refused just as the plain version refuses it" (
   size: u8,
   scale: Scale,
   seed: Int,
+  block_size: u8,
 ) {
   var sample = Sample.new(shape, Int(size) % 40 + 1, scale, seed)
   for _ in 0..20 {
     map = sample.damaged_map()
     var message = "", expected = ""
-    _ = parse(map) catch e { message = "{e}" }
+    _ = parse(map, block_size) catch e { message = "{e}" }
     _ = plain.parse(map) catch e { expected = e.message }
     expect message == expected
   }
