@@ -1,5 +1,6 @@
 // Cuts input into blocks of whole lines, which can then be handled on different cores.
 import io
+import masks
 
 // A block can be read this far past its last line, so that lines can be read a vector at a time.
 pub const padding = 128
@@ -19,6 +20,37 @@ pub fn Block.new(lines: [u8], is_first: Bool) -> Block {
 
 // This leaves out the padding.
 pub fn Block.size(self) -> Size { @bytes.size - padding }
+
+// Returns where each line begins, and then where the last one ends.
+pub simd fn Block.line_starts(self) -> List<Int> {
+  var starts: List<Int> = [0]
+  starts.reserve(@size() / 32)
+  for at in 0..@size() by 64 {
+    var found = bytes_where(@bytes[at..at + 64], byte => byte == '\n')
+
+    // Most windows have one or two, and a loop over each would often be mispredicted.
+    count = starts.size + found.count_ones()
+    loop {
+      for _ in 0..3 {
+        starts.push(at + found.trailing_zeros() + 1)
+        found = masks.clear_first_set_bit(found)
+      }
+
+      if found == 0 { break }
+    }
+
+    starts.truncate(count)
+  }
+
+  starts
+}
+
+// Returns a bit for each of the first 64 bytes, which is set if it passes the test.
+pub inline fn bytes_where(window: [u8], test: fn(u8) -> Bool) -> u64 {
+  require window.size >= 64
+
+  masks.bitmask_x64(k => test(window[k]))
+}
 
 // Cuts bytes into blocks, each of which ends at the first line's end after `size` bytes.
 pub inline fn each<E>(bytes: [u8], size: Size, visit: fn(Block) fails E) {

@@ -3,9 +3,10 @@
 //   # The water runs the way that the arrow points.
 //   Loon Lake > Old Mill, 6.5 km, rapid 2, portage 400 m
 //   Old Mill, camp
-import ./blocks { Block }
+import masks
+import ./blocks { Block, bytes_where }
 import ./distance { Length }
-import ./names { NameList }
+import ./names { Name, NameList, ShortSize }
 import ./obstacle { Obstacle, RapidClass }
 
 pub table Mistake   | message: Str {
@@ -30,6 +31,7 @@ pub data Reach { upper: Mention, lower: Mention, length: Length }
 // What some of a map's lines say. If there's a mistake, it's on the line after those counted.
 pub data MapPart {
   names: NameList = NameList.new(),
+  hashes: List<u32> = [],
   name_lines: List<u32> = [],  // For each name, this counts the part's lines before its own.
   reaches: List<Reach> = [],
   obstacles: List<(u32, Obstacle)> = [],  // Each has the index of its reach.
@@ -39,20 +41,97 @@ pub data MapPart {
   mistake: Mistake? = none,
 }
 
-pub fn read(block: Block) -> MapPart {
-  var part = MapPart { byte_count: block.size() }, at = 0
-  while at < block.size() {
-    (line, _) = block.bytes[at..].cut('\n')
-    part.add_line(line) catch mistake {
-      part.mistake = mistake
-      break
+pub simd fn read(block: Block) -> MapPart {
+  starts = block.line_starts()
+  var part = MapPart { byte_count: block.size() }
+  part.names.reserve(starts.size + starts.size / 4)
+  part.name_lines.reserve(starts.size + starts.size / 4)
+  part.reaches.reserve(starts.size)
+  for index in 1..starts.size {
+    (start, end) = (starts[index - 1], starts[index] - 1)
+    if not part.add_usual_line(block.bytes[start..start + blocks.padding], end - start) {
+      part.add_line(block.bytes[start..end]) catch mistake {
+        part.mistake = mistake
+        break
+      }
     }
 
     part.line_count += 1
-    at += line.size + 1
   }
 
+  part.hashes = part.names.hashes()
   part
+}
+
+// Adds the line that's the first `line_size` bytes of `window`, if its names are short and ASCII
+// and it's spaced as at the top of this file. Otherwise it changes nothing, and returns false.
+inline fn MapPart.add_usual_line(edit self, window: [u8], line_size: Int) -> Bool {
+  require window.size == blocks.padding
+
+  comma = bytes_where(window, byte => byte == ',').trailing_zeros()
+  if not 0 < comma < bytes_where(window, byte => not ' ' <= byte <= '~').trailing_zeros() {
+    return false
+  }
+
+  if line_size > 110 { return false }
+  end = line_size - Int(window[line_size - 1] == '\r')
+  arrows = bytes_where(window, byte => byte == '>') & ((u64(1) << comma) - 1)
+  if arrows == 0 {
+    if end != comma + 6 or not window[comma..].starts_with(", camp") { return false }
+    name = usual_name(window, comma) else return false
+    campsite = @mention_short(name)
+    @campsites.push(campsite)
+    return true
+  }
+
+  arrow = arrows.trailing_zeros()
+  if masks.clear_first_set_bit(arrows) != 0 or arrow == 0 { return false }
+  if window[arrow - 1] != ' ' or window[arrow + 1] != ' ' { return false }
+  upper_name = usual_name(window, arrow - 1) else return false
+  lower_name = usual_name(window[arrow + 2..], comma - arrow - 2) else return false
+  (length, obstacles) = usual_details(window[comma..], end - comma) else return false
+
+  // A river's reaches are often listed in a row, which saves finding half of the names.
+  is_repeat = @names.items.last() is some(last) and last.matches(upper_name)
+  upper = if is_repeat { u32(@name_lines.size - 1) } else { @mention_short(upper_name) }
+  lower = @mention_short(lower_name)
+  @add_reach(Reach { upper, lower, length }, obstacles)
+  true
+}
+
+inline fn usual_name(window: [u8], size: Int) -> Name? {
+  short_size = try ShortSize.of(size)
+  if size == 0 or window[0] is ' ' | '#' or window[size - 1] == ' ' { return none }
+  Name.short(window, short_size)
+}
+
+// Reads the `size` bytes that follow a reach's names, as in ", 6.5 km, rapid 2".
+inline fn usual_details(window: [u8], size: Int) -> (Length, Obstacles)? {
+  if window[1] != ' ' { return none }
+  var at = min(2 + masks.bitmask_x16(k => window[2 + k] == ',').trailing_zeros(), size)
+  length = try distance.parse_usual(window[2..], at - 2)
+  var obstacles = Obstacles {}
+  if at == size { return (length, obstacles) }
+
+  if size - at >= 9 and window[at..].starts_with(", rapid ") {
+    obstacles.rapid = try RapidClass.of(Int(window[at + 8]) - '0')
+    at += 9
+  }
+
+  if at < size {
+    if not window[at..].starts_with(", portage ") { return none }
+    carried = try distance.parse_usual(window[at + 10..], size - at - 10)
+    if carried > length { return none }
+    obstacles.portage = carried
+  }
+
+  (length, obstacles)
+}
+
+inline fn MapPart.mention_short(edit self, name: Name) -> Mention {
+  @names.push_short(name)
+  @name_lines.push(@line_count)
+  u32(@name_lines.size - 1)
 }
 
 fn MapPart.add_line(edit self, bytes: [u8]) {

@@ -8,39 +8,35 @@ pub const max_short_size = 27
 pub type ShortSize = Int where 0 <= it <= max_short_size
 
 // A short name is its bytes and then zeros. A long one is where it starts and ends in its list's
-// `long_text`. After either come its size, or `long_mark`, and a number. That is the name's hash,
-// until the owner of the names puts a value there.
+// `long_text`, and its hash. After either come its size, or `long_mark`, and a value for its owner.
 pub type Name { pub readonly bytes: [u8; 32] }
 
+const long_hash_at = 16
 const size_at = 27
-const number_at = 28
+const value_at = 28
 const long_mark = 255
 
 // Reads the name that `window` begins with.
 pub inline fn Name.short(window: [u8], size: ShortSize) -> Name {
   require window.size >= 32
 
-  mask = kept_bytes[size]
-  words = [
-    window.load_le64(0) & mask[0],
-    window.load_le64(8) & mask[1],
-    window.load_le64(16) & mask[2],
-    (window.load_le64(24) & mask[3]) | (u64(size) << 24),
-  ]
-
-  hash = finish_hash(mix(words[0] ^ salts[0], words[1] ^ salts[1]), words[2], words[3])
   var bytes = [u8(0); 32]
-  for k in 0..3 { bytes.store_le64(8 * k, words[k]) }
-  bytes.store_le64(24, words[3] | (u64(hash) << 32))
+  for k in 0..32 {
+    bytes[k] = (if lanes[k] < u8(size) { window[k] } else { 0 }) | (u8(size) & size_lane[k])
+  }
+
   Name { bytes }
 }
 
-// For each size, these have ones in the bytes that a name of that size takes.
-const kept_bytes: List<[u64; 4]> = List.filled_by(max_short_size + 1, size => {
-  arrays.map([0, 8, 16, 24], at => {
-    if size >= at + 8 { u64.max_value() } else { (u64(1) << (8 * max(size - at, 0))) - 1 }
-  })
-})
+const lanes: [u8; 32] = arrays.filled_by(k => u8(k))
+const size_lane: [u8; 32] = arrays.filled_by(k => if k == size_at { u8(255) } else { 0 })
+
+pub inline fn Name.hash(self) -> u32 {
+  if @bytes[size_at] == long_mark { return @bytes.load_le32(long_hash_at) }
+
+  state = mix(@bytes.load_le64(0) ^ salts[0], @bytes.load_le64(8) ^ salts[1])
+  finish_hash(state, @bytes.load_le64(16), @bytes.load_le32(24))
+}
 
 // A word that equaled its salt would wipe out the other half of a product. None can, since each
 // salt has a byte that's never in UTF-8.
@@ -66,11 +62,9 @@ fn long_hash(text: [u8]) -> u32 {
 // This is more than `max_short_size` for a long name.
 pub inline fn Name.short_size(self) -> u8 { @bytes[size_at] }
 
-pub inline fn Name.number(self) -> u32 { @bytes.load_le32(number_at) }
-
 // `other` has to be short.
 pub inline fn Name.matches(self, other: Name) -> Bool {
-  masks.bitmask_x32(k => @bytes[k] != other.bytes[k]) & ((1 << number_at) - 1) == 0
+  masks.bitmask_x32(k => @bytes[k] != other.bytes[k]) & ((1 << value_at) - 1) == 0
 }
 
 pub type NameList { pub readonly items: List<Name> = [], long_text: List<u8> = [] }
@@ -88,6 +82,12 @@ pub fn NameList.push(edit self, text: [u8]) {
   if text.size > max_short_size { @long_text.extend(text) }
 }
 
+pub inline fn NameList.push_short(edit self, name: Name) { @items.push(name) }
+
+pub fn NameList.reserve(edit self, count: Size) { @items.reserve(count) }
+
+pub inline fn NameList.hashes(self) -> List<u32> { @items.map(name => name.hash()) }
+
 // If the text is long, its name says that it's at `start`.
 fn name_of(text: [u8], start: Size) -> Name {
   var bytes = [u8(0); 32]
@@ -99,7 +99,7 @@ fn name_of(text: [u8], start: Size) -> Name {
   bytes.store_le64(0, u64(start))
   bytes.store_le64(8, u64(start + text.size))
   bytes[size_at] = long_mark
-  bytes.store_le32(number_at, long_hash(text))
+  bytes.store_le32(long_hash_at, long_hash(text))
   Name { bytes }
 }
 
@@ -122,22 +122,22 @@ pub fn Names.new() -> Names { Names {} }
 pub inline fn Names.size(self) -> Size { @list.items.size }
 
 pub fn Names.find(self, text: [u8]) -> u32? {
-  @search(name_of(text, 0).number(), id => @list.text(id) == text)
+  @search(name_of(text, 0).hash(), id => @list.text(id) == text)
 }
 
 // Returns the id of each name, and adds those that are new. It stops at one that would make more
 // than `most`. It sends for each name's bucket, and then for its likely match, ahead of time.
-pub simd fn Names.add_all(edit self, more: NameList, most: Size) -> List<u32> {
+pub simd fn Names.add_all(edit self, more: NameList, hashes: [u32], most: Size) -> List<u32> {
   if @size() + more.items.size > @capacity() { @reserve(2 * @size() + more.items.size) }
 
   var ids = List<u32>()
   ids.reserve_exact(more.items.size)
   for index, name in more.items {
-    if more.items.get(index + 32) is some(later) { @prefetch_bucket(later) }
-    if more.items.get(index + 16) is some(later) and @guess(later) is some(id) { @prefetch(id) }
+    if hashes.get(index + 32) is some(later) { @prefetch_bucket(later) }
+    if hashes.get(index + 16) is some(later) and @guess(later) is some(id) { @prefetch(id) }
 
     is_short = name.short_size() != long_mark
-    known = @search(name.number(), id => {
+    known = @search(hashes[index], id => {
       if is_short { @list.items[id].matches(name) } else { @list.text(id) == more.text(index) }
     })
 
@@ -146,7 +146,7 @@ pub simd fn Names.add_all(edit self, more: NameList, most: Size) -> List<u32> {
     } else {
       if @size() == most { break }
       ids.push(u32(@size()))
-      @insert(u32(@size()), name.number())
+      @insert(u32(@size()), hashes[index])
       if is_short { @list.items.push(name) } else { @list.push(more.text(index)) }
     }
   }
@@ -154,12 +154,12 @@ pub simd fn Names.add_all(edit self, more: NameList, most: Size) -> List<u32> {
   ids
 }
 
-pub inline fn Names.prefetch_bucket(self, name: Name) { @buckets.prefetch(@home(name.number())) }
+pub inline fn Names.prefetch_bucket(self, hash: u32) { @buckets.prefetch(@home(hash)) }
 
 pub inline fn Names.prefetch(self, id: u32) { @list.items.prefetch(id) }
 
 // Returns an id that is nearly always the name's, if it has one, without reading any other name.
-pub inline fn Names.guess(self, name: Name) -> u32? { @search(name.number(), _ => true) }
+pub inline fn Names.guess(self, hash: u32) -> u32? { @search(hash, _ => true) }
 
 pub fn Names.capacity(self) -> Size { @buckets.size * names_per_bucket }
 
@@ -171,7 +171,7 @@ pub fn Names.reserve(edit self, count: Size) {
   @buckets = List.filled(count.ceil_div(names_per_bucket), [empty_slot; 16])
   @id_bits = min(u64(@capacity()).bit_width(), 32)
   @list.items.reserve_exact(@capacity() - @size())
-  for id in 0..@size() { @insert(u32(id), @list.items[id].number()) }
+  for id in 0..@size() { @insert(u32(id), @list.items[id].hash()) }
 }
 
 // The high bits of a hash choose its bucket, and the low bits are its tag.

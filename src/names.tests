@@ -1,13 +1,13 @@
-fn list_of(texts: [List<u8>]) -> NameList {
+fn Names.add_texts(edit self, texts: [List<u8>], most: Size) -> List<u32> {
   var list = NameList.new()
   for text in texts { list.push(text) }
-  list
+  @add_all(list, list.hashes(), most)
 }
 
 test "it agrees with a plain set" (texts: List<List<u8>>, others: List<List<u8>>) {
   var names = Names.new()
   plain = Set.of(texts)
-  ids = names.add_all(list_of(texts + texts), 1 << 31)
+  ids = names.add_texts(texts + texts, 1 << 31)
   expect ids.map(id => Int(id)) == (texts + texts).filter_map(text => plain.position(text))
 
   for text in texts + others {
@@ -23,7 +23,7 @@ fn numbered(n: Int) -> Text { "{"n".repeat(n % 40)}{n / 40}" }
 test "names are still found after the table has grown many times" {
   var names = Names.new()
   for n in 0..5000 {
-    expect names.add_all(list_of([numbered(n).into_bytes()]), 5000) == [u32(n)]
+    expect names.add_texts([numbered(n).into_bytes()], 5000) == [u32(n)]
   }
 
   for n in 0..5000 {
@@ -50,5 +50,5 @@ test "names with the same hash overflow their bucket, and are told apart" {
 
 test "it stops at the first new name that there's no room for" {
   var names = Names.new()
-  expect names.add_all(list_of([[1], [2], [1], [3], [2]]), 2) == [0, 1, 0] and names.size() == 2
+  expect names.add_texts([[1], [2], [1], [3], [2]], 2) == [0, 1, 0] and names.size() == 2
 }

@@ -75,7 +75,7 @@ pub fn Surveyor.new(map_size: Size) -> Surveyor {
 pub fn Surveyor.add(edit self, part: MapPart) {
   @bytes_read += part.byte_count
   @make_room(part.name_lines.size, part.reaches.size)
-  ids = @survey.names.add_all(part.names, max_landings)
+  ids = @survey.names.add_all(part.names, part.hashes, max_landings)
   for landing in @groups.leaders.size..@survey.landing_count() {
     @groups.leaders.push(u32(landing))
   }
