@@ -14,7 +14,7 @@ pub data BadLine { line_index: Size, at: Size, message: Text }
 
 // The answers to some of a block's lines, which end at offset `end` in it.
 pub data Answers {
-  text: Text = "",
+  text: List<u8> = [],
   bad_lines: List<BadLine> = [],
   has_too_far: Bool = false,
   line_count: Size = 0,
@@ -79,5 +79,5 @@ fn Answers.add_line(edit self, river: River, line: [u8]) {
     else fail BadInput { message: "expected FROM, TO or FROM, TO, LENGTH" }
   (to, day) = rest.cut(',')
   @add_trip(river, from.trim(), to.trim(), parse_limit(day))
-  @text.add("\n")
+  @text.push('\n')
 }

@@ -3,47 +3,77 @@ import ./days { Plan }
 import ./distance { Length }
 import ./heavy_paths { HeavyPaths, Position }
 import ./obstacle { Located }
+import ./printing { add_distance, add_name, add_number, add_padded_number }
 import ./river { River }
 import ./survey { Survey }
 
 const class_numerals: List<Text> = ["I", "II", "III", "IV", "V", "VI"]
 
-pub fn add_summary(edit out: Text, river: River, start: Position, finish: Position) {
+pub fn add_summary(edit out: List<u8>, river: River, start: Position, finish: Position) {
   summary = river.summary(start, finish)
-  out.add("{river.name(start)} to {river.name(finish)}\n")
-  out.add("  distance    {distance.text(summary.distance)}\n")
-  out.add("  downstream  {distance.text(summary.downstream)}\n")
-  out.add("  upstream    {distance.text(summary.upstream)}\n")
-  out.add("  reaches     {summary.reaches}\n")
-  out.add("  campsites   {summary.campsites}\n")
-  out.add("  rapids      {summary.rapids}\n")
-  out.add("  portages    {summary.portages}\n")
-  out.add("  carried     {distance.text(summary.carried)}\n")
-  out.add("  hardest     {describe(river.map, summary.hardest())}\n")
+  add_landing(edit out, river, start)
+  out.extend(" to ")
+  add_landing(edit out, river, finish)
+  out.extend("\n  distance    ")
+  add_distance(edit out, summary.distance)
+  out.extend("\n  downstream  ")
+  add_distance(edit out, summary.downstream)
+  out.extend("\n  upstream    ")
+  add_distance(edit out, summary.upstream)
+  out.extend("\n  reaches     ")
+  add_number(edit out, summary.reaches)
+  out.extend("\n  campsites   ")
+  add_number(edit out, summary.campsites)
+  out.extend("\n  rapids      ")
+  add_number(edit out, summary.rapids)
+  out.extend("\n  portages    ")
+  add_number(edit out, summary.portages)
+  out.extend("\n  carried     ")
+  add_distance(edit out, summary.carried)
+  out.extend("\n  hardest     ")
+  add_hardest(edit out, river.map, summary.hardest())
+  out.push('\n')
 }
 
-fn describe(map: Survey, hardest: Located?) -> Text {
-  located = hardest else return "none"
+inline fn add_landing(edit out: List<u8>, river: River, position: Position) {
+  add_name(edit out, river.map.names.list, river.paths.landings[position])
+}
+
+fn add_hardest(edit out: List<u8>, map: Survey, hardest: Located?) {
+  located = hardest else return out.extend("none")
   reach = map.reaches[located.reach_index]
-  what = match located.obstacle {
-    :rapid(class) => "class {class_numerals[class - 1]} rapid"
-    :portage(length) => "{distance.text(length)} portage"
+  match located.obstacle {
+    :rapid(class) => out.extend("class {class_numerals[class - 1]} rapid between ")
+    :portage(length) => out.extend("{distance.text(length)} portage between ")
   }
 
-  "{what} between {map.name(reach.upper)} and {map.name(reach.lower)}"
+  add_name(edit out, map.names.list, reach.upper)
+  out.extend(" and ")
+  add_name(edit out, map.names.list, reach.lower)
 }
 
-pub fn add_plan(edit out: Text, river: River, plan: Plan, limit: Length) {
+pub fn add_plan(edit out: List<u8>, river: River, plan: Plan, limit: Length) {
   match plan {
     :days(days) => for index, day in days {
-      label = "day {index + 1}".pad_end(11)
-      out.add("  {label} {distance.text(day.meters())} to {river.name(day.to.position)}\n")
+      out.extend("  day ")
+      add_padded_number(edit out, index + 1)
+      add_distance(edit out, day.meters())
+      out.extend(" to ")
+      add_landing(edit out, river, day.to.position)
+      out.push('\n')
     }
     :too_far(gaps) => {
-      out.add("  no plan     the campsites are too far apart for {distance.text(limit)} a day\n")
+      out.extend("  no plan     the campsites are too far apart for ")
+      add_distance(edit out, limit)
+      out.extend(" a day\n")
       for gap in gaps {
-        ends = "from {river.name(gap.from.position)} to {river.name(gap.to.position)}"
-        out.add("  too far     {distance.text(gap.meters())} {ends}\n")
+        out.extend("  too far     ")
+        add_distance(edit out, gap.meters())
+        out.extend(" from ")
+        add_landing(edit out, river, gap.from.position)
+        out.extend(" to ")
+        add_landing(edit out, river, gap.to.position)
+        out.push('\n')
       }
     }
   }

@@ -22,7 +22,7 @@ pub data Reach {
 
 // Only a Surveyor makes a Survey, so its reaches join all of its landings, and have no loop.
 pub type Survey {
-  names: Names,
+  pub readonly names: Names,
   pub readonly reaches: List<Reach>,
   pub readonly campsites: List<LandingId>,
 }
