@@ -1,93 +1,60 @@
-// A list of bits that counts the ones in any range in constant time.
+// Lists of bits that count the ones in any range in constant time.
 
-// The count is beside its bits, so that a query takes one read from memory.
-data Block { bits: u64, ones_before: Size }
+// Bits that are still being set.
+pub type Bits { words: List<u64> }
 
-// The last block is never full, so there's a block for every index up to and including `size`.
-pub type BitVector {
-  blocks: List<Block>,
-  pub readonly size: Size,
-  pub readonly pushed: ProofOnly<List<Bool>>,
-} where blocks.size == size / 64 + 1
-  claim @pushed.size == @size
-  claim every i in 0..64 * @blocks.size {
-    bit_at(@blocks[i / 64].bits, i % 64) == (i < @size and @pushed[i])
-  }
-  claim every b, block in @blocks { block.ones_before == ones_in(@pushed[..64 * b]) }
+pub fn Bits.zeros(size: Size) -> Bits { Bits { words: List.filled(size / 64 + 1, u64(0)) } }
 
-pub fn BitVector.new() -> BitVector {
-  claim result.size == 0
+pub inline fn Bits.set(edit self, index: Size) { @words[index / 64] |= u64(1) << (index % 64) }
 
-  BitVector { blocks: [Block { bits: 0, ones_before: 0 }], size: 0, pushed: proof_only([]) }
-}
+pub const vector_count = 5
 
-pub fn BitVector.push(edit self, bit: Bool) {
-  claim @pushed == old @pushed + [bit]
+// Which of the vectors is meant.
+pub type Vector = Int where 0 <= it < vector_count
 
-  @pushed = proof_only(@pushed + [bit])
-  edit block = @blocks[@size / 64]
-  block.bits = with_bit(block.bits, @size % 64, bit)
-  if @size % 64 == 63 {
-    proof counts_word(block.bits, @pushed, @size - 63, 64)
-    @blocks.push(Block { bits: 0, ones_before: block.ones_before + block.bits.count_ones() })
+// A block fills one line of the cache, so one read from memory answers for all of the vectors.
+data Block { bits: [u64; vector_count], ones_before: [u32; vector_count], unused: u32 = 0 }
+
+// Several vectors of the same size, each of which has fewer than 2^32 ones.
+pub type BitVectors { blocks: List<Block> }
+  claim every b in 0..@blocks.size {
+    every vector in 0..vector_count {
+      @blocks[b].ones_before[vector] == ones_before(@blocks, vector, b)
+    }
   }
 
-  @size += 1
+spec fn ones_before(blocks: [Block], vector: Int, b: Int) -> Int {
+  if b <= 0 {
+    0
+  } else {
+    Int(blocks[b - 1].ones_before[vector]) + blocks[b - 1].bits[vector].count_ones()
+  }
 }
 
-pub fn BitVector.get(self, index: Size) -> Bool {
-  require index < @size
-  claim result == @pushed[index]
+pub fn BitVectors.new(vectors: [Bits; vector_count]) -> BitVectors {
+  var blocks = List<Block>(), counts = [u32(0); vector_count]
+  blocks.reserve_exact(vectors[0].words.size)
+  for at in 0..vectors[0].words.size {
+    var bits = [u64(0); vector_count]
+    for vector in 0..vector_count { bits[vector] = vectors[vector].words[at] }
+    blocks.push(Block { bits, ones_before: counts })
+    for vector in 0..vector_count { counts[vector] += u32(bits[vector].count_ones()) }
+  }
 
-  (@blocks[index / 64].bits >> (index % 64)) & 1 == 1
+  BitVectors { blocks }
 }
 
-// Counts the ones before an index. That's also where to find its item in a packed list, which has
-// an item for each one and nothing for a zero.
-pub fn BitVector.rank(self, index: Size) -> Size {
-  require index <= @size
-  claim result == ones_in(@pushed[..index])
+pub inline fn BitVectors.get(self, vector: Vector, index: Size) -> Bool {
+  (@blocks[index / 64].bits[vector] >> (index % 64)) & 1 == 1
+}
+
+// Counts the ones up to and including an index. That also finds its item in a packed list, which
+// has an item for each one and nothing for a zero.
+pub inline fn BitVectors.rank(self, vector: Vector, index: Size) -> Size {
+  tested claim result == range_list(0, index + 1).count(i => @get(vector, i))
 
   block = @blocks[index / 64]
-  proof counts_word(block.bits, @pushed, index - index % 64, index % 64)
-  block.ones_before + ones_below(block.bits, index % 64)
+  Int(block.ones_before[vector]) + (block.bits[vector] <<% (63 - index % 64)).count_ones()
 }
 
-inline fn with_bit(word: u64, at: Int, bit: Bool) -> u64 {
-  require 0 <= at < 64
-  claim every i in 0..64 { bit_at(result, i) == (bit_at(word, i) or (bit and i == at)) } by bits
-
-  word | (u64(bit) << at)
-}
-
-inline fn ones_below(word: u64, end: Int) -> Int {
-  require 0 <= end < 64
-  claim result == low_ones(word, end)
-
-  (word & ((u64(1) << end) - 1)).count_ones()
-}
-
-pub spec fn ones_in(bits: [Bool]) -> Int { bits.count(bit => bit) }
-
-spec fn bit_at(word: u64, at: Int) -> Bool { 0 <= at < 64 and (word >> at) & 1 == 1 }
-
-spec fn low_ones(word: u64, end: Int) -> Int {
-  if 0 <= end < 64 { (word & ((u64(1) << end) - 1)).count_ones() } else { word.count_ones() }
-}
-
-proof fn one_more_bit(word: u64, at: Int) {
-  require 0 <= at < 64
-  claim low_ones(word, at + 1) == low_ones(word, at) + Int(bit_at(word, at)) by bits
-}
-
-// If a word begins with `count` of the bits, from `first` on, counting its ones counts those.
-proof fn counts_word(word: u64, bits: [Bool], first: Int, count: Int) {
-  require 0 <= first, 0 <= count <= 64, first + count <= bits.size
-  require every i in 0..count { bit_at(word, i) == bits[first + i] }
-  claim ones_in(bits[..first + count]) == ones_in(bits[..first]) + low_ones(word, count)
-
-  if count > 0 {
-    counts_word(word, bits, first, count - 1)
-    one_more_bit(word, count - 1)
-  }
-}
+pub inline fn BitVectors.prefetch(self, index: Size) { @blocks.prefetch(index / 64) }

@@ -1,51 +1,22 @@
-// Ranks rapids and portages on one scale, as numbers whose largest is the hardest obstacle.
+// Ranks a map's rapids and portages on one scale.
 import ./distance { Length }
-import ./survey
+import ./names { NameList }
 
 pub type RapidClass = u8 where 1 <= it <= 6
 
 pub type Obstacle = rapid(RapidClass) | portage(Length)
 
-// An obstacle, and where its reach is in the survey's list.
-pub data Located { obstacle: Obstacle, reach_index: ReachIndex }
-
-pub type ReachIndex = u32 where it < survey.max_landings
-
-// A key has 33 bits for how hard the obstacle is, and below those 31 bits for its reach. The
-// hardness is 1 to 3 for an easy rapid, 3 more than its length for a portage, and above those for
-// the rest.
 const max_easy_class = 3
 const max_portage_hardness = max_easy_class + (1 << 32) - 1
-const reach_slots: u64 = survey.max_landings
 
-// No key is 0, so that stands for a stretch with no obstacle.
-pub fn Located.key(self) -> u64 {
-  claim result > 0 and from_key(result) == self
-
-  hardness: Int = match @obstacle {
+// This is 1 to 3 for an easy rapid, 3 more than its length for a portage, and above those for the
+// rest.
+fn Obstacle.hardness(self) -> Int {
+  match self {
     :rapid(class) if class <= max_easy_class => class
     :portage(length) => max_easy_class + Int(length)
     :rapid(class) => max_portage_hardness + Int(class)
   }
-
-  // A tie goes to the earlier reach, so that it doesn't depend on the trip's direction.
-  u64(hardness) * reach_slots + (reach_slots - 1 - @reach_index)
-}
-
-// The key has to be 0, or come from `Located.key`.
-pub fn from_key(key: u64) -> Located? {
-  if key == 0 { return none }
-
-  hardness = Int(key / reach_slots)
-  obstacle: Obstacle = if hardness <= max_easy_class {
-    :rapid(u8(hardness))
-  } else if hardness <= max_portage_hardness {
-    :portage(u32(hardness - max_easy_class))
-  } else {
-    :rapid(u8(hardness - max_portage_hardness))
-  }
-
-  Located { obstacle, reach_index: u32(reach_slots - 1 - key % reach_slots) }
 }
 
 spec fn is_harder(a: Obstacle, b: Obstacle) -> Bool {
@@ -57,8 +28,81 @@ spec fn is_harder(a: Obstacle, b: Obstacle) -> Bool {
   }
 }
 
-// The harder of two obstacles has the larger key, wherever they are.
-pub proof fn keys_rank_obstacles(a: Located, b: Located) {
-  claim if is_harder(a.obstacle, b.obstacle) { a.key() > b.key() }
-  claim if a.obstacle == b.obstacle and a.reach_index < b.reach_index { a.key() > b.key() }
+// The harder of two obstacles has the larger number, and only equal ones have the same.
+pub proof fn hardness_ranks_obstacles(a: Obstacle, b: Obstacle) {
+  claim is_harder(a, b) == (a.hardness() > b.hardness())
+  claim (a == b) == (a.hardness() == b.hardness())
+}
+
+// An obstacle between two landings. Equal obstacles are of one `kind`.
+pub data Located { upper: u32, lower: u32, kind: u32 }
+
+// The first kinds are the classes of rapid, and the rest are the map's lengths of portage.
+const rapid_kinds = 6
+
+pub inline fn Located.is_rapid(self) -> Bool { @kind < rapid_kinds }
+
+// A map's obstacles, in its order.
+pub type Obstacles { pub readonly items: List<Located> = [], portage_lengths: Set<Length> = Set() }
+
+pub fn Obstacles.new() -> Obstacles { Obstacles {} }
+
+pub inline fn Obstacles.add(edit self, upper: u32, lower: u32, obstacle: Obstacle) {
+  kind = match obstacle {
+    :rapid(class) => Int(class) - 1
+    :portage(length) => {
+      known = @portage_lengths.position(length) else @portage_lengths.size
+      if known == @portage_lengths.size { @portage_lengths.add(length) }
+      rapid_kinds + known
+    }
+  }
+
+  @items.push(Located { upper, lower, kind: u32(kind) })
+}
+
+pub inline fn Obstacles.of_kind(self, kind: Int) -> Obstacle {
+  if kind < rapid_kinds {
+    :rapid(u8(kind + 1))
+  } else {
+    :portage(@portage_lengths.key_at(kind - rapid_kinds))
+  }
+}
+
+// An obstacle's place among all of a map's, from 1 for the easiest. 0 stands for no obstacle. Of
+// equals, the first in the map is the highest, so a tie doesn't depend on a trip's direction.
+pub type Grade = u32
+
+// A map's obstacles by grade, and the words that introduce each kind.
+pub type Graded { pub readonly items: List<Located>, pub readonly labels: NameList }
+
+// Also returns each obstacle's grade, in the map's order. This is a counting sort.
+pub fn Obstacles.graded(self) -> (Graded, List<Grade>) {
+  kinds = List.filled_by(rapid_kinds + @portage_lengths.size, kind => @of_kind(kind))
+  var highest_free = List.filled(kinds.size, u32(0)), total: u32 = 0
+  for item in @items { highest_free[item.kind] += 1 }
+  for kind in kinds.sorted_indexes((a, b) => a.hardness() < b.hardness()) {
+    total += highest_free[kind]
+    highest_free[kind] = total
+  }
+
+  var items = List.filled(@items.size + 1, Located { upper: 0, lower: 0, kind: 0 })
+  var grades = List.filled(@items.size, u32(0))
+  for index, item in @items {
+    grades[index] = highest_free[item.kind]
+    items[grades[index]] = item
+    highest_free[item.kind] -= 1
+  }
+
+  var labels = NameList.new()
+  for kind in kinds { labels.push(kind.label()) }
+  (Graded { items, labels }, grades)
+}
+
+const class_numerals: List<Text> = ["I", "II", "III", "IV", "V", "VI"]
+
+fn Obstacle.label(self) -> Text {
+  match self {
+    :rapid(class) => "class {class_numerals[class - 1]} rapid between "
+    :portage(length) => "{distance.text(length)} portage between "
+  }
 }

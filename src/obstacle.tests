@@ -1,8 +1,25 @@
-test "a key reads back as its obstacle" (located: Located) {
-  expect from_key(located.key()) == located
+// Puts obstacle i below landing i.
+fn listed(plain: [Obstacle]) -> Obstacles {
+  var obstacles = Obstacles.new()
+  for i, obstacle in plain { obstacles.add(u32(i), u32(i + 1), obstacle) }
+  obstacles
 }
 
-test "obstacles rank in this order, wherever they are" (a: ReachIndex, b: ReachIndex) {
+test "a grade reads back as its obstacle, and a tie goes to the first" (some_of: List<Obstacle>) {
+  plain = some_of + some_of
+  obstacles = listed(plain)
+  (graded, grades) = obstacles.graded()
+  for i, obstacle in plain {
+    located = graded.items[grades[i]]
+    expect grades[i] > 0 and located.upper == i and obstacles.of_kind(located.kind) == obstacle
+    expect graded.labels.text(located.kind) == obstacle.label().bytes
+    for j in 0..i {
+      expect (grades[j] > grades[i]) == (plain[j].hardness() >= obstacle.hardness())
+    }
+  }
+}
+
+test "obstacles rank in this order, wherever they are" {
   rising: List<Obstacle> = [
     :rapid(1),
     :rapid(2),
@@ -15,9 +32,6 @@ test "obstacles rank in this order, wherever they are" (a: ReachIndex, b: ReachI
     :rapid(6),
   ]
 
-  for i in 1..rising.size {
-    easier = Located { obstacle: rising[i - 1], reach_index: a }
-    harder = Located { obstacle: rising[i], reach_index: b }
-    expect easier.key() < harder.key()
-  }
+  expect listed(rising).graded().1 == [1, 2, 3, 4, 5, 6, 7, 8, 9]
+  expect listed(rising.reversed()).graded().1 == [9, 8, 7, 6, 5, 4, 3, 2, 1]
 }

@@ -2,12 +2,10 @@
 import ./days { Plan }
 import ./distance { Length }
 import ./heavy_paths { HeavyPaths, Position }
-import ./obstacle { Located }
+import ./obstacle { Grade }
 import ./printing { add_distance, add_name, add_number, add_padded_number }
 import ./river { River }
 import ./survey { Survey }
-
-const class_numerals: List<Text> = ["I", "II", "III", "IV", "V", "VI"]
 
 pub fn add_summary(edit out: List<u8>, river: River, start: Position, finish: Position) {
   summary = river.summary(start, finish)
@@ -31,7 +29,7 @@ pub fn add_summary(edit out: List<u8>, river: River, start: Position, finish: Po
   out.extend("\n  carried     ")
   add_distance(edit out, summary.carried)
   out.extend("\n  hardest     ")
-  add_hardest(edit out, river.map, summary.hardest())
+  add_hardest(edit out, river, summary.hardest)
   out.push('\n')
 }
 
@@ -39,17 +37,14 @@ inline fn add_landing(edit out: List<u8>, river: River, position: Position) {
   add_name(edit out, river.map.names.list, river.paths.landings[position])
 }
 
-fn add_hardest(edit out: List<u8>, map: Survey, hardest: Located?) {
-  located = hardest else return out.extend("none")
-  reach = map.reaches[located.reach_index]
-  match located.obstacle {
-    :rapid(class) => out.extend("class {class_numerals[class - 1]} rapid between ")
-    :portage(length) => out.extend("{distance.text(length)} portage between ")
-  }
+inline fn add_hardest(edit out: List<u8>, river: River, hardest: Grade) {
+  if hardest == 0 { return out.extend("none") }
 
-  add_name(edit out, map.names.list, reach.upper)
+  located = river.obstacles.items[hardest]
+  add_name(edit out, river.obstacles.labels, located.kind)
+  add_name(edit out, river.map.names.list, located.upper)
   out.extend(" and ")
-  add_name(edit out, map.names.list, reach.lower)
+  add_name(edit out, river.map.names.list, located.lower)
 }
 
 pub fn add_plan(edit out: List<u8>, river: River, plan: Plan, limit: Length) {

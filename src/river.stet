@@ -1,27 +1,30 @@
 // A river system, packed into arrays in the order of its heavy paths. A trip is a few ranges of
 // those, so it's summarized without walking its reaches.
-import ./bit_vector { BitVector }
+import ./bit_vector { BitVectors, Bits }
+import ./block_max { BlockMax }
 import ./heavy_paths { HeavyPaths, Position, Span }
-import ./obstacle { Located }
-import ./range_max { RangeMax }
+import ./obstacle { Grade, Graded }
 import ./running_sum { RunningSum }
 import ./stops { Campsite, Stops }
 import ./survey { Survey }
 
+// What each of a river's bit vectors marks.
+const rapid_bits = 0
+const portage_bits = 1
+const campsite_bits = 2
+
 pub type River {
   pub readonly map: Survey,
   pub readonly paths: HeavyPaths,
+  pub readonly obstacles: Graded,
 
   // These have an item for each position.
   meters: RunningSum,
   rootward_meters: RunningSum,  // This counts only the reaches that flow toward the root.
-  rapids: BitVector,
-  portages: BitVector,
-  campsites: BitVector,
+  marks: BitVectors,
 
-  // These have an item for each rapid, portage or campsite, which its bit vector's rank finds.
-  rapid_keys: RangeMax,
-  portage_keys: RangeMax,
+  // These have an item for each obstacle, portage or campsite, which the bit vectors' ranks find.
+  grades: BlockMax,
   carried_meters: RunningSum,
   campsite_marks: List<Campsite>,
 }
@@ -36,49 +39,51 @@ pub data Summary {
   portages: Int = 0,
   carried: Int = 0,
   campsites: Int = 0,
-  hardest_key: u64 = 0,
+  hardest: Grade = 0,
 }
-
-pub fn Summary.hardest(self) -> Located? { obstacle.from_key(@hardest_key) }
 
 pub fn River.new(take map: Survey) -> River {
   paths = HeavyPaths.new(map)
-  var is_campsite = List.filled(map.landing_count(), false)
-  for landing in map.campsites { is_campsite[landing] = true }
-
+  count = map.landing_count()
   var meters = RunningSum.new(), rootward_meters = RunningSum.new()
-  var rapids = BitVector.new(), portages = BitVector.new(), campsites = BitVector.new()
-  var rapid_keys = List<u64>(), portage_keys = List<u64>(), carried_meters = RunningSum.new()
   for position, landing in paths.landings {
-    campsites.push(is_campsite[landing])
     if position == 0 {
       // The root has no reach.
       meters.push(0)
       rootward_meters.push(0)
-      rapids.push(false)
-      portages.push(false)
       continue
     }
 
-    reach_index = paths.reach_index(u32(position))
-    reach = map.reaches[reach_index]
+    reach = map.reaches[paths.reach_index(u32(position))]
     meters.push(reach.length)
     rootward_meters.push(if reach.upper == landing { reach.length } else { 0 })
-    rapids.push(reach.rapid is not none)
-    portages.push(reach.portage is not none)
-    if reach.rapid is some(class) {
-      rapid_keys.push(Located { obstacle: :rapid(class), reach_index }.key())
-    }
-
-    if reach.portage is some(carried) {
-      portage_keys.push(Located { obstacle: :portage(carried), reach_index }.key())
-      carried_meters.push(carried)
-    }
   }
 
+  var bits = [Bits.zeros(count); bit_vector.vector_count]
+  for landing in map.campsites { bits[campsite_bits].set(paths.position(landing)) }
+  positions =
+    map.obstacles.items.map(item => max(paths.position(item.upper), paths.position(item.lower)))
+  for index, item in map.obstacles.items {
+    bits[if item.is_rapid() { rapid_bits } else { portage_bits }].set(positions[index])
+  }
+
+  marks = BitVectors.new(bits)
+  (obstacles, listed_grades) = map.obstacles.graded()
+  var grades = List.filled(positions.size, u32(0))
+  var carries = List.filled(marks.rank(portage_bits, count - 1), u32(0))
+  for index, item in map.obstacles.items {
+    position = positions[index]
+    portages = marks.rank(portage_bits, position - u32(item.is_rapid()))
+    grades[marks.rank(rapid_bits, position) + portages - 1] = listed_grades[index]
+    if map.obstacles.of_kind(item.kind) is :portage(length) { carries[portages - 1] = length }
+  }
+
+  var carried_meters = RunningSum.new()
+  for length in carries { carried_meters.push(length) }
+
   var campsite_marks = List<Campsite>()
-  for position in 0..campsites.size {
-    if campsites.get(position) {
+  for position in 0..count {
+    if marks.get(campsite_bits, position) {
       campsite_marks.push(Campsite { position: u32(position), mark: meters.before(position + 1) })
     }
   }
@@ -86,16 +91,18 @@ pub fn River.new(take map: Survey) -> River {
   River {
     map,
     paths,
+    obstacles,
     meters,
     rootward_meters,
-    rapids,
-    portages,
-    campsites,
-    rapid_keys: RangeMax.new(rapid_keys),
-    portage_keys: RangeMax.new(portage_keys),
+    marks,
+    grades: BlockMax.new(grades),
     carried_meters,
     campsite_marks,
   }
+}
+
+fn River.ones_before(self, vector: Int, end: Position) -> Size {
+  if end == 0 { 0 } else { @marks.rank(vector, end - 1) }
 }
 
 pub fn River.find(self, name: Str) -> Position? { @paths.position(try @map.find(name)) }
@@ -121,8 +128,8 @@ pub fn River.summary(self, start: Position, finish: Position) -> Summary {
     carried: first.carried + second.carried,
     campsites: first.campsites
       + second.campsites
-      + Int(meeting != start and meeting != finish and @campsites.get(meeting)),
-    hardest_key: max(first.hardest_key, second.hardest_key),
+      + Int(meeting != start and meeting != finish and @marks.get(campsite_bits, meeting)),
+    hardest: max(first.hardest, second.hardest),
   }
 }
 
@@ -140,19 +147,18 @@ fn River.toward_root(self, start: Position, ancestor: Position) -> Summary {
     summary.distance += @meters.between(span.first, span.end)
     summary.downstream += @rootward_meters.between(span.first, span.end)
     summary.reaches += span.end - span.first
-    summary.campsites += @campsites.rank(min(span.end, start)) - @campsites.rank(span.first)
+    summary.campsites += @campsites_between(span.first, min(span.end, start)).size
 
-    first_rapid = @rapids.rank(span.first)
-    end_rapid = @rapids.rank(span.end)
+    first_rapid = @ones_before(rapid_bits, span.first)
+    end_rapid = @ones_before(rapid_bits, span.end)
     summary.rapids += end_rapid - first_rapid
-    summary.hardest_key = max(summary.hardest_key, @rapid_keys.between(first_rapid, end_rapid))
 
-    first_portage = @portages.rank(span.first)
-    end_portage = @portages.rank(span.end)
+    first_portage = @ones_before(portage_bits, span.first)
+    end_portage = @ones_before(portage_bits, span.end)
     summary.portages += end_portage - first_portage
     summary.carried += @carried_meters.between(first_portage, end_portage)
-    summary.hardest_key =
-      max(summary.hardest_key, @portage_keys.between(first_portage, end_portage))
+    hardest = @grades.between(first_rapid + first_portage, end_rapid + end_portage)
+    summary.hardest = max(summary.hardest, hardest)
   })
 
   summary.upstream = summary.distance - summary.downstream
@@ -183,5 +189,5 @@ pub fn River.stops(self, start: Position, finish: Position) -> Stops {
 }
 
 fn River.campsites_between(self, first: Position, end: Position) -> [Campsite] {
-  @campsite_marks[@campsites.rank(first)..@campsites.rank(end)]
+  @campsite_marks[@ones_before(campsite_bits, first)..@ones_before(campsite_bits, end)]
 }

@@ -13,6 +13,13 @@ fn River.landing(self, number: Int) -> Position {
   @find("L{number}") else panic("the model names every landing")
 }
 
+fn River.described(self, grade: Grade) -> Text? {
+  if grade == 0 { return none }
+  located = @obstacles.items[grade]
+  label = @obstacles.labels.text(located.kind).utf8_lossy()
+  "{label}{@map.name(located.upper)} and {@map.name(located.lower)}"
+}
+
 test "a summary is what walking every reach gives" (shape: Shape, size: u8, seed: Int) {
   system = model.generate(shape, Int(size) + 1, seed)
   each_trip(system, (river, start, finish) => {
@@ -28,15 +35,18 @@ test "a summary is what walking every reach gives" (shape: Shape, size: u8, seed
       portages: reaches.count(reach => reach.carried is not none),
       carried: reaches.sum(reach => reach.carried else 0),
       campsites: steps.count(step => step.to != finish and system.has_campsite[step.to]),
-      hardest_key: summary.hardest_key,
+      hardest: summary.hardest,
     }
 
-    hardest = summary.hardest().map(located => match located.obstacle {
-      :rapid(class) => model.Hardest.rapid(located.reach_index, class)
-      :portage(length) => model.Hardest.portage(located.reach_index, length)
-    })
+    expect river.described(summary.hardest) == system.hardest(steps).map(hardest => {
+      (reach, what) = match hardest {
+        :rapid(at, class) => (at, "class {["I", "II", "III", "IV", "V", "VI"][class - 1]} rapid")
+        :portage(at, meters) => (at, "0.00{meters} km portage")
+      }
 
-    expect hardest == system.hardest(steps)
+      (upper, lower) = system.ends(reach)
+      "{what} between L{upper} and L{lower}"
+    })
   })
 }
 

@@ -3,7 +3,7 @@ import ./blocks
 import ./distance { Length }
 import ./map_lines { MapPart, Mistake }
 import ./names { Names }
-import ./obstacle { RapidClass }
+import ./obstacle { Obstacles }
 
 // Ids, and the positions that are made from them, fit in 31 bits.
 pub const max_landings = 1 << 31
@@ -11,19 +11,14 @@ pub const max_landings = 1 << 31
 // Landings are numbered in the order that the map first names them.
 pub type LandingId = u32
 
-// The water from one landing down to the next. A portage is a part of its length.
-pub data Reach {
-  upper: LandingId,
-  lower: LandingId,
-  length: Length,
-  rapid: RapidClass? = none,
-  portage: Length? = none,
-}
+// The water from one landing down to the next.
+pub data Reach { upper: LandingId, lower: LandingId, length: Length }
 
 // Only a Surveyor makes a Survey, so its reaches join all of its landings, and have no loop.
 pub type Survey {
   pub readonly names: Names,
   pub readonly reaches: List<Reach>,
+  pub readonly obstacles: Obstacles,
   pub readonly campsites: List<LandingId>,
 }
 
@@ -65,7 +60,7 @@ pub type Surveyor {
 // The map's size in bytes is only used to guess how many landings it has.
 pub fn Surveyor.new(map_size: Size) -> Surveyor {
   Surveyor {
-    survey: Survey { names: Names.new(), reaches: [], campsites: [] },
+    survey: Survey { names: Names.new(), reaches: [], obstacles: Obstacles.new(), campsites: [] },
     groups: Groups { leaders: [] },
     map_size,
   }
@@ -80,7 +75,6 @@ pub fn Surveyor.add(edit self, part: MapPart) {
     @groups.leaders.push(u32(landing))
   }
 
-  first_reach = @survey.reaches.size
   for reach in part.reaches {
     if reach.lower >= ids.size { break }
     (upper, lower) = (ids[reach.upper], ids[reach.lower])
@@ -91,11 +85,8 @@ pub fn Surveyor.add(edit self, part: MapPart) {
   if part.name_lines.get(ids.size) is some(line) { fail @error(line, :too_many_landings) }
   if part.mistake is some(mistake) { fail @error(part.line_count, mistake) }
   for (index, found) in part.obstacles {
-    edit reach = @survey.reaches[first_reach + index]
-    match found {
-      :rapid(class) => reach.rapid = class
-      :portage(length) => reach.portage = length
-    }
+    reach = part.reaches[index]
+    @survey.obstacles.add(ids[reach.upper], ids[reach.lower], found)
   }
 
   for mention in part.campsites { @survey.campsites.push(ids[mention]) }

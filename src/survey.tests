@@ -15,10 +15,13 @@ test "a map's lines can be in any order" {
   expect survey.landing_count() == 3 and survey.campsites == [0]
   expect survey.name(2) == "Baie-Sainte-Thérèse"
   expect survey.find("Loon Lake") == 1 and survey.find("loon lake") is none
-  expect survey.reaches == [
-    Reach { upper: 1, lower: 0, length: 6500, rapid: 2, portage: 400 },
-    Reach { upper: 0, lower: 2, length: 900 },
-  ]
+  expect survey.reaches
+    == [Reach { upper: 1, lower: 0, length: 6500 }, Reach { upper: 0, lower: 2, length: 900 }]
+
+  found = survey.obstacles.items.map(
+    item => (item.upper, item.lower, survey.obstacles.of_kind(item.kind))
+  )
+  expect found == [(1, 0, :rapid(2)), (1, 0, :portage(400))]
 }
 
 test "a file from Windows reads the same" {
