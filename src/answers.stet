@@ -2,9 +2,9 @@
 import ./blocks { Block }
 import ./days
 import ./distance { Length }
-import ./heavy_paths { Position }
 import ./report
 import ./river { River }
+import ./survey { LandingId }
 
 pub type BadInput { pub message: Text }
 
@@ -58,17 +58,19 @@ pub fn to_lines(river: River, block: Block, start: Size) -> Answers {
   answers
 }
 
-fn find_landing(river: River, name: Str) -> Position {
-  river.find(name) else fail BadInput { message: "the map has no landing named \"{name}\"" }
+fn find_landing(river: River, name: Str) -> LandingId {
+  river.names.find(name) else fail BadInput { message: "the map has no landing named \"{name}\"" }
 }
 
 fn Answers.add_trip(edit self, river: River, from: Str, to: Str, day_limit: Length?) {
   start = find_landing(river, from)
   finish = find_landing(river, to)
-  report.add_summary(edit @text, river, start, finish)
+  search = river.search(river.position(start), river.position(finish))
+  summary = river.summary(river.position(start), river.position(finish), search)
+  report.add_summary(edit @text, river, start, finish, summary)
 
   limit = day_limit else return
-  plan = days.plan(river.stops(start, finish), limit)
+  plan = days.plan(river.stops(start, finish, search.meeting()), limit)
   report.add_plan(edit @text, river, plan, limit)
   if plan is :too_far(_) { @has_too_far = true }
 }

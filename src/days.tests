@@ -4,6 +4,8 @@ import ./survey
 
 type SmallLimit = u32 where 1 <= it <= 60
 
+fn name(river: River, stop: Stop) -> Text { river.names.list.text(stop.landing).utf8_lossy() }
+
 // Tries every way to end the days. Returns none if no way keeps to the limit.
 fn fewest_days(marks: [Int], limit: Int) -> Int? {
   var fewest: List<Int?> = [0]
@@ -27,15 +29,16 @@ test "a plan has the fewest days within the limit, or else names every gap" (
   for start in [0, 1, finish / 2, finish - 1, finish] {
     walked = system.stops(start, finish)
     marks = walked.map(((_, meters)) => meters)
-    stops = river.stops(try river.find("L{start}"), try river.find("L{finish}"))
+    (from, to) = (try river.names.find("L{start}"), try river.names.find("L{finish}"))
+    stops = river.stops(from, to, river.search(river.position(from), river.position(to)).meeting())
     match plan(stops, limit) {
       :days(days) => {
         expect days.size == fewest_days(marks, limit)
 
         var here = 0
         for day in days {
-          end = try walked.find_where(((landing, _)) => "L{landing}" == river.name(day.to.position))
-          expect river.name(day.from.position) == "L{walked[here].0}"
+          end = try walked.find_where(((landing, _)) => "L{landing}" == name(river, day.to))
+          expect name(river, day.from) == "L{walked[here].0}"
           expect 0 < day.meters() <= limit and day.meters() == marks[end] - marks[here]
           here = end
         }
@@ -53,9 +56,8 @@ test "a plan has the fewest days within the limit, or else names every gap" (
           }
         }
 
-        expect expected == gaps.map(
-          gap => ("{river.name(gap.from.position)}", "{river.name(gap.to.position)}", gap.meters())
-        )
+        expect expected
+          == gaps.map(gap => ("{name(river, gap.from)}", "{name(river, gap.to)}", gap.meters()))
       }
     }
   }

@@ -7,164 +7,137 @@
 // Each landing gets a position, so that a path's landings are consecutive and a landing comes after
 // its parent. A position also stands for the reach between its landing and that parent. So a
 // stretch of a path is a range in any array that's ordered by position.
-import ./survey { LandingId, Reach, Survey }
 
 // The root's is 0, and it has no reach.
 pub type Position = u32
 
-// The positions from `first` up to but not including `end`, all on one heavy path.
-pub data Span { first: Position, end: Position }
+// A landing needs no list of its reaches. It keeps the XOR of their lengths and of their links, so
+// once all but its parent's have been removed, those are the parent's. A link is twice the id of
+// the landing at the other end, plus 1 if the water flows there.
+pub data Node { degree: u32 = 0, links: u32 = 0, lengths: u32 = 0 }
 
-// Where a position's path begins, and the parent of that, which is 0 for the root's own path. They
-// are side by side so that changing paths takes one read from memory.
-data Link { head: Position, junction: Position }
-
-pub type HeavyPaths {
-  links: List<Link>,
-  positions: List<Position>,
-  pub readonly landings: List<LandingId>,
-  reach_indexes: List<u32>,
+pub inline fn Node.add(edit self, neighbor: u32, flows_there: Bool, length: u32) {
+  @degree += 1
+  @toggle(neighbor, flows_there, length)
 }
 
-pub fn HeavyPaths.new(survey: Survey) -> HeavyPaths {
-  count = survey.landing_count()
-  root = first_outlet(survey)
-  var nodes = connect(survey.reaches, count)
-  order = hang_from(root, edit nodes)
-
-  var paths = HeavyPaths {
-    links: [],
-    positions: List.filled(count, u32(0)),
-    landings: [],
-    reach_indexes: [],
-  }
-
-  paths.add_path(nodes, root, 0)
-  for landing in reverse order {
-    parent = nodes[landing].neighbors
-    if nodes[parent].heavy != landing { paths.add_path(nodes, landing, paths.positions[parent]) }
-  }
-
-  paths
+inline fn Node.remove(edit self, neighbor: u32, flows_there: Bool, length: u32) {
+  @degree -= 1
+  @toggle(neighbor, flows_there, length)
 }
 
-pub fn HeavyPaths.position(self, landing: LandingId) -> Position { @positions[landing] }
-
-// Returns where a position's reach is in the survey's list.
-pub fn HeavyPaths.reach_index(self, position: Position) -> u32 {
-  require position > 0
-
-  @reach_indexes[position]
+inline fn Node.toggle(edit self, neighbor: u32, flows_there: Bool, length: u32) {
+  @links ^= 2 * neighbor + u32(flows_there)
+  @lengths ^= length
 }
 
-// Lists the whole paths, beginning with the root's.
-pub fn HeavyPaths.all(self) -> List<Span> {
-  var paths = List<Span>()
-  for position, link in @links {
-    if link.head == position { paths.push(Span { first: link.head, end: link.head }) }
-    paths[paths.size - 1].end += 1
-  }
+// These two only make sense in a HeavyPaths, where `lengths` is that of the reach to the parent.
+pub inline fn Node.parent(self) -> u32 { @links / 2 }
+pub inline fn Node.flows_to_parent(self) -> Bool { @links % 2 == 1 }
 
-  paths
-}
+// The positions from `head` up to but not including `end`. The junction is the head's parent, which
+// is 0 for the root's own path.
+pub data HeavyPath { head: Position, end: Position, junction: Position }
 
-// Returns where the ways from two positions to the root join (their lowest common ancestor).
-pub fn HeavyPaths.meeting(self, a: Position, b: Position) -> Position {
-  var low = min(a, b), high = max(a, b)
+// The paths are in the order of their positions, and the other two lists in that of landings' ids.
+pub data HeavyPaths { paths: List<HeavyPath>, positions: List<Position>, nodes: List<Node> }
 
-  // They can't meet after `low`, so a path that begins after it can be skipped whole.
-  while @links[high].head > low {
-    junction = @links[high].junction
-    (low, high) = (min(low, junction), max(low, junction))
-  }
-
-  low
-}
-
-// Visits the reaches from `start` to `ancestor` in that order, a path at a time. The ancestor has
-// to be on the way from `start` to the root, and no span includes it.
-pub inline fn HeavyPaths.each_span(self, start: Position, ancestor: Position, visit: fn(Span)) {
-  var at = start
-  while at > ancestor {
-    link = @links[at]
-    visit(Span { first: max(link.head, ancestor + 1), end: at + 1 })
-    at = link.junction
-  }
-}
-
-fn HeavyPaths.add_path(edit self, nodes: [Node], top: LandingId, junction: Position) {
-  link = Link { head: u32(@links.size), junction }
-  var landing = top
-  loop {
-    @positions[landing] = u32(@links.size)
-    @links.push(link)
-    @landings.push(landing)
-    @reach_indexes.push(nodes[landing].reaches)
-    if nodes[landing].size == 1 { return }
-    landing = nodes[landing].heavy
-  }
-}
-
-// A landing, while the tree is being built. It needs no list of its neighbors: it keeps the XOR of
-// their ids, and of their reaches' indexes, so once only its parent is left, those are the
-// parent's.
-data Node {
-  degree: u32 = 0,
-  neighbors: u32 = 0,
-  reaches: u32 = 0,
-  size: u32 = 1,  // This counts itself and all the landings beyond it.
-  heavy: LandingId = 0,
-  heavy_size: u32 = 0,
-}
-
-// Links a node to a neighbor, or undoes that if it's done a second time.
-fn Node.toggle(edit self, neighbor: LandingId, reach_index: u32) {
-  @neighbors ^= neighbor
-  @reaches ^= reach_index
-}
-
-// Returns the first landing that no reach flows out of. Most systems have just one, their mouth.
-fn first_outlet(survey: Survey) -> LandingId {
-  var flows_on = List.filled(survey.landing_count(), false)
-  for reach in survey.reaches { flows_on[reach.upper] = true }
-  u32(flows_on.find(false) else panic("a survey has fewer reaches than landings"))
-}
-
-fn connect(reaches: [Reach], landing_count: Size) -> List<Node> {
-  var nodes = List.filled(landing_count, Node {})
-  for index, reach in reaches {
-    nodes[reach.upper].degree += 1
-    nodes[reach.upper].toggle(reach.lower, u32(index))
-    nodes[reach.lower].degree += 1
-    nodes[reach.lower].toggle(reach.upper, u32(index))
-  }
-
-  nodes
-}
-
-// Removes leaves until only the root is left, which gives each node its parent, size and heavy
-// child. Returns them in the order of their removal, so each is before its parent.
-fn hang_from(root: LandingId, edit nodes: [Node]) -> List<LandingId> {
-  var order = List<LandingId>()
-  for first in 0..nodes.size {
-    var landing = u32(first)
-    while landing != root and nodes[landing].degree == 1 {
-      nodes[landing].degree = 0
-      order.push(landing)
-
-      leaf = nodes[landing]
-      edit parent = nodes[leaf.neighbors]
-      parent.degree -= 1
-      parent.toggle(landing, leaf.reaches)
-      parent.size += leaf.size
-      if leaf.size > parent.heavy_size {
-        parent.heavy = landing
-        parent.heavy_size = leaf.size
-      }
-
-      landing = leaf.neighbors
+// The nodes have to make one tree, with at least one reach.
+pub fn HeavyPaths.new(take nodes: List<Node>, root: u32) -> HeavyPaths {
+  var tree = Tree { nodes, root, trails: [Trail {}], trail_of: List.filled(nodes.size, u32(0)) }
+  for landing in 0..tree.nodes.size {
+    if tree.trail_of[landing] == 0 and tree.nodes[landing].degree == 1 and landing != root {
+      tree.remove_from(u32(landing))
     }
   }
 
-  order
+  tree.laid_out()
+}
+
+// A heavy path while it grows from its leaf. All but `fork_size` are as of its last fork.
+data Trail {
+  length: u32 = 0,
+  size: u32 = 0,  // This counts the landings on it, and beyond it.
+  fork: u32 = 0,
+  removed: u32 = 0,    // This counts the landings that had been removed when it got there.
+  fork_size: u32 = 0,  // This counts the landings of all the trails that have got to its fork.
+}
+
+// The system while its landings are removed, from the leaves in. `trail_of` has the trail that each
+// is on, or for a fork the largest to get there so far, or else 0. Once a landing is removed, its
+// `degree` is used for how far along its trail it is.
+type Tree {
+  nodes: List<Node>,
+  root: u32,
+  trails: List<Trail>,
+  trail_of: List<u32>,
+  removed: u32 = 0,
+}
+
+// Removes a leaf, and then each landing that this makes a leaf.
+fn Tree.remove_from(edit self, leaf: u32) {
+  var landing = leaf, node = @nodes[leaf], trail = u32(@trails.size), length: u32 = 0, size: u32 = 0
+  @trails.push(Trail {})
+  loop {
+    @nodes[landing].degree = length
+    @trail_of[landing] = trail
+    length += 1
+    size += 1
+    @removed += 1
+
+    parent = node.parent()
+    var above = @nodes[parent]
+    above.remove(landing, not node.flows_to_parent(), node.lengths)
+    @nodes[parent] = above
+    is_kept = above.degree > 1 or parent == @root
+    if is_kept or @trail_of[parent] != 0 {
+      @trails[trail] = Trail { length, size, fork: parent, removed: @removed }
+      rival = @trail_of[parent]
+      fork_size = @trails[rival].fork_size + size
+      if size <= @trails[rival].size { trail = rival }
+      @trails[trail].fork_size = fork_size
+      @trail_of[parent] = trail
+      if is_kept { return }
+      (length, size) = (@trails[trail].length, fork_size)
+    }
+
+    (landing, node) = (parent, above)
+  }
+}
+
+fn Tree.laid_out(take self) -> HeavyPaths {
+  Tree { nodes, root, trails, trail_of, removed } = take self
+  var all_nodes = nodes, all_trails = trails, positions = trail_of
+  edit main = all_trails[positions[root]]
+  all_nodes[root] = Node { degree: main.length }
+  main.length += 1
+  main.removed = removed + 1
+
+  // A trail ends before the one that it joins does, so this order puts that one first.
+  var order = List.filled_by(all_trails.size - 1, i => u32(i + 1))
+  order.sort_by_int(trail => -Int(all_trails[trail].removed))
+  var ends = List.filled(all_trails.size, u32(0)), end: u32 = 0
+  for trail in order {
+    end += all_trails[trail].length
+    ends[trail] = end
+  }
+
+  for landing, node in all_nodes {
+    positions[landing] = ends[positions[landing]] - 1 - node.degree
+  }
+
+  paths = order.map(trail => HeavyPath {
+    head: ends[trail] - all_trails[trail].length,
+    end: ends[trail],
+    junction: positions[all_trails[trail].fork],
+  })
+
+  HeavyPaths { paths, positions, nodes: all_nodes }
+}
+
+// Returns the landing at each position.
+pub fn HeavyPaths.landings(self) -> List<u32> {
+  var landings = List.filled(@positions.size, u32(0))
+  for landing, position in @positions { landings[position] = u32(landing) }
+  landings
 }

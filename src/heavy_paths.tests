@@ -1,41 +1,40 @@
 import ./model { Shape }
+import ./survey
 
 test "a path takes the branch with the most landings, and not the longest one" {
   map = survey.parse("C > B, 9 km\nB > Sea, 9 km\nX > Fork, 1 m\nY > Fork, 1 m\nFork > Sea, 1 m")
 
-  paths = HeavyPaths.new(map)
-  names = paths.all().map(path => paths.landings[path.first..path.end].map(id => map.name(id)))
-  expect names == [["Sea", "Fork", "X"], ["Y"], ["B", "C"]]
+  layout = HeavyPaths.new(map.nodes, map.root)
+  names = layout.landings().map(id => map.names.list.text(id).utf8_lossy())
+  expect layout.paths.map(path => names[path.head..path.end].list())
+    == [["Sea", "Fork", "X"], ["Y"], ["B", "C"]]
 }
 
-test "a trip's spans are its reaches in order, on only a few paths" (
+test "the way to the root is a landing's reaches in order, on only a few paths" (
   shape: Shape,
   size: u8,
   seed: Int,
 ) {
   system = model.generate(shape, Int(size) + 1, seed)
   map = survey.parse(system.map())
-  paths = HeavyPaths.new(map)
-  count = map.landing_count()
-  for start in 0..count {
-    finish = (start * 7 + 3) % count
-    a = paths.position(try map.find("L{start}"))
-    b = paths.position(try map.find("L{finish}"))
-    meeting = paths.meeting(a, b)
-    expect reaches_between(paths, a, meeting) + reaches_between(paths, b, meeting).reversed()
-      == system.walk(start, finish).map(step => step.reach)
+  layout = HeavyPaths.new(map.nodes, map.root)
+  landings = layout.landings()
+  numbers = landings.filter_map(id => map.names.list.text(id)[1..].to_int())
+  for start, number in numbers {
+    var at = start, path_count = 1
+    for step in system.walk(number, numbers[0]) {
+      node = layout.nodes[landings[at]]
+      expect node.lengths == system.meters(step) and node.flows_to_parent() == step.is_downstream
 
-    var span_count = 0
-    paths.each_span(a, 0, _ => { span_count += 1 })
-    expect span_count <= u64(count).bit_width()
+      if layout.paths.first_where(path => path.head == at) is some(path) {
+        (at, path_count) = (path.junction, path_count + 1)
+      } else {
+        at -= 1
+      }
+
+      expect numbers[at] == step.to and landings[at] == node.parent()
+    }
+
+    expect at == 0 and path_count <= u64(numbers.size).bit_width()
   }
-}
-
-fn reaches_between(paths: HeavyPaths, start: Position, ancestor: Position) -> List<Int> {
-  var reaches = List<Int>()
-  paths.each_span(start, ancestor, span => {
-    for position in reverse span.first..span.end { reaches.push(paths.reach_index(u32(position))) }
-  })
-
-  reaches
 }

@@ -109,8 +109,8 @@ fn run(command: Command) -> u8 {
     :trips(file) => answer_input(River.new(read_map(file.path())))
     :paths(file) => {
       map = read_map(file.path())
-      var out = ""
-      report.add_paths(edit out, map, HeavyPaths.new(map))
+      var out = List<u8>()
+      report.add_paths(edit out, map.names.list, HeavyPaths.new(map.nodes, map.root))
       io.with_stdout(add => add(out))
       0
     }

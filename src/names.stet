@@ -62,6 +62,8 @@ fn long_hash(text: [u8]) -> u32 {
 // This is more than `max_short_size` for a long name.
 pub inline fn Name.short_size(self) -> u8 { @bytes[size_at] }
 
+pub inline fn Name.value(self) -> u32 { @bytes.load_le32(value_at) }
+
 // `other` has to be short.
 pub inline fn Name.matches(self, other: Name) -> Bool {
   masks.bitmask_x32(k => @bytes[k] != other.bytes[k]) & ((1 << value_at) - 1) == 0
@@ -152,6 +154,16 @@ pub simd fn Names.add_all(edit self, more: NameList, hashes: [u32], most: Size) 
   }
 
   ids
+}
+
+pub fn Names.set_values(edit self, values: [u32]) {
+  require values.size == @size()
+
+  @list.items.parallel_chunks(1 << 14, (first, edit part) => {
+    for index in 0..part.size {
+      part[index].bytes.store_le32(value_at, values[first + index])
+    }
+  })
 }
 
 pub inline fn Names.prefetch_bucket(self, hash: u32) { @buckets.prefetch(@home(hash)) }

@@ -1,17 +1,23 @@
 // Words the answers. Each function adds whole lines to `out`.
 import ./days { Plan }
 import ./distance { Length }
-import ./heavy_paths { HeavyPaths, Position }
+import ./heavy_paths { HeavyPaths }
+import ./names { NameList }
 import ./obstacle { Grade }
 import ./printing { add_distance, add_name, add_number, add_padded_number }
-import ./river { River }
-import ./survey { Survey }
+import ./river { River, Summary }
+import ./survey { LandingId }
 
-pub fn add_summary(edit out: List<u8>, river: River, start: Position, finish: Position) {
-  summary = river.summary(start, finish)
-  add_landing(edit out, river, start)
+pub inline fn add_summary(
+  edit out: List<u8>,
+  river: River,
+  start: LandingId,
+  finish: LandingId,
+  summary: Summary,
+) {
+  add_name(edit out, river.names.list, start)
   out.extend(" to ")
-  add_landing(edit out, river, finish)
+  add_name(edit out, river.names.list, finish)
   out.extend("\n  distance    ")
   add_distance(edit out, summary.distance)
   out.extend("\n  downstream  ")
@@ -33,18 +39,14 @@ pub fn add_summary(edit out: List<u8>, river: River, start: Position, finish: Po
   out.push('\n')
 }
 
-inline fn add_landing(edit out: List<u8>, river: River, position: Position) {
-  add_name(edit out, river.map.names.list, river.paths.landings[position])
-}
-
 inline fn add_hardest(edit out: List<u8>, river: River, hardest: Grade) {
   if hardest == 0 { return out.extend("none") }
 
   located = river.obstacles.items[hardest]
   add_name(edit out, river.obstacles.labels, located.kind)
-  add_name(edit out, river.map.names.list, located.upper)
+  add_name(edit out, river.names.list, located.upper)
   out.extend(" and ")
-  add_name(edit out, river.map.names.list, located.lower)
+  add_name(edit out, river.names.list, located.lower)
 }
 
 pub fn add_plan(edit out: List<u8>, river: River, plan: Plan, limit: Length) {
@@ -54,7 +56,7 @@ pub fn add_plan(edit out: List<u8>, river: River, plan: Plan, limit: Length) {
       add_padded_number(edit out, index + 1)
       add_distance(edit out, day.meters())
       out.extend(" to ")
-      add_landing(edit out, river, day.to.position)
+      add_name(edit out, river.names.list, day.to.landing)
       out.push('\n')
     }
     :too_far(gaps) => {
@@ -65,9 +67,9 @@ pub fn add_plan(edit out: List<u8>, river: River, plan: Plan, limit: Length) {
         out.extend("  too far     ")
         add_distance(edit out, gap.meters())
         out.extend(" from ")
-        add_landing(edit out, river, gap.from.position)
+        add_name(edit out, river.names.list, gap.from.landing)
         out.extend(" to ")
-        add_landing(edit out, river, gap.to.position)
+        add_name(edit out, river.names.list, gap.to.landing)
         out.push('\n')
       }
     }
@@ -75,18 +77,16 @@ pub fn add_plan(edit out: List<u8>, river: River, plan: Plan, limit: Length) {
 }
 
 // Each path runs from its far end to the fork where it joins another, or else to the root.
-pub fn add_paths(edit out: Text, map: Survey, paths: HeavyPaths) {
-  for path in paths.all() {
-    out.add(map.name(paths.landings[path.end - 1]))
-    for position in reverse max(path.first, 1)..path.end {
-      reach = map.reaches[paths.reach_index(u32(position))]
-      if reach.upper == paths.landings[position] {
-        out.add(" > {map.name(reach.lower)}")
-      } else {
-        out.add(" < {map.name(reach.upper)}")
-      }
+pub fn add_paths(edit out: List<u8>, names: NameList, layout: HeavyPaths) {
+  landings = layout.landings()
+  for path in layout.paths {
+    add_name(edit out, names, landings[path.end - 1])
+    for position in reverse max(path.head, 1)..path.end {
+      node = layout.nodes[landings[position]]
+      out.extend(if node.flows_to_parent() { " > " } else { " < " })
+      add_name(edit out, names, node.parent())
     }
 
-    out.add("\n")
+    out.push('\n')
   }
 }

@@ -1,33 +1,80 @@
 // A river system, packed into arrays in the order of its heavy paths. A trip is a few ranges of
 // those, so it's summarized without walking its reaches.
+part packing
+
+import parallel
 import ./bit_vector { BitVectors, Bits }
 import ./block_max { BlockMax }
-import ./heavy_paths { HeavyPaths, Position, Span }
-import ./obstacle { Grade, Graded }
+import ./depths { Depths }
+import ./heavy_paths { HeavyPath, HeavyPaths, Position }
+import ./names { Names }
+import ./obstacle { Grade, Graded, Obstacles }
 import ./running_sum { RunningSum }
-import ./stops { Campsite, Stops }
-import ./survey { Survey }
+import ./stops { Campsites, Leg, Stops }
+import ./survey { LandingId, Survey }
 
-// What each of a river's bit vectors marks.
-const rapid_bits = 0
-const portage_bits = 1
-const campsite_bits = 2
+// What each of a river's bit vectors marks. A backward reach flows away from the root.
+const head_bits = 0
+const rapid_bits = 1
+const portage_bits = 2
+const campsite_bits = 3
+const backward_bits = 4
 
 pub type River {
-  pub readonly map: Survey,
-  pub readonly paths: HeavyPaths,
+  pub readonly names: Names,  // Each name's value is its landing's position.
   pub readonly obstacles: Graded,
 
   // These have an item for each position.
-  meters: RunningSum,
-  rootward_meters: RunningSum,  // This counts only the reaches that flow toward the root.
   marks: BitVectors,
+  depths: Depths,
 
-  // These have an item for each obstacle, portage or campsite, which the bit vectors' ranks find.
-  grades: BlockMax,
+  // These have an item for each thing of their kind, which the bit vectors' ranks find.
+  paths: List<PathEntry>,
+  pub readonly campsites: Campsites,
   carried_meters: RunningSum,
-  campsite_marks: List<Campsite>,
+  backward_meters: RunningSum,
+  grades: BlockMax,
+
+  // For each path, this has a 0, and then the highest grade from its head to each of its obstacles.
+  hardest_so_far: List<Grade>,
 }
+
+// Counts and sums that take in a position: either all that come before it, or those on its way to
+// the root.
+data Totals {
+  reaches: u32,
+  rapids: u32,
+  portages: u32,
+  campsites: u32,
+  carried: Int,
+  backward: Int,
+}
+
+inline fn Totals.minus(self, other: Totals) -> Totals {
+  Totals {
+    reaches: @reaches - other.reaches,
+    rapids: @rapids - other.rapids,
+    portages: @portages - other.portages,
+    campsites: @campsites - other.campsites,
+    carried: @carried - other.carried,
+    backward: @backward - other.backward,
+  }
+}
+
+// A position, with the number of its path and the hardest obstacle from there to that path's head.
+data Place { position: Position, path: u32, hardest: Grade }
+
+// All that a trip needs of a heavy path, in one line of the cache.
+data PathEntry {
+  junction: Place,
+  first_campsite: u32,
+  junction_campsite_end: u32,
+  skipped: Totals,  // These are before its head, but not on its way to the root.
+  unused: [u32; 3] = [0; 3],
+}
+
+// The search for where the ways from two positions to the root join (their lowest common ancestor).
+pub type Search { ends: [Place; 2], hardest: Grade = 0 }
 
 // Distances are in meters. `campsites` leaves out the trip's own two ends.
 pub data Summary {
@@ -42,152 +89,161 @@ pub data Summary {
   hardest: Grade = 0,
 }
 
-pub fn River.new(take map: Survey) -> River {
-  paths = HeavyPaths.new(map)
-  count = map.landing_count()
-  var meters = RunningSum.new(), rootward_meters = RunningSum.new()
-  for position, landing in paths.landings {
-    if position == 0 {
-      // The root has no reach.
-      meters.push(0)
-      rootward_meters.push(0)
-      continue
-    }
+pub inline fn River.position(self, landing: LandingId) -> Position {
+  @names.list.items[landing].value()
+}
 
-    reach = map.reaches[paths.reach_index(u32(position))]
-    meters.push(reach.length)
-    rootward_meters.push(if reach.upper == landing { reach.length } else { 0 })
-  }
+inline fn River.path_at(self, position: Position) -> u32 {
+  u32(@marks.rank(head_bits, position) - 1)
+}
 
-  var bits = [Bits.zeros(count); bit_vector.vector_count]
-  for landing in map.campsites { bits[campsite_bits].set(paths.position(landing)) }
-  positions =
-    map.obstacles.items.map(item => max(paths.position(item.upper), paths.position(item.lower)))
-  for index, item in map.obstacles.items {
-    bits[if item.is_rapid() { rapid_bits } else { portage_bits }].set(positions[index])
-  }
+inline fn River.obstacle_end(self, position: Position) -> Size {
+  @marks.rank(rapid_bits, position) + @marks.rank(portage_bits, position)
+}
 
-  marks = BitVectors.new(bits)
-  (obstacles, listed_grades) = map.obstacles.graded()
-  var grades = List.filled(positions.size, u32(0))
-  var carries = List.filled(marks.rank(portage_bits, count - 1), u32(0))
-  for index, item in map.obstacles.items {
-    position = positions[index]
-    portages = marks.rank(portage_bits, position - u32(item.is_rapid()))
-    grades[marks.rank(rapid_bits, position) + portages - 1] = listed_grades[index]
-    if map.obstacles.of_kind(item.kind) is :portage(length) { carries[portages - 1] = length }
-  }
+inline fn River.place(self, position: Position) -> Place {
+  path = @path_at(position)
+  Place { position, path, hardest: @hardest_so_far[@obstacle_end(position) + path] }
+}
 
-  var carried_meters = RunningSum.new()
-  for length in carries { carried_meters.push(length) }
-
-  var campsite_marks = List<Campsite>()
-  for position in 0..count {
-    if marks.get(campsite_bits, position) {
-      campsite_marks.push(Campsite { position: u32(position), mark: meters.before(position + 1) })
-    }
-  }
-
-  River {
-    map,
-    paths,
-    obstacles,
-    meters,
-    rootward_meters,
-    marks,
-    grades: BlockMax.new(grades),
-    carried_meters,
-    campsite_marks,
+inline fn River.running_totals(self, position: Position) -> Totals {
+  portages = @marks.rank(portage_bits, position)
+  Totals {
+    reaches: position,
+    rapids: u32(@marks.rank(rapid_bits, position)),
+    portages: u32(portages),
+    campsites: u32(@marks.rank(campsite_bits, position)),
+    carried: @carried_meters.before(portages),
+    backward: @backward_meters.before(@marks.rank(backward_bits, position)),
   }
 }
 
-fn River.ones_before(self, vector: Int, end: Position) -> Size {
-  if end == 0 { 0 } else { @marks.rank(vector, end - 1) }
+inline fn River.totals_to_root(self, position: Position) -> Totals {
+  @running_totals(position).minus(@paths[@path_at(position)].skipped)
 }
 
-pub fn River.find(self, name: Str) -> Position? { @paths.position(try @map.find(name)) }
+// The search doesn't depend on the trip's direction.
+pub inline fn River.begin_search(self, a: Position, b: Position) -> Search {
+  Search { ends: [@place(min(a, b)), @place(max(a, b))] }
+}
 
-pub fn River.name(self, position: Position) -> Str { @map.name(@paths.landings[position]) }
+pub inline fn Search.is_done(self) -> Bool { @ends[0].path == @ends[1].path }
 
-pub fn River.summary(self, start: Position, finish: Position) -> Summary {
-  claim result.distance == result.downstream + result.upstream
+// The ways can't join on the later of their two paths, so this skips the rest of that one.
+pub inline fn River.advance(self, edit search: Search) {
+  later = Int(search.ends[1].path > search.ends[0].path)
+  search.hardest = max(search.hardest, search.ends[later].hardest)
+  search.ends[later] = @paths[search.ends[later].path].junction
+}
 
-  if start == finish { return Summary {} }
+pub fn River.search(self, a: Position, b: Position) -> Search {
+  var search = @begin_search(a, b)
+  while not search.is_done() { @advance(edit search) }
+  search
+}
+
+// The search has to be done.
+pub inline fn Search.meeting(self) -> Position { min(@ends[0].position, @ends[1].position) }
+
+// `search` is the finished one for these two positions.
+pub inline fn River.summary(self, start: Position, finish: Position, search: Search) -> Summary {
+  tested claim result.distance == result.downstream + result.upstream
 
   // The second half of the trip is the finish's way to the meeting, run backward.
-  meeting = @paths.meeting(start, finish)
-  first = @toward_root(start, meeting)
-  second = @toward_root(finish, meeting)
+  meeting = search.meeting()
+  shared = @totals_to_root(meeting)
+  first = @totals_to_root(start).minus(shared)
+  second = @totals_to_root(finish).minus(shared)
+  first_meters = @depths.get(start) - @depths.get(meeting)
+  second_meters = @depths.get(finish) - @depths.get(meeting)
+
+  // So far the campsites include the trip's ends, unless one is the meeting, and not the meeting.
+  campsites = Int(first.campsites)
+    + Int(second.campsites)
+    + Int(@marks.get(campsite_bits, meeting))
+    - Int(@marks.get(campsite_bits, start))
+    - Int(@marks.get(campsite_bits, finish) & (start != finish))
+
+  // The search stopped with its ends on one path, and the obstacles between those are still left.
+  farther = max(search.ends[0].position, search.ends[1].position)
   Summary {
-    distance: first.distance + second.distance,
-    downstream: first.downstream + second.upstream,
-    upstream: first.upstream + second.downstream,
-    reaches: first.reaches + second.reaches,
-    rapids: first.rapids + second.rapids,
-    portages: first.portages + second.portages,
+    distance: first_meters + second_meters,
+    downstream: first_meters - first.backward + second.backward,
+    upstream: second_meters - second.backward + first.backward,
+    reaches: Int(first.reaches) + second.reaches,
+    rapids: Int(first.rapids) + second.rapids,
+    portages: Int(first.portages) + second.portages,
     carried: first.carried + second.carried,
-    campsites: first.campsites
-      + second.campsites
-      + Int(meeting != start and meeting != finish and @marks.get(campsite_bits, meeting)),
-    hardest: max(first.hardest, second.hardest),
+    campsites,
+    hardest: max(search.hardest, @grades.between(@obstacle_end(meeting), @obstacle_end(farther))),
   }
 }
 
 // Going back the other way swaps upstream and downstream, and changes nothing else.
 pub proof fn reversing_swaps_directions(river: River, a: Position, b: Position) {
-  claim if river.summary(a, b) returns there and river.summary(b, a) returns back {
+  claim river.search(a, b) == river.search(b, a)
+  claim if river.search(a, b) returns search
+      and river.summary(a, b, search) returns there
+      and river.summary(b, a, search) returns back {
     back == Summary { ..there, downstream: there.upstream, upstream: there.downstream }
   }
 }
 
-// Summarizes a trip to a landing that's on the way to the root.
-fn River.toward_root(self, start: Position, ancestor: Position) -> Summary {
-  var summary = Summary {}
-  @paths.each_span(start, ancestor, span => {
-    summary.distance += @meters.between(span.first, span.end)
-    summary.downstream += @rootward_meters.between(span.first, span.end)
-    summary.reaches += span.end - span.first
-    summary.campsites += @campsites_between(span.first, min(span.end, start)).size
-
-    first_rapid = @ones_before(rapid_bits, span.first)
-    end_rapid = @ones_before(rapid_bits, span.end)
-    summary.rapids += end_rapid - first_rapid
-
-    first_portage = @ones_before(portage_bits, span.first)
-    end_portage = @ones_before(portage_bits, span.end)
-    summary.portages += end_portage - first_portage
-    summary.carried += @carried_meters.between(first_portage, end_portage)
-    hardest = @grades.between(first_rapid + first_portage, end_rapid + end_portage)
-    summary.hardest = max(summary.hardest, hardest)
-  })
-
-  summary.upstream = summary.distance - summary.downstream
-  summary
-}
-
-pub fn River.stops(self, start: Position, finish: Position) -> Stops {
-  meeting = @paths.meeting(start, finish)
-  var stops = Stops.new(start, finish)
-  @paths.each_span(start, meeting, span => {
-    campsites = @campsites_between(span.first, min(span.end, start))
-    stops.add(campsites, @meters.before(span.end), @meters.before(span.first))
-  })
-
-  if meeting != start and meeting != finish {
-    mark = @meters.before(meeting + 1)
-    stops.add(@campsites_between(meeting, meeting + 1), mark, mark)
-  }
-
-  var from_finish = List<Span>()
-  @paths.each_span(finish, meeting, span => from_finish.push(span))
-  for span in reverse from_finish {
-    campsites = @campsites_between(span.first, min(span.end, finish))
-    stops.add(campsites, @meters.before(span.first), @meters.before(span.end))
-  }
-
+pub fn River.stops(self, start: LandingId, finish: LandingId, meeting: Position) -> Stops {
+  (from, to) = (@position(start), @position(finish))
+  meters = @depths.get(from) - @depths.get(meeting) + (@depths.get(to) - @depths.get(meeting))
+  var stops = Stops.new(@campsites, start, finish, meters)
+  @each_leg(from, to, meeting, leg => stops.add(leg))
   stops
 }
 
-fn River.campsites_between(self, first: Position, end: Position) -> [Campsite] {
-  @campsite_marks[@ones_before(campsite_bits, first)..@ones_before(campsite_bits, end)]
+// Visits a trip's legs in order. Some may have no campsites.
+pub inline fn River.each_leg(
+  self,
+  start: Position,
+  finish: Position,
+  meeting: Position,
+  visit: fn(Leg),
+) {
+  start_depth = @depths.get(start)
+  @each_campsite_range(start, meeting, meeting != finish, (first, end) => {
+    visit(Leg { first, end, is_rootward: true, base: start_depth })
+  })
+
+  // With at most 2^31 landings, the way to the root is on at most 32 paths.
+  var ranges = [(u32(0), u32(0)); 32], count = 0
+  @each_campsite_range(finish, meeting, false, (first, end) => {
+    ranges[count] = (first, end)
+    count += 1
+  })
+
+  base = start_depth - @depths.get(meeting) - @depths.get(meeting)
+  for (first, end) in reverse ranges[..count] {
+    visit(Leg { first, end, is_rootward: false, base })
+  }
+}
+
+// Visits the campsites after `from` on its way to an ancestor, a path at a time.
+inline fn River.each_campsite_range(
+  self,
+  from: Position,
+  ancestor: Position,
+  with_ancestor: Bool,
+  visit: fn(u32, u32),
+) {
+  last_path = @path_at(ancestor)
+  var path = @path_at(from), end = @campsite_end(from, false)
+  while path != last_path {
+    entry = @paths[path]
+    visit(entry.first_campsite, end)
+    (path, end) = (entry.junction.path, entry.junction_campsite_end)
+  }
+
+  visit(min(@campsite_end(ancestor, not with_ancestor), end), end)
+}
+
+// Counts the campsites before a position, and its own too if `with_own` is true.
+inline fn River.campsite_end(self, position: Position, with_own: Bool) -> u32 {
+  is_left_out = @marks.get(campsite_bits, position) & (not with_own)
+  u32(@marks.rank(campsite_bits, position) - Int(is_left_out))
 }

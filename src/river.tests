@@ -9,15 +9,22 @@ fn each_trip(system: System, check: fn(River, Int, Int)) {
   }
 }
 
-fn River.landing(self, number: Int) -> Position {
-  @find("L{number}") else panic("the model names every landing")
+fn River.landing(self, number: Int) -> LandingId {
+  @names.find("L{number}") else panic("the model names every landing")
+}
+
+fn River.name(self, landing: LandingId) -> Text { @names.list.text(landing).utf8_lossy() }
+
+fn River.trip(self, start: Int, finish: Int) -> Summary {
+  (from, to) = (@position(@landing(start)), @position(@landing(finish)))
+  @summary(from, to, @search(from, to))
 }
 
 fn River.described(self, grade: Grade) -> Text? {
   if grade == 0 { return none }
   located = @obstacles.items[grade]
   label = @obstacles.labels.text(located.kind).utf8_lossy()
-  "{label}{@map.name(located.upper)} and {@map.name(located.lower)}"
+  "{label}{@name(located.upper)} and {@name(located.lower)}"
 }
 
 test "a summary is what walking every reach gives" (shape: Shape, size: u8, seed: Int) {
@@ -25,7 +32,7 @@ test "a summary is what walking every reach gives" (shape: Shape, size: u8, seed
   each_trip(system, (river, start, finish) => {
     steps = system.walk(start, finish)
     reaches = steps.map(step => system.reaches[step.reach])
-    summary = river.summary(river.landing(start), river.landing(finish))
+    summary = river.trip(start, finish)
     expect summary == Summary {
       distance: reaches.sum(reach => reach.meters),
       downstream: steps.filter(step => step.is_downstream).sum(step => system.meters(step)),
@@ -52,24 +59,25 @@ test "a summary is what walking every reach gives" (shape: Shape, size: u8, seed
 
 test "reversing a trip only swaps upstream and downstream" (shape: Shape, size: u8, seed: Int) {
   each_trip(model.generate(shape, Int(size) + 1, seed), (river, start, finish) => {
-    there = river.summary(river.landing(start), river.landing(finish))
-    back = river.summary(river.landing(finish), river.landing(start))
+    there = river.trip(start, finish)
+    back = river.trip(finish, start)
     expect back == Summary { ..there, downstream: there.upstream, upstream: there.downstream }
   })
 }
 
 test "totals can be larger than any one reach may be" {
   river = River.new(survey.parse("L0 > L1, 4294967 km\nL1 > L2, 4294967 km\nL3 > L2, 1 m"))
-  summary = river.summary(river.landing(0), river.landing(3))
+  summary = river.trip(0, 3)
   expect summary.downstream == 8_589_934_000 and summary.upstream == 1
 }
 
 test "a trip's stops are the ones that walking it passes" (shape: Shape, size: u8, seed: Int) {
   system = model.generate(shape, Int(size) + 1, seed)
   each_trip(system, (river, start, finish) => {
-    stops = river.stops(river.landing(start), river.landing(finish))
+    (from, to) = (river.landing(start), river.landing(finish))
+    stops = river.stops(from, to, river.search(river.position(from), river.position(to)).meeting())
     found = List.filled_by(stops.last() + 1, number => stops.get(number))
-    expect found.map(stop => (stop.position, stop.meters))
+    expect found.map(stop => (stop.landing, stop.meters))
       == system.stops(start, finish).map(((landing, meters)) => (river.landing(landing), meters))
   })
 }

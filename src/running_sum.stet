@@ -6,28 +6,30 @@ pub type RunningSum { totals: List<Int>, pub readonly numbers: ProofOnly<List<u3
   claim @totals.size == @numbers.size + 1
   claim every i, total in @totals { total == @numbers[..i].sum() }
 
-pub fn RunningSum.new() -> RunningSum {
+fn RunningSum.new() -> RunningSum {
   claim result.numbers.size == 0
 
   RunningSum { totals: [0], numbers: proof_only([]) }
 }
 
-pub fn RunningSum.push(edit self, number: u32) {
+pub fn RunningSum.of(numbers: [u32]) -> RunningSum {
+  claim result.numbers == numbers
+
+  var sums = RunningSum.new()
+  sums.totals.reserve_exact(numbers.size)
+  for number in numbers { sums.push(number) }
+  sums
+}
+
+fn RunningSum.push(edit self, number: u32) {
   claim @numbers == old @numbers + [number]
 
   @totals.push(@totals[@totals.size - 1] + number)
   @numbers = proof_only(@numbers + [number])
 }
 
-pub fn RunningSum.before(self, end: Size) -> Int {
+pub inline fn RunningSum.before(self, end: Size) -> Int {
   claim result == @numbers[..end].sum()
 
   @totals[end]
-}
-
-pub fn RunningSum.between(self, first: Size, end: Size) -> Int {
-  require first <= end
-  claim result == @numbers[first..end].sum()
-
-  @totals[end] - @totals[first]
 }

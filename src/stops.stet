@@ -1,48 +1,37 @@
 // The places where a day of a trip can begin or end: its start, each campsite on the way, and its
-// finish. They're numbered in that order, but never listed. A trip keeps only a slice of the
-// river's campsites for each of its spans.
-import ./heavy_paths { Position }
+// finish. They're numbered in that order, but never listed. A trip keeps only a range of the
+// river's campsites for each heavy path that it's on.
+import ./depths { Depths }
+import ./survey { LandingId }
 
-// `mark` is the running sum of the reaches' meters, through its own position. So along a heavy
-// path, two marks differ by the distance between them.
-pub data Campsite { position: Position, mark: Int }
+// A river's campsites, in the order of their positions.
+pub data Campsites { landings: List<LandingId>, depths: Depths }
 
 // `meters` is how far it is from the trip's start.
-pub data Stop { number: Size, position: Position, meters: Int }
+pub data Stop { number: Size, landing: LandingId, meters: Int }
 
-// The campsites of one span. `start_mark` is the mark where the trip enters it, `meters` from the
-// trip's start.
-data Leg {
-  first_stop: Size,
-  campsites: [Campsite],
-  is_rootward: Bool,
-  start_mark: Int,
-  meters: Int,
-}
+// The campsites from `first` up to but not including `end`, which a trip passes on one heavy path.
+// On the way to the root, one is `base` less its depth from the start, and otherwise `base` plus
+// it.
+pub data Leg { first: Size, end: Size, is_rootward: Bool, base: Int }
 
 pub type Stops {
-  start: Position,
-  finish: Position,
-  legs: List<Leg> = [],
+  campsites: read Campsites,
+  start: LandingId,
+  finish: LandingId,
+  meters: Int,
+  legs: List<(Size, Leg)> = [],  // Each has the number of its first stop.
   campsite_count: Size = 0,
-  meters: Int = 0,
 }
 
-// Begins a trip, whose spans then have to be added in order.
-pub fn Stops.new(start: Position, finish: Position) -> Stops { Stops { start, finish } }
+// Begins a trip, whose legs then have to be added in order.
+pub fn Stops.new(campsites: Campsites, start: LandingId, finish: LandingId, meters: Int) -> Stops {
+  Stops { campsites, start, finish, meters }
+}
 
-// Adds a span, which the trip enters at one mark and leaves at another.
-pub fn Stops.add(edit self, campsites: [Campsite], start_mark: Int, end_mark: Int) {
-  from campsites
-
-  if not campsites.is_empty() {
-    first_stop = @campsite_count + 1
-    is_rootward = end_mark < start_mark
-    @legs.push(Leg { first_stop, campsites, is_rootward, start_mark, meters: @meters })
-  }
-
-  @campsite_count += campsites.size
-  @meters += (end_mark - start_mark).abs()
+pub fn Stops.add(edit self, leg: Leg) {
+  if leg.first < leg.end { @legs.push((@campsite_count + 1, leg)) }
+  @campsite_count += leg.end - leg.first
 }
 
 // Returns the finish's number. A trip that goes nowhere has only one stop.
@@ -53,15 +42,16 @@ pub fn Stops.last(self) -> Size {
 pub fn Stops.get(self, number: Size) -> Stop {
   require number <= @last()
 
-  if number == 0 { return Stop { number, position: @start, meters: 0 } }
-  if number == @last() { return Stop { number, position: @finish, meters: @meters } }
+  if number == 0 { return Stop { number, landing: @start, meters: 0 } }
+  if number == @last() { return Stop { number, landing: @finish, meters: @meters } }
 
-  leg = @legs[@legs.partition_point(each => each.first_stop <= number) - 1]
-  passed = number - leg.first_stop
-  campsite = leg.campsites[if leg.is_rootward { leg.campsites.size - 1 - passed } else { passed }]
+  (first_stop, leg) = @legs[@legs.partition_point(each => each.0 <= number) - 1]
+  passed = number - first_stop
+  index = if leg.is_rootward { leg.end - 1 - passed } else { leg.first + passed }
+  depth = @campsites.depths.get(index)
   Stop {
     number,
-    position: campsite.position,
-    meters: leg.meters + (campsite.mark - leg.start_mark).abs(),
+    landing: @campsites.landings[index],
+    meters: if leg.is_rootward { leg.base - depth } else { leg.base + depth },
   }
 }

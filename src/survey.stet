@@ -1,6 +1,6 @@
 // Puts the parts of a river map together, and checks that they make one system with no loop.
 import ./blocks
-import ./distance { Length }
+import ./heavy_paths { Node }
 import ./map_lines { MapPart, Mistake }
 import ./names { Names }
 import ./obstacle { Obstacles }
@@ -11,15 +11,14 @@ pub const max_landings = 1 << 31
 // Landings are numbered in the order that the map first names them.
 pub type LandingId = u32
 
-// The water from one landing down to the next.
-pub data Reach { upper: LandingId, lower: LandingId, length: Length }
-
-// Only a Surveyor makes a Survey, so its reaches join all of its landings, and have no loop.
-pub type Survey {
-  pub readonly names: Names,
-  pub readonly reaches: List<Reach>,
-  pub readonly obstacles: Obstacles,
-  pub readonly campsites: List<LandingId>,
+// The nodes make one tree. Its root is the first landing that no reach flows out of, which in most
+// systems is their only mouth.
+pub data Survey {
+  names: Names,
+  nodes: List<Node>,
+  root: LandingId,
+  obstacles: Obstacles,
+  campsites: List<LandingId>,
 }
 
 pub type MapError = bad_line(number: Int, Mistake) | no_reaches | not_joined(Text, Text)
@@ -34,14 +33,6 @@ pub MapError is Shown {
   }
 }
 
-pub fn Survey.landing_count(self) -> Size { @names.size() }
-
-pub fn Survey.name(self, landing: LandingId) -> Str {
-  @names.list.text(landing).utf8() else panic("a name is checked before it's added")
-}
-
-pub fn Survey.find(self, name: Str) -> LandingId? { @names.find(name) }
-
 pub fn parse(map: [u8], block_size: Size = 1 << 16) -> Survey {
   var surveyor = Surveyor.new(map.size)
   blocks.each(map, block_size, block => surveyor.add(map_lines.read(block)))
@@ -50,59 +41,63 @@ pub fn parse(map: [u8], block_size: Size = 1 << 16) -> Survey {
 
 // A survey that's under way.
 pub type Surveyor {
-  survey: Survey,
-  groups: Groups,
+  names: Names = Names.new(),
+  nodes: List<Node> = [],
+  flows_on: List<Bool> = [],
+  groups: Groups = Groups { leaders: [] },
+  obstacles: Obstacles = Obstacles.new(),
+  campsites: List<LandingId> = [],
   map_size: Size,
   bytes_read: Size = 0,
   line_count: Size = 0,
+  reach_count: Size = 0,
 }
 
 // The map's size in bytes is only used to guess how many landings it has.
-pub fn Surveyor.new(map_size: Size) -> Surveyor {
-  Surveyor {
-    survey: Survey { names: Names.new(), reaches: [], obstacles: Obstacles.new(), campsites: [] },
-    groups: Groups { leaders: [] },
-    map_size,
-  }
-}
+pub fn Surveyor.new(map_size: Size) -> Surveyor { Surveyor { map_size } }
 
 // The parts have to come in the map's order, so that the mistake that's reported is its first.
 pub fn Surveyor.add(edit self, part: MapPart) {
   @bytes_read += part.byte_count
-  @make_room(part.name_lines.size, part.reaches.size)
-  ids = @survey.names.add_all(part.names, part.hashes, max_landings)
-  for landing in @groups.leaders.size..@survey.landing_count() {
-    @groups.leaders.push(u32(landing))
-  }
+  @reach_count += part.reaches.size
+  @make_room(part.name_lines.size)
+  ids = @names.add_all(part.names, part.hashes, max_landings)
+  for landing in @nodes.size..@names.size() { @groups.leaders.push(u32(landing)) }
+  @nodes.grow_to(@names.size(), Node {})
+  @flows_on.grow_to(@names.size(), false)
 
   for reach in part.reaches {
     if reach.lower >= ids.size { break }
     (upper, lower) = (ids[reach.upper], ids[reach.lower])
     if not @groups.join(upper, lower) { fail @error(part.name_lines[reach.lower], :closes_loop) }
-    @survey.reaches.push(Reach { upper, lower, length: reach.length })
+    @nodes[upper].add(lower, true, reach.length)
+    @nodes[lower].add(upper, false, reach.length)
+    @flows_on[upper] = true
   }
 
   if part.name_lines.get(ids.size) is some(line) { fail @error(line, :too_many_landings) }
   if part.mistake is some(mistake) { fail @error(part.line_count, mistake) }
   for (index, found) in part.obstacles {
     reach = part.reaches[index]
-    @survey.obstacles.add(ids[reach.upper], ids[reach.lower], found)
+    @obstacles.add(ids[reach.upper], ids[reach.lower], found)
   }
 
-  for mention in part.campsites { @survey.campsites.push(ids[mention]) }
+  for mention in part.campsites { @campsites.push(ids[mention]) }
   @line_count += part.line_count
 }
 
 pub fn Surveyor.finish(take self) -> Survey {
-  Surveyor { survey, groups, .. } = take self
-  if survey.reaches.is_empty() { fail MapError.no_reaches }
+  if @reach_count == 0 { fail MapError.no_reaches }
 
   // With no loop, each reach has joined two groups. So there's one left if the counts are right.
-  if survey.landing_count() > survey.reaches.size + 1 {
-    fail MapError.not_joined(survey.name(0), survey.name(groups.second_leader()))
+  if @nodes.size > @reach_count + 1 {
+    apart = @groups.second_leader()
+    fail MapError.not_joined(@names.list.text(0).utf8_lossy(), @names.list.text(apart).utf8_lossy())
   }
 
-  survey
+  Surveyor { names, nodes, flows_on, obstacles, campsites, .. } = take self
+  root = flows_on.find(false) else panic("a survey has fewer reaches than landings")
+  Survey { names, nodes, root: u32(root), obstacles, campsites }
 }
 
 fn Surveyor.error(self, line_index: u32, mistake: Mistake) -> MapError {
@@ -111,12 +106,16 @@ fn Surveyor.error(self, line_index: u32, mistake: Mistake) -> MapError {
 
 // Moving a large table is slow, so this guesses that the rest of the map is like what's been read.
 // A system has about as many landings as reaches.
-fn Surveyor.make_room(edit self, name_count: Size, reach_count: Size) {
-  needed = @survey.landing_count() + name_count
-  if needed <= @survey.names.capacity() { return }
+fn Surveyor.make_room(edit self, name_count: Size) {
+  needed = @names.size() + name_count
+  if needed <= @names.capacity() { return }
 
-  reaches = i128(@survey.reaches.size + reach_count) * @map_size / @bytes_read
-  @survey.names.reserve(max(Int(reaches) + name_count, needed + needed / 2))
+  expected = Int(i128(@reach_count) * @map_size / @bytes_read) + name_count
+  @names.reserve(max(expected, needed + needed / 2))
+  more = @names.capacity() - @nodes.size
+  @nodes.reserve_exact(more)
+  @flows_on.reserve_exact(more)
+  @groups.leaders.reserve_exact(more)
 }
 
 // The groups of landings that the reaches so far have joined (a union-find). Following `leaders`

@@ -1,6 +1,9 @@
+import ./heavy_paths { HeavyPaths }
 import ./model { Shape }
 import ./plain
 import ./samples { Sample, Scale }
+
+fn Survey.reach_count(self) -> Int { @nodes.sum(node => Int(node.degree)) / 2 }
 
 const small_map = """
   # A comment, and then a blank line.
@@ -12,11 +15,12 @@ const small_map = """
 
 test "a map's lines can be in any order" {
   survey = parse(small_map)
-  expect survey.landing_count() == 3 and survey.campsites == [0]
-  expect survey.name(2) == "Baie-Sainte-Thérèse"
-  expect survey.find("Loon Lake") == 1 and survey.find("loon lake") is none
-  expect survey.reaches
-    == [Reach { upper: 1, lower: 0, length: 6500 }, Reach { upper: 0, lower: 2, length: 900 }]
+  expect survey.nodes.size == 3 and survey.campsites == [0] and survey.root == 2
+  expect survey.names.list.text(2) == "Baie-Sainte-Thérèse".bytes
+  expect survey.names.find("Loon Lake") == 1 and survey.names.find("loon lake") is none
+  reaches = HeavyPaths.new(survey.nodes, survey.root).nodes[..2]
+    .map(node => (node.parent(), node.flows_to_parent(), node.lengths))
+  expect reaches == [(2, true, 900), (0, true, 6500)]
 
   found = survey.obstacles.items.map(
     item => (item.upper, item.lower, survey.obstacles.of_kind(item.kind))
@@ -25,7 +29,10 @@ test "a map's lines can be in any order" {
 }
 
 test "a file from Windows reads the same" {
-  expect parse("\u{feff}" + small_map.replace("\n", "\r\n")) == parse(small_map)
+  windows = parse("\u{feff}" + small_map.replace("\n", "\r\n"))
+  unix = parse(small_map)
+  expect windows.names.list == unix.names.list
+  expect Survey { ..windows, names: unix.names } == unix
 }
 
 fn mistake_in(line: Str) -> Mistake? {
@@ -84,7 +91,7 @@ test "of all maps with up to four reaches among four landings, just the trees ar
       }
 
       map = ends.map(((upper, lower)) => "{upper} > {lower}, 1 m").join("\n")
-      is_accepted = (parse(map).reaches.size == count) catch _ { false }
+      is_accepted = (parse(map).reach_count() == count) catch _ { false }
       expect is_accepted == (reached == named and named.size == count + 1)
     }
   }
@@ -95,7 +102,7 @@ test "a damaged map is read or refused, with no panic" (position: u16, new_byte:
   index = Int(position) % map.size
   if new_byte is some(byte) { map[index] = byte } else { map.truncate(index) }
   survey = parse(map) catch _ { return }
-  expect survey.landing_count() == survey.reaches.size + 1
+  expect survey.names.size() == survey.reach_count() + 1
 }
 
 test "a damaged map is refused just as the plain version refuses it" (
