@@ -2,10 +2,11 @@ import cli
 import cores
 import io
 import system
-import ./answers { Answers, BadInput }
+import ./answers { Answers }
 import ./blocks
 import ./heavy_paths { HeavyPaths }
 import ./map_lines
+import ./question { BadInput, Question }
 import ./report
 import ./river { River }
 import ./survey { Survey, Surveyor }
@@ -86,11 +87,11 @@ fn answer_input(river: River) -> u8 {
     (take block) => (answers.to_lines(river, block, 0), block),
     (edit progress, take (first, block)) => {
       progress.print(first)
-      var end = first.end
-      while end < block.size() {
-        more = answers.to_lines(river, block, end)
+      var done = first.line_count, has_more = first.has_more
+      while has_more {
+        more = answers.to_lines(river, block, done)
         progress.print(more)
-        end = more.end
+        (done, has_more) = (done + more.line_count, more.has_more)
       }
     },
   )
@@ -101,9 +102,10 @@ fn answer_input(river: River) -> u8 {
 fn run(command: Command) -> u8 {
   match command {
     :trip(file, from, to, party) => {
-      limit = answers.parse_limit(party.day)
+      limit = question.parse_limit(party.day)
+      river = River.new(read_map(file.path()))
       var progress = Progress {}
-      progress.print(answers.to_trip(River.new(read_map(file.path())), from, to, limit))
+      progress.print(answers.to_question(river, Question.new(river.names, from, to, limit)))
       progress.exit_code
     }
     :trips(file) => answer_input(River.new(read_map(file.path())))

@@ -16,6 +16,8 @@ const size_at = 27
 const value_at = 28
 const long_mark = 255
 
+pub fn Name.empty() -> Name { Name { bytes: [0; 32] } }
+
 // Reads the name that `window` begins with.
 pub inline fn Name.short(window: [u8], size: ShortSize) -> Name {
   require window.size >= 32

@@ -76,6 +76,10 @@ data PathEntry {
 // The search for where the ways from two positions to the root join (their lowest common ancestor).
 pub type Search { ends: [Place; 2], hardest: Grade = 0 }
 
+pub fn Search.empty() -> Search {
+  Search { ends: [Place { position: 0, path: 0, hardest: 0 }; 2] }
+}
+
 // Distances are in meters. `campsites` leaves out the trip's own two ends.
 pub data Summary {
   distance: Int = 0,
@@ -134,6 +138,7 @@ pub inline fn River.advance(self, edit search: Search) {
   later = Int(search.ends[1].path > search.ends[0].path)
   search.hardest = max(search.hardest, search.ends[later].hardest)
   search.ends[later] = @paths[search.ends[later].path].junction
+  @paths.prefetch(search.ends[later].path)
 }
 
 pub fn River.search(self, a: Position, b: Position) -> Search {
@@ -177,6 +182,20 @@ pub inline fn River.summary(self, start: Position, finish: Position, search: Sea
     campsites,
     hardest: max(search.hardest, @grades.between(@obstacle_end(meeting), @obstacle_end(farther))),
   }
+}
+
+// These three send for memory that a search or a summary is about to read.
+pub inline fn River.prefetch_position(self, position: Position) {
+  @marks.prefetch(position)
+  @depths.lows.prefetch(position)
+}
+
+pub inline fn River.prefetch_paths(self, search: Search) {
+  for end in search.ends { @paths.prefetch(end.path) }
+}
+
+pub inline fn River.prefetch_obstacles(self, search: Search) {
+  @grades.prefetch(@obstacle_end(search.meeting()))
 }
 
 // Going back the other way swaps upstream and downstream, and changes nothing else.
