@@ -10,6 +10,7 @@ import ./names { Name, ShortSize }
 import ./question { Question }
 import ./report
 import ./river { River, Search, Summary }
+import ./stop_list { StopList }
 import ./survey { LandingId }
 
 // A line that was refused. `line_index` counts from the first line of its Answers, and `at` is how
@@ -64,6 +65,6 @@ fn Answers.add_plan(
   limit: Length,
 ) {
   plan = days.plan(river.stops(start, finish, meeting), limit)
-  report.add_plan(edit @text, river, plan, limit)
+  report.add_plan(edit @text, river.names.list, plan, limit)
   if plan is :too_far(_) { @has_too_far = true }
 }

@@ -18,6 +18,15 @@ type Count = Int where 0 <= it <= batch_size
 // itself.
 type LineKind = usual | unusual | skipped
 
+// A trip's range of the batch's `stops`, and then of its `ends`, which is empty if it isn't listed.
+data ListedPlan {
+  first_stop: Size = 0,
+  last_stop: Size = 0,
+  first_end: Size = 0,
+  end_count: Size = 0,
+  is_possible: Bool = true,
+}
+
 // Item i of each array is about line i, and in a pair the start comes before the finish.
 type Batch {
   count: Count = 0,
@@ -29,6 +38,9 @@ type Batch {
   limits: [u32; batch_size] = [0; batch_size],  // This is 0 if the trip has none.
   searches: [Search; batch_size] = [Search.empty(); batch_size],
   summaries: [Summary; batch_size] = [Summary {}; batch_size],
+  plans: [ListedPlan; batch_size] = [ListedPlan {}; batch_size],
+  stops: StopList = StopList.new(),
+  ends: List<u32> = [],
 }
 
 // `lines` has where each line begins in the block, and then where the last one ends.
@@ -38,6 +50,7 @@ fn Batch.answer(edit self, edit answers: Answers, river: River, block: Block, li
   @find_landings(river, block, lines)
   @search(river)
   @summarize(river)
+  @plan(river)
   @print(edit answers, river, block, lines)
 }
 
@@ -157,6 +170,46 @@ simd fn Batch.summarize(edit self, river: River) {
   }
 }
 
+simd fn Batch.plan(edit self, river: River) {
+  var listed = [Index(0); batch_size], count = 0
+  for i in 0..@count {
+    @plans[i].end_count = 0
+    listed[count] = u8(i)
+    can_list = stop_list.can_list(@summaries[i].distance, @summaries[i].campsites)
+    count += Int((@limits[i] > 0) & can_list)
+  }
+
+  @stops.clear()
+  for i in listed[..count] {
+    @plans[i].first_stop = @stops.meters.size
+    @stops.add(@landings[i][0], 0)
+    [start, finish] = @positions[i]
+    river.each_leg(
+      start,
+      finish,
+      @searches[i].meeting(),
+      leg => @stops.add_leg(river.campsites, leg),
+    )
+    @plans[i].last_stop = @stops.meters.size
+    @stops.add(@landings[i][1], u32(@summaries[i].distance))
+  }
+
+  @stops.finish()
+  @ends.clear()
+  for i in listed[..count] {
+    edit plan = @plans[i]
+    plan.first_end = @ends.size
+    plan.is_possible =
+      stop_list.plan(@stops.meters, plan.first_stop, plan.last_stop, @limits[i], edit @ends)
+    plan.end_count = @ends.size - plan.first_end
+    if not plan.is_possible {
+      for end in @ends[plan.first_end..] { river.names.prefetch(@stops.landings[end - 1]) }
+    }
+  }
+
+  for end in @ends { river.names.prefetch(@stops.landings[end]) }
+}
+
 simd fn Batch.print(self, edit answers: Answers, river: River, block: Block, lines: [Int]) {
   for i in 0..@count {
     if answers.text.size >= enough_text { return }
@@ -164,7 +217,19 @@ simd fn Batch.print(self, edit answers: Answers, river: River, block: Block, lin
     if @kinds[i] is not :skipped {
       [start, finish] = @landings[i]
       report.add_summary(edit answers.text, river, start, finish, @summaries[i])
-      if @limits[i] > 0 {
+      plan = @plans[i]
+      if plan.end_count > 0 {
+        ends = @ends[plan.first_end..plan.first_end + plan.end_count]
+        report.add_listed_plan(
+          edit answers.text,
+          river.names.list,
+          @stops,
+          ends,
+          plan.is_possible,
+          @limits[i],
+        )
+        answers.has_too_far |= not plan.is_possible
+      } else if @limits[i] > 0 {
         answers.add_plan(river, start, finish, @searches[i].meeting(), @limits[i])
       }
 

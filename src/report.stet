@@ -6,6 +6,7 @@ import ./names { NameList }
 import ./obstacle { Grade }
 import ./printing { add_distance, add_name, add_number, add_padded_number }
 import ./river { River, Summary }
+import ./stop_list { StopList }
 import ./survey { LandingId }
 
 pub inline fn add_summary(
@@ -49,31 +50,73 @@ inline fn add_hardest(edit out: List<u8>, river: River, hardest: Grade) {
   add_name(edit out, river.names.list, located.lower)
 }
 
-pub fn add_plan(edit out: List<u8>, river: River, plan: Plan, limit: Length) {
+pub fn add_plan(edit out: List<u8>, names: NameList, plan: Plan, limit: Length) {
   match plan {
     :days(days) => for index, day in days {
-      out.extend("  day ")
-      add_padded_number(edit out, index + 1)
-      add_distance(edit out, day.meters())
-      out.extend(" to ")
-      add_name(edit out, river.names.list, day.to.landing)
-      out.push('\n')
+      add_day(edit out, names, index + 1, day.meters(), day.to.landing)
     }
     :too_far(gaps) => {
-      out.extend("  no plan     the campsites are too far apart for ")
-      add_distance(edit out, limit)
-      out.extend(" a day\n")
+      add_refusal(edit out, limit)
       for gap in gaps {
-        out.extend("  too far     ")
-        add_distance(edit out, gap.meters())
-        out.extend(" from ")
-        add_name(edit out, river.names.list, gap.from.landing)
-        out.extend(" to ")
-        add_name(edit out, river.names.list, gap.to.landing)
-        out.push('\n')
+        add_gap(edit out, names, gap.meters(), gap.from.landing, gap.to.landing)
       }
     }
   }
+}
+
+// `ends` and `is_possible` are what `stop_list.plan` gave.
+pub inline fn add_listed_plan(
+  edit out: List<u8>,
+  names: NameList,
+  stops: StopList,
+  ends: [u32],
+  is_possible: Bool,
+  limit: Length,
+) {
+  if is_possible {
+    var here: u32 = 0
+    for index, end in ends {
+      add_day(edit out, names, index + 1, stops.meters[end] - here, stops.landings[end])
+      here = stops.meters[end]
+    }
+  } else {
+    add_refusal(edit out, limit)
+    for end in ends {
+      meters = stops.meters[end] - stops.meters[end - 1]
+      add_gap(edit out, names, meters, stops.landings[end - 1], stops.landings[end])
+    }
+  }
+}
+
+inline fn add_day(edit out: List<u8>, names: NameList, number: Int, meters: Int, to: LandingId) {
+  out.extend("  day ")
+  add_padded_number(edit out, number)
+  add_distance(edit out, meters)
+  out.extend(" to ")
+  add_name(edit out, names, to)
+  out.push('\n')
+}
+
+inline fn add_refusal(edit out: List<u8>, limit: Length) {
+  out.extend("  no plan     the campsites are too far apart for ")
+  add_distance(edit out, limit)
+  out.extend(" a day\n")
+}
+
+inline fn add_gap(
+  edit out: List<u8>,
+  names: NameList,
+  meters: Int,
+  from: LandingId,
+  to: LandingId,
+) {
+  out.extend("  too far     ")
+  add_distance(edit out, meters)
+  out.extend(" from ")
+  add_name(edit out, names, from)
+  out.extend(" to ")
+  add_name(edit out, names, to)
+  out.push('\n')
 }
 
 // Each path runs from its far end to the fork where it joins another, or else to the root.
