@@ -7,6 +7,7 @@ import ./days
 import ./distance { Length }
 import ./heavy_paths { Position }
 import ./names { Name, ShortSize }
+import ./printing { Sheet }
 import ./question { Question }
 import ./report
 import ./river { River, Search, Summary }
@@ -19,7 +20,7 @@ pub data BadLine { line_index: Size, at: Size, message: Text }
 
 // The answers to some of a block's lines.
 pub data Answers {
-  text: List<u8> = [],
+  sheet: Sheet = Sheet.new(),
   bad_lines: List<BadLine> = [],
   has_too_far: Bool = false,
   line_count: Size = 0,
@@ -34,7 +35,7 @@ pub fn to_question(river: River, asked: Question) -> Answers {
   search = river.search(start, finish)
   var answers = Answers {}
   summary = river.summary(start, finish, search)
-  report.add_summary(edit answers.text, river, asked.start, asked.finish, summary)
+  report.add_summary(edit answers.sheet, river, asked.start, asked.finish, summary)
   if asked.limit is some(limit) {
     answers.add_plan(river, asked.start, asked.finish, search.meeting(), limit)
   }
@@ -45,9 +46,9 @@ pub fn to_question(river: River, asked: Question) -> Answers {
 // Answers a block's lines from `first_line` on, until it ends or there's plenty to print.
 pub fn to_lines(river: River, block: Block, first_line: Size) -> Answers {
   starts = block.line_starts()
-  var answers = Answers { has_more: true }, batch = Batch {}
-  answers.text.reserve(450 * min(starts.size, 2000))
-  while answers.has_more and answers.text.size < enough_text {
+  sheet = Sheet.new(450 * min(starts.size, 2000))
+  var answers = Answers { sheet, has_more: true }, batch = Batch {}
+  while answers.has_more and answers.sheet.size < enough_text {
     lines = starts[first_line + answers.line_count..].first_items(batch_size + 1)
     batch.answer(edit answers, river, block, lines)
     answers.has_more = first_line + answers.line_count < starts.size - 1
@@ -65,6 +66,6 @@ fn Answers.add_plan(
   limit: Length,
 ) {
   plan = days.plan(river.stops(start, finish, meeting), limit)
-  report.add_plan(edit @text, river.names.list, plan, limit)
+  report.add_plan(edit @sheet, river.names.list, plan, limit)
   if plan is :too_far(_) { @has_too_far = true }
 }

@@ -212,16 +212,16 @@ simd fn Batch.plan(edit self, river: River) {
 
 simd fn Batch.print(self, edit answers: Answers, river: River, block: Block, lines: [Int]) {
   for i in 0..@count {
-    if answers.text.size >= enough_text { return }
+    if answers.sheet.size >= enough_text { return }
 
     if @kinds[i] is not :skipped {
       [start, finish] = @landings[i]
-      report.add_summary(edit answers.text, river, start, finish, @summaries[i])
+      report.add_summary(edit answers.sheet, river, start, finish, @summaries[i])
       plan = @plans[i]
       if plan.end_count > 0 {
         ends = @ends[plan.first_end..plan.first_end + plan.end_count]
         report.add_listed_plan(
-          edit answers.text,
+          edit answers.sheet,
           river.names.list,
           @stops,
           ends,
@@ -233,10 +233,10 @@ simd fn Batch.print(self, edit answers: Answers, river: River, block: Block, lin
         answers.add_plan(river, start, finish, @searches[i].meeting(), @limits[i])
       }
 
-      answers.text.push('\n')
+      report.end_line(edit answers.sheet)
     } else {
       _ = question.parse(river.names, block.bytes[lines[i]..lines[i + 1] - 1]) catch e {
-        at = answers.text.size
+        at = answers.sheet.size
         answers.bad_lines.push(BadLine { line_index: answers.line_count, at, message: e.message })
       }
     }

@@ -6,6 +6,7 @@ import ./answers { Answers }
 import ./blocks
 import ./heavy_paths { HeavyPaths }
 import ./map_lines
+import ./printing { Sheet }
 import ./question { BadInput, Question }
 import ./report
 import ./river { River }
@@ -65,12 +66,12 @@ fn Progress.print(edit self, answered: Answers) {
   io.with_stdout(add => {
     var printed = 0
     for bad in answered.bad_lines {
-      add(answered.text[printed..bad.at])
+      add(answered.sheet.text()[printed..bad.at])
       printed = bad.at
       @exit_code = report_bad_input("line {@line_count + bad.line_index + 1}: {bad.message}")
     }
 
-    add(answered.text[printed..])
+    add(answered.sheet.text()[printed..])
   })
 
   @line_count += answered.line_count
@@ -111,9 +112,9 @@ fn run(command: Command) -> u8 {
     :trips(file) => answer_input(River.new(read_map(file.path())))
     :paths(file) => {
       map = read_map(file.path())
-      var out = List<u8>()
-      report.add_paths(edit out, map.names.list, HeavyPaths.new(map.nodes, map.root))
-      io.with_stdout(add => add(out))
+      var sheet = Sheet.new()
+      report.add_paths(edit sheet, map.names.list, HeavyPaths.new(map.nodes, map.root))
+      io.with_stdout(add => add(sheet.text()))
       0
     }
   }

@@ -71,7 +71,12 @@ pub inline fn Name.matches(self, other: Name) -> Bool {
   masks.bitmask_x32(k => @bytes[k] != other.bytes[k]) & ((1 << value_at) - 1) == 0
 }
 
-pub type NameList { pub readonly items: List<Name> = [], long_text: List<u8> = [] }
+// No name has more than `longest` bytes.
+pub type NameList {
+  pub readonly items: List<Name> = [],
+  long_text: List<u8> = [],
+  pub readonly longest: Size = max_short_size,
+}
 
 pub fn NameList.new() -> NameList { NameList {} }
 
@@ -84,6 +89,7 @@ pub fn NameList.text(self, index: Int) -> [u8] {
 pub fn NameList.push(edit self, text: [u8]) {
   @items.push(name_of(text, @long_text.size))
   if text.size > max_short_size { @long_text.extend(text) }
+  @longest = max(@longest, text.size)
 }
 
 pub inline fn NameList.push_short(edit self, name: Name) { @items.push(name) }

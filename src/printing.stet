@@ -1,61 +1,104 @@
-// Adds numbers and names to text. Each is copied as a piece of a fixed size, which is then cut
-// back, since that takes no loop and no branch on its length.
+// Puts numbers and names in text. Each is copied as a piece of a fixed size, and the next
+// overwrites what's left over, since that takes no loop and no branch on its length.
+import arrays
 import hint
 import ./distance
 import ./names { NameList }
 
+// The most bytes that a number or a distance takes, with what's left over.
+pub const number_room = 32
+
+// Text that's followed by spare bytes, so that it can be written with no test of its capacity.
+pub type Sheet { bytes: List<u8> = [], pub readonly size: Size = 0 }
+
+pub fn Sheet.new(expected_size: Size = 0) -> Sheet {
+  var sheet = Sheet {}
+  sheet.bytes.reserve(expected_size)
+  sheet
+}
+
+pub fn Sheet.text(self) -> [u8] { @bytes[..@size] }
+
+// `write` gets at least `room` bytes, and returns how many of them it has used.
+pub inline fn Sheet.add(edit self, room: Size, write: fn(edit [u8]) -> Int) {
+  if @bytes.size - @size < room {
+    hint.cold_path()
+    @bytes.grow_by(room + 4096, 0)
+  }
+
+  @size += write(edit @bytes[@size..])
+}
+
 const table_size = 10_000
 
 // The digits of each small number, with the first in the lowest byte, and zeros after the last.
-const digits: List<u32> = List.filled_by(table_size, n => u32("{n}".bytes.load_le64_padded()))
+const digits: [u32; table_size] = arrays.filled_by(n => u32("{n}".bytes.load_le64_padded()))
 
 // What follows the whole kilometers, such as ".25 km", with its size in the highest byte.
-const endings: List<u64> = List.filled_by(1000, meters => {
+const endings: [u64; 1000] = arrays.filled_by(meters => {
   ending = distance.text(meters)
   ending.bytes[1..].load_le64_padded() | (u64(ending.size - 1) << 56)
 })
 
-pub inline fn add_number(edit out: List<u8>, number: Int) {
+// Each of these functions puts something at offset `at`, and moves that past it.
+pub inline fn put(edit out: [u8], edit at: Int, text: [u8]) {
+  out[at..at + text.size].copy_from(text)
+  at += text.size
+}
+
+pub inline fn put_number(edit out: [u8], edit at: Int, number: Int) {
   if 0 <= number < table_size {
-    end = out.size + (digits[number].bit_width() + 7) / 8
-    out.put_le32(digits[number])
-    out.truncate(end)
+    out.store_le32(at, digits[number])
+    at += 4 - (digits[number] | 1).leading_zeros() / 8
   } else {
     hint.cold_path()
-    out.extend_number(number, 10)
+    at += put_large_number(edit out[at..], number, 0)
   }
 }
 
-// Adds a number and then spaces, to fill eight columns, but always at least one space.
-pub inline fn add_padded_number(edit out: List<u8>, number: Int) {
+// Puts a number and then spaces, to fill eight columns, but always at least one space.
+pub inline fn put_padded_number(edit out: [u8], edit at: Int, number: Int) {
   if 0 <= number < table_size {
     // Every digit has a space's one bit.
-    out.put_le64(u64(digits[number]) | 0x2020_2020_2020_2020)
+    out.store_le64(at, u64(digits[number]) | 0x2020_2020_2020_2020)
+    at += 8
   } else {
     hint.cold_path()
-    out.extend("{"{number}".pad_end(7)} ")
+    at += put_large_number(edit out[at..], number, 7)
+    put(edit out, edit at, " ")
   }
 }
 
-// Adds what `distance.text` would return.
-pub inline fn add_distance(edit out: List<u8>, meters: Int) {
+type NumberSize = Int where 0 <= it <= 20
+
+// Pads the number to `width`, and returns the size of that.
+fn put_large_number(edit out: [u8], number: Int, width: Int) -> NumberSize {
+  hint.no_inline()
+  text = "{number}".pad_end(width)
+  out[..text.size].copy_from(text)
+  text.size
+}
+
+// Puts what `distance.text` would return.
+pub inline fn put_distance(edit out: [u8], edit at: Int, meters: Int) {
   require meters >= 0
 
-  add_number(edit out, meters / 1000)
+  put_number(edit out, edit at, meters / 1000)
   ending = endings[meters % 1000]
-  end = out.size + Int(ending >> 56)
-  out.put_le64(ending)
-  out.truncate(end)
+  out.store_le64(at, ending)
+  at += Int((ending >> 56) % 8)
 }
 
-pub inline fn add_name(edit out: List<u8>, list: NameList, id: u32) {
-  name = list.items[id]
-  if name.short_size() <= names.max_short_size {
-    end = out.size + name.short_size()
-    out.extend(name.bytes)
-    out.truncate(end)
+pub inline fn put_name(edit out: [u8], edit at: Int, list: NameList, id: u32) {
+  size = list.items[id].short_size()
+  if size <= names.max_short_size {
+    out[at..at + 32].copy_from(list.items[id].bytes)
+    at += size
   } else {
     hint.cold_path()
-    out.extend(list.text(id))
+    put(edit out, edit at, list.text(id))
   }
 }
+
+// The most bytes that one of a list's names takes, with what's left over.
+pub inline fn name_room(list: NameList) -> Size { max(list.longest, 32) }

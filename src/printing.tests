@@ -1,9 +1,14 @@
 fn expect_plain_text(number: Int) {
-  var out = List<u8>()
-  add_number(edit out, number)
-  add_padded_number(edit out, number)
-  add_distance(edit out, number)
-  expect out.utf8_lossy() == "{number}{"{number}".pad_end(7)} {distance.text(number)}"
+  var sheet = Sheet.new()
+  sheet.add(3 * number_room, (edit out) => {
+    var at = 0
+    put_number(edit out[..number_room], edit at, number)
+    put_padded_number(edit out[..at + number_room], edit at, number)
+    put_distance(edit out[..at + number_room], edit at, number)
+    at
+  })
+
+  expect sheet.text().utf8_lossy() == "{number}{"{number}".pad_end(7)} {distance.text(number)}"
 }
 
 test "numbers are printed as the plain way prints them" (number: Size) { expect_plain_text(number) }
@@ -16,13 +21,18 @@ test "so are those in the tables, and just past them" {
 }
 
 test "a name of any size is printed whole" {
-  var list = NameList.new(), out = List<u8>(), expected = ""
+  var list = NameList.new(), sheet = Sheet.new(), expected = ""
   for size in 0..70 {
     list.push("x".repeat(size))
-    add_name(edit out, list, u32(size))
-    out.push(',')
+    sheet.add(name_room(list) + 1, (edit out) => {
+      var at = 0
+      put_name(edit out[..name_room(list)], edit at, list, u32(size))
+      put(edit out, edit at, ",")
+      at
+    })
+
     expected.add("{"x".repeat(size)},")
   }
 
-  expect out.utf8_lossy() == expected
+  expect sheet.text().utf8_lossy() == expected
 }

@@ -1,64 +1,82 @@
-// Words the answers. Each function adds whole lines to `out`.
+// Words the answers. Each function adds whole lines to a sheet.
 import ./days { Plan }
 import ./distance { Length }
 import ./heavy_paths { HeavyPaths }
 import ./names { NameList }
-import ./obstacle { Grade }
-import ./printing { add_distance, add_name, add_number, add_padded_number }
+import ./printing { Sheet, name_room, number_room }
+import ./printing { put, put_distance, put_name, put_number, put_padded_number }
 import ./river { River, Summary }
 import ./stop_list { StopList }
 import ./survey { LandingId }
 
+// No line has more than this many bytes besides its names and numbers.
+const words_room = 64
+
 pub inline fn add_summary(
-  edit out: List<u8>,
+  edit sheet: Sheet,
   river: River,
   start: LandingId,
   finish: LandingId,
   summary: Summary,
 ) {
-  add_name(edit out, river.names.list, start)
-  out.extend(" to ")
-  add_name(edit out, river.names.list, finish)
-  out.extend("\n  distance    ")
-  add_distance(edit out, summary.distance)
-  out.extend("\n  downstream  ")
-  add_distance(edit out, summary.downstream)
-  out.extend("\n  upstream    ")
-  add_distance(edit out, summary.upstream)
-  out.extend("\n  reaches     ")
-  add_number(edit out, summary.reaches)
-  out.extend("\n  campsites   ")
-  add_number(edit out, summary.campsites)
-  out.extend("\n  rapids      ")
-  add_number(edit out, summary.rapids)
-  out.extend("\n  portages    ")
-  add_number(edit out, summary.portages)
-  out.extend("\n  carried     ")
-  add_distance(edit out, summary.carried)
-  out.extend("\n  hardest     ")
-  add_hardest(edit out, river, summary.hardest)
-  out.push('\n')
+  names = river.names.list
+  sheet.add(2 * words_room + totals_room + 4 * name_room(names), (edit out) => {
+    var at = 0
+    put_name(edit out, edit at, names, start)
+    put(edit out, edit at, " to ")
+    put_name(edit out, edit at, names, finish)
+    at += put_totals(edit out[at..at + totals_room], summary)
+    if summary.hardest == 0 {
+      put(edit out, edit at, "none")
+    } else {
+      hardest = river.obstacles.items[summary.hardest]
+      put_name(edit out, edit at, river.obstacles.labels, hardest.kind)
+      put_name(edit out, edit at, names, hardest.upper)
+      put(edit out, edit at, " and ")
+      put_name(edit out, edit at, names, hardest.lower)
+    }
+
+    put(edit out, edit at, "\n")
+    at
+  })
 }
 
-inline fn add_hardest(edit out: List<u8>, river: River, hardest: Grade) {
-  if hardest == 0 { return out.extend("none") }
+// With a size that's fixed, the compiler can see that nothing here runs past it.
+const totals_room = 8 * (words_room + number_room)
 
-  located = river.obstacles.items[hardest]
-  add_name(edit out, river.obstacles.labels, located.kind)
-  add_name(edit out, river.names.list, located.upper)
-  out.extend(" and ")
-  add_name(edit out, river.names.list, located.lower)
+inline fn put_totals(edit out: [u8], summary: Summary) -> Int {
+  require out.size == totals_room
+
+  var at = 0
+  put(edit out, edit at, "\n  distance    ")
+  put_distance(edit out, edit at, summary.distance)
+  put(edit out, edit at, "\n  downstream  ")
+  put_distance(edit out, edit at, summary.downstream)
+  put(edit out, edit at, "\n  upstream    ")
+  put_distance(edit out, edit at, summary.upstream)
+  put(edit out, edit at, "\n  reaches     ")
+  put_number(edit out, edit at, summary.reaches)
+  put(edit out, edit at, "\n  campsites   ")
+  put_number(edit out, edit at, summary.campsites)
+  put(edit out, edit at, "\n  rapids      ")
+  put_number(edit out, edit at, summary.rapids)
+  put(edit out, edit at, "\n  portages    ")
+  put_number(edit out, edit at, summary.portages)
+  put(edit out, edit at, "\n  carried     ")
+  put_distance(edit out, edit at, summary.carried)
+  put(edit out, edit at, "\n  hardest     ")
+  at
 }
 
-pub fn add_plan(edit out: List<u8>, names: NameList, plan: Plan, limit: Length) {
+pub fn add_plan(edit sheet: Sheet, names: NameList, plan: Plan, limit: Length) {
   match plan {
     :days(days) => for index, day in days {
-      add_day(edit out, names, index + 1, day.meters(), day.to.landing)
+      add_day(edit sheet, names, index + 1, day.meters(), day.to.landing)
     }
     :too_far(gaps) => {
-      add_refusal(edit out, limit)
+      add_refusal(edit sheet, limit)
       for gap in gaps {
-        add_gap(edit out, names, gap.meters(), gap.from.landing, gap.to.landing)
+        add_gap(edit sheet, names, gap.meters(), gap.from.landing, gap.to.landing)
       }
     }
   }
@@ -66,7 +84,7 @@ pub fn add_plan(edit out: List<u8>, names: NameList, plan: Plan, limit: Length) 
 
 // `ends` and `is_possible` are what `stop_list.plan` gave.
 pub inline fn add_listed_plan(
-  edit out: List<u8>,
+  edit sheet: Sheet,
   names: NameList,
   stops: StopList,
   ends: [u32],
@@ -76,60 +94,81 @@ pub inline fn add_listed_plan(
   if is_possible {
     var here: u32 = 0
     for index, end in ends {
-      add_day(edit out, names, index + 1, stops.meters[end] - here, stops.landings[end])
+      add_day(edit sheet, names, index + 1, stops.meters[end] - here, stops.landings[end])
       here = stops.meters[end]
     }
   } else {
-    add_refusal(edit out, limit)
+    add_refusal(edit sheet, limit)
     for end in ends {
       meters = stops.meters[end] - stops.meters[end - 1]
-      add_gap(edit out, names, meters, stops.landings[end - 1], stops.landings[end])
+      add_gap(edit sheet, names, meters, stops.landings[end - 1], stops.landings[end])
     }
   }
 }
 
-inline fn add_day(edit out: List<u8>, names: NameList, number: Int, meters: Int, to: LandingId) {
-  out.extend("  day ")
-  add_padded_number(edit out, number)
-  add_distance(edit out, meters)
-  out.extend(" to ")
-  add_name(edit out, names, to)
-  out.push('\n')
+inline fn add_day(edit sheet: Sheet, names: NameList, number: Int, meters: Int, to: LandingId) {
+  sheet.add(words_room + 2 * number_room + name_room(names), (edit out) => {
+    var at = 0
+    put(edit out, edit at, "  day ")
+    put_padded_number(edit out, edit at, number)
+    put_distance(edit out, edit at, meters)
+    put(edit out, edit at, " to ")
+    put_name(edit out, edit at, names, to)
+    put(edit out, edit at, "\n")
+    at
+  })
 }
 
-inline fn add_refusal(edit out: List<u8>, limit: Length) {
-  out.extend("  no plan     the campsites are too far apart for ")
-  add_distance(edit out, limit)
-  out.extend(" a day\n")
+inline fn add_refusal(edit sheet: Sheet, limit: Length) {
+  sheet.add(words_room + number_room, (edit out) => {
+    var at = 0
+    put(edit out, edit at, "  no plan     the campsites are too far apart for ")
+    put_distance(edit out, edit at, limit)
+    put(edit out, edit at, " a day\n")
+    at
+  })
 }
 
-inline fn add_gap(
-  edit out: List<u8>,
-  names: NameList,
-  meters: Int,
-  from: LandingId,
-  to: LandingId,
-) {
-  out.extend("  too far     ")
-  add_distance(edit out, meters)
-  out.extend(" from ")
-  add_name(edit out, names, from)
-  out.extend(" to ")
-  add_name(edit out, names, to)
-  out.push('\n')
+inline fn add_gap(edit sheet: Sheet, names: NameList, meters: Int, from: LandingId, to: LandingId) {
+  sheet.add(words_room + number_room + 2 * name_room(names), (edit out) => {
+    var at = 0
+    put(edit out, edit at, "  too far     ")
+    put_distance(edit out, edit at, meters)
+    put(edit out, edit at, " from ")
+    put_name(edit out, edit at, names, from)
+    put(edit out, edit at, " to ")
+    put_name(edit out, edit at, names, to)
+    put(edit out, edit at, "\n")
+    at
+  })
+}
+
+pub inline fn end_line(edit sheet: Sheet) {
+  sheet.add(1, (edit out) => {
+    out[0] = '\n'
+    1
+  })
 }
 
 // Each path runs from its far end to the fork where it joins another, or else to the root.
-pub fn add_paths(edit out: List<u8>, names: NameList, layout: HeavyPaths) {
+pub fn add_paths(edit sheet: Sheet, names: NameList, layout: HeavyPaths) {
   landings = layout.landings()
   for path in layout.paths {
-    add_name(edit out, names, landings[path.end - 1])
+    add_step(edit sheet, names, "", landings[path.end - 1])
     for position in reverse max(path.head, 1)..path.end {
       node = layout.nodes[landings[position]]
-      out.extend(if node.flows_to_parent() { " > " } else { " < " })
-      add_name(edit out, names, node.parent())
+      add_step(edit sheet, names, if node.flows_to_parent() { " > " } else { " < " }, node.parent())
     }
 
-    out.push('\n')
+    end_line(edit sheet)
   }
+}
+
+fn add_step(edit sheet: Sheet, names: NameList, arrow: Str, landing: LandingId) {
+  sheet.add(words_room + name_room(names), (edit out) => {
+    var at = 0
+    put(edit out, edit at, arrow)
+    put_name(edit out, edit at, names, landing)
+    at
+  })
 }
