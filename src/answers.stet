@@ -11,7 +11,8 @@ import ./printing { Sheet }
 import ./question { Question }
 import ./report
 import ./river { River, Search, Summary }
-import ./stop_list { StopList }
+import ./stop_list
+import ./stops { Leg, Mark, landing_of }
 import ./survey { LandingId }
 
 // A line that was refused. `line_index` counts from the first line of its Answers, and `at` is how

@@ -10,6 +10,9 @@ import hint
 
 const batch_size = 64
 
+// Within a step, memory is sent for this many trips before it's read.
+const lead = 6
+
 type Index = u8 where it < batch_size
 type Count = Int where 0 <= it <= batch_size
 
@@ -18,12 +21,12 @@ type Count = Int where 0 <= it <= batch_size
 // itself.
 type LineKind = usual | unusual | skipped
 
-// A trip's range of the batch's `stops`, and then of its `ends`, which is empty if it isn't listed.
+// A trip's range of the batch's `legs`, and then of `chosen`, which is empty if it isn't listed.
 data ListedPlan {
-  first_stop: Size = 0,
-  last_stop: Size = 0,
-  first_end: Size = 0,
-  end_count: Size = 0,
+  first_leg: Size = 0,
+  end_leg: Size = 0,
+  first_chosen: Size = 0,
+  end_chosen: Size = 0,
   is_possible: Bool = true,
 }
 
@@ -39,14 +42,15 @@ type Batch {
   searches: [Search; batch_size] = [Search.empty(); batch_size],
   summaries: [Summary; batch_size] = [Summary {}; batch_size],
   plans: [ListedPlan; batch_size] = [ListedPlan {}; batch_size],
-  stops: StopList = StopList.new(),
-  ends: List<u32> = [],
+  legs: List<Leg> = [],
+  stops: List<Mark> = [],
+  chosen: List<Mark> = [],
 }
 
 // `lines` has where each line begins in the block, and then where the last one ends.
 fn Batch.answer(edit self, edit answers: Answers, river: River, block: Block, lines: [Int]) {
   @count = lines.size - 1
-  @read_lines(block, lines)
+  @read_lines(river, block, lines)
   @find_landings(river, block, lines)
   @search(river)
   @summarize(river)
@@ -54,7 +58,7 @@ fn Batch.answer(edit self, edit answers: Answers, river: River, block: Block, li
   @print(edit answers, river, block, lines)
 }
 
-simd fn Batch.read_lines(edit self, block: Block, lines: [Int]) {
+simd fn Batch.read_lines(edit self, river: River, block: Block, lines: [Int]) {
   require lines.size == @count + 1
 
   var with_limit = [(Index(0), 0, 0); batch_size], limit_count = 0
@@ -74,6 +78,11 @@ simd fn Batch.read_lines(edit self, block: Block, lines: [Int]) {
     @kinds[i] = :usual
     @names[i][0] = Name.short(window, comma)
     @names[i][1] = Name.short(window[to_start..], to_size)
+    for side in 0..2 {
+      @hashes[i][side] = @names[i][side].hash()
+      river.names.prefetch_bucket(@hashes[i][side])
+    }
+
     with_limit[limit_count] = (u8(i), lines[i] + to_end + 1, lines[i] + end)
     limit_count += Int(to_end < end)
   }
@@ -91,16 +100,9 @@ simd fn Batch.read_lines(edit self, block: Block, lines: [Int]) {
 // A name that's found needs no other check: it's UTF-8, and has no spaces around it.
 simd fn Batch.find_landings(edit self, river: River, block: Block, lines: [Int]) {
   for i in 0..@count {
-    for end in 0..2 {
-      @hashes[i][end] = @names[i][end].hash()
-      river.names.prefetch_bucket(@hashes[i][end])
-    }
-  }
-
-  for i in 0..@count {
-    for end in 0..2 {
-      @landings[i][end] = river.names.guess(@hashes[i][end]) else 0
-      river.names.prefetch(@landings[i][end])
+    for side in 0..2 {
+      @landings[i][side] = river.names.guess(@hashes[i][side]) else 0
+      river.names.prefetch(@landings[i][side])
     }
   }
 
@@ -112,9 +114,9 @@ simd fn Batch.find_landings(edit self, river: River, block: Block, lines: [Int])
       @read_unusual(i, river, block.bytes[lines[i]..lines[i + 1] - 1])
     }
 
-    for end in 0..2 {
-      @positions[i][end] = river.position(@landings[i][end])
-      river.prefetch_position(@positions[i][end])
+    for side in 0..2 {
+      @positions[i][side] = river.position(@landings[i][side])
+      river.prefetch_marks(@positions[i][side])
     }
   }
 }
@@ -134,9 +136,13 @@ fn Batch.read_unusual(edit self, i: Int, river: River, line: [u8]) {
 // Each round takes every search that isn't done one path further.
 simd fn Batch.search(edit self, river: River) {
   var waiting = [Index(0); batch_size], count = 0
-  for i in 0..@count {
+  for i in -lead..@count {
+    if i + lead < @count {
+      for side in 0..2 { river.prefetch_place(@positions[i + lead][side]) }
+    }
+
+    if i < 0 { continue }
     @searches[i] = river.begin_search(@positions[i][0], @positions[i][1])
-    river.prefetch_paths(@searches[i])
     waiting[count] = u8(i)
     count += Int(not @searches[i].is_done())
   }
@@ -152,79 +158,91 @@ simd fn Batch.search(edit self, river: River) {
 
     count = still
   }
-
-  for i in 0..@count { river.prefetch_position(@searches[i].meeting()) }
-  for i in 0..@count { river.prefetch_obstacles(@searches[i]) }
 }
 
 simd fn Batch.summarize(edit self, river: River) {
-  for i in 0..@count {
+  for i in -lead..@count {
+    if i + lead < @count {
+      [start, finish] = @positions[i + lead]
+      river.prefetch_summary(start, finish, @searches[i + lead])
+    }
+
+    if i < 0 { continue }
     @summaries[i] = river.summary(@positions[i][0], @positions[i][1], @searches[i])
     river.obstacles.items.prefetch(@summaries[i].hardest)
-  }
-
-  for i in 0..@count {
-    hardest = river.obstacles.items[@summaries[i].hardest]
-    river.names.prefetch(hardest.upper)
-    river.names.prefetch(hardest.lower)
   }
 }
 
 simd fn Batch.plan(edit self, river: River) {
   var listed = [Index(0); batch_size], count = 0
   for i in 0..@count {
-    @plans[i].end_count = 0
+    @plans[i] = ListedPlan {}
     listed[count] = u8(i)
     can_list = stop_list.can_list(@summaries[i].distance, @summaries[i].campsites)
     count += Int((@limits[i] > 0) & can_list)
   }
 
-  @stops.clear()
-  for i in listed[..count] {
-    @plans[i].first_stop = @stops.meters.size
-    @stops.add(@landings[i][0], 0)
-    [start, finish] = @positions[i]
-    river.each_leg(
-      start,
-      finish,
-      @searches[i].meeting(),
-      leg => @stops.add_leg(river.campsites, leg),
-    )
-    @plans[i].last_stop = @stops.meters.size
-    @stops.add(@landings[i][1], u32(@summaries[i].distance))
-  }
+  var legs = @legs.take(), listed_stops = @stops.take(), chosen = @chosen.take()
+  legs.clear()
+  chosen.clear()
+  for k in -lead..count {
+    if k + lead < count {
+      i = listed[k + lead]
+      @plans[i].first_leg = legs.size
+      river.each_leg(@positions[i][0], @positions[i][1], @searches[i].meeting(), leg => {
+        stop_list.prefetch_leg(river.campsites.marks, leg)
+        legs.push(leg)
+      })
 
-  @stops.finish()
-  @ends.clear()
-  for i in listed[..count] {
-    edit plan = @plans[i]
-    plan.first_end = @ends.size
-    plan.is_possible =
-      stop_list.plan(@stops.meters, plan.first_stop, plan.last_stop, @limits[i], edit @ends)
-    plan.end_count = @ends.size - plan.first_end
-    if not plan.is_possible {
-      for end in @ends[plan.first_end..] { river.names.prefetch(@stops.landings[end - 1]) }
+      @plans[i].end_leg = legs.size
     }
+
+    if k < 0 { continue }
+    i = listed[k]
+    edit plan = @plans[i]
+    listed_stops.clear()
+    listed_stops.push(stops.mark(0, @landings[i][0]))
+    for leg in legs[plan.first_leg..plan.end_leg] {
+      stop_list.add_leg(edit listed_stops, river.campsites.marks, leg)
+    }
+
+    last = listed_stops.size
+    listed_stops.push(stops.mark(u32(@summaries[i].distance), @landings[i][1]))
+    stop_list.add_padding(edit listed_stops)
+    plan.first_chosen = chosen.size
+    plan.is_possible = stop_list.plan(listed_stops, last, @limits[i], edit chosen)
+    plan.end_chosen = chosen.size
   }
 
-  for end in @ends { river.names.prefetch(@stops.landings[end]) }
+  (@legs, @stops, @chosen) = (legs, listed_stops, chosen)
 }
 
 simd fn Batch.print(self, edit answers: Answers, river: River, block: Block, lines: [Int]) {
-  for i in 0..@count {
+  var prefetched = 0
+  for i in -lead..@count {
+    if i + lead < @count {
+      hardest = river.obstacles.items[@summaries[i + lead].hardest]
+      river.names.prefetch(hardest.upper)
+      river.names.prefetch(hardest.lower)
+    }
+
+    // The stops' names are sent for at a steady rate, which is more than most trips print.
+    for stop in @chosen[prefetched..].first_items(4) { river.names.prefetch(landing_of(stop)) }
+    prefetched = min(prefetched + 4, @chosen.size)
+
+    if i < 0 { continue }
     if answers.sheet.size >= enough_text { return }
 
     if @kinds[i] is not :skipped {
       [start, finish] = @landings[i]
       report.add_summary(edit answers.sheet, river, start, finish, @summaries[i])
       plan = @plans[i]
-      if plan.end_count > 0 {
-        ends = @ends[plan.first_end..plan.first_end + plan.end_count]
+      if plan.first_chosen < plan.end_chosen {
+        chosen = @chosen[plan.first_chosen..plan.end_chosen]
         report.add_listed_plan(
           edit answers.sheet,
           river.names.list,
-          @stops,
-          ends,
+          chosen,
           plan.is_possible,
           @limits[i],
         )

@@ -85,14 +85,15 @@ simd fn pack_campsites(
 ) -> Campsites {
   count = marks.rank(campsite_bits, positions.size - 1)
   var packed = Campsites {
-    landings: List.filled(count, u32(0)),
-    depths: Depths.of(List.filled(count, u32(0))),
+    marks: List.filled(count, u64(0)),
+    highs: List.filled(if depths.is_narrow() { 0 } else { count }, u32(0)),
   }
 
   for landing in listed {
-    index = marks.rank(campsite_bits, positions[landing]) - 1
-    packed.landings[index] = landing
-    packed.depths.set(index, depths.get(positions[landing]))
+    position = positions[landing]
+    index = marks.rank(campsite_bits, position) - 1
+    packed.marks[index] = stops.mark(depths.lows[position], landing)
+    if not depths.is_narrow() { packed.highs[index] = u32(depths.get(position) / (1 << 32)) }
   }
 
   packed

@@ -6,7 +6,7 @@ import ./names { NameList }
 import ./printing { Sheet, name_room, number_room }
 import ./printing { put, put_distance, put_name, put_number, put_padded_number }
 import ./river { River, Summary }
-import ./stop_list { StopList }
+import ./stops { Mark, landing_of, meters_of }
 import ./survey { LandingId }
 
 // No line has more than this many bytes besides its names and numbers.
@@ -82,26 +82,25 @@ pub fn add_plan(edit sheet: Sheet, names: NameList, plan: Plan, limit: Length) {
   }
 }
 
-// `ends` and `is_possible` are what `stop_list.plan` gave.
+// `chosen` and `is_possible` are what `stop_list.plan` gave.
 pub inline fn add_listed_plan(
   edit sheet: Sheet,
   names: NameList,
-  stops: StopList,
-  ends: [u32],
+  chosen: [Mark],
   is_possible: Bool,
   limit: Length,
 ) {
   if is_possible {
-    var here: u32 = 0
-    for index, end in ends {
-      add_day(edit sheet, names, index + 1, stops.meters[end] - here, stops.landings[end])
-      here = stops.meters[end]
+    var here = 0
+    for index, end in chosen {
+      add_day(edit sheet, names, index + 1, meters_of(end) - here, landing_of(end))
+      here = meters_of(end)
     }
   } else {
     add_refusal(edit sheet, limit)
-    for end in ends {
-      meters = stops.meters[end] - stops.meters[end - 1]
-      add_gap(edit sheet, names, meters, stops.landings[end - 1], stops.landings[end])
+    for at in 1..chosen.size by 2 {
+      (from, to) = (chosen[at - 1], chosen[at])
+      add_gap(edit sheet, names, meters_of(to) - meters_of(from), landing_of(from), landing_of(to))
     }
   }
 }

@@ -139,6 +139,7 @@ pub inline fn River.advance(self, edit search: Search) {
   search.hardest = max(search.hardest, search.ends[later].hardest)
   search.ends[later] = @paths[search.ends[later].path].junction
   @paths.prefetch(search.ends[later].path)
+  @marks.prefetch(search.ends[later].position)
 }
 
 pub fn River.search(self, a: Position, b: Position) -> Search {
@@ -184,17 +185,25 @@ pub inline fn River.summary(self, start: Position, finish: Position, search: Sea
   }
 }
 
-// These three send for memory that a search or a summary is about to read.
-pub inline fn River.prefetch_position(self, position: Position) {
-  @marks.prefetch(position)
+// These send for memory that a search or a summary will read. Each reads what the one before it
+// sent for.
+pub inline fn River.prefetch_marks(self, position: Position) { @marks.prefetch(position) }
+
+pub inline fn River.prefetch_place(self, position: Position) {
+  path = @path_at(position)
+  @paths.prefetch(path)
+  @hardest_so_far.prefetch(@obstacle_end(position) + path)
+}
+
+pub inline fn River.prefetch_totals(self, position: Position) {
   @depths.lows.prefetch(position)
+  @carried_meters.prefetch(@marks.rank(portage_bits, position))
 }
 
-pub inline fn River.prefetch_paths(self, search: Search) {
-  for end in search.ends { @paths.prefetch(end.path) }
-}
-
-pub inline fn River.prefetch_obstacles(self, search: Search) {
+pub inline fn River.prefetch_summary(self, start: Position, finish: Position, search: Search) {
+  @prefetch_totals(start)
+  @prefetch_totals(finish)
+  @prefetch_totals(search.meeting())
   @grades.prefetch(@obstacle_end(search.meeting()))
 }
 

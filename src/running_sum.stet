@@ -33,3 +33,5 @@ pub inline fn RunningSum.before(self, end: Size) -> Int {
 
   @totals[end]
 }
+
+pub inline fn RunningSum.prefetch(self, end: Size) { @totals.prefetch(end) }

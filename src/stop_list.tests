@@ -1,8 +1,11 @@
 import ./days
 import ./model { Shape }
 import ./river { River }
+import ./survey
 
 type SmallLimit = u32 where 1 <= it <= 200
+
+fn marked(stop: stops.Stop) -> Mark { mark(u32(stop.meters), stop.landing) }
 
 test "a listed trip has the stops and the plan that searching gives" (
   shape: Shape,
@@ -17,25 +20,20 @@ test "a listed trip has the stops and the plan that searching gives" (
     if start == finish { continue }
     (from, to) = (river.position(start), river.position(finish))
     meeting = river.search(from, to).meeting()
-    stops = river.stops(start, finish, meeting)
+    trip = river.stops(start, finish, meeting)
+
+    var list: List<Mark> = [mark(0, start)]
+    river.each_leg(from, to, meeting, leg => add_leg(edit list, river.campsites.marks, leg))
+    list.push(mark(u32(trip.get(trip.last()).meters), finish))
+    expect list == List.filled_by(trip.last() + 1, number => marked(trip.get(number)))
 
     // An earlier trip's stop comes first.
-    var list = StopList.new(), ends: List<u32> = [0]
-    list.add(0, 99)
-    list.add(start, 0)
-    river.each_leg(from, to, meeting, leg => list.add_leg(river.campsites, leg))
-    list.add(finish, u32(stops.get(stops.last()).meters))
-    list.finish()
-    expect list.landings.size == stops.last() + 2
-    for number in 0..=stops.last() {
-      expect list.landings[number + 1] == stops.get(number).landing
-      expect list.meters[number + 1] == stops.get(number).meters
+    var chosen: List<Mark> = [99]
+    add_padding(edit list)
+    is_possible = plan(list, trip.last(), limit, edit chosen)
+    expect (is_possible, chosen[1..].list()) == match days.plan(trip, limit) {
+      :days(planned) => (true, planned.map(day => marked(day.to)))
+      :too_far(gaps) => (false, gaps.flat_map(gap => [marked(gap.from), marked(gap.to)]))
     }
-
-    is_possible = plan(list.meters, 1, stops.last() + 1, limit, edit ends)
-    searched = days.plan(stops, limit)
-    :days(stretches) | :too_far(stretches) = searched
-    expect is_possible == (searched is :days(_))
-    expect ends[1..].map(end => Int(end) - 1) == stretches.map(stretch => stretch.to.number)
   }
 }

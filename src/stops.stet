@@ -1,11 +1,21 @@
 // The places where a day of a trip can begin or end: its start, each campsite on the way, and its
 // finish. They're numbered in that order, but never listed. A trip keeps only a range of the
 // river's campsites for each heavy path that it's on.
-import ./depths { Depths }
 import ./survey { LandingId }
 
-// A river's campsites, in the order of their positions.
-pub data Campsites { landings: List<LandingId>, depths: Depths }
+// A landing in the low half, and a distance in meters in the high half. It's a plain number so that
+// vectors can hold it.
+pub type Mark = u64
+
+pub inline fn mark(meters: u32, landing: LandingId) -> Mark { (u64(meters) << 32) | landing }
+
+pub inline fn meters_of(marked: Mark) -> Int { Int(marked >> 32) }
+
+pub inline fn landing_of(marked: Mark) -> LandingId { u32(marked & 0xffff_ffff) }
+
+// A river's campsites, in the order of their positions. Each mark has the low half of a depth, and
+// as in a Depths, the high halves are left out if they're all 0.
+pub data Campsites { marks: List<Mark>, highs: List<u32> }
 
 // `meters` is how far it is from the trip's start.
 pub data Stop { number: Size, landing: LandingId, meters: Int }
@@ -48,10 +58,11 @@ pub fn Stops.get(self, number: Size) -> Stop {
   (first_stop, leg) = @legs[@legs.partition_point(each => each.0 <= number) - 1]
   passed = number - first_stop
   index = if leg.is_rootward { leg.end - 1 - passed } else { leg.first + passed }
-  depth = @campsites.depths.get(index)
+  high = if @campsites.highs.is_empty() { 0 } else { Int(@campsites.highs[index]) }
+  depth = meters_of(@campsites.marks[index]) + high * (1 << 32)
   Stop {
     number,
-    landing: @campsites.landings[index],
+    landing: landing_of(@campsites.marks[index]),
     meters: if leg.is_rootward { leg.base - depth } else { leg.base + depth },
   }
 }
