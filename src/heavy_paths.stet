@@ -42,8 +42,9 @@ pub data HeavyPath { head: Position, end: Position, junction: Position }
 // The paths are in the order of their positions, and the other two lists in that of landings' ids.
 pub data HeavyPaths { paths: List<HeavyPath>, positions: List<Position>, nodes: List<Node> }
 
-// The nodes have to make one tree, with at least one reach.
-pub fn HeavyPaths.new(take nodes: List<Node>, root: u32) -> HeavyPaths {
+// There has to be at least one reach, and one more node than there are reaches. Returns none unless
+// they make a tree, which they do if all but the root can be removed as leaves.
+pub fn HeavyPaths.cut(take nodes: List<Node>, root: u32) -> HeavyPaths? {
   var tree = Tree { nodes, root, trails: [Trail {}], trail_of: List.filled(nodes.size, u32(0)) }
   for landing in 0..tree.nodes.size {
     if tree.trail_of[landing] == 0 and tree.nodes[landing].degree == 1 and landing != root {
@@ -51,7 +52,7 @@ pub fn HeavyPaths.new(take nodes: List<Node>, root: u32) -> HeavyPaths {
     }
   }
 
-  tree.laid_out()
+  if tree.removed == tree.nodes.size - 1 { tree.laid_out() } else { none }
 }
 
 // A heavy path while it grows from its leaf. All but `fork_size` are as of its last fork.
@@ -89,7 +90,7 @@ fn Tree.remove_from(edit self, leaf: u32) {
     var above = @nodes[parent]
     above.remove(landing, not node.flows_to_parent(), node.lengths)
     @nodes[parent] = above
-    is_kept = above.degree > 1 or parent == @root
+    is_kept = above.degree != 1 or parent == @root
     if is_kept or @trail_of[parent] != 0 {
       @trails[trail] = Trail { length, size, fork: parent, removed: @removed }
       rival = @trail_of[parent]
@@ -122,9 +123,9 @@ fn Tree.laid_out(take self) -> HeavyPaths {
     ends[trail] = end
   }
 
-  for landing, node in all_nodes {
-    positions[landing] = ends[positions[landing]] - 1 - node.degree
-  }
+  positions.parallel_chunks(1 << 16, (first, edit part) => {
+    for i in 0..part.size { part[i] = ends[part[i]] - 1 - all_nodes[first + i].degree }
+  })
 
   paths = order.map(trail => HeavyPath {
     head: ends[trail] - all_trails[trail].length,

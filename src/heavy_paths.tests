@@ -4,7 +4,7 @@ import ./survey
 test "a path takes the branch with the most landings, and not the longest one" {
   map = survey.parse("C > B, 9 km\nB > Sea, 9 km\nX > Fork, 1 m\nY > Fork, 1 m\nFork > Sea, 1 m")
 
-  layout = HeavyPaths.new(map.nodes, map.root)
+  layout = map.layout
   names = layout.landings().map(id => map.names.list.text(id).utf8_lossy())
   expect layout.paths.map(path => names[path.head..path.end].list())
     == [["Sea", "Fork", "X"], ["Y"], ["B", "C"]]
@@ -17,7 +17,7 @@ test "the way to the root is a landing's reaches in order, on only a few paths" 
 ) {
   system = model.generate(shape, Int(size) + 1, seed)
   map = survey.parse(system.map())
-  layout = HeavyPaths.new(map.nodes, map.root)
+  layout = map.layout
   landings = layout.landings()
   numbers = landings.filter_map(id => map.names.list.text(id)[1..].to_int())
   for start, number in numbers {

@@ -4,7 +4,6 @@ import io
 import system
 import ./answers { Answers }
 import ./blocks
-import ./heavy_paths { HeavyPaths }
 import ./map_lines
 import ./printing { Sheet }
 import ./question { BadInput, Question }
@@ -32,30 +31,31 @@ const exit_bad_input: u8 = 2
 const large_map_bytes = 1 << 19
 
 fn read_map(path: Path) -> Survey {
-  (read_large_map(path) else survey.parse(io.read(path))) catch survey.MapError(e) {
-    fail BadInput { message: "{path}: {e}" }
-  }
+  if (read_large_map(path) catch _ { none }) is some(map) { return map }
+
+  bytes = io.read(path)
+  survey.parse(bytes) catch e { fail BadInput { message: "{path}: {e}" } }
 }
 
-// Reads a map on all cores, a block at a time. Returns none if it isn't a large file, or if it
-// changed meanwhile, so that what was read may be parts of two maps.
+// Reads a large file on all cores, a block at a time. If it gives no survey, for whatever reason,
+// the map is read again in the plain way, which says what's wrong. That includes a file that
+// changed meanwhile, since what was read may be parts of two maps.
 fn read_large_map(path: Path) -> Survey? {
-  before = try (io.stat(path) catch _ { none })
-  if before.kind is not :file or before.size < large_map_bytes { return none }
+  stat = try io.stat(path)
+  if stat.kind is not :file or stat.size < large_map_bytes { return none }
 
+  file = io.open(path)
+  expected = survey.guess_landings(stat.size, (at, size) => file.read_exact(at, size) else [])
   (surveyor, _) = cores.fold_stream(
-    blocks.Source.new(io.reader(path)),
+    blocks.Source.new(file.into_reader()),
     blocks.Source.next,
     :in_order,
-    Surveyor.new(before.size),
+    Surveyor.new(expected),
     (take block) => map_lines.read(block),
     (edit so_far, take part) => so_far.add(part),
-  ) catch e {
-    if io.stat(path) != before { return none }
-    fail e
-  }
+  )
 
-  if io.stat(path) == before { surveyor.finish() } else { none }
+  if io.stat(path) == stat { surveyor.finish() } else { none }
 }
 
 // How far the printing of answers has got.
@@ -113,7 +113,7 @@ fn run(command: Command) -> u8 {
     :paths(file) => {
       map = read_map(file.path())
       var sheet = Sheet.new()
-      report.add_paths(edit sheet, map.names.list, HeavyPaths.new(map.nodes, map.root))
+      report.add_paths(edit sheet, map.names.list, map.layout)
       io.with_stdout(add => add(sheet.text()))
       0
     }

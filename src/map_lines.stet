@@ -37,13 +37,12 @@ pub data MapPart {
   obstacles: List<(u32, Obstacle)> = [],  // Each has the index of its reach.
   campsites: List<Mention> = [],
   line_count: u32 = 0,
-  byte_count: Size = 0,
   mistake: Mistake? = none,
 }
 
 pub simd fn read(block: Block) -> MapPart {
   starts = block.line_starts()
-  var part = MapPart { byte_count: block.size() }
+  var part = MapPart {}
   part.names.reserve(starts.size + starts.size / 4)
   part.name_lines.reserve(starts.size + starts.size / 4)
   part.reaches.reserve(starts.size)

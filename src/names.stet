@@ -2,6 +2,7 @@
 // or printing a name is spent waiting for memory, so a name is usually in one piece of 32 bytes.
 import arrays
 import masks
+import ./memory
 
 pub const max_short_size = 27
 
@@ -127,7 +128,11 @@ pub type Names {
   id_bits: Int where 0 <= it <= 32 = 4,
 }
 
-pub fn Names.new() -> Names { Names {} }
+pub fn Names.new(expected: Size = 0) -> Names {
+  var names = Names { list: NameList { items: memory.prepared(expected, Name.empty()) } }
+  names.reserve(memory.with_margin(expected))
+  names
+}
 
 pub inline fn Names.size(self) -> Size { @list.items.size }
 
@@ -181,16 +186,16 @@ pub inline fn Names.prefetch(self, id: u32) { @list.items.prefetch(id) }
 // Returns an id that is nearly always the name's, if it has one, without reading any other name.
 pub inline fn Names.guess(self, hash: u32) -> u32? { @search(hash, _ => true) }
 
-pub fn Names.capacity(self) -> Size { @buckets.size * names_per_bucket }
+fn Names.capacity(self) -> Size { @buckets.size * names_per_bucket }
 
-// Makes room for `count` names in all.
-pub fn Names.reserve(edit self, count: Size) {
+// Makes room in the table for `count` names in all.
+fn Names.reserve(edit self, count: Size) {
   if count <= @capacity() { return }
 
   @buckets = []
-  @buckets = List.filled(count.ceil_div(names_per_bucket), [empty_slot; 16])
+  @buckets = List.filled(count.ceil_div(names_per_bucket), [u32(0); 16])
+  @buckets.parallel_chunks(1 << 13, (_, edit part) => part.fill([empty_slot; 16]))
   @id_bits = min(u64(@capacity()).bit_width(), 32)
-  @list.items.reserve_exact(@capacity() - @size())
   for id in 0..@size() { @insert(u32(id), @list.items[id].hash()) }
 }
 

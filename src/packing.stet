@@ -2,11 +2,8 @@
 part of river
 
 pub fn River.new(take map: Survey) -> River {
-  Survey { names, nodes, root, obstacles, campsites } = take map
-  var tree = nodes
-  (layout, (graded, listed_grades)) =
-    parallel.both_complete(() => HeavyPaths.new(tree.take(), root), () => obstacles.graded())
-
+  Survey { names, layout, obstacles, campsites } = take map
+  (graded, listed_grades) = obstacles.graded()
   var placed_names = names
   placed_names.set_values(layout.positions)
   (depths, backward) = measure(layout)

@@ -2,7 +2,6 @@
 // those, so it's summarized without walking its reaches.
 part packing
 
-import parallel
 import ./bit_vector { BitVectors, Bits }
 import ./block_max { BlockMax }
 import ./depths { Depths }

@@ -1,9 +1,9 @@
-import ./heavy_paths { HeavyPaths }
+import ./map_lines { Mistake }
 import ./model { Shape }
 import ./plain
 import ./samples { Sample, Scale }
 
-fn Survey.reach_count(self) -> Int { @nodes.sum(node => Int(node.degree)) / 2 }
+fn Survey.reach_count(self) -> Int { @layout.nodes.count(node => node.lengths > 0) }
 
 const small_map = """
   # A comment, and then a blank line.
@@ -15,11 +15,11 @@ const small_map = """
 
 test "a map's lines can be in any order" {
   survey = parse(small_map)
-  expect survey.nodes.size == 3 and survey.campsites == [0] and survey.root == 2
+  expect survey.names.size() == 3 and survey.campsites == [0] and survey.layout.positions[2] == 0
   expect survey.names.list.text(2) == "Baie-Sainte-Thérèse".bytes
   expect survey.names.find("Loon Lake") == 1 and survey.names.find("loon lake") is none
-  reaches = HeavyPaths.new(survey.nodes, survey.root).nodes[..2]
-    .map(node => (node.parent(), node.flows_to_parent(), node.lengths))
+  reaches =
+    survey.layout.nodes[..2].map(node => (node.parent(), node.flows_to_parent(), node.lengths))
   expect reaches == [(2, true, 900), (0, true, 6500)]
 
   found = survey.obstacles.items.map(
@@ -120,4 +120,11 @@ test "a damaged map is refused just as the plain version refuses it" (
     _ = plain.parse(map) catch e { expected = e.message }
     expect message == expected
   }
+}
+
+test "the line that names one landing too many is refused, unless an earlier one is wrong" {
+  map = "A > B, 1 km\nA, camp\nB > C, 1 km\n"
+  expect diagnosis.check(map, 99, 3) succeeds
+  expect diagnosis.check(map, 99, 2) fails :bad_line(3, :too_many_landings)
+  expect diagnosis.check("B > A, 1 m\n{map}", 99, 2) fails :bad_line(2, :closes_loop)
 }

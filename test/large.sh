@@ -24,6 +24,18 @@ expect_count 1 '  day 50000   20 km to L0'
 "$PROGRAM" paths line > out
 [ "$(wc -l < out)" -eq 1 ]
 
+# A large map is checked as a small one is, and one that comes through a pipe reads the same.
+expect_refusal() {
+  { cat line; printf "$1"; } > wrong
+  "$PROGRAM" paths wrong > out 2>&1 || [ $? -eq 2 ]
+  expect_count 1 "river: wrong: $2"
+}
+
+cat line | "$PROGRAM" paths /dev/stdin | cmp - out
+expect_refusal 'L9 > L7, 1 km\nSea, camp\n' 'line 1100001: this reach closes a loop'
+expect_refusal 'Lake > Sea, 1 km\n' 'no water joins "L1" to "Lake"'
+expect_refusal '\nL9, lodge' 'line 1100002: expected UPPER > LOWER, LENGTH or LANDING, camp'
+
 # These take about a second. Walking their reaches, or even their campsites, would take minutes.
 awk 'BEGIN { for (i = 0; i < 300000; i++) printf "L%d, L%d, 300000 km\n", i, i + 700000 }' > trips
 timeout 30 "$PROGRAM" trips line < trips > out
