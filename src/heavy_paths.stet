@@ -8,25 +8,18 @@
 // its parent. A position also stands for the reach between its landing and that parent. So a
 // stretch of a path is a range in any array that's ordered by position.
 
+import ./memory
+
 // The root's is 0, and it has no reach.
 pub type Position = u32
 
 // A landing needs no list of its reaches. It keeps the XOR of their lengths and of their links, so
 // once all but its parent's have been removed, those are the parent's. A link is twice the id of
 // the landing at the other end, plus 1 if the water flows there.
-pub data Node { degree: u32 = 0, links: u32 = 0, lengths: u32 = 0 }
+pub data Node { links: u32 = 0, lengths: u32 = 0 }
 
-pub inline fn Node.add(edit self, neighbor: u32, flows_there: Bool, length: u32) {
-  @degree += 1
-  @toggle(neighbor, flows_there, length)
-}
-
-inline fn Node.remove(edit self, neighbor: u32, flows_there: Bool, length: u32) {
-  @degree -= 1
-  @toggle(neighbor, flows_there, length)
-}
-
-inline fn Node.toggle(edit self, neighbor: u32, flows_there: Bool, length: u32) {
+// Adds a reach, or undoes that if it's done a second time.
+pub inline fn Node.toggle(edit self, neighbor: u32, flows_there: Bool, length: u32) {
   @links ^= 2 * neighbor + u32(flows_there)
   @lengths ^= length
 }
@@ -42,12 +35,14 @@ pub data HeavyPath { head: Position, end: Position, junction: Position }
 // The paths are in the order of their positions, and the other two lists in that of landings' ids.
 pub data HeavyPaths { paths: List<HeavyPath>, positions: List<Position>, nodes: List<Node> }
 
-// There has to be at least one reach, and one more node than there are reaches. Returns none unless
-// they make a tree, which they do if all but the root can be removed as leaves.
-pub fn HeavyPaths.cut(take nodes: List<Node>, root: u32) -> HeavyPaths? {
-  var tree = Tree { nodes, root, trails: [Trail {}], trail_of: List.filled(nodes.size, u32(0)) }
+// A node's degree counts its reaches. There's at least one reach, and one more node than reaches.
+// Returns none unless they make a tree, which they do if all but the root can be removed as leaves.
+pub fn HeavyPaths.cut(take nodes: List<Node>, take degrees: List<u32>, root: u32) -> HeavyPaths? {
+  var trail_of = memory.prepared(nodes.size, u32(0))
+  trail_of.grow_to(nodes.size, 0)
+  var tree = Tree { nodes, degrees, root, trails: [Trail {}], trail_of }
   for landing in 0..tree.nodes.size {
-    if tree.trail_of[landing] == 0 and tree.nodes[landing].degree == 1 and landing != root {
+    if tree.trail_of[landing] == 0 and tree.degrees[landing] == 1 and landing != root {
       tree.remove_from(u32(landing))
     }
   }
@@ -66,9 +61,10 @@ data Trail {
 
 // The system while its landings are removed, from the leaves in. `trail_of` has the trail that each
 // is on, or for a fork the largest to get there so far, or else 0. Once a landing is removed, its
-// `degree` is used for how far along its trail it is.
+// degree is used for how far along its trail it is.
 type Tree {
   nodes: List<Node>,
+  degrees: List<u32>,
   root: u32,
   trails: List<Trail>,
   trail_of: List<u32>,
@@ -80,7 +76,7 @@ fn Tree.remove_from(edit self, leaf: u32) {
   var landing = leaf, node = @nodes[leaf], trail = u32(@trails.size), length: u32 = 0, size: u32 = 0
   @trails.push(Trail {})
   loop {
-    @nodes[landing].degree = length
+    @degrees[landing] = length
     @trail_of[landing] = trail
     length += 1
     size += 1
@@ -88,9 +84,10 @@ fn Tree.remove_from(edit self, leaf: u32) {
 
     parent = node.parent()
     var above = @nodes[parent]
-    above.remove(landing, not node.flows_to_parent(), node.lengths)
+    @degrees[parent] -= 1
+    above.toggle(landing, not node.flows_to_parent(), node.lengths)
     @nodes[parent] = above
-    is_kept = above.degree != 1 or parent == @root
+    is_kept = @degrees[parent] != 1 or parent == @root
     if is_kept or @trail_of[parent] != 0 {
       @trails[trail] = Trail { length, size, fork: parent, removed: @removed }
       rival = @trail_of[parent]
@@ -107,10 +104,10 @@ fn Tree.remove_from(edit self, leaf: u32) {
 }
 
 fn Tree.laid_out(take self) -> HeavyPaths {
-  Tree { nodes, root, trails, trail_of, removed } = take self
-  var all_nodes = nodes, all_trails = trails, positions = trail_of
-  edit main = all_trails[positions[root]]
-  all_nodes[root] = Node { degree: main.length }
+  Tree { nodes, degrees, root, trails, trail_of, removed } = take self
+  var all_trails = trails, positions = degrees
+  edit main = all_trails[trail_of[root]]
+  positions[root] = main.length
   main.length += 1
   main.removed = removed + 1
 
@@ -124,7 +121,7 @@ fn Tree.laid_out(take self) -> HeavyPaths {
   }
 
   positions.parallel_chunks(1 << 16, (first, edit part) => {
-    for i in 0..part.size { part[i] = ends[part[i]] - 1 - all_nodes[first + i].degree }
+    for i in 0..part.size { part[i] = ends[trail_of[first + i]] - 1 - part[i] }
   })
 
   paths = order.map(trail => HeavyPath {
@@ -133,7 +130,7 @@ fn Tree.laid_out(take self) -> HeavyPaths {
     junction: positions[all_trails[trail].fork],
   })
 
-  HeavyPaths { paths, positions, nodes: all_nodes }
+  HeavyPaths { paths, positions, nodes }
 }
 
 // Returns the landing at each position.

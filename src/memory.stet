@@ -15,3 +15,7 @@ pub inline fn prepared<T: Plain>(expected: Size, zero: T) -> List<T> {
   items.clear()
   items
 }
+
+// The allocator keeps large freed lists for reuse, until it has to ask the system for more. This
+// has it ask for `size` bytes, which are never written, and so give back what it's keeping.
+pub fn trim(size: Size) { List.filled(size, u8(0)).prefetch(0) }

@@ -3,67 +3,112 @@ part of river
 
 pub fn River.new(take map: Survey) -> River {
   Survey { names, layout, obstacles, campsites } = take map
-  (graded, listed_grades) = obstacles.graded()
-  var placed_names = names
-  placed_names.set_values(layout.positions)
-  (depths, backward) = measure(layout)
-  obstacle_positions =
-    obstacles.items.map(item => max(layout.positions[item.upper], layout.positions[item.lower]))
+  HeavyPaths { paths, positions, nodes } = take layout
+  ((depths, backward), (obstacle_positions, marked)) = parallel.both_complete(
+    () => measure(nodes, positions, paths),
+    () => mark_positions(paths, obstacles, campsites, positions),
+  )
 
-  var bits = [Bits.zeros(layout.positions.size); bit_vector.vector_count]
-  for path in layout.paths { bits[head_bits].set(path.head) }
-  for landing in campsites { bits[campsite_bits].set(layout.positions[landing]) }
+  trim_size = 40 * nodes.size  // This is more than any list has taken.
+  _ = take nodes
+  memory.trim(trim_size)
+  var bits = marked, placed_names = names
   for (position, _) in backward { bits[backward_bits].set(position) }
-  for index, item in obstacles.items {
-    bits[if item.is_rapid() { rapid_bits } else { portage_bits }].set(obstacle_positions[index])
-  }
-
   marks = BitVectors.new(bits)
-  last = layout.positions.size - 1
+  placed_names.set_values(positions)
+  ((graded, grades), (packed_campsites, carries)) = parallel.both_complete(
+    () => pack_grades(obstacles, obstacle_positions, marks),
+    () => (
+      pack_campsites(campsites, positions, marks, depths),
+      pack_portages(obstacles, obstacle_positions, marks),
+    ),
+  )
+
+  _ = take positions
   var backward_lengths = List.filled(backward.size, u32(0))
   for (position, length) in backward {
     backward_lengths[marks.rank(backward_bits, position) - 1] = length
   }
 
-  // On a reach that has both, the rapid comes first.
-  var grades = List.filled(obstacles.items.size, u32(0))
-  var carries = List.filled(marks.rank(portage_bits, last), u32(0))
-  for index, item in obstacles.items {
-    position = obstacle_positions[index]
-    portages = marks.rank(portage_bits, position - u32(item.is_rapid()))
-    grades[marks.rank(rapid_bits, position) + portages - 1] = listed_grades[index]
-    if obstacles.of_kind(item.kind) is :portage(length) { carries[portages - 1] = length }
-  }
-
   var river = River {
     names: placed_names,
     obstacles: graded,
-    campsites: pack_campsites(campsites, layout.positions, marks, depths),
-    hardest_so_far: running_maximums(grades, layout.paths, marks),
+    campsites: packed_campsites,
+    hardest_so_far: running_maximums(grades, paths, marks),
     marks,
     depths,
     paths: [],
-    carried_meters: RunningSum.of(carries),
+    carried_meters: carries,
     backward_meters: RunningSum.of(backward_lengths),
     grades: BlockMax.new(grades),
   }
 
-  river.add_paths(layout.paths)
+  river.add_paths(paths)
+  memory.trim(trim_size)
   river
 }
 
+// Returns each obstacle's position, and all the bits but those of backward reaches.
+simd fn mark_positions(
+  paths: [HeavyPath],
+  obstacles: Obstacles,
+  campsites: [LandingId],
+  positions: [Position],
+) -> (List<Position>, [Bits; bit_vector.vector_count]) {
+  var bits = [Bits.zeros(positions.size); bit_vector.vector_count]
+  for path in paths { bits[head_bits].set(path.head) }
+  for landing in campsites { bits[campsite_bits].set(positions[landing]) }
+  found = obstacles.items.map(item => max(positions[item.upper], positions[item.lower]))
+  for index, item in obstacles.items {
+    bits[if item.is_rapid() { rapid_bits } else { portage_bits }].set(found[index])
+  }
+
+  (found, bits)
+}
+
+// Returns the grades in the order of their positions. On a reach with both, the rapid comes first.
+simd fn pack_grades(
+  obstacles: Obstacles,
+  found: [Position],
+  marks: BitVectors,
+) -> (Graded, List<Grade>) {
+  (graded, listed) = obstacles.graded()
+  var grades = List.filled(listed.size, u32(0))
+  for index, item in obstacles.items {
+    portages = marks.rank(portage_bits, found[index] - u32(item.is_rapid()))
+    grades[marks.rank(rapid_bits, found[index]) + portages - 1] = listed[index]
+  }
+
+  (graded, grades)
+}
+
+simd fn pack_portages(obstacles: Obstacles, found: [Position], marks: BitVectors) -> RunningSum {
+  var lengths = List.filled(obstacles.items.count(item => not item.is_rapid()), u32(0))
+  for index, item in obstacles.items {
+    if obstacles.of_kind(item.kind) is :portage(length) {
+      lengths[marks.rank(portage_bits, found[index]) - 1] = length
+    }
+  }
+
+  RunningSum.of(lengths)
+}
+
 // Returns each position's depth, and the position and length of each backward reach.
-fn measure(layout: HeavyPaths) -> (Depths, List<(Position, u32)>) {
-  var lengths = List.filled(layout.positions.size, u32(0)), backward = List<(Position, u32)>()
-  for landing, position in layout.positions {
-    node = layout.nodes[landing]
+fn measure(
+  nodes: [Node],
+  positions: [Position],
+  paths: [HeavyPath],
+) -> (Depths, List<(Position, u32)>) {
+  var lengths = List.filled(positions.size, u32(0)), backward = List<(Position, u32)>()
+  for landing, position in positions {
+    node = nodes[landing]
     lengths[position] = node.lengths
     if not node.flows_to_parent() and position != 0 { backward.push((position, node.lengths)) }
   }
 
   // Each length is replaced by its depth.
   var depths = Depths.of(lengths)
-  for path in layout.paths {
+  for path in paths {
     var depth = depths.get(path.junction)
     for position in path.head..path.end {
       depth += depths.lows[position]

@@ -2,10 +2,12 @@
 // those, so it's summarized without walking its reaches.
 part packing
 
+import parallel
 import ./bit_vector { BitVectors, Bits }
 import ./block_max { BlockMax }
 import ./depths { Depths }
-import ./heavy_paths { HeavyPath, HeavyPaths, Position }
+import ./heavy_paths { HeavyPath, HeavyPaths, Node, Position }
+import ./memory
 import ./names { Names }
 import ./obstacle { Grade, Graded, Obstacles }
 import ./running_sum { RunningSum }

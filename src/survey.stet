@@ -52,6 +52,7 @@ pub fn guess_landings<E>(map_size: Size, read: fn(Size, Size) -> List<u8> fails 
 pub type Surveyor {
   names: Names,
   nodes: List<Node>,
+  degrees: List<u32>,
   flows_on: List<Bool> = [],
   obstacles: Obstacles = Obstacles.new(),
   campsites: List<LandingId> = [],
@@ -61,7 +62,12 @@ pub type Surveyor {
 
 // Moving a large table is slow, so it helps to know about how many landings there will be.
 pub fn Surveyor.new(expected: Size) -> Surveyor {
-  var surveyor = Surveyor { names: Names.new(expected), nodes: memory.prepared(expected, Node {}) }
+  var surveyor = Surveyor {
+    names: Names.new(expected),
+    nodes: memory.prepared(expected, Node {}),
+    degrees: memory.prepared(expected, u32(0)),
+  }
+
   surveyor.flows_on.reserve_exact(memory.with_margin(expected))
   surveyor
 }
@@ -77,12 +83,19 @@ pub fn Surveyor.add(edit self, part: MapPart) {
   if @is_wrong { return }
 
   @nodes.grow_to(@names.size(), Node {})
+  @degrees.grow_to(@names.size(), 0)
   @flows_on.grow_to(@names.size(), false)
-  for reach in part.reaches { @nodes.prefetch(ids[reach.lower]) }
+  for reach in part.reaches {
+    @nodes.prefetch(ids[reach.lower])
+    @degrees.prefetch(ids[reach.lower])
+  }
+
   for reach in part.reaches {
     (upper, lower) = (ids[reach.upper], ids[reach.lower])
-    @nodes[upper].add(lower, true, reach.length)
-    @nodes[lower].add(upper, false, reach.length)
+    @nodes[upper].toggle(lower, true, reach.length)
+    @nodes[lower].toggle(upper, false, reach.length)
+    @degrees[upper] += 1
+    @degrees[lower] += 1
     @flows_on[upper] = true
   }
 
@@ -97,9 +110,10 @@ pub fn Surveyor.add(edit self, part: MapPart) {
 // Returns none if there's anything wrong with the map. The root is the first landing that no reach
 // flows out of, which in most systems is their only mouth.
 pub fn Surveyor.finish(take self) -> Survey? {
-  Surveyor { names, nodes, flows_on, obstacles, campsites, reach_count, is_wrong } = take self
+  Surveyor { names, nodes, degrees, flows_on, obstacles, campsites, reach_count, is_wrong } =
+    take self
   if is_wrong or reach_count == 0 or nodes.size != reach_count + 1 { return none }
 
   root = flows_on.find(false) else panic("there are fewer reaches than landings")
-  Survey { names, layout: try HeavyPaths.cut(nodes, u32(root)), obstacles, campsites }
+  Survey { names, layout: try HeavyPaths.cut(nodes, degrees, u32(root)), obstacles, campsites }
 }
