@@ -45,9 +45,8 @@ pub fn to_question(river: River, asked: Question) -> Answers {
 }
 
 // Answers a block's lines from `first_line` on, until it ends or there's plenty to print.
-pub fn to_lines(river: River, block: Block, first_line: Size) -> Answers {
+pub fn to_lines(river: River, block: Block, first_line: Size, take sheet: Sheet) -> Answers {
   starts = block.line_starts()
-  sheet = Sheet.new(450 * min(starts.size, 2000))
   var answers = Answers { sheet, has_more: true }, batch = Batch {}
   while answers.has_more and answers.sheet.size < enough_text {
     lines = starts[first_line + answers.line_count..].first_items(batch_size + 1)

@@ -55,6 +55,8 @@ fn read_large_map(path: Path) -> Survey? {
     (edit so_far, take part) => so_far.add(part),
   )
 
+  // The lists that are made from here on are read at random, which is quicker in large pages.
+  cores.use_huge_pages()
   if io.stat(path) == stat { surveyor.finish() } else { none }
 }
 
@@ -78,26 +80,45 @@ fn Progress.print(edit self, answered: Answers) {
   if answered.has_too_far { @exit_code = max(@exit_code, exit_too_far) }
 }
 
+// This is enough for the answers to most blocks.
+const usual_text_bytes = 3 << 18
+
+// Sheets that have been printed. Using one again saves clearing a new one.
+locked port Spares = SpareSheets { get, put }
+
+type SpareSheets { sheets: List<Sheet> = [] }
+
+fn SpareSheets.get(edit self) -> Sheet { @sheets.pop() else Sheet.new(usual_text_bytes) }
+
+fn SpareSheets.put(edit self, take sheet: Sheet) {
+  sheet.clear()
+  @sheets.push(sheet)
+}
+
 // Answers each line as it arrives, and carries on past a bad one. Returns the highest exit code.
 fn answer_input(river: River) -> u8 {
-  (final, _) = cores.fold_stream(
-    blocks.Source.new(io.stdin()),
-    blocks.Source.next,
-    :in_order,
-    Progress {},
-    (take block) => (answers.to_lines(river, block, 0), block),
-    (edit progress, take (first, block)) => {
-      progress.print(first)
-      var done = first.line_count, has_more = first.has_more
-      while has_more {
-        more = answers.to_lines(river, block, done)
-        progress.print(more)
-        (done, has_more) = (done + more.line_count, more.has_more)
-      }
-    },
-  )
+  with Spares = SpareSheets {} {
+    (final, _) = cores.fold_stream(
+      blocks.Source.new(io.stdin()),
+      blocks.Source.next,
+      :in_order,
+      Progress {},
+      (take block) => (answers.to_lines(river, block, 0, Spares.get()), block),
+      (edit progress, take (first, block)) => {
+        var answered = first, done = 0
+        loop {
+          progress.print(answered)
+          done += answered.line_count
+          has_more = answered.has_more
+          Spares.put(take answered.sheet)
+          if not has_more { break }
+          answered = answers.to_lines(river, block, done, Spares.get())
+        }
+      },
+    )
 
-  final.exit_code
+    final.exit_code
+  }
 }
 
 fn run(command: Command) -> u8 {

@@ -17,6 +17,8 @@ pub fn Sheet.new(expected_size: Size = 0) -> Sheet {
   sheet
 }
 
+pub fn Sheet.clear(edit self) { @size = 0 }
+
 pub fn Sheet.text(self) -> [u8] { @bytes[..@size] }
 
 // `write` gets at least `room` bytes, and returns how many of them it has used.
