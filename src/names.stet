@@ -145,17 +145,22 @@ pub fn Names.find(self, text: [u8]) -> u32? {
 pub simd fn Names.add_all(edit self, more: NameList, hashes: [u32], most: Size) -> List<u32> {
   if @size() + more.items.size > @capacity() { @reserve(2 * @size() + more.items.size) }
 
-  var ids = List<u32>()
+  var ids = List<u32>(), were_known: u32 = 0  // This has a bit for each recent name.
   ids.reserve_exact(more.items.size)
   for index, name in more.items {
     if hashes.get(index + 32) is some(later) { @prefetch_bucket(later) }
-    if hashes.get(index + 16) is some(later) and @guess(later) is some(id) { @prefetch(id) }
+
+    // Guessing isn't worth its time while nearly every name is new.
+    if were_known.count_ones() > 4 and hashes.get(index + 16) is some(later) {
+      if @guess(later) is some(id) { @prefetch(id) }
+    }
 
     is_short = name.short_size() != long_mark
     known = @search(hashes[index], id => {
       if is_short { @list.items[id].matches(name) } else { @list.text(id) == more.text(index) }
     })
 
+    were_known = (were_known <<% 1) | u32(known is not none)
     if known is some(id) {
       ids.push(id)
     } else {

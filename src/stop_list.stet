@@ -59,12 +59,12 @@ inline fn rootward_from(base: Mark, campsite: Mark) -> Mark {
   (base -% (campsite & 0xffff_ffff_0000_0000)) | (campsite & 0xffff_ffff)
 }
 
-// Sends for the memory that `add_leg` will read first.
+// Sends for the memory that `add_leg` will read, or for both ends of it if the leg is long.
 pub inline fn prefetch_leg(campsites: [Mark], leg: Leg) {
-  first = if leg.is_rootward { leg.end - row_size } else { leg.first }
-  campsites.prefetch(first)
-  campsites.prefetch(first + row_size - 1)
   campsites.prefetch(leg.first)
+  campsites.prefetch(leg.first + row_size)
+  campsites.prefetch(leg.end - row_size)
+  campsites.prefetch(leg.end)
 }
 
 // This has to come after the last stop, so that a whole row can be read from any of them.
