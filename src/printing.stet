@@ -73,12 +73,21 @@ pub inline fn put_padded_number(edit out: [u8], edit at: Int, number: Int) {
 
 type NumberSize = Int where 0 <= it <= 20
 
-// Pads the number to `width`, and returns the size of that.
-fn put_large_number(edit out: [u8], number: Int, width: Int) -> NumberSize {
+// Puts a number that's too large for the table, then spaces up to `width`, and returns their size.
+fn put_large_number(edit out: [u8], number: Int, width: NumberSize) -> NumberSize {
+  require number > 0
+
   hint.no_inline()
-  text = "{number}".pad_end(width)
-  out[..text.size].copy_from(text)
-  text.size
+
+  size = u64(number).ilog10() + 1
+  var rest = number
+  for at in reverse 0..size {
+    out[at] = '0' + u8(rest % 10)
+    rest /= 10
+  }
+
+  for at in size..width { out[at] = ' ' }
+  max(size, width)
 }
 
 // Puts what `distance.text` would return.
