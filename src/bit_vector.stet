@@ -17,24 +17,22 @@ data Block { bits: [u64; vector_count], ones_before: [u32; vector_count], unused
 
 // Several vectors of the same size, each of which has fewer than 2^32 ones.
 pub type BitVectors { blocks: List<Block> }
-  claim every b in 0..@blocks.size {
-    every vector in 0..vector_count {
-      @blocks[b].ones_before[vector] == ones_before(@blocks, vector, b)
-    }
-  }
-
-spec fn ones_before(blocks: [Block], vector: Int, b: Int) -> Int {
-  if b <= 0 {
-    0
-  } else {
-    Int(blocks[b - 1].ones_before[vector]) + blocks[b - 1].bits[vector].count_ones()
-  }
-}
+  claim are_counted(@blocks)
 
 pub fn BitVectors.new(vectors: [Bits; vector_count]) -> BitVectors {
+  claim result.blocks.size == vectors[0].words.size
+  claim every at, block in result.blocks {
+    every vector in 0..vector_count { block.bits[vector] == vectors[vector].words[at] }
+  }
+
   var blocks = List<Block>(), counts = [u32(0); vector_count]
   blocks.reserve_exact(vectors[0].words.size)
   for at in 0..vectors[0].words.size {
+    invariant are_counted(blocks)
+    invariant every vector in 0..vector_count {
+      counts[vector] == ones_before(blocks, vector, blocks.size)
+    }
+
     var bits = [u64(0); vector_count]
     for vector in 0..vector_count { bits[vector] = vectors[vector].words[at] }
     blocks.push(Block { bits, ones_before: counts })
@@ -45,16 +43,73 @@ pub fn BitVectors.new(vectors: [Bits; vector_count]) -> BitVectors {
 }
 
 pub inline fn BitVectors.get(self, vector: Vector, index: Size) -> Bool {
+  claim result == is_set(@blocks, vector, index)
+
   (@blocks[index / 64].bits[vector] >> (index % 64)) & 1 == 1
 }
 
 // Counts the ones up to and including an index. That also finds its item in a packed list, which
 // has an item for each one and nothing for a zero.
 pub inline fn BitVectors.rank(self, vector: Vector, index: Size) -> Size {
-  tested claim result == range_list(0, index + 1).count(i => @get(vector, i))
+  claim result == ones_up_to(@blocks, vector, index)
 
   block = @blocks[index / 64]
-  Int(block.ones_before[vector]) + (block.bits[vector] <<% (63 - index % 64)).count_ones()
+  proof ranks_count(@blocks, vector, index)
+  Int(block.ones_before[vector]) + ones_through(block.bits[vector], index % 64)
 }
 
 pub inline fn BitVectors.prefetch(self, index: Size) { @blocks.prefetch(index / 64) }
+
+inline fn ones_through(word: u64, at: Int) -> Int {
+  require 0 <= at < 64
+  claim result == low_ones(word, at)
+
+  (word <<% (63 - at)).count_ones()
+}
+
+spec fn is_set(blocks: [Block], vector: Vector, index: Int) -> Bool {
+  0 <= index < 64 * blocks.size and bit_at(blocks[index / 64].bits[vector], index % 64)
+}
+
+spec fn ones_up_to(blocks: [Block], vector: Vector, index: Int) -> Int {
+  if index < 0 {
+    0
+  } else {
+    ones_up_to(blocks, vector, index - 1) + Int(is_set(blocks, vector, index))
+  }
+}
+
+// What block `b` should have counted, going by the one before it.
+spec fn ones_before(blocks: [Block], vector: Vector, b: Int) -> Int {
+  if not 0 < b <= blocks.size { return 0 }
+  Int(blocks[b - 1].ones_before[vector]) + blocks[b - 1].bits[vector].count_ones()
+}
+
+spec fn are_counted(blocks: [Block]) -> Bool {
+  every b in 0..blocks.size {
+    every vector in 0..vector_count {
+      blocks[b].ones_before[vector] == ones_before(blocks, vector, b)
+    }
+  }
+}
+
+spec fn bit_at(word: u64, at: Int) -> Bool { 0 <= at < 64 and (word >> at) & 1 == 1 }
+
+spec fn low_ones(word: u64, at: Int) -> Int {
+  if 0 <= at < 64 { (word <<% (63 - at)).count_ones() } else { 0 }
+}
+
+proof fn one_more_bit(word: u64, at: Int) {
+  require 0 <= at < 64
+  claim low_ones(word, at) == low_ones(word, at - 1) + Int(bit_at(word, at)) by bits
+}
+
+proof fn ranks_count(blocks: [Block], vector: Vector, index: Int) {
+  require are_counted(blocks), 0 <= index < 64 * blocks.size
+  claim ones_up_to(blocks, vector, index)
+    == blocks[index / 64].ones_before[vector]
+      + low_ones(blocks[index / 64].bits[vector], index % 64)
+
+  one_more_bit(blocks[index / 64].bits[vector], index % 64)
+  if index > 0 { ranks_count(blocks, vector, index - 1) }
+}

@@ -144,7 +144,10 @@ pub inline fn River.advance(self, edit search: Search) {
 }
 
 pub fn River.search(self, a: Position, b: Position) -> Search {
-  var search = @begin_search(a, b)
+  @finish_search(@begin_search(a, b))
+}
+
+fn River.finish_search(self, take search: Search) -> Search {
   while not search.is_done() { @advance(edit search) }
   search
 }
@@ -154,7 +157,7 @@ pub inline fn Search.meeting(self) -> Position { min(@ends[0].position, @ends[1]
 
 // `search` is the finished one for these two positions.
 pub inline fn River.summary(self, start: Position, finish: Position, search: Search) -> Summary {
-  tested claim result.distance == result.downstream + result.upstream
+  claim result.distance == result.downstream + result.upstream
 
   // The second half of the trip is the finish's way to the meeting, run backward.
   meeting = search.meeting()
@@ -210,10 +213,10 @@ pub inline fn River.prefetch_summary(self, start: Position, finish: Position, se
 
 // Going back the other way swaps upstream and downstream, and changes nothing else.
 pub proof fn reversing_swaps_directions(river: River, a: Position, b: Position) {
-  claim river.search(a, b) == river.search(b, a)
-  claim if river.search(a, b) returns search
-      and river.summary(a, b, search) returns there
-      and river.summary(b, a, search) returns back {
+  claim if river.search(a, b) returns out
+      and river.search(b, a) returns home
+      and river.summary(a, b, out) returns there
+      and river.summary(b, a, home) returns back {
     back == Summary { ..there, downstream: there.upstream, upstream: there.downstream }
   }
 }

@@ -73,6 +73,19 @@ pub inline fn add_padding(edit stops: List<Mark>) { stops.extend([u64(0); row_si
 // Plans the trip from the first stop to stop `last`. It adds the stop where each day ends, and
 // returns true, or else adds both ends of each stretch that's too long.
 pub inline fn plan(stops: [Mark], last: Int, limit: Length, edit chosen: List<Mark>) -> Bool {
+  require 0 < last < stops.size - row_size
+  spec first = (old chosen).size
+  claim chosen.size > first and chosen[..first] == old chosen
+
+  // No day is longer than the limit, each ends at a stop, and the last ends at the finish.
+  claim if result {
+    are_days(stops, last, limit, chosen, first) and chosen[chosen.size - 1] == stops[last]
+  }
+
+  // It's only refused for neighboring stops that are too far apart, and those are what it names.
+  claim result == has_no_gap(stops, last, limit)
+  claim result or are_gaps(stops, last, limit, chosen, first)
+
   size = chosen.size
   add_gaps(stops, last, limit, edit chosen)
   if chosen.size > size { return false }
@@ -81,27 +94,134 @@ pub inline fn plan(stops: [Mark], last: Int, limit: Length, edit chosen: List<Ma
   true
 }
 
-inline fn add_gaps(stops: [Mark], last: Int, limit: Length, edit chosen: List<Mark>) {
-  for at in 0..last by row_size {
-    window = stops[at..at + row_size + 1]
-    var gaps: u64 = 0
-    for k in 0..row_size {
-      gaps |= if meters_of(window[k + 1]) - meters_of(window[k]) > limit { u64(1) << k } else { 0 }
-    }
+spec fn is_gap(stops: [Mark], number: Int, limit: Int) -> Bool {
+  0 <= number < stops.size - 1 and meters_of(stops[number + 1]) - meters_of(stops[number]) > limit
+}
 
-    gaps &= (u64(1) << min(last - at, row_size)) - 1
-    while gaps != 0 {
-      chosen.push(window[gaps.trailing_zeros()])
-      chosen.push(window[gaps.trailing_zeros() + 1])
-      gaps = masks.clear_first_set_bit(gaps)
+spec fn has_no_gap(stops: [Mark], last: Int, limit: Int) -> Bool {
+  every number in 0..last { not is_gap(stops, number, limit) }
+}
+
+spec fn are_gaps(stops: [Mark], last: Int, limit: Int, chosen: [Mark], first: Int) -> Bool {
+  0 <= first and (chosen.size - first) % 2 == 0 and every i in first..chosen.size - 1 {
+    (i - first) % 2 == 1 or any number in 0..last {
+      is_gap(stops, number, limit)
+        and chosen[i] == stops[number]
+        and chosen[i + 1] == stops[number + 1]
     }
   }
 }
 
+// Where the day that ends at `chosen[i]` begins, in meters.
+spec fn morning(stops: [Mark], chosen: [Mark], first: Int, i: Int) -> Int {
+  if 0 <= first < i <= chosen.size {
+    meters_of(chosen[i - 1])
+  } else {
+    meters_of(stops.first() else 0)
+  }
+}
+
+spec fn are_days(stops: [Mark], last: Int, limit: Int, chosen: [Mark], first: Int) -> Bool {
+  0 <= first and last < stops.size and every i in first..chosen.size {
+    meters_of(chosen[i]) - morning(stops, chosen, first, i) <= limit
+      and any number in 1..last + 1 { chosen[i] == stops[number] }
+  }
+}
+
+inline fn add_gaps(stops: [Mark], last: Int, limit: Length, edit chosen: List<Mark>) {
+  proved require 0 < last < stops.size - row_size
+  spec first = (old chosen).size
+  claim chosen.size >= first and chosen[..first] == old chosen
+  claim (chosen.size == first) == has_no_gap(stops, last, limit)
+  claim are_gaps(stops, last, limit, chosen, first)
+
+  var at = 0
+  while at < last {
+    invariant 0 <= at and chosen.size >= first and chosen[..first] == old chosen
+    invariant (chosen.size == first) == has_no_gap(stops, min(at, last), limit)
+    invariant are_gaps(stops, last, limit, chosen, first)
+
+    window = stops[at..at + row_size + 1]
+    var gaps = gaps_in(window, min(last - at, row_size), limit)
+    spec all_gaps = gaps
+    spec size_before = chosen.size
+    while gaps != 0 {
+      invariant chosen.size >= size_before and chosen[..first] == old chosen
+      invariant if chosen.size == size_before { gaps == all_gaps } else { all_gaps != 0 }
+      invariant every k in 0..64 {
+        if has_bit(gaps, k) { has_bit(all_gaps, k) }
+      }
+
+      invariant are_gaps(stops, last, limit, chosen, first)
+
+      k = masks.first_set_bit(gaps)
+      prove at + k < last and is_gap(stops, at + k, limit)
+      chosen.push(window[k])
+      chosen.push(window[k + 1])
+      gaps = masks.clear_first_set_bit(gaps)
+    }
+
+    spec lowest = masks.first_set_bit(all_gaps)
+    prove if all_gaps != 0 { at + lowest < last and is_gap(stops, at + lowest, limit) }
+    prove if all_gaps == 0 {
+      every number in at..min(at + row_size, last) {
+        not has_bit(all_gaps, number - at) and not is_gap(stops, number, limit)
+      }
+    }
+
+    at += row_size
+  }
+}
+
+// Returns a bit for each of the first `count` stops that's too far from the next.
+inline fn gaps_in(window: [Mark], count: Int, limit: Length) -> u64 {
+  proved require window.size == row_size + 1, 0 <= count <= row_size
+  claim every k in 0..64 {
+    has_bit(result, k) == (k < count and is_gap(window, k, limit))
+  }
+
+  var gaps: u64 = 0
+  for k in 0..row_size {
+    invariant every j in 0..64 { has_bit(gaps, j) == (j < k and is_gap(window, j, limit)) }
+
+    gaps = with_bit(gaps, k, meters_of(window[k + 1]) - meters_of(window[k]) > limit)
+  }
+
+  low_bits(gaps, count)
+}
+
+inline fn with_bit(word: u64, at: Int, bit: Bool) -> u64 {
+  require 0 <= at < 64
+  claim every k in 0..64 {
+    has_bit(result, k) == (has_bit(word, k) or (bit and k == at))
+  } by bits
+
+  word | if bit { u64(1) << at } else { 0 }
+}
+
+inline fn low_bits(word: u64, count: Int) -> u64 {
+  require 0 <= count < 64
+  claim every k in 0..64 { has_bit(result, k) == (has_bit(word, k) and k < count) } by bits
+
+  word & ((u64(1) << count) - 1)
+}
+
 // Each day goes as far as it can. Every stop is stored, but only kept if the next is too far.
 inline fn add_days(stops: [Mark], last: Int, limit: Length, edit chosen: List<Mark>) {
+  proved require 0 < last < stops.size, has_no_gap(stops, last, limit)
+  spec first = (old chosen).size
+  claim chosen.size > first and chosen[..first] == old chosen
+  claim are_days(stops, last, limit, chosen, first) and chosen[chosen.size - 1] == stops[last]
+
   var farthest = meters_of(stops[0]) + limit
+  prove not is_gap(stops, 0, limit)
   for number in 1..last {
+    invariant chosen.size >= first and chosen[..first] == old chosen
+    invariant are_days(stops, last, limit, chosen, first)
+    invariant farthest == morning(stops, chosen, first, chosen.size) + limit
+    invariant meters_of(stops[number]) <= farthest
+
+    prove not is_gap(stops, number, limit)
     is_end = meters_of(stops[number + 1]) > farthest
     size = chosen.size + Int(is_end)
     chosen.push(stops[number])
