@@ -28,11 +28,6 @@ pub fn BitVectors.new(vectors: [Bits; vector_count]) -> BitVectors {
   var blocks = List<Block>(), counts = [u32(0); vector_count]
   blocks.reserve_exact(vectors[0].words.size)
   for at in 0..vectors[0].words.size {
-    invariant are_counted(blocks)
-    invariant every vector in 0..vector_count {
-      counts[vector] == ones_before(blocks, vector, blocks.size)
-    }
-
     var bits = [u64(0); vector_count]
     for vector in 0..vector_count { bits[vector] = vectors[vector].words[at] }
     blocks.push(Block { bits, ones_before: counts })

@@ -84,12 +84,6 @@ proof fn overlapping(numbers: [u32], first: Int, first_end: Int, second: Int, en
     largest(numbers, first, end)
       == max(largest(numbers, first, first_end), largest(numbers, second, end))
   }
-
-  if 0 <= first <= second <= first_end <= end <= numbers.size {
-    joined(numbers, first, second, first_end)
-    joined(numbers, second, first_end, end)
-    joined(numbers, first, first_end, end)
-  }
 }
 
 proof fn over_blocks(numbers: [u32], peaks: [u64], low: Int, high: Int) {

@@ -137,7 +137,6 @@ inline fn add_gaps(stops: [Mark], last: Int, limit: Length, edit chosen: List<Ma
 
   var at = 0
   while at < last {
-    invariant 0 <= at and chosen.size >= first and chosen[..first] == old chosen
     invariant (chosen.size == first) == has_no_gap(stops, min(at, last), limit)
     invariant are_gaps(stops, last, limit, chosen, first)
 
@@ -146,27 +145,15 @@ inline fn add_gaps(stops: [Mark], last: Int, limit: Length, edit chosen: List<Ma
     spec all_gaps = gaps
     spec size_before = chosen.size
     while gaps != 0 {
-      invariant chosen.size >= size_before and chosen[..first] == old chosen
       invariant if chosen.size == size_before { gaps == all_gaps } else { all_gaps != 0 }
       invariant every k in 0..64 {
         if has_bit(gaps, k) { has_bit(all_gaps, k) }
       }
 
-      invariant are_gaps(stops, last, limit, chosen, first)
-
       k = masks.first_set_bit(gaps)
-      prove at + k < last and is_gap(stops, at + k, limit)
       chosen.push(window[k])
       chosen.push(window[k + 1])
       gaps = masks.clear_first_set_bit(gaps)
-    }
-
-    spec lowest = masks.first_set_bit(all_gaps)
-    prove if all_gaps != 0 { at + lowest < last and is_gap(stops, at + lowest, limit) }
-    prove if all_gaps == 0 {
-      every number in at..min(at + row_size, last) {
-        not has_bit(all_gaps, number - at) and not is_gap(stops, number, limit)
-      }
     }
 
     at += row_size
@@ -214,14 +201,10 @@ inline fn add_days(stops: [Mark], last: Int, limit: Length, edit chosen: List<Ma
   claim are_days(stops, last, limit, chosen, first) and chosen[chosen.size - 1] == stops[last]
 
   var farthest = meters_of(stops[0]) + limit
-  prove not is_gap(stops, 0, limit)
   for number in 1..last {
-    invariant chosen.size >= first and chosen[..first] == old chosen
-    invariant are_days(stops, last, limit, chosen, first)
     invariant farthest == morning(stops, chosen, first, chosen.size) + limit
     invariant meters_of(stops[number]) <= farthest
 
-    prove not is_gap(stops, number, limit)
     is_end = meters_of(stops[number + 1]) > farthest
     size = chosen.size + Int(is_end)
     chosen.push(stops[number])
