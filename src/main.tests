@@ -209,3 +209,11 @@ test "it prints what the plain version does, on generated maps" (
   trips = sample.trips(150)
   expect_plain_answers(sample.map, trips)
 }
+
+test "lines are answered whole, even if they're longer than a read or cut by one" with scenarios {
+  name = "n".repeat(70_000)
+  map = "{name} > Mill, 4 km, rapid 1\nMill > Sea, 3 km\nMill, camp"
+  trips =
+    "\u{feff}{"Sea, Mill\n".repeat(500)}{name}, Sea, 3 km\n\u{feff}Sea, Mill\nSea, {name}, 4 km"
+  expect_plain_answers(map.bytes, trips.bytes)
+}
