@@ -6,8 +6,6 @@
 // storing every index and only counting some. That takes no branch.
 part of answers
 
-import hint
-
 const batch_size = 64
 
 // Within a step, memory is sent for this many trips before it's read.
@@ -110,7 +108,6 @@ simd fn Batch.find_landings(edit self, river: River, block: Block, lines: [Int])
     is_found = river.names.list.items[@landings[i][0]].matches(@names[i][0])
       and river.names.list.items[@landings[i][1]].matches(@names[i][1])
     if not is_found or @kinds[i] is :unusual {
-      hint.cold_path()
       @read_unusual(i, river, block.bytes[lines[i]..lines[i + 1] - 1])
     }
 

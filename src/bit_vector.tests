@@ -1,14 +1,12 @@
-import arrays
-
 fn packed(plain: [List<Bool>]) -> BitVectors {
-  BitVectors.new(arrays.filled_by(vector => {
-    var bits = Bits.zeros(plain[vector].size)
-    for i, bit in plain[vector] {
-      if bit { bits.set(i) }
+  var vectors = [Bits.zeros(plain[0].size); vector_count]
+  for vector, bits in plain {
+    for i, bit in bits {
+      if bit { vectors[vector].set(i) }
     }
+  }
 
-    bits
-  }))
+  BitVectors.new(vectors)
 }
 
 // The pattern is repeated so that it crosses several blocks, at varying offsets.

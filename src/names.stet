@@ -1,6 +1,5 @@
 // The names of landings, and a hash table that finds them. Most of the time that goes into finding
 // or printing a name is spent waiting for memory, so a name is usually in one piece of 32 bytes.
-import arrays
 import masks
 import ./memory
 
@@ -31,8 +30,14 @@ pub inline fn Name.short(window: [u8], size: ShortSize) -> Name {
   Name { bytes }
 }
 
-const lanes: [u8; 32] = arrays.filled_by(k => u8(k))
-const size_lane: [u8; 32] = arrays.filled_by(k => if k == size_at { u8(255) } else { 0 })
+const lanes: [u8; 32] = lane_row(k => u8(k))
+const size_lane: [u8; 32] = lane_row(k => if k == size_at { u8(255) } else { 0 })
+
+fn lane_row(lane: fn(Int) -> u8) -> [u8; 32] {
+  var row = [u8(0); 32]
+  for k in 0..32 { row[k] = lane(k) }
+  row
+}
 
 pub inline fn Name.hash(self) -> u32 {
   if @bytes[size_at] == long_mark { return @bytes.load_le32(long_hash_at) }

@@ -1,7 +1,5 @@
 // Puts numbers and names in text. Each is copied as a piece of a fixed size, and the next
 // overwrites what's left over, since that takes no loop and no branch on its length.
-import arrays
-import hint
 import ./distance
 import ./names { NameList }
 
@@ -23,10 +21,7 @@ pub fn Sheet.text(self) -> [u8] { @bytes[..@size] }
 
 // `write` gets at least `room` bytes, and returns how many of them it has used.
 pub inline fn Sheet.add(edit self, room: Size, write: fn(edit [u8]) -> Int) {
-  if @bytes.size - @size < room {
-    hint.cold_path()
-    @bytes.grow_by(room + 4096, 0)
-  }
+  if @bytes.size - @size < room { @bytes.grow_by(room + 4096, 0) }
 
   @size += write(edit @bytes[@size..])
 }
@@ -34,13 +29,26 @@ pub inline fn Sheet.add(edit self, room: Size, write: fn(edit [u8]) -> Int) {
 const table_size = 10_000
 
 // The digits of each small number, with the first in the lowest byte, and zeros after the last.
-const digits: [u32; table_size] = arrays.filled_by(n => u32("{n}".bytes.load_le64_padded()))
+const digits: [u32; table_size] = digit_table()
+
+fn digit_table() -> [u32; table_size] {
+  var words = [u32(0); table_size]
+  for number in 0..table_size { words[number] = u32("{number}".bytes.load_le64_padded()) }
+  words
+}
 
 // What follows the whole kilometers, such as ".25 km", with its size in the highest byte.
-const endings: [u64; 1000] = arrays.filled_by(meters => {
-  ending = distance.text(meters)
-  ending.bytes[1..].load_le64_padded() | (u64(ending.size - 1) << 56)
-})
+const endings: [u64; 1000] = ending_table()
+
+fn ending_table() -> [u64; 1000] {
+  var words = [u64(0); 1000]
+  for meters in 0..1000 {
+    ending = distance.text(meters)
+    words[meters] = ending.bytes[1..].load_le64_padded() | (u64(ending.size - 1) << 56)
+  }
+
+  words
+}
 
 // Each of these functions puts something at offset `at`, and moves that past it.
 pub inline fn put(edit out: [u8], edit at: Int, text: [u8]) {
@@ -53,7 +61,6 @@ pub inline fn put_number(edit out: [u8], edit at: Int, number: Int) {
     out.store_le32(at, digits[number])
     at += 4 - (digits[number] | 1).leading_zeros() / 8
   } else {
-    hint.cold_path()
     at += put_large_number(edit out[at..], number, 0)
   }
 }
@@ -65,7 +72,6 @@ pub inline fn put_padded_number(edit out: [u8], edit at: Int, number: Int) {
     out.store_le64(at, u64(digits[number]) | 0x2020_2020_2020_2020)
     at += 8
   } else {
-    hint.cold_path()
     at += put_large_number(edit out[at..], number, 7)
     put(edit out, edit at, " ")
   }
@@ -76,8 +82,6 @@ type NumberSize = Int where 0 <= it <= 20
 // Puts a number that's too large for the table, then spaces up to `width`, and returns their size.
 fn put_large_number(edit out: [u8], number: Int, width: NumberSize) -> NumberSize {
   require number > 0
-
-  hint.no_inline()
 
   size = u64(number).ilog10() + 1
   var rest = number
@@ -106,7 +110,6 @@ pub inline fn put_name(edit out: [u8], edit at: Int, list: NameList, id: u32) {
     out[at..at + 32].copy_from(list.items[id].bytes)
     at += size
   } else {
-    hint.cold_path()
     put(edit out, edit at, list.text(id))
   }
 }

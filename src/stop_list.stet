@@ -1,6 +1,5 @@
 // Plans trips whose stops are few enough to list. Listing one takes a fraction of a nanosecond, so
 // for most trips this is far quicker than the search in days.stet. It gives the same plans.
-import hint
 import masks
 import ./distance { Length }
 import ./stops { Leg, Mark, mark, meters_of }
@@ -22,7 +21,6 @@ pub inline fn add_leg(edit stops: List<Mark>, campsites: [Mark], leg: Leg) {
   base = mark(u32.wrap(leg.base), 0)
   var row = [u64(0); row_size]
   if leg.first < row_size or leg.end > campsites.size - row_size {
-    hint.cold_path()
     for passed in 0..leg.end - leg.first {
       stops.push(
         if leg.is_rootward {
