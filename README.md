@@ -50,9 +50,9 @@ The days of most trips come from a list of their campsites (`src/stop_list.stet`
 A large map and the input of `trips` are both read in blocks, on all cores. Trips are answered 64 at a time, so that their waits for memory overlap (`src/batch.stet`). A line with unusual spacing, or a name of over 27 bytes, takes a slower way to the same answer.
 
 ## Speed
-`bench/make_load.py` writes a map of a million landings, and three million trips whose answers come to 1.2 GB. On four cores, `trips` reads that map in about 0.07 s, and finishes in about 0.35 s and 75 MB if its output is discarded. Writing to a file or a pipe makes that 0.5 to 0.6 s, or more if the system is slow to take it.
+`bench/make_load.py` writes a map of a million landings, and three million trips whose answers come to 1.2 GB. On four cores, `trips` reads that map in about 0.07 s, and finishes in 0.25 to 0.35 s and 75 MB if its output is discarded. Writing to a file or a pipe makes that 0.35 to 0.6 s, or more if the system is slow to take it.
 
-`src/main.counts` is a profile that the compiler uses, and saves about 5%. Take it again after changing the busiest code:
+`src/main.counts` is a profile that the compiler uses, and saves about 4%. Take it again after changing the busiest code:
 
     mkdir -p tmp/load && python3 bench/make_load.py tmp/load 1000000 300000
     stet build --profile -- sh -c 'tmp/main trips tmp/load/map < tmp/load/trips > /dev/null; true'
