@@ -3,9 +3,28 @@
 // Bits that are still being set.
 pub type Bits { words: List<u64> }
 
-pub fn Bits.zeros(size: Size) -> Bits { Bits { words: List.filled(size / 64 + 1, u64(0)) } }
+pub spec fn Bits.has(self, index: Int) -> Bool {
+  0 <= index < 64 * @words.size and bit_at(@words[index / 64], index % 64)
+}
 
-pub inline fn Bits.set(edit self, index: Size) { @words[index / 64] |= u64(1) << (index % 64) }
+pub fn Bits.zeros(size: Size) -> Bits {
+  claim every index: Int { not result.has(index) }
+
+  Bits { words: List.filled(size / 64 + 1, u64(0)) }
+}
+
+pub inline fn Bits.set(edit self, index: Size) {
+  claim every other: Int { @has(other) == (other == index or (old self).has(other)) }
+
+  @words[index / 64] = with_one(@words[index / 64], index % 64)
+}
+
+inline fn with_one(word: u64, at: Int) -> u64 {
+  require 0 <= at < 64
+  claim every k in 0..64 { bit_at(result, k) == (k == at or bit_at(word, k)) } by bits
+
+  word | (u64(1) << at)
+}
 
 pub const vector_count = 5
 
@@ -19,7 +38,22 @@ data Block { bits: [u64; vector_count], ones_before: [u32; vector_count], unused
 pub type BitVectors { blocks: List<Block> }
   claim are_counted(@blocks)
 
+pub spec fn BitVectors.has(self, vector: Vector, index: Int) -> Bool {
+  0 <= index < @size() and bit_at(@blocks[index / 64].bits[vector], index % 64)
+}
+
+pub spec fn BitVectors.size(self) -> Int { 64 * @blocks.size }
+
+pub spec fn BitVectors.count_through(self, vector: Vector, index: Int) -> Int {
+  if index < 0 { 0 } else { @count_through(vector, index - 1) + Int(@has(vector, index)) }
+}
+
 pub fn BitVectors.new(vectors: [Bits; vector_count]) -> BitVectors {
+  // A bit that was set is the bit that's read.
+  claim every vector in 0..vector_count {
+    every index in 0..result.size() { result.has(vector, index) == vectors[vector].has(index) }
+  }
+
   claim result.blocks.size == vectors[0].words.size
   claim every at, block in result.blocks {
     every vector in 0..vector_count { block.bits[vector] == vectors[vector].words[at] }
@@ -38,7 +72,7 @@ pub fn BitVectors.new(vectors: [Bits; vector_count]) -> BitVectors {
 }
 
 pub inline fn BitVectors.get(self, vector: Vector, index: Size) -> Bool {
-  claim result == is_set(@blocks, vector, index)
+  claim index < @size() and result == @has(vector, index)
 
   (@blocks[index / 64].bits[vector] >> (index % 64)) & 1 == 1
 }
@@ -46,10 +80,10 @@ pub inline fn BitVectors.get(self, vector: Vector, index: Size) -> Bool {
 // Counts the ones up to and including an index. That also finds its item in a packed list, which
 // has an item for each one and nothing for a zero.
 pub inline fn BitVectors.rank(self, vector: Vector, index: Size) -> Size {
-  claim result == ones_up_to(@blocks, vector, index)
+  claim index < @size() and result == @count_through(vector, index)
 
   block = @blocks[index / 64]
-  proof ranks_count(@blocks, vector, index)
+  proof ranks_count(self, vector, index)
   Int(block.ones_before[vector]) + ones_through(block.bits[vector], index % 64)
 }
 
@@ -60,18 +94,6 @@ inline fn ones_through(word: u64, at: Int) -> Int {
   claim result == low_ones(word, at)
 
   (word <<% (63 - at)).count_ones()
-}
-
-spec fn is_set(blocks: [Block], vector: Vector, index: Int) -> Bool {
-  0 <= index < 64 * blocks.size and bit_at(blocks[index / 64].bits[vector], index % 64)
-}
-
-spec fn ones_up_to(blocks: [Block], vector: Vector, index: Int) -> Int {
-  if index < 0 {
-    0
-  } else {
-    ones_up_to(blocks, vector, index - 1) + Int(is_set(blocks, vector, index))
-  }
 }
 
 // What block `b` should have counted, going by the one before it.
@@ -99,12 +121,13 @@ proof fn one_more_bit(word: u64, at: Int) {
   claim low_ones(word, at) == low_ones(word, at - 1) + Int(bit_at(word, at)) by bits
 }
 
-proof fn ranks_count(blocks: [Block], vector: Vector, index: Int) {
-  require are_counted(blocks), 0 <= index < 64 * blocks.size
-  claim ones_up_to(blocks, vector, index)
-    == blocks[index / 64].ones_before[vector]
-      + low_ones(blocks[index / 64].bits[vector], index % 64)
+proof fn ranks_count(vectors: BitVectors, vector: Vector, index: Int) {
+  require 0 <= index < vectors.size()
 
-  one_more_bit(blocks[index / 64].bits[vector], index % 64)
-  if index > 0 { ranks_count(blocks, vector, index - 1) }
+  spec block = vectors.blocks[index / 64]
+  claim vectors.count_through(vector, index)
+    == block.ones_before[vector] + low_ones(block.bits[vector], index % 64)
+
+  one_more_bit(block.bits[vector], index % 64)
+  if index > 0 { ranks_count(vectors, vector, index - 1) }
 }
