@@ -21,6 +21,7 @@ pub fn Name.empty() -> Name { Name { bytes: [0; 32] } }
 // Reads the name that `window` begins with.
 pub inline fn Name.short(window: [u8], size: ShortSize) -> Name {
   require window.size >= 32
+  claim result.bytes[size_at] == size and every k in 0..size { result.bytes[k] == window[k] }
 
   var bytes = [u8(0); 32]
   for k in 0..32 {
@@ -86,13 +87,33 @@ pub type NameList {
 
 pub fn NameList.new() -> NameList { NameList {} }
 
+// This is none unless the list has a whole name at that index.
+pub spec fn NameList.spelling(self, index: Int) -> [u8]? {
+  bytes = (try @items.get(index)).bytes[..]
+  if bytes[size_at] <= max_short_size { return bytes[..bytes[size_at]] }
+  (start, end) = (bytes.load_le64(0), bytes.load_le64(8))
+  if bytes[size_at] == long_mark and start <= end <= @long_text.size {
+    @long_text[start..end]
+  } else {
+    none
+  }
+}
+
 pub fn NameList.text(self, index: Int) -> [u8] {
+  claim if @spelling(index) is some(text) { result == text }
+
   bytes = @items[index].bytes[..]
   if bytes[size_at] != long_mark { return bytes[..bytes[size_at]] }
   @long_text[Int(bytes.load_le64(0))..Int(bytes.load_le64(8))]
 }
 
 pub fn NameList.push(edit self, text: [u8]) {
+  spec last = (old @items).size
+  claim @items.size == last + 1 and @spelling(last) == text
+  claim every index in 0..last {
+    if (old self).spelling(index) is some(earlier) { @spelling(index) == earlier }
+  }
+
   @items.push(name_of(text, @long_text.size))
   if text.size > max_short_size { @long_text.extend(text) }
   @longest = max(@longest, text.size)
@@ -106,6 +127,14 @@ pub inline fn NameList.hashes(self) -> List<u32> { @items.map(name => name.hash(
 
 // If the text is long, its name says that it's at `start`.
 fn name_of(text: [u8], start: Size) -> Name {
+  claim if text.size <= max_short_size {
+    result.bytes[size_at] == text.size and result.bytes[..text.size] == text
+  } else {
+    result.bytes[size_at] == long_mark
+      and result.bytes.load_le64(0) == start
+      and result.bytes.load_le64(8) == start + text.size
+  }
+
   var bytes = [u8(0); 32]
   if text.size <= max_short_size {
     bytes[..text.size].copy_from(text)

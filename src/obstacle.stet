@@ -114,6 +114,9 @@ pub spec fn Graded.is_for(self, obstacles: Obstacles, grades: [Grade]) -> Bool {
 // Also returns each obstacle's grade, in the map's order. This is a counting sort.
 pub fn Obstacles.graded(self) -> (Graded, List<Grade>) {
   claim result.0.is_for(self, result.1)
+  claim every index, item in @items {
+    if @at(index).label() returns words { result.0.labels.spelling(item.kind) == words.bytes }
+  }
 
   kinds = List.filled_by(rapid_kinds + @portage_lengths.size, kind => @of_kind(kind))
   var highest_free = highest_grades(@items, kinds)
@@ -152,7 +155,15 @@ pub fn Obstacles.graded(self) -> (Graded, List<Grade>) {
   }
 
   var labels = NameList.new()
-  for kind in kinds { labels.push(kind.label()) }
+  for done, kind in kinds {
+    invariant labels.items.size == done
+    invariant every k in 0..done {
+      if kinds[k].label() returns words { labels.spelling(k) == words.bytes }
+    }
+
+    labels.push(kind.label())
+  }
+
   (Graded { items, labels }, grades)
 }
 
