@@ -1,0 +1,116 @@
+// What a surveyed map means, for claims to use. It's slow and plain, and is never compiled.
+//
+// Landings go by their positions here, and as in heavy_paths.stet, a position also stands for the
+// reach between its landing and that one's parent.
+part walk, proofs/walk
+
+import ./heavy_paths { HeavyPath, Node, Position }
+import ./obstacle { Located, Obstacles }
+
+pub spec data Chart {
+  paths: List<HeavyPath>,
+  positions: List<Position>,
+  nodes: List<Node>,
+  obstacles: Obstacles,
+  campsites: List<u32>,
+}
+
+pub spec fn Chart.size(self) -> Int { @positions.size }
+
+pub spec fn Chart.position(self, landing: Int) -> Int { @positions.get(landing) else 0 }
+
+pub spec fn Chart.landing_at(self, position: Int) -> Int {
+  opaque
+  @positions.find_where(each => each == position) else 0
+}
+
+pub spec fn Chart.is_head(self, position: Int) -> Bool {
+  opaque
+  any path in @paths { path.head == position }
+}
+
+// The next landing on the way to the root.
+pub spec fn Chart.parent(self, position: Int) -> Int {
+  opaque
+
+  claim 0 <= result < max(position, 1)
+
+  if @paths.first_where(path => path.head == position) is some(path) and path.junction < position {
+    path.junction
+  } else {
+    max(position - 1, 0)
+  }
+}
+
+pub spec fn Chart.node_at(self, position: Int) -> Node {
+  @nodes.get(@landing_at(position)) else Node {}
+}
+
+pub spec fn Chart.length(self, reach: Int) -> Int { @node_at(reach).lengths }
+
+pub spec fn Chart.is_backward(self, reach: Int) -> Bool {
+  reach > 0 and not @node_at(reach).flows_to_parent()
+}
+
+pub spec fn Chart.is_campsite(self, position: Int) -> Bool {
+  opaque
+  any landing in @campsites { @position(landing) == position }
+}
+
+pub spec fn Chart.reach_of(self, obstacle: Located) -> Int {
+  max(@position(obstacle.upper), @position(obstacle.lower))
+}
+
+// Which of the map's obstacles is a reach's rapid, or else its portage.
+pub spec fn Chart.obstacle_at(self, reach: Int, is_rapid: Bool) -> Int? {
+  opaque
+  @obstacles.items.find_where(item => @reach_of(item) == reach and item.is_rapid() == is_rapid)
+}
+
+pub spec fn Chart.carried(self, reach: Int) -> Int {
+  index = @obstacle_at(reach, false) else return 0
+  if @obstacles.at(index) is :portage(length) { length } else { 0 }
+}
+
+// The things that can be added up over positions.
+pub spec type Measure =
+  | heads
+  | reaches
+  | meters
+  | backward_reaches
+  | backward_meters
+  | rapids
+  | portages
+  | carried
+  | campsites
+
+pub spec fn Chart.amount(self, measure: Measure, position: Int) -> Int {
+  claim result >= 0
+
+  match measure {
+    :heads => Int(@is_head(position))
+    :reaches => Int(position > 0)
+    :meters => @length(position)
+    :backward_reaches => Int(@is_backward(position))
+    :backward_meters => if @is_backward(position) { @length(position) } else { 0 }
+    :rapids => Int(@obstacle_at(position, true) is not none)
+    :portages => Int(@obstacle_at(position, false) is not none)
+    :carried => @carried(position)
+    :campsites => Int(@is_campsite(position))
+  }
+}
+
+// The total of a position and all that come before it.
+pub spec fn Chart.through(self, measure: Measure, position: Int) -> Int {
+  claim result >= 0
+
+  if position < 0 { 0 } else { @through(measure, position - 1) + @amount(measure, position) }
+}
+
+// The total of a position and all that are on its way to the root.
+pub spec fn Chart.to_root(self, measure: Measure, position: Int) -> Int {
+  claim result >= 0
+  decreases position
+
+  @amount(measure, position) + if position > 0 { @to_root(measure, @parent(position)) } else { 0 }
+}

@@ -1,0 +1,74 @@
+// What a trip is: a walk from one landing to another, a reach at a time.
+part of chart
+
+pub spec data Step { from: Int, to: Int }
+
+pub spec fn Step.reach(self) -> Int { max(@from, @to) }
+
+// A landing comes after its parent, so the later of two has to be joined through its own.
+pub spec fn Chart.walk(self, start: Int, finish: Int) -> [Step] {
+  decreases start + finish
+
+  if start == finish or min(start, finish) < 0 { return [] }
+  if start > finish {
+    [Step { from: start, to: @parent(start) }] + @walk(@parent(start), finish)
+  } else {
+    @walk(start, @parent(finish)) + [Step { from: @parent(finish), to: finish }]
+  }
+}
+
+// Where that walk stops going toward the root.
+pub spec fn Chart.meeting(self, start: Int, finish: Int) -> Int {
+  claim if min(start, finish) >= 0 { 0 <= result <= min(start, finish) }
+  decreases start + finish
+
+  if start == finish or min(start, finish) < 0 { return start }
+  if start > finish { @meeting(@parent(start), finish) } else { @meeting(start, @parent(finish)) }
+}
+
+pub spec fn Chart.total(self, measure: Measure, steps: [Step]) -> Int {
+  steps.sum(step => @amount(measure, step.reach()))
+}
+
+pub spec fn Chart.goes_downstream(self, step: Step) -> Bool {
+  (step.from > step.to) != @is_backward(step.reach())
+}
+
+pub spec fn Chart.downstream(self, steps: [Step]) -> Int {
+  steps.sum(step => if @goes_downstream(step) { @length(step.reach()) } else { 0 })
+}
+
+pub spec fn Chart.upstream(self, steps: [Step]) -> Int {
+  steps.sum(step => if @goes_downstream(step) { 0 } else { @length(step.reach()) })
+}
+
+// The steps that end between a trip's two ends.
+pub spec fn inner(steps: [Step]) -> [Step] { steps[..max(steps.size - 1, 0)] }
+
+pub spec fn Chart.campsite_count(self, steps: [Step]) -> Int {
+  inner(steps).count(step => @is_campsite(step.to))
+}
+
+// A walk really goes from its start to its finish along reaches, and takes none of them twice.
+pub proof fn walk_is_direct(chart: Chart, start: Int, finish: Int) {
+  require start >= 0, finish >= 0
+
+  spec steps = chart.walk(start, finish)
+  claim if start == finish {
+    steps.size == 0
+  } else {
+    steps.size > 0 and steps[0].from == start and steps[steps.size - 1].to == finish
+  }
+
+  claim every i in 1..steps.size { steps[i].from == steps[i - 1].to }
+  claim every step in steps {
+    0 < step.reach() <= max(start, finish) and min(step.from, step.to) == chart.parent(step.reach())
+  }
+
+  claim steps.all_distinct(step => step.reach())
+
+  decreases start + finish
+
+  if start > finish { walk_is_direct(chart, chart.parent(start), finish) }
+  if start < finish { walk_is_direct(chart, start, chart.parent(finish)) }
+}
