@@ -19,6 +19,12 @@ pub inline fn Bits.set(edit self, index: Size) {
   @words[index / 64] = with_one(@words[index / 64], index % 64)
 }
 
+pub inline fn Bits.get(self, index: Size) -> Bool {
+  claim result == @has(index)
+
+  (@words[index / 64] >> (index % 64)) & 1 == 1
+}
+
 inline fn with_one(word: u64, at: Int) -> u64 {
   require 0 <= at < 64
   claim every k in 0..64 { bit_at(result, k) == (k == at or bit_at(word, k)) } by bits

@@ -72,6 +72,45 @@ pub spec fn Chart.carried(self, reach: Int) -> Int {
   if @obstacles.at(index) is :portage(length) { length } else { 0 }
 }
 
+// What packing a river relies on. soundness.stet checks it.
+pub spec fn Chart.is_sound(self) -> Bool {
+  are_consecutive(@paths, @size())
+    and are_placed(@positions, @nodes)
+    and are_apart(@obstacles.items, @positions)
+}
+
+// The paths cover all the positions in order, and each but the first joins an earlier one.
+pub spec fn are_consecutive(paths: [HeavyPath], size: Int) -> Bool {
+  opaque
+  paths.size > 0
+    and paths[0].head == 0
+    and paths[0].junction == 0
+    and paths[paths.size - 1].end == size
+    and (every path in paths { path.head < path.end })
+    and every k in 1..paths.size { paths[k].junction < paths[k].head == paths[k - 1].end }
+}
+
+// Each landing has a position of its own, and only the root's reach has no length.
+pub spec fn are_placed(positions: [Position], nodes: [Node]) -> Bool {
+  opaque
+  nodes.size == positions.size
+    and positions.all_distinct(position => position)
+    and every landing, position in positions {
+      position < positions.size and (position == 0) == (nodes[landing].lengths == 0)
+    }
+}
+
+// No reach has two rapids or two portages.
+pub spec fn are_apart(obstacles: [Located], positions: [Position]) -> Bool {
+  opaque
+  obstacles.all_distinct(item => slot_of(item, positions))
+}
+
+pub spec fn slot_of(obstacle: Located, positions: [Position]) -> Int {
+  reach = max(positions.get(obstacle.upper) else 0, positions.get(obstacle.lower) else 0)
+  2 * reach + Int(obstacle.is_rapid())
+}
+
 // The things that can be added up over positions.
 pub spec type Measure =
   | heads

@@ -2,6 +2,8 @@
 part of river
 
 pub fn River.new(take map: Survey) -> River {
+  require soundness.is_sound(map)
+
   Survey { names, layout, obstacles, campsites } = take map
   HeavyPaths { paths, positions, nodes } = take layout
   ((depths, backward), (obstacle_positions, marked)) = parallel.both_complete(

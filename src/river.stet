@@ -11,6 +11,7 @@ import ./memory
 import ./names { Names }
 import ./obstacle { Grade, Graded, Obstacles }
 import ./running_sum { RunningSum }
+import ./soundness
 import ./stops { Campsites, Leg, Stops }
 import ./survey { LandingId, Survey }
 

@@ -1,5 +1,6 @@
 // Puts the parts of a river map together, and checks that they make one system with no loop.
 import ./blocks { Block }
+import ./chart { Chart }
 import ./diagnosis
 import ./heavy_paths { HeavyPaths, Node }
 import ./map_lines { MapPart }
@@ -18,6 +19,16 @@ pub data Survey {
   layout: HeavyPaths,
   obstacles: Obstacles,
   campsites: List<LandingId>,
+}
+
+pub spec fn Survey.chart(self) -> Chart {
+  Chart {
+    paths: @layout.paths,
+    positions: @layout.positions,
+    nodes: @layout.nodes,
+    obstacles: @obstacles,
+    campsites: @campsites,
+  }
 }
 
 pub fn parse(map: [u8], block_size: Size = 1 << 16) -> Survey {
