@@ -2,7 +2,7 @@
 //
 // Landings go by their positions here, and as in heavy_paths.stet, a position also stands for the
 // reach between its landing and that one's parent.
-part walk, proofs/walk
+part walk, proofs/chart, proofs/walk
 
 import ./heavy_paths { HeavyPath, Node, Position }
 import ./obstacle { Located, Obstacles }
@@ -64,6 +64,15 @@ pub spec fn Chart.reach_of(self, obstacle: Located) -> Int {
 // Which of the map's obstacles is a reach's rapid, or else its portage.
 pub spec fn Chart.obstacle_at(self, reach: Int, is_rapid: Bool) -> Int? {
   opaque
+
+  claim if result is some(index) {
+    @obstacles.items.get(index) is some(item)
+      and @reach_of(item) == reach
+      and item.is_rapid() == is_rapid
+  } else {
+    every item in @obstacles.items { @reach_of(item) != reach or item.is_rapid() != is_rapid }
+  }
+
   @obstacles.items.find_where(item => @reach_of(item) == reach and item.is_rapid() == is_rapid)
 }
 

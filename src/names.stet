@@ -210,6 +210,8 @@ pub simd fn Names.add_all(edit self, more: NameList, hashes: [u32], most: Size) 
 
 pub fn Names.set_values(edit self, values: [u32]) {
   require values.size == @size()
+  claim @size() == values.size
+  claim every id, name in @list.items { name.value() == values[id] }
 
   @list.items.parallel_chunks(1 << 14, (first, edit part) => {
     for index in 0..part.size {

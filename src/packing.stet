@@ -3,36 +3,35 @@ part of river
 
 pub fn River.new(take map: Survey) -> River {
   require soundness.is_sound(map)
+  claim identical(result.chart, (old map).chart())
 
+  spec plain = map.chart()
+  chart: ProofOnly<Chart> = proof_only(plain)
   Survey { names, layout, obstacles, campsites } = take map
   HeavyPaths { paths, positions, nodes } = take layout
   ((depths, backward), (obstacle_positions, marked)) = parallel.both_complete(
-    () => measure(nodes, positions, paths),
-    () => mark_positions(paths, obstacles, campsites, positions),
+    () => measure(chart, nodes, positions, paths),
+    () => mark_positions(chart, paths, obstacles, campsites, positions),
   )
 
   trim_size = 40 * nodes.size  // This is more than any list has taken.
   _ = take nodes
   memory.trim(trim_size)
-  var bits = marked, placed_names = names
-  for (position, _) in backward { bits[backward_bits].set(position) }
-  marks = BitVectors.new(bits)
+  marks = pack_marks(chart, marked, backward)
+  var placed_names = names
   placed_names.set_values(positions)
   ((graded, grades), (packed_campsites, carries)) = parallel.both_complete(
     () => pack_grades(obstacles, obstacle_positions, marks),
     () => (
       pack_campsites(campsites, positions, marks, depths),
-      pack_portages(obstacles, obstacle_positions, marks),
+      pack_portages(chart, obstacles, obstacle_positions, marks),
     ),
   )
 
   _ = take positions
-  var backward_lengths = List.filled(backward.size, u32(0))
-  for (position, length) in backward {
-    backward_lengths[marks.rank(backward_bits, position) - 1] = length
-  }
-
+  backward_meters = pack_backward(chart, backward, marks)
   var river = River {
+    chart,
     names: placed_names,
     obstacles: graded,
     campsites: packed_campsites,
@@ -41,7 +40,7 @@ pub fn River.new(take map: Survey) -> River {
     depths,
     paths: [],
     carried_meters: carries,
-    backward_meters: RunningSum.of(backward_lengths),
+    backward_meters,
     grades: BlockMax.new(grades),
   }
 
@@ -52,20 +51,86 @@ pub fn River.new(take map: Survey) -> River {
 
 // Returns each obstacle's position, and all the bits but those of backward reaches.
 simd fn mark_positions(
+  chart: ProofOnly<Chart>,
   paths: [HeavyPath],
   obstacles: Obstacles,
   campsites: [LandingId],
   positions: [Position],
 ) -> (List<Position>, [Bits; bit_vector.vector_count]) {
+  proved require paths == chart.paths, identical(obstacles, chart.obstacles)
+  proved require campsites == chart.campsites, positions == chart.positions
+  claim are_found(chart, result.0)
+  claim every vector in 0..backward_bits { are_bits(chart, vector, result.1[vector]) }
+  claim every position in 0..chart.size() { not result.1[backward_bits].has(position) }
+
   var bits = [Bits.zeros(positions.size); bit_vector.vector_count]
-  for path in paths { bits[head_bits].set(path.head) }
-  for landing in campsites { bits[campsite_bits].set(positions[landing]) }
+  for done, path in paths {
+    invariant every position in 0..chart.size() {
+      bits[head_bits].has(position) == any k in 0..done { paths[k].head == position }
+    }
+
+    bits[head_bits].set(path.head)
+  }
+
+  for done, landing in campsites {
+    invariant every position in 0..chart.size() {
+      bits[campsite_bits].has(position)
+        == any k in 0..done { chart.position(campsites[k]) == position }
+    }
+
+    bits[campsite_bits].set(positions[landing])
+  }
+
   found = obstacles.items.map(item => max(positions[item.upper], positions[item.lower]))
+  prove are_found(chart, found)
+  spec before = bits
   for index, item in obstacles.items {
+    invariant every vector in [head_bits, campsite_bits, backward_bits] {
+      bits[vector] == before[vector]
+    }
+
+    invariant every position in 0..chart.size() {
+      bits[rapid_bits].has(position)
+        == any k in 0..index { found[k] == position and obstacles.items[k].is_rapid() }
+    }
+
+    invariant every position in 0..chart.size() {
+      bits[portage_bits].has(position)
+        == any k in 0..index { found[k] == position and not obstacles.items[k].is_rapid() }
+    }
+
     bits[if item.is_rapid() { rapid_bits } else { portage_bits }].set(found[index])
   }
 
+  prove are_bits(chart, head_bits, bits[head_bits])
+  prove are_bits(chart, rapid_bits, bits[rapid_bits])
+  prove are_bits(chart, portage_bits, bits[portage_bits])
+  prove are_bits(chart, campsite_bits, bits[campsite_bits])
   (found, bits)
+}
+
+fn pack_marks(
+  chart: ProofOnly<Chart>,
+  take bits: [Bits; bit_vector.vector_count],
+  backward: [(Position, u32)],
+) -> BitVectors {
+  proved require are_backward(chart, backward)
+  proved require every vector in 0..backward_bits { are_bits(chart, vector, bits[vector]) }
+  proved require every position in 0..chart.size() { not bits[backward_bits].has(position) }
+  claim are_marks(chart, result)
+
+  for done, (position, _) in backward {
+    invariant every vector in 0..backward_bits { bits[vector] == (old bits)[vector] }
+    invariant every each in 0..chart.size() {
+      bits[backward_bits].has(each) == any k in 0..done { backward[k].0 == each }
+    }
+
+    bits[backward_bits].set(position)
+  }
+
+  prove are_bits(chart, backward_bits, bits[backward_bits])
+  prove every vector in 0..bit_vector.vector_count { are_bits(chart, vector, bits[vector]) }
+  BitVectors.new(bits)
 }
 
 // Returns the grades in the order of their positions. On a reach with both, the rapid comes first.
@@ -84,41 +149,133 @@ simd fn pack_grades(
   (graded, grades)
 }
 
-simd fn pack_portages(obstacles: Obstacles, found: [Position], marks: BitVectors) -> RunningSum {
+simd fn pack_portages(
+  chart: ProofOnly<Chart>,
+  obstacles: Obstacles,
+  found: [Position],
+  marks: BitVectors,
+) -> RunningSum {
+  proved require chart.is_sound(), identical(obstacles, chart.obstacles)
+  proved require are_found(chart, found), are_marks(chart, marks)
+  claim are_sums(chart, :portages, :carried, result)
+
   var lengths = List.filled(obstacles.items.count(item => not item.is_rapid()), u32(0))
   for index, item in obstacles.items {
+    invariant every reach in 0..chart.size() {
+      if chart.obstacle_at(reach, false) is some(k) and k < index {
+        lengths.get(chart.through(:portages, reach) - 1) is some(length)
+          and length == chart.carried(reach)
+      }
+    }
+
+    proof chart.obstacle_is_found(index)
     if obstacles.of_kind(item.kind) is :portage(length) {
-      lengths[marks.rank(portage_bits, found[index]) - 1] = length
+      proof chart.slot_is_own(:portages, found[index])
+      lengths[rank(chart, marks, portage_bits, found[index]) - 1] = length
     }
   }
 
+  proof sums_add_up(chart, :portages, :carried, lengths)
+  RunningSum.of(lengths)
+}
+
+fn pack_backward(
+  chart: ProofOnly<Chart>,
+  backward: [(Position, u32)],
+  marks: BitVectors,
+) -> RunningSum {
+  proved require are_backward(chart, backward), are_marks(chart, marks)
+  claim are_sums(chart, :backward_reaches, :backward_meters, result)
+
+  var lengths = List.filled(backward.size, u32(0))
+  for done, (position, length) in backward {
+    invariant every k in 0..done {
+      lengths.get(chart.through(:backward_reaches, backward[k].0) - 1) == backward[k].1
+    }
+
+    proof chart.slot_is_own(:backward_reaches, position)
+    lengths[rank(chart, marks, backward_bits, position) - 1] = length
+  }
+
+  proof sums_add_up(chart, :backward_reaches, :backward_meters, lengths)
   RunningSum.of(lengths)
 }
 
 // Returns each position's depth, and the position and length of each backward reach.
 fn measure(
+  chart: ProofOnly<Chart>,
   nodes: [Node],
   positions: [Position],
   paths: [HeavyPath],
 ) -> (Depths, List<(Position, u32)>) {
+  proved require chart.is_sound()
+  proved require nodes == chart.nodes, positions == chart.positions, paths == chart.paths
+  claim are_depths(chart, result.0) and are_backward(chart, result.1)
+
+  proof chart.landings_are_placed()
   var lengths = List.filled(positions.size, u32(0)), backward = List<(Position, u32)>()
   for landing, position in positions {
+    invariant every each in 0..chart.size() {
+      if chart.landing_at(each) < landing { lengths[each] == chart.length(each) }
+    }
+
+    invariant every (reach, length) in backward {
+      reach < chart.size() and chart.is_backward(reach) and length == chart.length(reach)
+    }
+
+    invariant every reach in 0..chart.size() {
+      if chart.landing_at(reach) < landing and chart.is_backward(reach) {
+        any each in backward { each.0 == reach }
+      }
+    }
+
     node = nodes[landing]
     lengths[position] = node.lengths
     if not node.flows_to_parent() and position != 0 { backward.push((position, node.lengths)) }
   }
 
-  // Each length is replaced by its depth.
+  (add_up_depths(chart, lengths, paths), backward)
+}
+
+// Replaces each length by its depth.
+fn add_up_depths(chart: ProofOnly<Chart>, take lengths: List<u32>, paths: [HeavyPath]) -> Depths {
+  proved require chart.is_sound(), paths == chart.paths, lengths.size == chart.size()
+  proved require every reach, length in lengths { length == chart.length(reach) }
+  claim are_depths(chart, result)
+
+  proof chart.landings_are_placed()
   var depths = Depths.of(lengths)
-  for path in paths {
+  for number, path in paths {
+    invariant are_depths_before(chart, depths, chart.head(number))
+
+    proof chart.path_is_in_order(number)
     var depth = depths.get(path.junction)
     for position in path.head..path.end {
+      invariant are_depths_before(chart, depths, position)
+      invariant depth
+        == chart.to_root(:meters, if position == path.head { path.junction } else { position - 1 })
+
+      proof chart.is_on_path(number, position)
       depth += depths.lows[position]
       depths.set(position, depth)
     }
   }
 
-  (depths, backward)
+  depths
+}
+
+// Counts what a bit vector marks, up to and including a position.
+inline fn rank(
+  chart: ProofOnly<Chart>,
+  marks: BitVectors,
+  vector: Vector,
+  position: Position,
+) -> Size {
+  proved require are_marks(chart, marks), position < chart.size()
+  claim result == chart.through(marked_by(vector), position)
+
+  proof if position < marks.size() { marks_count(chart, marks, vector, position) }
+  marks.rank(vector, position)
 }
 
 simd fn pack_campsites(

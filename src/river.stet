@@ -1,10 +1,11 @@
 // A river system, packed into arrays in the order of its heavy paths. A trip is a few ranges of
 // those, so it's summarized without walking its reaches.
-part packing
+part packing, proofs/packing
 
 import parallel
-import ./bit_vector { BitVectors, Bits }
+import ./bit_vector { BitVectors, Bits, Vector }
 import ./block_max { BlockMax }
+import ./chart as charts { Chart, Measure }
 import ./depths { Depths }
 import ./heavy_paths { HeavyPath, HeavyPaths, Node, Position }
 import ./memory
@@ -23,6 +24,7 @@ const campsite_bits = 3
 const backward_bits = 4
 
 pub type River {
+  pub readonly chart: ProofOnly<Chart>,
   pub readonly names: Names,  // Each name's value is its landing's position.
   pub readonly obstacles: Graded,
 
@@ -40,6 +42,13 @@ pub type River {
   // For each path, this has a 0, and then the highest grade from its head to each of its obstacles.
   hardest_so_far: List<Grade>,
 }
+  // The arrays hold just what the map says. proofs/packing.stet spells that out.
+  claim @chart.is_sound()
+  claim are_positions(@chart, @names)
+  claim are_marks(@chart, @marks)
+  claim are_depths(@chart, @depths)
+  claim are_sums(@chart, :portages, :carried, @carried_meters)
+  claim are_sums(@chart, :backward_reaches, :backward_meters, @backward_meters)
 
 // Counts and sums that take in a position: either all that come before it, or those on its way to
 // the root.

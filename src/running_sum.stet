@@ -29,7 +29,7 @@ fn RunningSum.push(edit self, number: u32) {
 }
 
 pub inline fn RunningSum.before(self, end: Size) -> Int {
-  claim result == @numbers[..end].sum()
+  claim end <= @numbers.size and result == @numbers[..end].sum()
 
   @totals[end]
 }

@@ -1,0 +1,98 @@
+// Lemmas about a chart's positions and paths.
+part of chart
+
+pub proof fn Chart.landings_are_placed(self) {
+  require @is_sound()
+  claim @size() > 0 and @nodes.size == @size()
+  claim every landing, position in @positions {
+    position < @size() and @landing_at(position) == landing
+  }
+
+  claim every position in 0..@size() {
+    0 <= @landing_at(position) < @size()
+      and @position(@landing_at(position)) == position
+      and (@length(position) == 0) == (position == 0)
+  }
+
+  @path_is_in_order(0)
+  unfold are_placed(@positions, @nodes)
+  pigeonhole_in_range(@positions, position => Int(position), 0, @size())
+}
+
+// Where a path begins, or else where the last one ends.
+pub spec fn Chart.head(self, number: Int) -> Int {
+  if 0 <= number < @paths.size { @paths[number].head } else { @size() }
+}
+
+pub proof fn Chart.path_is_in_order(self, number: Int) {
+  require @is_sound(), 0 <= number < @paths.size
+
+  spec path = @paths[number]
+  claim path.head < path.end <= @size() and path.end == @head(number + 1)
+  claim if number == 0 { path.head == 0 == path.junction } else { path.junction < path.head }
+  claim every later in number + 1..@paths.size { path.end <= @paths[later].head }
+
+  decreases @paths.size - number
+
+  unfold are_consecutive(@paths, @size())
+  if number + 1 < @paths.size { @path_is_in_order(number + 1) }
+}
+
+// The number of the path that a position is on.
+pub spec fn Chart.path_at(self, position: Int) -> Int { @through(:heads, position) - 1 }
+
+pub proof fn Chart.is_on_path(self, number: Int, position: Int) {
+  require @is_sound(), 0 <= number < @paths.size
+
+  spec path = @paths[number]
+
+  require path.head <= position < path.end
+
+  claim @is_head(position) == (position == path.head) and @path_at(position) == number
+  claim @parent(position) == if position == path.head { path.junction } else { position - 1 }
+
+  decreases position
+
+  @path_is_in_order(number)
+  prove every other in 0..@paths.size { other == number or @paths[other].head != position } by {
+    @path_is_in_order(other)
+  }
+
+  if position > path.head {
+    @is_on_path(number, position - 1)
+  } else if number > 0 {
+    @path_is_in_order(number - 1)
+    @is_on_path(number - 1, position - 1)
+  }
+}
+
+pub proof fn Chart.through_grows(self, measure: Measure, earlier: Int, later: Int) {
+  require earlier < later, later >= 0
+  claim @through(measure, earlier) + @amount(measure, later) <= @through(measure, later)
+
+  if earlier + 1 < later and later > 0 { @through_grows(measure, earlier, later - 1) }
+}
+
+// A packed list has a different item for each position that it has one for.
+pub proof fn Chart.slot_is_own(self, measure: Measure, position: Int) {
+  require position >= 0, @amount(measure, position) > 0
+  claim every other in 0..@size() {
+    if other != position and @amount(measure, other) > 0 {
+      @through(measure, other) != @through(measure, position)
+    }
+  } by {
+    if other < position { @through_grows(measure, other, position) }
+    if position < other { @through_grows(measure, position, other) }
+  }
+}
+
+pub proof fn Chart.obstacle_is_found(self, index: Int) {
+  require @is_sound(), 0 <= index < @obstacles.items.size
+
+  spec item = @obstacles.items[index]
+  claim @reach_of(item) < @size() and @obstacle_at(@reach_of(item), item.is_rapid()) == index
+
+  @landings_are_placed()
+  unfold are_apart(@obstacles.items, @positions)
+  unfold @obstacle_at(@reach_of(item), item.is_rapid())
+}

@@ -1,0 +1,100 @@
+// What each of a river's arrays holds, in terms of its chart.
+part of river
+
+spec fn are_positions(chart: Chart, names: Names) -> Bool {
+  opaque
+  names.size() == chart.size()
+    and every landing, name in names.list.items { name.value() == chart.position(landing) }
+}
+
+spec fn marked_by(vector: Int) -> Measure {
+  if vector == head_bits { return :heads }
+  if vector == rapid_bits { return :rapids }
+  if vector == portage_bits { return :portages }
+  if vector == campsite_bits { :campsites } else { :backward_reaches }
+}
+
+spec fn are_bits(chart: Chart, vector: Int, bits: Bits) -> Bool {
+  every position in 0..chart.size() {
+    Int(bits.has(position)) == chart.amount(marked_by(vector), position)
+  }
+}
+
+spec fn are_marks(chart: Chart, marks: BitVectors) -> Bool {
+  opaque
+  every vector in 0..bit_vector.vector_count {
+    every position in 0..min(chart.size(), marks.size()) {
+      Int(marks.has(vector, position)) == chart.amount(marked_by(vector), position)
+    }
+  }
+}
+
+proof fn marks_count(chart: Chart, marks: BitVectors, vector: Vector, position: Int) {
+  require are_marks(chart, marks), 0 <= position < min(chart.size(), marks.size())
+  claim Int(marks.has(vector, position)) == chart.amount(marked_by(vector), position)
+  claim marks.count_through(vector, position) == chart.through(marked_by(vector), position)
+
+  unfold are_marks(chart, marks)
+  if position > 0 { marks_count(chart, marks, vector, position - 1) }
+}
+
+// The reach of each of the map's obstacles.
+spec fn are_found(chart: Chart, found: [Position]) -> Bool {
+  found.size == chart.obstacles.items.size
+    and every index, item in chart.obstacles.items { found[index] == chart.reach_of(item) }
+}
+
+// All the backward reaches and their lengths, in any order.
+spec fn are_backward(chart: Chart, backward: [(Position, u32)]) -> Bool {
+  (every (reach, length) in backward {
+    reach < chart.size() and chart.is_backward(reach) and length == chart.length(reach)
+  })
+    and every reach in 0..chart.size() {
+      if chart.is_backward(reach) {
+        any each in backward { each.0 == reach }
+      }
+    }
+}
+
+// The positions from `end` on still have their lengths.
+spec fn are_depths_before(chart: Chart, depths: Depths, end: Int) -> Bool {
+  depths.lows.size == chart.size() and every position in 0..chart.size() {
+    depths.at(position)
+      == if position < end { chart.to_root(:meters, position) } else { chart.length(position) }
+  }
+}
+
+spec fn are_depths(chart: Chart, depths: Depths) -> Bool {
+  opaque
+  are_depths_before(chart, depths, chart.size())
+}
+
+// `sums` has a number for each thing that's `counted`, and those are its amounts of `summed`.
+spec fn are_sums(chart: Chart, counted: Measure, summed: Measure, sums: RunningSum) -> Bool {
+  opaque
+  every position in 0..chart.size() { adds_up(chart, counted, summed, sums.numbers, position) }
+}
+
+spec fn adds_up(
+  chart: Chart,
+  counted: Measure,
+  summed: Measure,
+  numbers: [u32],
+  position: Int,
+) -> Bool {
+  end = chart.through(counted, position)
+  end <= numbers.size and numbers[..end].sum() == chart.through(summed, position)
+}
+
+proof fn sums_add_up(chart: Chart, counted: Measure, summed: Measure, numbers: [u32]) {
+  require every position in 0..chart.size() {
+    if chart.amount(counted, position) == 1 {
+      numbers.get(chart.through(counted, position) - 1) is some(number)
+        and number == chart.amount(summed, position)
+    } else {
+      chart.amount(counted, position) == 0 == chart.amount(summed, position)
+    }
+  }
+
+  claim every position in 0..chart.size() { adds_up(chart, counted, summed, numbers, position) }
+}
