@@ -5,7 +5,7 @@ import ./range_max { RangeMax, largest_of }
 const block_size = 16
 
 // `numbers` ends with a block of zeros, so that a whole block can be read from any of them.
-pub type BlockMax { numbers: List<u32>, blocks: RangeMax }
+pub type BlockMax { pub readonly numbers: List<u32>, blocks: RangeMax }
   claim @blocks.numbers().size == @numbers.size / block_size
   claim every block, peak in @blocks.numbers() {
     peak == largest(@numbers, block * block_size, (block + 1) * block_size)
@@ -63,7 +63,7 @@ inline fn largest_in(numbers: [u32], first: Int, count: Int) -> u32 {
   most
 }
 
-spec fn largest(numbers: [u32], first: Int, end: Int) -> Int {
+pub spec fn largest(numbers: [u32], first: Int, end: Int) -> Int {
   claim result >= 0
 
   if not 0 <= first < end <= numbers.size { return 0 }

@@ -5,7 +5,7 @@
 part walk, proofs/chart, proofs/walk
 
 import ./heavy_paths { HeavyPath, Node, Position }
-import ./obstacle { Located, Obstacles }
+import ./obstacle { Grade, Located, Obstacles }
 
 pub spec data Chart {
   paths: List<HeavyPath>,

@@ -20,8 +20,8 @@ pub fn River.new(take map: Survey) -> River {
   marks = pack_marks(chart, marked, backward)
   var placed_names = names
   placed_names.set_values(positions)
-  ((graded, grades), (packed_campsites, carries)) = parallel.both_complete(
-    () => pack_grades(obstacles, obstacle_positions, marks),
+  ((graded, grades, listed_grades), (packed_campsites, carries)) = parallel.both_complete(
+    () => pack_grades(chart, obstacles, obstacle_positions, marks),
     () => (
       pack_campsites(campsites, positions, marks, depths),
       pack_portages(chart, obstacles, obstacle_positions, marks),
@@ -34,8 +34,9 @@ pub fn River.new(take map: Survey) -> River {
     chart,
     names: placed_names,
     obstacles: graded,
+    listed_grades,
     campsites: packed_campsites,
-    hardest_so_far: running_maximums(grades, paths, marks),
+    hardest_so_far: running_maximums(chart, listed_grades, grades, paths, marks),
     marks,
     depths,
     paths: [],
@@ -135,18 +136,35 @@ fn pack_marks(
 
 // Returns the grades in the order of their positions. On a reach with both, the rapid comes first.
 simd fn pack_grades(
+  chart: ProofOnly<Chart>,
   obstacles: Obstacles,
   found: [Position],
   marks: BitVectors,
-) -> (Graded, List<Grade>) {
+) -> (Graded, List<Grade>, ProofOnly<List<Grade>>) {
+  proved require chart.is_sound(), identical(obstacles, chart.obstacles)
+  proved require are_found(chart, found), are_marks(chart, marks)
+  claim result.0.is_for(obstacles, result.2) and are_grades(chart, result.2, result.1)
+
   (graded, listed) = obstacles.graded()
   var grades = List.filled(listed.size, u32(0))
   for index, item in obstacles.items {
-    portages = marks.rank(portage_bits, found[index] - u32(item.is_rapid()))
-    grades[marks.rank(rapid_bits, found[index]) + portages - 1] = listed[index]
+    invariant every k in 0..index {
+      grades.get(chart.obstacle_slot(found[k], obstacles.items[k].is_rapid())) == listed[k]
+    }
+
+    proof chart.obstacle_is_found(index)
+    prove every k in 0..index {
+      chart.obstacle_slot(found[k], obstacles.items[k].is_rapid())
+        != chart.obstacle_slot(found[index], item.is_rapid())
+    } by {
+      chart.obstacle_slots_differ(k, index)
+    }
+
+    portages = rank(chart, marks, portage_bits, found[index] - u32(item.is_rapid()))
+    grades[rank(chart, marks, rapid_bits, found[index]) + portages - 1] = listed[index]
   }
 
-  (graded, grades)
+  (graded, grades, proof_only(listed))
 }
 
 simd fn pack_portages(
@@ -300,16 +318,49 @@ simd fn pack_campsites(
   packed
 }
 
-simd fn running_maximums(grades: [Grade], paths: [HeavyPath], marks: BitVectors) -> List<Grade> {
+simd fn running_maximums(
+  chart: ProofOnly<Chart>,
+  listed: ProofOnly<List<Grade>>,
+  grades: [Grade],
+  paths: [HeavyPath],
+  marks: BitVectors,
+) -> List<Grade> {
+  proved require chart.is_sound(), paths == chart.paths
+  proved require are_marks(chart, marks), are_grades(chart, listed, grades)
+  claim are_maximums(chart, listed, result)
+
+  proof chart.path_is_in_order(0)
   var maximums = List<Grade>(), first = 0
   maximums.reserve_exact(grades.size + paths.size)
-  for path in paths {
-    end = marks.rank(rapid_bits, path.end - 1) + marks.rank(portage_bits, path.end - 1)
+  for number, path in paths {
+    invariant first == chart.obstacles_through(chart.head(number) - 1)
+      and maximums.size == first + number
+    invariant are_maximums_before(chart, listed, maximums, chart.head(number))
+
+    proof chart.path_is_in_order(number)
+    end = rank(chart, marks, rapid_bits, path.end - 1)
+      + rank(chart, marks, portage_bits, path.end - 1)
+    spec earlier = maximums
     var hardest: Grade = 0
     maximums.push(hardest)
-    for grade in grades[first..end] {
+    for done, grade in grades[first..end] {
+      invariant maximums.size == first + number + done + 1 and maximums.starts_with(earlier)
+      invariant hardest == largest(grades, first, first + done)
+      invariant every at in first..first + done + 1 {
+        maximums[at + number] == largest(grades, first, at)
+      }
+
       hardest = max(hardest, grade)
       maximums.push(hardest)
+    }
+
+    prove every position in path.head..path.end {
+      maximums.get(chart.obstacles_through(position) + chart.path_at(position)) is some(found)
+        and found == chart.highest_to_head(listed, position)
+    } by {
+      chart.is_on_path(number, position)
+      grades_between(chart, listed, grades, path.head - 1, position)
+      grades_between(chart, listed, grades, position, path.end - 1)
     }
 
     first = end

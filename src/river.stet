@@ -4,7 +4,7 @@ part packing, proofs/packing
 
 import parallel
 import ./bit_vector { BitVectors, Bits, Vector }
-import ./block_max { BlockMax }
+import ./block_max { BlockMax, largest }
 import ./chart as charts { Chart, Measure }
 import ./depths { Depths }
 import ./heavy_paths { HeavyPath, HeavyPaths, Node, Position }
@@ -27,6 +27,7 @@ pub type River {
   pub readonly chart: ProofOnly<Chart>,
   pub readonly names: Names,  // Each name's value is its landing's position.
   pub readonly obstacles: Graded,
+  pub readonly listed_grades: ProofOnly<List<Grade>>,  // These are in the map's order.
 
   // These have an item for each position.
   marks: BitVectors,
@@ -49,6 +50,9 @@ pub type River {
   claim are_depths(@chart, @depths)
   claim are_sums(@chart, :portages, :carried, @carried_meters)
   claim are_sums(@chart, :backward_reaches, :backward_meters, @backward_meters)
+  claim @obstacles.is_for(@chart.obstacles, @listed_grades)
+  claim are_grades(@chart, @listed_grades, @grades.numbers)
+  claim are_maximums(@chart, @listed_grades, @hardest_so_far)
 
 // Counts and sums that take in a position: either all that come before it, or those on its way to
 // the root.

@@ -49,6 +49,15 @@ pub spec fn Chart.campsite_count(self, steps: [Step]) -> Int {
   inner(steps).count(step => @is_campsite(step.to))
 }
 
+// `grades` has the grade of each of the map's obstacles. This is 0 for a reach that has none.
+pub spec fn Chart.grade_at(self, grades: [Grade], reach: Int) -> Int {
+  claim result >= 0
+
+  rapid = grades.get(@obstacle_at(reach, true) else -1) else 0
+  portage = grades.get(@obstacle_at(reach, false) else -1) else 0
+  max(rapid, portage)
+}
+
 // A walk really goes from its start to its finish along reaches, and takes none of them twice.
 pub proof fn walk_is_direct(chart: Chart, start: Int, finish: Int) {
   require start >= 0, finish >= 0

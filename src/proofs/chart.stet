@@ -96,3 +96,68 @@ pub proof fn Chart.obstacle_is_found(self, index: Int) {
   unfold are_apart(@obstacles.items, @positions)
   unfold @obstacle_at(@reach_of(item), item.is_rapid())
 }
+
+pub proof fn Chart.is_on_its_path(self, position: Int) {
+  require @is_sound(), 0 <= position < @size()
+
+  spec number = @path_at(position)
+  claim 0 <= number < @paths.size and @paths[number].head <= position < @paths[number].end
+
+  @path_is_in_order(0)
+  if position == 0 {
+    @is_on_path(0, 0)
+  } else {
+    @is_on_its_path(position - 1)
+    spec before = @path_at(position - 1)
+    @path_is_in_order(before)
+    if position < @paths[before].end {
+      @is_on_path(before, position)
+    } else {
+      @path_is_in_order(before + 1)
+      @is_on_path(before + 1, position)
+    }
+  }
+}
+
+pub spec fn Chart.obstacles_through(self, position: Int) -> Int {
+  @through(:rapids, position) + @through(:portages, position)
+}
+
+// Where a reach's rapid or portage is in a list of all obstacles by position.
+pub spec fn Chart.obstacle_slot(self, reach: Int, is_rapid: Bool) -> Int {
+  if is_rapid { @obstacles_through(reach - 1) } else { @obstacles_through(reach) - 1 }
+}
+
+pub proof fn Chart.obstacle_slots_differ(self, a: Int, b: Int) {
+  require @is_sound(), 0 <= a < b < @obstacles.items.size
+
+  spec (first, second) = (@obstacles.items[a], @obstacles.items[b])
+  claim @obstacle_slot(@reach_of(first), first.is_rapid())
+    != @obstacle_slot(@reach_of(second), second.is_rapid())
+
+  @obstacle_is_found(a)
+  @obstacle_is_found(b)
+  spec (low, high) =
+    (min(@reach_of(first), @reach_of(second)), max(@reach_of(first), @reach_of(second)))
+  if low < high {
+    @through_grows(:rapids, low, high)
+    @through_grows(:portages, low, high)
+  }
+}
+
+// The highest grade of the positions after `low`, up to and including `high`.
+pub spec fn Chart.highest_after(self, grades: [Grade], low: Int, high: Int) -> Int {
+  claim result >= 0
+  decreases high - low
+
+  if high <= low {
+    0
+  } else {
+    max(@highest_after(grades, low, high - 1), @grade_at(grades, high))
+  }
+}
+
+// The highest grade from a position to the head of its path.
+pub spec fn Chart.highest_to_head(self, grades: [Grade], position: Int) -> Int {
+  @highest_after(grades, @head(@path_at(position)) - 1, position)
+}

@@ -98,3 +98,39 @@ proof fn sums_add_up(chart: Chart, counted: Measure, summed: Measure, numbers: [
 
   claim every position in 0..chart.size() { adds_up(chart, counted, summed, numbers, position) }
 }
+
+// `packed` has the grades that are `listed`, in the order of their positions.
+spec fn are_grades(chart: Chart, listed: [Grade], packed: [Grade]) -> Bool {
+  opaque
+  listed.size == chart.obstacles.items.size and every index, item in chart.obstacles.items {
+    packed.get(chart.obstacle_slot(chart.reach_of(item), item.is_rapid())) == listed[index]
+  }
+}
+
+proof fn grades_between(chart: Chart, listed: [Grade], packed: [Grade], low: Int, high: Int) {
+  require are_grades(chart, listed, packed), -1 <= low <= high
+
+  spec (first, end) = (chart.obstacles_through(low), chart.obstacles_through(high))
+  claim first <= end and (first == end or end <= packed.size)
+  claim largest(packed, first, end) == chart.highest_after(listed, low, high)
+
+  decreases high - low
+
+  unfold are_grades(chart, listed, packed)
+  if low < high {
+    grades_between(chart, listed, packed, low, high - 1)
+    unfold largest(packed, first, end) 3
+  }
+}
+
+spec fn are_maximums(chart: Chart, listed: [Grade], maximums: [Grade]) -> Bool {
+  opaque
+  are_maximums_before(chart, listed, maximums, chart.size())
+}
+
+spec fn are_maximums_before(chart: Chart, listed: [Grade], maximums: [Grade], end: Int) -> Bool {
+  every position in 0..end {
+    maximums.get(chart.obstacles_through(position) + chart.path_at(position)) is some(hardest)
+      and hardest == chart.highest_to_head(listed, position)
+  }
+}
