@@ -10,7 +10,7 @@ pub fn River.new(take map: Survey) -> River {
   Survey { names, layout, obstacles, campsites } = take map
   HeavyPaths { paths, positions, nodes } = take layout
   ((depths, backward), (obstacle_positions, marked)) = parallel.both_complete(
-    () => measure(chart, nodes, positions, paths),
+    () => measure_reaches(chart, nodes, positions, paths),
     () => mark_positions(chart, paths, obstacles, campsites, positions),
   )
 
@@ -220,7 +220,7 @@ fn pack_backward(
 }
 
 // Returns each position's depth, and the position and length of each backward reach.
-fn measure(
+fn measure_reaches(
   chart: ProofOnly<Chart>,
   nodes: [Node],
   positions: [Position],
@@ -289,10 +289,13 @@ inline fn rank(
   vector: Vector,
   position: Position,
 ) -> Size {
-  proved require are_marks(chart, marks), position < chart.size()
-  claim result == chart.through(marked_by(vector), position)
+  proved require are_marks(chart, marks)
+  claim if position < chart.size() { result == chart.through(marked_by(vector), position) }
 
-  proof if position < marks.size() { marks_count(chart, marks, vector, position) }
+  proof if position < min(chart.size(), marks.size()) {
+    marks_count(chart, marks, vector, position)
+  }
+
   marks.rank(vector, position)
 }
 
@@ -371,6 +374,11 @@ simd fn running_maximums(
 
 // Each path's entry is worked out from that of the path that it joins, which is earlier.
 simd fn River.add_paths(edit self, paths: [HeavyPath]) {
+  proved require paths == @chart.paths, @paths.is_empty()
+  claim identical(@chart, old @chart)
+
+  proof @chart.landings_are_placed()
+  proof @chart.path_is_in_order(0)
   @paths.reserve_exact(paths.size)
   @paths.push(PathEntry {
     junction: @place(0),
@@ -379,7 +387,10 @@ simd fn River.add_paths(edit self, paths: [HeavyPath]) {
     skipped: Totals { reaches: 0, rapids: 0, portages: 0, campsites: 0, carried: 0, backward: 0 },
   })
 
-  for path in paths[1..] {
+  for done, path in paths[1..] {
+    invariant @paths.size == done + 1
+
+    proof @chart.path_is_in_order(done + 1)
     before = @running_totals(path.head - 1)
     entry = PathEntry {
       junction: @place(path.junction),
@@ -388,6 +399,7 @@ simd fn River.add_paths(edit self, paths: [HeavyPath]) {
       skipped: before.minus(@totals_to_root(path.junction)),
     }
 
+    prove is_entry(@chart, @listed_grades, done + 1, entry)
     @paths.push(entry)
   }
 }

@@ -53,6 +53,7 @@ pub type River {
   claim @obstacles.is_for(@chart.obstacles, @listed_grades)
   claim are_grades(@chart, @listed_grades, @grades.numbers)
   claim are_maximums(@chart, @listed_grades, @hardest_so_far)
+  claim every number, entry in @paths { is_entry(@chart, @listed_grades, number, entry) }
 
 // Counts and sums that take in a position: either all that come before it, or those on its way to
 // the root.
@@ -109,40 +110,121 @@ pub data Summary {
 }
 
 pub inline fn River.position(self, landing: LandingId) -> Position {
+  claim landing < @chart.size() and result == @chart.position(landing) and result < @chart.size()
+
+  proof unfold are_positions(@chart, @names)
+  proof @chart.landings_are_placed()
   @names.list.items[landing].value()
 }
 
+inline fn River.rank(self, vector: Vector, position: Position) -> Size {
+  claim if position < @chart.size() { result == @chart.through(marked_by(vector), position) }
+
+  rank(@chart, @marks, vector, position)
+}
+
+inline fn River.is_campsite(self, position: Position) -> Bool {
+  claim if position < @chart.size() { result == @chart.is_campsite(position) }
+
+  proof if position < min(@chart.size(), @marks.size()) {
+    marks_count(@chart, @marks, campsite_bits, position)
+  }
+
+  @marks.get(campsite_bits, position)
+}
+
+inline fn River.depth(self, position: Position) -> Int {
+  claim if position < @chart.size() { result == @chart.to_root(:meters, position) }
+
+  proof unfold are_depths(@chart, @depths)
+  @depths.get(position)
+}
+
 inline fn River.path_at(self, position: Position) -> u32 {
-  u32(@marks.rank(head_bits, position) - 1)
+  claim if position < @chart.size() { result == @chart.path_at(position) }
+
+  u32(@rank(head_bits, position) - 1)
 }
 
 inline fn River.obstacle_end(self, position: Position) -> Size {
-  @marks.rank(rapid_bits, position) + @marks.rank(portage_bits, position)
+  claim if position < @chart.size() { result == @chart.obstacles_through(position) }
+
+  @rank(rapid_bits, position) + @rank(portage_bits, position)
 }
 
 inline fn River.place(self, position: Position) -> Place {
+  claim if position < @chart.size() {
+    result.position == position and is_place(@chart, @listed_grades, result)
+  }
+
+  proof unfold are_maximums(@chart, @listed_grades, @hardest_so_far)
   path = @path_at(position)
   Place { position, path, hardest: @hardest_so_far[@obstacle_end(position) + path] }
 }
 
 inline fn River.running_totals(self, position: Position) -> Totals {
-  portages = @marks.rank(portage_bits, position)
+  claim if position < @chart.size() { result.are(measure => @chart.through(measure, position)) }
+
+  proof @chart.reaches_are_positions(position)
+  proof unfold are_sums(@chart, :portages, :carried, @carried_meters)
+  proof unfold are_sums(@chart, :backward_reaches, :backward_meters, @backward_meters)
+  portages = @rank(portage_bits, position)
   Totals {
     reaches: position,
-    rapids: u32(@marks.rank(rapid_bits, position)),
+    rapids: u32(@rank(rapid_bits, position)),
     portages: u32(portages),
-    campsites: u32(@marks.rank(campsite_bits, position)),
+    campsites: u32(@rank(campsite_bits, position)),
     carried: @carried_meters.before(portages),
-    backward: @backward_meters.before(@marks.rank(backward_bits, position)),
+    backward: @backward_meters.before(@rank(backward_bits, position)),
   }
 }
 
 inline fn River.totals_to_root(self, position: Position) -> Totals {
+  claim if position < @chart.size() { result.are(measure => @chart.to_root(measure, position)) }
+
+  proof if position < @chart.size() {
+    prove every measure: Measure {
+      @chart.to_root(measure, position)
+        == @chart.through(measure, position) - @chart.skipped(measure, @chart.path_at(position))
+    } by {
+      @chart.skips_to_root(measure, position)
+    }
+  }
+
   @running_totals(position).minus(@paths[@path_at(position)].skipped)
+}
+
+// The walk between a search's ends has the trip's meeting, and the rest of its obstacles.
+pub spec fn River.is_search(self, search: Search, start: Int, finish: Int) -> Bool {
+  opaque
+  (first, second) = (search.ends[0], search.ends[1])
+  is_place(@chart, @listed_grades, first)
+    and is_place(@chart, @listed_grades, second)
+    and 0 <= min(start, finish)
+    and max(start, finish) < @chart.size()
+    and @chart.meeting(start, finish) == @chart.meeting(first.position, second.position)
+    and @chart.highest(@listed_grades, start, finish)
+      == max(Int(search.hardest), @chart.highest(@listed_grades, first.position, second.position))
+}
+
+// Whatever trip the earlier search is for, the later one is for that too.
+pub spec fn River.carries_on(self, earlier: Search, later: Search) -> Bool {
+  every start: Position {
+    every finish: Position {
+      if @is_search(earlier, start, finish) { @is_search(later, start, finish) }
+    }
+  }
+}
+
+pub spec fn River.is_finished(self, search: Search, start: Int, finish: Int) -> Bool {
+  @is_search(search, start, finish) and search.is_done()
 }
 
 // The search doesn't depend on the trip's direction.
 pub inline fn River.begin_search(self, a: Position, b: Position) -> Search {
+  claim if max(a, b) < @chart.size() { @is_search(result, a, b) }
+
+  proof charts.meeting_is_mutual(@chart, @listed_grades, a, b)
   Search { ends: [@place(min(a, b)), @place(max(a, b))] }
 }
 
@@ -150,6 +232,22 @@ pub inline fn Search.is_done(self) -> Bool { @ends[0].path == @ends[1].path }
 
 // The ways can't join on the later of their two paths, so this skips the rest of that one.
 pub inline fn River.advance(self, edit search: Search) {
+  claim (old search).is_done() or @carries_on(old search, search)
+
+  proof if is_place(@chart, @listed_grades, search.ends[0])
+      and is_place(@chart, @listed_grades, search.ends[1]) {
+    spec (first, second) = (search.ends[0], search.ends[1])
+    if first.path > second.path {
+      charts.leaves_path(@chart, @listed_grades, first.position, second.position)
+    }
+
+    if second.path > first.path {
+      charts.leaves_path(@chart, @listed_grades, second.position, first.position)
+      charts.meeting_is_mutual(@chart, @listed_grades, first.position, second.position)
+      charts.meeting_is_mutual(@chart, @listed_grades, first.position, @chart.junction(second.path))
+    }
+  }
+
   later = Int(search.ends[1].path > search.ends[0].path)
   search.hardest = max(search.hardest, search.ends[later].hardest)
   search.ends[later] = @paths[search.ends[later].path].junction
@@ -158,12 +256,38 @@ pub inline fn River.advance(self, edit search: Search) {
 }
 
 pub fn River.search(self, a: Position, b: Position) -> Search {
+  claim if max(a, b) < @chart.size() { @is_finished(result, a, b) }
+
   @finish_search(@begin_search(a, b))
 }
 
 fn River.finish_search(self, take search: Search) -> Search {
-  while not search.is_done() { @advance(edit search) }
+  claim result.is_done() and @carries_on(old search, result)
+
+  while not search.is_done() {
+    invariant @carries_on(old search, search)
+
+    @advance(edit search)
+  }
+
   search
+}
+
+// A finished search has the true meeting. The only obstacles left are those between its two ends.
+pub proof fn search_is_right(river: River, search: Search, start: Int, finish: Int) {
+  require river.is_finished(search, start, finish)
+
+  spec (chart, grades) = (river.chart, river.listed_grades)
+  spec farther = max(search.ends[0].position, search.ends[1].position)
+  claim 0 <= min(start, finish) and max(max(start, finish), Int(farther)) < chart.size()
+  claim search.meeting() == chart.meeting(start, finish)
+  claim chart.highest(grades, start, finish)
+    == max(Int(search.hardest), chart.highest_after(grades, search.meeting(), farther))
+
+  unfold river.is_search(search, start, finish)
+  chart.is_on_its_path(search.meeting())
+  charts.follows_path(chart, grades, farther, search.meeting(), search.meeting())
+  charts.meeting_is_mutual(chart, grades, farther, search.meeting())
 }
 
 // The search has to be done.
@@ -178,8 +302,8 @@ pub inline fn River.summary(self, start: Position, finish: Position, search: Sea
   shared = @totals_to_root(meeting)
   first = @totals_to_root(start).minus(shared)
   second = @totals_to_root(finish).minus(shared)
-  first_meters = @depths.get(start) - @depths.get(meeting)
-  second_meters = @depths.get(finish) - @depths.get(meeting)
+  first_meters = @depth(start) - @depth(meeting)
+  second_meters = @depth(finish) - @depth(meeting)
 
   // So far the campsites include the trip's ends, unless one is the meeting, and not the meeting.
   campsites = Int(first.campsites)
@@ -237,7 +361,7 @@ pub proof fn reversing_swaps_directions(river: River, a: Position, b: Position) 
 
 pub fn River.stops(self, start: LandingId, finish: LandingId, meeting: Position) -> Stops {
   (from, to) = (@position(start), @position(finish))
-  meters = @depths.get(from) - @depths.get(meeting) + (@depths.get(to) - @depths.get(meeting))
+  meters = @depth(from) - @depth(meeting) + (@depth(to) - @depth(meeting))
   var stops = Stops.new(@campsites, start, finish, meters)
   @each_leg(from, to, meeting, leg => stops.add(leg))
   stops
@@ -251,7 +375,7 @@ pub inline fn River.each_leg(
   meeting: Position,
   visit: fn(Leg),
 ) {
-  start_depth = @depths.get(start)
+  start_depth = @depth(start)
   @each_campsite_range(start, meeting, meeting != finish, (first, end) => {
     visit(Leg { first, end, is_rootward: true, base: start_depth })
   })
@@ -263,7 +387,7 @@ pub inline fn River.each_leg(
     count += 1
   })
 
-  base = start_depth - @depths.get(meeting) - @depths.get(meeting)
+  base = start_depth - @depth(meeting) - @depth(meeting)
   for (first, end) in reverse ranges[..count] {
     visit(Leg { first, end, is_rootward: false, base })
   }

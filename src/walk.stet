@@ -58,6 +58,19 @@ pub spec fn Chart.grade_at(self, grades: [Grade], reach: Int) -> Int {
   max(rapid, portage)
 }
 
+// The highest grade on the walk between two landings. See `highest_is_on_walk`.
+pub spec fn Chart.highest(self, grades: [Grade], start: Int, finish: Int) -> Int {
+  claim result >= 0
+  decreases start + finish
+
+  if start == finish or min(start, finish) < 0 { return 0 }
+  if start > finish {
+    max(@grade_at(grades, start), @highest(grades, @parent(start), finish))
+  } else {
+    max(@grade_at(grades, finish), @highest(grades, start, @parent(finish)))
+  }
+}
+
 // A walk really goes from its start to its finish along reaches, and takes none of them twice.
 pub proof fn walk_is_direct(chart: Chart, start: Int, finish: Int) {
   require start >= 0, finish >= 0

@@ -24,6 +24,10 @@ pub spec fn Chart.head(self, number: Int) -> Int {
   if 0 <= number < @paths.size { @paths[number].head } else { @size() }
 }
 
+pub spec fn Chart.junction(self, number: Int) -> Int {
+  if 0 <= number < @paths.size { @paths[number].junction } else { 0 }
+}
+
 pub proof fn Chart.path_is_in_order(self, number: Int) {
   require @is_sound(), 0 <= number < @paths.size
 
@@ -117,6 +121,36 @@ pub proof fn Chart.is_on_its_path(self, position: Int) {
       @is_on_path(before + 1, position)
     }
   }
+}
+
+// What comes before a path's head, but isn't on its way to the root.
+pub spec fn Chart.skipped(self, measure: Measure, number: Int) -> Int {
+  if number == 0 { return 0 }
+  @through(measure, @head(number) - 1) - @to_root(measure, @junction(number))
+}
+
+pub proof fn Chart.skips_to_root(self, measure: Measure, position: Int) {
+  require @is_sound(), 0 <= position < @size()
+
+  spec number = @path_at(position)
+  claim @to_root(measure, position) == @through(measure, position) - @skipped(measure, number)
+
+  decreases position
+
+  @is_on_its_path(position)
+  @path_is_in_order(number)
+  @is_on_path(number, position)
+  if position > @head(number) {
+    @is_on_path(number, position - 1)
+    @skips_to_root(measure, position - 1)
+  }
+}
+
+pub proof fn Chart.reaches_are_positions(self, position: Int) {
+  require position >= 0
+  claim @through(:reaches, position) == position
+
+  if position > 0 { @reaches_are_positions(position - 1) }
 }
 
 pub spec fn Chart.obstacles_through(self, position: Int) -> Int {

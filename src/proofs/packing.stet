@@ -134,3 +134,28 @@ spec fn are_maximums_before(chart: Chart, listed: [Grade], maximums: [Grade], en
       and hardest == chart.highest_to_head(listed, position)
   }
 }
+
+spec fn is_place(chart: Chart, listed: [Grade], place: Place) -> Bool {
+  place.position < chart.size()
+    and place.path == chart.path_at(place.position)
+    and place.hardest == chart.highest_to_head(listed, place.position)
+}
+
+spec fn Totals.are(self, total: fn(Measure) -> Int) -> Bool {
+  @reaches == total(:reaches)
+    and @rapids == total(:rapids)
+    and @portages == total(:portages)
+    and @campsites == total(:campsites)
+    and @carried == total(:carried)
+    and @backward == total(:backward_meters)
+}
+
+spec fn is_entry(chart: Chart, listed: [Grade], number: Int, entry: PathEntry) -> Bool {
+  opaque
+  is_place(chart, listed, entry.junction)
+    and entry.junction.position == chart.junction(number)
+    and entry.skipped.are(measure => chart.skipped(measure, number))
+    and entry.first_campsite == chart.through(:campsites, chart.head(number) - 1)
+    and (number == 0
+      or entry.junction_campsite_end == chart.through(:campsites, chart.junction(number)))
+}

@@ -67,11 +67,57 @@ pub proof fn campsites_meet(chart: Chart, start: Int, finish: Int) {
   walk_is_direct(chart, start, finish)
 }
 
-pub proof fn meeting_is_mutual(chart: Chart, a: Int, b: Int) {
+pub proof fn meeting_is_mutual(chart: Chart, grades: [Grade], a: Int, b: Int) {
   require a >= 0, b >= 0
   claim chart.meeting(a, b) == chart.meeting(b, a)
+  claim chart.highest(grades, a, b) == chart.highest(grades, b, a)
   decreases a + b
 
-  if a > b { meeting_is_mutual(chart, chart.parent(a), b) }
-  if a < b { meeting_is_mutual(chart, a, chart.parent(b)) }
+  if a > b { meeting_is_mutual(chart, grades, chart.parent(a), b) }
+  if a < b { meeting_is_mutual(chart, grades, a, chart.parent(b)) }
+}
+
+// A walk from `high` to an earlier landing follows its path as far as `low`.
+pub proof fn follows_path(chart: Chart, grades: [Grade], high: Int, low: Int, other: Int) {
+  require chart.is_sound(), 0 <= other <= low <= high < chart.size()
+  require chart.head(chart.path_at(high)) <= low
+  claim chart.meeting(high, other) == chart.meeting(low, other)
+  claim chart.highest(grades, high, other)
+    == max(chart.highest_after(grades, low, high), chart.highest(grades, low, other))
+  decreases high
+
+  chart.is_on_its_path(high)
+  if low < high {
+    chart.is_on_path(chart.path_at(high), high)
+    chart.is_on_path(chart.path_at(high), high - 1)
+    follows_path(chart, grades, high - 1, low, other)
+  }
+}
+
+// A walk from a later path to an earlier one leaves that path by its head.
+pub proof fn leaves_path(chart: Chart, grades: [Grade], later: Int, other: Int) {
+  require chart.is_sound(), 0 <= later < chart.size(), 0 <= other < chart.size()
+  require chart.path_at(other) < chart.path_at(later)
+
+  spec junction = chart.junction(chart.path_at(later))
+  claim chart.meeting(later, other) == chart.meeting(junction, other)
+  claim chart.highest(grades, later, other)
+    == max(chart.highest_to_head(grades, later), chart.highest(grades, junction, other))
+
+  chart.is_on_its_path(later)
+  chart.is_on_its_path(other)
+  chart.path_is_in_order(chart.path_at(other))
+  spec head = chart.head(chart.path_at(later))
+  chart.is_on_path(chart.path_at(later), head)
+  follows_path(chart, grades, later, head, other)
+  highest_joins(chart, grades, head - 1, head, later)
+}
+
+proof fn highest_joins(chart: Chart, grades: [Grade], low: Int, middle: Int, high: Int) {
+  require low <= middle <= high
+  claim chart.highest_after(grades, low, high)
+    == max(chart.highest_after(grades, low, middle), chart.highest_after(grades, middle, high))
+  decreases high - middle
+
+  if middle < high { highest_joins(chart, grades, low, middle, high - 1) }
 }
