@@ -5,7 +5,7 @@ part packing, proofs/packing
 import parallel
 import ./bit_vector { BitVectors, Bits, Vector }
 import ./block_max { BlockMax, largest }
-import ./chart as charts { Chart, Measure }
+import ./chart as charts { Chart, Measure, takes_reach }
 import ./depths { Depths }
 import ./heavy_paths { HeavyPath, HeavyPaths, Node, Position }
 import ./memory
@@ -278,7 +278,7 @@ pub proof fn search_is_right(river: River, search: Search, start: Int, finish: I
   require river.is_finished(search, start, finish)
 
   spec (chart, grades) = (river.chart, river.listed_grades)
-  spec farther = max(search.ends[0].position, search.ends[1].position)
+  spec farther = search.farther()
   claim 0 <= min(start, finish) and max(max(start, finish), Int(farther)) < chart.size()
   claim search.meeting() == chart.meeting(start, finish)
   claim chart.highest(grades, start, finish)
@@ -293,9 +293,39 @@ pub proof fn search_is_right(river: River, search: Search, start: Int, finish: I
 // The search has to be done.
 pub inline fn Search.meeting(self) -> Position { min(@ends[0].position, @ends[1].position) }
 
+inline fn Search.farther(self) -> Position { max(@ends[0].position, @ends[1].position) }
+
+// The totals are those of walking every reach, and the grade is the highest on that walk.
+pub spec fn River.is_summary(self, start: Int, finish: Int, summary: Summary) -> Bool {
+  opaque
+  steps = @chart.walk(start, finish)
+  summary.distance == @chart.total(:meters, steps)
+    and summary.downstream == @chart.downstream(steps)
+    and summary.upstream == @chart.upstream(steps)
+    and summary.reaches == steps.size
+    and summary.rapids == @chart.total(:rapids, steps)
+    and summary.portages == @chart.total(:portages, steps)
+    and summary.carried == @chart.total(:carried, steps)
+    and summary.campsites == @chart.campsite_count(steps)
+    and summary.hardest == @chart.highest(@listed_grades, start, finish)
+}
+
 // `search` is the finished one for these two positions.
 pub inline fn River.summary(self, start: Position, finish: Position, search: Search) -> Summary {
   claim result.distance == result.downstream + result.upstream
+  claim if @is_finished(search, start, finish) { @is_summary(start, finish, result) }
+
+  proof if @is_finished(search, start, finish) {
+    search_is_right(self, search, start, finish)
+    charts.reaches_meet(@chart, start, finish)
+    charts.totals_meet(@chart, :meters, start, finish)
+    charts.totals_meet(@chart, :rapids, start, finish)
+    charts.totals_meet(@chart, :portages, start, finish)
+    charts.totals_meet(@chart, :carried, start, finish)
+    charts.directions_meet(@chart, start, finish)
+    charts.campsites_meet(@chart, start, finish)
+    grades_between(@chart, @listed_grades, @grades.numbers, search.meeting(), search.farther())
+  }
 
   // The second half of the trip is the finish's way to the meeting, run backward.
   meeting = search.meeting()
@@ -308,12 +338,12 @@ pub inline fn River.summary(self, start: Position, finish: Position, search: Sea
   // So far the campsites include the trip's ends, unless one is the meeting, and not the meeting.
   campsites = Int(first.campsites)
     + Int(second.campsites)
-    + Int(@marks.get(campsite_bits, meeting))
-    - Int(@marks.get(campsite_bits, start))
-    - Int(@marks.get(campsite_bits, finish) & (start != finish))
+    + Int(@is_campsite(meeting))
+    - Int(@is_campsite(start))
+    - Int(@is_campsite(finish) & (start != finish))
 
   // The search stopped with its ends on one path, and the obstacles between those are still left.
-  farther = max(search.ends[0].position, search.ends[1].position)
+  farther = search.farther()
   Summary {
     distance: first_meters + second_meters,
     downstream: first_meters - first.backward + second.backward,
@@ -357,6 +387,49 @@ pub proof fn reversing_swaps_directions(river: River, a: Position, b: Position) 
       and river.summary(b, a, home) returns back {
     back == Summary { ..there, downstream: there.upstream, upstream: there.downstream }
   }
+}
+
+// The same goes for any true summaries, however they were worked out.
+pub proof fn summaries_reverse(
+  river: River,
+  a: Position,
+  b: Position,
+  there: Summary,
+  back: Summary,
+) {
+  require river.is_summary(a, b, there), river.is_summary(b, a, back)
+  claim back == Summary { ..there, downstream: there.upstream, upstream: there.downstream }
+  claim there.distance == there.downstream + there.upstream
+
+  unfold river.is_summary(a, b, there)
+  unfold river.is_summary(b, a, back)
+  charts.walk_reverses(river.chart, river.listed_grades, a, b)
+}
+
+// The obstacle that a summary names is on the trip, and outranks every other that is. It only names
+// none if there's none.
+pub proof fn nothing_is_harder(river: River, start: Position, finish: Position, summary: Summary) {
+  require river.is_summary(start, finish, summary)
+
+  spec (chart, listed) = (river.chart, river.chart.obstacles)
+  spec steps = chart.walk(start, finish)
+  claim if summary.hardest == 0 {
+    every item in listed.items { not takes_reach(steps, chart.reach_of(item)) }
+  } else {
+    any named in 0..listed.items.size {
+      river.obstacles.items.get(summary.hardest) == listed.items[named]
+        and takes_reach(steps, chart.reach_of(listed.items[named]))
+        and every other, item in listed.items {
+          other == named
+            or listed.outranks(named, other)
+            or not takes_reach(steps, chart.reach_of(item))
+        }
+    }
+  }
+
+  unfold river.is_summary(start, finish, summary)
+  unfold river.obstacles.is_for(listed, river.listed_grades)
+  charts.highest_is_on_walk(chart, river.listed_grades, start, finish)
 }
 
 pub fn River.stops(self, start: LandingId, finish: LandingId, meeting: Position) -> Stops {

@@ -71,6 +71,27 @@ pub spec fn Chart.highest(self, grades: [Grade], start: Int, finish: Int) -> Int
   }
 }
 
+pub spec fn takes_reach(steps: [Step], reach: Int) -> Bool {
+  any step in steps { step.reach() == reach }
+}
+
+pub proof fn highest_is_on_walk(chart: Chart, grades: [Grade], start: Int, finish: Int) {
+  require chart.is_sound(), grades.size == chart.obstacles.items.size, start >= 0, finish >= 0
+
+  spec (steps, highest) = (chart.walk(start, finish), chart.highest(grades, start, finish))
+  claim every index, item in chart.obstacles.items {
+    if takes_reach(steps, chart.reach_of(item)) { grades[index] <= highest }
+  } by {
+    chart.obstacle_is_found(index)
+  }
+
+  claim highest == 0 or any index, item in chart.obstacles.items {
+    takes_reach(steps, chart.reach_of(item)) and grades[index] == highest
+  }
+
+  highest_of_steps(chart, grades, start, finish)
+}
+
 // A walk really goes from its start to its finish along reaches, and takes none of them twice.
 pub proof fn walk_is_direct(chart: Chart, start: Int, finish: Int) {
   require start >= 0, finish >= 0

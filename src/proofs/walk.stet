@@ -19,6 +19,19 @@ pub proof fn totals_meet(chart: Chart, measure: Measure, start: Int, finish: Int
   if start < finish { totals_meet(chart, measure, start, chart.parent(finish)) }
 }
 
+pub proof fn reaches_meet(chart: Chart, start: Int, finish: Int) {
+  require start >= 0, finish >= 0
+
+  spec meeting = chart.meeting(start, finish)
+  claim chart.walk(start, finish).size
+    == chart.climbed(:reaches, start, meeting) + chart.climbed(:reaches, finish, meeting)
+
+  decreases start + finish
+
+  if start > finish { reaches_meet(chart, chart.parent(start), finish) }
+  if start < finish { reaches_meet(chart, start, chart.parent(finish)) }
+}
+
 pub proof fn directions_meet(chart: Chart, start: Int, finish: Int) {
   require start >= 0, finish >= 0
 
@@ -75,6 +88,44 @@ pub proof fn meeting_is_mutual(chart: Chart, grades: [Grade], a: Int, b: Int) {
 
   if a > b { meeting_is_mutual(chart, grades, chart.parent(a), b) }
   if a < b { meeting_is_mutual(chart, grades, a, chart.parent(b)) }
+}
+
+pub proof fn walk_reverses(chart: Chart, grades: [Grade], a: Int, b: Int) {
+  require a >= 0, b >= 0
+
+  spec (out, home) = (chart.walk(a, b), chart.walk(b, a))
+  claim every measure: Measure { chart.total(measure, out) == chart.total(measure, home) } by {
+    totals_meet(chart, measure, a, b)
+    totals_meet(chart, measure, b, a)
+  }
+
+  claim out.size == home.size and chart.campsite_count(out) == chart.campsite_count(home)
+  claim chart.downstream(out) == chart.upstream(home)
+    and chart.upstream(out) == chart.downstream(home)
+  claim chart.total(:meters, out) == chart.downstream(out) + chart.upstream(out)
+  claim chart.highest(grades, a, b) == chart.highest(grades, b, a)
+
+  meeting_is_mutual(chart, grades, a, b)
+  totals_meet(chart, :meters, a, b)
+  reaches_meet(chart, a, b)
+  reaches_meet(chart, b, a)
+  campsites_meet(chart, a, b)
+  campsites_meet(chart, b, a)
+  directions_meet(chart, a, b)
+  directions_meet(chart, b, a)
+}
+
+proof fn highest_of_steps(chart: Chart, grades: [Grade], start: Int, finish: Int) {
+  require start >= 0, finish >= 0
+
+  spec (steps, highest) = (chart.walk(start, finish), chart.highest(grades, start, finish))
+  claim every step in steps { chart.grade_at(grades, step.reach()) <= highest }
+  claim highest == 0 or any step in steps { chart.grade_at(grades, step.reach()) == highest }
+
+  decreases start + finish
+
+  if start > finish { highest_of_steps(chart, grades, chart.parent(start), finish) }
+  if start < finish { highest_of_steps(chart, grades, start, chart.parent(finish)) }
 }
 
 // A walk from `high` to an earlier landing follows its path as far as `low`.
