@@ -2,7 +2,7 @@
 //
 // Landings go by their positions here, and as in heavy_paths.stet, a position also stands for the
 // reach between its landing and that one's parent.
-part walk, proofs/chart, proofs/walk
+part walk, proofs/chart, proofs/walk, proofs/climb
 
 import ./heavy_paths { HeavyPath, Node, Position }
 import ./obstacle { Grade, Located, Obstacles }

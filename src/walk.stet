@@ -92,6 +92,57 @@ pub proof fn highest_is_on_walk(chart: Chart, grades: [Grade], start: Int, finis
   highest_of_steps(chart, grades, start, finish)
 }
 
+// A landing on a trip, and how far it is from the start.
+pub spec data Waypoint { landing: Int, meters: Int }
+
+// The campsites that the steps arrive at, in order.
+pub spec fn Chart.campsites_along(self, steps: [Step]) -> [Waypoint] {
+  last = steps.last() else return []
+  here = Waypoint { landing: @landing_at(last.to), meters: @total(:meters, steps) }
+  @campsites_along(inner(steps)) + if @is_campsite(last.to) { [here] } else { [] }
+}
+
+pub spec fn Chart.campsites_between(self, start: Int, finish: Int) -> [Waypoint] {
+  @campsites_along(inner(@walk(start, finish)))
+}
+
+pub spec fn Chart.distance(self, start: Int, finish: Int) -> Int {
+  @total(:meters, @walk(start, finish))
+}
+
+// Where a day can begin or end, on the trip between two landings that are given by their ids.
+pub spec fn Chart.stops(self, start: Int, finish: Int) -> [Waypoint] {
+  opaque
+  (from, to) = (@position(start), @position(finish))
+  first = Waypoint { landing: start, meters: 0 }
+  last = Waypoint { landing: finish, meters: @distance(from, to) }
+  if start == finish { [first] } else { [first] + @campsites_between(from, to) + [last] }
+}
+
+pub spec fn are_in_order(stops: [Waypoint]) -> Bool {
+  stops.size > 0 and stops[0].meters == 0 and every later in 0..stops.size {
+    every earlier in 0..later { stops[earlier].meters < stops[later].meters }
+  }
+}
+
+pub proof fn stops_are_in_order(chart: Chart, start: Int, finish: Int) {
+  require chart.is_sound(), 0 <= start < chart.size(), 0 <= finish < chart.size()
+
+  spec (from, to) = (chart.position(start), chart.position(finish))
+  claim are_in_order(chart.stops(start, finish))
+  claim (chart.distance(from, to) == 0) == (start == finish)
+  claim every stop in chart.campsites_between(from, to) {
+    0 < stop.meters < chart.distance(from, to)
+  }
+
+  chart.landings_are_placed()
+  walk_is_direct(chart, from, to)
+  spec steps = chart.walk(from, to)
+  campsites_are_in_order(chart, inner(steps))
+  prove start == finish or chart.total(:meters, inner(steps)) < chart.distance(from, to)
+  unfold chart.stops(start, finish)
+}
+
 // A walk really goes from its start to its finish along reaches, and takes none of them twice.
 pub proof fn walk_is_direct(chart: Chart, start: Int, finish: Int) {
   require start >= 0, finish >= 0
