@@ -186,11 +186,7 @@ simd fn Batch.plan(edit self, river: River) {
     if k + lead < count {
       i = listed[k + lead]
       @plans[i].first_leg = legs.size
-      river.each_leg(@positions[i][0], @positions[i][1], @searches[i].meeting(), leg => {
-        stop_list.prefetch_leg(river.campsites.marks, leg)
-        legs.push(leg)
-      })
-
+      river.add_legs(edit legs, @positions[i][0], @positions[i][1], @searches[i].meeting())
       @plans[i].end_leg = legs.size
     }
 

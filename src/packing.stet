@@ -23,7 +23,7 @@ pub fn River.new(take map: Survey) -> River {
   ((graded, grades, listed_grades), (packed_campsites, carries)) = parallel.both_complete(
     () => pack_grades(chart, obstacles, obstacle_positions, marks),
     () => (
-      pack_campsites(campsites, positions, marks, depths),
+      pack_campsites(chart, campsites, positions, marks, depths),
       pack_portages(chart, obstacles, obstacle_positions, marks),
     ),
   )
@@ -300,20 +300,32 @@ inline fn rank(
 }
 
 simd fn pack_campsites(
+  chart: ProofOnly<Chart>,
   listed: [LandingId],
   positions: [Position],
   marks: BitVectors,
   depths: Depths,
 ) -> Campsites {
+  proved require chart.is_sound(), listed == chart.campsites, positions == chart.positions
+  proved require are_marks(chart, marks), are_depths(chart, depths)
+  claim are_campsites(chart, result)
+
+  proof chart.landings_are_placed()
   count = marks.rank(campsite_bits, positions.size - 1)
   var packed = Campsites {
     marks: List.filled(count, u64(0)),
     highs: List.filled(if depths.is_narrow() { 0 } else { count }, u32(0)),
   }
 
-  for landing in listed {
+  for done, landing in listed {
+    invariant if depths.is_narrow() { packed.highs.is_empty() }
+    invariant every k in 0..done { has_campsite(chart, packed, chart.position(listed[k])) }
+
     position = positions[landing]
-    index = marks.rank(campsite_bits, position) - 1
+    prove every k in 0..done + 1 { chart.is_campsite(chart.position(listed[k])) }
+    prove depths.at(position) == chart.to_root(:meters, position)
+    proof chart.slot_is_own(:campsites, position)
+    index = rank(chart, marks, campsite_bits, position) - 1
     packed.marks[index] = stops.mark(depths.lows[position], landing)
     if not depths.is_narrow() { packed.highs[index] = u32(depths.get(position) / (1 << 32)) }
   }

@@ -1,11 +1,11 @@
 // A river system, packed into arrays in the order of its heavy paths. A trip is a few ranges of
 // those, so it's summarized without walking its reaches.
-part packing, proofs/packing
+part packing, proofs/packing, proofs/legs
 
 import parallel
 import ./bit_vector { BitVectors, Bits, Vector }
 import ./block_max { BlockMax, largest }
-import ./chart as charts { Chart, Measure, takes_reach }
+import ./chart as charts { Chart, Climb, Measure, Waypoint, takes_reach }
 import ./depths { Depths }
 import ./heavy_paths { HeavyPath, HeavyPaths, Node, Position }
 import ./memory
@@ -53,6 +53,7 @@ pub type River {
   claim @obstacles.is_for(@chart.obstacles, @listed_grades)
   claim are_grades(@chart, @listed_grades, @grades.numbers)
   claim are_maximums(@chart, @listed_grades, @hardest_so_far)
+  claim are_campsites(@chart, @campsites)
   claim every number, entry in @paths { is_entry(@chart, @listed_grades, number, entry) }
 
 // Counts and sums that take in a position: either all that come before it, or those on its way to
@@ -436,57 +437,106 @@ pub fn River.stops(self, start: LandingId, finish: LandingId, meeting: Position)
   (from, to) = (@position(start), @position(finish))
   meters = @depth(from) - @depth(meeting) + (@depth(to) - @depth(meeting))
   var stops = Stops.new(@campsites, start, finish, meters)
-  @each_leg(from, to, meeting, leg => stops.add(leg))
+  var legs = List<Leg>()
+  @add_legs(edit legs, from, to, meeting)
+  for leg in legs { stops.add(leg) }
   stops
 }
 
-// Visits a trip's legs in order. Some may have no campsites.
-pub inline fn River.each_leg(
+// The legs pass just the campsites that the walk does, in order and at their true distances.
+pub spec fn River.are_legs(self, start: Int, finish: Int, legs: [Leg]) -> Bool {
+  opaque
+  @campsites.along(legs) == @chart.campsites_between(start, finish)
+    and every leg in legs { is_range(@campsites, leg) }
+}
+
+// Adds a trip's legs in order, and sends for their campsites. Some may have none.
+pub inline fn River.add_legs(
   self,
+  edit legs: List<Leg>,
   start: Position,
   finish: Position,
   meeting: Position,
-  visit: fn(Leg),
 ) {
+  spec is_trip = max(start, finish) < @chart.size() and meeting == @chart.meeting(start, finish)
+  claim legs.starts_with(old legs)
+  claim if is_trip { @are_legs(start, finish, legs[(old legs).size..]) }
+
+  proof charts.climbs_meet(@chart, start, finish)
+  spec first = legs.size
   start_depth = @depth(start)
-  @each_campsite_range(start, meeting, meeting != finish, (first, end) => {
-    visit(Leg { first, end, is_rootward: true, base: start_depth })
-  })
-
-  // With at most 2^31 landings, the way to the root is on at most 32 paths.
-  var ranges = [(u32(0), u32(0)); 32], count = 0
-  @each_campsite_range(finish, meeting, false, (first, end) => {
-    ranges[count] = (first, end)
-    count += 1
-  })
-
-  base = start_depth - @depth(meeting) - @depth(meeting)
-  for (first, end) in reverse ranges[..count] {
-    visit(Leg { first, end, is_rootward: false, base })
-  }
+  @climb(edit legs, start, meeting, meeting != finish, true, start_depth)
+  middle = legs.size
+  @climb(edit legs, finish, meeting, false, false, start_depth - @depth(meeting) - @depth(meeting))
+  spec (up, down) = (legs[first..middle], legs[middle..])
+  legs[middle..].reverse()
+  prove legs[first..] == up + down.reversed()
+  proof if is_trip { legs_join(@campsites, up, down) }
 }
 
-// Visits the campsites after `from` on its way to an ancestor, a path at a time.
-inline fn River.each_campsite_range(
+// Adds a leg for each path on the way from `from` to an ancestor, with the campsites after `from`.
+inline fn River.climb(
   self,
+  edit legs: List<Leg>,
   from: Position,
   ancestor: Position,
   with_ancestor: Bool,
-  visit: fn(u32, u32),
+  is_rootward: Bool,
+  base: Int,
 ) {
-  last_path = @path_at(ancestor)
-  var path = @path_at(from), end = @campsite_end(from, false)
-  while path != last_path {
-    entry = @paths[path]
-    visit(entry.first_campsite, end)
-    (path, end) = (entry.junction.path, entry.junction_campsite_end)
+  spec first = (old legs).size
+  spec climb = Climb { ancestor, with_ancestor, is_rootward, base }
+  spec is_climb = from < @chart.size() and @chart.meeting(from, ancestor) == ancestor
+  claim legs.starts_with(old legs)
+  claim if is_climb {
+    are_ranges(@campsites, legs[first..], is_rootward)
+      and climbed_along(@campsites, legs[first..]) == @chart.climb(climb, from, false)
   }
 
-  visit(min(@campsite_end(ancestor, not with_ancestor), end), end)
+  last_path = @path_at(ancestor)
+  var path = @path_at(from), end = @campsite_end(from, false)
+  spec var at: Int = from
+  spec var with_own = false
+  while path != last_path {
+    invariant legs.starts_with(old legs)
+    invariant if is_climb {
+      0 <= at < @chart.size()
+        and @chart.meeting(at, ancestor) == ancestor
+        and path == @chart.path_at(at)
+        and end == campsites_through(@chart, at, with_own)
+        and are_ranges(@campsites, legs[first..], is_rootward)
+    }
+
+    invariant if is_climb {
+      climbed_along(@campsites, legs[first..]) + @chart.climb(climb, at, with_own)
+        == @chart.climb(climb, from, false)
+    }
+
+    entry = @paths[path]
+    leg = Leg { first: entry.first_campsite, end, is_rootward, base }
+    proof unfold is_entry(@chart, @listed_grades, path, entry)
+    proof if is_climb { leg_leaves_path(self, climb, at, with_own, leg) }
+    spec earlier = legs[first..]
+    @campsites.prefetch(leg)
+    legs.push(leg)
+    prove legs[first..] == earlier + [leg]
+    (path, end) = (entry.junction.path, entry.junction_campsite_end)
+    spec at = entry.junction.position
+    spec with_own = true
+  }
+
+  leg = Leg { first: min(@campsite_end(ancestor, not with_ancestor), end), end, is_rootward, base }
+  proof if is_climb { leg_ends_climb(self, climb, at, with_own, leg) }
+  spec earlier = legs[first..]
+  @campsites.prefetch(leg)
+  legs.push(leg)
+  prove legs[first..] == earlier + [leg]
 }
 
 // Counts the campsites before a position, and its own too if `with_own` is true.
 inline fn River.campsite_end(self, position: Position, with_own: Bool) -> u32 {
-  is_left_out = @marks.get(campsite_bits, position) & (not with_own)
-  u32(@marks.rank(campsite_bits, position) - Int(is_left_out))
+  claim if position < @chart.size() { result == campsites_through(@chart, position, with_own) }
+
+  is_left_out = @is_campsite(position) & (not with_own)
+  u32(@rank(campsite_bits, position) - Int(is_left_out))
 }

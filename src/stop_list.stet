@@ -2,10 +2,7 @@
 // for most trips this is far quicker than the search in days.stet. It gives the same plans.
 import masks
 import ./distance { Length }
-import ./stops { Leg, Mark, mark, meters_of }
-
-// Stops are copied and compared this many at a time.
-const row_size = 8
+import ./stops { Leg, Mark, mark, meters_of, row_size }
 
 const max_campsites = 1000
 
@@ -55,14 +52,6 @@ pub inline fn add_leg(edit stops: List<Mark>, campsites: [Mark], leg: Leg) {
 
 inline fn rootward_from(base: Mark, campsite: Mark) -> Mark {
   (base -% (campsite & 0xffff_ffff_0000_0000)) | (campsite & 0xffff_ffff)
-}
-
-// Sends for the memory that `add_leg` will read, or for both ends of it if the leg is long.
-pub inline fn prefetch_leg(campsites: [Mark], leg: Leg) {
-  campsites.prefetch(leg.first)
-  campsites.prefetch(leg.first + row_size)
-  campsites.prefetch(leg.end - row_size)
-  campsites.prefetch(leg.end)
 }
 
 // This has to come after the last stop, so that a whole row can be read from any of them.

@@ -22,8 +22,9 @@ test "a listed trip has the stops and the plan that searching gives" (
     meeting = river.search(from, to).meeting()
     trip = river.stops(start, finish, meeting)
 
-    var list: List<Mark> = [mark(0, start)]
-    river.each_leg(from, to, meeting, leg => add_leg(edit list, river.campsites.marks, leg))
+    var list: List<Mark> = [mark(0, start)], legs = List<Leg>()
+    river.add_legs(edit legs, from, to, meeting)
+    for leg in legs { add_leg(edit list, river.campsites.marks, leg) }
     list.push(mark(u32(trip.get(trip.last()).meters), finish))
     expect list == List.filled_by(trip.last() + 1, number => marked(trip.get(number)))
 

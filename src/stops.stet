@@ -1,13 +1,18 @@
 // The places where a day of a trip can begin or end: its start, each campsite on the way, and its
 // finish. They're numbered in that order, but never listed. A trip keeps only a range of the
 // river's campsites for each heavy path that it's on.
+import ./chart { Waypoint }
 import ./survey { LandingId }
 
 // A landing in the low half, and a distance in meters in the high half. It's a plain number so that
 // vectors can hold it.
 pub type Mark = u64
 
-pub inline fn mark(meters: u32, landing: LandingId) -> Mark { (u64(meters) << 32) | landing }
+pub inline fn mark(meters: u32, landing: LandingId) -> Mark {
+  claim meters_of(result) == meters and landing_of(result) == landing
+
+  (u64(meters) << 32) | landing
+}
 
 pub inline fn meters_of(marked: Mark) -> Int { Int(marked >> 32) }
 
@@ -17,6 +22,12 @@ pub inline fn landing_of(marked: Mark) -> LandingId { u32(marked & 0xffff_ffff) 
 // as in a Depths, the high halves are left out if they're all 0.
 pub data Campsites { marks: List<Mark>, highs: List<u32> }
 
+pub spec fn Campsites.depth(self, index: Int) -> Int {
+  meters_of(@marks.get(index) else 0) + Int(@highs.get(index) else 0) * (1 << 32)
+}
+
+pub spec fn Campsites.landing(self, index: Int) -> Int { landing_of(@marks.get(index) else 0) }
+
 // `meters` is how far it is from the trip's start.
 pub data Stop { number: Size, landing: LandingId, meters: Int }
 
@@ -24,6 +35,39 @@ pub data Stop { number: Size, landing: LandingId, meters: Int }
 // On the way to the root, one is `base` less its depth from the start, and otherwise `base` plus
 // it.
 pub data Leg { first: Size, end: Size, is_rootward: Bool, base: Int }
+
+pub spec fn Campsites.waypoint(self, index: Int, is_rootward: Bool, base: Int) -> Waypoint {
+  meters = if is_rootward { base - @depth(index) } else { base + @depth(index) }
+  Waypoint { landing: @landing(index), meters }
+}
+
+// A leg's campsites, from the farthest from the root to the nearest.
+pub spec fn Campsites.climbed(self, leg: Leg) -> [Waypoint] {
+  range_list(leg.first, leg.end)
+    .reversed()
+    .map(index => @waypoint(index, leg.is_rootward, leg.base))
+}
+
+// A leg's campsites, in the order that the trip passes them.
+pub spec fn Campsites.passed(self, leg: Leg) -> [Waypoint] {
+  if leg.is_rootward { @climbed(leg) } else { @climbed(leg).reversed() }
+}
+
+pub spec fn Campsites.along(self, legs: [Leg]) -> [Waypoint] {
+  last = legs.last() else return []
+  @along(legs[..legs.size - 1]) + @passed(last)
+}
+
+// Stops are copied and compared this many at a time.
+pub const row_size = 8
+
+// Sends for the memory that a leg's rows are in, or for both ends of it if the leg is long.
+pub inline fn Campsites.prefetch(self, leg: Leg) {
+  @marks.prefetch(leg.first)
+  @marks.prefetch(leg.first + row_size)
+  @marks.prefetch(leg.end - row_size)
+  @marks.prefetch(leg.end)
+}
 
 pub type Stops {
   campsites: read Campsites,

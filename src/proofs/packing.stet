@@ -159,3 +159,17 @@ spec fn is_entry(chart: Chart, listed: [Grade], number: Int, entry: PathEntry) -
     and (number == 0
       or entry.junction_campsite_end == chart.through(:campsites, chart.junction(number)))
 }
+
+spec fn are_campsites(chart: Chart, campsites: Campsites) -> Bool {
+  opaque
+  every position in 0..chart.size() {
+    if chart.is_campsite(position) { has_campsite(chart, campsites, position) }
+  }
+}
+
+spec fn has_campsite(chart: Chart, campsites: Campsites, position: Int) -> Bool {
+  index = chart.through(:campsites, position) - 1
+  index < campsites.marks.size
+    and campsites.landing(index) == chart.landing_at(position)
+    and campsites.depth(index) == chart.to_root(:meters, position)
+}
