@@ -1,5 +1,7 @@
 // Divides a trip into days that end at campsites.
+import ./chart { Waypoint, are_in_order }
 import ./distance { Length }
+import ./plans { gap_ends, is_day, is_plan, morning }
 import ./stops { Stop, Stops }
 
 pub data Stretch { from: Stop, to: Stop }
@@ -11,13 +13,29 @@ pub type Plan =
   // Each of these is longer than the limit, and has no campsite inside it.
   | too_far(List<Stretch>)
 
+pub spec fn Plan.keeps_rules(self, stops: [Waypoint], limit: Int) -> Bool {
+  match self {
+    :days(planned) => is_plan(stops, limit, true, day_ends(planned))
+      and every i, day in planned { day.from.meters == morning(day_ends(planned), i) }
+    :too_far(named) => is_plan(stops, limit, false, both_ends(named))
+  }
+}
+
+spec fn day_ends(days: [Stretch]) -> [Waypoint] { days.map(day => day.to.waypoint()) }
+
+spec fn both_ends(gaps: [Stretch]) -> [Waypoint] {
+  gaps.flat_map(gap => [gap.from.waypoint(), gap.to.waypoint()])
+}
+
 // Each day goes as far as it can, which takes the fewest days.
 pub fn plan(stops: Stops, limit: Length) -> Plan {
+  claim if are_in_order(stops.all()) { result.keeps_rules(stops.all(), limit) }
+
   // No day is longer than the limit, and together they go from the start to the finish.
   claim if result is :days(planned) {
     (every day in planned {
       joins_stops(stops, day) and day.to.meters - day.from.meters <= limit
-    }) and leads_to(planned, stops.last())
+    }) and leads_to(planned, stops.all().size - 1)
   }
 
   // A refusal names a stretch, and each one is between neighboring stops that are too far apart.
@@ -28,9 +46,19 @@ pub fn plan(stops: Stops, limit: Length) -> Plan {
   var days = List<Stretch>(), gaps = List<Stretch>(), here = stops.get(0)
   while here.number < stops.last() {
     invariant gaps.size > 0 or leads_to(days, here.number)
+    invariant is_stop(stops, here)
+    invariant if are_in_order(stops.all()) {
+      both_ends(gaps) == gap_ends(stops.all(), limit, here.number) and every day in days {
+        is_day(stops.all(), limit, day.from.meters, day.to.waypoint())
+      }
+    }
 
     farthest = farthest_within(stops, here, limit)
     if farthest.number > here.number {
+      proof if are_in_order(stops.all()) {
+        plans.passes_no_gap(stops.all(), limit, here.number, farthest.number)
+      }
+
       days.push(Stretch { from: here, to: farthest })
       here = farthest
     } else {
@@ -45,7 +73,7 @@ pub fn plan(stops: Stops, limit: Length) -> Plan {
 }
 
 spec fn is_stop(stops: Stops, stop: Stop) -> Bool {
-  stop.number <= stops.last() and stop == stops.get(stop.number)
+  stops.all().get(stop.number) == stop.waypoint()
 }
 
 spec fn joins_stops(stops: Stops, stretch: Stretch) -> Bool {
@@ -73,15 +101,16 @@ fn farthest_within(stops: Stops, here: Stop, limit: Length) -> Stop {
   proved require is_stop(stops, here)
   claim is_stop(stops, result) and result.number >= here.number
   claim result.meters - here.meters <= limit
-  claim result.number == stops.last() or stops.get(result.number + 1).meters - here.meters > limit
+  claim result.number == stops.all().size - 1
+    or stops.all()[result.number + 1].meters - here.meters > limit
 
   var within = here, beyond = stops.last() + 1
   while within.number + 1 < beyond {
-    invariant is_stop(stops, within) and here.number <= within.number < beyond <= stops.last() + 1
+    invariant is_stop(stops, within) and here.number <= within.number < beyond <= stops.all().size
 
     // `within` is in reach, and `beyond` is out of reach or past the finish.
     invariant within.meters - here.meters <= limit
-    invariant beyond > stops.last() or stops.get(beyond).meters - here.meters > limit
+    invariant beyond == stops.all().size or stops.all()[beyond].meters - here.meters > limit
 
     stride = min(within.number - here.number + 1, (beyond - within.number) / 2)
     stop = stops.get(within.number + stride)

@@ -434,13 +434,17 @@ pub proof fn nothing_is_harder(river: River, start: Position, finish: Position, 
 }
 
 pub fn River.stops(self, start: LandingId, finish: LandingId, meeting: Position) -> Stops {
+  claim max(start, finish) < @chart.size()
+  claim if meeting == @chart.meeting(@chart.position(start), @chart.position(finish)) {
+    result.all() == @chart.stops(start, finish)
+  }
+
   (from, to) = (@position(start), @position(finish))
+  proof charts.totals_meet(@chart, :meters, from, to)
   meters = @depth(from) - @depth(meeting) + (@depth(to) - @depth(meeting))
-  var stops = Stops.new(@campsites, start, finish, meters)
   var legs = List<Leg>()
   @add_legs(edit legs, from, to, meeting)
-  for leg in legs { stops.add(leg) }
-  stops
+  Stops.new(@campsites, start, finish, meters, legs)
 }
 
 // The legs pass just the campsites that the walk does, in order and at their true distances.

@@ -1,7 +1,7 @@
 // The places where a day of a trip can begin or end: its start, each campsite on the way, and its
 // finish. They're numbered in that order, but never listed. A trip keeps only a range of the
 // river's campsites for each heavy path that it's on.
-import ./chart { Waypoint }
+import ./chart { Waypoint, from_end_to_end }
 import ./survey { LandingId }
 
 // A landing in the low half, and a distance in meters in the high half. It's a plain number so that
@@ -30,6 +30,8 @@ pub spec fn Campsites.landing(self, index: Int) -> Int { landing_of(@marks.get(i
 
 // `meters` is how far it is from the trip's start.
 pub data Stop { number: Size, landing: LandingId, meters: Int }
+
+pub spec fn Stop.waypoint(self) -> Waypoint { Waypoint { landing: @landing, meters: @meters } }
 
 // The campsites from `first` up to but not including `end`, which a trip passes on one heavy path.
 // On the way to the root, one is `base` less its depth from the start, and otherwise `base` plus
@@ -74,27 +76,64 @@ pub type Stops {
   start: LandingId,
   finish: LandingId,
   meters: Int,
-  legs: List<(Size, Leg)> = [],  // Each has the number of its first stop.
-  campsite_count: Size = 0,
+  legs: List<(Size, Leg)>,  // Each has the number of its first stop.
+  campsite_count: Size,
+  passed: ProofOnly<List<Waypoint>>,
+}
+  claim @campsite_count == @passed.size and are_numbered(@campsites, @legs, @passed)
+
+spec fn are_numbered(campsites: Campsites, legs: [(Size, Leg)], passed: [Waypoint]) -> Bool {
+  every k, (first_stop, leg) in legs {
+    next = if k + 1 < legs.size { legs[k + 1].0 } else { passed.size + 1 }
+    1 <= first_stop <= next <= passed.size + 1
+      and passed[first_stop - 1..next - 1] == campsites.passed(leg)
+  }
 }
 
-// Begins a trip, whose legs then have to be added in order.
-pub fn Stops.new(campsites: Campsites, start: LandingId, finish: LandingId, meters: Int) -> Stops {
-  Stops { campsites, start, finish, meters }
-}
+pub spec fn Stops.all(self) -> [Waypoint] { from_end_to_end(@start, @passed, @finish, @meters) }
 
-pub fn Stops.add(edit self, leg: Leg) {
-  if leg.first < leg.end { @legs.push((@campsite_count + 1, leg)) }
-  @campsite_count += leg.end - leg.first
+pub fn Stops.new(
+  campsites: Campsites,
+  start: LandingId,
+  finish: LandingId,
+  meters: Int,
+  legs: [Leg],
+) -> Stops {
+  claim result.all() == from_end_to_end(start, campsites.along(legs), finish, meters)
+
+  var numbered = List<(Size, Leg)>(), count: Size = 0
+  for done, leg in legs {
+    invariant count == campsites.along(legs[..done]).size
+    invariant are_numbered(campsites, numbered, campsites.along(legs[..done]))
+
+    prove campsites.along(legs[..done + 1]) == campsites.along(legs[..done]) + campsites.passed(leg)
+    if leg.first < leg.end {
+      numbered.push((count + 1, leg))
+      count += leg.end - leg.first
+    }
+  }
+
+  Stops {
+    campsites,
+    start,
+    finish,
+    meters,
+    legs: numbered,
+    campsite_count: count,
+    passed: proof_only(campsites.along(legs)),
+  }
 }
 
 // Returns the finish's number. A trip that goes nowhere has only one stop.
 pub fn Stops.last(self) -> Size {
+  claim result == @all().size - 1
+
   if @start == @finish { 0 } else { @campsite_count + 1 }
 }
 
 pub fn Stops.get(self, number: Size) -> Stop {
   require number <= @last()
+  claim result.number == number and result.waypoint() == @all()[number]
 
   if number == 0 { return Stop { number, landing: @start, meters: 0 } }
   if number == @last() { return Stop { number, landing: @finish, meters: @meters } }

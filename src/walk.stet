@@ -114,9 +114,21 @@ pub spec fn Chart.distance(self, start: Int, finish: Int) -> Int {
 pub spec fn Chart.stops(self, start: Int, finish: Int) -> [Waypoint] {
   opaque
   (from, to) = (@position(start), @position(finish))
+  from_end_to_end(start, @campsites_between(from, to), finish, @distance(from, to))
+}
+
+pub spec fn from_end_to_end(
+  start: Int,
+  campsites: [Waypoint],
+  finish: Int,
+  meters: Int,
+) -> [Waypoint] {
   first = Waypoint { landing: start, meters: 0 }
-  last = Waypoint { landing: finish, meters: @distance(from, to) }
-  if start == finish { [first] } else { [first] + @campsites_between(from, to) + [last] }
+  if start == finish {
+    [first]
+  } else {
+    [first] + campsites + [Waypoint { landing: finish, meters }]
+  }
 }
 
 pub spec fn are_in_order(stops: [Waypoint]) -> Bool {
