@@ -196,7 +196,7 @@ simd fn Batch.plan(edit self, river: River) {
     listed_stops.clear()
     listed_stops.push(stops.mark(0, @landings[i][0]))
     for leg in legs[plan.first_leg..plan.end_leg] {
-      stop_list.add_leg(edit listed_stops, river.campsites.marks, leg)
+      stop_list.add_leg(edit listed_stops, river.campsites, leg)
     }
 
     last = listed_stops.size

@@ -2,7 +2,9 @@
 // for most trips this is far quicker than the search in days.stet. It gives the same plans.
 import masks
 import ./distance { Length }
-import ./stops { Leg, Mark, mark, meters_of, row_size }
+import ./stops {
+  Campsites, Leg, Mark, landing_of, mark, meters_of, row_size, waypoint_of, waypoints_of,
+}
 
 const max_campsites = 1000
 
@@ -13,12 +15,34 @@ pub inline fn can_list(meters: Int, campsite_count: Int) -> Bool {
 // Adds a leg's campsites, each with its distance from the trip's start. Those fit in 32 bits, so
 // arithmetic on the low halves of the depths gives them exactly. Whole rows are copied, and what's
 // past the leg is cut off afterward.
-pub inline fn add_leg(edit stops: List<Mark>, campsites: [Mark], leg: Leg) {
+pub inline fn add_leg(edit stops: List<Mark>, campsites: Campsites, leg: Leg) {
+  spec passed = campsites.passed(leg)
+  claim if leg.first <= leg.end and every stop in passed { 0 <= stop.meters <= u32.max_value() } {
+    waypoints_of(stops) == waypoints_of(old stops) + passed
+  }
+
+  spec first = stops.size
+  copy_leg(edit stops, campsites.marks, leg)
+  prove every k, stop in passed {
+    if 0 <= stop.meters <= u32.max_value() { waypoint_of(stops[first + k]) == stop }
+  } by {
+    wraps_exactly(campsites, leg, k)
+  }
+}
+
+inline fn copy_leg(edit stops: List<Mark>, campsites: [Mark], leg: Leg) {
+  spec before = (old stops).size
+  claim if leg.first <= leg.end {
+    stops.size == before + leg.end - leg.first and has_copied(old stops, stops, campsites, leg)
+  }
+
   size = stops.size + leg.end - leg.first
   base = mark(u32.wrap(leg.base), 0)
   var row = [u64(0); row_size]
   if leg.first < row_size or leg.end > campsites.size - row_size {
     for passed in 0..leg.end - leg.first {
+      invariant stops.size == before + passed and has_copied(old stops, stops, campsites, leg)
+
       stops.push(
         if leg.is_rootward {
           rootward_from(base, campsites[leg.end - 1 - passed])
@@ -30,8 +54,12 @@ pub inline fn add_leg(edit stops: List<Mark>, campsites: [Mark], leg: Leg) {
   } else if leg.is_rootward {
     var end: Int = leg.end
     loop {
+      invariant stops.size == before + leg.end - end
+        and has_copied(old stops, stops, campsites, leg)
+
       window = campsites[end - row_size..end]
       for k in 0..row_size { row[k] = rootward_from(base, window[row_size - 1 - k]) }
+      prove every k in 0..row_size { row[k] == copied(campsites, leg, leg.end - end + k) }
       stops.extend(row)
       end -= row_size
       if end <= leg.first { break }
@@ -39,8 +67,12 @@ pub inline fn add_leg(edit stops: List<Mark>, campsites: [Mark], leg: Leg) {
   } else {
     var first: Int = leg.first
     loop {
+      invariant stops.size == before + first - leg.first
+        and has_copied(old stops, stops, campsites, leg)
+
       window = campsites[first..first + row_size]
       for k in 0..row_size { row[k] = base +% window[k] }
+      prove every k in 0..row_size { row[k] == copied(campsites, leg, first - leg.first + k) }
       stops.extend(row)
       first += row_size
       if first >= leg.end { break }
@@ -52,6 +84,42 @@ pub inline fn add_leg(edit stops: List<Mark>, campsites: [Mark], leg: Leg) {
 
 inline fn rootward_from(base: Mark, campsite: Mark) -> Mark {
   (base -% (campsite & 0xffff_ffff_0000_0000)) | (campsite & 0xffff_ffff)
+}
+
+// What's listed for a leg's campsite, once that many have been passed.
+spec fn copied(campsites: [Mark], leg: Leg, passed: Int) -> Mark {
+  base = mark(u32.wrap(leg.base), 0)
+  if leg.is_rootward {
+    rootward_from(base, campsites.get(leg.end - 1 - passed) else 0)
+  } else {
+    base +% (campsites.get(leg.first + passed) else 0)
+  }
+}
+
+spec fn has_copied(before: [Mark], after: [Mark], campsites: [Mark], leg: Leg) -> Bool {
+  after.starts_with(before) and every at in before.size..after.size {
+    after[at] == copied(campsites, leg, at - before.size)
+  }
+}
+
+proof fn halves_wrap(base: u32, campsite: Mark) {
+  spec (up, down) = (rootward_from(mark(base, 0), campsite), mark(base, 0) +% campsite)
+  claim landing_of(up) == landing_of(campsite) and landing_of(down) == landing_of(campsite) by bits
+  claim meters_of(up) == base -% u32(meters_of(campsite)) by bits
+  claim meters_of(down) == base +% u32(meters_of(campsite)) by bits
+}
+
+proof fn wraps_exactly(campsites: Campsites, leg: Leg, passed: Int) {
+  require 0 <= passed < leg.end - leg.first
+
+  spec stop = campsites.passed(leg)[passed]
+  claim if 0 <= stop.meters <= u32.max_value() {
+    waypoint_of(copied(campsites.marks, leg, passed)) == stop
+  }
+
+  spec index = if leg.is_rootward { leg.end - 1 - passed } else { leg.first + passed }
+  prove stop == campsites.waypoint(index, leg.is_rootward, leg.base)
+  halves_wrap(u32.wrap(leg.base), campsites.marks.get(index) else 0)
 }
 
 // This has to come after the last stop, so that a whole row can be read from any of them.

@@ -24,7 +24,7 @@ test "a listed trip has the stops and the plan that searching gives" (
 
     var list: List<Mark> = [mark(0, start)], legs = List<Leg>()
     river.add_legs(edit legs, from, to, meeting)
-    for leg in legs { add_leg(edit list, river.campsites.marks, leg) }
+    for leg in legs { add_leg(edit list, river.campsites, leg) }
     list.push(mark(u32(trip.get(trip.last()).meters), finish))
     expect list == List.filled_by(trip.last() + 1, number => marked(trip.get(number)))
 

@@ -18,6 +18,12 @@ pub inline fn meters_of(marked: Mark) -> Int { Int(marked >> 32) }
 
 pub inline fn landing_of(marked: Mark) -> LandingId { u32(marked & 0xffff_ffff) }
 
+pub spec fn waypoint_of(marked: Mark) -> Waypoint {
+  Waypoint { landing: landing_of(marked), meters: meters_of(marked) }
+}
+
+pub spec fn waypoints_of(marks: [Mark]) -> [Waypoint] { marks.map(marked => waypoint_of(marked)) }
+
 // A river's campsites, in the order of their positions. Each mark has the low half of a depth, and
 // as in a Depths, the high halves are left out if they're all 0.
 pub data Campsites { marks: List<Mark>, highs: List<u32> }
