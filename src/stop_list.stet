@@ -1,7 +1,9 @@
 // Plans trips whose stops are few enough to list. Listing one takes a fraction of a nanosecond, so
 // for most trips this is far quicker than the search in days.stet. It gives the same plans.
 import masks
+import ./chart { Waypoint, are_in_order }
 import ./distance { Length }
+import ./plans { gap_ends, is_day, is_plan }
 import ./stops {
   Campsites, Leg, Mark, landing_of, mark, meters_of, row_size, waypoint_of, waypoints_of,
 }
@@ -137,9 +139,16 @@ pub inline fn plan(stops: [Mark], last: Int, limit: Length, edit chosen: List<Ma
     are_days(stops, last, limit, chosen, first) and chosen[chosen.size - 1] == stops[last]
   }
 
-  // It's only refused for neighboring stops that are too far apart, and those are what it names.
+  // It's only refused for neighboring stops that are too far apart, and it names all of those.
+  spec trip = up_to(stops, last)
   claim result == has_no_gap(stops, last, limit)
-  claim result or are_gaps(stops, last, limit, chosen, first)
+  claim result or waypoints_of(chosen[first..]) == gap_ends(trip, limit, last)
+  claim if are_in_order(trip) { is_plan(trip, limit, result, waypoints_of(chosen[first..])) }
+
+  proof plans.gaps_are_named(trip, limit, last)
+  prove every number in 0..last {
+    plans.is_gap(trip, limit, number) == is_gap(stops, number, limit)
+  }
 
   size = chosen.size
   add_gaps(stops, last, limit, edit chosen)
@@ -149,22 +158,16 @@ pub inline fn plan(stops: [Mark], last: Int, limit: Length, edit chosen: List<Ma
   true
 }
 
+spec fn up_to(stops: [Mark], last: Int) -> [Waypoint] {
+  waypoints_of(stops.first_items(max(last + 1, 0)))
+}
+
 spec fn is_gap(stops: [Mark], number: Int, limit: Int) -> Bool {
   0 <= number < stops.size - 1 and meters_of(stops[number + 1]) - meters_of(stops[number]) > limit
 }
 
 spec fn has_no_gap(stops: [Mark], last: Int, limit: Int) -> Bool {
   every number in 0..last { not is_gap(stops, number, limit) }
-}
-
-spec fn are_gaps(stops: [Mark], last: Int, limit: Int, chosen: [Mark], first: Int) -> Bool {
-  0 <= first and (chosen.size - first) % 2 == 0 and every i in first..chosen.size - 1 {
-    (i - first) % 2 == 1 or any number in 0..last {
-      is_gap(stops, number, limit)
-        and chosen[i] == stops[number]
-        and chosen[i + 1] == stops[number + 1]
-    }
-  }
 }
 
 // Where the day that ends at `chosen[i]` begins, in meters.
@@ -183,34 +186,55 @@ spec fn are_days(stops: [Mark], last: Int, limit: Int, chosen: [Mark], first: In
   }
 }
 
+spec fn go_farthest(stops: [Mark], last: Int, limit: Int, chosen: [Mark], first: Int) -> Bool {
+  0 <= first and every i in first..chosen.size {
+    is_day(up_to(stops, last), limit, morning(stops, chosen, first, i), waypoint_of(chosen[i]))
+  }
+}
+
 inline fn add_gaps(stops: [Mark], last: Int, limit: Length, edit chosen: List<Mark>) {
   proved require 0 < last < stops.size - row_size
   spec first = (old chosen).size
   claim chosen.size >= first and chosen[..first] == old chosen
-  claim (chosen.size == first) == has_no_gap(stops, last, limit)
-  claim are_gaps(stops, last, limit, chosen, first)
+  spec trip = up_to(stops, last)
+  claim waypoints_of(chosen[first..]) == gap_ends(trip, limit, last)
 
   var at = 0
   while at < last {
-    invariant (chosen.size == first) == has_no_gap(stops, min(at, last), limit)
-    invariant are_gaps(stops, last, limit, chosen, first)
+    invariant chosen.size >= first and chosen[..first] == old chosen
+    invariant waypoints_of(chosen[first..]) == gap_ends(trip, limit, min(at, last))
 
     window = stops[at..at + row_size + 1]
-    var gaps = gaps_in(window, min(last - at, row_size), limit)
-    spec all_gaps = gaps
-    spec size_before = chosen.size
+    count = min(last - at, row_size)
+    var gaps = gaps_in(window, count, limit)
+    spec var done = 0
     while gaps != 0 {
-      invariant if chosen.size == size_before { gaps == all_gaps } else { all_gaps != 0 }
+      invariant chosen.size >= first and chosen[..first] == old chosen
+      invariant 0 <= done <= count
+        and waypoints_of(chosen[first..]) == gap_ends(trip, limit, at + done)
       invariant every k in 0..64 {
-        if has_bit(gaps, k) { has_bit(all_gaps, k) }
+        has_bit(gaps, k) == (done <= k < count and plans.is_gap(trip, limit, at + k))
       }
 
       k = masks.first_set_bit(gaps)
+      prove every number in at + done..at + k { not plans.is_gap(trip, limit, number) } by {
+        prove not has_bit(gaps, number - at)
+      }
+
+      proof plans.passes_no_gap(trip, limit, at + done, at + k)
+      spec named = waypoints_of(chosen[first..])
       chosen.push(window[k])
       chosen.push(window[k + 1])
+      prove waypoints_of(chosen[first..]) == named + [trip[at + k], trip[at + k + 1]]
       gaps = masks.clear_first_set_bit(gaps)
+      spec done = k + 1
     }
 
+    prove every number in at + done..at + count { not plans.is_gap(trip, limit, number) } by {
+      prove not has_bit(gaps, number - at)
+    }
+
+    proof plans.passes_no_gap(trip, limit, at + done, at + count)
     at += row_size
   }
 }
@@ -254,11 +278,16 @@ inline fn add_days(stops: [Mark], last: Int, limit: Length, edit chosen: List<Ma
   spec first = (old chosen).size
   claim chosen.size > first and chosen[..first] == old chosen
   claim are_days(stops, last, limit, chosen, first) and chosen[chosen.size - 1] == stops[last]
+  spec trip = up_to(stops, last)
+  claim if are_in_order(trip) { plans.are_days(trip, limit, waypoints_of(chosen[first..])) }
 
   var farthest = meters_of(stops[0]) + limit
   for number in 1..last {
     invariant farthest == morning(stops, chosen, first, chosen.size) + limit
     invariant meters_of(stops[number]) <= farthest
+    invariant if are_in_order(trip) {
+      farthest - limit < trip[number].meters and go_farthest(stops, last, limit, chosen, first)
+    }
 
     is_end = meters_of(stops[number + 1]) > farthest
     size = chosen.size + Int(is_end)
@@ -269,4 +298,5 @@ inline fn add_days(stops: [Mark], last: Int, limit: Length, edit chosen: List<Ma
   }
 
   chosen.push(stops[last])
+  prove if are_in_order(trip) { go_farthest(stops, last, limit, chosen, first) }
 }
