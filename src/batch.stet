@@ -45,6 +45,47 @@ type Batch {
   chosen: List<Mark> = [],
 }
 
+spec fn are_located(
+  river: River,
+  landings: [[LandingId; 2]],
+  positions: [[Position; 2]],
+  end: Int,
+) -> Bool {
+  end <= min(landings.size, positions.size) and every i in 0..end {
+    every side in 0..2 {
+      landings[i][side] < river.chart.size()
+        and positions[i][side] == river.chart.position(landings[i][side])
+        and positions[i][side] < river.chart.size()
+    }
+  }
+}
+
+spec fn Batch.is_located(self, river: River) -> Bool {
+  are_located(river, @landings, @positions, @count)
+}
+
+spec fn Batch.is_searched(self, river: River) -> Bool {
+  every i in 0..@count {
+    river.is_finished(@searches[i], @positions[i][0], @positions[i][1])
+  }
+}
+
+spec fn Batch.is_summarized(self, river: River) -> Bool {
+  every i in 0..@count {
+    river.is_summary(@positions[i][0], @positions[i][1], @summaries[i])
+  }
+}
+
+// Of the first `end` searches, just those that aren't done are waiting, and each only once.
+spec fn are_waiting(searches: [Search], end: Int, waiting: [Index]) -> Bool {
+  end <= searches.size
+    and waiting.all_distinct(i => i)
+    and (every i in waiting { i < end and not searches[i].is_done() })
+    and every i in 0..end {
+      searches[i].is_done() or any each in waiting { each == i }
+    }
+}
+
 // `lines` has where each line begins in the block, and then where the last one ends.
 fn Batch.answer(edit self, edit answers: Answers, river: River, block: Block, lines: [Int]) {
   @count = lines.size - 1
@@ -97,6 +138,8 @@ simd fn Batch.read_lines(edit self, river: River, block: Block, lines: [Int]) {
 
 // A name that's found needs no other check: it's UTF-8, and has no spaces around it.
 simd fn Batch.find_landings(edit self, river: River, block: Block, lines: [Int]) {
+  claim @is_located(river)
+
   for i in 0..@count {
     for side in 0..2 {
       @landings[i][side] = river.names.guess(@hashes[i][side]) else 0
@@ -105,6 +148,8 @@ simd fn Batch.find_landings(edit self, river: River, block: Block, lines: [Int])
   }
 
   for i in 0..@count {
+    invariant are_located(river, @landings, @positions, i)
+
     is_found = river.names.list.items[@landings[i][0]].matches(@names[i][0])
       and river.names.list.items[@landings[i][1]].matches(@names[i][1])
     if not is_found or @kinds[i] is :unusual {
@@ -119,6 +164,8 @@ simd fn Batch.find_landings(edit self, river: River, block: Block, lines: [Int])
 }
 
 fn Batch.read_unusual(edit self, i: Int, river: River, line: [u8]) {
+  claim every other in 0..batch_size { other == i or @landings[other] == old @landings[other] }
+
   @landings[i] = [0, 0]
   @limits[i] = 0
   @kinds[i] = :skipped
@@ -132,8 +179,17 @@ fn Batch.read_unusual(edit self, i: Int, river: River, line: [u8]) {
 
 // Each round takes every search that isn't done one path further.
 simd fn Batch.search(edit self, river: River) {
+  proved require @is_located(river)
+  claim @is_searched(river)
+
   var waiting = [Index(0); batch_size], count = 0
   for i in -lead..@count {
+    invariant every j in 0..i {
+      river.is_search(@searches[j], @positions[j][0], @positions[j][1])
+    }
+
+    invariant 0 <= count <= max(i, 0) and are_waiting(@searches, i, waiting[..count])
+
     if i + lead < @count {
       for side in 0..2 { river.prefetch_place(@positions[i + lead][side]) }
     }
@@ -145,8 +201,21 @@ simd fn Batch.search(edit self, river: River) {
   }
 
   while count > 0 {
+    invariant every j in 0..@count {
+      river.is_search(@searches[j], @positions[j][0], @positions[j][1])
+    }
+
+    invariant 0 <= count <= @count and are_waiting(@searches, @count, waiting[..count])
+
     var still = 0
     for k in 0..count {
+      invariant every j in 0..@count {
+        river.is_search(@searches[j], @positions[j][0], @positions[j][1])
+      }
+
+      invariant 0 <= still <= k
+        and are_waiting(@searches, @count, waiting[..still] + waiting[k..count])
+
       i = waiting[k]
       river.advance(edit @searches[i])
       waiting[still] = i
@@ -158,7 +227,14 @@ simd fn Batch.search(edit self, river: River) {
 }
 
 simd fn Batch.summarize(edit self, river: River) {
+  proved require @is_searched(river)
+  claim @is_summarized(river)
+
   for i in -lead..@count {
+    invariant every j in 0..i {
+      river.is_summary(@positions[j][0], @positions[j][1], @summaries[j])
+    }
+
     if i + lead < @count {
       [start, finish] = @positions[i + lead]
       river.prefetch_summary(start, finish, @searches[i + lead])
@@ -211,6 +287,8 @@ simd fn Batch.plan(edit self, river: River) {
 }
 
 simd fn Batch.print(self, edit answers: Answers, river: River, block: Block, lines: [Int]) {
+  proved require @is_located(river), @is_summarized(river)
+
   var prefetched = 0
   for i in -lead..@count {
     if i + lead < @count {

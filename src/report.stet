@@ -19,6 +19,12 @@ pub inline fn add_summary(
   finish: LandingId,
   summary: Summary,
 ) {
+  proved require river.is_summary(
+    river.chart.position(start),
+    river.chart.position(finish),
+    summary,
+  )
+
   names = river.names.list
   sheet.add(2 * words_room + totals_room + 4 * name_room(names), (edit out) => {
     var at = 0
