@@ -3,16 +3,18 @@ part batch
 
 import masks
 import ./blocks { Block, bytes_where }
+import ./chart { Waypoint }
 import ./days
 import ./distance { Length }
 import ./heavy_paths { Position }
 import ./names { Name, ShortSize }
+import ./plans { is_plan }
 import ./printing { Sheet }
 import ./question { Question }
 import ./report
-import ./river { River, Search, Summary }
+import ./river as rivers { River, Search, Summary }
 import ./stop_list
-import ./stops { Leg, Mark, landing_of }
+import ./stops { Leg, Mark, landing_of, waypoints_of }
 import ./survey { LandingId }
 
 // A line that was refused. `line_index` counts from the first line of its Answers, and `at` is how
@@ -34,6 +36,7 @@ const enough_text = 4 << 20
 pub fn to_question(river: River, asked: Question) -> Answers {
   (start, finish) = (river.position(asked.start), river.position(asked.finish))
   search = river.search(start, finish)
+  proof rivers.search_is_right(river, search, start, finish)
   var answers = Answers {}
   summary = river.summary(start, finish, search)
   report.add_summary(edit answers.sheet, river, asked.start, asked.finish, summary)
@@ -65,7 +68,12 @@ fn Answers.add_plan(
   meeting: Position,
   limit: Length,
 ) {
-  plan = days.plan(river.stops(start, finish, meeting), limit)
-  report.add_plan(edit @sheet, river.names.list, plan, limit)
+  proved require meeting
+    == river.chart.meeting(river.chart.position(start), river.chart.position(finish))
+
+  found = river.stops(start, finish, meeting)
+  proof chart.stops_are_in_order(river.chart, start, finish)
+  plan = days.plan(found, limit)
+  report.add_plan(edit @sheet, river, start, finish, plan, limit)
   if plan is :too_far(_) { @has_too_far = true }
 }

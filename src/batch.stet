@@ -76,6 +76,35 @@ spec fn Batch.is_summarized(self, river: River) -> Bool {
   }
 }
 
+spec fn Batch.is_planned(self, river: River) -> Bool {
+  every i in 0..@count {
+    keeps_rules(river, @landings[i], @limits[i], @plans[i], @chosen)
+  }
+}
+
+spec fn keeps_rules(
+  river: River,
+  ends: [LandingId; 2],
+  limit: Int,
+  plan: ListedPlan,
+  chosen: [Mark],
+) -> Bool {
+  (first, end) = (plan.first_chosen, plan.end_chosen)
+  first >= end
+    or end <= chosen.size
+      and is_plan(
+        river.chart.stops(ends[0], ends[1]),
+        limit,
+        plan.is_possible,
+        waypoints_of(chosen[first..end]),
+      )
+}
+
+spec fn has_legs(river: River, ends: [Position; 2], plan: ListedPlan, legs: [Leg]) -> Bool {
+  plan.first_leg <= plan.end_leg <= legs.size
+    and river.are_legs(ends[0], ends[1], legs[plan.first_leg..plan.end_leg])
+}
+
 // Of the first `end` searches, just those that aren't done are waiting, and each only once.
 spec fn are_waiting(searches: [Search], end: Int, waiting: [Index]) -> Bool {
   end <= searches.size
@@ -247,8 +276,16 @@ simd fn Batch.summarize(edit self, river: River) {
 }
 
 simd fn Batch.plan(edit self, river: River) {
+  proved require @is_located(river), @is_searched(river), @is_summarized(river)
+  claim @is_planned(river)
+
   var listed = [Index(0); batch_size], count = 0
   for i in 0..@count {
+    invariant every j in 0..i { @plans[j] == ListedPlan {} }
+    invariant 0 <= count <= i and every k in 0..count {
+      listed[k] < i and 0 < @summaries[listed[k]].distance <= u32.max_value()
+    }
+
     @plans[i] = ListedPlan {}
     listed[count] = u8(i)
     can_list = stop_list.can_list(@summaries[i].distance, @summaries[i].campsites)
@@ -259,8 +296,17 @@ simd fn Batch.plan(edit self, river: River) {
   legs.clear()
   chosen.clear()
   for k in -lead..count {
+    invariant every j in 0..@count {
+      keeps_rules(river, @landings[j], @limits[j], @plans[j], chosen)
+    }
+
+    invariant every j in max(k, 0)..min(k + lead, count) {
+      has_legs(river, @positions[listed[j]], @plans[listed[j]], legs)
+    }
+
     if k + lead < count {
       i = listed[k + lead]
+      proof rivers.search_is_right(river, @searches[i], @positions[i][0], @positions[i][1])
       @plans[i].first_leg = legs.size
       river.add_legs(edit legs, @positions[i][0], @positions[i][1], @searches[i].meeting())
       @plans[i].end_leg = legs.size
@@ -269,15 +315,17 @@ simd fn Batch.plan(edit self, river: River) {
     if k < 0 { continue }
     i = listed[k]
     edit plan = @plans[i]
-    listed_stops.clear()
-    listed_stops.push(stops.mark(0, @landings[i][0]))
-    for leg in legs[plan.first_leg..plan.end_leg] {
-      stop_list.add_leg(edit listed_stops, river.campsites, leg)
-    }
-
-    last = listed_stops.size
-    listed_stops.push(stops.mark(u32(@summaries[i].distance), @landings[i][1]))
-    stop_list.add_padding(edit listed_stops)
+    [start, finish] = @landings[i]
+    proof chart.stops_are_in_order(river.chart, start, finish)
+    proof unfold river.is_summary(@positions[i][0], @positions[i][1], @summaries[i])
+    last = list_stops(
+      edit listed_stops,
+      river,
+      start,
+      finish,
+      @summaries[i].distance,
+      legs[plan.first_leg..plan.end_leg],
+    )
     plan.first_chosen = chosen.size
     plan.is_possible = stop_list.plan(listed_stops, last, @limits[i], edit chosen)
     plan.end_chosen = chosen.size
@@ -286,8 +334,44 @@ simd fn Batch.plan(edit self, river: River) {
   (@legs, @stops, @chosen) = (legs, listed_stops, chosen)
 }
 
+// Replaces `listed` with a trip's stops and their padding, and returns the finish's number.
+inline fn list_stops(
+  edit listed: List<Mark>,
+  river: River,
+  start: LandingId,
+  finish: LandingId,
+  meters: Int,
+  legs: [Leg],
+) -> Size {
+  spec from = river.chart.position(start)
+  spec to = river.chart.position(finish)
+  proved require max(start, finish) < river.chart.size(), 0 < meters <= u32.max_value()
+  proved require meters == river.chart.distance(from, to), river.are_legs(from, to, legs)
+  claim result < listed.size
+    and waypoints_of(listed[..result + 1]) == river.chart.stops(start, finish)
+
+  proof chart.stops_are_in_order(river.chart, start, finish)
+  proof unfold river.are_legs(from, to, legs)
+  spec campsites = river.campsites
+  listed.clear()
+  listed.push(stops.mark(0, start))
+  for done, leg in legs {
+    invariant waypoints_of(listed)
+      == [Waypoint { landing: start, meters: 0 }] + campsites.along(legs[..done])
+
+    proof stops.leg_is_along(campsites, legs, done)
+    stop_list.add_leg(edit listed, river.campsites, leg)
+  }
+
+  last = listed.size
+  listed.push(stops.mark(u32(meters), finish))
+  prove waypoints_of(listed) == river.chart.stops(start, finish)
+  stop_list.add_padding(edit listed)
+  last
+}
+
 simd fn Batch.print(self, edit answers: Answers, river: River, block: Block, lines: [Int]) {
-  proved require @is_located(river), @is_summarized(river)
+  proved require @is_located(river), @is_searched(river), @is_summarized(river), @is_planned(river)
 
   var prefetched = 0
   for i in -lead..@count {
@@ -312,13 +396,16 @@ simd fn Batch.print(self, edit answers: Answers, river: River, block: Block, lin
         chosen = @chosen[plan.first_chosen..plan.end_chosen]
         report.add_listed_plan(
           edit answers.sheet,
-          river.names.list,
+          river,
+          start,
+          finish,
           chosen,
           plan.is_possible,
           @limits[i],
         )
         answers.has_too_far |= not plan.is_possible
       } else if @limits[i] > 0 {
+        proof rivers.search_is_right(river, @searches[i], @positions[i][0], @positions[i][1])
         answers.add_plan(river, start, finish, @searches[i].meeting(), @limits[i])
       }
 

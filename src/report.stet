@@ -3,10 +3,11 @@ import ./days { Plan }
 import ./distance { Length }
 import ./heavy_paths { HeavyPaths }
 import ./names { NameList }
+import ./plans { is_plan }
 import ./printing { Sheet, name_room, number_room }
 import ./printing { put, put_distance, put_name, put_number, put_padded_number }
 import ./river { River, Summary }
-import ./stops { Mark, landing_of, meters_of }
+import ./stops { Mark, landing_of, meters_of, waypoints_of }
 import ./survey { LandingId }
 
 // No line has more than this many bytes besides its names and numbers.
@@ -74,7 +75,17 @@ inline fn put_totals(edit out: [u8], summary: Summary) -> Int {
   at
 }
 
-pub fn add_plan(edit sheet: Sheet, names: NameList, plan: Plan, limit: Length) {
+pub fn add_plan(
+  edit sheet: Sheet,
+  river: River,
+  start: LandingId,
+  finish: LandingId,
+  plan: Plan,
+  limit: Length,
+) {
+  proved require plan.keeps_rules(river.chart.stops(start, finish), limit)
+
+  names = river.names.list
   match plan {
     :days(days) => for index, day in days {
       add_day(edit sheet, names, index + 1, day.meters(), day.to.landing)
@@ -91,11 +102,16 @@ pub fn add_plan(edit sheet: Sheet, names: NameList, plan: Plan, limit: Length) {
 // `chosen` and `is_possible` are what `stop_list.plan` gave.
 pub inline fn add_listed_plan(
   edit sheet: Sheet,
-  names: NameList,
+  river: River,
+  start: LandingId,
+  finish: LandingId,
   chosen: [Mark],
   is_possible: Bool,
   limit: Length,
 ) {
+  proved require is_plan(river.chart.stops(start, finish), limit, is_possible, waypoints_of(chosen))
+
+  names = river.names.list
   if is_possible {
     var here = 0
     for index, end in chosen {

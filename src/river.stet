@@ -451,7 +451,7 @@ pub fn River.stops(self, start: LandingId, finish: LandingId, meeting: Position)
 pub spec fn River.are_legs(self, start: Int, finish: Int, legs: [Leg]) -> Bool {
   opaque
   @campsites.along(legs) == @chart.campsites_between(start, finish)
-    and every leg in legs { is_range(@campsites, leg) }
+    and every leg in legs { leg.first <= leg.end }
 }
 
 // Adds a trip's legs in order, and sends for their campsites. Some may have none.
@@ -493,7 +493,7 @@ inline fn River.climb(
   spec is_climb = from < @chart.size() and @chart.meeting(from, ancestor) == ancestor
   claim legs.starts_with(old legs)
   claim if is_climb {
-    are_ranges(@campsites, legs[first..], is_rootward)
+    are_ranges(legs[first..], is_rootward)
       and climbed_along(@campsites, legs[first..]) == @chart.climb(climb, from, false)
   }
 
@@ -508,7 +508,7 @@ inline fn River.climb(
         and @chart.meeting(at, ancestor) == ancestor
         and path == @chart.path_at(at)
         and end == campsites_through(@chart, at, with_own)
-        and are_ranges(@campsites, legs[first..], is_rootward)
+        and are_ranges(legs[first..], is_rootward)
     }
 
     invariant if is_climb {

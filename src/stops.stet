@@ -66,6 +66,17 @@ pub spec fn Campsites.along(self, legs: [Leg]) -> [Waypoint] {
   @along(legs[..legs.size - 1]) + @passed(last)
 }
 
+pub proof fn leg_is_along(campsites: Campsites, legs: [Leg], index: Int) {
+  require 0 <= index < legs.size
+
+  spec through = campsites.along(legs[..index]) + campsites.passed(legs[index])
+  claim through == campsites.along(legs[..index + 1])
+    and through.is_prefix_of(campsites.along(legs))
+  claim every stop in campsites.passed(legs[index]) { campsites.along(legs).has(stop) }
+
+  if index + 1 < legs.size { leg_is_along(campsites, legs[..legs.size - 1], index) }
+}
+
 // Stops are copied and compared this many at a time.
 pub const row_size = 8
 

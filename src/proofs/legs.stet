@@ -5,12 +5,8 @@ spec fn campsites_through(chart: Chart, position: Int, with_own: Bool) -> Int {
   chart.through(:campsites, if with_own { position } else { position - 1 })
 }
 
-spec fn is_range(campsites: Campsites, leg: Leg) -> Bool {
-  leg.first <= leg.end <= max(leg.first, campsites.marks.size)
-}
-
-spec fn are_ranges(campsites: Campsites, legs: [Leg], is_rootward: Bool) -> Bool {
-  every leg in legs { is_range(campsites, leg) and leg.is_rootward == is_rootward }
+spec fn are_ranges(legs: [Leg], is_rootward: Bool) -> Bool {
+  every leg in legs { leg.first <= leg.end and leg.is_rootward == is_rootward }
 }
 
 spec fn climbed_along(campsites: Campsites, legs: [Leg]) -> [Waypoint] {
@@ -33,7 +29,7 @@ proof fn leg_follows_path(river: River, climb: Climb, at: Int, with_own: Bool, l
 
   require leg.first == min(campsites_through(chart, low, not is_low_taken), leg.end)
 
-  claim is_range(campsites, leg)
+  claim leg.first <= leg.end
   claim chart.climb(climb, at, with_own) == campsites.climbed(leg) + chart.climb(climb, low, false)
 
   decreases at
@@ -68,7 +64,7 @@ proof fn leg_leaves_path(river: River, climb: Climb, at: Int, with_own: Bool, le
   require leg.end == campsites_through(chart, at, with_own)
 
   claim path > 0 and chart.meeting(chart.junction(path), ancestor) == ancestor
-  claim is_range(river.campsites, leg)
+  claim leg.first <= leg.end
   claim chart.climb(climb, at, with_own)
     == river.campsites.climbed(leg) + chart.climb(climb, chart.junction(path), true)
 
@@ -92,7 +88,7 @@ proof fn leg_ends_climb(river: River, climb: Climb, at: Int, with_own: Bool, leg
   require is_leg_of(climb, leg), leg.end == campsites_through(chart, at, with_own)
   require leg.first == min(campsites_through(chart, ancestor, not climb.with_ancestor), leg.end)
 
-  claim is_range(river.campsites, leg)
+  claim leg.first <= leg.end
   claim chart.climb(climb, at, with_own) == river.campsites.climbed(leg)
 
   chart.is_on_its_path(ancestor)
@@ -101,7 +97,7 @@ proof fn leg_ends_climb(river: River, climb: Climb, at: Int, with_own: Bool, leg
 
 // The second half of a trip is its finish's climb, run backward.
 proof fn legs_join(campsites: Campsites, up: [Leg], down: [Leg]) {
-  require are_ranges(campsites, up, true), are_ranges(campsites, down, false)
+  require are_ranges(up, true), are_ranges(down, false)
   claim campsites.along(up + down.reversed())
     == climbed_along(campsites, up) + climbed_along(campsites, down).reversed()
 
