@@ -27,6 +27,30 @@ spec fn both_ends(gaps: [Stretch]) -> [Waypoint] {
   gaps.flat_map(gap => [gap.from.waypoint(), gap.to.waypoint()])
 }
 
+pub proof fn stretches_fit(plan: Plan, stops: [Waypoint], limit: Int) {
+  require plan.keeps_rules(stops, limit)
+  claim match plan {
+    :days(planned) => every day in planned { 0 < day.to.meters - day.from.meters <= limit }
+    :too_far(named) => every gap in named { gap.to.meters - gap.from.meters > limit }
+  }
+
+  if plan is :days(planned) { plans.lengths_fit(stops, limit, true, day_ends(planned)) }
+  if plan is :too_far(named) {
+    plans.lengths_fit(stops, limit, false, both_ends(named))
+    ends_alternate(named)
+  }
+}
+
+proof fn ends_alternate(gaps: [Stretch]) {
+  spec ends = both_ends(gaps)
+  claim ends.size == 2 * gaps.size
+  claim every i, gap in gaps {
+    ends[2 * i] == gap.from.waypoint() and ends[2 * i + 1] == gap.to.waypoint()
+  }
+
+  if gaps.size > 0 { ends_alternate(gaps[..gaps.size - 1]) }
+}
+
 // Each day goes as far as it can, which takes the fewest days.
 pub fn plan(stops: Stops, limit: Length) -> Plan {
   claim if are_in_order(stops.all()) { result.keeps_rules(stops.all(), limit) }

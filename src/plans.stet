@@ -57,6 +57,30 @@ pub proof fn gaps_are_named(stops: [Waypoint], limit: Int, end: Int) {
   if end > 0 { gaps_are_named(stops, limit, end - 1) }
 }
 
+// Each day is within the limit, and each stretch that a refusal names is beyond it.
+pub proof fn lengths_fit(stops: [Waypoint], limit: Int, is_possible: Bool, named: [Waypoint]) {
+  require is_plan(stops, limit, is_possible, named)
+  claim if is_possible {
+    every i, end in named { 0 < end.meters - morning(named, i) <= limit }
+  } else {
+    are_too_long(named, limit)
+  }
+
+  unfold is_plan(stops, limit, is_possible, named)
+  gaps_are_too_long(stops, limit, stops.size - 1)
+}
+
+pub spec fn are_too_long(ends: [Waypoint], limit: Int) -> Bool {
+  ends.size % 2 == 0
+    and every at in 1..ends.size { at % 2 == 0 or ends[at].meters - ends[at - 1].meters > limit }
+}
+
+proof fn gaps_are_too_long(stops: [Waypoint], limit: Int, end: Int) {
+  claim are_too_long(gap_ends(stops, limit, end), limit)
+
+  if end > 0 { gaps_are_too_long(stops, limit, end - 1) }
+}
+
 // Any other way to go from the start to the finish: these are the numbers of its stops.
 spec fn is_rival(stops: [Waypoint], limit: Int, numbers: [Int]) -> Bool {
   numbers.first() == 0

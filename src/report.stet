@@ -85,15 +85,16 @@ pub fn add_plan(
 ) {
   proved require plan.keeps_rules(river.chart.stops(start, finish), limit)
 
+  proof days.stretches_fit(plan, river.chart.stops(start, finish), limit)
   names = river.names.list
   match plan {
-    :days(days) => for index, day in days {
-      add_day(edit sheet, names, index + 1, day.meters(), day.to.landing)
+    :days(planned) => for index, day in planned {
+      add_day(edit sheet, names, index + 1, day.meters(), day.to.landing, limit)
     }
     :too_far(gaps) => {
       add_refusal(edit sheet, limit)
       for gap in gaps {
-        add_gap(edit sheet, names, gap.meters(), gap.from.landing, gap.to.landing)
+        add_gap(edit sheet, names, gap.meters(), gap.from.landing, gap.to.landing, limit)
       }
     }
   }
@@ -111,23 +112,43 @@ pub inline fn add_listed_plan(
 ) {
   proved require is_plan(river.chart.stops(start, finish), limit, is_possible, waypoints_of(chosen))
 
+  spec named = waypoints_of(chosen)
+  proof plans.lengths_fit(river.chart.stops(start, finish), limit, is_possible, named)
   names = river.names.list
   if is_possible {
     var here = 0
     for index, end in chosen {
-      add_day(edit sheet, names, index + 1, meters_of(end) - here, landing_of(end))
+      invariant here == plans.morning(named, index)
+
+      add_day(edit sheet, names, index + 1, meters_of(end) - here, landing_of(end), limit)
       here = meters_of(end)
     }
   } else {
     add_refusal(edit sheet, limit)
     for at in 1..chosen.size by 2 {
       (from, to) = (chosen[at - 1], chosen[at])
-      add_gap(edit sheet, names, meters_of(to) - meters_of(from), landing_of(from), landing_of(to))
+      add_gap(
+        edit sheet,
+        names,
+        meters_of(to) - meters_of(from),
+        landing_of(from),
+        landing_of(to),
+        limit,
+      )
     }
   }
 }
 
-inline fn add_day(edit sheet: Sheet, names: NameList, number: Int, meters: Int, to: LandingId) {
+inline fn add_day(
+  edit sheet: Sheet,
+  names: NameList,
+  number: Int,
+  meters: Int,
+  to: LandingId,
+  limit: Length,
+) {
+  proved require 0 < meters <= limit
+
   sheet.add(words_room + 2 * number_room + name_room(names), (edit out) => {
     var at = 0
     put(edit out, edit at, "  day ")
@@ -150,7 +171,16 @@ inline fn add_refusal(edit sheet: Sheet, limit: Length) {
   })
 }
 
-inline fn add_gap(edit sheet: Sheet, names: NameList, meters: Int, from: LandingId, to: LandingId) {
+inline fn add_gap(
+  edit sheet: Sheet,
+  names: NameList,
+  meters: Int,
+  from: LandingId,
+  to: LandingId,
+  limit: Length,
+) {
+  proved require meters > limit
+
   sheet.add(words_room + number_room + 2 * name_room(names), (edit out) => {
     var at = 0
     put(edit out, edit at, "  too far     ")
