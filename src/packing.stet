@@ -2,18 +2,20 @@
 part of river
 
 pub fn River.new(take map: Survey) -> River {
-  require soundness.is_sound(map)
   claim identical(result.chart, (old map).chart())
 
-  spec plain = map.chart()
-  chart: ProofOnly<Chart> = proof_only(plain)
-  Survey { names, layout, obstacles, campsites } = take map
-  HeavyPaths { paths, positions, nodes } = take layout
-  ((depths, backward), (obstacle_positions, marked)) = parallel.both_complete(
-    () => measure_reaches(chart, nodes, positions, paths),
-    () => mark_positions(chart, paths, obstacles, campsites, positions),
+  chart: ProofOnly<Chart> = proof_only(map.chart())
+  ((depths, backward), (is_sound, (obstacle_positions, marked))) = parallel.both_complete(
+    () => measure_reaches(chart, map.layout.nodes, map.layout.positions, map.layout.paths),
+    () => (
+      soundness.is_sound(map),
+      mark_positions(chart, map.layout.paths, map.obstacles, map.campsites, map.layout.positions),
+    ),
   )
 
+  if not is_sound { panic("a survey's layout is always sound") }
+  Survey { names, layout, obstacles, campsites } = take map
+  HeavyPaths { paths, positions, nodes } = take layout
   trim_size = 40 * nodes.size  // This is more than any list has taken.
   _ = take nodes
   memory.trim(trim_size)
@@ -219,33 +221,23 @@ fn pack_backward(
   RunningSum.of(lengths)
 }
 
-// Returns each position's depth, and the position and length of each backward reach.
+// Returns each position's depth, and the position and length of each backward reach. This runs
+// while another core checks that the chart is sound.
 fn measure_reaches(
   chart: ProofOnly<Chart>,
   nodes: [Node],
   positions: [Position],
   paths: [HeavyPath],
 ) -> (Depths, List<(Position, u32)>) {
-  proved require chart.is_sound()
   proved require nodes == chart.nodes, positions == chart.positions, paths == chart.paths
-  claim are_depths(chart, result.0) and are_backward(chart, result.1)
+  claim if chart.is_sound() {
+    are_depths(chart, result.0) and are_backward(chart, result.1)
+  }
 
-  proof chart.landings_are_placed()
+  proof if chart.is_sound() { chart.landings_are_placed() }
   var lengths = List.filled(positions.size, u32(0)), backward = List<(Position, u32)>()
   for landing, position in positions {
-    invariant every each in 0..chart.size() {
-      if chart.landing_at(each) < landing { lengths[each] == chart.length(each) }
-    }
-
-    invariant every (reach, length) in backward {
-      reach < chart.size() and chart.is_backward(reach) and length == chart.length(reach)
-    }
-
-    invariant every reach in 0..chart.size() {
-      if chart.landing_at(reach) < landing and chart.is_backward(reach) {
-        any each in backward { each.0 == reach }
-      }
-    }
+    invariant if chart.is_sound() { are_measured_before(chart, lengths, backward, landing) }
 
     node = nodes[landing]
     lengths[position] = node.lengths
@@ -257,23 +249,29 @@ fn measure_reaches(
 
 // Replaces each length by its depth.
 fn add_up_depths(chart: ProofOnly<Chart>, take lengths: List<u32>, paths: [HeavyPath]) -> Depths {
-  proved require chart.is_sound(), paths == chart.paths, lengths.size == chart.size()
-  proved require every reach, length in lengths { length == chart.length(reach) }
-  claim are_depths(chart, result)
+  spec is_sound = chart.is_sound()
+  proved require paths == chart.paths, lengths.size == chart.size()
+  proved require if is_sound {
+    every reach, length in lengths { length == chart.length(reach) }
+  }
 
-  proof chart.landings_are_placed()
+  claim if is_sound { are_depths(chart, result) }
+
+  proof if is_sound { chart.landings_are_placed() }
   var depths = Depths.of(lengths)
   for number, path in paths {
-    invariant are_depths_before(chart, depths, chart.head(number))
+    invariant if is_sound { are_depths_before(chart, depths, chart.head(number)) }
 
-    proof chart.path_is_in_order(number)
+    proof if is_sound { chart.path_is_in_order(number) }
     var depth = depths.get(path.junction)
     for position in path.head..path.end {
-      invariant are_depths_before(chart, depths, position)
-      invariant depth
-        == chart.to_root(:meters, if position == path.head { path.junction } else { position - 1 })
+      spec parent = if position == path.head { path.junction } else { position - 1 }
 
-      proof chart.is_on_path(number, position)
+      invariant if is_sound {
+        are_depths_before(chart, depths, position) and depth == chart.to_root(:meters, parent)
+      }
+
+      proof if is_sound { chart.is_on_path(number, position) }
       depth += depths.lows[position]
       depths.set(position, depth)
     }

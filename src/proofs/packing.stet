@@ -46,12 +46,32 @@ spec fn are_found(chart: Chart, found: [Position]) -> Bool {
 
 // All the backward reaches and their lengths, in any order.
 spec fn are_backward(chart: Chart, backward: [(Position, u32)]) -> Bool {
-  (every (reach, length) in backward {
+  are_all_backward(chart, backward)
+    and every reach in 0..chart.size() { is_listed(chart, backward, reach) }
+}
+
+spec fn are_all_backward(chart: Chart, backward: [(Position, u32)]) -> Bool {
+  every (reach, length) in backward {
     reach < chart.size() and chart.is_backward(reach) and length == chart.length(reach)
-  })
+  }
+}
+
+spec fn is_listed(chart: Chart, backward: [(Position, u32)], reach: Int) -> Bool {
+  not chart.is_backward(reach) or any each in backward { each.0 == reach }
+}
+
+// The reaches of the landings before `end` have been measured.
+spec fn are_measured_before(
+  chart: Chart,
+  lengths: [u32],
+  backward: [(Position, u32)],
+  end: Int,
+) -> Bool {
+  lengths.size == chart.size()
+    and are_all_backward(chart, backward)
     and every reach in 0..chart.size() {
-      if chart.is_backward(reach) {
-        any each in backward { each.0 == reach }
+      if chart.landing_at(reach) < end {
+        lengths[reach] == chart.length(reach) and is_listed(chart, backward, reach)
       }
     }
 }
