@@ -1,5 +1,6 @@
 // These tests run the real main on a simulated machine.
-import server/scenarios { CommandResult, run_command, start_command }
+import sim
+import server/scenarios { CommandResult, run_command, start_command, write_file }
 import ./model { Shape }
 import ./plain
 import ./samples { Sample, Scale }
@@ -216,4 +217,51 @@ test "lines are answered whole, even if they're longer than a read or cut by one
   trips =
     "\u{feff}{"Sea, Mill\n".repeat(500)}{name}, Sea, 3 km\n\u{feff}Sea, Mill\nSea, {name}, 4 km"
   expect_plain_answers(map.bytes, trips.bytes)
+}
+
+// Its two reaches are at its two ends, so the start of one version and the end of another would
+// make a third map, with nothing wrong in it.
+fn large_map(meters: Int, size: Size = large_map_bytes) -> Text {
+  filler = "#{"-".repeat(98)}\n".repeat(size / 100 + 1)
+  "A > B, {meters} m\n{filler}B > C, {meters} m\n"
+}
+
+type Change = same_size | longer | shorter | small | damaged | emptied
+
+fn Change.map(self) -> Text {
+  match self {
+    :same_size => large_map(200)
+    :longer => large_map(200, large_map_bytes + 70_000)
+    :shorter => large_map(20)
+    :small => large_map(200, 0)
+    :damaged => large_map(200).replace("A > B", "A < B")
+    :emptied => ""
+  }
+}
+
+test "a large map that changes while it's read is read again, and never mixed" with scenarios {
+  change = each(Change.all)
+  scenarios.run(main, autostart: false, () => {
+    write_file("map", change.map())
+    after = run_command("trip map A C")
+    write_file("map", large_map(100))
+    before = run_command("trip map A C")
+    expect before.stdout.contains("  distance    0.2 km\n") and before != after
+
+    // The change comes before each of the command's file operations in turn.
+    for operation in 1..1000 {
+      write_file("map", large_map(100))
+      (result, changed) = sim.pause_at_file_operation(
+        operation,
+        1m,
+        () => run_command("trip map A C"),
+        _ => write_file("map", change.map()),
+      )
+
+      expect result == if changed is none { before } else { after }
+      if changed is none { return }
+    }
+
+    panic("a command takes fewer file operations than that")
+  })
 }
