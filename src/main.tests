@@ -219,6 +219,52 @@ test "lines are answered whole, even if they're longer than a read or cut by one
   expect_plain_answers(map.bytes, trips.bytes)
 }
 
+// `trips` lists the stops of up to 1,000 campsites, and searches when there are more.
+test "plans are the same on either side of the most campsites that are listed" with scenarios {
+  var map = "", trips = ""
+  for n in 1..=1003 { map.add("L{n} > L{n - 1}, {1 + n % 3} m\nL{n}, camp\n") }
+  for far in 1000..=1003 {
+    for limit in [2, 3, 7] { trips.add("L0, L{far}, {limit} m\nL{far}, L0, {limit} m\n") }
+  }
+
+  expect_plain_answers(map.bytes, trips.bytes)
+}
+
+// It also lists only trips whose distances fit in 32 bits. From Fork, the depths do or don't too.
+test "plans are the same on either side of 2^32 meters" with scenarios {
+  stem = each(1, 4_294_966_900)
+  last = each(195, 196, 197)
+  map = """
+    Fork > Sea, {stem} m
+    A > Fork, 100 m
+    B > Fork, 4294967000 m
+    C > B, {last} m
+    Fork, camp
+    B, camp
+    """
+
+  var trips = ""
+  for from in ["A", "B", "C", "Sea"] {
+    for to in ["A", "B", "C", "Sea"] {
+      for limit in [150, 4_294_966_999, 4_294_967_000] { trips.add("{from}, {to}, {limit} m\n") }
+    }
+  }
+
+  expect_plain_answers(map.bytes, trips.bytes)
+}
+
+test "a large map, which is read in another way, gives the plain version's answers" (
+  shape: Shape,
+  scale: Scale,
+  seed: Int,
+  is_damaged: Bool,
+) with scenarios {
+  var sample = Sample.new(shape, 40, scale, seed)
+  trips = sample.trips(20)
+  map = if is_damaged { sample.damaged_map() } else { sample.map }
+  expect_plain_answers(map.replace("\n", "\n#{"-".repeat(large_map_bytes / 32)}\n"), trips)
+}
+
 // Its two reaches are at its two ends, so the start of one version and the end of another would
 // make a third map, with nothing wrong in it.
 fn large_map(meters: Int, size: Size = large_map_bytes) -> Text {

@@ -4,6 +4,7 @@ type Damage =
   | gap_between_paths
   | junction_too_late
   | last_path_short
+  | missing_node
   | shared_position
   | position_too_large
   | reach_of_no_length
@@ -18,6 +19,7 @@ fn Damage.apply(self, edit map: Survey) {
     :gap_between_paths => layout.paths[0].end -= 1
     :junction_too_late => layout.paths[1].junction = layout.paths[1].head
     :last_path_short => layout.paths.truncate(1)
+    :missing_node => layout.nodes.truncate(3)
     :shared_position => layout.positions[0] = layout.positions[1]
     :position_too_large => layout.positions[0] = 4
     :reach_of_no_length => layout.nodes[0].lengths = 0
