@@ -111,12 +111,17 @@ pub spec fn Graded.is_for(self, obstacles: Obstacles, grades: [Grade]) -> Bool {
     }
 }
 
+pub spec fn Graded.has_labels(self, obstacles: Obstacles) -> Bool {
+  opaque
+  every index, item in obstacles.items {
+    if obstacles.at(index).label() returns words { @labels.spelling(item.kind) == words.bytes }
+  }
+}
+
 // Also returns each obstacle's grade, in the map's order. This is a counting sort.
 pub fn Obstacles.graded(self) -> (Graded, List<Grade>) {
   claim result.0.is_for(self, result.1)
-  claim every index, item in @items {
-    if @at(index).label() returns words { result.0.labels.spelling(item.kind) == words.bytes }
-  }
+  claim result.0.has_labels(self)
 
   kinds = List.filled_by(rapid_kinds + @portage_lengths.size, kind => @of_kind(kind))
   var highest_free = highest_grades(@items, kinds)

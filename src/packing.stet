@@ -146,6 +146,7 @@ simd fn pack_grades(
   proved require chart.is_sound(), identical(obstacles, chart.obstacles)
   proved require are_found(chart, found), are_marks(chart, marks)
   claim result.0.is_for(obstacles, result.2) and are_grades(chart, result.2, result.1)
+  claim result.0.has_labels(obstacles)
 
   (graded, listed) = obstacles.graded()
   var grades = List.filled(listed.size, u32(0))

@@ -51,6 +51,7 @@ pub type River {
   claim are_sums(@chart, :portages, :carried, @carried_meters)
   claim are_sums(@chart, :backward_reaches, :backward_meters, @backward_meters)
   claim @obstacles.is_for(@chart.obstacles, @listed_grades)
+    and @obstacles.has_labels(@chart.obstacles)
   claim are_grades(@chart, @listed_grades, @grades.numbers)
   claim are_maximums(@chart, @listed_grades, @hardest_so_far)
   claim are_campsites(@chart, @campsites)
