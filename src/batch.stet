@@ -234,14 +234,11 @@ simd fn Batch.search(edit self, river: River) {
       river.is_search(@searches[j], @positions[j][0], @positions[j][1])
     }
 
+    // So once none is waiting, all are done.
     invariant 0 <= count <= @count and are_waiting(@searches, @count, waiting[..count])
 
     var still = 0
     for k in 0..count {
-      invariant every j in 0..@count {
-        river.is_search(@searches[j], @positions[j][0], @positions[j][1])
-      }
-
       invariant 0 <= still <= k
         and are_waiting(@searches, @count, waiting[..still] + waiting[k..count])
 
@@ -281,7 +278,6 @@ simd fn Batch.plan(edit self, river: River) {
 
   var listed = [Index(0); batch_size], count = 0
   for i in 0..@count {
-    invariant every j in 0..i { @plans[j] == ListedPlan {} }
     invariant 0 <= count <= i and every k in 0..count {
       listed[k] < i and 0 < @summaries[listed[k]].distance <= u32.max_value()
     }
@@ -296,6 +292,7 @@ simd fn Batch.plan(edit self, river: River) {
   legs.clear()
   chosen.clear()
   for k in -lead..count {
+    // Plans are only added to `chosen`, and the next `lead` trips already have their legs.
     invariant every j in 0..@count {
       keeps_rules(river, @landings[j], @limits[j], @plans[j], chosen)
     }
@@ -317,7 +314,6 @@ simd fn Batch.plan(edit self, river: River) {
     edit plan = @plans[i]
     [start, finish] = @landings[i]
     proof chart.stops_are_in_order(river.chart, start, finish)
-    proof unfold river.is_summary(@positions[i][0], @positions[i][1], @summaries[i])
     last = list_stops(
       edit listed_stops,
       river,
@@ -365,7 +361,6 @@ inline fn list_stops(
 
   last = listed.size
   listed.push(stops.mark(u32(meters), finish))
-  prove waypoints_of(listed) == river.chart.stops(start, finish)
   stop_list.add_padding(edit listed)
   last
 }

@@ -34,7 +34,6 @@ pub proof fn stretches_fit(plan: Plan, stops: [Waypoint], limit: Int) {
     :too_far(named) => every gap in named { gap.to.meters - gap.from.meters > limit }
   }
 
-  if plan is :days(planned) { plans.lengths_fit(stops, limit, true, day_ends(planned)) }
   if plan is :too_far(named) {
     plans.lengths_fit(stops, limit, false, both_ends(named))
     ends_alternate(named)
@@ -132,8 +131,10 @@ fn farthest_within(stops: Stops, here: Stop, limit: Length) -> Stop {
   while within.number + 1 < beyond {
     invariant is_stop(stops, within) and here.number <= within.number < beyond <= stops.all().size
 
-    // `within` is in reach, and `beyond` is out of reach or past the finish.
+    // `within` is in reach.
     invariant within.meters - here.meters <= limit
+
+    // `beyond` is out of reach, or past the finish.
     invariant beyond == stops.all().size or stops.all()[beyond].meters - here.meters > limit
 
     stride = min(within.number - here.number + 1, (beyond - within.number) / 2)

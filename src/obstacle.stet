@@ -133,19 +133,12 @@ pub fn Obstacles.graded(self) -> (Graded, List<Grade>) {
   }
 
   for index, item in @items {
-    invariant highest_free.size == kinds.size
     invariant every kind in 0..kinds.size {
       highest_free[kind] == highest[kind] - count_before(@items, kind, index)
     }
 
     invariant every a in 0..index {
       grades[a] == counted_grade(@items, highest, a) and items.get(grades[a]) == @items[a]
-    }
-
-    prove every a in 0..index {
-      counted_grade(@items, highest, a) != counted_grade(@items, highest, index)
-    } by {
-      counted_in_order(@items, kinds, highest, a, index)
     }
 
     grades[index] = highest_free[item.kind]
@@ -228,13 +221,6 @@ spec fn counted_grade(items: [Located], highest: [Grade], index: Int) -> Int {
   (highest.get(item.kind) else 0) - count_before(items, item.kind, index)
 }
 
-proof fn count_grows(items: [Located], index: Int, end: Int) {
-  require 0 <= index < end <= items.size
-  claim count_before(items, items[index].kind, index) < count_before(items, items[index].kind, end)
-
-  if index + 1 < end { count_grows(items, index, end - 1) }
-}
-
 proof fn counted_in_order(items: [Located], kinds: [Obstacle], highest: [Grade], a: Int, b: Int) {
   require has_room(items, kinds, highest), 0 <= a < items.size, 0 <= b < items.size
   require items[a].kind < kinds.size, items[b].kind < kinds.size
@@ -245,13 +231,6 @@ proof fn counted_in_order(items: [Located], kinds: [Obstacle], highest: [Grade],
   claim (first > second)
     == (is_harder(kinds[items[a].kind], kinds[items[b].kind])
       or (items[a].kind == items[b].kind and a < b))
-
-  count_grows(items, a, items.size)
-  count_grows(items, b, items.size)
-  if a < b { count_grows(items, a, b) }
-  if b < a { count_grows(items, b, a) }
-  hardness_ranks_obstacles(kinds[items[a].kind], kinds[items[b].kind])
-  hardness_ranks_obstacles(kinds[items[b].kind], kinds[items[a].kind])
 }
 
 const class_numerals: List<Text> = ["I", "II", "III", "IV", "V", "VI"]

@@ -131,8 +131,6 @@ fn pack_marks(
     bits[backward_bits].set(position)
   }
 
-  prove are_bits(chart, backward_bits, bits[backward_bits])
-  prove every vector in 0..bit_vector.vector_count { are_bits(chart, vector, bits[vector]) }
   BitVectors.new(bits)
 }
 
@@ -155,7 +153,6 @@ simd fn pack_grades(
       grades.get(chart.obstacle_slot(found[k], obstacles.items[k].is_rapid())) == listed[k]
     }
 
-    proof chart.obstacle_is_found(index)
     prove every k in 0..index {
       chart.obstacle_slot(found[k], obstacles.items[k].is_rapid())
         != chart.obstacle_slot(found[index], item.is_rapid())
@@ -196,7 +193,6 @@ simd fn pack_portages(
     }
   }
 
-  proof sums_add_up(chart, :portages, :carried, lengths)
   RunningSum.of(lengths)
 }
 
@@ -218,7 +214,6 @@ fn pack_backward(
     lengths[rank(chart, marks, backward_bits, position) - 1] = length
   }
 
-  proof sums_add_up(chart, :backward_reaches, :backward_meters, lengths)
   RunningSum.of(lengths)
 }
 
@@ -263,7 +258,6 @@ fn add_up_depths(chart: ProofOnly<Chart>, take lengths: List<u32>, paths: [Heavy
   for number, path in paths {
     invariant if is_sound { are_depths_before(chart, depths, chart.head(number)) }
 
-    proof if is_sound { chart.path_is_in_order(number) }
     var depth = depths.get(path.junction)
     for position in path.head..path.end {
       spec parent = if position == path.head { path.junction } else { position - 1 }
@@ -317,12 +311,10 @@ simd fn pack_campsites(
   }
 
   for done, landing in listed {
-    invariant if depths.is_narrow() { packed.highs.is_empty() }
     invariant every k in 0..done { has_campsite(chart, packed, chart.position(listed[k])) }
 
     position = positions[landing]
     prove every k in 0..done + 1 { chart.is_campsite(chart.position(listed[k])) }
-    prove depths.at(position) == chart.to_root(:meters, position)
     proof chart.slot_is_own(:campsites, position)
     index = rank(chart, marks, campsite_bits, position) - 1
     packed.marks[index] = stops.mark(depths.lows[position], landing)
@@ -343,7 +335,6 @@ simd fn running_maximums(
   proved require are_marks(chart, marks), are_grades(chart, listed, grades)
   claim are_maximums(chart, listed, result)
 
-  proof chart.path_is_in_order(0)
   var maximums = List<Grade>(), first = 0
   maximums.reserve_exact(grades.size + paths.size)
   for number, path in paths {
@@ -388,8 +379,6 @@ simd fn River.add_paths(edit self, paths: [HeavyPath]) {
   proved require paths == @chart.paths, @paths.is_empty()
   claim identical(@chart, old @chart)
 
-  proof @chart.landings_are_placed()
-  proof @chart.path_is_in_order(0)
   @paths.reserve_exact(paths.size)
   @paths.push(PathEntry {
     junction: @place(0),
@@ -399,8 +388,6 @@ simd fn River.add_paths(edit self, paths: [HeavyPath]) {
   })
 
   for done, path in paths[1..] {
-    invariant @paths.size == done + 1
-
     proof @chart.path_is_in_order(done + 1)
     before = @running_totals(path.head - 1)
     entry = PathEntry {

@@ -66,7 +66,6 @@ pub proof fn lengths_fit(stops: [Waypoint], limit: Int, is_possible: Bool, named
     are_too_long(named, limit)
   }
 
-  unfold is_plan(stops, limit, is_possible, named)
   gaps_are_too_long(stops, limit, stops.size - 1)
 }
 
@@ -104,7 +103,6 @@ pub proof fn no_plan_is_better(
     is_rival(stops, limit, rival)
   claim is_possible and named.size <= rival.size - 1
 
-  unfold is_plan(stops, limit, is_possible, named)
   crosses_no_gap(stops, limit, rival, rival.size - 1)
   passes_no_gap(stops, limit, 0, stops.size - 1)
   if named.size >= rival.size { stays_ahead(stops, limit, named, rival, rival.size - 1) }
@@ -122,8 +120,5 @@ proof fn stays_ahead(stops: [Waypoint], limit: Int, ends: [Waypoint], rival: [In
   require 0 <= day < rival.size, day <= ends.size
   claim stops[rival[day]].meters <= morning(ends, day)
 
-  if day > 0 {
-    stays_ahead(stops, limit, ends, rival, day - 1)
-    prove is_day(stops, limit, morning(ends, day - 1), ends[day - 1])
-  }
+  if day > 0 { stays_ahead(stops, limit, ends, rival, day - 1) }
 }

@@ -114,8 +114,6 @@ pub data Summary {
 pub inline fn River.position(self, landing: LandingId) -> Position {
   claim landing < @chart.size() and result == @chart.position(landing) and result < @chart.size()
 
-  proof unfold are_positions(@chart, @names)
-  proof @chart.landings_are_placed()
   @names.list.items[landing].value()
 }
 
@@ -128,17 +126,12 @@ inline fn River.rank(self, vector: Vector, position: Position) -> Size {
 inline fn River.is_campsite(self, position: Position) -> Bool {
   claim if position < @chart.size() { result == @chart.is_campsite(position) }
 
-  proof if position < min(@chart.size(), @marks.size()) {
-    marks_count(@chart, @marks, campsite_bits, position)
-  }
-
   @marks.get(campsite_bits, position)
 }
 
 inline fn River.depth(self, position: Position) -> Int {
   claim if position < @chart.size() { result == @chart.to_root(:meters, position) }
 
-  proof unfold are_depths(@chart, @depths)
   @depths.get(position)
 }
 
@@ -159,7 +152,6 @@ inline fn River.place(self, position: Position) -> Place {
     result.position == position and is_place(@chart, @listed_grades, result)
   }
 
-  proof unfold are_maximums(@chart, @listed_grades, @hardest_so_far)
   path = @path_at(position)
   Place { position, path, hardest: @hardest_so_far[@obstacle_end(position) + path] }
 }
@@ -266,11 +258,7 @@ pub fn River.search(self, a: Position, b: Position) -> Search {
 fn River.finish_search(self, take search: Search) -> Search {
   claim result.is_done() and @carries_on(old search, result)
 
-  while not search.is_done() {
-    invariant @carries_on(old search, search)
-
-    @advance(edit search)
-  }
+  while not search.is_done() { @advance(edit search) }
 
   search
 }
@@ -286,7 +274,6 @@ pub proof fn search_is_right(river: River, search: Search, start: Int, finish: I
   claim chart.highest(grades, start, finish)
     == max(Int(search.hardest), chart.highest_after(grades, search.meeting(), farther))
 
-  unfold river.is_search(search, start, finish)
   chart.is_on_its_path(search.meeting())
   charts.follows_path(chart, grades, farther, search.meeting(), search.meeting())
   charts.meeting_is_mutual(chart, grades, farther, search.meeting())
@@ -403,8 +390,6 @@ pub proof fn summaries_reverse(
   claim back == Summary { ..there, downstream: there.upstream, upstream: there.downstream }
   claim there.distance == there.downstream + there.upstream
 
-  unfold river.is_summary(a, b, there)
-  unfold river.is_summary(b, a, back)
   charts.walk_reverses(river.chart, river.listed_grades, a, b)
 }
 
@@ -429,8 +414,6 @@ pub proof fn nothing_is_harder(river: River, start: Position, finish: Position, 
     }
   }
 
-  unfold river.is_summary(start, finish, summary)
-  unfold river.obstacles.is_for(listed, river.listed_grades)
   charts.highest_is_on_walk(chart, river.listed_grades, start, finish)
 }
 
@@ -475,7 +458,6 @@ pub inline fn River.add_legs(
   @climb(edit legs, finish, meeting, false, false, start_depth - @depth(meeting) - @depth(meeting))
   spec (up, down) = (legs[first..middle], legs[middle..])
   legs[middle..].reverse()
-  prove legs[first..] == up + down.reversed()
   proof if is_trip { legs_join(@campsites, up, down) }
 }
 
@@ -503,7 +485,6 @@ inline fn River.climb(
   spec var at: Int = from
   spec var with_own = false
   while path != last_path {
-    invariant legs.starts_with(old legs)
     invariant if is_climb {
       0 <= at < @chart.size()
         and @chart.meeting(at, ancestor) == ancestor
@@ -521,10 +502,8 @@ inline fn River.climb(
     leg = Leg { first: entry.first_campsite, end, is_rootward, base }
     proof unfold is_entry(@chart, @listed_grades, path, entry)
     proof if is_climb { leg_leaves_path(self, climb, at, with_own, leg) }
-    spec earlier = legs[first..]
     @campsites.prefetch(leg)
     legs.push(leg)
-    prove legs[first..] == earlier + [leg]
     (path, end) = (entry.junction.path, entry.junction_campsite_end)
     spec at = entry.junction.position
     spec with_own = true
@@ -532,10 +511,8 @@ inline fn River.climb(
 
   leg = Leg { first: min(@campsite_end(ancestor, not with_ancestor), end), end, is_rootward, base }
   proof if is_climb { leg_ends_climb(self, climb, at, with_own, leg) }
-  spec earlier = legs[first..]
   @campsites.prefetch(leg)
   legs.push(leg)
-  prove legs[first..] == earlier + [leg]
 }
 
 // Counts the campsites before a position, and its own too if `with_own` is true.

@@ -34,9 +34,6 @@ fn check_positions(positions: [Position], nodes: [Node]) -> Bool {
   if nodes.size != positions.size { return false }
   var taken = Bits.zeros(positions.size)
   for landing, position in positions {
-    invariant every earlier in 0..landing { taken.has(positions[earlier]) }
-    invariant positions[..landing].all_distinct(each => each)
-
     if position >= positions.size or taken.get(position) { return false }
     if (position == 0) != (nodes[landing].lengths == 0) { return false }
     taken.set(position)
@@ -51,7 +48,6 @@ fn check_obstacles(obstacles: [Located], positions: [Position]) -> Bool {
   var taken = Bits.zeros(2 * positions.size)
   for index, item in obstacles {
     invariant every earlier in 0..index { taken.has(slot_of(obstacles[earlier], positions)) }
-    invariant obstacles[..index].all_distinct(each => slot_of(each, positions))
 
     slot = 2 * Int(max(positions[item.upper], positions[item.lower])) + Int(item.is_rapid())
     if taken.get(slot) { return false }

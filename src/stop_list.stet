@@ -61,7 +61,6 @@ inline fn copy_leg(edit stops: List<Mark>, campsites: [Mark], leg: Leg) {
 
       window = campsites[end - row_size..end]
       for k in 0..row_size { row[k] = rootward_from(base, window[row_size - 1 - k]) }
-      prove every k in 0..row_size { row[k] == copied(campsites, leg, leg.end - end + k) }
       stops.extend(row)
       end -= row_size
       if end <= leg.first { break }
@@ -74,7 +73,6 @@ inline fn copy_leg(edit stops: List<Mark>, campsites: [Mark], leg: Leg) {
 
       window = campsites[first..first + row_size]
       for k in 0..row_size { row[k] = base +% window[k] }
-      prove every k in 0..row_size { row[k] == copied(campsites, leg, first - leg.first + k) }
       stops.extend(row)
       first += row_size
       if first >= leg.end { break }
@@ -120,7 +118,6 @@ proof fn wraps_exactly(campsites: Campsites, leg: Leg, passed: Int) {
   }
 
   spec index = if leg.is_rootward { leg.end - 1 - passed } else { leg.first + passed }
-  prove stop == campsites.waypoint(index, leg.is_rootward, leg.base)
   halves_wrap(u32.wrap(leg.base), campsites.marks.get(index) else 0)
 }
 
@@ -146,9 +143,6 @@ pub inline fn plan(stops: [Mark], last: Int, limit: Length, edit chosen: List<Ma
   claim if are_in_order(trip) { is_plan(trip, limit, result, waypoints_of(chosen[first..])) }
 
   proof plans.gaps_are_named(trip, limit, last)
-  prove every number in 0..last {
-    plans.is_gap(trip, limit, number) == is_gap(stops, number, limit)
-  }
 
   size = chosen.size
   add_gaps(stops, last, limit, edit chosen)
@@ -201,7 +195,6 @@ inline fn add_gaps(stops: [Mark], last: Int, limit: Length, edit chosen: List<Ma
 
   var at = 0
   while at < last {
-    invariant chosen.size >= first and chosen[..first] == old chosen
     invariant waypoints_of(chosen[first..]) == gap_ends(trip, limit, min(at, last))
 
     window = stops[at..at + row_size + 1]
@@ -209,7 +202,6 @@ inline fn add_gaps(stops: [Mark], last: Int, limit: Length, edit chosen: List<Ma
     var gaps = gaps_in(window, count, limit)
     spec var done = 0
     while gaps != 0 {
-      invariant chosen.size >= first and chosen[..first] == old chosen
       invariant 0 <= done <= count
         and waypoints_of(chosen[first..]) == gap_ends(trip, limit, at + done)
       invariant every k in 0..64 {
@@ -217,9 +209,6 @@ inline fn add_gaps(stops: [Mark], last: Int, limit: Length, edit chosen: List<Ma
       }
 
       k = masks.first_set_bit(gaps)
-      prove every number in at + done..at + k { not plans.is_gap(trip, limit, number) } by {
-        prove not has_bit(gaps, number - at)
-      }
 
       proof plans.passes_no_gap(trip, limit, at + done, at + k)
       spec named = waypoints_of(chosen[first..])
@@ -228,10 +217,6 @@ inline fn add_gaps(stops: [Mark], last: Int, limit: Length, edit chosen: List<Ma
       prove waypoints_of(chosen[first..]) == named + [trip[at + k], trip[at + k + 1]]
       gaps = masks.clear_first_set_bit(gaps)
       spec done = k + 1
-    }
-
-    prove every number in at + done..at + count { not plans.is_gap(trip, limit, number) } by {
-      prove not has_bit(gaps, number - at)
     }
 
     proof plans.passes_no_gap(trip, limit, at + done, at + count)

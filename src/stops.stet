@@ -119,11 +119,7 @@ pub fn Stops.new(
   claim result.all() == from_end_to_end(start, campsites.along(legs), finish, meters)
 
   var numbered = List<(Size, Leg)>(), count: Size = 0
-  for done, leg in legs {
-    invariant count == campsites.along(legs[..done]).size
-    invariant are_numbered(campsites, numbered, campsites.along(legs[..done]))
-
-    prove campsites.along(legs[..done + 1]) == campsites.along(legs[..done]) + campsites.passed(leg)
+  for leg in legs {
     if leg.first < leg.end {
       numbered.push((count + 1, leg))
       count += leg.end - leg.first

@@ -152,7 +152,6 @@ pub proof fn stops_are_in_order(chart: Chart, start: Int, finish: Int) {
   spec steps = chart.walk(from, to)
   campsites_are_in_order(chart, inner(steps))
   prove start == finish or chart.total(:meters, inner(steps)) < chart.distance(from, to)
-  unfold chart.stops(start, finish)
 }
 
 // A walk really goes from its start to its finish along reaches, and takes none of them twice.

@@ -14,8 +14,6 @@ pub proof fn Chart.landings_are_placed(self) {
       and (@length(position) == 0) == (position == 0)
   }
 
-  @path_is_in_order(0)
-  unfold are_placed(@positions, @nodes)
   pigeonhole_in_range(@positions, position => Int(position), 0, @size())
 }
 
@@ -38,7 +36,6 @@ pub proof fn Chart.path_is_in_order(self, number: Int) {
 
   decreases @paths.size - number
 
-  unfold are_consecutive(@paths, @size())
   if number + 1 < @paths.size { @path_is_in_order(number + 1) }
 }
 
@@ -57,7 +54,6 @@ pub proof fn Chart.is_on_path(self, number: Int, position: Int) {
 
   decreases position
 
-  @path_is_in_order(number)
   prove every other in 0..@paths.size { other == number or @paths[other].head != position } by {
     @path_is_in_order(other)
   }
@@ -65,7 +61,6 @@ pub proof fn Chart.is_on_path(self, number: Int, position: Int) {
   if position > path.head {
     @is_on_path(number, position - 1)
   } else if number > 0 {
-    @path_is_in_order(number - 1)
     @is_on_path(number - 1, position - 1)
   }
 }
@@ -85,7 +80,6 @@ pub proof fn Chart.slot_is_own(self, measure: Measure, position: Int) {
       @through(measure, other) != @through(measure, position)
     }
   } by {
-    if other < position { @through_grows(measure, other, position) }
     if position < other { @through_grows(measure, position, other) }
   }
 }
@@ -95,10 +89,6 @@ pub proof fn Chart.obstacle_is_found(self, index: Int) {
 
   spec item = @obstacles.items[index]
   claim @reach_of(item) < @size() and @obstacle_at(@reach_of(item), item.is_rapid()) == index
-
-  @landings_are_placed()
-  unfold are_apart(@obstacles.items, @positions)
-  unfold @obstacle_at(@reach_of(item), item.is_rapid())
 }
 
 pub proof fn Chart.is_on_its_path(self, position: Int) {
@@ -107,19 +97,10 @@ pub proof fn Chart.is_on_its_path(self, position: Int) {
   spec number = @path_at(position)
   claim 0 <= number < @paths.size and @paths[number].head <= position < @paths[number].end
 
-  @path_is_in_order(0)
-  if position == 0 {
-    @is_on_path(0, 0)
-  } else {
+  if position > 0 {
     @is_on_its_path(position - 1)
     spec before = @path_at(position - 1)
-    @path_is_in_order(before)
-    if position < @paths[before].end {
-      @is_on_path(before, position)
-    } else {
-      @path_is_in_order(before + 1)
-      @is_on_path(before + 1, position)
-    }
+    if position < @paths[before].end { @is_on_path(before, position) }
   }
 }
 
@@ -138,12 +119,8 @@ pub proof fn Chart.skips_to_root(self, measure: Measure, position: Int) {
   decreases position
 
   @is_on_its_path(position)
-  @path_is_in_order(number)
   @is_on_path(number, position)
-  if position > @head(number) {
-    @is_on_path(number, position - 1)
-    @skips_to_root(measure, position - 1)
-  }
+  if position > @head(number) { @skips_to_root(measure, position - 1) }
 }
 
 pub proof fn Chart.reaches_are_positions(self, position: Int) {
@@ -169,8 +146,6 @@ pub proof fn Chart.obstacle_slots_differ(self, a: Int, b: Int) {
   claim @obstacle_slot(@reach_of(first), first.is_rapid())
     != @obstacle_slot(@reach_of(second), second.is_rapid())
 
-  @obstacle_is_found(a)
-  @obstacle_is_found(b)
   spec (low, high) =
     (min(@reach_of(first), @reach_of(second)), max(@reach_of(first), @reach_of(second)))
   if low < high {

@@ -13,10 +13,7 @@ proof fn campsites_are_in_order(chart: Chart, steps: [Step]) {
 
   decreases steps.size
 
-  if steps.size > 0 {
-    campsites_are_in_order(chart, inner(steps))
-    prove chart.total(:meters, inner(steps)) < chart.total(:meters, steps)
-  }
+  if steps.size > 0 { campsites_are_in_order(chart, inner(steps)) }
 }
 
 // A climb ends at `ancestor`. `is_rootward` and `base` are as in a Leg.
@@ -83,7 +80,6 @@ proof fn one_step_more(chart: Chart, start: Int, at: Int, next: Int) {
     == chart.campsites_between(start, at) + chart.passing(start, at)
 
   walk_is_direct(chart, start, at)
-  prove inner(chart.walk(start, next)) == chart.walk(start, at)
 }
 
 proof fn steps_up(chart: Chart, start: Int, at: Int) {
@@ -128,8 +124,6 @@ proof fn climbs_up(chart: Chart, climb: Climb, start: Int, at: Int) {
     steps_up(chart, start, at)
     one_step_more(chart, start, at, chart.parent(at))
     climbs_up(chart, climb, start, chart.parent(at))
-    prove chart.climb(climb, at, at != start)
-      == chart.passing(start, at) + chart.climb(climb, chart.parent(at), true)
   }
 }
 
@@ -151,8 +145,5 @@ proof fn climbs_down(chart: Chart, climb: Climb, start: Int, at: Int, with_own: 
     steps_down(chart, start, at)
     one_step_more(chart, start, chart.parent(at), at)
     climbs_down(chart, climb, start, chart.parent(at), true)
-    prove chart.climb(climb, at, with_own).reversed()
-      == chart.climb(climb, chart.parent(at), true).reversed()
-        + if with_own { chart.passing(start, at) } else { [] }
   }
 }

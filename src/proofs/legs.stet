@@ -68,15 +68,9 @@ proof fn leg_leaves_path(river: River, climb: Climb, at: Int, with_own: Bool, le
   claim chart.climb(climb, at, with_own)
     == river.campsites.climbed(leg) + chart.climb(climb, chart.junction(path), true)
 
-  chart.through_grows(:heads, ancestor, at)
   chart.is_on_its_path(at)
-  chart.is_on_its_path(ancestor)
-  chart.path_is_in_order(chart.path_at(ancestor))
   chart.is_on_path(path, chart.head(path))
   charts.leaves_path(chart, [], at, ancestor)
-  if chart.head(path) < at {
-    chart.through_grows(:campsites, chart.head(path) - 1, at - 1)
-  }
 
   leg_follows_path(river, climb, at, with_own, chart.head(path), leg)
 }
@@ -102,7 +96,6 @@ proof fn legs_join(campsites: Campsites, up: [Leg], down: [Leg]) {
     == climbed_along(campsites, up) + climbed_along(campsites, down).reversed()
 
   along_joins(campsites, up, down.reversed())
-  along_rootward(campsites, up)
   along_outward(campsites, down)
 }
 
@@ -112,13 +105,6 @@ proof fn along_joins(campsites: Campsites, first: [Leg], second: [Leg]) {
   if second.size > 0 { along_joins(campsites, first, second[..second.size - 1]) }
 }
 
-proof fn along_rootward(campsites: Campsites, legs: [Leg]) {
-  require every leg in legs { leg.is_rootward }
-  claim campsites.along(legs) == climbed_along(campsites, legs)
-
-  if legs.size > 0 { along_rootward(campsites, legs[..legs.size - 1]) }
-}
-
 proof fn along_outward(campsites: Campsites, legs: [Leg]) {
   require every leg in legs { not leg.is_rootward }
   claim campsites.along(legs.reversed()) == climbed_along(campsites, legs).reversed()
@@ -126,8 +112,6 @@ proof fn along_outward(campsites: Campsites, legs: [Leg]) {
   if legs.last() is some(last) {
     spec earlier = legs[..legs.size - 1]
     along_outward(campsites, earlier)
-    prove legs.reversed() == [last] + earlier.reversed()
     along_joins(campsites, [last], earlier.reversed())
-    prove campsites.along([last]) == campsites.climbed(last).reversed()
   }
 }

@@ -34,7 +34,6 @@ proof fn marks_count(chart: Chart, marks: BitVectors, vector: Vector, position: 
   claim Int(marks.has(vector, position)) == chart.amount(marked_by(vector), position)
   claim marks.count_through(vector, position) == chart.through(marked_by(vector), position)
 
-  unfold are_marks(chart, marks)
   if position > 0 { marks_count(chart, marks, vector, position - 1) }
 }
 
@@ -106,19 +105,6 @@ spec fn adds_up(
   end <= numbers.size and numbers[..end].sum() == chart.through(summed, position)
 }
 
-proof fn sums_add_up(chart: Chart, counted: Measure, summed: Measure, numbers: [u32]) {
-  require every position in 0..chart.size() {
-    if chart.amount(counted, position) == 1 {
-      numbers.get(chart.through(counted, position) - 1) is some(number)
-        and number == chart.amount(summed, position)
-    } else {
-      chart.amount(counted, position) == 0 == chart.amount(summed, position)
-    }
-  }
-
-  claim every position in 0..chart.size() { adds_up(chart, counted, summed, numbers, position) }
-}
-
 // `packed` has the grades that are `listed`, in the order of their positions.
 spec fn are_grades(chart: Chart, listed: [Grade], packed: [Grade]) -> Bool {
   opaque
@@ -136,11 +122,7 @@ proof fn grades_between(chart: Chart, listed: [Grade], packed: [Grade], low: Int
 
   decreases high - low
 
-  unfold are_grades(chart, listed, packed)
-  if low < high {
-    grades_between(chart, listed, packed, low, high - 1)
-    unfold largest(packed, first, end) 3
-  }
+  if low < high { grades_between(chart, listed, packed, low, high - 1) }
 }
 
 spec fn are_maximums(chart: Chart, listed: [Grade], maximums: [Grade]) -> Bool {

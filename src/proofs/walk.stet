@@ -107,8 +107,6 @@ pub proof fn walk_reverses(chart: Chart, grades: [Grade], a: Int, b: Int) {
 
   meeting_is_mutual(chart, grades, a, b)
   totals_meet(chart, :meters, a, b)
-  reaches_meet(chart, a, b)
-  reaches_meet(chart, b, a)
   campsites_meet(chart, a, b)
   campsites_meet(chart, b, a)
   directions_meet(chart, a, b)
@@ -140,7 +138,6 @@ pub proof fn follows_path(chart: Chart, grades: [Grade], high: Int, low: Int, ot
   chart.is_on_its_path(high)
   if low < high {
     chart.is_on_path(chart.path_at(high), high)
-    chart.is_on_path(chart.path_at(high), high - 1)
     follows_path(chart, grades, high - 1, low, other)
   }
 }
@@ -156,8 +153,6 @@ pub proof fn leaves_path(chart: Chart, grades: [Grade], later: Int, other: Int) 
     == max(chart.highest_to_head(grades, later), chart.highest(grades, junction, other))
 
   chart.is_on_its_path(later)
-  chart.is_on_its_path(other)
-  chart.path_is_in_order(chart.path_at(other))
   spec head = chart.head(chart.path_at(later))
   chart.is_on_path(chart.path_at(later), head)
   follows_path(chart, grades, later, head, other)
