@@ -1,5 +1,5 @@
 // Answers trips: one by itself, or a block of lines.
-part batch
+part batch, proofs/batch
 
 import masks
 import ./blocks { Block, bytes_where }

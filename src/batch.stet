@@ -45,76 +45,6 @@ type Batch {
   chosen: List<Mark> = [],
 }
 
-spec fn are_located(
-  river: River,
-  landings: [[LandingId; 2]],
-  positions: [[Position; 2]],
-  end: Int,
-) -> Bool {
-  end <= min(landings.size, positions.size) and every i in 0..end {
-    every side in 0..2 {
-      landings[i][side] < river.chart.size()
-        and positions[i][side] == river.chart.position(landings[i][side])
-        and positions[i][side] < river.chart.size()
-    }
-  }
-}
-
-spec fn Batch.is_located(self, river: River) -> Bool {
-  are_located(river, @landings, @positions, @count)
-}
-
-spec fn Batch.is_searched(self, river: River) -> Bool {
-  every i in 0..@count {
-    river.is_finished(@searches[i], @positions[i][0], @positions[i][1])
-  }
-}
-
-spec fn Batch.is_summarized(self, river: River) -> Bool {
-  every i in 0..@count {
-    river.is_summary(@positions[i][0], @positions[i][1], @summaries[i])
-  }
-}
-
-spec fn Batch.is_planned(self, river: River) -> Bool {
-  every i in 0..@count {
-    keeps_rules(river, @landings[i], @limits[i], @plans[i], @chosen)
-  }
-}
-
-spec fn keeps_rules(
-  river: River,
-  ends: [LandingId; 2],
-  limit: Int,
-  plan: ListedPlan,
-  chosen: [Mark],
-) -> Bool {
-  (first, end) = (plan.first_chosen, plan.end_chosen)
-  first >= end
-    or end <= chosen.size
-      and is_plan(
-        river.chart.stops(ends[0], ends[1]),
-        limit,
-        plan.is_possible,
-        waypoints_of(chosen[first..end]),
-      )
-}
-
-spec fn has_legs(river: River, ends: [Position; 2], plan: ListedPlan, legs: [Leg]) -> Bool {
-  plan.first_leg <= plan.end_leg <= legs.size
-    and river.are_legs(ends[0], ends[1], legs[plan.first_leg..plan.end_leg])
-}
-
-// Of the first `end` searches, just those that aren't done are waiting, and each only once.
-spec fn are_waiting(searches: [Search], end: Int, waiting: [Index]) -> Bool {
-  end <= searches.size
-    and waiting.all_distinct(i => i)
-    and (every i in waiting { i < end and not searches[i].is_done() })
-    and every i in 0..end {
-      searches[i].is_done() or any each in waiting { each == i }
-    }
-}
-
 // `lines` has where each line begins in the block, and then where the last one ends.
 fn Batch.answer(edit self, edit answers: Answers, river: River, block: Block, lines: [Int]) {
   @count = lines.size - 1
