@@ -70,6 +70,7 @@ pub inline fn Obstacles.add(edit self, upper: u32, lower: u32, obstacle: Obstacl
   spec last = (old @items).size
   claim @items.size == last + 1 and @items[..last] == old @items
   claim @items[last].upper == upper and @items[last].lower == lower and @at(last) == obstacle
+  claim @items[last].is_rapid() == (obstacle is :rapid(_))
   claim every index in 0..last { @at(index) == (old self).at(index) }
 
   kind = match obstacle {
