@@ -33,7 +33,8 @@ const large_map_bytes = 1 << 19
 fn read_map(path: Path) -> Survey {
   if (read_large_map(path) catch _ { none }) is some(map) { return map }
 
-  bytes = io.read(path)
+  // `io.read` would take a map that's rewritten, and is now longer, to have only been added to.
+  bytes = io.open(path).read_all()
   survey.parse(bytes) catch e { fail BadInput { message: "{path}: {e}" } }
 }
 

@@ -285,18 +285,19 @@ fn Change.map(self) -> Text {
   }
 }
 
-test "a large map that changes while it's read is read again, and never mixed" with scenarios {
+test "a map that changes while it's read is read again, and never mixed" with scenarios {
+  first = large_map(100, each(large_map_bytes, 1000))
   change = each(Change.all)
   scenarios.run(main, autostart: false, () => {
     write_file("map", change.map())
     after = run_command("trip map A C")
-    write_file("map", large_map(100))
+    write_file("map", first)
     before = run_command("trip map A C")
     expect before.stdout.contains("  distance    0.2 km\n") and before != after
 
     // The change comes before each of the command's file operations in turn.
     for operation in 1..1000 {
-      write_file("map", large_map(100))
+      write_file("map", first)
       (result, changed) = sim.pause_at_file_operation(
         operation,
         1m,
