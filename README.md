@@ -58,16 +58,24 @@ A large map and the input of `trips` are both read in blocks, on all cores. Trip
     stet build --profile -- sh -c 'tmp/main trips tmp/load/map < tmp/load/trips > /dev/null; true'
 
 ## What's proved
-These are about the answers that the program works out, whenever it gives one. It isn't proved that it never crashes.
-- Reversing a trip swaps its upstream and downstream totals exactly, and changes nothing else in its summary. The two add up to its distance. That's proved for a trip by itself. `trips` takes the same steps for many trips in turn, which is only tested.
-- No planned day is longer than the limit. Each ends at one of the trip's stops, which are its campsites and its two ends, and the last ends at the finish. A plan is only refused by naming neighboring stops that are farther apart than the limit. That holds for both ways of planning. Finding the stops and their distances is only tested.
-- The running sums, the bit vectors and the range maximum give the exact sum, count or largest value of what they hold. Which values go into them, and how a trip's answer is put together from them, are only tested.
-- The numbers that obstacles are sorted by rank them in the order above.
+These hold for every answer that `trip` or `trips` gives, since the functions that print one require them of their callers (`src/report.stet`). It isn't proved that the program never crashes, or that it always ends.
+
+The proofs start from the map as it has been read and cut into heavy paths, and from a trip's two landings and its limit. They end at the summary and the plan that are handed over to be printed. `src/chart.stet` and `src/walk.stet` say what a trip is, as a plain walk along its reaches, and `src/plans.stet` has the rules for a plan.
+
+- **Totals.** Each total in a summary is what walking every reach of the trip gives. That covers the packing of the arrays, from each bit that's set to each sum, and the search for the meeting, alone or in a batch.
+- **Reversal.** Going back the other way swaps the upstream and downstream totals exactly, and changes nothing else in the summary. The two add up to the distance.
+- **The hardest obstacle.** The one that's named is on the trip, and nothing else on it is harder, in the order above. Of equals, it's the first in the map. None is named only if the trip has none.
+- **Days.** Each day goes forward, and is no longer than the limit. It ends at a campsite on the trip, at its true distance, or else it's the last, and ends at the finish. No other plan along the route has fewer days.
+- **Refusals.** A plan is refused only if there's no way along the route to keep to the limit. The refusal names every stretch between neighboring stops that's too long, in order, and no other.
+
+The last two hold for both ways of planning, and so whichever is chosen. A trip's stops are only listed if its distances fit in 32 bits.
+
+## What's checked as it runs
+Cutting the system into heavy paths isn't proved. So before a map answers any trip, `src/soundness.stet` checks what the proofs need, and the program panics if that fails: the paths cover the positions in order and each joins an earlier one, each landing has its own position, every reach has a length, and none has two rapids or two portages. That doesn't show that it's the system that the file describes.
 
 ## What's only tested
-- All that `trips` and `paths` print is compared with a plain version of the program (`src/plain.tests`), on generated maps and trips with usual and unusual spellings. So is the message that refuses a damaged map.
-- Summaries, hardest obstacles and stops are compared with a model that walks every reach, on generated systems of five shapes.
-- Sorting the obstacles, and which of two equal ones is named.
-- A plan has the fewest days possible, a refusal names every stretch that's too long, and the two ways of planning agree.
-- The way from a landing to the root is on at most log₂ n + 1 heavy paths.
+- **Reading.** That a map's lines become the right reaches, directions, campsites and obstacles, that a bad map is refused, and that a trip's line becomes the right landings and limit. These are compared with a plain version of the whole program (`src/plain.tests`), on generated maps and trips, small and large, with usual and unusual spellings.
+- **Cutting.** That the heavy paths join the landings as the map does, and that the way from a landing to the root is on at most log₂ n + 1 of them. Summaries, hardest obstacles and stops are also compared with a model that walks every reach, on generated systems of five shapes.
+- **Printing.** That numbers and names are spelled rightly and put on the right lines, that no answer, day or stretch is left out, the exit code, and all of `paths`. These are compared with the plain version too, including on both sides of 1,000 campsites and of 2^32 m.
+- A map that's rewritten while it's being read is read again, and its two versions aren't mixed. The test changes it before each file operation in turn, on a simulated disk.
 - The built program gives the right answers, in order, on systems of a million landings (`test/large.sh`).
