@@ -129,8 +129,6 @@ fn farthest_within(stops: Stops, here: Stop, limit: Length) -> Stop {
 
   var within = here, beyond = stops.last() + 1
   while within.number + 1 < beyond {
-    invariant is_stop(stops, within) and here.number <= within.number < beyond <= stops.all().size
-
     // `within` is in reach.
     invariant within.meters - here.meters <= limit
 

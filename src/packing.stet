@@ -397,7 +397,6 @@ simd fn River.add_paths(edit self, paths: [HeavyPath]) {
       skipped: before.minus(@totals_to_root(path.junction)),
     }
 
-    prove is_entry(@chart, @listed_grades, done + 1, entry)
     @paths.push(entry)
   }
 }

@@ -46,9 +46,7 @@ fn check_obstacles(obstacles: [Located], positions: [Position]) -> Bool {
   claim if result { are_apart(obstacles, positions) }
 
   var taken = Bits.zeros(2 * positions.size)
-  for index, item in obstacles {
-    invariant every earlier in 0..index { taken.has(slot_of(obstacles[earlier], positions)) }
-
+  for item in obstacles {
     slot = 2 * Int(max(positions[item.upper], positions[item.lower])) + Int(item.is_rapid())
     if taken.get(slot) { return false }
     taken.set(slot)

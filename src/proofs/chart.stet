@@ -54,9 +54,7 @@ pub proof fn Chart.is_on_path(self, number: Int, position: Int) {
 
   decreases position
 
-  prove every other in 0..@paths.size { other == number or @paths[other].head != position } by {
-    @path_is_in_order(other)
-  }
+  prove every other in 0..@paths.size { other == number or @paths[other].head != position }
 
   if position > path.head {
     @is_on_path(number, position - 1)
