@@ -312,3 +312,23 @@ test "a map that changes while it's read is read again, and never mixed" with sc
     panic("a command takes fewer file operations than that")
   })
 }
+
+test "a map that's added to while it's read is read again" with scenarios {
+  start = large_map(100, each(large_map_bytes, 1000))
+  scenarios.run(main, autostart: false, () => {
+    for operation in 1..1000 {
+      write_file("map", start)
+      (result, changed) = sim.pause_at_file_operation(
+        operation,
+        1m,
+        () => run_command("trip map A C --day 100m"),
+        _ => write_file("map", "{start}B, camp\n"),
+      )
+
+      if changed is none { return }
+      expect result.stdout.ends_with("  day 2       0.1 km to C\n") and result.exit_code == 0
+    }
+
+    panic("a command takes fewer file operations than that")
+  })
+}
