@@ -1,5 +1,6 @@
 // These tests run the real main on a simulated machine.
 import sim
+import tasks
 import server/scenarios { CommandResult, run_command, start_command, write_file }
 import ./model { Shape }
 import ./plain
@@ -327,6 +328,61 @@ test "a map that's added to while it's read is read again" with scenarios {
 
       if changed is none { return }
       expect result.stdout.ends_with("  day 2       0.1 km to C\n") and result.exit_code == 0
+    }
+
+    panic("a command takes fewer file operations than that")
+  })
+}
+
+// Saves the first of these just before a file operation, and each of the others soon after. Returns
+// false if that operation never comes.
+fn save_in_turn(maps: [List<u8>], operation: Int) -> Bool {
+  (_, saved) = sim.pause_at_file_operation(
+    operation,
+    1m,
+    () => tasks.sleep(50ms),
+    _ => write_file("map", maps[0]),
+  )
+  if saved is none { return false }
+
+  for map in maps[1..] {
+    write_file("map", map)
+    _ = tasks.sleep(50ms)
+  }
+
+  true
+}
+
+type Pieces = Int where 2 <= it <= 12
+
+test "a map whose writer is at work while it's read is only used once it's whole" (
+  shape: Shape,
+  seed: Int,
+  pieces: Pieces,
+  is_large: Bool,
+) with scenarios {
+  var sample = Sample.new(shape, 12, :usual, seed)
+  trips = sample.trips(10)
+  lines = sample.map.strip_prefix("\u{feff}") else sample.map
+  expected = plain.parse(lines).trips(trips)
+  filler = if is_large { "#{"-".repeat(large_map_bytes)}\n" } else { "" }
+  stages = List.filled_by(pieces, k => concat([filler, lines[..lines.size * (k + 1) / pieces]]))
+  scenarios.run(main, autostart: false, () => {
+    // The first two operations open the map and measure it. Its reading begins after those.
+    for operation in 3..1000 {
+      write_file("map", stages[0])
+      (was_reached, result) = tasks.all(
+        () => save_in_turn(stages[1..], operation),
+        () => run_command("trips map", input: trips),
+      )
+
+      if not was_reached {
+        expect operation > 3
+        return
+      }
+
+      expect result.stdout == expected.stdout and result.stderr == expected.stderr
+      expect result.exit_code == expected.exit_code
     }
 
     panic("a command takes fewer file operations than that")
