@@ -2,6 +2,7 @@ import cli
 import cores
 import io
 import system
+import tasks
 import ./answers { Answers }
 import ./blocks
 import ./map_lines
@@ -30,25 +31,52 @@ const exit_bad_input: u8 = 2
 // A map that's smaller than this is read sooner than other cores can start.
 const large_map_bytes = 1 << 19
 
-fn read_map(path: Path) -> Survey {
-  if (read_large_map(path) catch _ { none }) is some(map) { return map }
+// A map that has changed has to stay the same for this long, since its writer may only have paused.
+const settling_time = 100ms
+const max_readings = 30
 
-  // `io.read` would take a map that's rewritten, and is now longer, to have only been added to.
-  bytes = io.open(path).read_all()
-  survey.parse(bytes) catch e { fail BadInput { message: "{path}: {e}" } }
+// What's read from a file that changes meanwhile may be half of a map, or parts of two. So it's
+// thrown away, along with anything that seemed to be wrong with it.
+fn read_map(path: Path) -> Survey {
+  file = io.open(path)
+  var seen = version_of(file)
+  for _ in 0..max_readings {
+    map: Survey? = read_once(file) catch e {
+      if version_of(file) == seen { fail e }
+      none
+    }
+
+    latest = version_of(file)
+    if latest == seen and take map is some(whole) { return whole }
+    seen = latest
+    if tasks.sleep(settling_time) is not :woke { break }
+  }
+
+  fail BadInput { message: "{file.name}: the map keeps changing, so try again once it's saved" }
+}
+
+// Returns none for a pipe or a device, which can only be read once.
+fn version_of(file: io.File) -> io.Stat? {
+  stat = file.stat()
+  if stat.kind is :file { stat } else { none }
+}
+
+fn read_once(file: io.File) -> Survey {
+  if (read_large_map(file) catch _ { none }) is some(map) { return map }
+
+  bytes = file.read_all()
+  survey.parse(bytes) catch e { fail BadInput { message: "{file.name}: {e}" } }
 }
 
 // Reads a large file on all cores, a block at a time. If it gives no survey, for whatever reason,
-// the map is read again in the plain way, which says what's wrong. That includes a file that
-// changed meanwhile, since what was read may be parts of two maps.
-fn read_large_map(path: Path) -> Survey? {
-  stat = try io.stat(path)
+// the map is read again in the plain way, which says what's wrong.
+fn read_large_map(file: io.File) -> Survey? {
+  stat = file.stat()
   if stat.kind is not :file or stat.size < large_map_bytes { return none }
 
-  file = io.open(path)
   expected = survey.guess_landings(stat.size, (at, size) => file.read_exact(at, size) else [])
   (surveyor, _) = cores.fold_stream(
-    blocks.Source.new(file.into_reader()),
+    blocks.Source.new(file.reader()),
     blocks.Source.next,
     :in_order,
     Surveyor.new(expected),
@@ -58,7 +86,7 @@ fn read_large_map(path: Path) -> Survey? {
 
   // The lists that are made from here on are read at random, which is quicker in large pages.
   cores.use_huge_pages()
-  if io.stat(path) == stat { surveyor.finish() } else { none }
+  surveyor.finish()
 }
 
 // How far the printing of answers has got.

@@ -388,3 +388,11 @@ test "a map whose writer is at work while it's read is only used once it's whole
     panic("a command takes fewer file operations than that")
   })
 }
+
+test "a map that never stops changing is refused" with scenarios {
+  maps = List.filled_by(100, n => "A > B, {n + 1} m\n".into_bytes())
+  scenarios.run(main, autostart: false, files: [("map", maps[99][..])], () => {
+    (_, result) = tasks.all(() => save_in_turn(maps, 3), () => run_command("trip map A B"))
+    expect result == refused("map: the map keeps changing, so try again once it's saved")
+  })
+}
