@@ -1,4 +1,5 @@
 // These tests run the real main on a simulated machine.
+import file_details
 import sim
 import tasks
 import server/scenarios { CommandResult, run_command, start_command, write_file }
@@ -394,5 +395,31 @@ test "a map that never stops changing is refused" with scenarios {
   scenarios.run(main, autostart: false, files: [("map", maps[99][..])], () => {
     (_, result) = tasks.all(() => save_in_turn(maps, 3), () => run_command("trip map A B"))
     expect result == refused("map: the map keeps changing, so try again once it's saved")
+  })
+}
+
+// As `cp -p` or `rsync --inplace --times` does, if both maps have the same time.
+fn rewrite_keeping_time(map: Str) {
+  before = file_details.metadata("map", true) else panic("there's a map")
+  write_file("map", map)
+  file_details.set_times("map", before.modified, before.accessed)
+}
+
+test "a rewrite that keeps a map's size and time isn't mixed with the old map" with scenarios {
+  scenarios.run(main, autostart: false, () => {
+    for operation in 1..1000 {
+      write_file("map", large_map(100))
+      (result, changed) = sim.pause_at_file_operation(
+        operation,
+        1m,
+        () => run_command("trip map A C"),
+        _ => rewrite_keeping_time(large_map(200)),
+      )
+
+      if changed is none { return }
+      expect result.stdout.lines()[1] == "  distance    0.4 km"
+    }
+
+    panic("a command takes fewer file operations than that")
   })
 }
