@@ -287,9 +287,19 @@ fn Change.map(self) -> Text {
   }
 }
 
+// `cp -p` and `rsync --inplace --times` keep the time, if both maps have the same.
+fn rewrite(map: Str, keeps_time: Bool) {
+  before = file_details.metadata("map", true) else panic("there's a map")
+  write_file("map", map)
+  if keeps_time {
+    file_details.set_times("map", before.modified, before.accessed)
+  }
+}
+
 test "a map that changes while it's read is read again, and never mixed" with scenarios {
   first = large_map(100, each(large_map_bytes, 1000))
   change = each(Change.all)
+  keeps_time = each(false, true)
   scenarios.run(main, autostart: false, () => {
     write_file("map", change.map())
     after = run_command("trip map A C")
@@ -304,7 +314,7 @@ test "a map that changes while it's read is read again, and never mixed" with sc
         operation,
         1m,
         () => run_command("trip map A C"),
-        _ => write_file("map", change.map()),
+        _ => rewrite(change.map(), keeps_time),
       )
 
       expect result == if changed is none { before } else { after }
@@ -398,13 +408,6 @@ test "a map that never stops changing is refused" with scenarios {
   })
 }
 
-// As `cp -p` or `rsync --inplace --times` does, if both maps have the same time.
-fn rewrite_keeping_time(map: Str) {
-  before = file_details.metadata("map", true) else panic("there's a map")
-  write_file("map", map)
-  file_details.set_times("map", before.modified, before.accessed)
-}
-
 test "a rewrite that keeps a map's size and time isn't mixed with the old map" with scenarios {
   scenarios.run(main, autostart: false, () => {
     for operation in 1..1000 {
@@ -413,7 +416,7 @@ test "a rewrite that keeps a map's size and time isn't mixed with the old map" w
         operation,
         1m,
         () => run_command("trip map A C"),
-        _ => rewrite_keeping_time(large_map(200)),
+        _ => rewrite(large_map(200), keeps_time: true),
       )
 
       if changed is none { return }
