@@ -1,7 +1,8 @@
 import cli
 import cores
+import file_details
 import io
-import system
+import system { FileTime }
 import tasks
 import ./answers { Answers }
 import ./blocks
@@ -55,10 +56,14 @@ fn read_map(path: Path) -> Survey {
   fail BadInput { message: "{file.name}: the map keeps changing, so try again once it's saved" }
 }
 
+// A writer can put `modified` back, but not `changed`, which the system keeps.
+data Version { size: Int, modified: FileTime, changed: FileTime }
+
 // Returns none for a pipe or a device, which can only be read once.
-fn version_of(file: io.File) -> io.Stat? {
-  stat = file.stat()
-  if stat.kind is :file { stat } else { none }
+fn version_of(file: io.File) -> Version? {
+  details = file_details.metadata_of(file)
+  if details.kind is not :file { return none }
+  Version { size: details.size, modified: details.modified, changed: details.changed }
 }
 
 fn read_once(file: io.File) -> Survey {

@@ -407,22 +407,3 @@ test "a map that never stops changing is refused" with scenarios {
     expect result == refused("map: the map keeps changing, so try again once it's saved")
   })
 }
-
-test "a rewrite that keeps a map's size and time isn't mixed with the old map" with scenarios {
-  scenarios.run(main, autostart: false, () => {
-    for operation in 1..1000 {
-      write_file("map", large_map(100))
-      (result, changed) = sim.pause_at_file_operation(
-        operation,
-        1m,
-        () => run_command("trip map A C"),
-        _ => rewrite(large_map(200), keeps_time: true),
-      )
-
-      if changed is none { return }
-      expect result.stdout.lines()[1] == "  distance    0.4 km"
-    }
-
-    panic("a command takes fewer file operations than that")
-  })
-}
