@@ -34,6 +34,12 @@ pub data Answers {
 const enough_text = 4 << 20
 
 pub fn to_question(river: River, asked: Question) -> Answers {
+  // What's printed is for the very trip and limit that were asked about.
+  claim before report.add_summary(_, _, from, to, _) { from == asked.start and to == asked.finish }
+  claim before Answers.add_plan(_, _, from, to, _, most) {
+    from == asked.start and to == asked.finish and asked.limit == most
+  }
+
   (start, finish) = (river.position(asked.start), river.position(asked.finish))
   search = river.search(start, finish)
   proof rivers.search_is_right(river, search, start, finish)
@@ -70,6 +76,9 @@ fn Answers.add_plan(
 ) {
   proved require meeting
     == river.chart.meeting(river.chart.position(start), river.chart.position(finish))
+  claim before report.add_plan(_, _, from, to, _, most) {
+    from == start and to == finish and most == limit
+  }
 
   found = river.stops(start, finish, meeting)
   proof chart.stops_are_in_order(river.chart, start, finish)

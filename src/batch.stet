@@ -139,7 +139,7 @@ fn Batch.read_unusual(edit self, i: Int, river: River, line: [u8]) {
 // Each round takes every search that isn't done one path further.
 simd fn Batch.search(edit self, river: River) {
   proved require @is_located(river)
-  claim @is_searched(river)
+  claim @is_searched(river), @asks_same(old self)
 
   var waiting = [Index(0); batch_size], count = 0
   for i in -lead..@count {
@@ -184,7 +184,7 @@ simd fn Batch.search(edit self, river: River) {
 
 simd fn Batch.summarize(edit self, river: River) {
   proved require @is_searched(river)
-  claim @is_summarized(river)
+  claim @is_summarized(river), @asks_same(old self)
 
   for i in -lead..@count {
     invariant every j in 0..i {
@@ -204,7 +204,7 @@ simd fn Batch.summarize(edit self, river: River) {
 
 simd fn Batch.plan(edit self, river: River) {
   proved require @is_located(river), @is_searched(river), @is_summarized(river)
-  claim @is_planned(river)
+  claim @is_planned(river), @asks_same(old self)
 
   var listed = [Index(0); batch_size], count = 0
   for i in 0..@count {
@@ -297,6 +297,12 @@ inline fn list_stops(
 
 simd fn Batch.print(self, edit answers: Answers, river: River, block: Block, lines: [Int]) {
   proved require @is_located(river), @is_searched(river), @is_summarized(river), @is_planned(river)
+  claim before report.add_summary(_, _, from, to, _) {
+    any i in 0..@count { @landings[i] == [from, to] }
+  }
+
+  claim before report.add_listed_plan(_, _, from, to, _, _, most) { @asks_for(from, to, most) }
+  claim before Answers.add_plan(_, _, from, to, _, most) { @asks_for(from, to, most) }
 
   var prefetched = 0
   for i in -lead..@count {

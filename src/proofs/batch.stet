@@ -1,6 +1,15 @@
 // What each step of a batch has done, which the next one relies on.
 part of answers
 
+// Once the lines have been read, no step changes their landings or their limits.
+spec fn Batch.asks_same(self, earlier: Batch) -> Bool {
+  @count == earlier.count and @landings == earlier.landings and @limits == earlier.limits
+}
+
+spec fn Batch.asks_for(self, start: LandingId, finish: LandingId, limit: Length) -> Bool {
+  any i in 0..@count { @landings[i] == [start, finish] and @limits[i] == limit }
+}
+
 spec fn are_located(
   river: River,
   landings: [[LandingId; 2]],
