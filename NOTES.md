@@ -3,6 +3,8 @@
 ## Open questions
 - **Which is harder, a rapid or a portage?** The spec doesn't say. Here any portage is harder than a rapid of class I to III, and easier than one of class IV to VI, so that a short carry never hides dangerous water.
 - **What does the party's limit measure?** Here it's distance in a day. A kilometer counts the same upstream, downstream or carried.
+- **Should a map have to end with a line such as `end`?** Here it needn't, so one that's cut short can pass for a whole one, and lose campsites or its last reach's rapid without warning. An end line would catch that, but every existing map would need one.
+- **Should `trips` answer a last line that has no line break?** Here it does, so a line that's cut short after its two names gets a summary and no plan. Refusing it would also refuse files from editors that leave the last break out.
 
 ## Rules that must always hold
 1. A trip's totals are what I'd get by walking every reach between its two landings.

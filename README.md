@@ -68,7 +68,7 @@ The proofs start from the map as it has been read and cut into heavy paths, and 
 - **Days.** Each day goes forward, and is no longer than the limit. It ends at a campsite on the trip, at its true distance, or else it's the last, and ends at the finish. No other plan along the route has fewer days.
 - **Refusals.** A plan is refused only if there's no way along the route to keep to the limit. The refusal names every stretch between neighboring stops that's too long, in order, and no other.
 
-The last two hold for both ways of planning, and so whichever is chosen. A trip's stops are only listed if its distances fit in 32 bits.
+The last two hold for both ways of planning, and for the limit that was read from the command or the line.
 
 ## What's checked as it runs
 Cutting the system into heavy paths isn't proved. So before a map answers any trip, `src/soundness.stet` checks what the proofs need, and the program panics if that fails: the paths cover the positions in order and each joins an earlier one, each landing has its own position, every reach has a length, and none has two rapids or two portages. That doesn't show that it's the system that the file describes.
@@ -76,6 +76,6 @@ Cutting the system into heavy paths isn't proved. So before a map answers any tr
 ## What's only tested
 - **Reading.** That a map's lines become the right reaches, directions, campsites and obstacles, that a bad map is refused, and that a trip's line becomes the right landings and limit. These are compared with a plain version of the whole program (`src/plain.tests`), on generated maps and trips, small and large, with usual and unusual spellings.
 - **Cutting.** That the heavy paths join the landings as the map does, and that the way from a landing to the root is on at most log₂ n + 1 of them. Summaries, hardest obstacles and stops are also compared with a model that walks every reach, on generated systems of five shapes.
-- **Printing.** That numbers and names are spelled rightly and put on the right lines, that no answer, day or stretch is left out, the exit code, and all of `paths`. These are compared with the plain version too, including on both sides of 1,000 campsites and of 2^32 m.
-- A map that's rewritten while it's being read is read again, and its two versions aren't mixed. The test changes it before each file operation in turn, on a simulated disk.
+- **Printing.** That numbers and names are spelled rightly and put on the right lines, that no answer, day or stretch is left out, that `trips` gives each line its own answer, the exit code, and all of `paths`. These are compared with the plain version too, including on both sides of 1,000 campsites and of 2^32 m.
+- A map that's rewritten or added to while it's being read is read again, and its versions aren't mixed. The tests change it before each file operation in turn, on a simulated disk. A map that was already cut short can't be told from a whole one, so save a map under another name and then rename it.
 - The built program gives the right answers, in order, on systems of a million landings (`test/large.sh`).
