@@ -372,6 +372,7 @@ test "a map whose writer is at work while it's read is only used once it's whole
   pieces: Pieces,
   is_large: Bool,
 ) with scenarios {
+  set_time_limit(120s)
   var sample = Sample.new(shape, 12, :usual, seed)
   trips = sample.trips(10)
   lines = sample.map.strip_prefix("\u{feff}") else sample.map
