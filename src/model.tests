@@ -78,6 +78,26 @@ pub fn System.walk(self, start: Int, finish: Int) -> List<Step> {
 
 pub fn System.meters(self, step: Step) -> Int { @reaches[step.reach].meters }
 
+// Returns the hours that the steps take, as a numerator and a denominator. The speeds are in
+// hundreds of meters an hour.
+pub fn System.hours(
+  self,
+  steps: [Step],
+  downstream: Int,
+  upstream: Int,
+  carrying: Int,
+) -> (Int, Int) {
+  denominator = 100 * downstream * upstream * carrying
+  numerator = steps.sum(step => {
+    carried = @reaches[step.reach].carried else 0
+    speed = if step.is_downstream { downstream } else { upstream }
+    carried * denominator / (100 * carrying)
+      + (@meters(step) - carried) * denominator / (100 * speed)
+  })
+
+  (numerator, denominator)
+}
+
 pub type Hardest = rapid(reach: Int, class: Int) | portage(reach: Int, meters: Int)
 
 // The worst rapid if it's class IV or more, or else the longest portage, or else the worst rapid.

@@ -22,13 +22,14 @@ pub fn River.new(take map: Survey) -> River {
   marks = pack_marks(chart, marked, backward)
   var placed_names = names
   placed_names.set_values(positions)
-  ((graded, grades, listed_grades), (packed_campsites, carries)) = parallel.both_complete(
-    () => pack_grades(chart, obstacles, obstacle_positions, marks),
-    () => (
-      pack_campsites(chart, campsites, positions, marks, depths),
-      pack_portages(chart, obstacles, obstacle_positions, marks),
-    ),
-  )
+  ((graded, grades, listed_grades), (packed_campsites, (carries, backward_carried))) =
+    parallel.both_complete(
+      () => pack_grades(chart, obstacles, obstacle_positions, marks),
+      () => (
+        pack_campsites(chart, campsites, positions, marks, depths),
+        pack_portages(chart, obstacles, obstacle_positions, marks),
+      ),
+    )
 
   _ = take positions
   backward_meters = pack_backward(chart, backward, marks)
@@ -43,6 +44,7 @@ pub fn River.new(take map: Survey) -> River {
     depths,
     paths: [],
     carried_meters: carries,
+    backward_carried,
     backward_meters,
     grades: BlockMax.new(grades),
   }
@@ -167,17 +169,19 @@ simd fn pack_grades(
   (graded, grades, proof_only(listed))
 }
 
+// Returns the sums of all portages, and of those on backward reaches.
 simd fn pack_portages(
   chart: ProofOnly<Chart>,
   obstacles: Obstacles,
   found: [Position],
   marks: BitVectors,
-) -> RunningSum {
+) -> (RunningSum, RunningSum) {
   proved require chart.is_sound(), identical(obstacles, chart.obstacles)
   proved require are_found(chart, found), are_marks(chart, marks)
-  claim are_sums(chart, :portages, :carried, result)
+  claim are_sums(chart, :portages, :carried, result.0)
 
   var lengths = List.filled(obstacles.items.count(item => not item.is_rapid()), u32(0))
+  var backward = List.filled(lengths.size, u32(0))
   for index, item in obstacles.items {
     invariant every reach in 0..chart.size() {
       if chart.obstacle_at(reach, false) is some(k) and k < index {
@@ -189,11 +193,13 @@ simd fn pack_portages(
     proof chart.obstacle_is_found(index)
     if obstacles.of_kind(item.kind) is :portage(length) {
       proof chart.slot_is_own(:portages, found[index])
-      lengths[rank(chart, marks, portage_bits, found[index]) - 1] = length
+      slot = rank(chart, marks, portage_bits, found[index]) - 1
+      lengths[slot] = length
+      backward[slot] = if marks.get(backward_bits, found[index]) { length } else { 0 }
     }
   }
 
-  RunningSum.of(lengths)
+  (RunningSum.of(lengths), RunningSum.of(backward))
 }
 
 fn pack_backward(
@@ -385,6 +391,7 @@ simd fn River.add_paths(edit self, paths: [HeavyPath]) {
     first_campsite: 0,
     junction_campsite_end: 0,
     skipped: Totals { reaches: 0, rapids: 0, portages: 0, campsites: 0, carried: 0, backward: 0 },
+    skipped_backward_carried: 0,
   })
 
   for done, path in paths[1..] {
@@ -395,6 +402,8 @@ simd fn River.add_paths(edit self, paths: [HeavyPath]) {
       first_campsite: before.campsites,
       junction_campsite_end: @campsite_end(path.junction, true),
       skipped: before.minus(@totals_to_root(path.junction)),
+      skipped_backward_carried: @running_backward_carried(path.head - 1)
+        - @backward_carried_to_root(path.junction),
     }
 
     @paths.push(entry)

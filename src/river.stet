@@ -11,6 +11,7 @@ import ./heavy_paths { HeavyPath, HeavyPaths, Node, Position }
 import ./memory
 import ./names { Names }
 import ./obstacle { Grade, Graded, Obstacles }
+import ./paces { Pace, Ticks }
 import ./running_sum { RunningSum }
 import ./soundness
 import ./stops { Campsites, Leg, Stops }
@@ -37,6 +38,7 @@ pub type River {
   paths: List<PathEntry>,
   pub readonly campsites: Campsites,
   carried_meters: RunningSum,
+  backward_carried: RunningSum,  // This has a 0 for each portage whose reach isn't backward.
   backward_meters: RunningSum,
   grades: BlockMax,
 
@@ -87,8 +89,8 @@ data PathEntry {
   junction: Place,
   first_campsite: u32,
   junction_campsite_end: u32,
-  skipped: Totals,  // These are before its head, but not on its way to the root.
-  unused: [u32; 3] = [0; 3],
+  skipped: Totals,                // These are before its head, but not on its way to the root.
+  skipped_backward_carried: Int,  // This isn't among the totals, since only a time needs it.
 }
 
 // The search for where the ways from two positions to the root join (their lowest common ancestor).
@@ -186,6 +188,14 @@ inline fn River.totals_to_root(self, position: Position) -> Totals {
   }
 
   @running_totals(position).minus(@paths[@path_at(position)].skipped)
+}
+
+inline fn River.running_backward_carried(self, position: Position) -> Int {
+  @backward_carried.before(@rank(portage_bits, position))
+}
+
+inline fn River.backward_carried_to_root(self, position: Position) -> Int {
+  @running_backward_carried(position) - @paths[@path_at(position)].skipped_backward_carried
 }
 
 // The walk between a search's ends has the trip's meeting, and the rest of its obstacles.
@@ -344,6 +354,32 @@ pub inline fn River.summary(self, start: Position, finish: Position, search: Sea
     campsites,
     hardest: max(search.hardest, @grades.between(@obstacle_end(meeting), @obstacle_end(farther))),
   }
+}
+
+// How many meters of a walk are covered in each way. The first two leave out what's carried.
+data Effort { downstream: Int, upstream: Int, carried: Int }
+
+inline fn River.effort_to_root(self, position: Position) -> Effort {
+  totals = @totals_to_root(position)
+  upstream = totals.backward - @backward_carried_to_root(position)
+  Effort {
+    downstream: @depth(position) - totals.carried - upstream,
+    upstream,
+    carried: totals.carried,
+  }
+}
+
+// How long the trip between two positions takes.
+pub fn River.time(self, start: Position, finish: Position, pace: Pace) -> Ticks {
+  // As in a summary, the second half of the trip is the finish's way to the meeting, run backward.
+  (first, second) = (@effort_to_root(start), @effort_to_root(finish))
+  shared = @effort_to_root(@search(start, finish).meeting())
+  downstream = first.downstream - shared.downstream + (second.upstream - shared.upstream)
+  upstream = first.upstream - shared.upstream + (second.downstream - shared.downstream)
+  carried = first.carried - shared.carried + (second.carried - shared.carried)
+  pace.time(:downstream, downstream)
+    + pace.time(:upstream, upstream)
+    + pace.time(:carrying, carried)
 }
 
 // These send for memory that a search or a summary will read. Each reads what the one before it

@@ -81,3 +81,32 @@ test "a trip's stops are the ones that walking it passes" (shape: Shape, size: u
       == system.stops(start, finish).map(((landing, meters)) => (river.landing(landing), meters))
   })
 }
+
+fn River.trip_time(self, start: Int, finish: Int, pace: Pace) -> Ticks {
+  @time(@position(@landing(start)), @position(@landing(finish)), pace)
+}
+
+test "a time is exactly what walking every reach gives, and the same back with swapped speeds" (
+  shape: Shape,
+  size: u8,
+  seed: Int,
+  pace: Pace,
+) {
+  system = model.generate(shape, Int(size) + 1, seed)
+  swapped = Pace { ..pace, downstream: pace.upstream, upstream: pace.downstream }
+  each_trip(system, (river, start, finish) => {
+    (numerator, denominator) =
+      system.hours(system.walk(start, finish), pace.downstream, pace.upstream, pace.carrying)
+    time = river.trip_time(start, finish, pace)
+    expect time * denominator == i128(numerator) * 60 * pace.ticks_per_minute()
+    expect river.trip_time(finish, start, swapped) == time
+  })
+}
+
+test "a time can be more ticks than an Int holds" {
+  var map = ""
+  for n in 0..10_000 { map.add("L{n} > L{n + 1}, 4294967 km\n") }
+  pace = Pace { downstream: 1, upstream: 300, carrying: 300 }
+  time = River.new(survey.parse(map)).trip_time(0, 10_000, pace)
+  expect time > Int.max_value() and pace.minutes(time) == 10_000 * 42_949_670 * 60
+}
