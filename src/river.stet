@@ -14,7 +14,7 @@ import ./obstacle { Grade, Graded, Obstacles }
 import ./paces { Pace, Ticks }
 import ./running_sum { RunningSum }
 import ./soundness
-import ./stops { Campsites, Leg, Stops }
+import ./stops { Campsites, Leg, Stops, TimedStop }
 import ./survey { LandingId, Survey }
 
 // What each of a river's bit vectors marks. A backward reach flows away from the root.
@@ -465,6 +465,17 @@ pub fn River.stops(self, start: LandingId, finish: LandingId, meeting: Position)
   var legs = List<Leg>()
   @add_legs(edit legs, from, to, meeting)
   Stops.new(@campsites, start, finish, meters, legs)
+}
+
+// Evening out the days goes over a trip's stops many times, so this lists them.
+pub fn River.timed_stops(self, start: LandingId, finish: LandingId, pace: Pace) -> List<TimedStop> {
+  from = @position(start)
+  found = @stops(start, finish, @search(from, @position(finish)).meeting())
+  List.filled_by(found.last() + 1, number => {
+    stop = found.get(number)
+    time = @time(from, @position(stop.landing), pace)
+    TimedStop { landing: stop.landing, meters: stop.meters, time }
+  })
 }
 
 // The legs pass just the campsites that the walk does, in order and at their true distances.

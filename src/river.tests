@@ -110,3 +110,23 @@ test "a time can be more ticks than an Int holds" {
   time = River.new(survey.parse(map)).trip_time(0, 10_000, pace)
   expect time > Int.max_value() and pace.minutes(time) == 10_000 * 42_949_670 * 60
 }
+
+test "the time between two stops is that of the trip between them" (
+  shape: Shape,
+  size: u8,
+  seed: Int,
+  pace: Pace,
+) {
+  system = model.generate(shape, Int(size) + 1, seed)
+  each_trip(system, (river, start, finish) => {
+    walked = system.stops(start, finish)
+    found = river.timed_stops(river.landing(start), river.landing(finish), pace)
+    expect found.map(stop => (stop.landing, stop.meters))
+      == walked.map(((landing, meters)) => (river.landing(landing), meters))
+    expect found[0].time == 0
+    for i in 1..found.size {
+      expect found[i].time - found[i - 1].time
+        == river.trip_time(walked[i - 1].0, walked[i].0, pace)
+    }
+  })
+}

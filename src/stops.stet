@@ -1,7 +1,8 @@
 // The places where a day of a trip can begin or end: its start, each campsite on the way, and its
-// finish. They're numbered in that order, but never listed. A trip keeps only a range of the
-// river's campsites for each heavy path that it's on.
+// finish. They're numbered in that order. A Stops doesn't list them, but keeps only a range of the
+// river's campsites for each heavy path that the trip is on.
 import ./chart { Waypoint, from_end_to_end }
+import ./paces { Ticks }
 import ./survey { LandingId }
 
 // A landing in the low half, and a distance in meters in the high half. It's a plain number so that
@@ -38,6 +39,9 @@ pub spec fn Campsites.landing(self, index: Int) -> Int { landing_of(@marks.get(i
 pub data Stop { number: Size, landing: LandingId, meters: Int }
 
 pub spec fn Stop.waypoint(self) -> Waypoint { Waypoint { landing: @landing, meters: @meters } }
+
+// A stop with how far it is from the trip's start, and how long it takes to get there.
+pub data TimedStop { landing: LandingId, meters: Int, time: Ticks }
 
 // The campsites from `first` up to but not including `end`, which a trip passes on one heavy path.
 // On the way to the root, one is `base` less its depth from the start, and otherwise `base` plus
