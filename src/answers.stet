@@ -6,8 +6,10 @@ import ./blocks { Block, bytes_where }
 import ./chart { Waypoint }
 import ./days
 import ./distance { Length }
+import ./even_days
 import ./heavy_paths { Position }
 import ./names { Name, ShortSize }
+import ./paces { Pacing }
 import ./plans { is_plan }
 import ./printing { Sheet }
 import ./question { Question }
@@ -35,9 +37,12 @@ const enough_text = 4 << 20
 
 pub fn to_question(river: River, asked: Question) -> Answers {
   // What's printed is for the very trip and limit that were asked about.
-  claim before report.add_summary(_, _, from, to, _) { from == asked.start and to == asked.finish }
+  claim before report.add_summary(_, _, from, to, _, _) {
+    from == asked.start and to == asked.finish
+  }
+
   claim before Answers.add_plan(_, _, from, to, _, most) {
-    from == asked.start and to == asked.finish and asked.limit == most
+    from == asked.start and to == asked.finish and asked.terms == :unpaced(most)
   }
 
   (start, finish) = (river.position(asked.start), river.position(asked.finish))
@@ -45,9 +50,14 @@ pub fn to_question(river: River, asked: Question) -> Answers {
   proof rivers.search_is_right(river, search, start, finish)
   var answers = Answers {}
   summary = river.summary(start, finish, search)
-  report.add_summary(edit answers.sheet, river, asked.start, asked.finish, summary)
-  if asked.limit is some(limit) {
-    answers.add_plan(river, asked.start, asked.finish, search.meeting(), limit)
+  match asked.terms {
+    :unpaced(most) => {
+      report.add_summary(edit answers.sheet, river, asked.start, asked.finish, summary)
+      if most is some(limit) {
+        answers.add_plan(river, asked.start, asked.finish, search.meeting(), limit)
+      }
+    }
+    :paced(pacing) => answers.add_paced(river, asked.start, asked.finish, summary, pacing)
   }
 
   answers
@@ -84,5 +94,24 @@ fn Answers.add_plan(
   proof chart.stops_are_in_order(river.chart, start, finish)
   plan = days.plan(found, limit)
   report.add_plan(edit @sheet, river, start, finish, plan, limit)
+  if plan is :too_far(_) { @has_too_far = true }
+}
+
+// Adds a summary with its time, and then even days if there's a limit.
+fn Answers.add_paced(
+  edit self,
+  river: River,
+  start: LandingId,
+  finish: LandingId,
+  summary: Summary,
+  pacing: Pacing,
+) {
+  pace = pacing.pace
+  time = river.time(river.position(start), river.position(finish), pace)
+  report.add_summary(edit @sheet, river, start, finish, summary, (pace, time))
+  limit = pacing.limit else return
+  found = river.timed_stops(start, finish, pace)
+  plan = even_days.plan(found, pace, limit)
+  report.add_even_plan(edit @sheet, river, found, plan, pace, limit)
   if plan is :too_far(_) { @has_too_far = true }
 }

@@ -133,7 +133,7 @@ fn Batch.read_unusual(edit self, i: Int, river: River, line: [u8]) {
   asked = (question.parse(river.names, line) catch _ { none }) else return
   @kinds[i] = :unusual
   @landings[i] = [asked.start, asked.finish]
-  @limits[i] = asked.limit else 0
+  if asked.terms is :unpaced(limit) { @limits[i] = limit else 0 }
 }
 
 // Each round takes every search that isn't done one path further.
@@ -297,7 +297,7 @@ inline fn list_stops(
 
 simd fn Batch.print(self, edit answers: Answers, river: River, block: Block, lines: [Int]) {
   proved require @is_located(river), @is_searched(river), @is_summarized(river), @is_planned(river)
-  claim before report.add_summary(_, _, from, to, _) {
+  claim before report.add_summary(_, _, from, to, _, _) {
     any i in 0..@count { @landings[i] == [from, to] }
   }
 

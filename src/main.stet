@@ -8,7 +8,7 @@ import ./answers { Answers }
 import ./blocks
 import ./map_lines
 import ./printing { Sheet }
-import ./question { BadInput, Question }
+import ./question { BadInput, Question, Terms }
 import ./report
 import ./river { River }
 import ./survey { Survey, Surveyor }
@@ -20,11 +20,14 @@ type Command =
   | paths(map: cli.File)  // list the system's heavy paths
 
 data Party {
-  day: Text?,  // divide the trip into days of at most this length, such as 25km
+  // divide the trip into days of at most this length or time: 25km, 6.5h, 390min or 6h30min
+  day: Text?,
+  // give times and even days, at these km/h downstream, upstream and carrying: 6/2.5/1
+  pace: Text?,
 }
 
 Command is cli.Cli
-Party is cli.Cli { day as "-d --day LENGTH" }
+Party is cli.Cli { day as "-d --day LIMIT", pace as "--pace DOWN/UP/CARRY" }
 
 const exit_too_far: u8 = 1
 const exit_bad_input: u8 = 2
@@ -158,10 +161,10 @@ fn answer_input(river: River) -> u8 {
 fn run(command: Command) -> u8 {
   match command {
     :trip(file, from, to, party) => {
-      limit = question.parse_limit(party.day)
+      terms = Terms(question.parse_limit(party.day), question.parse_pace(party.pace))
       river = River.new(read_map(file.path()))
       var progress = Progress {}
-      progress.print(answers.to_question(river, Question.new(river.names, from, to, limit)))
+      progress.print(answers.to_question(river, Question.new(river.names, from, to, terms)))
       progress.exit_code
     }
     :trips(file) => answer_input(River.new(read_map(file.path())))

@@ -7,6 +7,7 @@ import ./model { Shape }
 import ./plain
 import ./samples { Sample, Scale }
 import ./distance
+import ./paces
 
 const heron: [u8] = embed "../maps/heron.txt"
 
@@ -105,8 +106,55 @@ test "a limit needs a unit, and has to be more than nothing" with scenarios {
   with_tool(() => {
     for limit in ["25", "0km"] {
       expect run_command("trip heron Harbor 'Old Mill' --day {limit}")
-        == refused("the day's limit: {distance.length_hint}")
+        == refused("the day's limit: {distance.length_hint}, or {paces.time_hint}")
     }
+  })
+}
+
+test "with a pace, the summary and each day have a time" with scenarios {
+  with_tool(() => {
+    expect run_command("trip heron 'Loon Lake' 'Otter Pond' --day 8h --pace 6/2.5/1") == printed("""
+      Loon Lake to Otter Pond
+        distance    47.5 km
+        downstream  27.7 km
+        upstream    19.8 km
+        reaches     6
+        campsites   4
+        rapids      4
+        portages    2
+        carried     0.42 km
+        time        12 h 49 min
+        hardest     0.3 km portage between Cedar Bend and Slate Ledge
+        day 1       27.7 km to The Forks, 4 h 43 min
+        day 2       13.5 km to Cedar Bend, 5 h 35 min
+        day 3       6.3 km to Otter Pond, 2 h 32 min
+      """)
+  })
+}
+
+test "with a pace, a refusal gives the time of each stretch" with scenarios {
+  with_tool(() => {
+    expect plan_of("'Loon Lake' 'Otter Pond' --day 150min --pace 6/2.5/1")
+      == (
+        1,
+        [
+          "  hardest     0.3 km portage between Cedar Bend and Slate Ledge",
+          "  no plan     the campsites are too far apart for 2 h 30 min a day",
+          "  too far     13.5 km from The Forks to Cedar Bend, 5 h 35 min",
+          "  too far     6.3 km from Cedar Bend to Otter Pond, 2 h 32 min",
+        ],
+      )
+  })
+}
+
+test "a bad pace, a bad time or a time with no pace is refused" with scenarios {
+  with_tool(() => {
+    expect run_command("trip heron Harbor Harbor --pace 6/2.5")
+      == refused("the pace: {paces.pace_hint}")
+    expect run_command("trip heron Harbor Harbor --day 24h1min --pace 6/2.5/1")
+      == refused("the day's limit: {distance.length_hint}, or {paces.time_hint}")
+    expect run_command("trip heron Harbor Harbor --day 6h")
+      == refused("a limit in time needs a pace: {paces.pace_hint}")
   })
 }
 

@@ -18,6 +18,8 @@ pub type DayMinutes = Int where 1 <= it <= 24 * 60
 // The most that a party will do in a day.
 pub type Limit = length(Length) | time(DayMinutes)
 
+pub data Pacing { pace: Pace, limit: Limit? }
+
 pub const pace_hint = "expected three speeds in km/h, downstream/upstream/carrying, "
   + "such as 6/2.5/1, each from 0.1 to 30 with one decimal at most"
 

@@ -19,6 +19,8 @@ pub type Chart {
 
 const length_hint = "expected a length such as 6.5 km or 400 m, from 1 m to 4294967 km"
 
+const time_hint = "a time such as 6h, 6.5h, 390min or 6h30min, in whole minutes from 1 min to 24 h"
+
 fn refuse(take message: Text) -> Refusal { Refusal { message } }
 
 pub fn parse_length(text: Str) -> Int? {
@@ -217,7 +219,8 @@ fn Chart.answer(self, edit output: Output, line: [u8]) {
   (to, day) = rest.cut(',')
   var limit: Int? = none
   if day is some(length) {
-    limit = parse_length(length.trim()) else fail refuse("the day's limit: {length_hint}")
+    limit =
+      parse_length(length.trim()) else fail refuse("the day's limit: {length_hint}, or {time_hint}")
   }
 
   start = @find(from.trim())

@@ -3,7 +3,7 @@
 import ./distance
 import ./names { NameList }
 
-// The most bytes that a number or a distance takes, with what's left over.
+// The most bytes that a number, a distance or a time takes, with what's left over.
 pub const number_room = 32
 
 // Text that's followed by spare bytes, so that it can be written with no test of its capacity.
@@ -102,6 +102,22 @@ pub inline fn put_distance(edit out: [u8], edit at: Int, meters: Int) {
   ending = endings[meters % 1000]
   out.store_le64(at, ending)
   at += Int((ending >> 56) % 8)
+}
+
+// Puts a time such as "4 h 43 min", "31 h", "45 min" or "0 min".
+pub fn put_minutes(edit out: [u8], edit at: Int, minutes: i128) {
+  require minutes >= 0
+
+  (hours, rest) = (Int(minutes / 60), Int(minutes % 60))
+  if hours > 0 {
+    put_number(edit out, edit at, hours)
+    put(edit out, edit at, " h")
+    if rest == 0 { return }
+    put(edit out, edit at, " ")
+  }
+
+  put_number(edit out, edit at, rest)
+  put(edit out, edit at, " min")
 }
 
 pub inline fn put_name(edit out: [u8], edit at: Int, list: NameList, id: u32) {

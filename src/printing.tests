@@ -36,3 +36,22 @@ test "a name of any size is printed whole" {
 
   expect sheet.text().utf8_lossy() == expected
 }
+
+fn minutes_text(minutes: i128) -> Text {
+  var out = [u8(0); number_room], at = 0
+  put_minutes(edit out, edit at, minutes)
+  out[..at].utf8_lossy()
+}
+
+test minutes_text {
+  0       => "0 min"
+  45      => "45 min"
+  60      => "1 h"
+  283     => "4 h 43 min"
+  1860    => "31 h"
+  600_001 => "10000 h 1 min"
+}
+
+test "the longest time of all fits in its room" {
+  expect minutes_text(i128(Int.max_value()) * 6) == "922337203685477580 h 42 min"
+}

@@ -1,13 +1,15 @@
 // Words the answers. Each function adds whole lines to a sheet.
 import ./days { Plan }
 import ./distance { Length }
+import ./even_days { EvenPlan }
 import ./heavy_paths { HeavyPaths }
 import ./names { NameList }
+import ./paces { Limit, Pace, Ticks }
 import ./plans { is_plan }
 import ./printing { Sheet, name_room, number_room }
-import ./printing { put, put_distance, put_name, put_number, put_padded_number }
+import ./printing { put, put_distance, put_minutes, put_name, put_number, put_padded_number }
 import ./river { River, Summary }
-import ./stops { Mark, landing_of, meters_of, waypoints_of }
+import ./stops { Mark, TimedStop, landing_of, meters_of, waypoints_of }
 import ./survey { LandingId }
 
 // No line has more than this many bytes besides its names and numbers.
@@ -19,6 +21,7 @@ pub inline fn add_summary(
   start: LandingId,
   finish: LandingId,
   summary: Summary,
+  timing: (Pace, Ticks)? = none,
 ) {
   proved require river.is_summary(
     river.chart.position(start),
@@ -27,12 +30,18 @@ pub inline fn add_summary(
   )
 
   names = river.names.list
-  sheet.add(2 * words_room + totals_room + 4 * name_room(names), (edit out) => {
+  sheet.add(3 * words_room + totals_room + number_room + 4 * name_room(names), (edit out) => {
     var at = 0
     put_name(edit out, edit at, names, start)
     put(edit out, edit at, " to ")
     put_name(edit out, edit at, names, finish)
     at += put_totals(edit out[at..at + totals_room], summary)
+    if timing is some((pace, time)) {
+      put(edit out, edit at, "\n  time        ")
+      put_minutes(edit out, edit at, pace.minutes(time))
+    }
+
+    put(edit out, edit at, "\n  hardest     ")
     if summary.hardest == 0 {
       put(edit out, edit at, "none")
     } else {
@@ -71,7 +80,6 @@ inline fn put_totals(edit out: [u8], summary: Summary) -> Int {
   put_number(edit out, edit at, summary.portages)
   put(edit out, edit at, "\n  carried     ")
   put_distance(edit out, edit at, summary.carried)
-  put(edit out, edit at, "\n  hardest     ")
   at
 }
 
@@ -92,7 +100,7 @@ pub fn add_plan(
       add_day(edit sheet, names, index + 1, day.meters(), day.to.landing, limit)
     }
     :too_far(gaps) => {
-      add_refusal(edit sheet, limit)
+      add_refusal(edit sheet, :length(limit))
       for gap in gaps {
         add_gap(edit sheet, names, gap.meters(), gap.from.landing, gap.to.landing, limit)
       }
@@ -124,7 +132,7 @@ pub inline fn add_listed_plan(
       here = meters_of(end)
     }
   } else {
-    add_refusal(edit sheet, limit)
+    add_refusal(edit sheet, :length(limit))
     for at in 1..chosen.size by 2 {
       (from, to) = (chosen[at - 1], chosen[at])
       add_gap(
@@ -139,6 +147,52 @@ pub inline fn add_listed_plan(
   }
 }
 
+pub fn add_even_plan(
+  edit sheet: Sheet,
+  river: River,
+  stops: [TimedStop],
+  plan: EvenPlan,
+  pace: Pace,
+  limit: Limit,
+) {
+  names = river.names.list
+  match plan {
+    :days(ends) => for number in 1..ends.size {
+      (from, to) = (stops[ends[number - 1]], stops[ends[number]])
+      add_timed(edit sheet, names, pace, to.time - from.time, (edit out, edit at) => {
+        put_day(edit out, edit at, names, number, to.meters - from.meters, to.landing)
+      })
+    }
+    :too_far(gaps) => {
+      add_refusal(edit sheet, limit)
+      for number in gaps {
+        (from, to) = (stops[number], stops[number + 1])
+        add_timed(edit sheet, names, pace, to.time - from.time, (edit out, edit at) => {
+          put_gap(edit out, edit at, names, to.meters - from.meters, from.landing, to.landing)
+        })
+      }
+    }
+  }
+}
+
+// Adds the line for a day or a gap, and ends it with its time.
+inline fn add_timed(
+  edit sheet: Sheet,
+  names: NameList,
+  pace: Pace,
+  time: Ticks,
+  put_words: fn(edit [u8], edit Int),
+) {
+  sheet.add(words_room + 3 * number_room + 2 * name_room(names), (edit out) => {
+    var at = 0
+    put_words(edit out, edit at)
+    put(edit out, edit at, ", ")
+    put_minutes(edit out, edit at, pace.minutes(time))
+    put(edit out, edit at, "\n")
+    at
+  })
+}
+
 inline fn add_day(
   edit sheet: Sheet,
   names: NameList,
@@ -151,21 +205,36 @@ inline fn add_day(
 
   sheet.add(words_room + 2 * number_room + name_room(names), (edit out) => {
     var at = 0
-    put(edit out, edit at, "  day ")
-    put_padded_number(edit out, edit at, number)
-    put_distance(edit out, edit at, meters)
-    put(edit out, edit at, " to ")
-    put_name(edit out, edit at, names, to)
+    put_day(edit out, edit at, names, number, meters, to)
     put(edit out, edit at, "\n")
     at
   })
 }
 
-inline fn add_refusal(edit sheet: Sheet, limit: Length) {
+inline fn put_day(
+  edit out: [u8],
+  edit at: Int,
+  names: NameList,
+  number: Int,
+  meters: Int,
+  to: LandingId,
+) {
+  put(edit out, edit at, "  day ")
+  put_padded_number(edit out, edit at, number)
+  put_distance(edit out, edit at, meters)
+  put(edit out, edit at, " to ")
+  put_name(edit out, edit at, names, to)
+}
+
+inline fn add_refusal(edit sheet: Sheet, limit: Limit) {
   sheet.add(words_room + number_room, (edit out) => {
     var at = 0
     put(edit out, edit at, "  no plan     the campsites are too far apart for ")
-    put_distance(edit out, edit at, limit)
+    match limit {
+      :length(meters) => put_distance(edit out, edit at, meters)
+      :time(minutes) => put_minutes(edit out, edit at, minutes)
+    }
+
     put(edit out, edit at, " a day\n")
     at
   })
@@ -183,15 +252,26 @@ inline fn add_gap(
 
   sheet.add(words_room + number_room + 2 * name_room(names), (edit out) => {
     var at = 0
-    put(edit out, edit at, "  too far     ")
-    put_distance(edit out, edit at, meters)
-    put(edit out, edit at, " from ")
-    put_name(edit out, edit at, names, from)
-    put(edit out, edit at, " to ")
-    put_name(edit out, edit at, names, to)
+    put_gap(edit out, edit at, names, meters, from, to)
     put(edit out, edit at, "\n")
     at
   })
+}
+
+inline fn put_gap(
+  edit out: [u8],
+  edit at: Int,
+  names: NameList,
+  meters: Int,
+  from: LandingId,
+  to: LandingId,
+) {
+  put(edit out, edit at, "  too far     ")
+  put_distance(edit out, edit at, meters)
+  put(edit out, edit at, " from ")
+  put_name(edit out, edit at, names, from)
+  put(edit out, edit at, " to ")
+  put_name(edit out, edit at, names, to)
 }
 
 pub inline fn end_line(edit sheet: Sheet) {
