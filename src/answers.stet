@@ -9,7 +9,7 @@ import ./distance { Length }
 import ./even_days
 import ./heavy_paths { Position }
 import ./names { Name, ShortSize }
-import ./paces { Pacing }
+import ./paces { Pace, Pacing }
 import ./plans { is_plan }
 import ./printing { Sheet }
 import ./question { Question }
@@ -63,10 +63,17 @@ pub fn to_question(river: River, asked: Question) -> Answers {
   answers
 }
 
-// Answers a block's lines from `first_line` on, until it ends or there's plenty to print.
-pub fn to_lines(river: River, block: Block, first_line: Size, take sheet: Sheet) -> Answers {
+// Answers a block's lines from `first_line` on, until it ends or there's plenty to print. `pace` is
+// for the lines that have none of their own.
+pub fn to_lines(
+  river: River,
+  pace: Pace?,
+  block: Block,
+  first_line: Size,
+  take sheet: Sheet,
+) -> Answers {
   starts = block.line_starts()
-  var answers = Answers { sheet, has_more: true }, batch = Batch {}
+  var answers = Answers { sheet, has_more: true }, batch = Batch { default_pace: pace }
   while answers.has_more and answers.sheet.size < enough_text {
     lines = starts[first_line + answers.line_count..].first_items(batch_size + 1)
     batch.answer(edit answers, river, block, lines)

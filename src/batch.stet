@@ -14,9 +14,9 @@ const lead = 6
 type Index = u8 where it < batch_size
 type Count = Int where 0 <= it <= batch_size
 
-// A `usual` line has two short names that are on the map, and maybe a length, with no odd spacing.
-// One that's `skipped` is blank or bad, and goes through the steps as a trip from landing 0 to
-// itself.
+// A `usual` line has two short names that are on the map, and maybe a length, with no odd spacing
+// and no pace. One that's `skipped` is blank or bad, and goes through the steps as a trip from
+// landing 0 to itself.
 type LineKind = usual | unusual | skipped
 
 // A trip's range of the batch's `legs`, and then of `chosen`, which is empty if it isn't listed.
@@ -30,13 +30,15 @@ data ListedPlan {
 
 // Item i of each array is about line i, and in a pair the start comes before the finish.
 type Batch {
+  default_pace: Pace?,
   count: Count = 0,
   kinds: [LineKind; batch_size] = [:usual; batch_size],
   names: [[Name; 2]; batch_size] = [[Name.empty(); 2]; batch_size],
   hashes: [[u32; 2]; batch_size] = [[0; 2]; batch_size],
   landings: [[LandingId; 2]; batch_size] = [[0; 2]; batch_size],
   positions: [[Position; 2]; batch_size] = [[0; 2]; batch_size],
-  limits: [u32; batch_size] = [0; batch_size],  // This is 0 if the trip has none.
+  limits: [u32; batch_size] = [0; batch_size],  // This is 0 if the trip has none, or has a pace.
+  pacings: [Pacing?; batch_size] = [none; batch_size],
   searches: [Search; batch_size] = [Search.empty(); batch_size],
   summaries: [Summary; batch_size] = [Summary {}; batch_size],
   plans: [ListedPlan; batch_size] = [ListedPlan {}; batch_size],
@@ -67,6 +69,7 @@ simd fn Batch.read_lines(edit self, river: River, block: Block, lines: [Int]) {
     comma = commas.trailing_zeros()
     @kinds[i] = :unusual
     @limits[i] = 0
+    @pacings[i] = none
     if not comma < line_size < 100 or comma > names.max_short_size { continue }
 
     end = line_size - Int(window[line_size - 1] == '\r')
@@ -111,7 +114,7 @@ simd fn Batch.find_landings(edit self, river: River, block: Block, lines: [Int])
 
     is_found = river.names.list.items[@landings[i][0]].matches(@names[i][0])
       and river.names.list.items[@landings[i][1]].matches(@names[i][1])
-    if not is_found or @kinds[i] is :unusual {
+    if not is_found or @kinds[i] is :unusual or @default_pace is not none {
       @read_unusual(i, river, block.bytes[lines[i]..lines[i + 1] - 1])
     }
 
@@ -130,10 +133,13 @@ fn Batch.read_unusual(edit self, i: Int, river: River, line: [u8]) {
   @kinds[i] = :skipped
 
   // What's wrong with a bad line is worked out again when it's reported.
-  asked = (question.parse(river.names, line) catch _ { none }) else return
+  asked = (question.parse(river.names, line, @default_pace) catch _ { none }) else return
   @kinds[i] = :unusual
   @landings[i] = [asked.start, asked.finish]
-  if asked.terms is :unpaced(limit) { @limits[i] = limit else 0 }
+  match asked.terms {
+    :unpaced(limit) => @limits[i] = limit else 0
+    :paced(pacing) => @pacings[i] = pacing
+  }
 }
 
 // Each round takes every search that isn't done one path further.
@@ -319,7 +325,10 @@ simd fn Batch.print(self, edit answers: Answers, river: River, block: Block, lin
     if i < 0 { continue }
     if answers.sheet.size >= enough_text { return }
 
-    if @kinds[i] is not :skipped {
+    if @pacings[i] is some(pacing) {
+      answers.add_paced(river, @landings[i][0], @landings[i][1], @summaries[i], pacing)
+      report.end_line(edit answers.sheet)
+    } else if @kinds[i] is not :skipped {
       [start, finish] = @landings[i]
       report.add_summary(edit answers.sheet, river, start, finish, @summaries[i])
       plan = @plans[i]
@@ -342,7 +351,8 @@ simd fn Batch.print(self, edit answers: Answers, river: River, block: Block, lin
 
       report.end_line(edit answers.sheet)
     } else {
-      _ = question.parse(river.names, block.bytes[lines[i]..lines[i + 1] - 1]) catch e {
+      line = block.bytes[lines[i]..lines[i + 1] - 1]
+      _ = question.parse(river.names, line, @default_pace) catch e {
         at = answers.sheet.size
         answers.bad_lines.push(BadLine { line_index: answers.line_count, at, message: e.message })
       }

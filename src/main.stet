@@ -7,6 +7,7 @@ import tasks
 import ./answers { Answers }
 import ./blocks
 import ./map_lines
+import ./paces { Pace }
 import ./printing { Sheet }
 import ./question { BadInput, Question, Terms }
 import ./report
@@ -15,9 +16,12 @@ import ./survey { Survey, Surveyor }
 
 // Summarizes canoe trips between the landings of a river system.
 type Command =
-  | trip(map: cli.File, from: Text, to: Text, Party)  // summarize the trip between two landings
-  | trips(map: cli.File)  // answer each line of input: FROM, TO or FROM, TO, LENGTH
-  | paths(map: cli.File)  // list the system's heavy paths
+  // summarize the trip between two landings, with any --day and --pace
+  | trip(map: cli.File, from: Text, to: Text, Party)
+  // answer each line of input: FROM, TO[, LIMIT][, pace 6/2.5/1], with a LIMIT such as 25km or 6h
+  | trips(map: cli.File, Defaults)
+  // list the system's heavy paths
+  | paths(map: cli.File)
 
 data Party {
   // divide the trip into days of at most this length or time: 25km, 6.5h, 390min or 6h30min
@@ -26,7 +30,12 @@ data Party {
   pace: Text?,
 }
 
+data Defaults {
+  pace: Text?,  // the km/h downstream, upstream and carrying, for lines with no pace: 6/2.5/1
+}
+
 Command is cli.Cli
+Defaults is cli.Cli { pace as "--pace DOWN/UP/CARRY" }
 Party is cli.Cli { day as "-d --day LIMIT", pace as "--pace DOWN/UP/CARRY" }
 
 const exit_too_far: u8 = 1
@@ -133,14 +142,14 @@ fn SpareSheets.put(edit self, take sheet: Sheet) {
 }
 
 // Answers each line as it arrives, and carries on past a bad one. Returns the highest exit code.
-fn answer_input(river: River) -> u8 {
+fn answer_input(river: River, pace: Pace?) -> u8 {
   with Spares = SpareSheets {} {
     (final, _) = cores.fold_stream(
       blocks.Source.new(io.stdin()),
       blocks.Source.next,
       :in_order,
       Progress {},
-      (take block) => (answers.to_lines(river, block, 0, Spares.get()), block),
+      (take block) => (answers.to_lines(river, pace, block, 0, Spares.get()), block),
       (edit progress, take (first, block)) => {
         var answered = first, done = 0
         loop {
@@ -149,7 +158,7 @@ fn answer_input(river: River) -> u8 {
           has_more = answered.has_more
           Spares.put(take answered.sheet)
           if not has_more { break }
-          answered = answers.to_lines(river, block, done, Spares.get())
+          answered = answers.to_lines(river, pace, block, done, Spares.get())
         }
       },
     )
@@ -167,7 +176,10 @@ fn run(command: Command) -> u8 {
       progress.print(answers.to_question(river, Question.new(river.names, from, to, terms)))
       progress.exit_code
     }
-    :trips(file) => answer_input(River.new(read_map(file.path())))
+    :trips(file, defaults) => {
+      pace = question.parse_pace(defaults.pace)
+      answer_input(River.new(read_map(file.path())), pace)
+    }
     :paths(file) => {
       map = read_map(file.path())
       var sheet = Sheet.new()

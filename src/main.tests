@@ -188,6 +188,123 @@ test "trips answers each line as trip would, and carries on past a bad one" with
   })
 }
 
+// Returns the exit code of `trips`, and the lines of its answers that have a time, a day or a gap.
+fn timed_lines(map: [u8], options: Str, input: Str) -> (Int, Text) {
+  var found: (Int, Text) = (0, "")
+  scenarios.run(main, autostart: false, files: [("map", map)], () => {
+    result = run_command("trips map {options}", input: input)
+    lines = result.stdout.lines().filter(line => {
+      ["  time ", "  day ", "  no plan ", "  too far "].any(label => line.starts_with(label))
+    })
+
+    found = (result.exit_code, lines.map(line => line.trim()).join("\n"))
+  })
+
+  found
+}
+
+test "a line's own pace wins, for that line alone" with scenarios {
+  input = "Otter Pond, Loon Lake, pace 2.5/6/1\nOtter Pond, Loon Lake\nHarbor, Harbor, 6.5h\n"
+  expect timed_lines(heron, "--pace 6/2.5/1", input)
+    == (0, "time        12 h 49 min\ntime        14 h 43 min\ntime        0 min")
+}
+
+test "a limit in km gets even days only with a pace" with scenarios {
+  input = "Loon Lake, Otter Pond, 45 km, pace 6/2.5/1\nLoon Lake, Otter Pond, 45 km\n"
+  expected = """
+    time        12 h 49 min
+    day 1       27.7 km to The Forks, 4 h 43 min
+    day 2       19.8 km to Otter Pond, 8 h 6 min
+    day 1       41.2 km to Cedar Bend
+    day 2       6.3 km to Otter Pond
+    """
+
+  expect timed_lines(heron, "", input) == (0, expected)
+}
+
+test "a refusal names the limit as a time or a length, whichever it is" with scenarios {
+  input = "Loon Lake, Otter Pond, 2 h 30 min\nLoon Lake, Otter Pond, 12 km\n"
+  expected = """
+    time        12 h 49 min
+    no plan     the campsites are too far apart for 2 h 30 min a day
+    too far     13.5 km from The Forks to Cedar Bend, 5 h 35 min
+    too far     6.3 km from Cedar Bend to Otter Pond, 2 h 32 min
+    time        12 h 49 min
+    no plan     the campsites are too far apart for 12 km a day
+    too far     13.5 km from The Forks to Cedar Bend, 5 h 35 min
+    """
+
+  expect timed_lines(heron, "--pace 6/2.5/1", input) == (1, expected)
+}
+
+test "sevenths of an hour add up to exactly one, and a meter more is too far" with scenarios {
+  map = "A > B, 1 km\nB > C, 2 km\nC > D, 4 km\nD > E, 1 m\n"
+  expected = """
+    time        1 h
+    day 1       7 km to D, 1 h
+    time        1 h 1 min
+    no plan     the campsites are too far apart for 1 h a day
+    too far     7.001 km from A to E, 1 h 1 min
+    """
+
+  expect timed_lines(map, "--pace 7/3/1", "A, D, 60min\nA, E, 1h\n") == (1, expected)
+}
+
+test "of equally even plans, the one with the farthest nights is chosen" with scenarios {
+  var map = "A > B, 25 km\nB > C, 10 km\n"
+  for (upper, lower) in [("C", "D"), ("D", "E"), ("E", "F"), ("F", "G"), ("G", "H")] {
+    map.add("{upper} > {lower}, 5 km\n{upper}, camp\n")
+  }
+
+  expected = """
+    time        12 h
+    day 1       25 km to B, 5 h
+    day 2       25 km to F, 5 h
+    day 3       10 km to H, 2 h
+    time        7 h
+    day 1       20 km to E, 4 h
+    day 2       15 km to H, 3 h
+    """
+
+  expect timed_lines("{map}B, camp\n", "--pace 5/5/1", "A, H, 5.5 h\nB, H, 6 h\n") == (0, expected)
+}
+
+test "a bad pace or time is a bad line, but a bad --pace stops every answer" with scenarios {
+  map = "A > B, 4294967 km, portage 1 m\nC > B, 4294967 km\n"
+  input = """
+    A, C, pace 6/0/1
+    A, C, pace 6/2.55/1
+    A, C, pace 6/2.5
+    A, C, 24h1min, pace 6/2.5/1
+    A, C, 6.01h, pace 6/2.5/1
+    A, C, pace 29.9/0.1/29.3
+    A, C, 6h
+    A, C, pace 6/2.5/1, 6h
+    A, C, 6h, 6/2.5/1
+    A, C, , pace 6/2.5/1
+    """
+
+  bad_pace = "the pace: {paces.pace_hint}"
+  bad_limit = "the day's limit: {distance.length_hint}, or {paces.time_hint}"
+  bad_order = "expected the line to end with its pace, as in FROM, TO, 6h, pace 6/2.5/1"
+  expect timed_lines(map, "", input) == (2, "time        43093314 h 23 min")
+  scenarios.run(main, autostart: false, files: [("map", map.bytes)], () => {
+    expect run_command("trips map", input: input).stderr.lines() == [
+      "river: line 1: {bad_pace}",
+      "river: line 2: {bad_pace}",
+      "river: line 3: {bad_pace}",
+      "river: line 4: {bad_limit}",
+      "river: line 5: {bad_limit}",
+      "river: line 7: a limit in time needs a pace: {paces.pace_hint}",
+      "river: line 8: {bad_order}",
+      "river: line 9: {bad_order}",
+      "river: line 10: {bad_limit}",
+    ]
+
+    expect run_command("trips map --pace 6/2.5", input: input) == refused(bad_pace)
+  })
+}
+
 test "paths lists every reach once, with the way that it flows" with scenarios {
   with_tool(() => {
     expect run_command("paths heron") == printed("""

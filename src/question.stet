@@ -26,15 +26,35 @@ pub fn Question.new(landings: Names, from: Str, to: Str, terms: Terms) -> Questi
   Question { start: find_landing(landings, from), finish: find_landing(landings, to), terms }
 }
 
-// Returns none for a blank line.
-pub fn parse(landings: Names, line: [u8]) -> Question? {
+// Returns none for a blank line. `pace` is for a line that has none of its own.
+pub fn parse(landings: Names, line: [u8], pace: Pace?) -> Question? {
   if line.trim().is_empty() { return none }
 
   text = line.utf8() else fail BadInput { message: "the line isn't UTF-8" }
   (from, some(rest)) = text.cut(',')
     else fail BadInput { message: "expected FROM, TO or FROM, TO, LENGTH" }
-  (to, day) = rest.cut(',')
-  Question.new(landings, from.trim(), to.trim(), Terms.new(parse_limit(day), none))
+  (to, details) = rest.cut(',')
+  (day, speeds) = split_details(details)
+  terms = Terms(parse_limit(day), parse_pace(speeds) else pace)
+  Question.new(landings, from.trim(), to.trim(), terms)
+}
+
+// Splits what follows a line's names into its limit and its pace.
+fn split_details(details: Str?) -> (Str?, Str?) {
+  text = details else return (none, none)
+  (before, after) = text.cut_last(',')
+  if (after else before).trim().strip_prefix("pace") is some(speeds) {
+    return if after is none { (none, speeds) } else { (before, speeds) }
+  }
+
+  // A pace that's misplaced, or lacks its word, would otherwise be called a bad limit.
+  if text.contains("pace") or text.has('/') {
+    fail BadInput {
+      message: "expected the line to end with its pace, as in FROM, TO, 6h, pace 6/2.5/1",
+    }
+  }
+
+  (text, none)
 }
 
 pub fn parse_limit(day: Str?) -> Limit? {

@@ -29,6 +29,9 @@ expect_text out 'day 2       6.5 km to Lake'
 expect_exit 1 "$PROGRAM" trip map Sea Lake --day 5km
 expect_text out 'too far     6.5 km from Mill to Lake'
 
+expect_exit 0 "$PROGRAM" trip map Sea Lake --day 3h15min --pace 6/2/1
+expect_text out 'day 2       6.5 km to Lake, 3 h 15 min'
+
 # An answer has to arrive while the input is still open.
 mkfifo questions answers
 "$PROGRAM" trips map < questions > answers &
@@ -44,3 +47,7 @@ expect_text err 'no such file or folder'
 
 expect_exit 0 "$PROGRAM" --help
 expect_text out usage
+expect_text out 'pace 6/2.5/1'
+
+expect_exit 0 "$PROGRAM" trip --help
+expect_text out 6h30min
