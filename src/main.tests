@@ -340,15 +340,16 @@ test "a reader that goes away ends the tool with 141" with scenarios {
   })
 }
 
-fn expect_plain_answers(map: [u8], trips: [u8]) {
+fn expect_plain_answers(map: [u8], trips: [u8], pace: Str? = none) {
   scenarios.run(main, autostart: false, files: [("map", map)], () => {
     chart = plain.parse(map) catch e {
       expect run_command("trips map", input: trips) == refused("map: {e.message}")
       return
     }
 
-    expected = chart.trips(trips)
-    result = run_command("trips map", input: trips)
+    expected = chart.trips(trips, pace)
+    options = pace.map(speeds => "--pace '{speeds}'") else ""
+    result = run_command("trips map {options}", input: trips)
     expect result.stdout.lines() == expected.stdout.lines() and result.stdout == expected.stdout
     expect result.stderr == expected.stderr and result.exit_code == expected.exit_code
     expect run_command("paths map") == CommandResult { stdout: chart.paths() }
@@ -376,6 +377,19 @@ test "it prints what the plain version does, on generated maps" (
   var sample = Sample.new(shape, Int(size) + 1, scale, seed)
   trips = sample.trips(150)
   expect_plain_answers(sample.map, trips)
+}
+
+test "with paces, it prints what the plain version does" (
+  shape: Shape,
+  size: u8,
+  scale: Scale,
+  seed: Int,
+  has_default: Bool,
+) with scenarios {
+  var sample = Sample.new(shape, Int(size) + 1, scale, seed)
+  trips = sample.paced_trips(100)
+  pace = sample.pace()
+  expect_plain_answers(sample.map, trips, if has_default { pace } else { none })
 }
 
 test "lines are answered whole, even if they're longer than a read or cut by one" with scenarios {

@@ -21,6 +21,9 @@ const length_hint = "expected a length such as 6.5 km or 400 m, from 1 m to 4294
 
 const time_hint = "a time such as 6h, 6.5h, 390min or 6h30min, in whole minutes from 1 min to 24 h"
 
+const pace_hint = "expected three speeds in km/h, downstream/upstream/carrying, such as 6/2.5/1, "
+  + "each from 0.1 to 30 with one decimal at most"
+
 fn refuse(take message: Text) -> Refusal { Refusal { message } }
 
 pub fn parse_length(text: Str) -> Int? {
@@ -36,6 +39,56 @@ pub fn parse_length(text: Str) -> Int? {
 pub fn km(meters: Int) -> Text {
   "{Kilometers.units(meters).text().without_trailing_zeros()} km"
 }
+
+// The speeds are in meters an hour. Times are in parts of an hour, and `hour` is how many it has.
+data Pace { downstream: Int, upstream: Int, carrying: Int, hour: i128 }
+
+type Limit = meters(Int) | minutes(Int)
+
+// Returns the number times `scale`, if that's whole.
+fn parse_scaled(text: Str, scale: Int) -> Int? {
+  (whole, fraction) = text.cut('.')
+  decimals = fraction else "0"
+  unit = 10.pow(decimals.size)
+  scaled = ((try whole.parse_digits(10)) * unit + (try decimals.parse_digits(10))) * scale
+  if scaled % unit == 0 { scaled / unit } else { none }
+}
+
+fn parse_pace(text: Str) -> Pace {
+  var speeds = List<Int>()
+  for part in text.split('/') {
+    speed = parse_scaled(part.trim(), 1000) else 0
+    if not 100 <= speed <= 30_000 or (part.trim().cut('.').1 else "").size > 1 {
+      fail refuse("the pace: {pace_hint}")
+    }
+
+    speeds.push(speed)
+  }
+
+  [downstream, upstream, carrying] = speeds else fail refuse("the pace: {pace_hint}")
+  Pace { downstream, upstream, carrying, hour: downstream * upstream * carrying }
+}
+
+fn parse_limit(text: Str) -> Limit? {
+  if parse_length(text) is some(meters) { return :meters(meters) }
+  minutes = match text.replace("h", " h ").replace("min", " min ").words().list() {
+    [hours, "h"] => try parse_scaled(hours, 60)
+    [count, "min"] => try count.parse_digits(10)
+    [hours, "h", count, "min"] if (count.parse_digits(10) else 60) < 60 => {
+      60 * (try hours.parse_digits(10)) + (try count.parse_digits(10))
+    }
+    else => return none
+  }
+
+  if 1 <= minutes <= 1440 { :minutes(minutes) } else { none }
+}
+
+fn clock(minutes: i128) -> Text {
+  if minutes < 60 { return "{minutes} min" }
+  if minutes % 60 == 0 { "{minutes / 60} h" } else { "{minutes / 60} h {minutes % 60} min" }
+}
+
+fn Pace.shown(self, time: i128) -> Text { clock(time * 60 / @hour + Int(time * 60 % @hour > 0)) }
 
 fn lines_of(bytes: [u8]) -> List<[u8]> {
   (bytes.strip_prefix("\u{feff}") else bytes).split('\n').list()
@@ -158,7 +211,20 @@ fn Chart.hardest(self, reaches: [Reach]) -> Text {
   "{what} between {@name(found.upper)} and {@name(found.lower)}"
 }
 
-fn Chart.summary(self, start: Int, finish: Int, steps: [(Int, Int)]) -> Text {
+fn Chart.time(self, pace: Pace, steps: [(Int, Int)]) -> i128 {
+  var time: i128 = 0
+  for (index, to) in steps {
+    reach = @reaches[index]
+    carried = reach.carried else 0
+    speed = if reach.lower == to { pace.downstream } else { pace.upstream }
+    time += carried * pace.hour / pace.carrying + (reach.meters - carried) * pace.hour / speed
+  }
+
+  time
+}
+
+fn Chart.summary(self, start: Int, finish: Int, steps: [(Int, Int)], pace: Pace?) -> Text {
+  time = pace.map(known => "\n  time        {known.shown(@time(known, steps))}") else ""
   reaches = steps.map(step => step.0).sorted().map(reach => @reaches[reach])
   meters = reaches.sum(reach => reach.meters)
   downstream =
@@ -172,7 +238,7 @@ fn Chart.summary(self, start: Int, finish: Int, steps: [(Int, Int)]) -> Text {
       campsites   {steps.count(((_, to)) => to != finish and @campsites.has(to))}
       rapids      {reaches.count(reach => reach.class is not none)}
       portages    {reaches.count(reach => reach.carried is not none)}
-      carried     {km(reaches.sum(reach => reach.carried else 0))}
+      carried     {km(reaches.sum(reach => reach.carried else 0))}{time}
       hardest     {@hardest(reaches)}
 
     """
@@ -209,34 +275,135 @@ fn Chart.add_plan(self, edit output: Output, start: Int, steps: [(Int, Int)], li
   }
 }
 
+data Stop { name: Text, meters: Int, time: i128 }
+
+// For each stop, this gives the fewest days to the finish and then the quickest longest day, by
+// trying every first day that's allowed.
+fn best_from_each(stops: [Stop], pace: Pace, limit: Limit) -> List<(Int, i128)?> {
+  var best = List<(Int, i128)?>.filled(stops.size, none)
+  best[stops.size - 1] = (0, 0)
+  for from in reverse 0..stops.size {
+    for to in from + 1..stops.size {
+      if not is_within(pace, limit, stops[from], stops[to]) { break }
+      (days, longest) = best[to] else continue
+      found = (days + 1, max(longest, stops[to].time - stops[from].time))
+      if best[from] is some(known) and known < found { continue }
+      best[from] = found
+    }
+  }
+
+  best
+}
+
+fn is_within(pace: Pace, limit: Limit, from: Stop, to: Stop) -> Bool {
+  match limit {
+    :meters(most) => to.meters - from.meters <= most
+    :minutes(most) => (to.time - from.time) * 60 <= most * pace.hour
+  }
+}
+
+fn Chart.add_even_plan(
+  self,
+  edit output: Output,
+  start: Int,
+  steps: [(Int, Int)],
+  pace: Pace,
+  limit: Limit,
+) {
+  var stops: List<Stop> = [Stop { name: @name(start), meters: 0, time: 0 }]
+  var meters = 0
+  var time: i128 = 0
+  for index, (reach, to) in steps {
+    meters += @reaches[reach].meters
+    time += @time(pace, [(reach, to)])
+    if index == steps.size - 1 or @campsites.has(to) {
+      stops.push(Stop { name: @name(to), meters, time })
+    }
+  }
+
+  best = best_from_each(stops, pace, limit)
+  (days, longest) = best[0] else {
+    most = match limit {
+      :meters(length) => km(length)
+      :minutes(count) => clock(count)
+    }
+
+    output.stdout.add("  no plan     the campsites are too far apart for {most} a day\n")
+    output.exit_code = max(output.exit_code, 1)
+    for i in 1..stops.size {
+      (from, to) = (stops[i - 1], stops[i])
+      if is_within(pace, limit, from, to) { continue }
+      output.stdout.add("  too far     {km(to.meters - from.meters)} from {from.name} to {to.name}")
+      output.stdout.add(", {pace.shown(to.time - from.time)}\n")
+    }
+
+    return
+  }
+
+  // Each night is the farthest from which the days that are left will do.
+  var from = stops[0]
+  for day in 1..=days {
+    var to = from
+    for i, stop in stops {
+      (left, rest) = best[i] else continue
+      is_even = max(stop.time - from.time, rest) <= longest
+      if left == days - day and is_even and is_within(pace, limit, from, stop) { to = stop }
+    }
+
+    output.stdout.add("  {"day {day}".pad_end(11)} {km(to.meters - from.meters)} to {to.name}")
+    output.stdout.add(", {pace.shown(to.time - from.time)}\n")
+    from = to
+  }
+}
+
 fn Chart.find(self, name: Str) -> Int {
   @names.position(name) else fail refuse("the map has no landing named \"{name}\"")
 }
 
-fn Chart.answer(self, edit output: Output, line: [u8]) {
+fn Chart.answer(self, edit output: Output, line: [u8], default_pace: Pace?) {
   text = line.utf8() else fail refuse("the line isn't UTF-8")
   (from, some(rest)) = text.cut(',') else fail refuse("expected FROM, TO or FROM, TO, LENGTH")
-  (to, day) = rest.cut(',')
-  var limit: Int? = none
-  if day is some(length) {
-    limit =
-      parse_length(length.trim()) else fail refuse("the day's limit: {length_hint}, or {time_hint}")
+  fields = rest.split(',').list()
+  to = fields[0]
+  var details = copy fields[1..], speeds: Str? = none
+  if details.last() is some(last) and last.trim().strip_prefix("pace") is some(own) {
+    speeds = own
+    _ = details.pop()
+  } else if details.any(field => field.contains("pace") or field.has('/')) {
+    fail refuse("expected the line to end with its pace, as in FROM, TO, 6h, pace 6/2.5/1")
+  }
+
+  var limit: Limit? = none
+  if not details.is_empty() {
+    limit = parse_limit(details.join(",").trim())
+      else fail refuse("the day's limit: {length_hint}, or {time_hint}")
+  }
+
+  pace = if speeds is some(own) { some(parse_pace(own)) } else { default_pace }
+  if limit is some(:minutes(_)) and pace is none {
+    fail refuse("a limit in time needs a pace: {pace_hint}")
   }
 
   start = @find(from.trim())
   finish = @find(to.trim())
   steps = @walk(start, finish)
-  output.stdout.add(@summary(start, finish, steps))
-  if limit is some(meters) { @add_plan(edit output, start, steps, meters) }
+  output.stdout.add(@summary(start, finish, steps, pace))
+  if pace is some(known) and limit is some(most) {
+    @add_even_plan(edit output, start, steps, known, most)
+  } else if limit is some(:meters(meters)) {
+    @add_plan(edit output, start, steps, meters)
+  }
+
   output.stdout.add("\n")
 }
 
 // Returns what `river trips` prints.
-pub fn Chart.trips(self, input: [u8]) -> Output {
+pub fn Chart.trips(self, input: [u8], speeds: Str? = none) -> Output {
+  pace: Pace? = if speeds is some(text) { parse_pace(text) } else { none }
   var output = Output {}
   for index, line in lines_of(input) {
     if line.trim().is_empty() { continue }
-    @answer(edit output, line) catch e {
+    @answer(edit output, line, pace) catch e {
       output.stderr.add("river: line {index + 1}: {e.message}\n")
       output.exit_code = 2
     }

@@ -75,6 +75,49 @@ pub fn Sample.trips(edit self, count: Size) -> List<u8> {
   @joined(lines, "# no trip")
 }
 
+// These lines have a limit in time or in length or none, and about half have a pace.
+pub fn Sample.paced_trips(edit self, count: Size) -> List<u8> {
+  var lines = List<Text>()
+  for _ in 0..count {
+    (start, finish) = (@rng.below(@names.size), @rng.below(@names.size))
+    var line = "{@names[start]}, {@names[finish]}"
+    match @rng.below(5) {
+      0 => {}
+      1 | 2 => line.add(", {@length(min((1 + @rng.below(90)) * @scale.unit, 4_294_967_000))}")
+      else => line.add("{@padded(",", "", " ")}{@time()}")
+    }
+
+    if @rng.chance(0.5) { line.add(",{@padded("pace", " ", " ")}{@pace()}") }
+    if @is_odd() {
+      line.add(["x", ",", "0", "/1", ".5", ", 6h", " 5 min"][@rng.below(7)])
+    }
+
+    lines.push(line)
+  }
+
+  @joined(lines, "# no trip")
+}
+
+// Round speeds make ties common, and on a tiny map only slow ones take minutes.
+pub fn Sample.pace(edit self) -> Text {
+  is_round = @rng.chance(0.5)
+  speeds = List.filled_by(3, _ => {
+    tenths = if is_round { [1, 2, 3][@rng.below(3)] } else { 1 + @rng.below(300) }
+    if is_round and @scale is not :tiny { "{tenths * 2}" } else { "{tenths / 10}.{tenths % 10}" }
+  })
+
+  speeds.join(@padded("/", "", ""))
+}
+
+fn Sample.time(edit self) -> Text {
+  minutes = @rng.below(if @scale is :tiny { 30 } else { 1460 })
+  match @rng.below(3) {
+    0 => "{minutes}{@padded("min", "", "")}"
+    1 => "{minutes / 60}.{(minutes % 60 / 3 * 5).zero_pad(2)}{@padded("h", "", "")}"
+    else => "{minutes / 60}{@padded("h", "", "")}{minutes % 60}{@padded("min", "", "")}"
+  }
+}
+
 // Returns the map with one byte changed, or with a line added from another place in it.
 pub fn Sample.damaged_map(edit self) -> List<u8> {
   var map = copy @map

@@ -42,6 +42,11 @@ timeout 30 "$PROGRAM" trips line < trips > out
 expect_count 300000 '  upstream    700000 km'
 expect_count 300000 '  hardest     class V rapid between L654321 and L654320'
 
+# Nor does a time need a walk.
+awk 'BEGIN { for (i = 0; i < 300000; i++) printf "L%d, L%d\n", i, i + 700000 }' > trips
+timeout 30 "$PROGRAM" trips line --pace 6/2.5/1 < trips > out
+expect_count 300000 '  time        280000 h'
+
 # Answers and complaints come in the order of their lines, whichever core worked on them.
 awk 'BEGIN { for (i = 1; i <= 100000; i++) printf "L%d, %s\n", i, i % 997 ? "L0" : "Sea" }' > trips
 "$PROGRAM" trips line < trips > out 2>&1 || [ $? -eq 2 ]
@@ -57,6 +62,24 @@ awk 'BEGIN { for (i = 0; i < 9; i++) print "L1000000, L0, 10 km\nL1" }' > trips
 expect_count 9 '  day 100000  10 km to L0'
 expect_count 1 'river: line 18: expected FROM, TO or FROM, TO, LENGTH'
 [ "$(wc -l < out)" -eq 900108 ]
+
+# Even days past a million campsites take under a second, however many days there are.
+awk 'BEGIN {
+  for (i = 1; i <= 1000000; i++) printf "L%d > L%d, 1 km, portage 100 m\nL%d, camp\n", i, i - 1, i
+}' > camps
+
+timeout 10 "$PROGRAM" trip camps L1000000 L0 --day 15min --pace 6/2.5/1 > out
+expect_count 1 '  day 1000000 1 km to L0, 15 min'
+
+timeout 10 "$PROGRAM" trip camps L1000000 L0 --day 24h --pace 6/2.5/1 > out
+expect_count 1 '  day 10417   64 km to L0, 16 h'
+
+timeout 10 "$PROGRAM" trip camps L0 L1000000 --day 400000km --pace 29.9/0.1/29.3 > out
+expect_count 1 '  day 2       333334 km to L666668, 3001143 h 40 min'
+expect_count 1 '  day 3       333332 km to L1000000, 3001125 h 40 min'
+
+timeout 10 "$PROGRAM" trip camps L1000000 L0 --day 14min --pace 6/2.5/1 > out || [ $? -eq 1 ]
+[ "$(grep -c '^  too far     1 km from .*, 15 min$' out)" -eq 1000000 ]
 
 # A system that forks at every landing has the most paths on one trip. Each trip here goes from a
 # source on one side, through the mouth, to a source on the other.
