@@ -113,6 +113,12 @@ fn Answers.add_paced(
   summary: Summary,
   pacing: Pacing,
 ) {
+  proved require river.is_summary(
+    river.chart.position(start),
+    river.chart.position(finish),
+    summary,
+  )
+
   pace = pacing.pace
   time = river.time(river.position(start), river.position(finish), pace)
   report.add_summary(edit @sheet, river, start, finish, summary, (pace, time))

@@ -6,6 +6,7 @@ part walk, proofs/chart, proofs/walk, proofs/climb
 
 import ./heavy_paths { HeavyPath, Node, Position }
 import ./obstacle { Grade, Located, Obstacles }
+import ./paces { Pace, Way }
 
 pub spec data Chart {
   paths: List<HeavyPath>,
@@ -130,6 +131,7 @@ pub spec type Measure =
   | rapids
   | portages
   | carried
+  | backward_carried
   | campsites
 
 pub spec fn Chart.amount(self, measure: Measure, position: Int) -> Int {
@@ -144,6 +146,7 @@ pub spec fn Chart.amount(self, measure: Measure, position: Int) -> Int {
     :rapids => Int(@obstacle_at(position, true) is not none)
     :portages => Int(@obstacle_at(position, false) is not none)
     :carried => @carried(position)
+    :backward_carried => if @is_backward(position) { @carried(position) } else { 0 }
     :campsites => Int(@is_campsite(position))
   }
 }

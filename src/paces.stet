@@ -26,9 +26,24 @@ pub const pace_hint = "expected three speeds in km/h, downstream/upstream/carryi
 pub const time_hint =
   "a time such as 6h, 6.5h, 390min or 6h30min, " + "in whole minutes from 1 min to 24 h"
 
-pub fn Pace.ticks_per_minute(self) -> Int { 5 * @downstream * @upstream * @carrying }
+spec fn Pace.meters_per_hour(self, way: Way) -> Int {
+  match way {
+    :downstream => 100 * @downstream
+    :upstream => 100 * @upstream
+    :carrying => 100 * @carrying
+  }
+}
+
+pub fn Pace.ticks_per_minute(self) -> Int {
+  claim result > 0
+
+  5 * @downstream * @upstream * @carrying
+}
 
 pub fn Pace.ticks_per_meter(self, way: Way) -> Int {
+  // What's covered in an hour takes exactly 60 minutes.
+  claim result > 0 and result * @meters_per_hour(way) == 60 * @ticks_per_minute()
+
   match way {
     :downstream => 3 * @upstream * @carrying
     :upstream => 3 * @downstream * @carrying
@@ -41,6 +56,7 @@ pub fn Pace.time(self, way: Way, meters: Int) -> Ticks { i128(meters) * @ticks_p
 // Rounds a time up to whole minutes.
 pub fn Pace.minutes(self, time: Ticks) -> i128 {
   require time >= 0
+  claim (result - 1) * @ticks_per_minute() < time <= result * @ticks_per_minute()
 
   (time + @ticks_per_minute() - 1) / @ticks_per_minute()
 }

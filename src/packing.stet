@@ -179,6 +179,7 @@ simd fn pack_portages(
   proved require chart.is_sound(), identical(obstacles, chart.obstacles)
   proved require are_found(chart, found), are_marks(chart, marks)
   claim are_sums(chart, :portages, :carried, result.0)
+  claim are_sums(chart, :portages, :backward_carried, result.1)
 
   var lengths = List.filled(obstacles.items.count(item => not item.is_rapid()), u32(0))
   var backward = List.filled(lengths.size, u32(0))
@@ -187,6 +188,13 @@ simd fn pack_portages(
       if chart.obstacle_at(reach, false) is some(k) and k < index {
         lengths.get(chart.through(:portages, reach) - 1) is some(length)
           and length == chart.carried(reach)
+      }
+    }
+
+    invariant every reach in 0..chart.size() {
+      if chart.obstacle_at(reach, false) is some(k) and k < index {
+        backward.get(chart.through(:portages, reach) - 1) is some(length)
+          and length == chart.amount(:backward_carried, reach)
       }
     }
 

@@ -29,6 +29,10 @@ pub inline fn add_summary(
     summary,
   )
 
+  proved require if timing is some((pace, time)) {
+    time == river.chart.time(pace, river.chart.position(start), river.chart.position(finish))
+  }
+
   names = river.names.list
   sheet.add(3 * words_room + totals_room + number_room + 4 * name_room(names), (edit out) => {
     var at = 0

@@ -51,6 +51,7 @@ pub type River {
   claim are_marks(@chart, @marks)
   claim are_depths(@chart, @depths)
   claim are_sums(@chart, :portages, :carried, @carried_meters)
+  claim are_sums(@chart, :portages, :backward_carried, @backward_carried)
   claim are_sums(@chart, :backward_reaches, :backward_meters, @backward_meters)
   claim @obstacles.is_for(@chart.obstacles, @listed_grades)
     and @obstacles.has_labels(@chart.obstacles)
@@ -191,10 +192,16 @@ inline fn River.totals_to_root(self, position: Position) -> Totals {
 }
 
 inline fn River.running_backward_carried(self, position: Position) -> Int {
+  claim if position < @chart.size() { result == @chart.through(:backward_carried, position) }
+
+  proof unfold are_sums(@chart, :portages, :backward_carried, @backward_carried)
   @backward_carried.before(@rank(portage_bits, position))
 }
 
 inline fn River.backward_carried_to_root(self, position: Position) -> Int {
+  claim if position < @chart.size() { result == @chart.to_root(:backward_carried, position) }
+
+  proof if position < @chart.size() { @chart.skips_to_root(:backward_carried, position) }
   @running_backward_carried(position) - @paths[@path_at(position)].skipped_backward_carried
 }
 
@@ -360,6 +367,12 @@ pub inline fn River.summary(self, start: Position, finish: Position, search: Sea
 data Effort { downstream: Int, upstream: Int, carried: Int }
 
 inline fn River.effort_to_root(self, position: Position) -> Effort {
+  claim if position < @chart.size() {
+    result.downstream == @chart.covered_to_root(:downstream, position)
+      and result.upstream == @chart.covered_to_root(:upstream, position)
+      and result.carried == @chart.covered_to_root(:carrying, position)
+  }
+
   totals = @totals_to_root(position)
   upstream = totals.backward - @backward_carried_to_root(position)
   Effort {
@@ -371,12 +384,28 @@ inline fn River.effort_to_root(self, position: Position) -> Effort {
 
 // How long the trip between two positions takes.
 pub fn River.time(self, start: Position, finish: Position, pace: Pace) -> Ticks {
+  claim if max(start, finish) < @chart.size() { result == @chart.time(pace, start, finish) }
+
+  search = @search(start, finish)
+  proof if max(start, finish) < @chart.size() {
+    search_is_right(self, search, start, finish)
+    charts.ways_meet(@chart, start, finish)
+  }
+
   // As in a summary, the second half of the trip is the finish's way to the meeting, run backward.
   (first, second) = (@effort_to_root(start), @effort_to_root(finish))
-  shared = @effort_to_root(@search(start, finish).meeting())
+  shared = @effort_to_root(search.meeting())
   downstream = first.downstream - shared.downstream + (second.upstream - shared.upstream)
   upstream = first.upstream - shared.upstream + (second.downstream - shared.downstream)
   carried = first.carried - shared.carried + (second.carried - shared.carried)
+  spec steps = @chart.walk(start, finish)
+  prove if max(start, finish) < @chart.size() {
+    downstream == @chart.covered(:downstream, steps)
+      and upstream == @chart.covered(:upstream, steps)
+      and carried == @chart.covered(:carrying, steps)
+  }
+
+  proof unfold @chart.time(pace, start, finish)
   pace.time(:downstream, downstream)
     + pace.time(:upstream, upstream)
     + pace.time(:carrying, carried)

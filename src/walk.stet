@@ -42,6 +42,42 @@ pub spec fn Chart.upstream(self, steps: [Step]) -> Int {
   steps.sum(step => if @goes_downstream(step) { 0 } else { @length(step.reach()) })
 }
 
+// A portage is carried, and the rest of its reach is paddled the way that it's traveled.
+pub spec fn Chart.covers(self, way: Way, step: Step) -> Int {
+  carried = @carried(step.reach())
+  match way {
+    :downstream => if @goes_downstream(step) { @length(step.reach()) - carried } else { 0 }
+    :upstream => if @goes_downstream(step) { 0 } else { @length(step.reach()) - carried }
+    :carrying => carried
+  }
+}
+
+pub spec fn Chart.covered(self, way: Way, steps: [Step]) -> Int {
+  steps.sum(step => @covers(way, step))
+}
+
+// How many ticks the walk between two landings takes.
+pub spec fn Chart.time(self, pace: Pace, start: Int, finish: Int) -> Int {
+  opaque
+  steps = @walk(start, finish)
+  @covered(:downstream, steps) * pace.ticks_per_meter(:downstream)
+    + @covered(:upstream, steps) * pace.ticks_per_meter(:upstream)
+    + @covered(:carrying, steps) * pace.ticks_per_meter(:carrying)
+}
+
+// Going back, with the downstream and upstream speeds swapped, takes exactly as long.
+pub proof fn time_reverses(chart: Chart, pace: Pace, a: Int, b: Int) {
+  require a >= 0, b >= 0
+
+  spec swapped = Pace { ..pace, downstream: pace.upstream, upstream: pace.downstream }
+  claim chart.time(swapped, b, a) == chart.time(pace, a, b)
+  claim swapped.ticks_per_minute() == pace.ticks_per_minute()
+
+  meeting_is_mutual(chart, [], a, b)
+  ways_meet(chart, a, b)
+  ways_meet(chart, b, a)
+}
+
 // The steps that end between a trip's two ends.
 pub spec fn inner(steps: [Step]) -> [Step] { steps[..max(steps.size - 1, 0)] }
 

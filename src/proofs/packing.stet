@@ -157,6 +157,7 @@ spec fn is_entry(chart: Chart, listed: [Grade], number: Int, entry: PathEntry) -
   is_place(chart, listed, entry.junction)
     and entry.junction.position == chart.junction(number)
     and entry.skipped.are(measure => chart.skipped(measure, number))
+    and entry.skipped_backward_carried == chart.skipped(:backward_carried, number)
     and entry.first_campsite == chart.through(:campsites, chart.head(number) - 1)
     and (number == 0
       or entry.junction_campsite_end == chart.through(:campsites, chart.junction(number)))

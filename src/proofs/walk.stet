@@ -49,6 +49,36 @@ pub proof fn directions_meet(chart: Chart, start: Int, finish: Int) {
   if start < finish { directions_meet(chart, start, chart.parent(finish)) }
 }
 
+// The meters that are covered in one way from a position to the root.
+pub spec fn Chart.covered_to_root(self, way: Way, position: Int) -> Int {
+  carried = @to_root(:carried, position)
+  upstream = @to_root(:backward_meters, position) - @to_root(:backward_carried, position)
+  match way {
+    :downstream => @to_root(:meters, position) - carried - upstream
+    :upstream => upstream
+    :carrying => carried
+  }
+}
+
+pub proof fn ways_meet(chart: Chart, start: Int, finish: Int) {
+  require start >= 0, finish >= 0
+
+  spec (steps, meeting) = (chart.walk(start, finish), chart.meeting(start, finish))
+  spec shared =
+    chart.covered_to_root(:downstream, meeting) + chart.covered_to_root(:upstream, meeting)
+  claim chart.covered(:downstream, steps)
+    == chart.covered_to_root(:downstream, start) + chart.covered_to_root(:upstream, finish) - shared
+  claim chart.covered(:upstream, steps)
+    == chart.covered_to_root(:upstream, start) + chart.covered_to_root(:downstream, finish) - shared
+  claim chart.covered(:carrying, steps)
+    == chart.climbed(:carried, start, meeting) + chart.climbed(:carried, finish, meeting)
+
+  decreases start + finish
+
+  if start > finish { ways_meet(chart, chart.parent(start), finish) }
+  if start < finish { ways_meet(chart, start, chart.parent(finish)) }
+}
+
 proof fn arrivals_meet(chart: Chart, start: Int, finish: Int) {
   require start >= 0, finish >= 0
 
