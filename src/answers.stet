@@ -7,6 +7,7 @@ import ./chart { Waypoint }
 import ./days
 import ./distance { Length }
 import ./even_days
+import ./even_plans
 import ./heavy_paths { Position }
 import ./names { Name, ShortSize }
 import ./paces { Pace, Pacing }
@@ -36,13 +37,17 @@ pub data Answers {
 const enough_text = 4 << 20
 
 pub fn to_question(river: River, asked: Question) -> Answers {
-  // What's printed is for the very trip and limit that were asked about.
+  // What's printed is for the very trip, limit and pace that were asked about.
   claim before report.add_summary(_, _, from, to, _, _) {
     from == asked.start and to == asked.finish
   }
 
   claim before Answers.add_plan(_, _, from, to, _, most) {
     from == asked.start and to == asked.finish and asked.terms == :unpaced(most)
+  }
+
+  claim before Answers.add_paced(_, _, from, to, _, pacing) {
+    from == asked.start and to == asked.finish and asked.terms == :paced(pacing)
   }
 
   (start, finish) = (river.position(asked.start), river.position(asked.finish))
@@ -119,12 +124,21 @@ fn Answers.add_paced(
     summary,
   )
 
+  claim before report.add_summary(_, _, from, to, _, timing) {
+    from == start and to == finish and timing is some((speeds, _)) and speeds == pacing.pace
+  }
+
+  claim before report.add_even_plan(_, _, from, to, _, _, speeds, most) {
+    from == start and to == finish and speeds == pacing.pace and pacing.limit == most
+  }
+
   pace = pacing.pace
   time = river.time(river.position(start), river.position(finish), pace)
   report.add_summary(edit @sheet, river, start, finish, summary, (pace, time))
   limit = pacing.limit else return
   found = river.timed_stops(start, finish, pace)
+  proof even_plans.differences_are_true(river.chart, start, finish, pace, found)
   plan = even_days.plan(found, pace, limit)
-  report.add_even_plan(edit @sheet, river, found, plan, pace, limit)
+  report.add_even_plan(edit @sheet, river, start, finish, found, plan, pace, limit)
   if plan is :too_far(_) { @has_too_far = true }
 }

@@ -309,6 +309,9 @@ simd fn Batch.print(self, edit answers: Answers, river: River, block: Block, lin
 
   claim before report.add_listed_plan(_, _, from, to, _, _, most) { @asks_for(from, to, most) }
   claim before Answers.add_plan(_, _, from, to, _, most) { @asks_for(from, to, most) }
+  claim before Answers.add_paced(_, _, from, to, _, pacing) {
+    any i in 0..@count { @landings[i] == [from, to] and @pacings[i] == pacing }
+  }
 
   var prefetched = 0
   for i in -lead..@count {

@@ -2,7 +2,7 @@
 //
 // Landings go by their positions here, and as in heavy_paths.stet, a position also stands for the
 // reach between its landing and that one's parent.
-part walk, proofs/chart, proofs/walk, proofs/climb
+part walk, proofs/chart, proofs/walk, proofs/climb, proofs/times
 
 import ./heavy_paths { HeavyPath, Node, Position }
 import ./obstacle { Grade, Located, Obstacles }
@@ -87,6 +87,7 @@ pub spec fn Chart.is_sound(self) -> Bool {
   are_consecutive(@paths, @size())
     and are_placed(@positions, @nodes)
     and are_apart(@obstacles.items, @positions)
+    and are_inside(@obstacles, @positions, @nodes)
 }
 
 // The paths cover all the positions in order, and each but the first joins an earlier one.
@@ -114,6 +115,16 @@ pub spec fn are_placed(positions: [Position], nodes: [Node]) -> Bool {
 pub spec fn are_apart(obstacles: [Located], positions: [Position]) -> Bool {
   opaque
   obstacles.all_distinct(item => slot_of(item, positions))
+}
+
+// No portage is longer than its reach, which is that of the later of its two landings.
+pub spec fn are_inside(obstacles: Obstacles, positions: [Position], nodes: [Node]) -> Bool {
+  opaque
+  every index, item in obstacles.items {
+    is_upper = (positions.get(item.upper) else 0) > (positions.get(item.lower) else 0)
+    node = nodes.get(if is_upper { item.upper } else { item.lower }) else Node {}
+    if obstacles.at(index) is :portage(length) { length <= node.lengths }
+  }
 }
 
 pub spec fn slot_of(obstacle: Located, positions: [Position]) -> Int {

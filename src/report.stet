@@ -2,6 +2,7 @@
 import ./days { Plan }
 import ./distance { Length }
 import ./even_days { EvenPlan }
+import ./even_plans { are_timed }
 import ./heavy_paths { HeavyPaths }
 import ./names { NameList }
 import ./paces { Limit, Pace, Ticks }
@@ -154,11 +155,16 @@ pub inline fn add_listed_plan(
 pub fn add_even_plan(
   edit sheet: Sheet,
   river: River,
+  start: LandingId,
+  finish: LandingId,
   stops: [TimedStop],
   plan: EvenPlan,
   pace: Pace,
   limit: Limit,
 ) {
+  proved require are_timed(river.chart, start, finish, pace, stops)
+  proved require plan.keeps_rules(stops, pace, limit)
+
   names = river.names.list
   match plan {
     :days(ends) => for number in 1..ends.size {

@@ -7,6 +7,7 @@ import ./bit_vector { BitVectors, Bits, Vector }
 import ./block_max { BlockMax, largest }
 import ./chart as charts { Chart, Climb, Measure, Waypoint, takes_reach }
 import ./depths { Depths }
+import ./even_plans { are_timed }
 import ./heavy_paths { HeavyPath, HeavyPaths, Node, Position }
 import ./memory
 import ./names { Names }
@@ -498,8 +499,12 @@ pub fn River.stops(self, start: LandingId, finish: LandingId, meeting: Position)
 
 // Evening out the days goes over a trip's stops many times, so this lists them.
 pub fn River.timed_stops(self, start: LandingId, finish: LandingId, pace: Pace) -> List<TimedStop> {
+  claim are_timed(@chart, start, finish, pace, result)
+
   from = @position(start)
-  found = @stops(start, finish, @search(from, @position(finish)).meeting())
+  search = @search(from, @position(finish))
+  proof search_is_right(self, search, from, @chart.position(finish))
+  found = @stops(start, finish, search.meeting())
   List.filled_by(found.last() + 1, number => {
     stop = found.get(number)
     time = @time(from, @position(stop.landing), pace)

@@ -1,9 +1,9 @@
 // Cutting a system into heavy paths isn't proved, so this checks what the proofs need of a survey.
 // Only a bug can make the check fail.
 import ./bit_vector { Bits }
-import ./chart { are_apart, are_consecutive, are_placed, slot_of }
+import ./chart { are_apart, are_consecutive, are_inside, are_placed, slot_of }
 import ./heavy_paths { HeavyPath, Node, Position }
-import ./obstacle { Located }
+import ./obstacle { Located, Obstacles }
 import ./survey { Survey }
 
 pub fn is_sound(map: Survey) -> Bool {
@@ -13,6 +13,7 @@ pub fn is_sound(map: Survey) -> Bool {
   check_paths(layout.paths, layout.positions.size)
     and check_positions(layout.positions, layout.nodes)
     and check_obstacles(map.obstacles.items, layout.positions)
+    and check_portages(map.obstacles, layout.positions, layout.nodes)
 }
 
 fn check_paths(paths: [HeavyPath], size: Size) -> Bool {
@@ -50,6 +51,18 @@ fn check_obstacles(obstacles: [Located], positions: [Position]) -> Bool {
     slot = 2 * Int(max(positions[item.upper], positions[item.lower])) + Int(item.is_rapid())
     if taken.get(slot) { return false }
     taken.set(slot)
+  }
+
+  true
+}
+
+fn check_portages(obstacles: Obstacles, positions: [Position], nodes: [Node]) -> Bool {
+  claim if result { are_inside(obstacles, positions, nodes) }
+
+  for item in obstacles.items {
+    :portage(length) = obstacles.of_kind(item.kind) else continue
+    later = if positions[item.upper] > positions[item.lower] { item.upper } else { item.lower }
+    if length > nodes[later].lengths { return false }
   }
 
   true

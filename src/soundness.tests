@@ -10,6 +10,7 @@ type Damage =
   | reach_of_no_length
   | root_with_length
   | second_rapid
+  | long_portage
 
 fn Damage.apply(self, edit map: Survey) {
   edit layout = map.layout
@@ -25,6 +26,7 @@ fn Damage.apply(self, edit map: Survey) {
     :reach_of_no_length => layout.nodes[0].lengths = 0
     :root_with_length => layout.nodes[3].lengths = 1
     :second_rapid => map.obstacles.add(1, 0, :rapid(1))
+    :long_portage => map.obstacles.add(2, 1, :portage(2))
   }
 }
 

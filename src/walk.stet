@@ -190,6 +190,33 @@ pub proof fn stops_are_in_order(chart: Chart, start: Int, finish: Int) {
   prove start == finish or chart.total(:meters, inner(steps)) < chart.distance(from, to)
 }
 
+// The time to a stop is the time to any earlier one, and then that of the walk between the two.
+pub proof fn stop_times_add_up(
+  chart: Chart,
+  pace: Pace,
+  start: Int,
+  finish: Int,
+  earlier: Int,
+  later: Int,
+) {
+  spec stops = chart.stops(start, finish)
+
+  require chart.is_sound(), 0 <= start < chart.size(), 0 <= finish < chart.size()
+  require 0 <= earlier < later < stops.size
+
+  spec from = chart.position(start)
+  spec (first, second) =
+    (chart.position(stops[earlier].landing), chart.position(stops[later].landing))
+  claim chart.time(pace, from, second)
+    == chart.time(pace, from, first) + chart.time(pace, first, second)
+  claim chart.time(pace, first, second) >= 0
+
+  chart.landings_are_placed()
+  campsites_are_passed(chart, from, chart.position(finish))
+  unfold chart.stops(start, finish)
+  times_add_up(chart, pace, from, first, second)
+}
+
 // A walk really goes from its start to its finish along reaches, and takes none of them twice.
 pub proof fn walk_is_direct(chart: Chart, start: Int, finish: Int) {
   require start >= 0, finish >= 0

@@ -1,9 +1,12 @@
 // What each step of a batch has done, which the next one relies on.
 part of answers
 
-// Once the lines have been read, no step changes their landings or their limits.
+// Once the lines have been read, no step changes their landings, their limits or their paces.
 spec fn Batch.asks_same(self, earlier: Batch) -> Bool {
-  @count == earlier.count and @landings == earlier.landings and @limits == earlier.limits
+  @count == earlier.count
+    and @landings == earlier.landings
+    and @limits == earlier.limits
+    and @pacings == earlier.pacings
 }
 
 spec fn Batch.asks_for(self, start: LandingId, finish: LandingId, limit: Length) -> Bool {
