@@ -83,8 +83,6 @@ fn go_farthest(stops: [TimedStop], pace: Pace, limit: Limit, most: Ticks) -> Lis
     while here < stops.size - 1
         and stops[here + 1].time - morning.time <= most
         and allows(pace, limit, morning, stops[here + 1]) {
-      invariant is_in_reach(stops, pace, limit, most, ends[ends.size - 1], here)
-
       here += 1
     }
 
@@ -103,6 +101,7 @@ fn go_farthest(stops: [TimedStop], pace: Pace, limit: Limit, most: Ticks) -> Lis
     ends.push(here)
   }
 
+  // Night after night, no rival gets ahead of days that each go as far as they can.
   prove every rival: List<Size> {
     if is_way(stops, pace, limit, rival) and longest(stops, rival) <= most {
       rival.size >= ends.size and every night, end in ends { end >= rival[night] }

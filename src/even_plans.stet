@@ -45,9 +45,7 @@ pub proof fn differences_are_true(
 
   claim are_in_order(stops)
 
-  unfold are_timed(chart, start, finish, pace, stops)
   charts.stops_are_in_order(chart, start, finish)
-  unfold chart.stops(start, finish)
   unfold chart.time(pace, chart.position(start), chart.position(start))
 }
 
@@ -176,10 +174,7 @@ pub proof fn stays_ahead(
   require 0 <= day < min(ends.size, rival.size)
   claim every night in 0..day + 1 { rival[night] <= ends[night] }
 
-  if day > 0 {
-    stays_ahead(stops, pace, limit, most, ends, rival, day - 1)
-    prove day_time(stops, rival, day) <= most
-  }
+  if day > 0 { stays_ahead(stops, pace, limit, most, ends, rival, day - 1) }
 }
 
 // If a way keeps its days to `most`, it's possible to go from each stop to the next.
@@ -195,8 +190,5 @@ pub proof fn crosses_no_gap(
   require 0 <= day < rival.size
   claim every number in 0..rival[day] { is_in_reach(stops, pace, limit, most, number, number + 1) }
 
-  if day > 0 {
-    crosses_no_gap(stops, pace, limit, most, rival, day - 1)
-    prove day_time(stops, rival, day) <= most
-  }
+  if day > 0 { crosses_no_gap(stops, pace, limit, most, rival, day - 1) }
 }

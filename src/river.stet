@@ -195,7 +195,6 @@ inline fn River.totals_to_root(self, position: Position) -> Totals {
 inline fn River.running_backward_carried(self, position: Position) -> Int {
   claim if position < @chart.size() { result == @chart.through(:backward_carried, position) }
 
-  proof unfold are_sums(@chart, :portages, :backward_carried, @backward_carried)
   @backward_carried.before(@rank(portage_bits, position))
 }
 
@@ -406,7 +405,6 @@ pub fn River.time(self, start: Position, finish: Position, pace: Pace) -> Ticks 
       and carried == @chart.covered(:carrying, steps)
   }
 
-  proof unfold @chart.time(pace, start, finish)
   pace.time(:downstream, downstream)
     + pace.time(:upstream, upstream)
     + pace.time(:carrying, carried)

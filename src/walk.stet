@@ -211,9 +211,7 @@ pub proof fn stop_times_add_up(
     == chart.time(pace, from, first) + chart.time(pace, first, second)
   claim chart.time(pace, first, second) >= 0
 
-  chart.landings_are_placed()
   campsites_are_passed(chart, from, chart.position(finish))
-  unfold chart.stops(start, finish)
   times_add_up(chart, pace, from, first, second)
 }
 

@@ -60,7 +60,6 @@ proof fn campsites_are_passed(chart: Chart, start: Int, finish: Int) {
     campsites_are_passed(chart, start, before)
     chart.landings_are_placed()
     spec found = chart.campsites_between(start, finish)
-    prove chart.passes(start, found, before)
     prove every stop in found {
       chart.is_between(start, chart.position(stop.landing), finish)
     } by {
@@ -76,10 +75,6 @@ proof fn times_add_up(chart: Chart, pace: Pace, start: Int, middle: Int, finish:
     == chart.time(pace, start, middle) + chart.time(pace, middle, finish)
   claim chart.time(pace, middle, finish) >= 0
 
-  unfold chart.time(pace, start, finish)
-  unfold chart.time(pace, start, middle)
-  unfold chart.time(pace, middle, finish)
-  walk_is_direct(chart, middle, finish)
   spec steps = chart.walk(middle, finish)
   prove every step in steps {
     0 <= chart.carried(step.reach()) <= chart.length(step.reach())
@@ -95,6 +90,4 @@ proof fn times_add_up(chart: Chart, pace: Pace, start: Int, middle: Int, finish:
 proof fn portage_fits(chart: Chart, reach: Int) {
   require chart.is_sound(), reach > 0
   claim 0 <= chart.carried(reach) <= chart.length(reach)
-
-  chart.landings_are_placed()
 }
