@@ -1,5 +1,6 @@
 // Cutting a system into heavy paths isn't proved, so this checks what the proofs need of a survey.
 // Only a bug can make the check fail.
+import parallel
 import ./bit_vector { Bits }
 import ./chart { are_apart, are_consecutive, are_inside, are_placed, slot_of }
 import ./heavy_paths { HeavyPath, Node, Position }
@@ -10,10 +11,14 @@ pub fn is_sound(map: Survey) -> Bool {
   claim if result { map.chart().is_sound() }
 
   layout = map.layout
-  check_paths(layout.paths, layout.positions.size)
-    and check_positions(layout.positions, layout.nodes)
-    and check_obstacles(map.obstacles.items, layout.positions)
-    and check_portages(map.obstacles, layout.positions, layout.nodes)
+  if not check_paths(layout.paths, layout.positions.size) { return false }
+  if not check_positions(layout.positions, layout.nodes) { return false }
+  (is_apart, is_inside) = parallel.both_complete(
+    () => check_obstacles(map.obstacles.items, layout.positions),
+    () => check_portages(map.obstacles, layout.positions, layout.nodes),
+  )
+
+  is_apart and is_inside
 }
 
 fn check_paths(paths: [HeavyPath], size: Size) -> Bool {
