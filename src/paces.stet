@@ -24,7 +24,7 @@ pub const pace_hint = "expected three speeds in km/h, downstream/upstream/carryi
   + "such as 6/2.5/1, each from 0.1 to 30 with one decimal at most"
 
 pub const time_hint =
-  "a time such as 6h, 6.5h, 390min or 6h30min, " + "in whole minutes from 1 min to 24 h"
+  "a time such as 6h, 6.5h, 390min or 6h30min, in whole minutes from 1 min to 24 h"
 
 spec fn Pace.meters_per_hour(self, way: Way) -> Int {
   match way {
