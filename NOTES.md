@@ -1,28 +1,31 @@
 # Notes
 
 ## Open questions
-None.
+- May a first limit be more than the day's? The ticket only shows shorter ones, but calls it "the limit for day 1" and allows a first day of exactly that much. So it takes the place of the day's limit on day 1, which may then be longer than `--day`.
 
 ## Rules that must always hold
 1. A trip's totals are what I'd get by walking every reach between its two landings.
 2. Going back the other way is the same distance, with upstream and downstream exactly swapped.
 3. Nothing on my trip is harder than the obstacle that I was told is the hardest.
-4. No planned day is longer than my party's limit.
+4. No planned day is longer than my party's limit for that day.
 5. The days take me the whole way, and I spend every night at a campsite.
 6. I'm only refused a plan if the campsites really are too far apart, and then I'm told where.
 7. A map with a loop, a missing link or a line that makes no sense is refused, and never gives me a wrong trip.
-8. No planned day takes longer than my limit in hours, even by a second, and no time that I'm shown is less than the true one.
-9. With a pace, no other plan within my limit has fewer days, or as many with a quicker longest day.
+8. No planned day takes longer than its limit in hours, even by a second, and no time that I'm shown is less than the true one.
+9. With a pace, no other plan within my limits has fewer days, or as many with a quicker longest day.
 10. Going back, with my downstream and upstream speeds swapped, takes exactly as long.
+11. Day 1 is never longer than the first limit that I gave.
 
 ## Other rules
 - A trip may start and finish at any landing. Its count of campsites leaves out those two.
 - A day of exactly the limit is allowed. A limit in km or m is plain distance, so a kilometer counts the same upstream, downstream or carried.
-- Without a pace, each day goes to the farthest campsite within the limit, so the days aren't evened out.
-- With a pace, the plan has the fewest days, then the quickest longest day, and then the farthest first night, second night and so on. One past a million campsites takes a few seconds at most.
+- Without a pace, each day goes to the farthest campsite within its limit, so the days aren't evened out.
+- With a pace, the plan has the fewest days, then the quickest longest day, and then the farthest first night, second night and so on. Day 1 counts like any other, even if it has a limit of its own. A plan past a million campsites takes a few seconds at most.
+- Day 1 has to go somewhere, even if the trip starts at a campsite.
+- A refusal names each stretch that no day could cover. The one from the start is held to the first limit alone. A later one is named if it's over the day's limit, unless day 1 could reach its far end.
 - A reach's portage goes at the carrying speed, and the rest of it at the speed for the way that it's traveled. Rapids add nothing. Times are exact, and each is rounded up to a minute only as it's printed.
 - A speed or a time is plain digits, with no sign or exponent, and digits on both sides of any point. A speed of `2.50` is refused for its two decimals, but `6.50h` is allowed. Only hours that stand alone may have a point. There may be spaces around a speed.
-- A limit in time with no pace is refused, even for a trip that goes nowhere. A line's pace comes after its limit, and is only for that line. A bad `--pace` is refused before the map or any line is read.
+- A limit in time with no pace, or a first limit with no day's limit, is refused even for a trip that goes nowhere. A line gives its day's limit, its first limit and its pace in that order, and they're only for that line. A bad `--pace` is refused before the map or any line is read.
 - A plan never leaves the direct route to reach a campsite.
 - A trip from a landing to itself has totals of zero, and no days.
 - Of equally hard obstacles, the one that the map lists first is named, with its upper landing first, whichever way the trip goes.
