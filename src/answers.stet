@@ -10,7 +10,7 @@ import ./even_days
 import ./even_plans
 import ./heavy_paths { Position }
 import ./names { Name, ShortSize }
-import ./paces { Pace, Pacing }
+import ./paces { Limits, Pace, Pacing }
 import ./plans { is_plan }
 import ./printing { Sheet }
 import ./question { Question }
@@ -104,7 +104,7 @@ fn Answers.add_plan(
 
   found = river.stops(start, finish, meeting)
   proof chart.stops_are_in_order(river.chart, start, finish)
-  plan = days.plan(found, limit)
+  plan = days.plan(found, Limits { day: limit })
   report.add_plan(edit @sheet, river, start, finish, plan, limit)
   if plan is :too_far(_) { @has_too_far = true }
 }

@@ -1,7 +1,8 @@
 // Divides a trip into days that end at campsites.
 import ./chart { Waypoint, are_in_order }
 import ./distance { Length }
-import ./plans { gap_ends, is_day, is_plan, morning }
+import ./paces { Limits }
+import ./plans { gap_ends, is_day, is_plan, is_too_long, morning }
 import ./stops { Stop, Stops }
 
 pub data Stretch { from: Stop, to: Stop }
@@ -10,14 +11,14 @@ pub fn Stretch.meters(self) -> Int { @to.meters - @from.meters }
 
 pub type Plan =
   | days(List<Stretch>)
-  // Each of these is longer than the limit, and has no campsite inside it.
+  // No day could cover one of these within its limit, and none has a campsite inside it.
   | too_far(List<Stretch>)
 
-pub spec fn Plan.keeps_rules(self, stops: [Waypoint], limit: Int) -> Bool {
+pub spec fn Plan.keeps_rules(self, stops: [Waypoint], limits: Limits<Length>) -> Bool {
   match self {
-    :days(planned) => is_plan(stops, limit, true, day_ends(planned))
+    :days(planned) => is_plan(stops, limits, true, day_ends(planned))
       and every i, day in planned { day.from.meters == morning(day_ends(planned), i) }
-    :too_far(named) => is_plan(stops, limit, false, both_ends(named))
+    :too_far(named) => is_plan(stops, limits, false, both_ends(named))
   }
 }
 
@@ -27,15 +28,17 @@ spec fn both_ends(gaps: [Stretch]) -> [Waypoint] {
   gaps.flat_map(gap => [gap.from.waypoint(), gap.to.waypoint()])
 }
 
-pub proof fn stretches_fit(plan: Plan, stops: [Waypoint], limit: Int) {
-  require plan.keeps_rules(stops, limit)
+pub proof fn stretches_fit(plan: Plan, stops: [Waypoint], limits: Limits<Length>) {
+  require plan.keeps_rules(stops, limits)
   claim match plan {
-    :days(planned) => every day in planned { 0 < day.to.meters - day.from.meters <= limit }
-    :too_far(named) => every gap in named { gap.to.meters - gap.from.meters > limit }
+    :days(planned) => every i, day in planned {
+      0 < day.to.meters - day.from.meters <= limits.on_day(i == 0)
+    }
+    :too_far(named) => every gap in named { is_too_long(limits, gap.from.meters, gap.to.meters) }
   }
 
   if plan is :too_far(named) {
-    plans.lengths_fit(stops, limit, false, both_ends(named))
+    plans.lengths_fit(stops, limits, false, both_ends(named))
     ends_alternate(named)
   }
 }
@@ -51,19 +54,19 @@ proof fn ends_alternate(gaps: [Stretch]) {
 }
 
 // Each day goes as far as it can, which takes the fewest days.
-pub fn plan(stops: Stops, limit: Length) -> Plan {
-  claim if are_in_order(stops.all()) { result.keeps_rules(stops.all(), limit) }
+pub fn plan(stops: Stops, limits: Limits<Length>) -> Plan {
+  claim if are_in_order(stops.all()) { result.keeps_rules(stops.all(), limits) }
 
-  // No day is longer than the limit, and together they go from the start to the finish.
+  // No day is longer than its limit, and together they go from the start to the finish.
   claim if result is :days(planned) {
-    (every day in planned {
-      joins_stops(stops, day) and day.to.meters - day.from.meters <= limit
+    (every i, day in planned {
+      joins_stops(stops, day) and day.to.meters - day.from.meters <= limits.on_day(i == 0)
     }) and leads_to(planned, stops.all().size - 1)
   }
 
   // A refusal names a stretch, and each one is between neighboring stops that are too far apart.
   claim if result is :too_far(named) {
-    named.size > 0 and every gap in named { is_gap(stops, gap, limit) }
+    named.size > 0 and every gap in named { is_gap(stops, gap, limits) }
   }
 
   var days = List<Stretch>(), gaps = List<Stretch>(), here = stops.get(0)
@@ -71,15 +74,15 @@ pub fn plan(stops: Stops, limit: Length) -> Plan {
     invariant gaps.size > 0 or leads_to(days, here.number)
     invariant is_stop(stops, here)
     invariant if are_in_order(stops.all()) {
-      both_ends(gaps) == gap_ends(stops.all(), limit, here.number) and every day in days {
-        is_day(stops.all(), limit, day.from.meters, day.to.waypoint())
+      both_ends(gaps) == gap_ends(stops.all(), limits, here.number) and every day in days {
+        is_day(stops.all(), limits.on_day(day.from.number == 0), day.from.meters, day.to.waypoint())
       }
     }
 
-    farthest = farthest_within(stops, here, limit)
+    farthest = farthest_within(stops, here, limits.on_day(here.number == 0))
     if farthest.number > here.number {
       proof if are_in_order(stops.all()) {
-        plans.passes_no_gap(stops.all(), limit, here.number, farthest.number)
+        plans.passes_no_gap(stops.all(), limits, here.number, farthest.number)
       }
 
       days.push(Stretch { from: here, to: farthest })
@@ -105,10 +108,10 @@ spec fn joins_stops(stops: Stops, stretch: Stretch) -> Bool {
     and stretch.from.number < stretch.to.number
 }
 
-spec fn is_gap(stops: Stops, stretch: Stretch, limit: Int) -> Bool {
+spec fn is_gap(stops: Stops, stretch: Stretch, limits: Limits<Length>) -> Bool {
   joins_stops(stops, stretch)
     and stretch.to.number == stretch.from.number + 1
-    and stretch.to.meters - stretch.from.meters > limit
+    and stretch.to.meters - stretch.from.meters > limits.on_day(stretch.from.number == 0)
 }
 
 // Whether the days lead from the start to a stop, each beginning where the one before it ended.

@@ -6,23 +6,27 @@ type SmallLimit = u32 where 1 <= it <= 60
 
 fn name(river: River, stop: Stop) -> Text { river.names.list.text(stop.landing).utf8_lossy() }
 
-// Tries every way to end the days. Returns none if no way keeps to the limit.
-fn fewest_days(marks: [Int], limit: Int) -> Int? {
+// Tries every way to end the days. Returns none if no way keeps to the limits.
+fn fewest_days(marks: [Int], first: Int, limit: Int) -> Int? {
   var fewest: List<Int?> = [0]
   for to in 1..marks.size {
-    starts = List.filled_by(to, from => from).filter(from => marks[to] - marks[from] <= limit)
+    starts = List
+      .filled_by(to, from => from)
+      .filter(from => marks[to] - marks[from] <= if from == 0 { first } else { limit })
     fewest.push(starts.filter_map(from => fewest[from]).min().map(count => count + 1))
   }
 
   fewest[marks.size - 1]
 }
 
-test "a plan has the fewest days within the limit, or else names every gap" (
+test "a plan has the fewest days within the limits, or else names every gap" (
   shape: Shape,
   size: u8,
   seed: Int,
   limit: SmallLimit,
+  own_first: SmallLimit?,
 ) {
+  first = own_first else limit
   system = model.generate(shape, Int(size) + 1, seed)
   river = River.new(survey.parse(system.map()))
   finish = system.reaches.size
@@ -31,27 +35,31 @@ test "a plan has the fewest days within the limit, or else names every gap" (
     marks = walked.map(((_, meters)) => meters)
     (from, to) = (try river.names.find("L{start}"), try river.names.find("L{finish}"))
     stops = river.stops(from, to, river.search(river.position(from), river.position(to)).meeting())
-    match plan(stops, limit) {
+    match plan(stops, Limits<Length> {
+      day: limit,
+      first: own_first.map(meters => Length(meters)),
+    }) {
       :days(days) => {
-        expect days.size == fewest_days(marks, limit)
+        expect days.size == fewest_days(marks, first, limit)
 
         var here = 0
         for day in days {
           end = try walked.find_where(((landing, _)) => "L{landing}" == name(river, day.to))
           expect name(river, day.from) == "L{walked[here].0}"
-          expect 0 < day.meters() <= limit and day.meters() == marks[end] - marks[here]
+          expect 0 < day.meters() <= if here == 0 { first } else { limit }
+          expect day.meters() == marks[end] - marks[here]
           here = end
         }
 
         expect walked[here].0 == finish
       }
       :too_far(gaps) => {
-        expect fewest_days(marks, limit) is none
+        expect fewest_days(marks, first, limit) is none
 
         var expected = List<(Text, Text, Int)>()
         for i in 1..walked.size {
           meters = marks[i] - marks[i - 1]
-          if meters > limit {
+          if marks[i] > first and (i == 1 or meters > limit) {
             expected.push(("L{walked[i - 1].0}", "L{walked[i].0}", meters))
           }
         }

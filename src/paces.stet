@@ -18,6 +18,15 @@ pub type DayMinutes = Int where 1 <= it <= 24 * 60
 // The most that a party will do in a day.
 pub type Limit = length(Length) | time(DayMinutes)
 
+// If day 1 has a limit of its own, that takes the place of `day`, whether it's less or more.
+pub data Limits<T> { day: T, first: T? = none }
+
+pub inline fn Limits.on_day<T: Plain + Equal>(self, is_first: Bool) -> T {
+  claim if is_first and @first is some(own) { result == own } else { result == @day }
+
+  if is_first { @first else @day } else { @day }
+}
+
 pub data Pacing { pace: Pace, limit: Limit? }
 
 pub const pace_hint = "expected three speeds in km/h, downstream/upstream/carrying, "

@@ -5,7 +5,7 @@ import ./even_days { EvenPlan }
 import ./even_plans { are_timed }
 import ./heavy_paths { HeavyPaths }
 import ./names { NameList }
-import ./paces { Limit, Pace, Ticks }
+import ./paces { Limit, Limits, Pace, Ticks }
 import ./plans { is_plan }
 import ./printing { Sheet, name_room, number_room }
 import ./printing { put, put_distance, put_minutes, put_name, put_number, put_padded_number }
@@ -96,9 +96,9 @@ pub fn add_plan(
   plan: Plan,
   limit: Length,
 ) {
-  proved require plan.keeps_rules(river.chart.stops(start, finish), limit)
+  proved require plan.keeps_rules(river.chart.stops(start, finish), Limits { day: limit })
 
-  proof days.stretches_fit(plan, river.chart.stops(start, finish), limit)
+  proof days.stretches_fit(plan, river.chart.stops(start, finish), Limits { day: limit })
   names = river.names.list
   match plan {
     :days(planned) => for index, day in planned {
@@ -123,10 +123,20 @@ pub inline fn add_listed_plan(
   is_possible: Bool,
   limit: Length,
 ) {
-  proved require is_plan(river.chart.stops(start, finish), limit, is_possible, waypoints_of(chosen))
+  proved require is_plan(
+    river.chart.stops(start, finish),
+    Limits { day: limit },
+    is_possible,
+    waypoints_of(chosen),
+  )
 
   spec named = waypoints_of(chosen)
-  proof plans.lengths_fit(river.chart.stops(start, finish), limit, is_possible, named)
+  proof plans.lengths_fit(
+    river.chart.stops(start, finish),
+    Limits { day: limit },
+    is_possible,
+    named,
+  )
   names = river.names.list
   if is_possible {
     var here = 0

@@ -1,8 +1,10 @@
 // Plans trips whose stops are few enough to list. Listing one takes a fraction of a nanosecond, so
-// for most trips this is far quicker than the search in days.stet. It gives the same plans.
+// for most trips this is far quicker than the search in days.stet. It gives the same plans,
+// but only where every day has the same limit.
 import masks
 import ./chart { Waypoint, are_in_order }
 import ./distance { Length }
+import ./paces { Limits }
 import ./plans { gap_ends, is_day, is_plan }
 import ./stops {
   Campsites, Leg, Mark, landing_of, mark, meters_of, row_size, waypoint_of, waypoints_of,
@@ -138,11 +140,12 @@ pub inline fn plan(stops: [Mark], last: Int, limit: Length, edit chosen: List<Ma
 
   // It's only refused for neighboring stops that are too far apart, and it names all of those.
   spec trip = up_to(stops, last)
+  spec limits = Limits { day: limit }
   claim result == has_no_gap(stops, last, limit)
-  claim result or waypoints_of(chosen[first..]) == gap_ends(trip, limit, last)
-  claim if are_in_order(trip) { is_plan(trip, limit, result, waypoints_of(chosen[first..])) }
+  claim result or waypoints_of(chosen[first..]) == gap_ends(trip, limits, last)
+  claim if are_in_order(trip) { is_plan(trip, limits, result, waypoints_of(chosen[first..])) }
 
-  proof plans.gaps_are_named(trip, limit, last)
+  proof plans.gaps_are_named(trip, limits, last)
 
   size = chosen.size
   add_gaps(stops, last, limit, edit chosen)
@@ -191,11 +194,12 @@ inline fn add_gaps(stops: [Mark], last: Int, limit: Length, edit chosen: List<Ma
   spec first = (old chosen).size
   claim chosen.size >= first and chosen[..first] == old chosen
   spec trip = up_to(stops, last)
-  claim waypoints_of(chosen[first..]) == gap_ends(trip, limit, last)
+  spec limits = Limits { day: limit }
+  claim waypoints_of(chosen[first..]) == gap_ends(trip, limits, last)
 
   var at = 0
   while at < last {
-    invariant waypoints_of(chosen[first..]) == gap_ends(trip, limit, min(at, last))
+    invariant waypoints_of(chosen[first..]) == gap_ends(trip, limits, min(at, last))
 
     window = stops[at..at + row_size + 1]
     count = min(last - at, row_size)
@@ -203,14 +207,14 @@ inline fn add_gaps(stops: [Mark], last: Int, limit: Length, edit chosen: List<Ma
     spec var done = 0
     while gaps != 0 {
       invariant 0 <= done <= count
-        and waypoints_of(chosen[first..]) == gap_ends(trip, limit, at + done)
+        and waypoints_of(chosen[first..]) == gap_ends(trip, limits, at + done)
       invariant every k in 0..64 {
-        has_bit(gaps, k) == (done <= k < count and plans.is_gap(trip, limit, at + k))
+        has_bit(gaps, k) == (done <= k < count and plans.is_gap(trip, limits, at + k))
       }
 
       k = masks.first_set_bit(gaps)
 
-      proof plans.passes_no_gap(trip, limit, at + done, at + k)
+      proof plans.passes_no_gap(trip, limits, at + done, at + k)
       spec named = waypoints_of(chosen[first..])
       chosen.push(window[k])
       chosen.push(window[k + 1])
@@ -219,7 +223,7 @@ inline fn add_gaps(stops: [Mark], last: Int, limit: Length, edit chosen: List<Ma
       spec done = k + 1
     }
 
-    proof plans.passes_no_gap(trip, limit, at + done, at + count)
+    proof plans.passes_no_gap(trip, limits, at + done, at + count)
     at += row_size
   }
 }
@@ -264,7 +268,8 @@ inline fn add_days(stops: [Mark], last: Int, limit: Length, edit chosen: List<Ma
   claim chosen.size > first and chosen[..first] == old chosen
   claim are_days(stops, last, limit, chosen, first) and chosen[chosen.size - 1] == stops[last]
   spec trip = up_to(stops, last)
-  claim if are_in_order(trip) { plans.are_days(trip, limit, waypoints_of(chosen[first..])) }
+  spec limits = Limits { day: limit }
+  claim if are_in_order(trip) { plans.are_days(trip, limits, waypoints_of(chosen[first..])) }
 
   var farthest = meters_of(stops[0]) + limit
   for number in 1..last {

@@ -32,9 +32,10 @@ test "a listed trip has the stops and the plan that searching gives" (
     var chosen: List<Mark> = [99]
     add_padding(edit list)
     is_possible = plan(list, trip.last(), limit, edit chosen)
-    expect (is_possible, chosen[1..].list()) == match days.plan(trip, limit) {
-      :days(planned) => (true, planned.map(day => marked(day.to)))
-      :too_far(gaps) => (false, gaps.flat_map(gap => [marked(gap.from), marked(gap.to)]))
-    }
+    expect (is_possible, chosen[1..].list())
+      == match days.plan(trip, Limits<Length> { day: limit }) {
+        :days(planned) => (true, planned.map(day => marked(day.to)))
+        :too_far(gaps) => (false, gaps.flat_map(gap => [marked(gap.from), marked(gap.to)]))
+      }
   }
 }

@@ -54,16 +54,17 @@ spec fn Batch.is_planned(self, river: River) -> Bool {
 spec fn keeps_rules(
   river: River,
   ends: [LandingId; 2],
-  limit: Int,
+  limit: u32,
   plan: ListedPlan,
   chosen: [Mark],
 ) -> Bool {
   (first, end) = (plan.first_chosen, plan.end_chosen)
   first >= end
     or end <= chosen.size
+      and limit > 0
       and is_plan(
         river.chart.stops(ends[0], ends[1]),
-        limit,
+        Limits<Length> { day: limit },
         plan.is_possible,
         waypoints_of(chosen[first..end]),
       )
