@@ -138,7 +138,7 @@ fn Answers.add_paced(
   limit = pacing.limit else return
   found = river.timed_stops(start, finish, pace)
   proof even_plans.differences_are_true(river.chart, start, finish, pace, found)
-  plan = even_days.plan(found, pace, limit)
+  plan = even_days.plan(found, pace, Limits { day: limit })
   report.add_even_plan(edit @sheet, river, start, finish, found, plan, pace, limit)
   if plan is :too_far(_) { @has_too_far = true }
 }

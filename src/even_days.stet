@@ -3,41 +3,47 @@ import ./even_plans {
   are_farthest, are_in_order, is_best, is_gap, is_in_reach, is_refusal, is_too_little, is_way,
   longest,
 }
-import ./paces { Limit, Pace, Ticks }
+import ./paces { Limit, Limits, Pace, Ticks }
 import ./stops { TimedStop }
 
 // Both of these hold the numbers of stops.
 pub type EvenPlan =
   // The start, and then where each day ends.
   | days(List<Size>)
-  // From each of these it's too far to the next.
+  // No day could go from one of these to the next stop.
   | too_far(List<Size>)
 
-pub spec fn EvenPlan.keeps_rules(self, stops: [TimedStop], pace: Pace, limit: Limit) -> Bool {
+pub spec fn EvenPlan.keeps_rules(
+  self,
+  stops: [TimedStop],
+  pace: Pace,
+  limits: Limits<Limit>,
+) -> Bool {
   match self {
-    :days(ends) => is_best(stops, pace, limit, ends)
-    :too_far(named) => is_refusal(stops, pace, limit, named)
+    :days(ends) => is_best(stops, pace, limits, ends)
+    :too_far(named) => is_refusal(stops, pace, limits, named)
   }
 }
 
 // Days that each go as far as they can are the fewest, and have the farthest nights. So this
 // bisects for the least time that they can be held to without there being more of them.
-pub fn plan(stops: [TimedStop], pace: Pace, limit: Limit) -> EvenPlan {
+pub fn plan(stops: [TimedStop], pace: Pace, limits: Limits<Limit>) -> EvenPlan {
   proved require are_in_order(stops)
-  claim result.keeps_rules(stops, pace, limit)
+  claim result.keeps_rules(stops, pace, limits)
 
   var too_little: Ticks = -1, enough = stops[stops.size - 1].time
-  var best = go_farthest(stops, pace, limit, enough) else return :too_far(gaps(stops, pace, limit))
+  var best =
+    go_farthest(stops, pace, limits, enough) else return :too_far(gaps(stops, pace, limits))
   while too_little + 1 < enough {
     invariant -1 <= too_little < enough
-    invariant is_way(stops, pace, limit, best) and leads(stops, pace, limit, enough, best)
-    invariant is_too_little(stops, pace, limit, too_little, best.size)
+    invariant is_way(stops, pace, limits, best) and leads(stops, pace, limits, enough, best)
+    invariant is_too_little(stops, pace, limits, too_little, best.size)
     invariant every rival: List<Size> {
-      if is_way(stops, pace, limit, rival) { rival.size >= best.size }
+      if is_way(stops, pace, limits, rival) { rival.size >= best.size }
     }
 
     most = too_little + (enough - too_little) / 2
-    if go_farthest(stops, pace, limit, most) is some(ends) and ends.size == best.size {
+    if go_farthest(stops, pace, limits, most) is some(ends) and ends.size == best.size {
       (best, enough) = (ends, most)
     } else {
       too_little = most
@@ -48,38 +54,45 @@ pub fn plan(stops: [TimedStop], pace: Pace, limit: Limit) -> EvenPlan {
 }
 
 // Of the ways that keep their days to `most`, none has fewer days or a farther night than this one.
-spec fn leads(stops: [TimedStop], pace: Pace, limit: Limit, most: Int, ends: [Size]) -> Bool {
+spec fn leads(
+  stops: [TimedStop],
+  pace: Pace,
+  limits: Limits<Limit>,
+  most: Int,
+  ends: [Size],
+) -> Bool {
   longest(stops, ends) <= most and every rival: List<Size> {
-    if is_way(stops, pace, limit, rival) and longest(stops, rival) <= most {
+    if is_way(stops, pace, limits, rival) and longest(stops, rival) <= most {
       rival.size >= ends.size and every night, end in ends { end >= rival[night] }
     }
   }
 }
 
-// Each day goes as far as it can within both the limit and `most`. Returns none if one is stuck.
-fn go_farthest(stops: [TimedStop], pace: Pace, limit: Limit, most: Ticks) -> List<Size>? {
+// Each day goes as far as it can within both its limit and `most`. Returns none if one is stuck.
+fn go_farthest(stops: [TimedStop], pace: Pace, limits: Limits<Limit>, most: Ticks) -> List<Size>? {
   proved require are_in_order(stops), most >= 0
   claim if result is some(ends) {
-    is_way(stops, pace, limit, ends) and leads(stops, pace, limit, most, ends)
+    is_way(stops, pace, limits, ends) and leads(stops, pace, limits, most, ends)
   }
 
   claim if result is none {
     any number in 0..stops.size - 1 {
-      not is_in_reach(stops, pace, limit, most, number, number + 1)
+      not is_in_reach(stops, pace, limits, most, number, number + 1)
     }
   }
 
   claim if result is none {
     every rival: List<Size> {
-      if is_way(stops, pace, limit, rival) { longest(stops, rival) > most }
+      if is_way(stops, pace, limits, rival) { longest(stops, rival) > most }
     }
   }
 
   var ends: List<Size> = [0], here = 0
   while here < stops.size - 1 {
-    invariant are_farthest(stops, pace, limit, most, ends) and ends.last() == here
+    invariant are_farthest(stops, pace, limits, most, ends) and ends.last() == here
 
     morning = stops[here]
+    limit = limits.on_day(here == 0)
     while here < stops.size - 1
         and stops[here + 1].time - morning.time <= most
         and allows(pace, limit, morning, stops[here + 1]) {
@@ -88,10 +101,10 @@ fn go_farthest(stops: [TimedStop], pace: Pace, limit: Limit, most: Ticks) -> Lis
 
     if here == ends[ends.size - 1] {
       prove every rival: List<Size> {
-        if is_way(stops, pace, limit, rival) { longest(stops, rival) > most }
+        if is_way(stops, pace, limits, rival) { longest(stops, rival) > most }
       } by {
         if longest(stops, rival) <= most {
-          even_plans.crosses_no_gap(stops, pace, limit, most, rival, rival.size - 1)
+          even_plans.crosses_no_gap(stops, pace, limits, most, rival, rival.size - 1)
         }
       }
 
@@ -103,22 +116,27 @@ fn go_farthest(stops: [TimedStop], pace: Pace, limit: Limit, most: Ticks) -> Lis
 
   // Night after night, no rival gets ahead of days that each go as far as they can.
   prove every rival: List<Size> {
-    if is_way(stops, pace, limit, rival) and longest(stops, rival) <= most {
+    if is_way(stops, pace, limits, rival) and longest(stops, rival) <= most {
       rival.size >= ends.size and every night, end in ends { end >= rival[night] }
     }
   } by {
-    even_plans.stays_ahead(stops, pace, limit, most, ends, rival, min(ends.size, rival.size) - 1)
+    even_plans.stays_ahead(stops, pace, limits, most, ends, rival, min(ends.size, rival.size) - 1)
   }
 
   ends
 }
 
-fn gaps(stops: [TimedStop], pace: Pace, limit: Limit) -> List<Size> {
-  claim result == range_list(0, stops.size - 1).filter(number => is_gap(stops, pace, limit, number))
+fn gaps(stops: [TimedStop], pace: Pace, limits: Limits<Limit>) -> List<Size> {
+  claim result
+    == range_list(0, stops.size - 1).filter(number => is_gap(stops, pace, limits, number))
 
   var found = List<Size>()
   for number in 0..stops.size - 1 {
-    if not allows(pace, limit, stops[number], stops[number + 1]) { found.push(number) }
+    next = stops[number + 1]
+    if allows(pace, limits.on_day(number == 0), stops[number], next) { continue }
+
+    // Day 1 may have the longer limit, and pass a stretch that a later day couldn't.
+    if not allows(pace, limits.on_day(true), stops[0], next) { found.push(number) }
   }
 
   found

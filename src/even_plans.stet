@@ -1,6 +1,6 @@
 // The rules for a plan at a pace.
 import ./chart as charts { Chart }
-import ./paces { Limit, Pace }
+import ./paces { Limit, Limits, Pace }
 import ./stops { TimedStop }
 
 // These are the stops of the trip between two landings, each with the time of the walk to it.
@@ -56,16 +56,27 @@ pub spec fn is_within(pace: Pace, limit: Limit, from: TimedStop, to: TimedStop) 
   }
 }
 
+// Whether a day between two stops keeps to its limit. Only day 1 begins at stop 0.
+pub spec fn is_allowed(
+  stops: [TimedStop],
+  pace: Pace,
+  limits: Limits<Limit>,
+  from: Int,
+  to: Int,
+) -> Bool {
+  0 <= from <= to < stops.size and is_within(pace, limits.on_day(from == 0), stops[from], stops[to])
+}
+
 // `ends` has the numbers of the start, and of the stop where each day ends. Each day goes forward
-// and keeps to the limit.
-pub spec fn are_days(stops: [TimedStop], pace: Pace, limit: Limit, ends: [Size]) -> Bool {
+// and keeps to its limit.
+pub spec fn are_days(stops: [TimedStop], pace: Pace, limits: Limits<Limit>, ends: [Size]) -> Bool {
   ends.first() == 0 and (every end in ends { end < stops.size }) and every day in 1..ends.size {
-    ends[day - 1] < ends[day] and is_within(pace, limit, stops[ends[day - 1]], stops[ends[day]])
+    ends[day - 1] < ends[day] and is_allowed(stops, pace, limits, ends[day - 1], ends[day])
   }
 }
 
-pub spec fn is_way(stops: [TimedStop], pace: Pace, limit: Limit, ends: [Size]) -> Bool {
-  are_days(stops, pace, limit, ends) and ends.last() == stops.size - 1
+pub spec fn is_way(stops: [TimedStop], pace: Pace, limits: Limits<Limit>, ends: [Size]) -> Bool {
+  are_days(stops, pace, limits, ends) and ends.last() == stops.size - 1
 }
 
 pub spec fn day_time(stops: [TimedStop], ends: [Size], day: Int) -> Int {
@@ -93,22 +104,29 @@ pub spec fn is_as_good(stops: [TimedStop], ends: [Size], rival: [Size]) -> Bool 
   every night, end in ends { end >= rival[night] }
 }
 
-pub spec fn is_best(stops: [TimedStop], pace: Pace, limit: Limit, ends: [Size]) -> Bool {
-  is_way(stops, pace, limit, ends) and every rival: List<Size> {
-    if is_way(stops, pace, limit, rival) { is_as_good(stops, ends, rival) }
+pub spec fn is_best(stops: [TimedStop], pace: Pace, limits: Limits<Limit>, ends: [Size]) -> Bool {
+  is_way(stops, pace, limits, ends) and every rival: List<Size> {
+    if is_way(stops, pace, limits, rival) { is_as_good(stops, ends, rival) }
   }
 }
 
-// Whether it's too far from a stop to the next.
-pub spec fn is_gap(stops: [TimedStop], pace: Pace, limit: Limit, number: Int) -> Bool {
-  0 <= number < stops.size - 1 and not is_within(pace, limit, stops[number], stops[number + 1])
+// Whether no day can go from a stop to the next: neither one that begins there, nor the first.
+pub spec fn is_gap(stops: [TimedStop], pace: Pace, limits: Limits<Limit>, number: Int) -> Bool {
+  0 <= number < stops.size - 1
+    and not is_allowed(stops, pace, limits, number, number + 1)
+    and not is_allowed(stops, pace, limits, 0, number + 1)
 }
 
-// There's no way to keep to the limit, and the gaps that are named are all of them, in order.
-pub spec fn is_refusal(stops: [TimedStop], pace: Pace, limit: Limit, named: [Size]) -> Bool {
-  (every rival: List<Size> { not is_way(stops, pace, limit, rival) })
+// There's no way to keep to the limits, and the gaps that are named are all of them, in order.
+pub spec fn is_refusal(
+  stops: [TimedStop],
+  pace: Pace,
+  limits: Limits<Limit>,
+  named: [Size],
+) -> Bool {
+  (every rival: List<Size> { not is_way(stops, pace, limits, rival) })
     and named.size > 0
-    and named == range_list(0, stops.size - 1).filter(number => is_gap(stops, pace, limit, number))
+    and named == range_list(0, stops.size - 1).filter(number => is_gap(stops, pace, limits, number))
 }
 
 pub spec fn are_in_order(stops: [TimedStop]) -> Bool {
@@ -124,26 +142,24 @@ pub spec fn are_in_order(stops: [TimedStop]) -> Bool {
 pub spec fn is_in_reach(
   stops: [TimedStop],
   pace: Pace,
-  limit: Limit,
+  limits: Limits<Limit>,
   most: Int,
   from: Int,
   to: Int,
 ) -> Bool {
-  0 <= from <= to < stops.size
-    and stops[to].time - stops[from].time <= most
-    and is_within(pace, limit, stops[from], stops[to])
+  is_allowed(stops, pace, limits, from, to) and stops[to].time - stops[from].time <= most
 }
 
 pub spec fn are_farthest(
   stops: [TimedStop],
   pace: Pace,
-  limit: Limit,
+  limits: Limits<Limit>,
   most: Int,
   ends: [Size],
 ) -> Bool {
-  are_days(stops, pace, limit, ends) and every day in 1..ends.size {
-    is_in_reach(stops, pace, limit, most, ends[day - 1], ends[day])
-      and not is_in_reach(stops, pace, limit, most, ends[day - 1], ends[day] + 1)
+  are_days(stops, pace, limits, ends) and every day in 1..ends.size {
+    is_in_reach(stops, pace, limits, most, ends[day - 1], ends[day])
+      and not is_in_reach(stops, pace, limits, most, ends[day - 1], ends[day] + 1)
   }
 }
 
@@ -151,44 +167,44 @@ pub spec fn are_farthest(
 pub spec fn is_too_little(
   stops: [TimedStop],
   pace: Pace,
-  limit: Limit,
+  limits: Limits<Limit>,
   most: Int,
   size: Int,
 ) -> Bool {
   every rival: List<Size> {
-    if is_way(stops, pace, limit, rival) and longest(stops, rival) <= most { rival.size > size }
+    if is_way(stops, pace, limits, rival) and longest(stops, rival) <= most { rival.size > size }
   }
 }
 
 pub proof fn stays_ahead(
   stops: [TimedStop],
   pace: Pace,
-  limit: Limit,
+  limits: Limits<Limit>,
   most: Int,
   ends: [Size],
   rival: [Size],
   day: Int,
 ) {
-  require are_in_order(stops), are_farthest(stops, pace, limit, most, ends)
-  require are_days(stops, pace, limit, rival), longest(stops, rival) <= most
+  require are_in_order(stops), are_farthest(stops, pace, limits, most, ends)
+  require are_days(stops, pace, limits, rival), longest(stops, rival) <= most
   require 0 <= day < min(ends.size, rival.size)
   claim every night in 0..day + 1 { rival[night] <= ends[night] }
 
-  if day > 0 { stays_ahead(stops, pace, limit, most, ends, rival, day - 1) }
+  if day > 0 { stays_ahead(stops, pace, limits, most, ends, rival, day - 1) }
 }
 
 // If a way keeps its days to `most`, it's possible to go from each stop to the next.
 pub proof fn crosses_no_gap(
   stops: [TimedStop],
   pace: Pace,
-  limit: Limit,
+  limits: Limits<Limit>,
   most: Int,
   rival: [Size],
   day: Int,
 ) {
-  require are_in_order(stops), are_days(stops, pace, limit, rival), longest(stops, rival) <= most
+  require are_in_order(stops), are_days(stops, pace, limits, rival), longest(stops, rival) <= most
   require 0 <= day < rival.size
-  claim every number in 0..rival[day] { is_in_reach(stops, pace, limit, most, number, number + 1) }
+  claim every number in 0..rival[day] { is_in_reach(stops, pace, limits, most, number, number + 1) }
 
-  if day > 0 { crosses_no_gap(stops, pace, limit, most, rival, day - 1) }
+  if day > 0 { crosses_no_gap(stops, pace, limits, most, rival, day - 1) }
 }

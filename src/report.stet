@@ -173,7 +173,7 @@ pub fn add_even_plan(
   limit: Limit,
 ) {
   proved require are_timed(river.chart, start, finish, pace, stops)
-  proved require plan.keeps_rules(stops, pace, limit)
+  proved require plan.keeps_rules(stops, pace, Limits { day: limit })
 
   names = river.names.list
   match plan {
