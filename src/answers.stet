@@ -37,7 +37,7 @@ pub data Answers {
 const enough_text = 4 << 20
 
 pub fn to_question(river: River, asked: Question) -> Answers {
-  // What's printed is for the very trip, limit and pace that were asked about.
+  // What's printed is for the very trip, limits and pace that were asked about.
   claim before report.add_summary(_, _, from, to, _, _) {
     from == asked.start and to == asked.finish
   }
@@ -58,8 +58,8 @@ pub fn to_question(river: River, asked: Question) -> Answers {
   match asked.terms {
     :unpaced(most) => {
       report.add_summary(edit answers.sheet, river, asked.start, asked.finish, summary)
-      if most is some(limit) {
-        answers.add_plan(river, asked.start, asked.finish, search.meeting(), limit)
+      if most is some(limits) {
+        answers.add_plan(river, asked.start, asked.finish, search.meeting(), limits)
       }
     }
     :paced(pacing) => answers.add_paced(river, asked.start, asked.finish, summary, pacing)
@@ -94,18 +94,18 @@ fn Answers.add_plan(
   start: LandingId,
   finish: LandingId,
   meeting: Position,
-  limit: Length,
+  limits: Limits<Length>,
 ) {
   proved require meeting
     == river.chart.meeting(river.chart.position(start), river.chart.position(finish))
   claim before report.add_plan(_, _, from, to, _, most) {
-    from == start and to == finish and most == limit
+    from == start and to == finish and most == limits
   }
 
   found = river.stops(start, finish, meeting)
   proof chart.stops_are_in_order(river.chart, start, finish)
-  plan = days.plan(found, Limits { day: limit })
-  report.add_plan(edit @sheet, river, start, finish, plan, limit)
+  plan = days.plan(found, limits)
+  report.add_plan(edit @sheet, river, start, finish, plan, limits)
   if plan is :too_far(_) { @has_too_far = true }
 }
 
@@ -129,16 +129,16 @@ fn Answers.add_paced(
   }
 
   claim before report.add_even_plan(_, _, from, to, _, _, speeds, most) {
-    from == start and to == finish and speeds == pacing.pace and pacing.limit == most
+    from == start and to == finish and speeds == pacing.pace and pacing.limits == most
   }
 
   pace = pacing.pace
   time = river.time(river.position(start), river.position(finish), pace)
   report.add_summary(edit @sheet, river, start, finish, summary, (pace, time))
-  limit = pacing.limit else return
+  limits = pacing.limits else return
   found = river.timed_stops(start, finish, pace)
   proof even_plans.differences_are_true(river.chart, start, finish, pace, found)
-  plan = even_days.plan(found, pace, Limits { day: limit })
-  report.add_even_plan(edit @sheet, river, start, finish, found, plan, pace, limit)
+  plan = even_days.plan(found, pace, limits)
+  report.add_even_plan(edit @sheet, river, start, finish, found, plan, pace, limits)
   if plan is :too_far(_) { @has_too_far = true }
 }

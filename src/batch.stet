@@ -137,7 +137,7 @@ fn Batch.read_unusual(edit self, i: Int, river: River, line: [u8]) {
   @kinds[i] = :unusual
   @landings[i] = [asked.start, asked.finish]
   match asked.terms {
-    :unpaced(limit) => @limits[i] = limit else 0
+    :unpaced(limits) => @limits[i] = limits?.day else 0
     :paced(pacing) => @pacings[i] = pacing
   }
 }
@@ -308,7 +308,7 @@ simd fn Batch.print(self, edit answers: Answers, river: River, block: Block, lin
   }
 
   claim before report.add_listed_plan(_, _, from, to, _, _, most) { @asks_for(from, to, most) }
-  claim before Answers.add_plan(_, _, from, to, _, most) { @asks_for(from, to, most) }
+  claim before Answers.add_plan(_, _, from, to, _, most) { @asks_for(from, to, most.day) }
   claim before Answers.add_paced(_, _, from, to, _, pacing) {
     any i in 0..@count { @landings[i] == [from, to] and @pacings[i] == pacing }
   }
@@ -349,7 +349,9 @@ simd fn Batch.print(self, edit answers: Answers, river: River, block: Block, lin
         answers.has_too_far |= not plan.is_possible
       } else if @limits[i] > 0 {
         proof rivers.search_is_right(river, @searches[i], @positions[i][0], @positions[i][1])
-        answers.add_plan(river, start, finish, @searches[i].meeting(), @limits[i])
+        answers.add_plan(river, start, finish, @searches[i].meeting(), Limits<Length> {
+          day: @limits[i],
+        })
       }
 
       report.end_line(edit answers.sheet)

@@ -16,7 +16,7 @@ import ./survey { Survey, Surveyor }
 
 // Summarizes canoe trips between the landings of a river system.
 type Command =
-  // summarize the trip between two landings, with any --day and --pace
+  // summarize the trip between two landings, with any --day, --first and --pace
   | trip(map: cli.File, from: Text, to: Text, Party)
   // answer each line of input: FROM, TO[, LIMIT][, pace 6/2.5/1], with a LIMIT such as 25km or 6h
   | trips(map: cli.File, Defaults)
@@ -26,6 +26,8 @@ type Command =
 data Party {
   // divide the trip into days of at most this length or time: 25km, 6.5h, 390min or 6h30min
   day: Text?,
+  // with --day, give day 1 this limit instead, as a length or a time: 10km or 3.5h
+  first: Text?,
   // give times and even days, at these km/h downstream, upstream and carrying: 6/2.5/1
   pace: Text?,
 }
@@ -36,7 +38,10 @@ data Defaults {
 
 Command is cli.Cli
 Defaults is cli.Cli { pace as "--pace DOWN/UP/CARRY" }
-Party is cli.Cli { day as "-d --day LIMIT", pace as "--pace DOWN/UP/CARRY" }
+
+Party is cli.Cli {
+  day as "-d --day LIMIT", first as "--first LIMIT", pace as "--pace DOWN/UP/CARRY"
+}
 
 const exit_too_far: u8 = 1
 const exit_bad_input: u8 = 2
@@ -170,7 +175,7 @@ fn answer_input(river: River, pace: Pace?) -> u8 {
 fn run(command: Command) -> u8 {
   match command {
     :trip(file, from, to, party) => {
-      terms = Terms(question.parse_limit(party.day), question.parse_pace(party.pace))
+      terms = Terms(question.parse_limits(party.day, party.first), question.parse_pace(party.pace))
       river = River.new(read_map(file.path()))
       var progress = Progress {}
       progress.print(answers.to_question(river, Question.new(river.names, from, to, terms)))

@@ -158,6 +158,74 @@ test "a bad pace, a bad time or a time with no pace is refused" with scenarios {
   })
 }
 
+test "a first limit shortens day 1, and the rest are evened out" with scenarios {
+  with_tool(() => {
+    expect plan_of("'Loon Lake' Harbor --day 6h --first 3.5h --pace 6/2.5/1")
+      == (
+        0,
+        [
+          "  hardest     0.65 km portage between The Forks and Old Mill",
+          "  day 1       18.5 km to Three Pines, 3 h 11 min",
+          "  day 2       29.6 km to Miller's Ferry, 5 h 29 min",
+          "  day 3       20 km to Harbor, 3 h 20 min",
+        ],
+      )
+  })
+}
+
+test "a refusal gives both limits, whichever was in the way" with scenarios {
+  with_tool(() => {
+    expect plan_of("'Loon Lake' 'Otter Pond' --day 8h --first 1h --pace 6/2.5/1")
+      == (
+        1,
+        [
+          "  hardest     0.3 km portage between Cedar Bend and Slate Ledge",
+          "  no plan     the campsites are too far apart for 8 h a day and 1 h on the first",
+          "  too far     7.5 km from Loon Lake to Beaver Dam, 1 h 21 min",
+        ],
+      )
+
+    expect plan_of("'Loon Lake' 'Otter Pond' --first 10km --day 12km")
+      == (
+        1,
+        [
+          "  no plan     the campsites are too far apart for 12 km a day and 10 km on the first",
+          "  too far     13.5 km from The Forks to Cedar Bend",
+        ],
+      )
+  })
+}
+
+test "a first limit may be the longer one, and what day 1 can pass isn't too far" with scenarios {
+  with_tool(() => {
+    expect plan_of("'Loon Lake' 'Otter Pond' --day 7km --first 41.2km")
+      == (0, ["  day 1       41.2 km to Cedar Bend", "  day 2       6.3 km to Otter Pond"])
+
+    expect plan_of("'Loon Lake' 'Otter Pond' --day 7km --first 41199m")
+      == (
+        1,
+        [
+          "  no plan     the campsites are too far apart for 7 km a day and 41.199 km on the first",
+          "  too far     13.5 km from The Forks to Cedar Bend",
+        ],
+      )
+  })
+}
+
+const needs_day = "a first limit needs a day's limit: expected both, "
+  + "as in --day 25km --first 10km or FROM, TO, 25 km, first 10 km"
+
+test "a first limit that's bad, alone, or a time with no pace is refused" with scenarios {
+  with_tool(() => {
+    expect run_command("trip heron Harbor Harbor --day 25km --first 10")
+      == refused("the first limit: {distance.length_hint}, or {paces.time_hint}")
+    expect run_command("trip heron 'Loon Lake' 'Otter Pond' --first 10km") == refused(needs_day)
+    expect run_command("trip heron Harbor Harbor --first 3h --pace 6/2.5/1") == refused(needs_day)
+    expect run_command("trip heron Harbor Harbor --day 25km --first 3h")
+      == refused("a limit in time needs a pace: {paces.pace_hint}")
+  })
+}
+
 test "a landing that isn't on the map is refused" with scenarios {
   with_tool(() => {
     expect run_command("trip heron Harbor Harbour")

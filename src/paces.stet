@@ -27,7 +27,7 @@ pub inline fn Limits.on_day<T: Plain + Equal>(self, is_first: Bool) -> T {
   if is_first { @first else @day } else { @day }
 }
 
-pub data Pacing { pace: Pace, limit: Limit? }
+pub data Pacing { pace: Pace, limits: Limits<Limit>? }
 
 pub const pace_hint = "expected three speeds in km/h, downstream/upstream/carrying, "
   + "such as 6/2.5/1, each from 0.1 to 30 with one decimal at most"

@@ -1,23 +1,25 @@
 // Reads what's asked about a trip, however it's spelled, and says what's wrong with it.
 import ./distance { Length }
 import ./names { Names }
-import ./paces { Limit, Pace, Pacing }
+import ./paces { Limit, Limits, Pace, Pacing }
 import ./survey { LandingId }
 
 pub type BadInput { pub message: Text }
 
 // Without a pace, a limit can only be a length.
-pub type Terms = unpaced(limit: Length?) | paced(Pacing)
+pub type Terms = unpaced(limits: Limits<Length>?) | paced(Pacing)
 
-pub fn Terms.new(limit: Limit?, pace: Pace?) -> Terms {
-  match (limit, pace) {
-    (_, some(known)) => :paced(Pacing { pace: known, limit })
-    (none, none) => :unpaced(none)
-    (some(:length(meters)), none) => :unpaced(meters)
-    (some(:time(_)), none) => fail BadInput {
-      message: "a limit in time needs a pace: {paces.pace_hint}",
-    }
-  }
+pub fn Terms.new(limits: Limits<Limit>?, pace: Pace?) -> Terms {
+  if pace is some(known) { return :paced(Pacing { pace: known, limits }) }
+
+  given = limits else return :unpaced(none)
+  :unpaced(Limits { day: length_of(given.day), first: given.first.map(limit => length_of(limit)) })
+}
+
+fn length_of(limit: Limit) -> Length {
+  :length(meters) = limit
+    else fail BadInput { message: "a limit in time needs a pace: {paces.pace_hint}" }
+  meters
 }
 
 pub data Question { start: LandingId, finish: LandingId, terms: Terms }
@@ -35,7 +37,7 @@ pub fn parse(landings: Names, line: [u8], pace: Pace?) -> Question? {
     else fail BadInput { message: "expected FROM, TO or FROM, TO, LENGTH" }
   (to, details) = rest.cut(',')
   (day, speeds) = split_details(details)
-  terms = Terms(parse_limit(day), parse_pace(speeds) else pace)
+  terms = Terms(parse_limits(day, none), parse_pace(speeds) else pace)
   Question.new(landings, from.trim(), to.trim(), terms)
 }
 
@@ -57,10 +59,24 @@ fn split_details(details: Str?) -> (Str?, Str?) {
   (text, none)
 }
 
-pub fn parse_limit(day: Str?) -> Limit? {
-  text = day else return none
+pub fn parse_limits(day: Str?, first: Str?) -> Limits<Limit>? {
+  text = day else {
+    if first is none { return none }
+    fail BadInput {
+      message: "a first limit needs a day's limit: expected both, as in --day 25km --first 10km "
+        + "or FROM, TO, 25 km, first 10 km",
+    }
+  }
+
+  Limits {
+    day: parse_limit(text, "the day's limit"),
+    first: first.map(own => parse_limit(own, "the first limit")),
+  }
+}
+
+fn parse_limit(text: Str, label: Str) -> Limit {
   paces.parse_limit(text.trim())
-    else fail BadInput { message: "the day's limit: {distance.length_hint}, or {paces.time_hint}" }
+    else fail BadInput { message: "{label}: {distance.length_hint}, or {paces.time_hint}" }
 }
 
 pub fn parse_pace(speeds: Str?) -> Pace? {

@@ -13,7 +13,7 @@ import ./river { River, Summary }
 import ./stops { Mark, TimedStop, landing_of, meters_of, waypoints_of }
 import ./survey { LandingId }
 
-// No line has more than this many bytes besides its names and numbers.
+// No line but a refusal has more than this many bytes besides its names and numbers.
 const words_room = 64
 
 pub inline fn add_summary(
@@ -94,19 +94,20 @@ pub fn add_plan(
   start: LandingId,
   finish: LandingId,
   plan: Plan,
-  limit: Length,
+  limits: Limits<Length>,
 ) {
-  proved require plan.keeps_rules(river.chart.stops(start, finish), Limits { day: limit })
+  proved require plan.keeps_rules(river.chart.stops(start, finish), limits)
 
-  proof days.stretches_fit(plan, river.chart.stops(start, finish), Limits { day: limit })
+  proof days.stretches_fit(plan, river.chart.stops(start, finish), limits)
   names = river.names.list
   match plan {
     :days(planned) => for index, day in planned {
-      add_day(edit sheet, names, index + 1, day.meters(), day.to.landing, limit)
+      add_day(edit sheet, names, index + 1, day.meters(), day.to.landing, limits.on_day(index == 0))
     }
     :too_far(gaps) => {
-      add_refusal(edit sheet, :length(limit))
+      add_refusal(edit sheet, :length(limits.day), limits.first.map(meters => Limit.length(meters)))
       for gap in gaps {
+        limit = limits.on_day(gap.from.meters == 0)
         add_gap(edit sheet, names, gap.meters(), gap.from.landing, gap.to.landing, limit)
       }
     }
@@ -170,10 +171,10 @@ pub fn add_even_plan(
   stops: [TimedStop],
   plan: EvenPlan,
   pace: Pace,
-  limit: Limit,
+  limits: Limits<Limit>,
 ) {
   proved require are_timed(river.chart, start, finish, pace, stops)
-  proved require plan.keeps_rules(stops, pace, Limits { day: limit })
+  proved require plan.keeps_rules(stops, pace, limits)
 
   names = river.names.list
   match plan {
@@ -184,7 +185,7 @@ pub fn add_even_plan(
       })
     }
     :too_far(gaps) => {
-      add_refusal(edit sheet, limit)
+      add_refusal(edit sheet, limits.day, limits.first)
       for number in gaps {
         (from, to) = (stops[number], stops[number + 1])
         add_timed(edit sheet, names, pace, to.time - from.time, (edit out, edit at) => {
@@ -246,18 +247,28 @@ inline fn put_day(
   put_name(edit out, edit at, names, to)
 }
 
-inline fn add_refusal(edit sheet: Sheet, limit: Limit) {
-  sheet.add(words_room + number_room, (edit out) => {
+inline fn add_refusal(edit sheet: Sheet, day: Limit, first: Limit? = none) {
+  sheet.add(2 * (words_room + number_room), (edit out) => {
     var at = 0
     put(edit out, edit at, "  no plan     the campsites are too far apart for ")
-    match limit {
-      :length(meters) => put_distance(edit out, edit at, meters)
-      :time(minutes) => put_minutes(edit out, edit at, minutes)
+    put_limit(edit out, edit at, day)
+    put(edit out, edit at, " a day")
+    if first is some(limit) {
+      put(edit out, edit at, " and ")
+      put_limit(edit out, edit at, limit)
+      put(edit out, edit at, " on the first")
     }
 
-    put(edit out, edit at, " a day\n")
+    put(edit out, edit at, "\n")
     at
   })
+}
+
+inline fn put_limit(edit out: [u8], edit at: Int, limit: Limit) {
+  match limit {
+    :length(meters) => put_distance(edit out, edit at, meters)
+    :time(minutes) => put_minutes(edit out, edit at, minutes)
+  }
 }
 
 inline fn add_gap(

@@ -51,3 +51,4 @@ expect_text out 'pace 6/2.5/1'
 
 expect_exit 0 "$PROGRAM" trip --help
 expect_text out 6h30min
+expect_text out '--first LIMIT'
