@@ -14,9 +14,9 @@ const lead = 6
 type Index = u8 where it < batch_size
 type Count = Int where 0 <= it <= batch_size
 
-// A `usual` line has two short names that are on the map, and maybe a length, with no odd spacing
-// and no pace. One that's `skipped` is blank or bad, and goes through the steps as a trip from
-// landing 0 to itself.
+// A `usual` line has two short names that are on the map, and maybe a length, with no odd spacing,
+// first limit or pace. One that's `skipped` is blank or bad, and goes through the steps as a trip
+// from landing 0 to itself.
 type LineKind = usual | unusual | skipped
 
 // A trip's range of the batch's `legs`, and then of `chosen`, which is empty if it isn't listed.
@@ -38,6 +38,7 @@ type Batch {
   landings: [[LandingId; 2]; batch_size] = [[0; 2]; batch_size],
   positions: [[Position; 2]; batch_size] = [[0; 2]; batch_size],
   limits: [u32; batch_size] = [0; batch_size],  // This is 0 if the trip has none, or has a pace.
+  firsts: [Length?; batch_size] = [none; batch_size],  // A trip with one of these isn't listed.
   pacings: [Pacing?; batch_size] = [none; batch_size],
   searches: [Search; batch_size] = [Search.empty(); batch_size],
   summaries: [Summary; batch_size] = [Summary {}; batch_size],
@@ -69,6 +70,7 @@ simd fn Batch.read_lines(edit self, river: River, block: Block, lines: [Int]) {
     comma = commas.trailing_zeros()
     @kinds[i] = :unusual
     @limits[i] = 0
+    @firsts[i] = none
     @pacings[i] = none
     if not comma < line_size < 100 or comma > names.max_short_size { continue }
 
@@ -137,7 +139,8 @@ fn Batch.read_unusual(edit self, i: Int, river: River, line: [u8]) {
   @kinds[i] = :unusual
   @landings[i] = [asked.start, asked.finish]
   match asked.terms {
-    :unpaced(limits) => @limits[i] = limits?.day else 0
+    :unpaced(none) => {}
+    :unpaced(some(limits)) => (@limits[i], @firsts[i]) = (limits.day, limits.first)
     :paced(pacing) => @pacings[i] = pacing
   }
 }
@@ -215,13 +218,15 @@ simd fn Batch.plan(edit self, river: River) {
   var listed = [Index(0); batch_size], count = 0
   for i in 0..@count {
     invariant 0 <= count <= i and every k in 0..count {
-      listed[k] < i and 0 < @summaries[listed[k]].distance <= u32.max_value()
+      listed[k] < i
+        and 0 < @summaries[listed[k]].distance <= u32.max_value()
+        and @firsts[listed[k]] is none
     }
 
     @plans[i] = ListedPlan {}
     listed[count] = u8(i)
     can_list = stop_list.can_list(@summaries[i].distance, @summaries[i].campsites)
-    count += Int((@limits[i] > 0) & can_list)
+    count += Int((@limits[i] > 0) & (@firsts[i] is none) & can_list)
   }
 
   var legs = @legs.take(), listed_stops = @stops.take(), chosen = @chosen.take()
@@ -230,7 +235,7 @@ simd fn Batch.plan(edit self, river: River) {
   for k in -lead..count {
     // Plans are only added to `chosen`, and the next `lead` trips already have their legs.
     invariant every j in 0..@count {
-      keeps_rules(river, @landings[j], @limits[j], @plans[j], chosen)
+      keeps_rules(river, @landings[j], @limits[j], @firsts[j], @plans[j], chosen)
     }
 
     invariant every j in max(k, 0)..min(k + lead, count) {
@@ -307,8 +312,14 @@ simd fn Batch.print(self, edit answers: Answers, river: River, block: Block, lin
     any i in 0..@count { @landings[i] == [from, to] }
   }
 
-  claim before report.add_listed_plan(_, _, from, to, _, _, most) { @asks_for(from, to, most) }
-  claim before Answers.add_plan(_, _, from, to, _, most) { @asks_for(from, to, most.day) }
+  claim before report.add_listed_plan(_, _, from, to, _, _, most) {
+    @asks_for(from, to, most, none)
+  }
+
+  claim before Answers.add_plan(_, _, from, to, _, most) {
+    @asks_for(from, to, most.day, most.first)
+  }
+
   claim before Answers.add_paced(_, _, from, to, _, pacing) {
     any i in 0..@count { @landings[i] == [from, to] and @pacings[i] == pacing }
   }
@@ -349,9 +360,8 @@ simd fn Batch.print(self, edit answers: Answers, river: River, block: Block, lin
         answers.has_too_far |= not plan.is_possible
       } else if @limits[i] > 0 {
         proof rivers.search_is_right(river, @searches[i], @positions[i][0], @positions[i][1])
-        answers.add_plan(river, start, finish, @searches[i].meeting(), Limits<Length> {
-          day: @limits[i],
-        })
+        limits = Limits<Length> { day: @limits[i], first: @firsts[i] }
+        answers.add_plan(river, start, finish, @searches[i].meeting(), limits)
       }
 
       report.end_line(edit answers.sheet)

@@ -18,7 +18,8 @@ import ./survey { Survey, Surveyor }
 type Command =
   // summarize the trip between two landings, with any --day, --first and --pace
   | trip(map: cli.File, from: Text, to: Text, Party)
-  // answer each line of input: FROM, TO[, LIMIT][, pace 6/2.5/1], with a LIMIT such as 25km or 6h
+  // answer each line of input: FROM, TO[, LIMIT[, first LIMIT]][, pace 6/2.5/1].
+  // A LIMIT is a length or a time, such as 25km or 6h
   | trips(map: cli.File, Defaults)
   // list the system's heavy paths
   | paths(map: cli.File)

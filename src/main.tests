@@ -247,7 +247,7 @@ test "trips answers each line as trip would, and carries on past a bad one" with
       exit_code: 2,
       stdout: "{second}\n",
       stderr: """
-        river: line 1: expected FROM, TO or FROM, TO, LENGTH
+        river: line 1: expected FROM, TO[, LIMIT[, first LIMIT]][, pace 6/2.5/1]
         river: line 2: the map has no landing named "Sea"
         river: line 3: the line isn't UTF-8
 
@@ -370,6 +370,87 @@ test "a bad pace or time is a bad line, but a bad --pace stops every answer" wit
     ]
 
     expect run_command("trips map --pace 6/2.5", input: input) == refused(bad_pace)
+  })
+}
+
+test "a line's first limit is for that line alone, and day 1 may be exactly that" with scenarios {
+  input = """
+    Loon Lake, Otter Pond, 25 km, first 7.5 km
+    Loon Lake, Otter Pond, 25 km
+    Loon Lake, Three Pines, 25km, first 18500m
+    """
+
+  expected = """
+    day 1       7.5 km to Beaver Dam
+    day 2       20.2 km to The Forks
+    day 3       19.8 km to Otter Pond
+    day 1       18.5 km to Three Pines
+    day 2       22.7 km to Cedar Bend
+    day 3       6.3 km to Otter Pond
+    day 1       18.5 km to Three Pines
+    """
+
+  expect timed_lines(heron, "", input) == (0, expected)
+}
+
+test "a first limit needn't be of the same kind as the day's" with scenarios {
+  input = """
+    Loon Lake, Harbor, 8h, first 10 km
+    Loon Lake, Harbor, 45 km, first 2h
+    Harbor, Harbor, 8h, first 1h
+    """
+
+  days = """
+    time        12 h
+    day 1       7.5 km to Beaver Dam, 1 h 21 min
+    day 2       20.2 km to The Forks, 3 h 22 min
+    day 3       40.4 km to Harbor, 7 h 17 min
+    """
+
+  expect timed_lines(heron, "--pace 6/2.5/1", input) == (0, "{days}\n{days}\ntime        0 min")
+}
+
+test "day 1 may take exactly its limit in time, but not a minute more" with scenarios {
+  input = """
+    Beaver Dam, Harbor, 5h, first 110 min, pace 6/2.5/1
+    Beaver Dam, Harbor, 5h, first 1 h 49 min, pace 6/2.5/1
+    """
+
+  expected = """
+    time        10 h 39 min
+    day 1       11 km to Three Pines, 1 h 50 min
+    day 2       9.2 km to The Forks, 1 h 32 min
+    day 3       20.4 km to Miller's Ferry, 3 h 57 min
+    day 4       20 km to Harbor, 3 h 20 min
+    time        10 h 39 min
+    no plan     the campsites are too far apart for 5 h a day and 1 h 49 min on the first
+    too far     11 km from Beaver Dam to Three Pines, 1 h 50 min
+    """
+
+  expect timed_lines(heron, "", input) == (1, expected)
+}
+
+test "a first limit that's bad, alone or out of place is a bad line" with scenarios {
+  input = """
+    Loon Lake, Otter Pond, first 10 km
+    Loon Lake, Otter Pond, 25 km, first 0 km
+    Loon Lake, Otter Pond, 8h, pace 6/2.5/1, first 3h
+    Loon Lake, Beaver Dam, 25 km, first 10 km
+    Loon Lake, Otter Pond, 25 km, first 3h
+    Loon Lake, Otter Pond, first 10 km, 25 km
+    Loon Lake, Otter Pond, first 3h, pace 6/2.5/1
+    """
+
+  expect timed_lines(heron, "", input) == (2, "day 1       7.5 km to Beaver Dam")
+  with_tool(() => {
+    expect run_command("trips heron", input: input).stderr.lines() == [
+      "river: line 1: {needs_day}",
+      "river: line 2: the first limit: {distance.length_hint}, or {paces.time_hint}",
+      "river: line 3: expected the line to end with its pace, as in FROM, TO, 6h, pace 6/2.5/1",
+      "river: line 5: a limit in time needs a pace: {paces.pace_hint}",
+      "river: line 6: expected the first limit after the day's, as in FROM, TO, 25 km, first 10 km",
+      "river: line 7: {needs_day}",
+    ]
   })
 }
 

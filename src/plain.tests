@@ -362,7 +362,8 @@ fn Chart.find(self, name: Str) -> Int {
 
 fn Chart.answer(self, edit output: Output, line: [u8], default_pace: Pace?) {
   text = line.utf8() else fail refuse("the line isn't UTF-8")
-  (from, some(rest)) = text.cut(',') else fail refuse("expected FROM, TO or FROM, TO, LENGTH")
+  (from, some(rest)) =
+    text.cut(',') else fail refuse("expected FROM, TO[, LIMIT[, first LIMIT]][, pace 6/2.5/1]")
   fields = rest.split(',').list()
   to = fields[0]
   var details = copy fields[1..], speeds: Str? = none

@@ -34,20 +34,18 @@ pub fn parse(landings: Names, line: [u8], pace: Pace?) -> Question? {
 
   text = line.utf8() else fail BadInput { message: "the line isn't UTF-8" }
   (from, some(rest)) = text.cut(',')
-    else fail BadInput { message: "expected FROM, TO or FROM, TO, LENGTH" }
+    else fail BadInput { message: "expected FROM, TO[, LIMIT[, first LIMIT]][, pace 6/2.5/1]" }
   (to, details) = rest.cut(',')
-  (day, speeds) = split_details(details)
-  terms = Terms(parse_limits(day, none), parse_pace(speeds) else pace)
+  (limits, speeds) = split_pace(details)
+  (day, first) = split_first(limits)
+  terms = Terms(parse_limits(day, first), parse_pace(speeds) else pace)
   Question.new(landings, from.trim(), to.trim(), terms)
 }
 
-// Splits what follows a line's names into its limit and its pace.
-fn split_details(details: Str?) -> (Str?, Str?) {
+// Splits what follows a line's names into its limits and its pace.
+fn split_pace(details: Str?) -> (Str?, Str?) {
   text = details else return (none, none)
-  (before, after) = text.cut_last(',')
-  if (after else before).trim().strip_prefix("pace") is some(speeds) {
-    return if after is none { (none, speeds) } else { (before, speeds) }
-  }
+  if cut_ending(text, "pace") is some((limits, speeds)) { return (limits, speeds) }
 
   // A pace that's misplaced, or lacks its word, would otherwise be called a bad limit.
   if text.contains("pace") or text.has('/') {
@@ -57,6 +55,27 @@ fn split_details(details: Str?) -> (Str?, Str?) {
   }
 
   (text, none)
+}
+
+// Splits a line's limits into the day's and the first.
+fn split_first(limits: Str?) -> (Str?, Str?) {
+  text = limits else return (none, none)
+  if cut_ending(text, "first") is some((day, first)) { return (day, first) }
+
+  if text.contains("first") {
+    fail BadInput {
+      message: "expected the first limit after the day's, as in FROM, TO, 25 km, first 10 km",
+    }
+  }
+
+  (text, none)
+}
+
+// If the last field begins with `word`, this returns any fields before it, and the rest of it.
+fn cut_ending(fields: Str, word: Str) -> (Str?, Str)? {
+  (before, after) = fields.cut_last(',')
+  rest = try (after else before).trim().strip_prefix(word)
+  if after is none { (none, rest) } else { (before, rest) }
 }
 
 pub fn parse_limits(day: Str?, first: Str?) -> Limits<Limit>? {

@@ -60,7 +60,7 @@ awk '{
 awk 'BEGIN { for (i = 0; i < 9; i++) print "L1000000, L0, 10 km\nL1" }' > trips
 "$PROGRAM" trips line < trips > out 2>&1 || [ $? -eq 2 ]
 expect_count 9 '  day 100000  10 km to L0'
-expect_count 1 'river: line 18: expected FROM, TO or FROM, TO, LENGTH'
+expect_count 1 'river: line 18: expected FROM, TO[, LIMIT[, first LIMIT]][, pace 6/2.5/1]'
 [ "$(wc -l < out)" -eq 900108 ]
 
 # Even days past a million campsites take under a second, however many days there are.

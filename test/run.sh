@@ -47,6 +47,7 @@ expect_text err 'no such file or folder'
 
 expect_exit 0 "$PROGRAM" --help
 expect_text out usage
+expect_text out 'first LIMIT'
 expect_text out 'pace 6/2.5/1'
 
 expect_exit 0 "$PROGRAM" trip --help

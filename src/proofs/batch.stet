@@ -6,11 +6,20 @@ spec fn Batch.asks_same(self, earlier: Batch) -> Bool {
   @count == earlier.count
     and @landings == earlier.landings
     and @limits == earlier.limits
+    and @firsts == earlier.firsts
     and @pacings == earlier.pacings
 }
 
-spec fn Batch.asks_for(self, start: LandingId, finish: LandingId, limit: Length) -> Bool {
-  any i in 0..@count { @landings[i] == [start, finish] and @limits[i] == limit }
+spec fn Batch.asks_for(
+  self,
+  start: LandingId,
+  finish: LandingId,
+  limit: Length,
+  first: Length?,
+) -> Bool {
+  any i in 0..@count {
+    @landings[i] == [start, finish] and @limits[i] == limit and @firsts[i] == first
+  }
 }
 
 spec fn are_located(
@@ -46,7 +55,7 @@ spec fn Batch.is_summarized(self, river: River) -> Bool {
 
 spec fn Batch.is_planned(self, river: River) -> Bool {
   every i in 0..@count {
-    keeps_rules(river, @landings[i], @limits[i], @plans[i], @chosen)
+    keeps_rules(river, @landings[i], @limits[i], @firsts[i], @plans[i], @chosen)
   }
 }
 
@@ -55,6 +64,7 @@ spec fn keeps_rules(
   river: River,
   ends: [LandingId; 2],
   limit: u32,
+  first_limit: Length?,
   plan: ListedPlan,
   chosen: [Mark],
 ) -> Bool {
@@ -62,6 +72,7 @@ spec fn keeps_rules(
   first >= end
     or end <= chosen.size
       and limit > 0
+      and first_limit is none
       and is_plan(
         river.chart.stops(ends[0], ends[1]),
         Limits<Length> { day: limit },
