@@ -541,6 +541,19 @@ test "with paces, it prints what the plain version does" (
   expect_plain_answers(sample.map, trips, if has_default { pace } else { none })
 }
 
+test "with first limits, it prints what the plain version does" (
+  shape: Shape,
+  size: u8,
+  scale: Scale,
+  seed: Int,
+  has_default: Bool,
+) with scenarios {
+  var sample = Sample.new(shape, Int(size) + 1, scale, seed)
+  trips = sample.trips_with_firsts(150)
+  pace = sample.pace()
+  expect_plain_answers(sample.map, trips, if has_default { pace } else { none })
+}
+
 test "lines are answered whole, even if they're longer than a read or cut by one" with scenarios {
   name = "n".repeat(70_000)
   map = "{name} > Mill, 4 km, rapid 1\nMill > Sea, 3 km\nMill, camp"

@@ -88,6 +88,18 @@ fn clock(minutes: i128) -> Text {
   if minutes % 60 == 0 { "{minutes / 60} h" } else { "{minutes / 60} h {minutes % 60} min" }
 }
 
+fn Limit.shown(self) -> Text {
+  match self {
+    :meters(length) => km(length)
+    :minutes(count) => clock(count)
+  }
+}
+
+fn no_plan(limit: Limit, first: Limit?) -> Text {
+  ending = first.map(own => " and {own.shown()} on the first") else ""
+  "  no plan     the campsites are too far apart for {limit.shown()} a day{ending}\n"
+}
+
 fn Pace.shown(self, time: i128) -> Text { clock(time * 60 / @hour + Int(time * 60 % @hour > 0)) }
 
 fn lines_of(bytes: [u8]) -> List<[u8]> {
@@ -244,7 +256,15 @@ fn Chart.summary(self, start: Int, finish: Int, steps: [(Int, Int)], pace: Pace?
     """
 }
 
-fn Chart.add_plan(self, edit output: Output, start: Int, steps: [(Int, Int)], limit: Int) {
+fn Chart.add_plan(
+  self,
+  edit output: Output,
+  start: Int,
+  steps: [(Int, Int)],
+  limit: Int,
+  own_first: Int?,
+) {
+  first = own_first else limit
   var stops: List<(Str, Int)> = [(@name(start), 0)], meters = 0
   for index, (reach, to) in steps {
     meters += @reaches[reach].meters
@@ -255,11 +275,11 @@ fn Chart.add_plan(self, edit output: Output, start: Int, steps: [(Int, Int)], li
   for i in 1..stops.size {
     (name, mark) = stops[i]
     gap = mark - stops[i - 1].1
-    if gap > limit {
+    if mark > first and (i == 1 or gap > limit) {
       gaps.add("  too far     {km(gap)} from {stops[i - 1].0} to {name}\n")
     }
 
-    if i == stops.size - 1 or stops[i + 1].1 - here > limit {
+    if i == stops.size - 1 or stops[i + 1].1 - here > (if day == 0 { first } else { limit }) {
       day += 1
       label = "day {day}".pad_end(11)
       days.add("  {label} {km(mark - here)} to {name}\n")
@@ -270,7 +290,7 @@ fn Chart.add_plan(self, edit output: Output, start: Int, steps: [(Int, Int)], li
   if gaps.is_empty() {
     output.stdout.add(days)
   } else {
-    output.stdout.add("  no plan     the campsites are too far apart for {km(limit)} a day\n{gaps}")
+    output.stdout.add(no_plan(:meters(limit), own_first.map(most => Limit.meters(most))) + gaps)
     output.exit_code = max(output.exit_code, 1)
   }
 }
@@ -279,12 +299,15 @@ data Stop { name: Text, meters: Int, time: i128 }
 
 // For each stop, this gives the fewest days to the finish and then the quickest longest day, by
 // trying every first day that's allowed.
-fn best_from_each(stops: [Stop], pace: Pace, limit: Limit) -> List<(Int, i128)?> {
+fn best_from_each(stops: [Stop], pace: Pace, limit: Limit, first: Limit) -> List<(Int, i128)?> {
   var best = List<(Int, i128)?>.filled(stops.size, none)
   best[stops.size - 1] = (0, 0)
   for from in reverse 0..stops.size {
     for to in from + 1..stops.size {
-      if not is_within(pace, limit, stops[from], stops[to]) { break }
+      if not is_within(pace, if from == 0 { first } else { limit }, stops[from], stops[to]) {
+        break
+      }
+
       (days, longest) = best[to] else continue
       found = (days + 1, max(longest, stops[to].time - stops[from].time))
       if best[from] is some(known) and known < found { continue }
@@ -309,7 +332,9 @@ fn Chart.add_even_plan(
   steps: [(Int, Int)],
   pace: Pace,
   limit: Limit,
+  own_first: Limit?,
 ) {
+  first = own_first else limit
   var stops: List<Stop> = [Stop { name: @name(start), meters: 0, time: 0 }]
   var meters = 0
   var time: i128 = 0
@@ -321,18 +346,16 @@ fn Chart.add_even_plan(
     }
   }
 
-  best = best_from_each(stops, pace, limit)
+  best = best_from_each(stops, pace, limit, first)
   (days, longest) = best[0] else {
-    most = match limit {
-      :meters(length) => km(length)
-      :minutes(count) => clock(count)
-    }
-
-    output.stdout.add("  no plan     the campsites are too far apart for {most} a day\n")
+    output.stdout.add(no_plan(limit, own_first))
     output.exit_code = max(output.exit_code, 1)
     for i in 1..stops.size {
       (from, to) = (stops[i - 1], stops[i])
-      if is_within(pace, limit, from, to) { continue }
+      if is_within(pace, first, stops[0], to) or (i > 1 and is_within(pace, limit, from, to)) {
+        continue
+      }
+
       output.stdout.add("  too far     {km(to.meters - from.meters)} from {from.name} to {to.name}")
       output.stdout.add(", {pace.shown(to.time - from.time)}\n")
     }
@@ -343,11 +366,12 @@ fn Chart.add_even_plan(
   // Each night is the farthest from which the days that are left will do.
   var from = stops[0]
   for day in 1..=days {
+    most = if day == 1 { first } else { limit }
     var to = from
     for i, stop in stops {
       (left, rest) = best[i] else continue
       is_even = max(stop.time - from.time, rest) <= longest
-      if left == days - day and is_even and is_within(pace, limit, from, stop) { to = stop }
+      if left == days - day and is_even and is_within(pace, most, from, stop) { to = stop }
     }
 
     output.stdout.add("  {"day {day}".pad_end(11)} {km(to.meters - from.meters)} to {to.name}")
@@ -374,14 +398,34 @@ fn Chart.answer(self, edit output: Output, line: [u8], default_pace: Pace?) {
     fail refuse("expected the line to end with its pace, as in FROM, TO, 6h, pace 6/2.5/1")
   }
 
-  var limit: Limit? = none
+  var first_text: Str? = none
+  if details.last() is some(last) and last.trim().strip_prefix("first") is some(own) {
+    first_text = own
+    _ = details.pop()
+  } else if details.any(field => field.contains("first")) {
+    fail refuse("expected the first limit after the day's, as in FROM, TO, 25 km, first 10 km")
+  }
+
+  var limit: Limit? = none, first: Limit? = none
   if not details.is_empty() {
     limit = parse_limit(details.join(",").trim())
       else fail refuse("the day's limit: {length_hint}, or {time_hint}")
   }
 
+  if first_text is some(own) {
+    if limit is none {
+      fail refuse(
+        "a first limit needs a day's limit: expected both, as in --day 25km --first 10km "
+          + "or FROM, TO, 25 km, first 10 km"
+      )
+    }
+
+    first =
+      parse_limit(own.trim()) else fail refuse("the first limit: {length_hint}, or {time_hint}")
+  }
+
   pace = if speeds is some(own) { some(parse_pace(own)) } else { default_pace }
-  if limit is some(:minutes(_)) and pace is none {
+  if (limit is some(:minutes(_)) or first is some(:minutes(_))) and pace is none {
     fail refuse("a limit in time needs a pace: {pace_hint}")
   }
 
@@ -390,9 +434,15 @@ fn Chart.answer(self, edit output: Output, line: [u8], default_pace: Pace?) {
   steps = @walk(start, finish)
   output.stdout.add(@summary(start, finish, steps, pace))
   if pace is some(known) and limit is some(most) {
-    @add_even_plan(edit output, start, steps, known, most)
+    @add_even_plan(edit output, start, steps, known, most, first)
   } else if limit is some(:meters(meters)) {
-    @add_plan(edit output, start, steps, meters)
+    @add_plan(
+      edit output,
+      start,
+      steps,
+      meters,
+      if first is some(:meters(own)) { own } else { none },
+    )
   }
 
   output.stdout.add("\n")

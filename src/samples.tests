@@ -98,6 +98,35 @@ pub fn Sample.paced_trips(edit self, count: Size) -> List<u8> {
   @joined(lines, "# no trip")
 }
 
+// Most of these lines have a first limit, which may be less or more than the day's.
+pub fn Sample.trips_with_firsts(edit self, count: Size) -> List<u8> {
+  var lines = List<Text>()
+  for _ in 0..count {
+    var details: List<Text> = [@limit()]
+    if @rng.chance(0.7) { details.push("{@padded("first", "", " ")}{@limit()}") }
+    if @rng.chance(0.4) { details.push("pace {@pace()}") }
+    if @is_odd() {
+      at = @rng.below(details.size)
+      match @rng.below(4) {
+        0 => _ = details.remove(at)
+        1 => details.insert(at, "first 1 km")
+        2 => details[at].add("x")
+        else => details.reverse()
+      }
+    }
+
+    (start, finish) = (@rng.below(@names.size), @rng.below(@names.size))
+    lines.push("{@names[start]}, {@names[finish]}, {details.join(@padded(",", "", " "))}")
+  }
+
+  @joined(lines, "# no trip")
+}
+
+fn Sample.limit(edit self) -> Text {
+  if @rng.chance(0.25) { return @time() }
+  @length(min((1 + @rng.below(90)) * @scale.unit, 4_294_967_000))
+}
+
 // Round speeds make ties common, and on a tiny map only slow ones take minutes.
 pub fn Sample.pace(edit self) -> Text {
   is_round = @rng.chance(0.5)
