@@ -64,6 +64,13 @@ pub fn plan(stops: Stops, limits: Limits<Length>) -> Plan {
     }) and leads_to(planned, stops.all().size - 1)
   }
 
+  // Whatever the day's limit is, the first night is never farther than the first limit.
+  claim if result is :days(planned)
+      and planned.first() is some(day)
+      and limits.first is some(first) {
+    day.to.meters <= first
+  }
+
   // A refusal names a stretch, and each one is between neighboring stops that are too far apart.
   claim if result is :too_far(named) {
     named.size > 0 and every gap in named { is_gap(stops, gap, limits) }
@@ -73,10 +80,19 @@ pub fn plan(stops: Stops, limits: Limits<Length>) -> Plan {
   while here.number < stops.last() {
     invariant gaps.size > 0 or leads_to(days, here.number)
     invariant is_stop(stops, here)
+    invariant every i, day in days {
+      joins_stops(stops, day) and (gaps.size > 0 or (day.from.number == 0) == (i == 0))
+    }
+
     invariant if are_in_order(stops.all()) {
       both_ends(gaps) == gap_ends(stops.all(), limits, here.number) and every day in days {
         is_day(stops.all(), limits.on_day(day.from.number == 0), day.from.meters, day.to.waypoint())
       }
+    }
+
+    // After day 1, what's left is beyond its reach.
+    invariant if are_in_order(stops.all()) and 0 < here.number < stops.all().size - 1 {
+      is_too_long(limits, 0, stops.all()[here.number + 1].meters)
     }
 
     farthest = farthest_within(stops, here, limits.on_day(here.number == 0))

@@ -1,7 +1,7 @@
 // Divides a trip into days that are as even in time as its campsites allow.
 import ./even_plans {
-  are_farthest, are_in_order, is_best, is_gap, is_in_reach, is_refusal, is_too_little, is_way,
-  longest,
+  are_farthest, are_in_order, can_cross, is_best, is_gap, is_in_reach, is_refusal, is_too_little,
+  is_way, is_within, longest,
 }
 import ./paces { Limit, Limits, Pace, Ticks }
 import ./stops { TimedStop }
@@ -30,6 +30,11 @@ pub spec fn EvenPlan.keeps_rules(
 pub fn plan(stops: [TimedStop], pace: Pace, limits: Limits<Limit>) -> EvenPlan {
   proved require are_in_order(stops)
   claim result.keeps_rules(stops, pace, limits)
+
+  // However the days are evened out, the first night is never beyond the first limit.
+  claim if result is :days(ends) and ends.get(1) is some(night) and limits.first is some(first) {
+    is_within(pace, first, stops[0], stops[night])
+  }
 
   var too_little: Ticks = -1, enough = stops[stops.size - 1].time
   var best =
@@ -76,9 +81,7 @@ fn go_farthest(stops: [TimedStop], pace: Pace, limits: Limits<Limit>, most: Tick
   }
 
   claim if result is none {
-    any number in 0..stops.size - 1 {
-      not is_in_reach(stops, pace, limits, most, number, number + 1)
-    }
+    any number in 0..stops.size - 1 { not can_cross(stops, pace, limits, most, number) }
   }
 
   claim if result is none {
@@ -90,6 +93,7 @@ fn go_farthest(stops: [TimedStop], pace: Pace, limits: Limits<Limit>, most: Tick
   var ends: List<Size> = [0], here = 0
   while here < stops.size - 1 {
     invariant are_farthest(stops, pace, limits, most, ends) and ends.last() == here
+    invariant here == 0 or not is_in_reach(stops, pace, limits, most, 0, here + 1)
 
     morning = stops[here]
     limit = limits.on_day(here == 0)

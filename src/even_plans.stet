@@ -150,6 +150,18 @@ pub spec fn is_in_reach(
   is_allowed(stops, pace, limits, from, to) and stops[to].time - stops[from].time <= most
 }
 
+// Whether some day could go from a stop to the next: one that begins there, or else the first.
+pub spec fn can_cross(
+  stops: [TimedStop],
+  pace: Pace,
+  limits: Limits<Limit>,
+  most: Int,
+  number: Int,
+) -> Bool {
+  is_in_reach(stops, pace, limits, most, number, number + 1)
+    or is_in_reach(stops, pace, limits, most, 0, number + 1)
+}
+
 pub spec fn are_farthest(
   stops: [TimedStop],
   pace: Pace,
@@ -204,7 +216,7 @@ pub proof fn crosses_no_gap(
 ) {
   require are_in_order(stops), are_days(stops, pace, limits, rival), longest(stops, rival) <= most
   require 0 <= day < rival.size
-  claim every number in 0..rival[day] { is_in_reach(stops, pace, limits, most, number, number + 1) }
+  claim every number in 0..rival[day] { can_cross(stops, pace, limits, most, number) }
 
   if day > 0 { crosses_no_gap(stops, pace, limits, most, rival, day - 1) }
 }

@@ -100,13 +100,14 @@ proof fn gaps_are_too_long(stops: [Waypoint], limits: Limits<Length>, end: Int) 
   if end > 0 { gaps_are_too_long(stops, limits, end - 1) }
 }
 
-// Any other way to go from the start to the finish: these are the numbers of its stops.
+// Any other way to go from the start to the finish: these are the numbers of its stops. It may
+// stand still or turn back, but waiting at the start doesn't get it out of the first limit.
 spec fn is_rival(stops: [Waypoint], limits: Limits<Length>, numbers: [Int]) -> Bool {
   numbers.first() == 0
     and numbers.last() == stops.size - 1
     and (every number in numbers { 0 <= number < stops.size })
     and every i in 1..numbers.size {
-      stops[numbers[i]].meters - stops[numbers[i - 1]].meters <= limits.on_day(i == 1)
+      stops[numbers[i]].meters - stops[numbers[i - 1]].meters <= limits.on_day(numbers[i - 1] == 0)
     }
 }
 
@@ -145,6 +146,7 @@ proof fn stays_ahead(
   require are_in_order(stops), are_days(stops, limits, ends), is_rival(stops, limits, rival)
   require 0 <= day < rival.size, day <= ends.size
   claim stops[rival[day]].meters <= morning(ends, day)
+  claim day == 0 or morning(ends, 1) <= morning(ends, day)
 
   if day > 0 { stays_ahead(stops, limits, ends, rival, day - 1) }
 }
