@@ -125,6 +125,7 @@ fn pack_marks(
   claim are_marks(chart, result)
 
   for done, (position, _) in backward {
+    // The vectors that are already packed stay as they are.
     invariant every vector in 0..backward_bits { bits[vector] == (old bits)[vector] }
     invariant every each in 0..chart.size() {
       bits[backward_bits].has(each) == any k in 0..done { backward[k].0 == each }
