@@ -23,7 +23,7 @@ Without `--day` there's just the summary. With `--day 12km`, the days above give
       no plan     the campsites are too far apart for 12 km a day
       too far     13.5 km from The Forks to Cedar Bend
 
-`trips` reads the map once and answers each line of its input as it arrives. A line is `FROM, TO`, or `FROM, TO, LIMIT` to plan the days. `paths` lists the heavy paths.
+`trips` reads the map once and answers each line of its input as it arrives. A line is `FROM, TO`, or `FROM, TO, LIMIT` to plan the days. In full, it's `FROM, TO[, LIMIT[, first LIMIT]][, pace 6/2.5/1]`. `paths` lists the heavy paths.
 
     printf 'Harbor, Old Mill\nLoon Lake, Harbor, 30 km\n' | tmp/river trips maps/heron.txt
     tmp/river paths maps/heron.txt
@@ -51,6 +51,25 @@ With a pace, the limit may be a length or a time: `6h`, `6.5h`, `390min` or `6h3
     Loon Lake, Otter Pond, pace 6/2.5/1
     Loon Lake, Otter Pond, 6 h 30 min, pace 5/2/1
 
+## A limit for the first day
+`--first LIMIT` gives day 1 a limit of its own, in place of `--day`, whether it's less or more. It's a length or a time, and needn't be of the same kind as `--day`. It needs a `--day`, and a pace if it's a time. The days are chosen by the same rules.
+
+    $ tmp/river trip maps/heron.txt 'Loon Lake' Harbor --day 6h --first 3.5h --pace 6/2.5/1
+    ...
+      day 1       18.5 km to Three Pines, 3 h 11 min
+      day 2       29.6 km to Miller's Ferry, 5 h 29 min
+      day 3       20 km to Harbor, 3 h 20 min
+
+A refusal gives both limits, whichever was in the way:
+
+      no plan     the campsites are too far apart for 8 h a day and 1 h on the first
+      too far     7.5 km from Loon Lake to Beaver Dam, 1 h 21 min
+
+A line of `trips` gives it after the day's limit and before any pace, for that line alone:
+
+    Loon Lake, Harbor, 25 km, first 10 km
+    Loon Lake, Harbor, 6h, first 3.5h, pace 6/2.5/1
+
 ## The map
 It has a line for each reach and each campsite, in any order. [maps/heron.txt](maps/heron.txt) is a whole one.
 
@@ -66,11 +85,11 @@ From easiest to hardest, obstacles rank as rapids of class I to III, then portag
 ## How it works
 The system is cut into heavy paths, each of which takes the branch with the most landings at every fork, and each path is laid out in consecutive array positions (`src/heavy_paths.stet`). Any trip is then at most about 2 log₂ n ranges of those arrays, and stepping along them finds where its two ends' ways to the root meet. Packed sums give the distances, and bit vectors count the rapids, portages and campsites, from the root to each end and to that meeting. Running maximums and one range maximum give the hardest obstacle (`src/river.stet`).
 
-The days of most trips come from a list of their campsites (`src/stop_list.stet`). On a trip with over 1,000 campsites, or longer than 4,294,967 km, the end of each day is found by a binary search instead (`src/days.stet`).
+The days of most trips come from a list of their campsites (`src/stop_list.stet`). On a trip with over 1,000 campsites or a first limit, or longer than 4,294,967 km, the end of each day is found by a binary search instead (`src/days.stet`).
 
 A time comes from the same sums, and one more that tells which way each portage is traveled. It's counted in ticks that divide both a minute and the time of each meter, so nothing is rounded (`src/paces.stet`). For even days, all of the trip's campsites are listed with their times, and a binary search finds the least time that the days can be held to without there being more of them (`src/even_days.stet`).
 
-A large map and the input of `trips` are both read in blocks, on all cores. Trips are answered 64 at a time, so that their waits for memory overlap (`src/batch.stet`). A line with a pace, unusual spacing, or a name of over 27 bytes, takes a slower way to the same answer.
+A large map and the input of `trips` are both read in blocks, on all cores. Trips are answered 64 at a time, so that their waits for memory overlap (`src/batch.stet`). A line with a pace, a first limit, unusual spacing, or a name of over 27 bytes, takes a slower way to the same answer.
 
 ## Speed
 `bench/make_load.py` writes a map of a million landings, and three million trips whose answers come to 1.2 GB. On four cores, `trips` reads that map in about 0.07 s, and finishes in 0.25 to 0.35 s and 75 MB if its output is discarded. Writing to a file or a pipe makes that 0.35 to 0.6 s, or more if the system is slow to take it.
@@ -85,24 +104,25 @@ With `--pace`, the same trips take about 3 s. Even days take time in proportion 
 ## What's proved
 These hold for every answer that `trip` or `trips` gives, since the functions that print one require them of their callers (`src/report.stet`). It isn't proved that the program never crashes, or that it always ends.
 
-The proofs start from the map as it has been read and cut into heavy paths, and from a trip's two landings, its limit and its pace. They end at the summary and the plan that are handed over to be printed. `src/chart.stet` and `src/walk.stet` say what a trip is, as a plain walk along its reaches, and `src/plans.stet` and `src/even_plans.stet` have the rules for a plan.
+The proofs start from the map as it has been read and cut into heavy paths, and from a trip's two landings, its limits and its pace. They end at the summary and the plan that are handed over to be printed. `src/chart.stet` and `src/walk.stet` say what a trip is, as a plain walk along its reaches, and `src/plans.stet` and `src/even_plans.stet` have the rules for a plan.
 
 - **Totals.** Each total in a summary is what walking every reach of the trip gives. That covers the packing of the arrays, from each bit that's set to each sum, and the search for the meeting, alone or in a batch.
 - **Reversal.** Going back the other way swaps the upstream and downstream totals exactly, and changes nothing else in the summary. The two add up to the distance.
 - **The hardest obstacle.** The one that's named is on the trip, and nothing else on it is harder, in the order above. Of equals, it's the first in the map. None is named only if the trip has none.
-- **Days, without a pace.** Each day goes forward, and is no longer than the limit. It ends at a campsite on the trip, at its true distance, or else it's the last, and ends at the finish. No other plan along the route has fewer days.
+- **Days, without a pace.** Each day goes forward, and is no longer than its limit. It ends at a campsite on the trip, at its true distance, or else it's the last, and ends at the finish. No other plan along the route has fewer days.
 - **Times.** A trip's time is exactly that of walking every reach at the pace, and so is the time between any two of its stops. Going back with the downstream and upstream speeds swapped takes exactly as long. Rounding a time gives the least whole minutes that aren't under it. That each printed line has the right time, rounded in that way, is only tested.
-- **Days, with a pace.** The days go forward from the start to the finish, every night is at a campsite on the trip, and no day is over the limit, by any distance or time. No other such plan has fewer days, or as many with a quicker longest day. None that ties on both has any night farther along.
-- **Refusals,** with or without a pace. A plan is refused only if there's no way along the route to keep to the limit. The refusal names every stretch between neighboring stops that's too long, in order, and no other.
+- **Days, with a pace.** The days go forward from the start to the finish, every night is at a campsite on the trip, and no day is over its limit, by any distance or time. No other such plan has fewer days, or as many with a quicker longest day. None that ties on both has any night farther along.
+- **The first day,** with or without a pace. If there's a first limit, day 1 is never over it, and the other days keep to the day's limit.
+- **Refusals,** with or without a pace. A plan is refused only if there's no way along the route to keep to the limits. The refusal names every stretch between neighboring stops that's too long, in order, and no other. A stretch is too long if neither day 1 nor a day that begins at its near end could reach its far end.
 
-The days and refusals hold for every way of planning, and for the limit and pace that were read from the command or the line.
+The days and refusals hold for every way of planning, and for the limits and pace that were read from the command or the line.
 
 ## What's checked as it runs
 Cutting the system into heavy paths isn't proved. So before a map answers any trip, `src/soundness.stet` checks what the proofs need, and the program panics if that fails: the paths cover the positions in order and each joins an earlier one, each landing has its own position, every reach has a length, and none has two rapids, two portages or a portage longer than itself. That doesn't show that it's the system that the file describes.
 
 ## What's only tested
-- **Reading.** That a map's lines become the right reaches, directions, campsites and obstacles, that a bad map is refused, and that a trip's line becomes the right landings, limit and pace. These are compared with a plain version of the whole program (`src/plain.tests`), on generated maps and trips, small and large, with usual and unusual spellings.
+- **Reading.** That a map's lines become the right reaches, directions, campsites and obstacles, that a bad map is refused, and that a trip's line becomes the right landings, limits and pace. These are compared with a plain version of the whole program (`src/plain.tests`), on generated maps and trips, small and large, with usual and unusual spellings.
 - **Cutting.** That the heavy paths join the landings as the map does, and that the way from a landing to the root is on at most log₂ n + 1 of them. Summaries, hardest obstacles and stops are also compared with a model that walks every reach, on generated systems of five shapes.
-- **Printing.** That numbers, times and names are spelled rightly and put on the right lines, that no answer, day or stretch is left out, that `trips` gives each line its own answer, the exit code, and all of `paths`. These are compared with the plain version too, including on both sides of 1,000 campsites and of 2^32 m.
+- **Printing.** That numbers, times, limits and names are spelled rightly and put on the right lines, that no answer, day or stretch is left out, that `trips` gives each line its own answer, the exit code, and all of `paths`. These are compared with the plain version too, including on both sides of 1,000 campsites and of 2^32 m.
 - A map that's rewritten or added to while it's being read is read again, and its versions aren't mixed. The tests change it before each file operation in turn, on a simulated disk. A map that was already cut short can't be told from a whole one, so save a map under another name and then rename it.
 - The built program gives the right answers, in order, on systems of a million landings, and evens out the days past a million campsites in seconds (`test/large.sh`).
