@@ -102,20 +102,20 @@ With `--pace`, the same trips take about 3 s. Even days take time in proportion 
     stet build --profile -- sh -c 'tmp/main trips tmp/load/map < tmp/load/trips > /dev/null; true'
 
 ## What's proved
-These hold for every answer that `trip` or `trips` gives, since the functions that print one require them of their callers (`src/report.stet`). It isn't proved that the program never crashes, or that it always ends.
+These hold for every summary and plan that `trip` or `trips` works out. A trip's *stops* are its start, the campsites on its direct route, and its finish.
 
-The proofs start from the map as it has been read and cut into heavy paths, and from a trip's two landings, its limits and its pace. They end at the summary and the plan that are handed over to be printed. `src/chart.stet` and `src/walk.stet` say what a trip is, as a plain walk along its reaches, and `src/plans.stet` and `src/even_plans.stet` have the rules for a plan.
+- **Totals.** Each total in a summary is what walking every reach of the trip gives.
+- **Reversal.** Going back the other way swaps the upstream and downstream totals exactly, and the two add up to the distance. The other totals and the hardest obstacle stay the same. The time may differ.
+- **The hardest obstacle.** The one that's named is on the trip, and nothing else on it is harder, in the order above. Of equals, it's the first in the map. The summary says `none` only if the trip has no obstacle.
+- **Times.** A trip's time is exactly that of walking every reach at the pace, and so is the time between any two of its stops. Going back with the downstream and upstream speeds swapped takes exactly as long. Rounding a time to minutes always goes up, by less than a minute.
+- **Days.** The days lead from the start to the finish. Each goes forward to a later stop, so day 1 can't be spent at the start.
+- **Limits.** No day is over its limit. That's the first limit for day 1, if there is one, and otherwise the day's limit. So a first limit can make day 1 longer than `--day`.
+- **The best plan.** No other plan that keeps the rules for days and limits has fewer days. With a pace, none has as many days and a quicker longest day, and none that ties on both has any night farther along.
+- **Refusals.** The answer is `no plan` only if no plan could keep the rules for days and limits. It names every stretch between neighboring stops that's too long, in order, and no other. A stretch is too long if neither day 1 nor a day that begins at its near end could reach its far end.
 
-- **Totals.** Each total in a summary is what walking every reach of the trip gives. That covers the packing of the arrays, from each bit that's set to each sum, and the search for the meeting, alone or in a batch.
-- **Reversal.** Going back the other way swaps the upstream and downstream totals exactly, and changes nothing else in the summary. The two add up to the distance.
-- **The hardest obstacle.** The one that's named is on the trip, and nothing else on it is harder, in the order above. Of equals, it's the first in the map. None is named only if the trip has none.
-- **Days, without a pace.** Each day goes forward, and is no longer than its limit. It ends at a campsite on the trip, at its true distance, or else it's the last, and ends at the finish. No other plan along the route has fewer days.
-- **Times.** A trip's time is exactly that of walking every reach at the pace, and so is the time between any two of its stops. Going back with the downstream and upstream speeds swapped takes exactly as long. Rounding a time gives the least whole minutes that aren't under it. That each printed line has the right time, rounded in that way, is only tested.
-- **Days, with a pace.** The days go forward from the start to the finish, every night is at a campsite on the trip, and no day is over its limit, by any distance or time. No other such plan has fewer days, or as many with a quicker longest day. None that ties on both has any night farther along.
-- **The first day,** with or without a pace. If there's a first limit, day 1 is never over it, and the other days keep to the day's limit.
-- **Refusals,** with or without a pace. A plan is refused only if there's no way along the route to keep to the limits. The refusal names every stretch between neighboring stops that's too long, in order, and no other. A stretch is too long if neither day 1 nor a day that begins at its near end could reach its far end.
+The proofs begin once the map has been read and cut into heavy paths, and the trip's landings, limits and pace have been read. They end when the summary and the plan are handed over to be printed. So reading, cutting and printing are only tested. So is that `trips` answers each line with that line's own landings, limits and pace: it's only proved that they belong to some line in the same batch of 64. It isn't proved that the program never crashes, or that it always ends.
 
-The days and refusals hold for every way of planning, and for the limits and pace that were read from the command or the line.
+`src/chart.stet` and `src/walk.stet` say what a trip is, as a plain walk along its reaches. `src/plans.stet` and `src/even_plans.stet` have the rules for a plan, and the printing functions in `src/report.stet` require them of every caller.
 
 ## What's checked as it runs
 Cutting the system into heavy paths isn't proved. So before a map answers any trip, `src/soundness.stet` checks what the proofs need, and the program panics if that fails: the paths cover the positions in order and each joins an earlier one, each landing has its own position, every reach has a length, and none has two rapids, two portages or a portage longer than itself. That doesn't show that it's the system that the file describes.
@@ -123,6 +123,6 @@ Cutting the system into heavy paths isn't proved. So before a map answers any tr
 ## What's only tested
 - **Reading.** That a map's lines become the right reaches, directions, campsites and obstacles, that a bad map is refused, and that a trip's line becomes the right landings, limits and pace. These are compared with a plain version of the whole program (`src/plain.tests`), on generated maps and trips, small and large, with usual and unusual spellings.
 - **Cutting.** That the heavy paths join the landings as the map does, and that the way from a landing to the root is on at most log₂ n + 1 of them. Summaries, hardest obstacles and stops are also compared with a model that walks every reach, on generated systems of five shapes.
-- **Printing.** That numbers, times, limits and names are spelled rightly and put on the right lines, that no answer, day or stretch is left out, that `trips` gives each line its own answer, the exit code, and all of `paths`. These are compared with the plain version too, including on both sides of 1,000 campsites and of 2^32 m.
+- **Printing.** That numbers, times, limits and names are spelled rightly and put on the right lines, that each printed time is the rounded one, that no answer, day or stretch is left out, that `trips` gives each line its own answer, the exit code, and all of `paths`. These are compared with the plain version too, including on both sides of 1,000 campsites and of 2^32 m.
 - A map that's rewritten or added to while it's being read is read again, and its versions aren't mixed. The tests change it before each file operation in turn, on a simulated disk. A map that was already cut short can't be told from a whole one, so save a map under another name and then rename it.
 - The built program gives the right answers, in order, on systems of a million landings, and evens out the days past a million campsites in seconds (`test/large.sh`).
