@@ -430,6 +430,56 @@ test "day 1 may take exactly its limit in time, but not a minute more" with scen
   expect timed_lines(heron, "", input) == (1, expected)
 }
 
+test "day 1 keeps to the day's limit, even if the first limit is of the other kind" with scenarios {
+  with_tool(() => {
+    expect plan_of("Harbor 'Old Mill' --day 6h --first 20km --pace 6/2.5/1")
+      == (
+        0,
+        [
+          "  hardest     none",
+          "  day 1       6 km to Delta Head, 2 h 24 min",
+          "  day 2       14 km to Miller's Ferry, 5 h 36 min",
+          "  day 3       8.4 km to Old Mill, 3 h 22 min",
+        ],
+      )
+  })
+
+  input = "Gorge Foot, High Tarn, 6h, first 20km\nLoon Lake, Harbor, 25km, first 5h\n"
+  expected = """
+    time        7 h 36 min
+    no plan     the campsites are too far apart for 6 h a day and 20 km on the first
+    too far     19 km from Gorge Foot to High Tarn, 7 h 36 min
+    time        12 h
+    day 1       18.5 km to Three Pines, 3 h 11 min
+    day 2       9.2 km to The Forks, 1 h 32 min
+    day 3       20.4 km to Miller's Ferry, 3 h 57 min
+    day 4       20 km to Harbor, 3 h 20 min
+    """
+
+  expect timed_lines(heron, "--pace 6/2.5/1", input) == (1, expected)
+}
+
+test "a looser first limit changes no day, and each stretch is named once" with scenarios {
+  input = """
+    Loon Lake, The Forks, 20 km, first 30 km
+    Loon Lake, The Forks, 10 km, first 30 km
+    Loon Lake, The Forks, 7 km, first 5 km
+    """
+
+  expected = """
+    day 1       18.5 km to Three Pines
+    day 2       9.2 km to The Forks
+    no plan     the campsites are too far apart for 10 km a day and 30 km on the first
+    too far     11 km from Beaver Dam to Three Pines
+    no plan     the campsites are too far apart for 7 km a day and 5 km on the first
+    too far     7.5 km from Loon Lake to Beaver Dam
+    too far     11 km from Beaver Dam to Three Pines
+    too far     9.2 km from Three Pines to The Forks
+    """
+
+  expect timed_lines(heron, "", input) == (1, expected)
+}
+
 test "a first limit that's bad, alone or out of place is a bad line" with scenarios {
   input = """
     Loon Lake, Otter Pond, first 10 km
