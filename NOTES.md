@@ -1,17 +1,17 @@
 # Notes
 
 ## Open questions
-- May a first limit be more than the day's? The ticket only shows shorter ones, but calls it "the limit for day 1" and allows a first day of exactly that much. So it takes the place of the day's limit on day 1, which may then be longer than `--day`.
+None.
 
 ## Rules that must always hold
 1. A trip's totals are what I'd get by walking every reach between its two landings.
 2. Going back the other way is the same distance, with upstream and downstream exactly swapped.
 3. Nothing on my trip is harder than the obstacle that I was told is the hardest.
-4. No planned day is longer than my party's limit for that day.
+4. No planned day is longer than my party's limit.
 5. The days take me the whole way, and I spend every night at a campsite.
 6. I'm only refused a plan if the campsites really are too far apart, and then I'm told where.
 7. A map with a loop, a missing link or a line that makes no sense is refused, and never gives me a wrong trip.
-8. No planned day takes longer than its limit in hours, even by a second, and no time that I'm shown is less than the true one.
+8. No planned day takes longer than my limit in hours, even by a second, and no time that I'm shown is less than the true one.
 9. With a pace, no other plan within my limits has fewer days, or as many with a quicker longest day.
 10. Going back, with my downstream and upstream speeds swapped, takes exactly as long.
 11. Day 1 is never longer than the first limit that I gave.

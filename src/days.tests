@@ -12,7 +12,7 @@ fn fewest_days(marks: [Int], first: Int, limit: Int) -> Int? {
   for to in 1..marks.size {
     starts = List
       .filled_by(to, from => from)
-      .filter(from => marks[to] - marks[from] <= if from == 0 { first } else { limit })
+      .filter(from => marks[to] - marks[from] <= limit and (from > 0 or marks[to] <= first))
     fewest.push(starts.filter_map(from => fewest[from]).min().map(count => count + 1))
   }
 
@@ -46,7 +46,7 @@ test "a plan has the fewest days within the limits, or else names every gap" (
         for day in days {
           end = try walked.find_where(((landing, _)) => "L{landing}" == name(river, day.to))
           expect name(river, day.from) == "L{walked[here].0}"
-          expect 0 < day.meters() <= if here == 0 { first } else { limit }
+          expect 0 < day.meters() <= limit and (here > 0 or day.meters() <= first)
           expect day.meters() == marks[end] - marks[here]
           here = end
         }
@@ -59,7 +59,7 @@ test "a plan has the fewest days within the limits, or else names every gap" (
         var expected = List<(Text, Text, Int)>()
         for i in 1..walked.size {
           meters = marks[i] - marks[i - 1]
-          if marks[i] > first and (i == 1 or meters > limit) {
+          if meters > limit or (i == 1 and meters > first) {
             expected.push(("L{walked[i - 1].0}", "L{walked[i].0}", meters))
           }
         }

@@ -1,7 +1,7 @@
 // Divides a trip into days that are as even in time as its campsites allow.
 import ./even_plans {
-  are_farthest, are_in_order, can_cross, is_best, is_gap, is_in_reach, is_refusal, is_too_little,
-  is_way, is_within, longest,
+  are_farthest, are_in_order, is_best, is_gap, is_in_reach, is_refusal, is_too_little, is_way,
+  is_within, longest,
 }
 import ./paces { Limit, Limits, Pace, Ticks }
 import ./stops { TimedStop }
@@ -81,7 +81,9 @@ fn go_farthest(stops: [TimedStop], pace: Pace, limits: Limits<Limit>, most: Tick
   }
 
   claim if result is none {
-    any number in 0..stops.size - 1 { not can_cross(stops, pace, limits, most, number) }
+    any number in 0..stops.size - 1 {
+      not is_in_reach(stops, pace, limits, most, number, number + 1)
+    }
   }
 
   claim if result is none {

@@ -79,11 +79,8 @@ test "a plan is the best of every choice of campsites, or else names every gap" 
         number => number == 0 or number == stretches.size or (choice >> (number - 1)) & 1 == 1
       )
     days = List.filled_by(ends.size - 1, k => (ends[k], ends[k + 1]))
-    if days.any(
-      ((from, to)) => not fits(stretches[from..to], if from == 0 { first } else { day })
-    ) {
-      continue
-    }
+    if days.any(((from, to)) => not fits(stretches[from..to], day)) { continue }
+    if not fits(stretches[..ends[1]], first) { continue }
 
     longest = try days.map(((from, to)) => stretches[from..to].sum(stretch => stretch.1)).max()
     ranked.push((days.size, longest, ends.map(number => -number)))
@@ -95,8 +92,7 @@ test "a plan is the best of every choice of campsites, or else names every gap" 
       expect ranked.is_empty()
       expect named.map(number => Int(number))
         == List.filled_by(stretches.size, number => number).filter(number => {
-          not fits(stretches[..number + 1], first)
-            and (number == 0 or not fits([stretches[number]], day))
+          not fits([stretches[number]], day) or (number == 0 and not fits([stretches[0]], first))
         })
     }
   }

@@ -110,11 +110,9 @@ pub spec fn is_best(stops: [TimedStop], pace: Pace, limits: Limits<Limit>, ends:
   }
 }
 
-// Whether no day can go from a stop to the next: neither one that begins there, nor the first.
+// Whether it's too far from a stop to the next.
 pub spec fn is_gap(stops: [TimedStop], pace: Pace, limits: Limits<Limit>, number: Int) -> Bool {
-  0 <= number < stops.size - 1
-    and not is_allowed(stops, pace, limits, number, number + 1)
-    and not is_allowed(stops, pace, limits, 0, number + 1)
+  0 <= number < stops.size - 1 and not is_allowed(stops, pace, limits, number, number + 1)
 }
 
 // There's no way to keep to the limits, and the gaps that are named are all of them, in order.
@@ -148,18 +146,6 @@ pub spec fn is_in_reach(
   to: Int,
 ) -> Bool {
   is_allowed(stops, pace, limits, from, to) and stops[to].time - stops[from].time <= most
-}
-
-// Whether some day could go from a stop to the next: one that begins there, or else the first.
-pub spec fn can_cross(
-  stops: [TimedStop],
-  pace: Pace,
-  limits: Limits<Limit>,
-  most: Int,
-  number: Int,
-) -> Bool {
-  is_in_reach(stops, pace, limits, most, number, number + 1)
-    or is_in_reach(stops, pace, limits, most, 0, number + 1)
 }
 
 pub spec fn are_farthest(
@@ -216,7 +202,7 @@ pub proof fn crosses_no_gap(
 ) {
   require are_in_order(stops), are_days(stops, pace, limits, rival), longest(stops, rival) <= most
   require 0 <= day < rival.size
-  claim every number in 0..rival[day] { can_cross(stops, pace, limits, most, number) }
+  claim every number in 0..rival[day] { is_in_reach(stops, pace, limits, most, number, number + 1) }
 
   if day > 0 { crosses_no_gap(stops, pace, limits, most, rival, day - 1) }
 }

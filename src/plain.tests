@@ -275,11 +275,13 @@ fn Chart.add_plan(
   for i in 1..stops.size {
     (name, mark) = stops[i]
     gap = mark - stops[i - 1].1
-    if mark > first and (i == 1 or gap > limit) {
+    if gap > limit or (i == 1 and gap > first) {
       gaps.add("  too far     {km(gap)} from {stops[i - 1].0} to {name}\n")
     }
 
-    if i == stops.size - 1 or stops[i + 1].1 - here > (if day == 0 { first } else { limit }) {
+    if i == stops.size - 1
+        or stops[i + 1].1 - here > limit
+        or (day == 0 and stops[i + 1].1 > first) {
       day += 1
       label = "day {day}".pad_end(11)
       days.add("  {label} {km(mark - here)} to {name}\n")
@@ -304,9 +306,8 @@ fn best_from_each(stops: [Stop], pace: Pace, limit: Limit, first: Limit) -> List
   best[stops.size - 1] = (0, 0)
   for from in reverse 0..stops.size {
     for to in from + 1..stops.size {
-      if not is_within(pace, if from == 0 { first } else { limit }, stops[from], stops[to]) {
-        break
-      }
+      if not is_within(pace, limit, stops[from], stops[to]) { break }
+      if from == 0 and not is_within(pace, first, stops[from], stops[to]) { break }
 
       (days, longest) = best[to] else continue
       found = (days + 1, max(longest, stops[to].time - stops[from].time))
@@ -352,7 +353,7 @@ fn Chart.add_even_plan(
     output.exit_code = max(output.exit_code, 1)
     for i in 1..stops.size {
       (from, to) = (stops[i - 1], stops[i])
-      if is_within(pace, first, stops[0], to) or (i > 1 and is_within(pace, limit, from, to)) {
+      if is_within(pace, limit, from, to) and (i > 1 or is_within(pace, first, from, to)) {
         continue
       }
 
@@ -366,12 +367,12 @@ fn Chart.add_even_plan(
   // Each night is the farthest from which the days that are left will do.
   var from = stops[0]
   for day in 1..=days {
-    most = if day == 1 { first } else { limit }
     var to = from
     for i, stop in stops {
       (left, rest) = best[i] else continue
       is_even = max(stop.time - from.time, rest) <= longest
-      if left == days - day and is_even and is_within(pace, most, from, stop) { to = stop }
+      fits = is_within(pace, limit, from, stop) and (day > 1 or is_within(pace, first, from, stop))
+      if left == days - day and is_even and fits { to = stop }
     }
 
     output.stdout.add("  {"day {day}".pad_end(11)} {km(to.meters - from.meters)} to {to.name}")

@@ -38,11 +38,10 @@ pub spec fn is_day(stops: [Waypoint], limit: Int, from: Int, end: Waypoint) -> B
   }
 }
 
-// Whether no day can go from a stop to the next: neither one that begins there, nor the first.
+// Whether it's too far from a stop to the next.
 pub spec fn is_gap(stops: [Waypoint], limits: Limits<Length>, number: Int) -> Bool {
   0 <= number < stops.size - 1
     and is_too_long(limits, stops[number].meters, stops[number + 1].meters)
-    and is_too_long(limits, 0, stops[number + 1].meters)
 }
 
 // Whether a day between these distances from the start would be over its limit.

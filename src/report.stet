@@ -2,7 +2,7 @@
 import ./days { Plan }
 import ./distance { Length }
 import ./even_days { EvenPlan }
-import ./even_plans { are_timed }
+import ./even_plans { are_timed, is_within }
 import ./heavy_paths { HeavyPaths }
 import ./names { NameList }
 import ./paces { Limit, Limits, Pace, Ticks }
@@ -98,6 +98,11 @@ pub fn add_plan(
 ) {
   proved require plan.keeps_rules(river.chart.stops(start, finish), limits)
 
+  // Whatever the rules make of a first limit, no day is printed that's over the day's.
+  proved require if plan is :days(planned) {
+    every day in planned { day.to.meters - day.from.meters <= limits.day }
+  }
+
   proof days.stretches_fit(plan, river.chart.stops(start, finish), limits)
   names = river.names.list
   match plan {
@@ -175,6 +180,13 @@ pub fn add_even_plan(
 ) {
   proved require are_timed(river.chart, start, finish, pace, stops)
   proved require plan.keeps_rules(stops, pace, limits)
+
+  // Whatever the rules make of a first limit, no day is printed that's over the day's.
+  proved require if plan is :days(ends) {
+    every day in 1..ends.size {
+      is_within(pace, limits.day, stops[ends[day - 1]], stops[ends[day]])
+    }
+  }
 
   names = river.names.list
   match plan {
