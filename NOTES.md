@@ -19,10 +19,9 @@ None.
 ## Other rules
 - A trip may start and finish at any landing. Its count of campsites leaves out those two.
 - A day of exactly the limit is allowed. A limit in km or m is plain distance, so a kilometer counts the same upstream, downstream or carried.
-- Without a pace, each day goes to the farthest campsite within its limit, so the days aren't evened out.
+- Without a pace, each day goes to the farthest campsite within its limits, so the days aren't evened out.
 - With a pace, the plan has the fewest days, then the quickest longest day, and then the farthest first night, second night and so on. Day 1 counts like any other, even if it has a limit of its own. A plan past a million campsites takes a few seconds at most.
 - Day 1 has to go somewhere, even if the trip starts at a campsite.
-- A refusal names each stretch that no day could cover. The one from the start is held to the first limit alone. A later one is named if it's over the day's limit, unless day 1 could reach its far end.
 - A reach's portage goes at the carrying speed, and the rest of it at the speed for the way that it's traveled. Rapids add nothing. Times are exact, and each is rounded up to a minute only as it's printed.
 - A speed or a time is plain digits, with no sign or exponent, and digits on both sides of any point. A speed of `2.50` is refused for its two decimals, but `6.50h` is allowed. Only hours that stand alone may have a point. There may be spaces around a speed.
 - A limit in time with no pace, or a first limit with no day's limit, is refused even for a trip that goes nowhere. A line gives its day's limit, its first limit and its pace in that order, and they're only for that line. A bad `--pace` is refused before the map or any line is read.

@@ -52,7 +52,7 @@ With a pace, the limit may be a length or a time: `6h`, `6.5h`, `390min` or `6h3
     Loon Lake, Otter Pond, 6 h 30 min, pace 5/2/1
 
 ## A limit for the first day
-`--first LIMIT` gives day 1 a limit of its own, in place of `--day`, whether it's less or more. It's a length or a time, and needn't be of the same kind as `--day`. It needs a `--day`, and a pace if it's a time. The days are chosen by the same rules.
+`--first LIMIT` gives day 1 a limit of its own, which it keeps to as well as `--day`. It's a length or a time, and needn't be of the same kind as `--day`. One that's looser isn't an error, and changes no day. It needs a `--day`, and a pace if it's a time. The days are chosen by the same rules.
 
     $ tmp/river trip maps/heron.txt 'Loon Lake' Harbor --day 6h --first 3.5h --pace 6/2.5/1
     ...
@@ -60,7 +60,7 @@ With a pace, the limit may be a length or a time: `6h`, `6.5h`, `390min` or `6h3
       day 2       29.6 km to Miller's Ferry, 5 h 29 min
       day 3       20 km to Harbor, 3 h 20 min
 
-A refusal gives both limits, whichever was in the way:
+A refusal gives both limits, whichever was in the way. It names every stretch that's over the day's limit, and the one from the start if it's over either:
 
       no plan     the campsites are too far apart for 8 h a day and 1 h on the first
       too far     7.5 km from Loon Lake to Beaver Dam, 1 h 21 min
@@ -109,9 +109,9 @@ These hold for every summary and plan that `trip` or `trips` works out. A trip's
 - **The hardest obstacle.** The one that's named is on the trip, and nothing else on it is harder, in the order above. Of equals, it's the first in the map. The summary says `none` only if the trip has no obstacle.
 - **Times.** A trip's time is exactly that of walking every reach at the pace, and so is the time between any two of its stops. Going back with the downstream and upstream speeds swapped takes exactly as long. Rounding a time to minutes always goes up, by less than a minute.
 - **Days.** The days lead from the start to the finish. Each goes forward to a later stop, so day 1 can't be spent at the start.
-- **Limits.** No day is over its limit. That's the first limit for day 1, if there is one, and otherwise the day's limit. So a first limit can make day 1 longer than `--day`.
+- **Limits.** No day is over the day's limit, even the first. Nor is day 1 over a first limit. So every stretch of a plan, from one stop to the next, could be a day by itself.
 - **The best plan.** No other plan that keeps the rules for days and limits has fewer days. With a pace, none has as many days and a quicker longest day, and none that ties on both has any night farther along.
-- **Refusals.** The answer is `no plan` only if no plan could keep the rules for days and limits. It names every stretch between neighboring stops that's too long, in order, and no other. A stretch is too long if neither day 1 nor a day that begins at its near end could reach its far end.
+- **Refusals.** The answer is `no plan` only if no plan could keep the rules for days and limits. It names every stretch between neighboring stops that's too long, once each and in order, and no other. A stretch is too long if it's over the day's limit, or begins at the start and is over the first limit.
 
 The proofs begin once the map has been read and cut into heavy paths, and the trip's landings, limits and pace have been read. They end when the summary and the plan are handed over to be printed. So reading, cutting and printing are only tested. So is that `trips` answers each line with that line's own landings, limits and pace: it's only proved that they belong to some line in the same batch of 64. It isn't proved that the program never crashes, or that it always ends.
 

@@ -1,7 +1,7 @@
 // Divides a trip into days that end at campsites.
 import ./chart { Waypoint, are_in_order }
 import ./distance { Length }
-import ./paces { Limits }
+import ./paces { Limits, most_meters }
 import ./plans { gap_ends, is_day, is_plan, is_too_long, morning }
 import ./stops { Stop, Stops }
 
@@ -11,7 +11,7 @@ pub fn Stretch.meters(self) -> Int { @to.meters - @from.meters }
 
 pub type Plan =
   | days(List<Stretch>)
-  // No day could cover one of these within its limit, and none has a campsite inside it.
+  // Each of these is too long for a day that begins there, and has no campsite inside it.
   | too_far(List<Stretch>)
 
 pub spec fn Plan.keeps_rules(self, stops: [Waypoint], limits: Limits<Length>) -> Bool {
@@ -32,7 +32,7 @@ pub proof fn stretches_fit(plan: Plan, stops: [Waypoint], limits: Limits<Length>
   require plan.keeps_rules(stops, limits)
   claim match plan {
     :days(planned) => every i, day in planned {
-      0 < day.to.meters - day.from.meters <= limits.on_day(i == 0)
+      0 < day.to.meters - day.from.meters <= most_meters(limits, i == 0)
     }
     :too_far(named) => every gap in named { is_too_long(limits, gap.from.meters, gap.to.meters) }
   }
@@ -60,7 +60,7 @@ pub fn plan(stops: Stops, limits: Limits<Length>) -> Plan {
   // No day is longer than its limit, and together they go from the start to the finish.
   claim if result is :days(planned) {
     (every i, day in planned {
-      joins_stops(stops, day) and day.to.meters - day.from.meters <= limits.on_day(i == 0)
+      joins_stops(stops, day) and day.to.meters - day.from.meters <= most_meters(limits, i == 0)
     }) and leads_to(planned, stops.all().size - 1)
   }
 
@@ -86,16 +86,16 @@ pub fn plan(stops: Stops, limits: Limits<Length>) -> Plan {
 
     invariant if are_in_order(stops.all()) {
       both_ends(gaps) == gap_ends(stops.all(), limits, here.number) and every day in days {
-        is_day(stops.all(), limits.on_day(day.from.number == 0), day.from.meters, day.to.waypoint())
+        is_day(
+          stops.all(),
+          most_meters(limits, day.from.number == 0),
+          day.from.meters,
+          day.to.waypoint(),
+        )
       }
     }
 
-    // After day 1, what's left is beyond its reach.
-    invariant if are_in_order(stops.all()) and 0 < here.number < stops.all().size - 1 {
-      is_too_long(limits, 0, stops.all()[here.number + 1].meters)
-    }
-
-    farthest = farthest_within(stops, here, limits.on_day(here.number == 0))
+    farthest = farthest_within(stops, here, most_meters(limits, here.number == 0))
     if farthest.number > here.number {
       proof if are_in_order(stops.all()) {
         plans.passes_no_gap(stops.all(), limits, here.number, farthest.number)
@@ -127,7 +127,7 @@ spec fn joins_stops(stops: Stops, stretch: Stretch) -> Bool {
 spec fn is_gap(stops: Stops, stretch: Stretch, limits: Limits<Length>) -> Bool {
   joins_stops(stops, stretch)
     and stretch.to.number == stretch.from.number + 1
-    and stretch.to.meters - stretch.from.meters > limits.on_day(stretch.from.number == 0)
+    and stretch.to.meters - stretch.from.meters > most_meters(limits, stretch.from.number == 0)
 }
 
 // Whether the days lead from the start to a stop, each beginning where the one before it ended.

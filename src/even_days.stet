@@ -10,7 +10,7 @@ import ./stops { TimedStop }
 pub type EvenPlan =
   // The start, and then where each day ends.
   | days(List<Size>)
-  // No day could go from one of these to the next stop.
+  // From each of these it's too far to the next.
   | too_far(List<Size>)
 
 pub spec fn EvenPlan.keeps_rules(
@@ -73,7 +73,7 @@ spec fn leads(
   }
 }
 
-// Each day goes as far as it can within both its limit and `most`. Returns none if one is stuck.
+// Each day goes as far as it can within both its limits and `most`. Returns none if one is stuck.
 fn go_farthest(stops: [TimedStop], pace: Pace, limits: Limits<Limit>, most: Ticks) -> List<Size>? {
   proved require are_in_order(stops), most >= 0
   claim if result is some(ends) {
@@ -95,13 +95,12 @@ fn go_farthest(stops: [TimedStop], pace: Pace, limits: Limits<Limit>, most: Tick
   var ends: List<Size> = [0], here = 0
   while here < stops.size - 1 {
     invariant are_farthest(stops, pace, limits, most, ends) and ends.last() == here
-    invariant here == 0 or not is_in_reach(stops, pace, limits, most, 0, here + 1)
 
     morning = stops[here]
-    limit = limits.on_day(here == 0)
+    is_first = here == 0
     while here < stops.size - 1
         and stops[here + 1].time - morning.time <= most
-        and allows(pace, limit, morning, stops[here + 1]) {
+        and allows(pace, limits, is_first, morning, stops[here + 1]) {
       here += 1
     }
 
@@ -138,17 +137,30 @@ fn gaps(stops: [TimedStop], pace: Pace, limits: Limits<Limit>) -> List<Size> {
 
   var found = List<Size>()
   for number in 0..stops.size - 1 {
-    next = stops[number + 1]
-    if allows(pace, limits.on_day(number == 0), stops[number], next) { continue }
-
-    // Day 1 may have the longer limit, and pass a stretch that a later day couldn't.
-    if not allows(pace, limits.on_day(true), stops[0], next) { found.push(number) }
+    if not allows(pace, limits, number == 0, stops[number], stops[number + 1]) {
+      found.push(number)
+    }
   }
 
   found
 }
 
-inline fn allows(pace: Pace, limit: Limit, from: TimedStop, to: TimedStop) -> Bool {
+// The two limits may be of different kinds, so either can be the one that ends day 1.
+inline fn allows(
+  pace: Pace,
+  limits: Limits<Limit>,
+  is_first: Bool,
+  from: TimedStop,
+  to: TimedStop,
+) -> Bool {
+  if is_first and limits.first is some(first) and not keeps_to(pace, first, from, to) {
+    return false
+  }
+
+  keeps_to(pace, limits.day, from, to)
+}
+
+inline fn keeps_to(pace: Pace, limit: Limit, from: TimedStop, to: TimedStop) -> Bool {
   match limit {
     :length(meters) => to.meters - from.meters <= meters
     :time(minutes) => to.time - from.time <= minutes * pace.ticks_per_minute()

@@ -33,10 +33,10 @@ test "the later days are evened out around a short first one" {
   expect plan(stops, pace, Limits<Limit> { day: :time(3), first: :time(1) }) == :days([0, 1, 3, 5])
 }
 
-test "a longer first day passes a stretch that no other could, so that one isn't named" {
+test "a looser first limit doesn't get day 1 past a stretch that's too long" {
   limits = Limits<Limit> { day: :time(1), first: :time(2) }
-  expect plan(stops_of([(1, 4), (1, 6), (1, 5)]), pace, limits) == :days([0, 2, 3])
-  expect plan(stops_of([(1, 4), (1, 6), (1, 6)]), pace, limits) == :too_far([2])
+  expect plan(stops_of([(1, 4), (1, 6), (1, 5)]), pace, limits) == :too_far([1])
+  expect plan(stops_of([(1, 4), (1, 6), (1, 6)]), pace, limits) == :too_far([1, 2])
   expect plan(stops_of([(1, 5), (1, 6), (1, 5)]), pace, limits) == :too_far([1])
 }
 

@@ -56,7 +56,7 @@ pub spec fn is_within(pace: Pace, limit: Limit, from: TimedStop, to: TimedStop) 
   }
 }
 
-// Whether a day between two stops keeps to its limit. Only day 1 begins at stop 0.
+// Whether a day between two stops keeps to its limits. Only day 1 begins at stop 0.
 pub spec fn is_allowed(
   stops: [TimedStop],
   pace: Pace,
@@ -64,11 +64,13 @@ pub spec fn is_allowed(
   from: Int,
   to: Int,
 ) -> Bool {
-  0 <= from <= to < stops.size and is_within(pace, limits.on_day(from == 0), stops[from], stops[to])
+  0 <= from <= to < stops.size
+    and is_within(pace, limits.day, stops[from], stops[to])
+    and if from == 0 and limits.first is some(first) { is_within(pace, first, stops[0], stops[to]) }
 }
 
 // `ends` has the numbers of the start, and of the stop where each day ends. Each day goes forward
-// and keeps to its limit.
+// and keeps to its limits.
 pub spec fn are_days(stops: [TimedStop], pace: Pace, limits: Limits<Limit>, ends: [Size]) -> Bool {
   ends.first() == 0 and (every end in ends { end < stops.size }) and every day in 1..ends.size {
     ends[day - 1] < ends[day] and is_allowed(stops, pace, limits, ends[day - 1], ends[day])

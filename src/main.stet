@@ -27,7 +27,7 @@ type Command =
 data Party {
   // divide the trip into days of at most this length or time: 25km, 6.5h, 390min or 6h30min
   day: Text?,
-  // with --day, give day 1 this limit instead, as a length or a time: 10km or 3.5h
+  // hold day 1 to this length or time, as well as to --day: 10km or 3.5h
   first: Text?,
   // give times and even days, at these km/h downstream, upstream and carrying: 6/2.5/1
   pace: Text?,

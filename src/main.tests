@@ -196,19 +196,21 @@ test "a refusal gives both limits, whichever was in the way" with scenarios {
   })
 }
 
-test "a first limit may be the longer one, and what day 1 can pass isn't too far" with scenarios {
+test "a first limit may be the looser one, but gets day 1 no farther" with scenarios {
   with_tool(() => {
-    expect plan_of("'Loon Lake' 'Otter Pond' --day 7km --first 41.2km")
-      == (0, ["  day 1       41.2 km to Cedar Bend", "  day 2       6.3 km to Otter Pond"])
-
-    expect plan_of("'Loon Lake' 'Otter Pond' --day 7km --first 41199m")
-      == (
-        1,
-        [
-          "  no plan     the campsites are too far apart for 7 km a day and 41.199 km on the first",
-          "  too far     13.5 km from The Forks to Cedar Bend",
-        ],
-      )
+    for first in ["41.2", "41.199"] {
+      expect plan_of("'Loon Lake' 'Otter Pond' --day 7km --first {first}km")
+        == (
+          1,
+          [
+            "  no plan     the campsites are too far apart for 7 km a day and {first} km on the first",
+            "  too far     7.5 km from Loon Lake to Beaver Dam",
+            "  too far     11 km from Beaver Dam to Three Pines",
+            "  too far     9.2 km from Three Pines to The Forks",
+            "  too far     13.5 km from The Forks to Cedar Bend",
+          ],
+        )
+    }
   })
 }
 

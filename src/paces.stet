@@ -18,13 +18,18 @@ pub type DayMinutes = Int where 1 <= it <= 24 * 60
 // The most that a party will do in a day.
 pub type Limit = length(Length) | time(DayMinutes)
 
-// If day 1 has a limit of its own, that takes the place of `day`, whether it's less or more.
+// Every day keeps to `day`. Day 1 keeps to any `first` as well.
 pub data Limits<T> { day: T, first: T? = none }
 
-pub inline fn Limits.on_day<T: Plain + Equal>(self, is_first: Bool) -> T {
-  claim if is_first and @first is some(own) { result == own } else { result == @day }
+// The farthest that a day may go.
+pub inline fn most_meters(limits: Limits<Length>, is_first: Bool) -> Length {
+  claim if is_first and limits.first is some(first) {
+    result == min(first, limits.day)
+  } else {
+    result == limits.day
+  }
 
-  if is_first { @first else @day } else { @day }
+  if is_first and limits.first is some(first) { min(first, limits.day) } else { limits.day }
 }
 
 pub data Pacing { pace: Pace, limits: Limits<Limit>? }

@@ -1,7 +1,7 @@
 // The rules for a plan, which both planners are proved to keep.
 import ./chart { Waypoint, are_in_order }
 import ./distance { Length }
-import ./paces { Limits }
+import ./paces { Limits, most_meters }
 
 // If a plan is possible, `named` has the end of each day. Otherwise it has both ends of every
 // stretch that's too long, in order.
@@ -22,8 +22,9 @@ pub spec fn is_plan(
 
 // Each day begins where the one before it ended, and the last ends at the finish.
 pub spec fn are_days(stops: [Waypoint], limits: Limits<Length>, ends: [Waypoint]) -> Bool {
-  (ends.last() else stops.first()) == stops.last()
-    and every i, end in ends { is_day(stops, limits.on_day(i == 0), morning(ends, i), end) }
+  (ends.last() else stops.first()) == stops.last() and every i, end in ends {
+    is_day(stops, most_meters(limits, i == 0), morning(ends, i), end)
+  }
 }
 
 // Where a day begins, in meters.
@@ -46,7 +47,7 @@ pub spec fn is_gap(stops: [Waypoint], limits: Limits<Length>, number: Int) -> Bo
 
 // Whether a day between these distances from the start would be over its limit.
 pub spec fn is_too_long(limits: Limits<Length>, from: Int, to: Int) -> Bool {
-  to - from > limits.on_day(from == 0)
+  to - from > most_meters(limits, from == 0)
 }
 
 // Both ends of each gap before stop `end`.
@@ -79,7 +80,9 @@ pub proof fn lengths_fit(
 ) {
   require is_plan(stops, limits, is_possible, named)
   claim if is_possible {
-    every i, end in named { 0 < end.meters - morning(named, i) <= limits.on_day(i == 0) }
+    every i, end in named {
+      0 < end.meters - morning(named, i) <= most_meters(limits, i == 0)
+    }
   } else {
     are_too_long(named, limits)
   }
@@ -106,7 +109,8 @@ spec fn is_rival(stops: [Waypoint], limits: Limits<Length>, numbers: [Int]) -> B
     and numbers.last() == stops.size - 1
     and (every number in numbers { 0 <= number < stops.size })
     and every i in 1..numbers.size {
-      stops[numbers[i]].meters - stops[numbers[i - 1]].meters <= limits.on_day(numbers[i - 1] == 0)
+      stops[numbers[i]].meters - stops[numbers[i - 1]].meters
+        <= most_meters(limits, numbers[i - 1] == 0)
     }
 }
 
@@ -145,7 +149,6 @@ proof fn stays_ahead(
   require are_in_order(stops), are_days(stops, limits, ends), is_rival(stops, limits, rival)
   require 0 <= day < rival.size, day <= ends.size
   claim stops[rival[day]].meters <= morning(ends, day)
-  claim day == 0 or morning(ends, 1) <= morning(ends, day)
 
   if day > 0 { stays_ahead(stops, limits, ends, rival, day - 1) }
 }

@@ -5,7 +5,7 @@ import ./even_days { EvenPlan }
 import ./even_plans { are_timed, is_within }
 import ./heavy_paths { HeavyPaths }
 import ./names { NameList }
-import ./paces { Limit, Limits, Pace, Ticks }
+import ./paces { Limit, Limits, Pace, Ticks, most_meters }
 import ./plans { is_plan }
 import ./printing { Sheet, name_room, number_room }
 import ./printing { put, put_distance, put_minutes, put_name, put_number, put_padded_number }
@@ -107,12 +107,19 @@ pub fn add_plan(
   names = river.names.list
   match plan {
     :days(planned) => for index, day in planned {
-      add_day(edit sheet, names, index + 1, day.meters(), day.to.landing, limits.on_day(index == 0))
+      add_day(
+        edit sheet,
+        names,
+        index + 1,
+        day.meters(),
+        day.to.landing,
+        most_meters(limits, index == 0),
+      )
     }
     :too_far(gaps) => {
       add_refusal(edit sheet, :length(limits.day), limits.first.map(meters => Limit.length(meters)))
       for gap in gaps {
-        limit = limits.on_day(gap.from.meters == 0)
+        limit = most_meters(limits, gap.from.meters == 0)
         add_gap(edit sheet, names, gap.meters(), gap.from.landing, gap.to.landing, limit)
       }
     }

@@ -88,11 +88,11 @@ expect_count 1 '  day 10418   63 km to L0, 15 h 45 min'
 
 timeout 10 "$PROGRAM" trip camps L1000000 L0 --day 14min --first 24h --pace 6/2.5/1 > out ||
   [ $? -eq 1 ]
-[ "$(grep -c '^  too far ' out)" -eq 999904 ]
+[ "$(grep -c '^  too far ' out)" -eq 1000000 ]
 
 echo 'L1000000, L0, 1 km, first 400000 km' | timeout 10 "$PROGRAM" trips camps > out
-expect_count 1 '  day 1       400000 km to L600000'
-expect_count 1 '  day 600001  1 km to L0'
+expect_count 1 '  day 1       1 km to L999999'
+expect_count 1 '  day 1000000 1 km to L0'
 
 # A system that forks at every landing has the most paths on one trip. Each trip here goes from a
 # source on one side, through the mouth, to a source on the other.
