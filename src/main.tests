@@ -53,6 +53,45 @@ test "a dangerous rapid outranks a portage, and calm water has no obstacle" with
   })
 }
 
+// Returns the hardest obstacle of each trip.
+fn hardest_of(map: [u8], input: Str) -> List<Text> {
+  var found = List<Text>()
+  scenarios.run(main, autostart: false, files: [("map", map)], () => {
+    result = run_command("trips map", input: input)
+    expect result.exit_code == 0
+    found = result.stdout.lines()
+      .filter_map(line => line.strip_prefix("  hardest     ").map(rest => "{rest}"))
+  })
+
+  found
+}
+
+test "a portage doesn't hide a class III rapid" with scenarios {
+  input = "Otter Pond, Harbor\nHarbor, Otter Pond\nOtter Pond, High Tarn\nSlate Ledge, Harbor\n"
+  expect hardest_of(heron, input) == [
+    "class III rapid between Cedar Bend and Slate Ledge",
+    "class III rapid between Cedar Bend and Slate Ledge",
+    "class IV rapid between High Tarn and Gorge Foot",
+    "0.65 km portage between The Forks and Old Mill",
+  ]
+}
+
+test "any portage is between classes II and III, and a tie goes to the first" with scenarios {
+  map = """
+    C > D, 5 km, rapid 3
+    A > B, 5 km, rapid 3
+    B > C, 9 km, portage 9 km
+    D > E, 2 km, rapid 2
+    E > F, 1 km, portage 1 m
+    """
+
+  expect hardest_of(map, "A, F\nC, A\nD, F\n") == [
+    "class III rapid between C and D",
+    "class III rapid between A and B",
+    "0.001 km portage between E and F",
+  ]
+}
+
 // Returns the exit code, and the lines that follow the summary.
 fn plan_of(arguments: Str) -> (Int, List<Text>) {
   result = run_command("trip heron {arguments}")
