@@ -15,6 +15,7 @@ None.
 9. With a pace, no other plan within my limits has fewer days, or as many with a quicker longest day.
 10. Going back, with my downstream and upstream speeds swapped, takes exactly as long.
 11. Day 1 is never longer than the first limit that I gave.
+12. If my trip has a rapid of class III or more, I'm told of the worst.
 
 ## Other rules
 - A trip may start and finish at any landing. Its count of campsites leaves out those two.

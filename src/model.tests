@@ -100,7 +100,7 @@ pub fn System.hours(
 
 pub type Hardest = rapid(reach: Int, class: Int) | portage(reach: Int, meters: Int)
 
-// The worst rapid if it's class IV or more, or else the longest portage, or else the worst rapid.
+// The worst rapid if it's class III or more, or else the longest portage, or else the worst rapid.
 // Of equals, it's the one that the map lists first.
 pub fn System.hardest(self, steps: [Step]) -> Hardest? {
   var worst_rapid: Hardest? = none, worst_class = 0
@@ -115,7 +115,7 @@ pub fn System.hardest(self, steps: [Step]) -> Hardest? {
     }
   }
 
-  if worst_class >= 4 { worst_rapid } else { longest_portage else worst_rapid }
+  if worst_class >= 3 { worst_rapid } else { longest_portage else worst_rapid }
 }
 
 // Lists the start, the campsites on the way and the finish, each with its distance from the start.

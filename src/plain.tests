@@ -211,7 +211,7 @@ fn Chart.walk(self, start: Int, finish: Int) -> List<(Int, Int)> {
 fn Chart.hardest(self, reaches: [Reach]) -> Text {
   class = reaches.filter_map(reach => reach.class).max() else 0
   carried = reaches.filter_map(reach => reach.carried).max() else 0
-  is_rapid = class >= 4 or carried == 0
+  is_rapid = class >= 3 or carried == 0
   found = reaches.first_where(reach => if is_rapid {
     reach.class == class
   } else {

@@ -481,6 +481,34 @@ pub proof fn nothing_is_harder(river: River, start: Position, finish: Position, 
   charts.highest_is_on_walk(chart, river.listed_grades, start, finish)
 }
 
+// A rapid of class III or more can swamp a canoe. So however obstacles are ranked, a trip that has
+// one names a rapid that's on it, and is at least as bad.
+pub proof fn worst_rapid_is_named(
+  river: River,
+  start: Position,
+  finish: Position,
+  summary: Summary,
+) {
+  require river.is_summary(start, finish, summary)
+
+  spec (chart, listed) = (river.chart, river.chart.obstacles)
+  spec steps = chart.walk(start, finish)
+  claim every index, item in listed.items {
+    if takes_reach(steps, chart.reach_of(item))
+        and listed.at(index) is :rapid(class)
+        and class >= 3 {
+      summary.hardest > 0 and any named in 0..listed.items.size {
+        river.obstacles.items.get(summary.hardest) == listed.items[named]
+          and takes_reach(steps, chart.reach_of(listed.items[named]))
+          and listed.at(named) is :rapid(worst)
+          and worst >= class
+      }
+    }
+  }
+
+  nothing_is_harder(river, start, finish, summary)
+}
+
 pub fn River.stops(self, start: LandingId, finish: LandingId, meeting: Position) -> Stops {
   claim max(start, finish) < @chart.size()
   claim if meeting == @chart.meeting(@chart.position(start), @chart.position(finish)) {
