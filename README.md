@@ -13,7 +13,7 @@ Summarizes a canoe trip between any two landings of a branching river system, na
       rapids      4
       portages    2
       carried     0.42 km
-      hardest     0.3 km portage between Cedar Bend and Slate Ledge
+      hardest     class III rapid between Cedar Bend and Slate Ledge
       day 1       18.5 km to Three Pines
       day 2       22.7 km to Cedar Bend
       day 3       6.3 km to Otter Pond
@@ -37,7 +37,7 @@ A pace is three speeds in km/h: downstream, upstream and carrying. Each is from 
     ...
       carried     0.42 km
       time        12 h 49 min
-      hardest     0.3 km portage between Cedar Bend and Slate Ledge
+      hardest     class III rapid between Cedar Bend and Slate Ledge
       day 1       27.7 km to The Forks, 4 h 43 min
       day 2       13.5 km to Cedar Bend, 5 h 35 min
       day 3       6.3 km to Otter Pond, 2 h 32 min
@@ -80,7 +80,7 @@ It has a line for each reach and each campsite, in any order. [maps/heron.txt](m
 
 A length is in `km` or `m`. A reach may have a rapid, of class 1 to 6, and a portage, which is part of its length. Rivers may join, and may split as in a delta, but every landing has to be connected and there can be no loop.
 
-From easiest to hardest, obstacles rank as rapids of class I to III, then portages by length, then rapids of class IV to VI.
+From easiest to hardest, obstacles rank as rapids of class I and II, then portages by length, then rapids of class III to VI.
 
 ## How it works
 The system is cut into heavy paths, each of which takes the branch with the most landings at every fork, and each path is laid out in consecutive array positions (`src/heavy_paths.stet`). Any trip is then at most about 2 log₂ n ranges of those arrays, and stepping along them finds where its two ends' ways to the root meet. Packed sums give the distances, and bit vectors count the rapids, portages and campsites, from the root to each end and to that meeting. Running maximums and one range maximum give the hardest obstacle (`src/river.stet`).
@@ -106,7 +106,7 @@ These hold for every summary and plan that `trip` or `trips` works out. A trip's
 
 - **Totals.** Each total in a summary is what walking every reach of the trip gives.
 - **Reversal.** Going back the other way swaps the upstream and downstream totals exactly, and the two add up to the distance. The other totals and the hardest obstacle stay the same. The time may differ.
-- **The hardest obstacle.** The one that's named is on the trip, and nothing else on it is harder, in the order above. Of equals, it's the first in the map. The summary says `none` only if the trip has no obstacle.
+- **The hardest obstacle.** The one that's named is on the trip, and nothing else on it is harder, in the order above. Of equals, it's the first in the map. The summary says `none` only if the trip has no obstacle. If the trip has a rapid of class III or more, its worst rapid is the one that's named.
 - **Times.** A trip's time is exactly that of walking every reach at the pace, and so is the time between any two of its stops. Going back with the downstream and upstream speeds swapped takes exactly as long. Rounding a time to minutes always goes up, by less than a minute.
 - **Days.** The days lead from the start to the finish. Each goes forward to a later stop, so day 1 can't be spent at the start.
 - **Limits.** No day is over the day's limit, even the first. Nor is day 1 over a first limit. So every stretch of a plan, from one stop to the next, could be a day by itself.

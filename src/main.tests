@@ -40,7 +40,7 @@ test "a trip down one branch and up another" with scenarios {
         rapids      4
         portages    2
         carried     0.42 km
-        hardest     0.3 km portage between Cedar Bend and Slate Ledge
+        hardest     class III rapid between Cedar Bend and Slate Ledge
       """)
   })
 }
@@ -163,7 +163,7 @@ test "with a pace, the summary and each day have a time" with scenarios {
         portages    2
         carried     0.42 km
         time        12 h 49 min
-        hardest     0.3 km portage between Cedar Bend and Slate Ledge
+        hardest     class III rapid between Cedar Bend and Slate Ledge
         day 1       27.7 km to The Forks, 4 h 43 min
         day 2       13.5 km to Cedar Bend, 5 h 35 min
         day 3       6.3 km to Otter Pond, 2 h 32 min
@@ -177,7 +177,7 @@ test "with a pace, a refusal gives the time of each stretch" with scenarios {
       == (
         1,
         [
-          "  hardest     0.3 km portage between Cedar Bend and Slate Ledge",
+          "  hardest     class III rapid between Cedar Bend and Slate Ledge",
           "  no plan     the campsites are too far apart for 2 h 30 min a day",
           "  too far     13.5 km from The Forks to Cedar Bend, 5 h 35 min",
           "  too far     6.3 km from Cedar Bend to Otter Pond, 2 h 32 min",
@@ -218,7 +218,7 @@ test "a refusal gives both limits, whichever was in the way" with scenarios {
       == (
         1,
         [
-          "  hardest     0.3 km portage between Cedar Bend and Slate Ledge",
+          "  hardest     class III rapid between Cedar Bend and Slate Ledge",
           "  no plan     the campsites are too far apart for 8 h a day and 1 h on the first",
           "  too far     7.5 km from Loon Lake to Beaver Dam, 1 h 21 min",
         ],

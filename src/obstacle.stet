@@ -6,10 +6,10 @@ pub type RapidClass = u8 where 1 <= it <= 6
 
 pub type Obstacle = rapid(RapidClass) | portage(Length)
 
-const max_easy_class = 3
+const max_easy_class = 2
 const max_portage_hardness = max_easy_class + (1 << 32) - 1
 
-// This is 1 to 3 for an easy rapid, 3 more than its length for a portage, and above those for the
+// This is 1 or 2 for an easy rapid, 2 more than its length for a portage, and above those for the
 // rest.
 fn Obstacle.hardness(self) -> Int {
   match self {
@@ -23,8 +23,8 @@ pub spec fn is_harder(a: Obstacle, b: Obstacle) -> Bool {
   match (a, b) {
     (:rapid(first), :rapid(second)) => first > second
     (:portage(first), :portage(second)) => first > second
-    (:rapid(class), :portage(_)) => class >= 4
-    (:portage(_), :rapid(class)) => class <= 3
+    (:rapid(class), :portage(_)) => class >= 3
+    (:portage(_), :rapid(class)) => class <= 2
   }
 }
 

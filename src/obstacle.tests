@@ -23,10 +23,10 @@ test "obstacles rank in this order, wherever they are" {
   rising: List<Obstacle> = [
     :rapid(1),
     :rapid(2),
-    :rapid(3),
     :portage(1),
     :portage(2),
     :portage(u32.max_value()),
+    :rapid(3),
     :rapid(4),
     :rapid(5),
     :rapid(6),
