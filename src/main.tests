@@ -565,6 +565,27 @@ test "a map that's missing or wrong is refused" with scenarios {
   })
 }
 
+test "a byte-order mark may begin any line of a map or of trips" with scenarios {
+  map = "\u{feff}# Main\u{a0}river\nLake > Mill, 6 km\n\u{feff}Moose Pond\t> Mill, 9 km, rapid 2\n"
+    + "\u{feff}# Campsites\n\u{feff}Mill, camp\n"
+  input = "Lake, Mill\n\u{feff}Moose Pond, Lake, 10 km\n\u{feff}\n"
+  expect hardest_of(map, input) == ["none", "class II rapid between Moose Pond and Mill"]
+  expect timed_lines(map, "", input) == (0, "day 1       9 km to Mill\nday 2       6 km to Lake")
+}
+
+test "an invisible character doesn't let a loop through" with scenarios {
+  with_tool(() => {
+    write_file("map", concat([heron, "\u{feff}The Forks > Old Mill, 9 km, rapid 5\n"]))
+    expect run_command("trip map 'The Forks' 'Old Mill'")
+      == refused("map: line 27: this reach closes a loop")
+
+    write_file("map", concat([heron, "The Forks\u{a0}> Old Mill, 9 km, rapid 5\n"]))
+    expect run_command("trip map 'The Forks' 'Old Mill'") == refused(
+      "map: line 27: a name can't hold an invisible character, or any space but the plain one"
+    )
+  })
+}
+
 test "a trip needs both of its landings" with scenarios {
   with_tool(() => {
     result = run_command("trip heron Harbor")
