@@ -24,6 +24,11 @@ const time_hint = "a time such as 6h, 6.5h, 390min or 6h30min, in whole minutes 
 const pace_hint = "expected three speeds in km/h, downstream/upstream/carrying, such as 6/2.5/1, "
   + "each from 0.1 to 30 with one decimal at most"
 
+// Unicode's spaces, other than the plain one and the control characters, and then six more.
+pub const unseen = "\u{a0}\u{1680}\u{2000}\u{2001}\u{2002}\u{2003}\u{2004}\u{2005}\u{2006}\u{2007}"
+  + "\u{2008}\u{2009}\u{200a}\u{2028}\u{2029}\u{202f}\u{205f}\u{3000}"
+  + "\u{ad}\u{200b}\u{200e}\u{200f}\u{2060}\u{feff}"
+
 fn refuse(take message: Text) -> Refusal { Refusal { message } }
 
 pub fn parse_length(text: Str) -> Int? {
@@ -103,7 +108,7 @@ fn no_plan(limit: Limit, first: Limit?) -> Text {
 fn Pace.shown(self, time: i128) -> Text { clock(time * 60 / @hour + Int(time * 60 % @hour > 0)) }
 
 fn lines_of(bytes: [u8]) -> List<[u8]> {
-  (bytes.strip_prefix("\u{feff}") else bytes).split('\n').list()
+  bytes.split('\n').map(line => line.strip_prefix("\u{feff}") else line)
 }
 
 pub fn parse(bytes: [u8]) -> Chart {
@@ -153,6 +158,10 @@ fn Chart.add_line(edit self, bytes: [u8]) {
 fn Chart.add_landing(edit self, name: Str) -> Int {
   if name.is_empty() or name.starts_with("#") or name.has('>') or name.has_controls() {
     fail refuse("a name can't be empty, begin with #, or hold > or a control character")
+  }
+
+  if name.chars.any(char => unseen.char_list().has(char)) {
+    fail refuse("a name can't hold an invisible character, or any space but the plain one")
   }
 
   if @names.position(name) is some(known) { return known }

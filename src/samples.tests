@@ -51,7 +51,7 @@ pub fn Sample.new(shape: Shape, reach_count: Size, scale: Scale, seed: Int) -> S
     else => {}
   }
 
-  sample.map = sample.joined(lines, "# A > B, 1 km")
+  sample.map = sample.joined(lines, "# A\u{a0}> B\u{200b}, 1 km")
   sample
 }
 
@@ -163,7 +163,7 @@ fn Sample.is_odd(edit self) -> Bool { @rng.chance(@oddness) }
 // Long names differ only at their ends.
 fn Sample.any_name(edit self, landing: Int) -> Text {
   if not @is_odd() { return "{["Cedar Bend ", "L", ""][@rng.below(3)]}{landing}" }
-  if @rng.chance(0.3) { return "Sainte-Thérèse\u{a0}#{landing}" }
+  if @rng.chance(0.3) { return "Sainte-Thérèse #{landing}" }
   "{"n".repeat([20, 24, 28, 60, 400][@rng.below(5)] + @rng.below(5))}{landing}"
 }
 
@@ -187,8 +187,9 @@ fn Sample.length(edit self, meters: Int) -> Text {
 }
 
 fn Sample.joined(edit self, lines: [Text], extra: Str) -> List<u8> {
-  var text = if @is_odd() { "\u{feff}" } else { "" }
+  var text = ""
   for index, line in lines {
+    if @is_odd() { text.add("\u{feff}") }
     if @is_odd() { text.add(["\n", " \r\n", " ", "{extra}\n"][@rng.below(4)]) }
     text.add(line)
     if index < lines.size - 1 or @rng.chance(0.5) {

@@ -64,6 +64,42 @@ test mistake_in {
   "B > A, 1 km"                           => :closes_loop
 }
 
+// The name is on each kind of line, and each of those is read the quick way if it can be.
+test "no character that can't be seen gives a landing a twin, wherever it is in the name" {
+  name = each("Old Mill", "Old Mill by the Lower Falls of the Heron")
+  (before, after) = each(("", " > Sea, 1 km"), ("Pond > ", ", 1 km"), ("", ", camp"))
+  for char in plain.unseen.chars {
+    for at in 0..=name.size {
+      map = "Lake > {name}, 1 km\n{before}{name[..at]}{char}{name[at..]}{after}"
+      if char == '\u{feff}' and before.size + at == 0 {
+        expect parse(map) == parse(map.replace("\u{feff}", ""))
+      } else {
+        expect parse(map) fails :bad_line(2, _)
+      }
+    }
+  }
+}
+
+test "a name may hold any other character, and a comment may hold any at all" {
+  for code in 0x80..=0xffff {
+    char = Char.of(u32(code)) else continue
+    is_refused = code < 0xa0 or plain.unseen.contains("{char}")
+    part = map_lines.read(Block.new("# {char}\nA{char} > B, 1 km", false))
+    expect part.line_count == if is_refused { 1 } else { 2 }
+  }
+}
+
+test "a line loses only one byte-order mark, wherever the blocks are cut" (block_size: u8) {
+  lines: List<Text> = ["A > B, 1 km", "# Joined here", "B, camp", "", "B > C, 1 km"]
+  marked = lines.map(line => "\u{feff}{line}")
+  expect parse(marked.join("\n"), block_size).names.list == parse(lines.join("\n")).names.list
+  for index in 0..lines.size {
+    var twice = copy marked
+    twice[index] = "\u{feff}{marked[index]}"
+    expect parse(twice.join("\n"), block_size) fails :bad_line(_, _)
+  }
+}
+
 test "a map has to be one river system without loops" {
   expect parse("A > B, 1 km\nA > C, 1 km\nB > D, 1 km\nC > D, 1 km") fails :bad_line(
     4,
