@@ -30,7 +30,8 @@ None.
 - A trip from a landing to itself has totals of zero, and no days.
 - Of equally hard obstacles, the one that the map lists first is named, with its upper landing first, whichever way the trip goes.
 - A rapid and a portage on the same reach are two obstacles, and both are counted.
-- Names are matched exactly, apart from spaces around them in a map or a line of `trips`. They can't begin with `#`, or hold a comma, a `>` or a control character.
+- Names are matched exactly, apart from spaces, tabs, carriage returns and form feeds around them in a map or a line of `trips`. They can't begin with `#`, or hold a comma, a `>` or a control character.
+- Only one byte-order mark is ignored, and only at the very start of its line. In `trips` or on the command line, a name with an invisible character is just one that the map doesn't have.
 - A map needs no `end` line. A comment takes a whole line. Naming a campsite twice is the same as naming it once.
 - A length is a whole number of meters, from 1 m to 4,294,967 km, and a map has at most 2^31 landings. Those are what the packed arrays hold.
 - `trips` skips blank lines, answers a last line that has no line break, prints a blank line after each answer, reports a bad line on standard error and carries on, and exits with the highest code of any line.

@@ -80,6 +80,8 @@ It has a line for each reach and each campsite, in any order. [maps/heron.txt](m
 
 A length is in `km` or `m`. A reach may have a rapid, of class 1 to 6, and a portage, which is part of its length. Rivers may join, and may split as in a delta, but every landing has to be connected and there can be no loop.
 
+A byte-order mark that begins a line of a map or of `trips` is ignored, so files can be joined. Otherwise a map is refused if a name holds any Unicode space but the plain one, or one of the invisible characters U+00AD, U+200B, U+200E, U+200F, U+2060 and U+FEFF. Comments may hold them, and there may be tabs around a name. Other names that look alike are still different landings, such as a Latin and a Cyrillic `A`, or an `é` that's one character and one that's two. So a loop that's closed through such a name isn't noticed.
+
 From easiest to hardest, obstacles rank as rapids of class I and II, then portages by length, then rapids of class III to VI.
 
 ## How it works

@@ -100,7 +100,8 @@ simd fn Batch.read_lines(edit self, river: River, block: Block, lines: [Int]) {
   }
 }
 
-// A name that's found needs no other check: it's UTF-8, and has no spaces around it.
+// A name that's found needs no other check: it's UTF-8, with no byte-order mark or spaces around
+// it.
 simd fn Batch.find_landings(edit self, river: River, block: Block, lines: [Int]) {
   claim @is_located(river)
 

@@ -8,11 +8,10 @@ pub const padding = 128
 // Each line ends with a line feed, even the last of the input.
 pub type Block { pub readonly bytes: List<u8> }
 
-// Some editors begin a file with a byte-order mark, so the first block drops one.
-pub fn Block.new(lines: [u8], is_first: Bool) -> Block {
+pub fn Block.new(lines: [u8]) -> Block {
   var bytes = List<u8>()
   bytes.reserve_exact(lines.size + 1 + padding)
-  bytes.extend(if is_first { lines.strip_prefix("\u{feff}") else lines } else { lines })
+  bytes.extend(lines)
   if not bytes.ends_with("\n") { bytes.push('\n') }
   bytes.grow_by(padding, 0)
   Block { bytes }
@@ -45,6 +44,9 @@ pub simd fn Block.line_starts(self) -> List<Int> {
   starts
 }
 
+// Some editors begin a file with a byte-order mark. Files get joined, so any line may have one.
+pub fn without_mark(line: [u8]) -> [u8] { line.strip_prefix("\u{feff}") else line }
+
 // Returns a bit for each of the first 64 bytes, which is set if it passes the test.
 pub inline fn bytes_where(window: [u8], test: fn(u8) -> Bool) -> u64 {
   require window.size >= 64
@@ -58,12 +60,12 @@ pub inline fn each<E>(bytes: [u8], size: Size, visit: fn(Block) fails E) {
   while start < bytes.size {
     cut = min(start + size, bytes.size)
     end = min(cut + bytes[cut..].find_or_end('\n') + 1, bytes.size)
-    visit(Block.new(bytes[start..end], start == 0))
+    visit(Block.new(bytes[start..end]))
     start = end
   }
 }
 
-pub type Source { reader: io.Reader, is_first: Bool = true }
+pub type Source { reader: io.Reader }
 
 pub fn Source.new(take reader: io.Reader) -> Source { Source { reader } }
 
@@ -77,8 +79,7 @@ pub fn Source.next(edit self) -> Block? {
 
   if searched == 0 { return none }
   if end == 0 { end = searched }
-  block = Block.new(@reader.buffered()[..end], @is_first)
+  block = Block.new(@reader.buffered()[..end])
   @reader.skip(end)
-  @is_first = false
   block
 }

@@ -828,7 +828,7 @@ test "a map whose writer is at work while it's read is only used once it's whole
   set_time_limit(120s)
   var sample = Sample.new(shape, 12, :usual, seed)
   trips = sample.trips(10)
-  lines = sample.map.strip_prefix("\u{feff}") else sample.map
+  lines = sample.map
   expected = plain.parse(lines).trips(trips)
   filler = if is_large { "#{"-".repeat(large_map_bytes)}\n" } else { "" }
   stages = List.filled_by(pieces, k => concat([filler, lines[..lines.size * (k + 1) / pieces]]))

@@ -13,6 +13,7 @@ pub table Mistake   | message: Str {
   not_utf8          | "the line isn't UTF-8"
   unknown_line      | "expected UPPER > LOWER, LENGTH or LANDING, camp"
   bad_name          | "a name can't be empty, begin with #, or hold > or a control character"
+  invisible_in_name | "a name can't hold an invisible character, or any space but the plain one"
   bad_length        | distance.length_hint
   bad_class         | "a rapid's class is a number from 1 to 6"
   unknown_obstacle  | "expected rapid CLASS or portage LENGTH"
@@ -134,7 +135,7 @@ inline fn MapPart.mention_short(edit self, name: Name) -> Mention {
 }
 
 fn MapPart.add_line(edit self, bytes: [u8]) {
-  line = (bytes.utf8() else fail Mistake.not_utf8).trim()
+  line = (blocks.without_mark(bytes).utf8() else fail Mistake.not_utf8).trim()
   if line.is_empty() or line.starts_with("#") { return }
 
   (subject, some(details)) = line.cut(',') else fail Mistake.unknown_line
@@ -163,9 +164,19 @@ fn MapPart.mention(edit self, name: Str) -> Mention {
     fail Mistake.bad_name
   }
 
+  if not name.is_ascii() and name.chars.any(is_invisible) { fail Mistake.invisible_in_name }
+
   @names.push(name)
   @name_lines.push(@line_count)
   u32(@name_lines.size - 1)
+}
+
+// A name with one of these would look just like a different landing's. Besides the odd spaces, they
+// are the soft hyphen, the zero-width space, two direction marks, the word joiner and the
+// byte-order mark.
+fn is_invisible(char: Char) -> Bool {
+  (char.is_space() and char != ' ')
+    or char is '\u{ad}' | '\u{200b}' | '\u{200e}' | '\u{200f}' | '\u{2060}' | '\u{feff}'
 }
 
 inline fn MapPart.add_reach(edit self, reach: Reach, obstacles: Obstacles) {

@@ -28,7 +28,7 @@ test "a line that's read the quick way says the same as when it's read in full" 
 
 // Checks the quick way against the full one. The next line is there to be read by mistake.
 fn is_read_quickly(line: [u8]) -> Bool {
-  block = Block.new(concat([line, "\n1 km, rapid 1, camp"]), false)
+  block = Block.new(concat([line, "\n1 km, rapid 1, camp"]))
   var quick = MapPart {}, full = MapPart {}
   is_quick = quick.add_usual_line(block.bytes[..blocks.padding], line.size)
   if is_quick { expect full.add_line(line) succeeds }

@@ -1,4 +1,5 @@
 // Reads what's asked about a trip, however it's spelled, and says what's wrong with it.
+import ./blocks
 import ./distance { Length }
 import ./names { Names }
 import ./paces { Limit, Limits, Pace, Pacing }
@@ -29,7 +30,8 @@ pub fn Question.new(landings: Names, from: Str, to: Str, terms: Terms) -> Questi
 }
 
 // Returns none for a blank line. `pace` is for a line that has none of its own.
-pub fn parse(landings: Names, line: [u8], pace: Pace?) -> Question? {
+pub fn parse(landings: Names, bytes: [u8], pace: Pace?) -> Question? {
+  line = blocks.without_mark(bytes)
   if line.trim().is_empty() { return none }
 
   text = line.utf8() else fail BadInput { message: "the line isn't UTF-8" }

@@ -52,7 +52,7 @@ pub fn guess_landings<E>(map_size: Size, read: fn(Size, Size) -> List<u8> fails 
   for index in 0..sample_count {
     sample = read(map_size / sample_count * index, sample_size)
     lines = (sample.cut('\n').1 else continue).cut_last('\n').0
-    reaches += map_lines.read(Block.new(lines, false)).reaches.size
+    reaches += map_lines.read(Block.new(lines)).reaches.size
     bytes += lines.size + 1
   }
 

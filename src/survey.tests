@@ -84,7 +84,7 @@ test "a name may hold any other character, and a comment may hold any at all" {
   for code in 0x80..=0xffff {
     char = Char.of(u32(code)) else continue
     is_refused = code < 0xa0 or plain.unseen.contains("{char}")
-    part = map_lines.read(Block.new("# {char}\nA{char} > B, 1 km", false))
+    part = map_lines.read(Block.new("# {char}\nA{char} > B, 1 km"))
     expect part.line_count == if is_refused { 1 } else { 2 }
   }
 }
