@@ -2,7 +2,7 @@
 import file_details
 import sim
 import tasks
-import server/scenarios { CommandResult, run_command, start_command, write_file }
+import server/scenarios { CommandResult, main_host, run_command, start_command, write_file }
 import ./model { Shape }
 import ./plain
 import ./samples { Sample, Scale }
@@ -771,6 +771,30 @@ test "a map that changes while it's read is read again, and never mixed" with sc
       )
 
       expect result == if changed is none { before } else { after }
+      if changed is none { return }
+    }
+
+    panic("a command takes fewer file operations than that")
+  })
+}
+
+// A write through a memory mapping changes neither the file's size nor its times.
+fn write_mapped(map: [u8]) {
+  main_host().edit_disk(disk => { disk.files["map"] = copy map })
+}
+
+test "a map that's rewritten through a memory mapping is never mixed" with scenarios {
+  scenarios.run(main, autostart: false, () => {
+    for operation in 1..1000 {
+      write_mapped(large_map(100))
+      (result, changed) = sim.pause_at_file_operation(
+        operation,
+        1m,
+        () => run_command("trip map A C"),
+        _ => write_mapped(large_map(200)),
+      )
+
+      expect result.stdout.lines()[1] is "  distance    0.2 km" | "  distance    0.4 km"
       if changed is none { return }
     }
 
