@@ -16,6 +16,7 @@ None.
 10. Going back, with my downstream and upstream speeds swapped, takes exactly as long.
 11. Day 1 is never longer than the first limit that I gave.
 12. If my trip has a rapid of class III or more, I'm told of the worst.
+13. Each answer comes from one version of my map, unless its writer stalls partway through the save.
 
 ## Other rules
 - A trip may start and finish at any landing. Its count of campsites leaves out those two.

@@ -1,5 +1,6 @@
 // These tests run the real main on a simulated machine.
 import file_details
+import random
 import sim
 import tasks
 import server/scenarios { CommandResult, main_host, run_command, start_command, write_file }
@@ -876,6 +877,90 @@ test "a map whose writer is at work while it's read is only used once it's whole
 
     panic("a command takes fewer file operations than that")
   })
+}
+
+// Writes the first stage just before a file operation, and another before every `stride` more. If
+// the command waits or ends, it goes on to the last. Returns false if that operation never comes.
+fn write_mapped_in_turn(stages: [Text], operation: Int, stride: Int) -> Bool {
+  for index, stage in stages {
+    written = tasks.Notify.new()
+    (_, reached) = sim.pause_at_file_operation(
+      if index == 0 { operation } else { stride },
+      1m,
+      () => written.wait(50ms),
+      _ => {
+        write_mapped(stage)
+        written.wake_all()
+      },
+    )
+
+    if reached is none {
+      write_mapped(stages[stages.size - 1])
+      return index > 0
+    }
+  }
+
+  true
+}
+
+// Begins the writing before each of the command's file operations in turn.
+fn expect_one_version(first: Str, second: Str, stages: [Text], stride: Int) {
+  scenarios.run(main, autostart: false, () => {
+    whole = [first, second].map(map => {
+      write_mapped(map)
+      run_command("trip map L0 L{piece_count}")
+    })
+
+    expect whole[0] != whole[1]
+    for operation in 1..1000 {
+      write_mapped(first)
+      (was_reached, result) = tasks.all(
+        () => write_mapped_in_turn(stages, operation, stride),
+        () => run_command("trip map L0 L{piece_count}"),
+      )
+
+      expect whole.has(result)
+      if not was_reached { return }
+    }
+
+    panic("a command takes fewer file operations than that")
+  })
+}
+
+const piece_count = 8
+
+// Two versions of a map, which differ in each piece. If the second lists its reaches in the other
+// order, a mixture is a bad map. Otherwise it's a good one with the wrong answers.
+fn pieces_of_versions(is_large: Bool, is_reordered: Bool) -> (List<Text>, List<Text>) {
+  filler = "#{"-".repeat(if is_large { large_map_bytes / piece_count } else { 0 })}\n"
+  first = List.filled_by(piece_count, n => "L{n} > L{n + 1}, 1 km\n{filler}")
+  second = List.filled_by(piece_count, n => "L{n} > L{n + 1}, 2 km\n{filler}")
+  (first, if is_reordered { second.reversed() } else { second })
+}
+
+test "an answer or a refusal is from one version, if a mapped writer never stalls" (
+  is_large: Bool,
+  is_reordered: Bool,
+  seed: Int,
+) with scenarios {
+  set_time_limit(120s)
+  (first, second) = pieces_of_versions(is_large, is_reordered)
+  var order = List.filled_by(piece_count, n => n), rng = random.new(seed), pieces = copy first
+  rng.shuffle(edit order)
+  var stages = List<Text>()
+  for n in order {
+    pieces[n] = second[n]
+    stages.push(pieces.join(""))
+  }
+
+  expect_one_version(first.join(""), second.join(""), stages, 1)
+}
+
+test "a mapped map that's saved and put back during one reading isn't mixed" with scenarios {
+  set_time_limit(120s)
+  (first, second) = pieces_of_versions(true, each(false, true))
+  stages = [second.join(""), first.join("")]
+  expect_one_version(stages[1], stages[0], stages, each(1, 3, 9))
 }
 
 test "a map that never stops changing is refused" with scenarios {
