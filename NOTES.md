@@ -37,6 +37,6 @@ None.
 - A length is a whole number of meters, from 1 m to 4,294,967 km, and a map has at most 2^31 landings. Those are what the packed arrays hold.
 - `trips` skips blank lines, answers a last line that has no line break, prints a blank line after each answer, reports a bad line on standard error and carries on, and exits with the highest code of any line.
 - `paths` prints each path from its far end to the fork where it joins another. The first ends at the root, which is the first landing in the map that nothing flows out of.
-- A map that changes while it's being read, even if it only grows, is read again, and is used once it has stayed the same for 0.1 s. After 30 readings it's refused. A change is seen by the file's size and times, including the one that no writer can put back. One that keeps the size is missed if it comes within the same tick of the disk's clock as the one before.
+- A map that changes while it's being read, even if it only grows, is read again, and is used once it has stayed the same for 0.1 s. After 30 readings it's refused. A change is seen by the file's size and times, including the one that no writer can put back, and by a checksum of its bytes, which has to be the same before, during and after the reading.
 - A half-written map is read as it stands if its writer does nothing during the reading. One that's replaced by a rename is read whole, as it was when it was opened.
 - If the input of `trips` is a file, it's read up to the size that it had when the map had been read. To follow a growing file, use a pipe.

@@ -126,5 +126,5 @@ Cutting the system into heavy paths isn't proved. So before a map answers any tr
 - **Reading.** That a map's lines become the right reaches, directions, campsites and obstacles, that a bad map is refused, and that a trip's line becomes the right landings, limits and pace. These are compared with a plain version of the whole program (`src/plain.tests`), on generated maps and trips, small and large, with usual and unusual spellings.
 - **Cutting.** That the heavy paths join the landings as the map does, and that the way from a landing to the root is on at most log₂ n + 1 of them. Summaries, hardest obstacles and stops are also compared with a model that walks every reach, on generated systems of five shapes.
 - **Printing.** That numbers, times, limits and names are spelled rightly and put on the right lines, that each printed time is the rounded one, that no answer, day or stretch is left out, that `trips` gives each line its own answer, the exit code, and all of `paths`. These are compared with the plain version too, including on both sides of 1,000 campsites and of 2^32 m.
-- A map that's rewritten or added to while it's being read is read again, and its versions aren't mixed. The tests change it before each file operation in turn, on a simulated disk. A map that was already cut short can't be told from a whole one, so save a map under another name and then rename it.
+- A map that's rewritten or added to while it's being read is read again, and its versions aren't mixed, even if it's written through a memory mapping. The tests change it before each file operation in turn, on a simulated disk. A map whose writer has stalled partway can't be told from a whole one, so save a map under another name and then rename it.
 - The built program gives the right answers, in order, on systems of a million landings, and evens out the days past a million campsites in seconds (`test/large.sh`).

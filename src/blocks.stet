@@ -6,7 +6,7 @@ import masks
 pub const padding = 128
 
 // Each line ends with a line feed, even the last of the input.
-pub type Block { pub readonly bytes: List<u8> }
+pub type Block { pub readonly bytes: List<u8>, given_size: Size }
 
 pub fn Block.new(lines: [u8]) -> Block {
   var bytes = List<u8>()
@@ -14,8 +14,11 @@ pub fn Block.new(lines: [u8]) -> Block {
   bytes.extend(lines)
   if not bytes.ends_with("\n") { bytes.push('\n') }
   bytes.grow_by(padding, 0)
-  Block { bytes }
+  Block { bytes, given_size: lines.size }
 }
+
+// This leaves out the padding, and a last line feed that the input didn't have.
+pub fn Block.as_given(self) -> [u8] { @bytes[..@given_size] }
 
 // This leaves out the padding.
 pub fn Block.size(self) -> Size { @bytes.size - padding }

@@ -10,3 +10,9 @@ test "blocks hold every line whole, and know where each begins" (sizes: List<u8>
 
   expect found == lines
 }
+
+test "blocks give back just the bytes that they were cut from" (bytes: List<u8>, block_size: u8) {
+  var given = List<u8>()
+  each(bytes, block_size, block => given.extend(block.as_given()))
+  expect given == bytes
+}

@@ -1,11 +1,13 @@
 import cli
 import cores
+import crc
 import file_details
 import io
 import system { FileTime }
 import tasks
+import unix { Metadata }
 import ./answers { Answers }
-import ./blocks
+import ./blocks { Block }
 import ./map_lines
 import ./paces { Pace }
 import ./printing { Sheet }
@@ -58,54 +60,99 @@ const max_readings = 30
 // thrown away, along with anything that seemed to be wrong with it.
 fn read_map(path: Path) -> Survey {
   file = io.open(path)
-  var seen = version_of(file)
-  for _ in 0..max_readings {
-    map: Survey? = read_once(file) catch e {
-      if version_of(file) == seen { fail e }
+  for reading in 0..max_readings {
+    version = version_of(file) else return parse_map(file, file.read_all())
+    if reading > 0 and tasks.sleep(settling_time) is not :woke { break }
+
+    map: Survey? = read_version(file, version) catch e {
+      if still_has(file, version) { fail e }
       none
     }
 
-    latest = version_of(file)
-    if latest == seen and take map is some(whole) { return whole }
-    seen = latest
-    if tasks.sleep(settling_time) is not :woke { break }
+    if take map is some(whole) and still_has(file, version) { return whole }
   }
 
   fail BadInput { message: "{file.name}: the map keeps changing, so try again once it's saved" }
 }
 
 // A writer can put `modified` back, but not `changed`, which the system keeps.
-data Version { size: Int, modified: FileTime, changed: FileTime }
+data Stamp { size: Int, modified: FileTime, changed: FileTime }
 
 // Returns none for a pipe or a device, which can only be read once.
-fn version_of(file: io.File) -> Version? {
-  details = file_details.metadata_of(file)
+fn stamp_of(details: Metadata) -> Stamp? {
   if details.kind is not :file { return none }
-  Version { size: details.size, modified: details.modified, changed: details.changed }
+  Stamp { size: details.size, modified: details.modified, changed: details.changed }
 }
 
-fn read_once(file: io.File) -> Survey {
-  if (read_large_map(file) catch _ { none }) is some(map) { return map }
+// A write through a memory mapping may leave the stamp as it was, so only the bytes show it.
+data Version { stamp: Stamp, checksum: u64 }
+
+fn version_of(file: io.File) -> Version? {
+  stamp = try stamp_of(file_details.metadata_of(file))
+  Version { stamp, checksum: checksum_of(file, stamp.size) }
+}
+
+fn still_has(file: io.File, version: Version) -> Bool {
+  checksum_of(file, version.stamp.size) == version.checksum
+    and stamp_of(file_details.metadata_of(file)) == version.stamp
+}
+
+// This has the polynomial of `crc.crc64`.
+const checksums = crc.Crc64.of(0xc96c_5795_d787_0f42)
+
+// A large file is read on all cores, a piece at a time.
+fn checksum_of(file: io.File, size: Int) -> u64 {
+  pieces = cores.map(List.filled_by(size / large_map_bytes + 1, n => n * large_map_bytes), at => {
+    var piece = List.filled(large_map_bytes, u8(0))
+    count = file.read_at(at, edit piece)
+    (crc.crc64(0, piece[..count]), count)
+  })
+
+  var whole: u64 = 0
+  for (checksum, count) in pieces { whole = checksums.combine(whole, checksum, count) }
+  whole
+}
+
+// Returns none if what it reads isn't that version. Looking at the file afterward wouldn't always
+// show that, since its writer may have put the version back.
+fn read_version(file: io.File, version: Version) -> Survey? {
+  if (read_large_map(file, version) catch _ { none }) is some(map) { return map }
 
   bytes = file.read_all()
+  if crc.crc64(0, bytes) != version.checksum { return none }
+  parse_map(file, bytes)
+}
+
+fn parse_map(file: io.File, bytes: [u8]) -> Survey {
   survey.parse(bytes) catch e { fail BadInput { message: "{file.name}: {e}" } }
+}
+
+// A map's blocks, and the checksum of those that have been read.
+type MapSource { source: blocks.Source, checksum: u64 = 0 }
+
+fn MapSource.next(edit self) -> Block? {
+  block = try @source.next()
+  @checksum = crc.crc64(@checksum, block.as_given())
+  block
 }
 
 // Reads a large file on all cores, a block at a time. If it gives no survey, for whatever reason,
 // the map is read again in the plain way, which says what's wrong.
-fn read_large_map(file: io.File) -> Survey? {
-  stat = file.stat()
-  if stat.kind is not :file or stat.size < large_map_bytes { return none }
+fn read_large_map(file: io.File, version: Version) -> Survey? {
+  if version.stamp.size < large_map_bytes { return none }
 
-  expected = survey.guess_landings(stat.size, (at, size) => file.read_exact(at, size) else [])
-  (surveyor, _) = cores.fold_stream(
-    blocks.Source.new(file.reader()),
-    blocks.Source.next,
+  expected =
+    survey.guess_landings(version.stamp.size, (at, size) => file.read_exact(at, size) else [])
+  (surveyor, finished) = cores.fold_stream(
+    MapSource { source: blocks.Source.new(file.reader()) },
+    MapSource.next,
     :in_order,
     Surveyor.new(expected),
     (take block) => map_lines.read(block),
     (edit so_far, take part) => so_far.add(part),
   )
+
+  if finished.checksum != version.checksum { return none }
 
   // The lists that are made from here on are read at random, which is quicker in large pages.
   cores.use_huge_pages()
