@@ -3,7 +3,9 @@ import file_details
 import random
 import sim
 import tasks
-import server/scenarios { CommandResult, main_host, run_command, start_command, write_file }
+import server/scenarios {
+  CommandResult, HostProcess, main_host, run_command, start_command, write_file,
+}
 import ./model { Shape }
 import ./plain
 import ./samples { Sample, Scale }
@@ -968,5 +970,24 @@ test "a map that never stops changing is refused" with scenarios {
   scenarios.run(main, autostart: false, files: [("map", maps[99][..])], () => {
     (_, result) = tasks.all(() => save_in_turn(maps, 3), () => run_command("trip map A B"))
     expect result == refused("map: the map keeps changing, so try again once it's saved")
+  })
+}
+
+// Sends some input to a running `trips`, and returns what it then prints.
+fn ask(process: HostProcess, input: Str) -> Text {
+  before = process.stdout().size
+  process.type_text(input)
+  _ = tasks.sleep(1s)
+  process.stdout()[before..]
+}
+
+test "an open trips answers from the map that was saved" with scenarios {
+  scenarios.run(main, autostart: false, () => {
+    write_file("map", "Lake > Mill, 6 km, rapid 1\n")
+    process = start_command("trips map")
+    expect ask(process, "Lake, Mill\n").contains("class I rapid between Lake and Mill")
+
+    write_file("map", "Lake > Mill, 6 km, rapid 5\n")
+    expect ask(process, "Lake, Mill\n").contains("class V rapid between Lake and Mill")
   })
 }
