@@ -17,6 +17,7 @@ None.
 11. Day 1 is never longer than the first limit that I gave.
 12. If my trip has a rapid of class III or more, I'm told of the worst.
 13. Each answer comes from one version of my map, unless its writer stalls partway through the save.
+14. A line that I send to `trips` after saving the map is answered from the saved map, or not at all. README.md gives the exceptions.
 
 ## Other rules
 - A trip may start and finish at any landing. Its count of campsites leaves out those two.
