@@ -40,4 +40,5 @@ None.
 - `paths` prints each path from its far end to the fork where it joins another. The first ends at the root, which is the first landing in the map that nothing flows out of.
 - A map that changes while it's being read, even if it only grows, is read again, and is used once it has stayed the same for 0.1 s. After 30 readings it's refused. A change is seen by the file's size and times, including the one that no writer can put back, and by a checksum of its bytes, which has to be the same before, during and after the reading.
 - A half-written map is read as it stands if its writer does nothing during the reading. One that's replaced by a rename is read whole, as it was when it was opened.
-- If the input of `trips` is a file, it's read up to the size that it had when the map had been read. To follow a growing file, use a pipe.
+- An open `trips` looks at its map when a line arrives, even a blank one, and not before. So a bad save that's mended by then does no harm. It waits until the new map has stayed the same for 0.1 s, and gives a missing one that long to appear. A line that was sent before a save may be answered from either map.
+- If the input of `trips` is a file, it's read up to the size that it had when the map had been read. To follow a growing file, use a pipe. A file that's already partly read, or is open for writing too, counts as a pipe.

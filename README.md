@@ -23,12 +23,17 @@ Without `--day` there's just the summary. With `--day 12km`, the days above give
       no plan     the campsites are too far apart for 12 km a day
       too far     13.5 km from The Forks to Cedar Bend
 
-`trips` reads the map once and answers each line of its input as it arrives. A line is `FROM, TO`, or `FROM, TO, LIMIT` to plan the days. In full, it's `FROM, TO[, LIMIT[, first LIMIT]][, pace 6/2.5/1]`. `paths` lists the heavy paths.
+`trips` answers each line of its input as it arrives. A line is `FROM, TO`, or `FROM, TO, LIMIT` to plan the days. In full, it's `FROM, TO[, LIMIT[, first LIMIT]][, pace 6/2.5/1]`. `paths` lists the heavy paths.
 
     printf 'Harbor, Old Mill\nLoon Lake, Harbor, 30 km\n' | tmp/river trips maps/heron.txt
     tmp/river paths maps/heron.txt
 
 The exit code is 1 if campsites are too far apart, and 2 for any other problem with the input or output.
+
+## Saving the map while `trips` is open
+A line that's sent after the map has been saved, in place or by a rename, is answered from the saved map. If that map is bad or gone, `trips` says why and stops with exit code 2. Line numbers and the highest exit code carry on across a save. If the trips come from a file, or the map from a pipe, the map is read once.
+
+A save that changes neither the map's size nor its times may be missed. That can happen to one that's made through a memory mapping, or within the same tick of the disk's clock as the one before. `touch` the map to have it read again.
 
 ## Hours and even days
 A pace is three speeds in km/h: downstream, upstream and carrying. Each is from 0.1 to 30, with one decimal at most. With one, the summary gains a `time` line, and each day or stretch that's too far ends with its own time.
@@ -127,4 +132,5 @@ Cutting the system into heavy paths isn't proved. So before a map answers any tr
 - **Cutting.** That the heavy paths join the landings as the map does, and that the way from a landing to the root is on at most log₂ n + 1 of them. Summaries, hardest obstacles and stops are also compared with a model that walks every reach, on generated systems of five shapes.
 - **Printing.** That numbers, times, limits and names are spelled rightly and put on the right lines, that each printed time is the rounded one, that no answer, day or stretch is left out, that `trips` gives each line its own answer, the exit code, and all of `paths`. These are compared with the plain version too, including on both sides of 1,000 campsites and of 2^32 m.
 - A map that's rewritten or added to while it's being read is read again, and its versions aren't mixed, even if it's written through a memory mapping. The tests change it before each file operation in turn, on a simulated disk. A map whose writer has stalled partway can't be told from a whole one, so save a map under another name and then rename it.
+- An open `trips` answers from the map that was last saved. Generated runs of saves, removals and lines are compared with the plain version.
 - The built program gives the right answers, in order, on systems of a million landings, and evens out the days past a million campsites in seconds (`test/large.sh`).

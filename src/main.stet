@@ -21,7 +21,8 @@ type Command =
   // summarize the trip between two landings, with any --day, --first and --pace
   | trip(map: cli.File, from: Text, to: Text, Party)
   // answer each line of input: FROM, TO[, LIMIT[, first LIMIT]][, pace 6/2.5/1].
-  // A LIMIT is a length or a time, such as 25km or 6h
+  // A LIMIT is a length or a time, such as 25km or 6h.
+  // A map that's saved meanwhile is read again, unless the input is a file
   | trips(map: cli.File, Defaults)
   // list the system's heavy paths
   | paths(map: cli.File)
@@ -58,30 +59,44 @@ const max_readings = 30
 
 // What's read from a file that changes meanwhile may be half of a map, or parts of two. So it's
 // thrown away, along with anything that seemed to be wrong with it.
-fn read_map(path: Path) -> Survey {
-  file = io.open(path)
+fn read_map(file: io.File, has_changed: Bool = false) -> (Survey, Stamp?) {
   for reading in 0..max_readings {
-    version = version_of(file) else return parse_map(file, file.read_all())
-    if reading > 0 and tasks.sleep(settling_time) is not :woke { break }
+    version = version_of(file) else return (parse_map(file, file.read_all()), none)
+    if (has_changed or reading > 0) and tasks.sleep(settling_time) is not :woke { break }
 
     map: Survey? = read_version(file, version) catch e {
       if still_has(file, version) { fail e }
       none
     }
 
-    if take map is some(whole) and still_has(file, version) { return whole }
+    if take map is some(whole) and still_has(file, version) { return (whole, version.stamp) }
   }
 
   fail BadInput { message: "{file.name}: the map keeps changing, so try again once it's saved" }
 }
 
-// A writer can put `modified` back, but not `changed`, which the system keeps.
-data Stamp { size: Int, modified: FileTime, changed: FileTime }
+// Some editors move a file aside before they write the new one, so a map may only seem to be gone.
+fn reopen_map(path: Path) -> io.File {
+  io.open(path) catch io.Error { reason: :missing, .. } {
+    _ = tasks.sleep(settling_time)
+    io.open(path)
+  }
+}
+
+// A writer can put `modified` back, but not `changed`, which the system keeps. A rename gives the
+// map's name to another inode.
+data Stamp { device: Int, inode: Int, size: Int, modified: FileTime, changed: FileTime }
 
 // Returns none for a pipe or a device, which can only be read once.
 fn stamp_of(details: Metadata) -> Stamp? {
   if details.kind is not :file { return none }
-  Stamp { size: details.size, modified: details.modified, changed: details.changed }
+  Stamp {
+    device: details.device,
+    inode: details.inode,
+    size: details.size,
+    modified: details.modified,
+    changed: details.changed,
+  }
 }
 
 // A write through a memory mapping may leave the stamp as it was, so only the bytes show it.
@@ -194,14 +209,57 @@ fn SpareSheets.put(edit self, take sheet: Sheet) {
   @sheets.push(sheet)
 }
 
-// Answers each line as it arrives, and carries on past a bad one. Returns the highest exit code.
-fn answer_input(river: River, pace: Pace?) -> u8 {
+// The input of `trips`. `stamp` is that of the map in use, or none if the map is only read once.
+// `held` has lines that arrived after the map had changed.
+type Input { source: blocks.Source, map: Path, stamp: Stamp?, held: Block? = none }
+
+// Returns none if the input has ended, or if its next lines are held for a new map. The map is
+// looked at after they've arrived, so that any save that came before them is seen.
+fn Input.next(edit self) -> Block? {
+  if @held.take() is some(block) { return block }
+
+  block = try @source.next()
+  stamp = @stamp else return block
+  if file_details.metadata(@map, true) is some(details) and stamp_of(details) == stamp {
+    return block
+  }
+
+  @held = block
+  none
+}
+
+// Answers each line as it arrives, from the map that was last saved. Returns the highest exit code.
+fn answer_input(path: Path, pace: Pace?) -> u8 {
+  var (map, stamp) = read_map(io.open(path))
+  reader = io.stdin()
+  is_file = reader.size() is not none
+  var input = Input {
+    source: blocks.Source.new(reader),
+    map: path,
+    stamp: if is_file { none } else { stamp },
+  }
+
+  var progress = Progress {}
+  loop {
+    (progress, input) = answer_lines(River.new(map), pace, input, progress)
+    if input.held is none { return progress.exit_code }
+    (map, input.stamp) = read_map(reopen_map(path), has_changed: true)
+  }
+}
+
+// Answers from one map for as long as the input gives lines, and carries on past a bad one.
+fn answer_lines(
+  river: River,
+  pace: Pace?,
+  take input: Input,
+  so_far: Progress,
+) -> (Progress, Input) {
   with Spares = SpareSheets {} {
-    (final, _) = cores.fold_stream(
-      blocks.Source.new(io.stdin()),
-      blocks.Source.next,
+    cores.fold_stream(
+      input,
+      Input.next,
       :in_order,
-      Progress {},
+      so_far,
       (take block) => (answers.to_lines(river, pace, block, 0, Spares.get()), block),
       (edit progress, take (first, block)) => {
         var answered = first, done = 0
@@ -215,8 +273,6 @@ fn answer_input(river: River, pace: Pace?) -> u8 {
         }
       },
     )
-
-    final.exit_code
   }
 }
 
@@ -224,17 +280,18 @@ fn run(command: Command) -> u8 {
   match command {
     :trip(file, from, to, party) => {
       terms = Terms(question.parse_limits(party.day, party.first), question.parse_pace(party.pace))
-      river = River.new(read_map(file.path()))
+      (map, _) = read_map(io.open(file.path()))
+      river = River.new(map)
       var progress = Progress {}
       progress.print(answers.to_question(river, Question.new(river.names, from, to, terms)))
       progress.exit_code
     }
     :trips(file, defaults) => {
       pace = question.parse_pace(defaults.pace)
-      answer_input(River.new(read_map(file.path())), pace)
+      answer_input(file.path(), pace)
     }
     :paths(file) => {
-      map = read_map(file.path())
+      (map, _) = read_map(io.open(file.path()))
       var sheet = Sheet.new()
       report.add_paths(edit sheet, map.names.list, map.layout)
       io.with_stdout(add => add(sheet.text()))

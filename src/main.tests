@@ -1070,3 +1070,44 @@ fn expect_ending(process: HostProcess, expected: plain.Output) {
   expect process.wait_for_exit(1m) == expected.exit_code
   expect process.stdout() == expected.stdout and process.stderr() == expected.stderr
 }
+
+test "a line that arrives during a save waits for the whole map" with scenarios {
+  unfinished = each(none, some(""), some("A > B, 6 km"))
+  scenarios.run(main, autostart: false, files: [("map", Edition.calm.map.bytes)], () => {
+    process = start_command("trips map")
+    expect ask(process, "A, B\n").contains("class I rapid")
+
+    if unfinished is some(text) { write_file("map", text) } else { remove_file("map") }
+    process.type_text("A, B\n")
+    _ = tasks.sleep(50ms)
+    write_file("map", Edition.wild.map)
+    expect ask(process, "A, B\n").count("class V rapid") == 2
+  })
+}
+
+test "a save that comes while the one before is being read isn't missed" with scenarios {
+  saving = each(Saving.all)
+  scenarios.run(main, autostart: false, () => {
+    for operation in 1..1000 {
+      write_file("map", Edition.extended.map)
+      process = start_command("trips map")
+      expect ask(process, "A, B\n").contains("hardest     none")
+
+      write_file("map", Edition.calm.map)
+      (during, saved) = sim.pause_at_file_operation(
+        operation,
+        1m,
+        () => ask(process, "A, B\n"),
+        _ => save_map(Edition.wild.map, saving),
+      )
+
+      expect during.contains("class I rapid") or during.contains("class V rapid")
+      if saved is none { return }
+      expect ask(process, "A, B\n").contains("class V rapid")
+      process.close_input()
+      expect process.wait_for_exit(1m) == 0
+    }
+
+    panic("a command takes fewer file operations than that")
+  })
+}

@@ -63,6 +63,14 @@ expect_count 9 '  day 100000  10 km to L0'
 expect_count 1 'river: line 18: expected FROM, TO[, LIMIT[, first LIMIT]][, pace 6/2.5/1]'
 [ "$(wc -l < out)" -eq 900108 ]
 
+# A large map is read again if it's saved while trips is open, and no line is lost.
+cp line saved
+sed 's/rapid 5/rapid 6/' line > new
+awk 'BEGIN { for (i = 0; i < 100000; i++) print "L0, L1000000" }' > trips
+{ cat trips; mv new saved; cat trips; } | timeout 30 "$PROGRAM" trips saved > out
+expect_count 200000 'L0 to L1000000'
+[ "$(tail -n 1100000 out | grep -c 'class VI rapid')" -eq 100000 ]
+
 # Even days past a million campsites take under a second, however many days there are.
 awk 'BEGIN {
   for (i = 1; i <= 1000000; i++) printf "L%d > L%d, 1 km, portage 100 m\nL%d, camp\n", i, i - 1, i

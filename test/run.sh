@@ -37,9 +37,43 @@ mkfifo questions answers
 "$PROGRAM" trips map < questions > answers &
 exec 3> questions 4< answers
 echo 'Lake, Sea' >&3
-timeout 20 head -n 10 <&4 > out
+timeout 20 head -n 11 <&4 > out
 expect_text out 'hardest     class II rapid between Lake and Mill'
-exec 3>&-
+
+# A line is answered from the map that was saved before it, in place or by a rename.
+expect_class() {
+  echo 'Lake, Mill' >&3
+  timeout 20 head -n 11 <&4 > out
+  expect_text out "class $1 rapid"
+}
+
+echo 'Lake > Mill, 6 km, rapid 1' > map
+expect_class I
+echo 'Lake > Mill, 6 km, rapid 5' > new
+touch -r map new
+mv new map
+expect_class V
+exec 3>&- 4<&-
+wait $!
+
+# If the trips come from a file, the map is read once. They can't all be answered before it's gone,
+# since nothing is reading the answers.
+awk 'BEGIN { for (i = 0; i < 300000; i++) print "Lake, Mill" }' > trips
+cp map copy
+"$PROGRAM" trips copy < trips > answers &
+{ read -r heading; rm copy; grep -c 'class V rapid'; } < answers > out
+wait $!
+expect_text out 300000
+
+# So is a map that comes from a pipe.
+mkfifo piped
+"$PROGRAM" trips piped < questions > answers &
+exec 3> questions 4< answers
+cat map > piped
+expect_class V
+rm piped
+expect_class V
+exec 3>&- 4<&-
 wait $!
 
 expect_exit 2 "$PROGRAM" paths missing
@@ -49,6 +83,7 @@ expect_exit 0 "$PROGRAM" --help
 expect_text out usage
 expect_text out 'first LIMIT'
 expect_text out 'pace 6/2.5/1'
+expect_text out 'read again'
 
 expect_exit 0 "$PROGRAM" trip --help
 expect_text out 6h30min
