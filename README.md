@@ -96,10 +96,12 @@ The days of most trips come from a list of their campsites (`src/stop_list.stet`
 
 A time comes from the same sums, and one more that tells which way each portage is traveled. It's counted in ticks that divide both a minute and the time of each meter, so nothing is rounded (`src/paces.stet`). For even days, all of the trip's campsites are listed with their times, and a binary search finds the least time that the days can be held to without there being more of them (`src/even_days.stet`).
 
-A large map and the input of `trips` are both read in blocks, on all cores. Trips are answered 64 at a time, so that their waits for memory overlap (`src/batch.stet`). A line with a pace, a first limit, unusual spacing, or a name of over 27 bytes, takes a slower way to the same answer.
+A large map and the input of `trips` are both read in blocks, on all cores. Trips are answered 64 at a time, so that their waits for memory overlap (`src/batch.stet`). A line with a pace, a first limit, a byte-order mark, unusual spacing, or a name of over 27 bytes, takes a slower way to the same answer.
+
+A map is also read for a checksum just before and just after it's parsed, and is only used if all three readings had the same bytes (`src/main.stet`).
 
 ## Speed
-`bench/make_load.py` writes a map of a million landings, and three million trips whose answers come to 1.2 GB. On four cores, `trips` reads that map in about 0.07 s, and finishes in 0.25 to 0.35 s and 75 MB if its output is discarded. Writing to a file or a pipe makes that 0.35 to 0.6 s, or more if the system is slow to take it.
+`bench/make_load.py` writes a map of a million landings, and three million trips whose answers come to 1.2 GB. On four cores, `trips` reads that map in about 0.08 s, and finishes in 0.25 to 0.35 s and 75 MB if its output is discarded. Writing to a file or a pipe makes that 0.35 to 0.6 s, or more if the system is slow to take it.
 
 With `--pace`, the same trips take about 3 s. Even days take time in proportion to the campsites that a trip passes: at most about 1 s and 175 MB for a million, including reading the map.
 
