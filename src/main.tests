@@ -855,7 +855,10 @@ test "a map whose writer is at work while it's read is only used once it's whole
 ) with scenarios {
   set_time_limit(120s)
   var sample = Sample.new(shape, 12, :usual, seed)
-  trips = sample.trips(10)
+
+  // A last line with no line break would arrive by itself, and `trips` would look at the map again
+  // for it. That file operation comes after the reading, and after the other lines' answers.
+  trips = concat([sample.trips(10), "\n"])
   lines = sample.map
   expected = plain.parse(lines).trips(trips)
   filler = if is_large { "#{"-".repeat(large_map_bytes)}\n" } else { "" }
@@ -1109,5 +1112,18 @@ test "a save that comes while the one before is being read isn't missed" with sc
     }
 
     panic("a command takes fewer file operations than that")
+  })
+}
+
+test "a last line with no line break sees a save that comes before the input ends" with scenarios {
+  scenarios.run(main, autostart: false, files: [("map", Edition.calm.map.bytes)], () => {
+    process = start_command("trips map")
+    earlier = ask(process, "A, B\nA, C")
+    expect earlier == plain.parse(Edition.calm.map).trips("A, B").stdout
+
+    write_file("map", Edition.wild.map)
+    process.close_input()
+    last = plain.parse(Edition.wild.map).trips("A, C").stdout
+    expect_ending(process, plain.Output { stdout: earlier + last })
   })
 }
