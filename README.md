@@ -98,7 +98,7 @@ A time comes from the same sums, and one more that tells which way each portage 
 
 A large map and the input of `trips` are both read in blocks, on all cores. Trips are answered 64 at a time, so that their waits for memory overlap (`src/batch.stet`). A line with a pace, a first limit, a byte-order mark, unusual spacing, or a name of over 27 bytes, takes a slower way to the same answer.
 
-A map is also read just before and just after it's parsed, and is only used if all three readings have the same checksum (`src/main.stet`).
+A map is also read just before and just after it's parsed, and is only used if all three readings have the same checksum (`src/map_file.stet`).
 
 ## Speed
 `bench/make_load.py` writes a map of a million landings, and three million trips whose answers come to 1.2 GB. On four cores, `trips` reads that map in about 0.08 s, and finishes in 0.25 to 0.35 s and 75 MB if its output is discarded. Writing to a file or a pipe makes that 0.35 to 0.6 s, or more if the system is slow to take it.

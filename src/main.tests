@@ -12,6 +12,7 @@ import ./plain
 import ./samples { Sample, Scale }
 import ./distance
 import ./paces
+import ./map_file { large_map_bytes }
 
 const heron: [u8] = embed "../maps/heron.txt"
 
