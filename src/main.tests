@@ -8,11 +8,11 @@ import server/scenarios {
   CommandResult, HostProcess, main_host, remove_file, run_command, start_command, write_file,
 }
 import ./model { Shape }
+import ./map_file { large_map_bytes }
 import ./plain
 import ./samples { Sample, Scale }
 import ./distance
 import ./paces
-import ./map_file { large_map_bytes }
 
 const heron: [u8] = embed "../maps/heron.txt"
 
