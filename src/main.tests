@@ -754,6 +754,29 @@ fn rewrite(map: Str, keeps_time: Bool) {
   }
 }
 
+// Calls `attempt` with the number of each of a command's file operations in turn. It has to return
+// whether the command got that far.
+fn at_each_file_operation(from: Int = 1, attempt: fn(Int) -> Bool) {
+  for operation in from..1000 {
+    if attempt(operation) { continue }
+    expect operation > from
+    return
+  }
+
+  panic("a command takes fewer file operations than that")
+}
+
+// Calls `change` just before a file operation of the commands that are running during `work`.
+// Returns the work's result, and whether that operation came.
+fn change_before<T>(
+  operation: Int,
+  work: concurrent fn() -> T,
+  change: concurrent fn(),
+) -> (T, Bool) {
+  (result, changed) = sim.pause_at_file_operation(operation, 1m, work, _ => change())
+  (result, changed is not none)
+}
+
 test "a map that changes while it's read is read again, and never mixed" with scenarios {
   first = large_map(100, each(large_map_bytes, 1000))
   change = each(Change.all)
@@ -765,21 +788,17 @@ test "a map that changes while it's read is read again, and never mixed" with sc
     before = run_command("trip map A C")
     expect before.stdout.contains("  distance    0.2 km\n") and before != after
 
-    // The change comes before each of the command's file operations in turn.
-    for operation in 1..1000 {
+    at_each_file_operation(operation => {
       write_file("map", first)
-      (result, changed) = sim.pause_at_file_operation(
+      (result, was_reached) = change_before(
         operation,
-        1m,
         () => run_command("trip map A C"),
-        _ => rewrite(change.map(), keeps_time),
+        () => rewrite(change.map(), keeps_time),
       )
 
-      expect result == if changed is none { before } else { after }
-      if changed is none { return }
-    }
-
-    panic("a command takes fewer file operations than that")
+      expect result == if was_reached { after } else { before }
+      was_reached
+    })
   })
 }
 
@@ -790,53 +809,46 @@ fn write_mapped(map: [u8]) {
 
 test "a map that's rewritten through a memory mapping is never mixed" with scenarios {
   scenarios.run(main, autostart: false, () => {
-    for operation in 1..1000 {
+    at_each_file_operation(operation => {
       write_mapped(large_map(100))
-      (result, changed) = sim.pause_at_file_operation(
+      (result, was_reached) = change_before(
         operation,
-        1m,
         () => run_command("trip map A C"),
-        _ => write_mapped(large_map(200)),
+        () => write_mapped(large_map(200)),
       )
 
       expect result.stdout.lines()[1] is "  distance    0.2 km" | "  distance    0.4 km"
-      if changed is none { return }
-    }
-
-    panic("a command takes fewer file operations than that")
+      was_reached
+    })
   })
 }
 
 test "a map that's added to while it's read is read again" with scenarios {
   start = large_map(100, each(large_map_bytes, 1000))
   scenarios.run(main, autostart: false, () => {
-    for operation in 1..1000 {
+    at_each_file_operation(operation => {
       write_file("map", start)
-      (result, changed) = sim.pause_at_file_operation(
+      (result, was_reached) = change_before(
         operation,
-        1m,
         () => run_command("trip map A C --day 100m"),
-        _ => write_file("map", "{start}B, camp\n"),
+        () => write_file("map", "{start}B, camp\n"),
       )
 
-      if changed is none { return }
-      expect result.stdout.ends_with("  day 2       0.1 km to C\n") and result.exit_code == 0
-    }
+      if was_reached {
+        expect result.stdout.ends_with("  day 2       0.1 km to C\n") and result.exit_code == 0
+      }
 
-    panic("a command takes fewer file operations than that")
+      was_reached
+    })
   })
 }
 
 // Saves the first of these just before a file operation, and each of the others soon after. Returns
 // false if that operation never comes.
 fn save_in_turn(maps: [List<u8>], operation: Int) -> Bool {
-  (_, saved) = sim.pause_at_file_operation(
-    operation,
-    1m,
-    () => tasks.sleep(50ms),
-    _ => write_file("map", maps[0]),
-  )
-  if saved is none { return false }
+  (_, was_reached) =
+    change_before(operation, () => tasks.sleep(50ms), () => write_file("map", maps[0]))
+  if not was_reached { return false }
 
   for map in maps[1..] {
     write_file("map", map)
@@ -866,23 +878,20 @@ test "a map whose writer is at work while it's read is only used once it's whole
   stages = List.filled_by(pieces, k => concat([filler, lines[..lines.size * (k + 1) / pieces]]))
   scenarios.run(main, autostart: false, () => {
     // The first two operations open the map and measure it. Its reading begins after those.
-    for operation in 3..1000 {
+    at_each_file_operation(from: 3, operation => {
       write_file("map", stages[0])
       (was_reached, result) = tasks.all(
         () => save_in_turn(stages[1..], operation),
         () => run_command("trips map", input: trips),
       )
 
-      if not was_reached {
-        expect operation > 3
-        return
+      if was_reached {
+        expect result.stdout == expected.stdout and result.stderr == expected.stderr
+        expect result.exit_code == expected.exit_code
       }
 
-      expect result.stdout == expected.stdout and result.stderr == expected.stderr
-      expect result.exit_code == expected.exit_code
-    }
-
-    panic("a command takes fewer file operations than that")
+      was_reached
+    })
   })
 }
 
@@ -891,17 +900,16 @@ test "a map whose writer is at work while it's read is only used once it's whole
 fn write_mapped_in_turn(stages: [Text], operation: Int, stride: Int) -> Bool {
   for index, stage in stages {
     written = tasks.Notify.new()
-    (_, reached) = sim.pause_at_file_operation(
+    (_, was_reached) = change_before(
       if index == 0 { operation } else { stride },
-      1m,
       () => written.wait(50ms),
-      _ => {
+      () => {
         write_mapped(stage)
         written.wake_all()
       },
     )
 
-    if reached is none {
+    if not was_reached {
       write_mapped(stages[stages.size - 1])
       return index > 0
     }
@@ -919,7 +927,7 @@ fn expect_one_version(first: Str, second: Str, stages: [Text], stride: Int) {
     })
 
     expect whole[0] != whole[1]
-    for operation in 1..1000 {
+    at_each_file_operation(operation => {
       write_mapped(first)
       (was_reached, result) = tasks.all(
         () => write_mapped_in_turn(stages, operation, stride),
@@ -927,10 +935,8 @@ fn expect_one_version(first: Str, second: Str, stages: [Text], stride: Int) {
       )
 
       expect whole.has(result)
-      if not was_reached { return }
-    }
-
-    panic("a command takes fewer file operations than that")
+      was_reached
+    })
   })
 }
 
@@ -1092,27 +1098,25 @@ test "a line that arrives during a save waits for the whole map" with scenarios 
 test "a save that comes while the one before is being read isn't missed" with scenarios {
   saving = each(Saving.all)
   scenarios.run(main, autostart: false, () => {
-    for operation in 1..1000 {
+    at_each_file_operation(operation => {
       write_file("map", Edition.extended.map)
       process = start_command("trips map")
       expect ask(process, "A, B\n").contains("hardest     none")
 
       write_file("map", Edition.calm.map)
-      (during, saved) = sim.pause_at_file_operation(
+      (during, was_reached) = change_before(
         operation,
-        1m,
         () => ask(process, "A, B\n"),
-        _ => save_map(Edition.wild.map, saving),
+        () => save_map(Edition.wild.map, saving),
       )
 
       expect during.contains("class I rapid") or during.contains("class V rapid")
-      if saved is none { return }
+      if not was_reached { return false }
       expect ask(process, "A, B\n").contains("class V rapid")
       process.close_input()
       expect process.wait_for_exit(1m) == 0
-    }
-
-    panic("a command takes fewer file operations than that")
+      true
+    })
   })
 }
 
