@@ -16,15 +16,9 @@ import ./paces
 
 const heron: [u8] = embed "../maps/heron.txt"
 
-fn with_tool(scene: fn()) {
-  files = [
-    ("heron", heron),
-    ("loop", "A > B, 1 km\nB > A, 1 km\n".bytes),
-    ("apart", "A > B, 1 km\nC > D, 1 km\n".bytes),
-    ("empty", "".bytes),
-  ]
-
-  scenarios.run(main, autostart: false, files: files, scene)
+// Runs `scene` on a machine that has the program, and a file named map.
+fn with_map(map: [u8], scene: fn()) {
+  scenarios.run(main, autostart: false, files: [("map", map)], scene)
 }
 
 fn printed(lines: Str) -> CommandResult { CommandResult { stdout: "{lines}\n" } }
@@ -33,9 +27,37 @@ fn refused(message: Str) -> CommandResult {
   CommandResult { exit_code: 2, stderr: "river: {message}\n" }
 }
 
+// Which of an answer's lines a test is about. A plan's include the trip's time, if it has one.
+type Subject = hardest | plan
+
+fn Subject.has(self, line: Str) -> Bool {
+  match self {
+    :hardest => line.starts_with("  hardest ")
+    :plan => ["  time ", "  day ", "  no plan ", "  too far "].any(label => line.starts_with(label))
+  }
+}
+
+// `lines` has the output's lines on one subject, unindented, and `errors` all of standard error.
+data Excerpt { exit_code: Int = 0, lines: Text = "", errors: List<Text> = [] }
+
+fn excerpt(subject: Subject, map: [u8], arguments: Str, input: Str = "") -> Excerpt {
+  var found = Excerpt {}
+  with_map(map, () => {
+    result = run_command(arguments, input: input)
+    lines = result.stdout.lines().filter(line => subject.has(line))
+    found = Excerpt {
+      exit_code: result.exit_code,
+      lines: lines.map(line => line.strip_prefix("  ") else line).join("\n"),
+      errors: result.stderr.lines().map(line => "{line}"),
+    }
+  })
+
+  found
+}
+
 test "a trip down one branch and up another" with scenarios {
-  with_tool(() => {
-    expect run_command("trip heron 'Loon Lake' 'Otter Pond'") == printed("""
+  with_map(heron, () => {
+    expect run_command("trip map 'Loon Lake' 'Otter Pond'") == printed("""
       Loon Lake to Otter Pond
         distance    47.5 km
         downstream  27.7 km
@@ -51,34 +73,23 @@ test "a trip down one branch and up another" with scenarios {
 }
 
 test "a dangerous rapid outranks a portage, and calm water has no obstacle" with scenarios {
-  with_tool(() => {
-    expect run_command("trip heron 'Loon Lake' 'High Tarn'").stdout
+  with_map(heron, () => {
+    expect run_command("trip map 'Loon Lake' 'High Tarn'").stdout
       .ends_with("  hardest     class IV rapid between High Tarn and Gorge Foot\n")
-    expect run_command("trip heron Harbor 'Salt Marsh'").stdout.ends_with("  hardest     none\n")
+    expect run_command("trip map Harbor 'Salt Marsh'").stdout.ends_with("  hardest     none\n")
   })
-}
-
-// Returns the hardest obstacle of each trip.
-fn hardest_of(map: [u8], input: Str) -> List<Text> {
-  var found = List<Text>()
-  scenarios.run(main, autostart: false, files: [("map", map)], () => {
-    result = run_command("trips map", input: input)
-    expect result.exit_code == 0
-    found = result.stdout.lines()
-      .filter_map(line => line.strip_prefix("  hardest     ").map(rest => "{rest}"))
-  })
-
-  found
 }
 
 test "a portage doesn't hide a class III rapid" with scenarios {
   input = "Otter Pond, Harbor\nHarbor, Otter Pond\nOtter Pond, High Tarn\nSlate Ledge, Harbor\n"
-  expect hardest_of(heron, input) == [
-    "class III rapid between Cedar Bend and Slate Ledge",
-    "class III rapid between Cedar Bend and Slate Ledge",
-    "class IV rapid between High Tarn and Gorge Foot",
-    "0.65 km portage between The Forks and Old Mill",
-  ]
+  expected = """
+    hardest     class III rapid between Cedar Bend and Slate Ledge
+    hardest     class III rapid between Cedar Bend and Slate Ledge
+    hardest     class IV rapid between High Tarn and Gorge Foot
+    hardest     0.65 km portage between The Forks and Old Mill
+    """
+
+  expect excerpt(:hardest, heron, "trips map", input) == Excerpt { lines: expected }
 }
 
 test "any portage is between classes II and III, and a tie goes to the first" with scenarios {
@@ -90,74 +101,62 @@ test "any portage is between classes II and III, and a tie goes to the first" wi
     E > F, 1 km, portage 1 m
     """
 
-  expect hardest_of(map, "A, F\nC, A\nD, F\n") == [
-    "class III rapid between C and D",
-    "class III rapid between A and B",
-    "0.001 km portage between E and F",
-  ]
-}
+  expected = """
+    hardest     class III rapid between C and D
+    hardest     class III rapid between A and B
+    hardest     0.001 km portage between E and F
+    """
 
-// Returns the exit code, and the lines that follow the summary.
-fn plan_of(arguments: Str) -> (Int, List<Text>) {
-  result = run_command("trip heron {arguments}")
-  (result.exit_code, result.stdout.lines()[10..].map(line => "{line}"))
+  expect excerpt(:hardest, map, "trips map", "A, F\nC, A\nD, F\n") == Excerpt { lines: expected }
 }
 
 test "a day may be exactly the limit, but not a meter more" with scenarios {
-  with_tool(() => {
-    expect plan_of("'Loon Lake' Harbor --day 20.4km")
-      == (
-        0,
-        [
-          "  day 1       18.5 km to Three Pines",
-          "  day 2       9.2 km to The Forks",
-          "  day 3       20.4 km to Miller's Ferry",
-          "  day 4       20 km to Harbor",
-        ],
-      )
+  expect excerpt(:plan, heron, "trip map 'Loon Lake' Harbor --day 20.4km") == Excerpt {
+    lines: """
+      day 1       18.5 km to Three Pines
+      day 2       9.2 km to The Forks
+      day 3       20.4 km to Miller's Ferry
+      day 4       20 km to Harbor
+      """,
+  }
 
-    expect plan_of("'Loon Lake' Harbor --day 20399m")
-      == (
-        1,
-        [
-          "  no plan     the campsites are too far apart for 20.399 km a day",
-          "  too far     20.4 km from The Forks to Miller's Ferry",
-        ],
-      )
-  })
+  expect excerpt(:plan, heron, "trip map 'Loon Lake' Harbor --day 20399m") == Excerpt {
+    exit_code: 1,
+    lines: """
+      no plan     the campsites are too far apart for 20.399 km a day
+      too far     20.4 km from The Forks to Miller's Ferry
+      """,
+  }
 }
 
 test "every stretch that's too long is named, even the first and the last" with scenarios {
-  with_tool(() => {
-    expect plan_of("'High Tarn' 'Otter Pond' --day 6km")
-      == (
-        1,
-        [
-          "  no plan     the campsites are too far apart for 6 km a day",
-          "  too far     44 km from High Tarn to The Forks",
-          "  too far     13.5 km from The Forks to Cedar Bend",
-          "  too far     6.3 km from Cedar Bend to Otter Pond",
-        ],
-      )
-  })
+  expect excerpt(:plan, heron, "trip map 'High Tarn' 'Otter Pond' --day 6km") == Excerpt {
+    exit_code: 1,
+    lines: """
+      no plan     the campsites are too far apart for 6 km a day
+      too far     44 km from High Tarn to The Forks
+      too far     13.5 km from The Forks to Cedar Bend
+      too far     6.3 km from Cedar Bend to Otter Pond
+      """,
+  }
 }
 
 test "a trip that goes nowhere takes no days" with scenarios {
-  with_tool(() => { expect plan_of("Harbor Harbor --day 1m") == (0, []) })
+  expect excerpt(:plan, heron, "trip map Harbor Harbor --day 1m") == Excerpt {}
 }
 
 test "a limit needs a unit, and has to be more than nothing" with scenarios {
-  with_tool(() => {
+  with_map(heron, () => {
     for limit in ["25", "0km"] {
-      expect run_command("trip heron Harbor 'Old Mill' --day {limit}")
+      expect run_command("trip map Harbor 'Old Mill' --day {limit}")
         == refused("the day's limit: {distance.length_hint}, or {paces.time_hint}")
     }
   })
 }
 
 test "with a pace, the summary and each day have a time" with scenarios {
-  with_tool(() => {
-    expect run_command("trip heron 'Loon Lake' 'Otter Pond' --day 8h --pace 6/2.5/1") == printed("""
+  with_map(heron, () => {
+    expect run_command("trip map 'Loon Lake' 'Otter Pond' --day 8h --pace 6/2.5/1") == printed("""
       Loon Lake to Otter Pond
         distance    47.5 km
         downstream  27.7 km
@@ -177,119 +176,108 @@ test "with a pace, the summary and each day have a time" with scenarios {
 }
 
 test "with a pace, a refusal gives the time of each stretch" with scenarios {
-  with_tool(() => {
-    expect plan_of("'Loon Lake' 'Otter Pond' --day 150min --pace 6/2.5/1")
-      == (
-        1,
-        [
-          "  hardest     class III rapid between Cedar Bend and Slate Ledge",
-          "  no plan     the campsites are too far apart for 2 h 30 min a day",
-          "  too far     13.5 km from The Forks to Cedar Bend, 5 h 35 min",
-          "  too far     6.3 km from Cedar Bend to Otter Pond, 2 h 32 min",
-        ],
-      )
-  })
+  expect excerpt(:plan, heron, "trip map 'Loon Lake' 'Otter Pond' --day 150min --pace 6/2.5/1")
+    == Excerpt {
+      exit_code: 1,
+      lines: """
+        time        12 h 49 min
+        no plan     the campsites are too far apart for 2 h 30 min a day
+        too far     13.5 km from The Forks to Cedar Bend, 5 h 35 min
+        too far     6.3 km from Cedar Bend to Otter Pond, 2 h 32 min
+        """,
+    }
 }
 
 test "a bad pace, a bad time or a time with no pace is refused" with scenarios {
-  with_tool(() => {
-    expect run_command("trip heron Harbor Harbor --pace 6/2.5")
+  with_map(heron, () => {
+    expect run_command("trip map Harbor Harbor --pace 6/2.5")
       == refused("the pace: {paces.pace_hint}")
-    expect run_command("trip heron Harbor Harbor --day 24h1min --pace 6/2.5/1")
+    expect run_command("trip map Harbor Harbor --day 24h1min --pace 6/2.5/1")
       == refused("the day's limit: {distance.length_hint}, or {paces.time_hint}")
-    expect run_command("trip heron Harbor Harbor --day 6h")
+    expect run_command("trip map Harbor Harbor --day 6h")
       == refused("a limit in time needs a pace: {paces.pace_hint}")
   })
 }
 
 test "a first limit shortens day 1, and the rest are evened out" with scenarios {
-  with_tool(() => {
-    expect plan_of("'Loon Lake' Harbor --day 6h --first 3.5h --pace 6/2.5/1")
-      == (
-        0,
-        [
-          "  hardest     0.65 km portage between The Forks and Old Mill",
-          "  day 1       18.5 km to Three Pines, 3 h 11 min",
-          "  day 2       29.6 km to Miller's Ferry, 5 h 29 min",
-          "  day 3       20 km to Harbor, 3 h 20 min",
-        ],
-      )
-  })
+  expect excerpt(:plan, heron, "trip map 'Loon Lake' Harbor --day 6h --first 3.5h --pace 6/2.5/1")
+    == Excerpt {
+      lines: """
+        time        12 h
+        day 1       18.5 km to Three Pines, 3 h 11 min
+        day 2       29.6 km to Miller's Ferry, 5 h 29 min
+        day 3       20 km to Harbor, 3 h 20 min
+        """,
+    }
 }
 
 test "a refusal gives both limits, whichever was in the way" with scenarios {
-  with_tool(() => {
-    expect plan_of("'Loon Lake' 'Otter Pond' --day 8h --first 1h --pace 6/2.5/1")
-      == (
-        1,
-        [
-          "  hardest     class III rapid between Cedar Bend and Slate Ledge",
-          "  no plan     the campsites are too far apart for 8 h a day and 1 h on the first",
-          "  too far     7.5 km from Loon Lake to Beaver Dam, 1 h 21 min",
-        ],
-      )
+  trip = "trip map 'Loon Lake' 'Otter Pond'"
+  expect excerpt(:plan, heron, "{trip} --day 8h --first 1h --pace 6/2.5/1") == Excerpt {
+    exit_code: 1,
+    lines: """
+      time        12 h 49 min
+      no plan     the campsites are too far apart for 8 h a day and 1 h on the first
+      too far     7.5 km from Loon Lake to Beaver Dam, 1 h 21 min
+      """,
+  }
 
-    expect plan_of("'Loon Lake' 'Otter Pond' --first 10km --day 12km")
-      == (
-        1,
-        [
-          "  no plan     the campsites are too far apart for 12 km a day and 10 km on the first",
-          "  too far     13.5 km from The Forks to Cedar Bend",
-        ],
-      )
-  })
+  expect excerpt(:plan, heron, "{trip} --first 10km --day 12km") == Excerpt {
+    exit_code: 1,
+    lines: """
+      no plan     the campsites are too far apart for 12 km a day and 10 km on the first
+      too far     13.5 km from The Forks to Cedar Bend
+      """,
+  }
 }
 
 test "a first limit may be the looser one, but gets day 1 no farther" with scenarios {
-  with_tool(() => {
-    for first in ["41.2", "41.199"] {
-      expect plan_of("'Loon Lake' 'Otter Pond' --day 7km --first {first}km")
-        == (
-          1,
-          [
-            "  no plan     the campsites are too far apart for 7 km a day and {first} km on the first",
-            "  too far     7.5 km from Loon Lake to Beaver Dam",
-            "  too far     11 km from Beaver Dam to Three Pines",
-            "  too far     9.2 km from Three Pines to The Forks",
-            "  too far     13.5 km from The Forks to Cedar Bend",
-          ],
-        )
+  first = each("41.2", "41.199")
+  expect excerpt(:plan, heron, "trip map 'Loon Lake' 'Otter Pond' --day 7km --first {first}km")
+    == Excerpt {
+      exit_code: 1,
+      lines: """
+        no plan     the campsites are too far apart for 7 km a day and {first} km on the first
+        too far     7.5 km from Loon Lake to Beaver Dam
+        too far     11 km from Beaver Dam to Three Pines
+        too far     9.2 km from Three Pines to The Forks
+        too far     13.5 km from The Forks to Cedar Bend
+        """,
     }
-  })
 }
 
 const needs_day = "a first limit needs a day's limit: expected both, "
   + "as in --day 25km --first 10km or FROM, TO, 25 km, first 10 km"
 
 test "a first limit that's bad, alone, or a time with no pace is refused" with scenarios {
-  with_tool(() => {
-    expect run_command("trip heron Harbor Harbor --day 25km --first 10")
+  with_map(heron, () => {
+    expect run_command("trip map Harbor Harbor --day 25km --first 10")
       == refused("the first limit: {distance.length_hint}, or {paces.time_hint}")
-    expect run_command("trip heron 'Loon Lake' 'Otter Pond' --first 10km") == refused(needs_day)
-    expect run_command("trip heron Harbor Harbor --first 3h --pace 6/2.5/1") == refused(needs_day)
-    expect run_command("trip heron Harbor Harbor --day 25km --first 3h")
+    expect run_command("trip map 'Loon Lake' 'Otter Pond' --first 10km") == refused(needs_day)
+    expect run_command("trip map Harbor Harbor --first 3h --pace 6/2.5/1") == refused(needs_day)
+    expect run_command("trip map Harbor Harbor --day 25km --first 3h")
       == refused("a limit in time needs a pace: {paces.pace_hint}")
   })
 }
 
 test "a landing that isn't on the map is refused" with scenarios {
-  with_tool(() => {
-    expect run_command("trip heron Harbor Harbour")
+  with_map(heron, () => {
+    expect run_command("trip map Harbor Harbour")
       == refused("the map has no landing named \"Harbour\"")
   })
 }
 
 test "trips answers each line as trip would, and carries on past a bad one" with scenarios {
-  with_tool(() => {
-    first = run_command("trip heron Harbor 'Old Mill'").stdout
-    second = run_command("trip heron Harbor 'High Tarn' --day 30km").stdout
-    expect run_command("trips heron") == CommandResult {}
-    expect run_command("trips heron", input: "Harbor, Old Mill") == printed(first)
-    expect run_command("trips heron", input: "Harbor,High Tarn, 30 km\r\n\nHarbor, Old Mill\n")
+  with_map(heron, () => {
+    first = run_command("trip map Harbor 'Old Mill'").stdout
+    second = run_command("trip map Harbor 'High Tarn' --day 30km").stdout
+    expect run_command("trips map") == CommandResult {}
+    expect run_command("trips map", input: "Harbor, Old Mill") == printed(first)
+    expect run_command("trips map", input: "Harbor,High Tarn, 30 km\r\n\nHarbor, Old Mill\n")
       == CommandResult { exit_code: 1, stdout: "{second}\n{first}\n" }
 
     input = concat(["Harbor\nHarbor, Sea\n", [0xff], "\nHarbor, High Tarn, 30 km\n"])
-    expect run_command("trips heron", input: input) == CommandResult {
+    expect run_command("trips map", input: input) == CommandResult {
       exit_code: 2,
       stdout: "{second}\n",
       stderr: """
@@ -302,25 +290,10 @@ test "trips answers each line as trip would, and carries on past a bad one" with
   })
 }
 
-// Returns the exit code of `trips`, and the lines of its answers that have a time, a day or a gap.
-fn timed_lines(map: [u8], options: Str, input: Str) -> (Int, Text) {
-  var found: (Int, Text) = (0, "")
-  scenarios.run(main, autostart: false, files: [("map", map)], () => {
-    result = run_command("trips map {options}", input: input)
-    lines = result.stdout.lines().filter(line => {
-      ["  time ", "  day ", "  no plan ", "  too far "].any(label => line.starts_with(label))
-    })
-
-    found = (result.exit_code, lines.map(line => line.trim()).join("\n"))
-  })
-
-  found
-}
-
 test "a line's own pace wins, for that line alone" with scenarios {
   input = "Otter Pond, Loon Lake, pace 2.5/6/1\nOtter Pond, Loon Lake\nHarbor, Harbor, 6.5h\n"
-  expect timed_lines(heron, "--pace 6/2.5/1", input)
-    == (0, "time        12 h 49 min\ntime        14 h 43 min\ntime        0 min")
+  expect excerpt(:plan, heron, "trips map --pace 6/2.5/1", input)
+    == Excerpt { lines: "time        12 h 49 min\ntime        14 h 43 min\ntime        0 min" }
 }
 
 test "a limit in km gets even days only with a pace" with scenarios {
@@ -333,7 +306,7 @@ test "a limit in km gets even days only with a pace" with scenarios {
     day 2       6.3 km to Otter Pond
     """
 
-  expect timed_lines(heron, "", input) == (0, expected)
+  expect excerpt(:plan, heron, "trips map", input) == Excerpt { lines: expected }
 }
 
 test "a refusal names the limit as a time or a length, whichever it is" with scenarios {
@@ -348,7 +321,8 @@ test "a refusal names the limit as a time or a length, whichever it is" with sce
     too far     13.5 km from The Forks to Cedar Bend, 5 h 35 min
     """
 
-  expect timed_lines(heron, "--pace 6/2.5/1", input) == (1, expected)
+  expect excerpt(:plan, heron, "trips map --pace 6/2.5/1", input)
+    == Excerpt { exit_code: 1, lines: expected }
 }
 
 test "sevenths of an hour add up to exactly one, and a meter more is too far" with scenarios {
@@ -361,7 +335,8 @@ test "sevenths of an hour add up to exactly one, and a meter more is too far" wi
     too far     7.001 km from A to E, 1 h 1 min
     """
 
-  expect timed_lines(map, "--pace 7/3/1", "A, D, 60min\nA, E, 1h\n") == (1, expected)
+  expect excerpt(:plan, map, "trips map --pace 7/3/1", "A, D, 60min\nA, E, 1h\n")
+    == Excerpt { exit_code: 1, lines: expected }
 }
 
 test "of equally even plans, the one with the farthest nights is chosen" with scenarios {
@@ -380,7 +355,8 @@ test "of equally even plans, the one with the farthest nights is chosen" with sc
     day 2       15 km to H, 3 h
     """
 
-  expect timed_lines("{map}B, camp\n", "--pace 5/5/1", "A, H, 5.5 h\nB, H, 6 h\n") == (0, expected)
+  expect excerpt(:plan, "{map}B, camp\n", "trips map --pace 5/5/1", "A, H, 5.5 h\nB, H, 6 h\n")
+    == Excerpt { lines: expected }
 }
 
 test "a bad pace or time is a bad line, but a bad --pace stops every answer" with scenarios {
@@ -401,9 +377,10 @@ test "a bad pace or time is a bad line, but a bad --pace stops every answer" wit
   bad_pace = "the pace: {paces.pace_hint}"
   bad_limit = "the day's limit: {distance.length_hint}, or {paces.time_hint}"
   bad_order = "expected the line to end with its pace, as in FROM, TO, 6h, pace 6/2.5/1"
-  expect timed_lines(map, "", input) == (2, "time        43093314 h 23 min")
-  scenarios.run(main, autostart: false, files: [("map", map.bytes)], () => {
-    expect run_command("trips map", input: input).stderr.lines() == [
+  expect excerpt(:plan, map, "trips map", input) == Excerpt {
+    exit_code: 2,
+    lines: "time        43093314 h 23 min",
+    errors: [
       "river: line 1: {bad_pace}",
       "river: line 2: {bad_pace}",
       "river: line 3: {bad_pace}",
@@ -413,8 +390,10 @@ test "a bad pace or time is a bad line, but a bad --pace stops every answer" wit
       "river: line 8: {bad_order}",
       "river: line 9: {bad_order}",
       "river: line 10: {bad_limit}",
-    ]
+    ],
+  }
 
+  with_map(map, () => {
     expect run_command("trips map --pace 6/2.5", input: input) == refused(bad_pace)
   })
 }
@@ -436,7 +415,7 @@ test "a line's first limit is for that line alone, and day 1 may be exactly that
     day 1       18.5 km to Three Pines
     """
 
-  expect timed_lines(heron, "", input) == (0, expected)
+  expect excerpt(:plan, heron, "trips map", input) == Excerpt { lines: expected }
 }
 
 test "a first limit needn't be of the same kind as the day's" with scenarios {
@@ -453,7 +432,8 @@ test "a first limit needn't be of the same kind as the day's" with scenarios {
     day 3       40.4 km to Harbor, 7 h 17 min
     """
 
-  expect timed_lines(heron, "--pace 6/2.5/1", input) == (0, "{days}\n{days}\ntime        0 min")
+  expect excerpt(:plan, heron, "trips map --pace 6/2.5/1", input)
+    == Excerpt { lines: "{days}\n{days}\ntime        0 min" }
 }
 
 test "day 1 may take exactly its limit in time, but not a minute more" with scenarios {
@@ -473,22 +453,19 @@ test "day 1 may take exactly its limit in time, but not a minute more" with scen
     too far     11 km from Beaver Dam to Three Pines, 1 h 50 min
     """
 
-  expect timed_lines(heron, "", input) == (1, expected)
+  expect excerpt(:plan, heron, "trips map", input) == Excerpt { exit_code: 1, lines: expected }
 }
 
 test "day 1 keeps to the day's limit, even if the first limit is of the other kind" with scenarios {
-  with_tool(() => {
-    expect plan_of("Harbor 'Old Mill' --day 6h --first 20km --pace 6/2.5/1")
-      == (
-        0,
-        [
-          "  hardest     none",
-          "  day 1       6 km to Delta Head, 2 h 24 min",
-          "  day 2       14 km to Miller's Ferry, 5 h 36 min",
-          "  day 3       8.4 km to Old Mill, 3 h 22 min",
-        ],
-      )
-  })
+  expect excerpt(:plan, heron, "trip map Harbor 'Old Mill' --day 6h --first 20km --pace 6/2.5/1")
+    == Excerpt {
+      lines: """
+        time        11 h 22 min
+        day 1       6 km to Delta Head, 2 h 24 min
+        day 2       14 km to Miller's Ferry, 5 h 36 min
+        day 3       8.4 km to Old Mill, 3 h 22 min
+        """,
+    }
 
   input = "Gorge Foot, High Tarn, 6h, first 20km\nLoon Lake, Harbor, 25km, first 5h\n"
   expected = """
@@ -502,7 +479,8 @@ test "day 1 keeps to the day's limit, even if the first limit is of the other ki
     day 4       20 km to Harbor, 3 h 20 min
     """
 
-  expect timed_lines(heron, "--pace 6/2.5/1", input) == (1, expected)
+  expect excerpt(:plan, heron, "trips map --pace 6/2.5/1", input)
+    == Excerpt { exit_code: 1, lines: expected }
 }
 
 test "a looser first limit changes no day, and each stretch is named once" with scenarios {
@@ -523,7 +501,7 @@ test "a looser first limit changes no day, and each stretch is named once" with 
     too far     9.2 km from Three Pines to The Forks
     """
 
-  expect timed_lines(heron, "", input) == (1, expected)
+  expect excerpt(:plan, heron, "trips map", input) == Excerpt { exit_code: 1, lines: expected }
 }
 
 test "a first limit that's bad, alone or out of place is a bad line" with scenarios {
@@ -537,22 +515,23 @@ test "a first limit that's bad, alone or out of place is a bad line" with scenar
     Loon Lake, Otter Pond, first 3h, pace 6/2.5/1
     """
 
-  expect timed_lines(heron, "", input) == (2, "day 1       7.5 km to Beaver Dam")
-  with_tool(() => {
-    expect run_command("trips heron", input: input).stderr.lines() == [
+  expect excerpt(:plan, heron, "trips map", input) == Excerpt {
+    exit_code: 2,
+    lines: "day 1       7.5 km to Beaver Dam",
+    errors: [
       "river: line 1: {needs_day}",
       "river: line 2: the first limit: {distance.length_hint}, or {paces.time_hint}",
       "river: line 3: expected the line to end with its pace, as in FROM, TO, 6h, pace 6/2.5/1",
       "river: line 5: a limit in time needs a pace: {paces.pace_hint}",
       "river: line 6: expected the first limit after the day's, as in FROM, TO, 25 km, first 10 km",
       "river: line 7: {needs_day}",
-    ]
-  })
+    ],
+  }
 }
 
 test "paths lists every reach once, with the way that it flows" with scenarios {
-  with_tool(() => {
-    expect run_command("paths heron") == printed("""
+  with_map(heron, () => {
+    expect run_command("paths map") == printed("""
       Loon Lake > Beaver Dam > Three Pines > The Forks > Old Mill > Miller's Ferry > Delta Head > Harbor
       High Tarn > Gorge Foot > Old Mill
       Otter Pond > Cedar Bend > Slate Ledge > The Forks
@@ -562,7 +541,10 @@ test "paths lists every reach once, with the way that it flows" with scenarios {
 }
 
 test "a map that's missing or wrong is refused" with scenarios {
-  with_tool(() => {
+  with_map(heron, () => {
+    write_file("loop", "A > B, 1 km\nB > A, 1 km\n")
+    write_file("apart", "A > B, 1 km\nC > D, 1 km\n")
+    write_file("empty", "")
     expect run_command("paths x") == refused("x: no such file or folder")
     expect run_command("paths loop") == refused("loop: line 2: this reach closes a loop")
     expect run_command("trip apart A B") == refused("apart: no water joins \"A\" to \"C\"")
@@ -574,12 +556,18 @@ test "a byte-order mark may begin any line of a map or of trips" with scenarios 
   map = "\u{feff}# Main\u{a0}river\nLake > Mill, 6 km\n\u{feff}Moose Pond\t> Mill, 9 km, rapid 2\n"
     + "\u{feff}# Campsites\n\u{feff}Mill, camp\n"
   input = "Lake, Mill\n\u{feff}Moose Pond, Lake, 10 km\n\u{feff}\n"
-  expect hardest_of(map, input) == ["none", "class II rapid between Moose Pond and Mill"]
-  expect timed_lines(map, "", input) == (0, "day 1       9 km to Mill\nday 2       6 km to Lake")
+  expected = """
+    hardest     none
+    hardest     class II rapid between Moose Pond and Mill
+    """
+
+  expect excerpt(:hardest, map, "trips map", input) == Excerpt { lines: expected }
+  expect excerpt(:plan, map, "trips map", input)
+    == Excerpt { lines: "day 1       9 km to Mill\nday 2       6 km to Lake" }
 }
 
 test "an invisible character doesn't let a loop through" with scenarios {
-  with_tool(() => {
+  with_map(heron, () => {
     write_file("map", concat([heron, "\u{feff}The Forks > Old Mill, 9 km, rapid 5\n"]))
     expect run_command("trip map 'The Forks' 'Old Mill'")
       == refused("map: line 27: this reach closes a loop")
@@ -592,22 +580,22 @@ test "an invisible character doesn't let a loop through" with scenarios {
 }
 
 test "a trip needs both of its landings" with scenarios {
-  with_tool(() => {
-    result = run_command("trip heron Harbor")
+  with_map(heron, () => {
+    result = run_command("trip map Harbor")
     expect result.exit_code == 2 and result.stdout == ""
   })
 }
 
 test "a reader that goes away ends the tool with 141" with scenarios {
-  with_tool(() => {
-    process = start_command("paths heron")
+  with_map(heron, () => {
+    process = start_command("paths map")
     process.close_output()
     expect process.wait_for_exit(1m) == 141
   })
 }
 
 fn expect_plain_answers(map: [u8], trips: [u8], pace: Str? = none) {
-  scenarios.run(main, autostart: false, files: [("map", map)], () => {
+  with_map(map, () => {
     chart = plain.parse(map) catch e {
       expect run_command("trips map", input: trips) == refused("map: {e.message}")
       return
@@ -978,7 +966,7 @@ test "a mapped map that's saved and put back during one reading isn't mixed" wit
 
 test "a map that never stops changing is refused" with scenarios {
   maps = List.filled_by(100, n => "A > B, {n + 1} m\n".into_bytes())
-  scenarios.run(main, autostart: false, files: [("map", maps[99][..])], () => {
+  with_map(maps[99], () => {
     (_, result) = tasks.all(() => save_in_turn(maps, 3), () => run_command("trip map A B"))
     expect result == refused("map: the map keeps changing, so try again once it's saved")
   })
@@ -1083,7 +1071,7 @@ fn expect_ending(process: HostProcess, expected: plain.Output) {
 
 test "a line that arrives during a save waits for the whole map" with scenarios {
   unfinished = each(none, some(""), some("A > B, 6 km"))
-  scenarios.run(main, autostart: false, files: [("map", Edition.calm.map.bytes)], () => {
+  with_map(Edition.calm.map, () => {
     process = start_command("trips map")
     expect ask(process, "A, B\n").contains("class I rapid")
 
@@ -1121,7 +1109,7 @@ test "a save that comes while the one before is being read isn't missed" with sc
 }
 
 test "a last line with no line break sees a save that comes before the input ends" with scenarios {
-  scenarios.run(main, autostart: false, files: [("map", Edition.calm.map.bytes)], () => {
+  with_map(Edition.calm.map, () => {
     process = start_command("trips map")
     earlier = ask(process, "A, B\nA, C")
     expect earlier == plain.parse(Edition.calm.map).trips("A, B").stdout
