@@ -231,19 +231,31 @@ test "a refusal gives both limits, whichever was in the way" with scenarios {
   }
 }
 
+// The first stretch is 7.5 km, and the first limit would allow the whole trip.
 test "a first limit may be the looser one, but gets day 1 no farther" with scenarios {
-  first = each("41.2", "41.199")
-  expect excerpt(:plan, heron, "trip map 'Loon Lake' 'Otter Pond' --day 7km --first {first}km")
-    == Excerpt {
-      exit_code: 1,
-      lines: """
-        no plan     the campsites are too far apart for 7 km a day and {first} km on the first
-        too far     7.5 km from Loon Lake to Beaver Dam
-        too far     11 km from Beaver Dam to Three Pines
-        too far     9.2 km from Three Pines to The Forks
-        too far     13.5 km from The Forks to Cedar Bend
-        """,
-    }
+  trip = "trip map 'Loon Lake' 'Otter Pond' --first 50km"
+  later_gaps = """
+    too far     11 km from Beaver Dam to Three Pines
+    too far     9.2 km from Three Pines to The Forks
+    too far     13.5 km from The Forks to Cedar Bend
+    """
+
+  expect excerpt(:plan, heron, "{trip} --day 7.499km") == Excerpt {
+    exit_code: 1,
+    lines: """
+      no plan     the campsites are too far apart for 7.499 km a day and 50 km on the first
+      too far     7.5 km from Loon Lake to Beaver Dam
+      {later_gaps}
+      """,
+  }
+
+  expect excerpt(:plan, heron, "{trip} --day 7.5km") == Excerpt {
+    exit_code: 1,
+    lines: """
+      no plan     the campsites are too far apart for 7.5 km a day and 50 km on the first
+      {later_gaps}
+      """,
+  }
 }
 
 const needs_day = "a first limit needs a day's limit: expected both, "
