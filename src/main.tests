@@ -10,7 +10,7 @@ import server/scenarios {
 import ./model { Shape }
 import ./map_file { large_map_bytes }
 import ./plain
-import ./samples { Sample, Scale }
+import ./samples { Mix, Sample, Scale }
 import ./distance
 import ./paces
 
@@ -640,35 +640,13 @@ test "it prints what the plain version does, on generated maps" (
   scale: Scale,
   seed: Int,
 ) with scenarios {
-  var sample = Sample.new(shape, Int(size) + 1, scale, seed)
-  trips = sample.trips(150)
-  expect_plain_answers(sample.map, trips)
-}
-
-test "with paces, it prints what the plain version does" (
-  shape: Shape,
-  size: u8,
-  scale: Scale,
-  seed: Int,
-  has_default: Bool,
-) with scenarios {
-  var sample = Sample.new(shape, Int(size) + 1, scale, seed)
-  trips = sample.paced_trips(100)
-  pace = sample.pace()
-  expect_plain_answers(sample.map, trips, if has_default { pace } else { none })
-}
-
-test "with first limits, it prints what the plain version does" (
-  shape: Shape,
-  size: u8,
-  scale: Scale,
-  seed: Int,
-  has_default: Bool,
-) with scenarios {
-  var sample = Sample.new(shape, Int(size) + 1, scale, seed)
-  trips = sample.trips_with_firsts(150)
-  pace = sample.pace()
-  expect_plain_answers(sample.map, trips, if has_default { pace } else { none })
+  for index, mix in Mix.all {
+    var sample = Sample.new(shape, Int(size) + 1, scale, seed +% index)
+    trips = sample.trips(150, mix)
+    pace = sample.pace()
+    expect_plain_answers(sample.map, trips)
+    expect_plain_answers(sample.map, trips, pace)
+  }
 }
 
 test "lines are answered whole, even if they're longer than a read or cut by one" with scenarios {

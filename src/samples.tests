@@ -55,76 +55,65 @@ pub fn Sample.new(shape: Shape, reach_count: Size, scale: Scale, seed: Int) -> S
   sample
 }
 
-pub fn Sample.trips(edit self, count: Size) -> List<u8> {
+// What some trips ask for. The columns give the chance that a line has a day's limit, that a limit
+// is a time, that a day's limit comes with a first limit, and that a line has a pace. With
+// `lengths`, most lines can be read the quick way.
+pub table Mix | limit: F64 | time: F64 | first: F64 | pace: F64 {
+  lengths     | 0.6        | 0.0       | 0.0        | 0.0
+  paces       | 0.8        | 0.5       | 0.0        | 0.5
+  firsts      | 1.0        | 0.25      | 0.7        | 0.4
+}
+
+pub fn Sample.trips(edit self, count: Size, mix: Mix = :lengths) -> List<u8> {
   var lines = List<Text>()
   for _ in 0..count {
     (start, finish) = (@rng.below(@names.size), @rng.below(@names.size))
-    var line = "{@names[start]}{@padded(",", "", " ")}{@names[finish]}"
-    if @rng.chance(0.6) {
-      limit = (1 + @rng.below(1 + @rng.below(90))) * @scale.unit
-      line.add("{@padded(",", "", " ")}{@length(min(limit, 4_294_967_000))}")
-    }
-
-    if @is_odd() {
-      line.add(["x", ",", ", 0 km", ", 5 km, 6 km"][@rng.below(4)])
-    }
-
+    var line = copy @names[start]
+    for field in @fields(finish, mix) { line.add("{@padded(",", "", " ")}{field}") }
     lines.push(line)
   }
 
   @joined(lines, "# no trip")
 }
 
-// These lines have a limit in time or in length or none, and about half have a pace.
-pub fn Sample.paced_trips(edit self, count: Size) -> List<u8> {
-  var lines = List<Text>()
-  for _ in 0..count {
-    (start, finish) = (@rng.below(@names.size), @rng.below(@names.size))
-    var line = "{@names[start]}, {@names[finish]}"
-    match @rng.below(5) {
-      0 => {}
-      1 | 2 => line.add(", {@length(min((1 + @rng.below(90)) * @scale.unit, 4_294_967_000))}")
-      else => line.add("{@padded(",", "", " ")}{@time()}")
-    }
-
-    if @rng.chance(0.5) { line.add(",{@padded("pace", " ", " ")}{@pace()}") }
-    if @is_odd() {
-      line.add(["x", ",", "0", "/1", ".5", ", 6h", " 5 min"][@rng.below(7)])
-    }
-
-    lines.push(line)
+// Returns a line's finish and then what it asks for, now and then with a mistake.
+fn Sample.fields(edit self, finish: Int, mix: Mix) -> List<Text> {
+  var fields: List<Text> = [@names[finish]]
+  if @rng.chance(mix.limit) {
+    fields.push(@limit(mix))
+    if @rng.chance(mix.first) { fields.push("{@padded("first", "", " ")}{@limit(mix)}") }
   }
 
-  @joined(lines, "# no trip")
+  if @rng.chance(mix.pace) { fields.push("{@padded("pace", "", " ")}{@pace()}") }
+  if @is_odd() { @spoil(edit fields) }
+  fields
 }
 
-// Most of these lines have a first limit, which may be less or more than the day's.
-pub fn Sample.trips_with_firsts(edit self, count: Size) -> List<u8> {
-  var lines = List<Text>()
-  for _ in 0..count {
-    var details: List<Text> = [@limit()]
-    if @rng.chance(0.7) { details.push("{@padded("first", "", " ")}{@limit()}") }
-    if @rng.chance(0.4) { details.push("pace {@pace()}") }
-    if @is_odd() {
-      at = @rng.below(details.size)
-      match @rng.below(4) {
-        0 => _ = details.remove(at)
-        1 => details.insert(at, "first 1 km")
-        2 => details[at].add("x")
-        else => details.reverse()
-      }
-    }
+const stray_endings: List<Text> = [
+  "x", ",", "0", "/1", ".5", " 5 min", ", 6h", ", 0 km", ", 5 km, 6 km",
+]
 
-    (start, finish) = (@rng.below(@names.size), @rng.below(@names.size))
-    lines.push("{@names[start]}, {@names[finish]}, {details.join(@padded(",", "", " "))}")
+// Adds a stray ending to the line, or spoils one of the fields that follow the finish.
+fn Sample.spoil(edit self, edit fields: List<Text>) {
+  last = fields.size - 1
+  if last == 0 or @rng.chance(0.5) {
+    return fields[last].add(stray_endings[@rng.below(stray_endings.size)])
   }
 
-  @joined(lines, "# no trip")
+  at = 1 + @rng.below(last)
+  match @rng.below(4) {
+    0 => _ = fields.remove(at)
+    1 => fields.insert(at, "first 1 km")
+    2 => fields[at].add("x")
+    else => fields[1..].reverse()
+  }
 }
 
-fn Sample.limit(edit self) -> Text {
-  if @rng.chance(0.25) { return @time() }
-  @length(min((1 + @rng.below(90)) * @scale.unit, 4_294_967_000))
+// Half of the lengths lean toward the short ones, which give more days and more refusals.
+fn Sample.limit(edit self, mix: Mix) -> Text {
+  if @rng.chance(mix.time) { return @time() }
+  most = if @rng.chance(0.5) { 90 } else { 1 + @rng.below(90) }
+  @length(min((1 + @rng.below(most)) * @scale.unit, 4_294_967_000))
 }
 
 // Round speeds make ties common, and on a tiny map only slow ones take minutes.
