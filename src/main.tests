@@ -1,7 +1,4 @@
 // These tests run the real main on a simulated machine.
-import file_details
-import io
-import random
 import sim
 import tasks
 import server/scenarios {
@@ -14,21 +11,21 @@ import ./samples { Mix, Sample, Scale }
 import ./distance
 import ./paces
 
-const heron: [u8] = embed "../maps/heron.txt"
+pub const heron: [u8] = embed "../maps/heron.txt"
 
 // Runs `scene` on a machine that has the program, and a file named map.
-fn with_map(map: [u8], scene: fn()) {
+pub fn with_map(map: [u8], scene: fn()) {
   scenarios.run(main, autostart: false, files: [("map", map)], scene)
 }
 
-fn printed(lines: Str) -> CommandResult { CommandResult { stdout: "{lines}\n" } }
+pub fn printed(lines: Str) -> CommandResult { CommandResult { stdout: "{lines}\n" } }
 
-fn refused(message: Str) -> CommandResult {
+pub fn refused(message: Str) -> CommandResult {
   CommandResult { exit_code: 2, stderr: "river: {message}\n" }
 }
 
 // Which of an answer's lines a test is about. A plan's include the trip's time, if it has one.
-type Subject = hardest | plan
+pub type Subject = hardest | plan
 
 fn Subject.has(self, line: Str) -> Bool {
   match self {
@@ -38,9 +35,9 @@ fn Subject.has(self, line: Str) -> Bool {
 }
 
 // `lines` has the output's lines on one subject, unindented, and `errors` all of standard error.
-data Excerpt { exit_code: Int = 0, lines: Text = "", errors: List<Text> = [] }
+pub data Excerpt { exit_code: Int = 0, lines: Text = "", errors: List<Text> = [] }
 
-fn excerpt(subject: Subject, map: [u8], arguments: Str, input: Str = "") -> Excerpt {
+pub fn excerpt(subject: Subject, map: [u8], arguments: Str, input: Str = "") -> Excerpt {
   var found = Excerpt {}
   with_map(map, () => {
     result = run_command(arguments, input: input)
@@ -701,412 +698,4 @@ test "a large map, which is read in another way, gives the plain version's answe
   trips = sample.trips(20)
   map = if is_damaged { sample.damaged_map() } else { sample.map }
   expect_plain_answers(map.replace("\n", "\n#{"-".repeat(large_map_bytes / 32)}\n"), trips)
-}
-
-// Its two reaches are at its two ends, so the start of one version and the end of another would
-// make a third map, with nothing wrong in it.
-fn large_map(meters: Int, size: Size = large_map_bytes) -> Text {
-  filler = "#{"-".repeat(98)}\n".repeat(size / 100 + 1)
-  "A > B, {meters} m\n{filler}B > C, {meters} m\n"
-}
-
-type Change = same_size | longer | shorter | small | damaged | emptied
-
-fn Change.map(self) -> Text {
-  match self {
-    :same_size => large_map(200)
-    :longer => large_map(200, large_map_bytes + 70_000)
-    :shorter => large_map(20)
-    :small => large_map(200, 0)
-    :damaged => large_map(200).replace("A > B", "A < B")
-    :emptied => ""
-  }
-}
-
-// `cp -p` and `rsync --inplace --times` keep the time, if both maps have the same.
-fn rewrite(map: Str, keeps_time: Bool) {
-  before = file_details.metadata("map", true) else panic("there's a map")
-  write_file("map", map)
-  if keeps_time {
-    file_details.set_times("map", before.modified, before.accessed)
-  }
-}
-
-// Calls `attempt` with the number of each of a command's file operations in turn. It has to return
-// whether the command got that far.
-fn at_each_file_operation(from: Int = 1, attempt: fn(Int) -> Bool) {
-  for operation in from..1000 {
-    if attempt(operation) { continue }
-    expect operation > from
-    return
-  }
-
-  panic("a command takes fewer file operations than that")
-}
-
-// Calls `change` just before a file operation of the commands that are running during `work`.
-// Returns the work's result, and whether that operation came.
-fn change_before<T>(
-  operation: Int,
-  work: concurrent fn() -> T,
-  change: concurrent fn(),
-) -> (T, Bool) {
-  (result, changed) = sim.pause_at_file_operation(operation, 1m, work, _ => change())
-  (result, changed is not none)
-}
-
-test "a map that changes while it's read is read again, and never mixed" with scenarios {
-  first = large_map(100, each(large_map_bytes, 1000))
-  change = each(Change.all)
-  keeps_time = each(false, true)
-  scenarios.run(main, autostart: false, () => {
-    write_file("map", change.map())
-    after = run_command("trip map A C")
-    write_file("map", first)
-    before = run_command("trip map A C")
-    expect before.stdout.contains("  distance    0.2 km\n") and before != after
-
-    at_each_file_operation(operation => {
-      write_file("map", first)
-      (result, was_reached) = change_before(
-        operation,
-        () => run_command("trip map A C"),
-        () => rewrite(change.map(), keeps_time),
-      )
-
-      expect result == if was_reached { after } else { before }
-      was_reached
-    })
-  })
-}
-
-// A write through a memory mapping changes neither the file's size nor its times.
-fn write_mapped(map: [u8]) {
-  main_host().edit_disk(disk => { disk.files["map"] = copy map })
-}
-
-test "a map that's rewritten through a memory mapping is never mixed" with scenarios {
-  scenarios.run(main, autostart: false, () => {
-    at_each_file_operation(operation => {
-      write_mapped(large_map(100))
-      (result, was_reached) = change_before(
-        operation,
-        () => run_command("trip map A C"),
-        () => write_mapped(large_map(200)),
-      )
-
-      expect result.stdout.lines()[1] is "  distance    0.2 km" | "  distance    0.4 km"
-      was_reached
-    })
-  })
-}
-
-test "a map that's added to while it's read is read again" with scenarios {
-  start = large_map(100, each(large_map_bytes, 1000))
-  scenarios.run(main, autostart: false, () => {
-    at_each_file_operation(operation => {
-      write_file("map", start)
-      (result, was_reached) = change_before(
-        operation,
-        () => run_command("trip map A C --day 100m"),
-        () => write_file("map", "{start}B, camp\n"),
-      )
-
-      if was_reached {
-        expect result.stdout.ends_with("  day 2       0.1 km to C\n") and result.exit_code == 0
-      }
-
-      was_reached
-    })
-  })
-}
-
-// Saves the first of these just before a file operation, and each of the others soon after. Returns
-// false if that operation never comes.
-fn save_in_turn(maps: [List<u8>], operation: Int) -> Bool {
-  (_, was_reached) =
-    change_before(operation, () => tasks.sleep(50ms), () => write_file("map", maps[0]))
-  if not was_reached { return false }
-
-  for map in maps[1..] {
-    write_file("map", map)
-    _ = tasks.sleep(50ms)
-  }
-
-  true
-}
-
-type Pieces = Int where 2 <= it <= 12
-
-test "a map whose writer is at work while it's read is only used once it's whole" (
-  shape: Shape,
-  seed: Int,
-  pieces: Pieces,
-  is_large: Bool,
-) with scenarios {
-  set_time_limit(120s)
-  var sample = Sample.new(shape, 12, :usual, seed)
-
-  // A last line with no line break would arrive by itself, and `trips` would look at the map again
-  // for it. That file operation comes after the reading, and after the other lines' answers.
-  trips = concat([sample.trips(10), "\n"])
-  lines = sample.map
-  expected = plain.parse(lines).trips(trips)
-  filler = if is_large { "#{"-".repeat(large_map_bytes)}\n" } else { "" }
-  stages = List.filled_by(pieces, k => concat([filler, lines[..lines.size * (k + 1) / pieces]]))
-  scenarios.run(main, autostart: false, () => {
-    // The first two operations open the map and measure it. Its reading begins after those.
-    at_each_file_operation(from: 3, operation => {
-      write_file("map", stages[0])
-      (was_reached, result) = tasks.all(
-        () => save_in_turn(stages[1..], operation),
-        () => run_command("trips map", input: trips),
-      )
-
-      if was_reached {
-        expect result.stdout == expected.stdout and result.stderr == expected.stderr
-        expect result.exit_code == expected.exit_code
-      }
-
-      was_reached
-    })
-  })
-}
-
-// Writes the first stage just before a file operation, and another before every `stride` more. If
-// the command waits or ends, it goes on to the last. Returns false if that operation never comes.
-fn write_mapped_in_turn(stages: [Text], operation: Int, stride: Int) -> Bool {
-  for index, stage in stages {
-    written = tasks.Notify.new()
-    (_, was_reached) = change_before(
-      if index == 0 { operation } else { stride },
-      () => written.wait(50ms),
-      () => {
-        write_mapped(stage)
-        written.wake_all()
-      },
-    )
-
-    if not was_reached {
-      write_mapped(stages[stages.size - 1])
-      return index > 0
-    }
-  }
-
-  true
-}
-
-// Begins the writing before each of the command's file operations in turn.
-fn expect_one_version(first: Str, second: Str, stages: [Text], stride: Int) {
-  scenarios.run(main, autostart: false, () => {
-    whole = [first, second].map(map => {
-      write_mapped(map)
-      run_command("trip map L0 L{piece_count}")
-    })
-
-    expect whole[0] != whole[1]
-    at_each_file_operation(operation => {
-      write_mapped(first)
-      (was_reached, result) = tasks.all(
-        () => write_mapped_in_turn(stages, operation, stride),
-        () => run_command("trip map L0 L{piece_count}"),
-      )
-
-      expect whole.has(result)
-      was_reached
-    })
-  })
-}
-
-const piece_count = 8
-
-// Two versions of a map, which differ in each piece. If the second lists its reaches in the other
-// order, a mixture is a bad map. Otherwise it's a good one with the wrong answers.
-fn pieces_of_versions(is_large: Bool, is_reordered: Bool) -> (List<Text>, List<Text>) {
-  filler = "#{"-".repeat(if is_large { large_map_bytes / piece_count } else { 0 })}\n"
-  first = List.filled_by(piece_count, n => "L{n} > L{n + 1}, 1 km\n{filler}")
-  second = List.filled_by(piece_count, n => "L{n} > L{n + 1}, 2 km\n{filler}")
-  (first, if is_reordered { second.reversed() } else { second })
-}
-
-test "an answer or a refusal is from one version, if a mapped writer never stalls" (
-  is_large: Bool,
-  is_reordered: Bool,
-  seed: Int,
-) with scenarios {
-  set_time_limit(120s)
-  (first, second) = pieces_of_versions(is_large, is_reordered)
-  var order = List.filled_by(piece_count, n => n), rng = random.new(seed), pieces = copy first
-  rng.shuffle(edit order)
-  var stages = List<Text>()
-  for n in order {
-    pieces[n] = second[n]
-    stages.push(pieces.join(""))
-  }
-
-  expect_one_version(first.join(""), second.join(""), stages, 1)
-}
-
-test "a mapped map that's saved and put back during one reading isn't mixed" with scenarios {
-  set_time_limit(120s)
-  (first, second) = pieces_of_versions(true, each(false, true))
-  stages = [second.join(""), first.join("")]
-  expect_one_version(stages[1], stages[0], stages, each(1, 3, 9))
-}
-
-test "a map that never stops changing is refused" with scenarios {
-  maps = List.filled_by(100, n => "A > B, {n + 1} m\n".into_bytes())
-  with_map(maps[99], () => {
-    (_, result) = tasks.all(() => save_in_turn(maps, 3), () => run_command("trip map A B"))
-    expect result == refused("map: the map keeps changing, so try again once it's saved")
-  })
-}
-
-// Sends some input to a running `trips`, and returns what it then prints.
-fn ask(process: HostProcess, input: Str) -> Text {
-  before = process.stdout().size
-  process.type_text(input)
-  _ = tasks.sleep(1s)
-  process.stdout()[before..]
-}
-
-test "an open trips answers from the map that was saved" with scenarios {
-  scenarios.run(main, autostart: false, () => {
-    write_file("map", "Lake > Mill, 6 km, rapid 1\n")
-    process = start_command("trips map")
-    expect ask(process, "Lake, Mill\n").contains("class I rapid between Lake and Mill")
-
-    write_file("map", "Lake > Mill, 6 km, rapid 5\n")
-    expect ask(process, "Lake, Mill\n").contains("class V rapid between Lake and Mill")
-  })
-}
-
-// All but the last two are of one size.
-table Edition | map: Str {
-  calm        | "A > B, 6 km, rapid 1\nB > C, 4 km\nB, camp\n"
-  wild        | "A > B, 6 km, rapid 5\nB > C, 4 km\nB, camp\n"
-  stretched   | "B > A, 9 km, rapid 2\nB > C, 4 km\nB, camp\n"
-  looped      | "A > B, 6 km, rapid 1\nB > A, 4 km\nB, camp\n"
-  extended    | "D > C, 1 km\nA > B, 2 km\nB > C, 4 km, portage 5 m\n"
-  emptied     | ""
-}
-
-table Lines | text: Str {
-  summary   | "A, C\n"
-  planned   | "A, C, 7 km\n"
-  several   | "C, A, 3h, pace 6/2.5/1\n\nB, C\n"
-  doubtful  | "A, D\n"
-}
-
-type Saving = in_place | keeping_time | by_rename
-type Step = send(Lines) | save(Edition, Saving) | remove
-type Steps = List<Step> where it.size <= 12
-
-fn save_map(map: Str, saving: Saving) {
-  match saving {
-    :by_rename => io.save("map", map)
-    :keeping_time if io.exists("map") => rewrite(map, true)
-    else => write_file("map", map)
-  }
-}
-
-test "each line is answered from the map that was last saved, or else trips stops" (steps: Steps)
-    with scenarios {
-  scenarios.run(main, autostart: false, () => {
-    var saved: Edition? = :calm, expected = plain.Output {}, line_count = 0
-    write_file("map", Edition.calm.map)
-    process = start_command("trips map")
-    for step in steps {
-      _ = tasks.sleep(1s)
-      match step {
-        :save(edition, saving) => {
-          save_map(edition.map, saving)
-          saved = edition
-        }
-        :remove => {
-          if saved is not none { remove_file("map") }
-          saved = none
-        }
-        :send(lines) => {
-          process.type_text(lines.text)
-          edition = saved else {
-            expected.stderr.add("river: map: no such file or folder\n")
-            return expect_ending(process, plain.Output { ..expected, exit_code: 2 })
-          }
-
-          chart = plain.parse(edition.map) catch e {
-            expected.stderr.add("river: map: {e.message}\n")
-            return expect_ending(process, plain.Output { ..expected, exit_code: 2 })
-          }
-
-          // The blank lines give these their numbers.
-          answered = chart.trips("\n".repeat(line_count) + lines.text)
-          line_count += lines.text.count("\n")
-          expected.stdout.add(answered.stdout)
-          expected.stderr.add(answered.stderr)
-          expected.exit_code = max(expected.exit_code, answered.exit_code)
-        }
-      }
-    }
-
-    process.close_input()
-    expect_ending(process, expected)
-  })
-}
-
-fn expect_ending(process: HostProcess, expected: plain.Output) {
-  expect process.wait_for_exit(1m) == expected.exit_code
-  expect process.stdout() == expected.stdout and process.stderr() == expected.stderr
-}
-
-test "a line that arrives during a save waits for the whole map" with scenarios {
-  unfinished = each(none, some(""), some("A > B, 6 km"))
-  with_map(Edition.calm.map, () => {
-    process = start_command("trips map")
-    expect ask(process, "A, B\n").contains("class I rapid")
-
-    if unfinished is some(text) { write_file("map", text) } else { remove_file("map") }
-    process.type_text("A, B\n")
-    _ = tasks.sleep(50ms)
-    write_file("map", Edition.wild.map)
-    expect ask(process, "A, B\n").count("class V rapid") == 2
-  })
-}
-
-test "a save that comes while the one before is being read isn't missed" with scenarios {
-  saving = each(Saving.all)
-  scenarios.run(main, autostart: false, () => {
-    at_each_file_operation(operation => {
-      write_file("map", Edition.extended.map)
-      process = start_command("trips map")
-      expect ask(process, "A, B\n").contains("hardest     none")
-
-      write_file("map", Edition.calm.map)
-      (during, was_reached) = change_before(
-        operation,
-        () => ask(process, "A, B\n"),
-        () => save_map(Edition.wild.map, saving),
-      )
-
-      expect during.contains("class I rapid") or during.contains("class V rapid")
-      if not was_reached { return false }
-      expect ask(process, "A, B\n").contains("class V rapid")
-      process.close_input()
-      expect process.wait_for_exit(1m) == 0
-      true
-    })
-  })
-}
-
-test "a last line with no line break sees a save that comes before the input ends" with scenarios {
-  with_map(Edition.calm.map, () => {
-    process = start_command("trips map")
-    earlier = ask(process, "A, B\nA, C")
-    expect earlier == plain.parse(Edition.calm.map).trips("A, B").stdout
-
-    write_file("map", Edition.wild.map)
-    process.close_input()
-    last = plain.parse(Edition.wild.map).trips("A, C").stdout
-    expect_ending(process, plain.Output { stdout: earlier + last })
-  })
 }
