@@ -1,6 +1,6 @@
 // These tests compare all that the program prints with what its plain version does.
 import server/scenarios { CommandResult, run_command }
-import ./main { heron, refused, with_map }
+import ./main { Excerpt, excerpt, heron, refused, with_map }
 import ./map_file { large_map_bytes }
 import ./model { Shape }
 import ./plain
@@ -57,6 +57,67 @@ test "lines are answered whole, even if they're longer than a read or cut by one
   expect_plain_answers(map.bytes, trips.bytes)
 }
 
+test "a name is short up to 27 bytes, and is found however its line is spaced" with scenarios {
+  (upper, lower) = ("Upper Falls of the Heron 27", "Lower Falls of the Heron: 28")
+  map = "{upper} > {lower}, 1234.567 km, rapid 2, portage 1234.567 km\r\n"
+    + "{lower}>Sainte-Thérèse,900m,portage 5 m,rapid 3\r\n\r\n{lower}, camp\r\n  {lower} ,camp"
+  trips = "{upper}, Sainte-Thérèse, 1234.567 km\r\n Sainte-Thérèse,{upper} ,1234566m\r\n"
+    + "{lower}, {upper}"
+  expect_plain_answers(map, trips)
+  expect excerpt(:plan, map, "trips map", trips) == Excerpt {
+    exit_code: 1,
+    lines: """
+      day 1       1234.567 km to {lower}
+      day 2       0.9 km to Sainte-Thérèse
+      no plan     the campsites are too far apart for 1234.566 km a day
+      too far     1234.567 km from {lower} to {upper}
+      """,
+  }
+}
+
+test "a blank line is counted, and a bad one outweighs a refusal" with scenarios {
+  trips = "Loon Lake, Beaver Dam, 7 km\n\nold mill, Harbor\nOld Mill, Harbor\n"
+  expect_plain_answers(heron, trips)
+  expect excerpt(:plan, heron, "trips map", trips) == Excerpt {
+    exit_code: 2,
+    lines: """
+      no plan     the campsites are too far apart for 7 km a day
+      too far     7.5 km from Loon Lake to Beaver Dam
+      """,
+    errors: ["river: line 3: the map has no landing named \"old mill\""],
+  }
+}
+
+// A batch has 64 lines, so the last four of these take the places of the first four.
+test "a line gets nothing from the one that had its place in the batch before" with scenarios {
+  trip = "Loon Lake, Otter Pond"
+  trips =
+    "{trip}, 25 km, first 10 km\n{trip}, 8h, pace 6/2.5/1\n{trip}, 25 km\n{trip}, pace 6/2.5/1\n"
+      + "\n".repeat(60)
+      + "{trip}, 25 km\n{trip}, 45 km\n{trip}\n\n"
+  expect_plain_answers(heron, trips)
+  expect excerpt(:plan, heron, "trips map", trips) == Excerpt {
+    lines: """
+      day 1       7.5 km to Beaver Dam
+      day 2       20.2 km to The Forks
+      day 3       19.8 km to Otter Pond
+      time        12 h 49 min
+      day 1       27.7 km to The Forks, 4 h 43 min
+      day 2       13.5 km to Cedar Bend, 5 h 35 min
+      day 3       6.3 km to Otter Pond, 2 h 32 min
+      day 1       18.5 km to Three Pines
+      day 2       22.7 km to Cedar Bend
+      day 3       6.3 km to Otter Pond
+      time        12 h 49 min
+      day 1       18.5 km to Three Pines
+      day 2       22.7 km to Cedar Bend
+      day 3       6.3 km to Otter Pond
+      day 1       41.2 km to Cedar Bend
+      day 2       6.3 km to Otter Pond
+      """,
+  }
+}
+
 // `trips` lists the stops of up to 1,000 campsites, and searches when there are more.
 test "plans are the same on either side of the most campsites that are listed" with scenarios {
   var map = "", trips = ""
@@ -89,6 +150,23 @@ test "plans are the same on either side of 2^32 meters" with scenarios {
   }
 
   expect_plain_answers(map.bytes, trips.bytes)
+}
+
+test "a day may be the greatest length, on either side of 2^32 meters" with scenarios {
+  map = "A > B, 4294967 km\nB > C, 295 m\nC > D, 1 m\nB, camp\nC, camp\n"
+  trips = "A, C, 4294967 km\nA, D, 4294967 km\nD, A, 4294966.999 km\n"
+  expect_plain_answers(map, trips)
+  expect excerpt(:plan, map, "trips map", trips) == Excerpt {
+    exit_code: 1,
+    lines: """
+      day 1       4294967 km to B
+      day 2       0.295 km to C
+      day 1       4294967 km to B
+      day 2       0.296 km to D
+      no plan     the campsites are too far apart for 4294966.999 km a day
+      too far     4294967 km from B to A
+      """,
+  }
 }
 
 test "a large map, which is read in another way, gives the plain version's answers" (

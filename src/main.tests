@@ -84,6 +84,32 @@ test "paths lists every reach once, with the way that it flows" with scenarios {
   })
 }
 
+test "at a fork, a path takes the branch with the most landings" with scenarios {
+  map = """
+    Spring > Fork, 2 km
+    Tarn > Brook, 1 km
+    Brook > Fork, 1 km
+    Fork > Delta, 5 km
+    Delta > Sea, 3 km
+    """
+
+  with_map(map, () => {
+    expect run_command("paths map") == printed("Tarn > Brook > Fork > Delta > Sea\nSpring > Fork")
+  })
+}
+
+test "a missing link, or a portage that's longer than its reach, is refused" with scenarios {
+  with_map("Lake > Mill, 6 km\nPond > Sea, 4 km\n", () => {
+    expect run_command("trip map Lake Mill") == refused("map: no water joins \"Lake\" to \"Pond\"")
+  })
+
+  map = "# One river\nLake > Mill, 6 km, portage 6 km\nMill > Sea, 400 m, portage 401 m\n"
+  with_map(map, () => {
+    expect run_command("trip map Lake Mill")
+      == refused("map: line 3: the portage is longer than its reach")
+  })
+}
+
 test "a map that's missing or wrong is refused" with scenarios {
   with_map(heron, () => {
     write_file("loop", "A > B, 1 km\nB > A, 1 km\n")

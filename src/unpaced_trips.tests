@@ -59,6 +59,25 @@ test "any portage is between classes II and III, and a tie goes to the first" wi
   expect excerpt(:hardest, map, "trips map", "A, F\nC, A\nD, F\n") == Excerpt { lines: expected }
 }
 
+test "the days follow the summary, and -d is short for --day" with scenarios {
+  with_map(heron, () => {
+    expect run_command("trip map Harbor 'Salt Marsh' -d 6km") == printed("""
+      Harbor to Salt Marsh
+        distance    10.5 km
+        downstream  4.5 km
+        upstream    6 km
+        reaches     2
+        campsites   1
+        rapids      0
+        portages    0
+        carried     0 km
+        hardest     none
+        day 1       6 km to Delta Head
+        day 2       4.5 km to Salt Marsh
+      """)
+  })
+}
+
 test "a day may be exactly the limit, but not a meter more" with scenarios {
   expect excerpt(:plan, heron, "trip map 'Loon Lake' Harbor --day 20.4km") == Excerpt {
     lines: """
