@@ -13,7 +13,7 @@ import ./names { Name, ShortSize }
 import ./paces { Limits, Pace, Pacing }
 import ./plans { is_plan }
 import ./printing { Sheet }
-import ./question { Question }
+import ./question { Question, Terms }
 import ./report
 import ./river as rivers { River, Search, Summary }
 import ./stop_list
@@ -52,19 +52,9 @@ pub fn to_question(river: River, asked: Question) -> Answers {
 
   (start, finish) = (river.position(asked.start), river.position(asked.finish))
   search = river.search(start, finish)
-  proof rivers.search_is_right(river, search, start, finish)
   var answers = Answers {}
   summary = river.summary(start, finish, search)
-  match asked.terms {
-    :unpaced(most) => {
-      report.add_summary(edit answers.sheet, river, asked.start, asked.finish, summary)
-      if most is some(limits) {
-        answers.add_plan(river, asked.start, asked.finish, search.meeting(), limits)
-      }
-    }
-    :paced(pacing) => answers.add_paced(river, asked.start, asked.finish, summary, pacing)
-  }
-
+  answers.add_trip(river, asked.start, asked.finish, asked.terms, search, summary)
   answers
 }
 
@@ -86,6 +76,44 @@ pub fn to_lines(
   }
 
   answers
+}
+
+// What `stop_list.plan` gave for a trip. `chosen` is empty if the trip wasn't listed.
+data Listing { chosen: [Mark] = [], is_possible: Bool = true }
+
+// Adds a trip's summary, and the plan that its terms call for. That's made here, unless a batch has
+// already made it from a list of the stops.
+inline fn Answers.add_trip(
+  edit self,
+  river: River,
+  start: LandingId,
+  finish: LandingId,
+  terms: Terms,
+  search: Search,
+  summary: Summary,
+  listing: Listing = Listing {},
+) {
+  spec from = river.chart.position(start)
+  spec to = river.chart.position(finish)
+  proved require river.is_finished(search, from, to), river.is_summary(from, to, summary)
+  proved require listing.chosen.size == 0
+    or is_listed_plan(river, start, finish, terms, listing.is_possible, listing.chosen)
+
+  match terms {
+    :unpaced(most) => {
+      report.add_summary(edit @sheet, river, start, finish, summary)
+      limits = most else return
+      (chosen, is_possible) = (listing.chosen, listing.is_possible)
+      if chosen.size > 0 {
+        report.add_listed_plan(edit @sheet, river, start, finish, chosen, is_possible, limits.day)
+        @has_too_far |= not is_possible
+      } else {
+        proof rivers.search_is_right(river, search, from, to)
+        @add_plan(river, start, finish, search.meeting(), limits)
+      }
+    }
+    :paced(pacing) => @add_paced(river, start, finish, summary, pacing)
+  }
 }
 
 fn Answers.add_plan(

@@ -15,8 +15,8 @@ type Index = u8 where it < batch_size
 type Count = Int where 0 <= it <= batch_size
 
 // A `usual` line has two short names that are on the map, and maybe a length, with no odd spacing,
-// first limit or pace. One that's `skipped` is blank or bad, and goes through the steps as a trip
-// from landing 0 to itself.
+// first limit or pace of its own. One that's `skipped` is blank or bad, and goes through the steps
+// as a trip from landing 0 to itself.
 type LineKind = usual | unusual | skipped
 
 // A trip's range of the batch's `legs`, and then of `chosen`, which is empty if it isn't listed.
@@ -37,9 +37,7 @@ type Batch {
   hashes: [[u32; 2]; batch_size] = [[0; 2]; batch_size],
   landings: [[LandingId; 2]; batch_size] = [[0; 2]; batch_size],
   positions: [[Position; 2]; batch_size] = [[0; 2]; batch_size],
-  limits: [u32; batch_size] = [0; batch_size],  // This is 0 if the trip has none, or has a pace.
-  firsts: [Length?; batch_size] = [none; batch_size],  // A trip with one of these isn't listed.
-  pacings: [Pacing?; batch_size] = [none; batch_size],
+  terms: [Terms; batch_size] = [:unpaced(none); batch_size],
   searches: [Search; batch_size] = [Search.empty(); batch_size],
   summaries: [Summary; batch_size] = [Summary {}; batch_size],
   plans: [ListedPlan; batch_size] = [ListedPlan {}; batch_size],
@@ -62,6 +60,7 @@ fn Batch.answer(edit self, edit answers: Answers, river: River, block: Block, li
 simd fn Batch.read_lines(edit self, river: River, block: Block, lines: [Int]) {
   require lines.size == @count + 1
 
+  no_limit = Terms.without_limits(@default_pace)
   var with_limit = [(Index(0), 0, 0); batch_size], limit_count = 0
   for i in 0..@count {
     window = block.bytes[lines[i]..lines[i] + blocks.padding]
@@ -69,9 +68,6 @@ simd fn Batch.read_lines(edit self, river: River, block: Block, lines: [Int]) {
     commas = bytes_where(window, byte => byte == ',')
     comma = commas.trailing_zeros()
     @kinds[i] = :unusual
-    @limits[i] = 0
-    @firsts[i] = none
-    @pacings[i] = none
     if not comma < line_size < 100 or comma > names.max_short_size { continue }
 
     end = line_size - Int(window[line_size - 1] == '\r')
@@ -79,6 +75,7 @@ simd fn Batch.read_lines(edit self, river: River, block: Block, lines: [Int]) {
     to_end = min(masks.clear_first_set_bit(commas).trailing_zeros(), end)
     to_size = ShortSize.of(to_end - to_start) else continue
     @kinds[i] = :usual
+    @terms[i] = no_limit
     @names[i][0] = Name.short(window, comma)
     @names[i][1] = Name.short(window[to_start..], to_size)
     for side in 0..2 {
@@ -93,7 +90,7 @@ simd fn Batch.read_lines(edit self, river: River, block: Block, lines: [Int]) {
   for (i, after_comma, end) in with_limit[..limit_count] {
     start = after_comma + Int(block.bytes[after_comma] == ' ')
     if distance.parse_usual(block.bytes[start..], end - start) is some(limit) {
-      @limits[i] = limit
+      @terms[i].limit_to(limit)
     } else {
       @kinds[i] = :unusual
     }
@@ -117,7 +114,7 @@ simd fn Batch.find_landings(edit self, river: River, block: Block, lines: [Int])
 
     is_found = river.names.list.items[@landings[i][0]].matches(@names[i][0])
       and river.names.list.items[@landings[i][1]].matches(@names[i][1])
-    if not is_found or @kinds[i] is :unusual or @default_pace is not none {
+    if not is_found or @kinds[i] is :unusual {
       @read_unusual(i, river, block.bytes[lines[i]..lines[i + 1] - 1])
     }
 
@@ -131,19 +128,12 @@ simd fn Batch.find_landings(edit self, river: River, block: Block, lines: [Int])
 fn Batch.read_unusual(edit self, i: Int, river: River, line: [u8]) {
   claim every other in 0..batch_size { other == i or @landings[other] == old @landings[other] }
 
-  @landings[i] = [0, 0]
-  @limits[i] = 0
-  @kinds[i] = :skipped
-
   // What's wrong with a bad line is worked out again when it's reported.
-  asked = (question.parse(river.names, line, @default_pace) catch _ { none }) else return
-  @kinds[i] = :unusual
+  parsed = question.parse(river.names, line, @default_pace) catch _ { none }
+  asked = parsed else Question { start: 0, finish: 0, terms: :unpaced(none) }
+  @kinds[i] = if parsed is none { :skipped } else { :unusual }
   @landings[i] = [asked.start, asked.finish]
-  match asked.terms {
-    :unpaced(none) => {}
-    :unpaced(some(limits)) => (@limits[i], @firsts[i]) = (limits.day, limits.first)
-    :paced(pacing) => @pacings[i] = pacing
-  }
+  @terms[i] = asked.terms
 }
 
 // Each round takes every search that isn't done one path further.
@@ -219,15 +209,13 @@ simd fn Batch.plan(edit self, river: River) {
   var listed = [Index(0); batch_size], count = 0
   for i in 0..@count {
     invariant 0 <= count <= i and every k in 0..count {
-      listed[k] < i
-        and 0 < @summaries[listed[k]].distance <= u32.max_value()
-        and @firsts[listed[k]] is none
+      listed[k] < i and 0 < @summaries[listed[k]].distance <= u32.max_value()
     }
 
     @plans[i] = ListedPlan {}
     listed[count] = u8(i)
     can_list = stop_list.can_list(@summaries[i].distance, @summaries[i].campsites)
-    count += Int((@limits[i] > 0) & (@firsts[i] is none) & can_list)
+    count += Int(is_by_length(@terms[i]) & can_list)
   }
 
   var legs = @legs.take(), listed_stops = @stops.take(), chosen = @chosen.take()
@@ -236,7 +224,7 @@ simd fn Batch.plan(edit self, river: River) {
   for k in -lead..count {
     // Plans are only added to `chosen`, and the next `lead` trips already have their legs.
     invariant every j in 0..@count {
-      keeps_rules(river, @landings[j], @limits[j], @firsts[j], @plans[j], chosen)
+      keeps_rules(river, @landings[j], @terms[j], @plans[j], chosen)
     }
 
     invariant every j in max(k, 0)..min(k + lead, count) {
@@ -253,6 +241,12 @@ simd fn Batch.plan(edit self, river: River) {
 
     if k < 0 { continue }
     i = listed[k]
+
+    // A list can't be planned with a first limit. Testing for that above would take a branch that
+    // goes either way at random.
+    :unpaced(some(limits)) = @terms[i] else panic("a listed trip is planned by length")
+    if limits.first is not none { continue }
+
     edit plan = @plans[i]
     [start, finish] = @landings[i]
     proof chart.stops_are_in_order(river.chart, start, finish)
@@ -265,11 +259,19 @@ simd fn Batch.plan(edit self, river: River) {
       legs[plan.first_leg..plan.end_leg],
     )
     plan.first_chosen = chosen.size
-    plan.is_possible = stop_list.plan(listed_stops, last, @limits[i], edit chosen)
+    plan.is_possible = stop_list.plan(listed_stops, last, limits.day, edit chosen)
     plan.end_chosen = chosen.size
   }
 
   (@legs, @stops, @chosen) = (legs, listed_stops, chosen)
+}
+
+// Whether a trip has days to plan, and no pace. One nested pattern would take a branch.
+inline fn is_by_length(terms: Terms) -> Bool {
+  match terms {
+    :unpaced(limits) => limits is not none
+    :paced(_) => false
+  }
 }
 
 // Replaces `listed` with a trip's stops and their padding, and returns the finish's number.
@@ -314,16 +316,11 @@ simd fn Batch.print(self, edit answers: Answers, river: River, block: Block, lin
   }
 
   claim before report.add_listed_plan(_, _, from, to, _, _, most) {
-    @asks_for(from, to, most, none)
+    @asks_for(from, to, :unpaced(Limits<Length> { day: most }))
   }
 
-  claim before Answers.add_plan(_, _, from, to, _, most) {
-    @asks_for(from, to, most.day, most.first)
-  }
-
-  claim before Answers.add_paced(_, _, from, to, _, pacing) {
-    any i in 0..@count { @landings[i] == [from, to] and @pacings[i] == pacing }
-  }
+  claim before Answers.add_plan(_, _, from, to, _, most) { @asks_for(from, to, :unpaced(most)) }
+  claim before Answers.add_paced(_, _, from, to, _, pacing) { @asks_for(from, to, :paced(pacing)) }
 
   var prefetched = 0
   for i in -lead..@count {
@@ -340,40 +337,24 @@ simd fn Batch.print(self, edit answers: Answers, river: River, block: Block, lin
     if i < 0 { continue }
     if answers.sheet.size >= enough_text { return }
 
-    if @pacings[i] is some(pacing) {
-      answers.add_paced(river, @landings[i][0], @landings[i][1], @summaries[i], pacing)
-      report.end_line(edit answers.sheet)
-    } else if @kinds[i] is not :skipped {
-      [start, finish] = @landings[i]
-      report.add_summary(edit answers.sheet, river, start, finish, @summaries[i])
-      plan = @plans[i]
-      if plan.first_chosen < plan.end_chosen {
-        chosen = @chosen[plan.first_chosen..plan.end_chosen]
-        report.add_listed_plan(
-          edit answers.sheet,
-          river,
-          start,
-          finish,
-          chosen,
-          plan.is_possible,
-          @limits[i],
-        )
-        answers.has_too_far |= not plan.is_possible
-      } else if @limits[i] > 0 {
-        proof rivers.search_is_right(river, @searches[i], @positions[i][0], @positions[i][1])
-        limits = Limits<Length> { day: @limits[i], first: @firsts[i] }
-        answers.add_plan(river, start, finish, @searches[i].meeting(), limits)
-      }
-
-      report.end_line(edit answers.sheet)
+    if @kinds[i] is :skipped {
+      answers.add_any_mistake(river, block.bytes[lines[i]..lines[i + 1] - 1], @default_pace)
     } else {
-      line = block.bytes[lines[i]..lines[i + 1] - 1]
-      _ = question.parse(river.names, line, @default_pace) catch e {
-        at = answers.sheet.size
-        answers.bad_lines.push(BadLine { line_index: answers.line_count, at, message: e.message })
-      }
+      [start, finish] = @landings[i]
+      plan = @plans[i]
+      chosen = @chosen[plan.first_chosen..plan.end_chosen]
+      listing = Listing { chosen, is_possible: plan.is_possible }
+      answers.add_trip(river, start, finish, @terms[i], @searches[i], @summaries[i], listing)
+      report.end_line(edit answers.sheet)
     }
 
     answers.line_count += 1
+  }
+}
+
+// Notes what's wrong with a skipped line, unless it's just blank.
+fn Answers.add_any_mistake(edit self, river: River, line: [u8], pace: Pace?) {
+  _ = question.parse(river.names, line, pace) catch e {
+    @bad_lines.push(BadLine { line_index: @line_count, at: @sheet.size, message: e.message })
   }
 }

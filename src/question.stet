@@ -23,6 +23,18 @@ fn length_of(limit: Limit) -> Length {
   meters
 }
 
+// These two build the terms of a line that gives at most a day's length, which can't be wrong.
+pub inline fn Terms.without_limits(pace: Pace?) -> Terms {
+  if pace is some(known) { :paced(Pacing { pace: known, limits: none }) } else { :unpaced(none) }
+}
+
+pub inline fn Terms.limit_to(edit self, day: Length) {
+  match edit self {
+    :unpaced(limits) => limits = Limits { day }
+    :paced(pacing) => pacing.limits = Limits<Limit> { day: :length(day) }
+  }
+}
+
 pub data Question { start: LandingId, finish: LandingId, terms: Terms }
 
 pub fn Question.new(landings: Names, from: Str, to: Str, terms: Terms) -> Question {

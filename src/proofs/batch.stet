@@ -1,25 +1,13 @@
 // What each step of a batch has done, which the next one relies on.
 part of answers
 
-// Once the lines have been read, no step changes their landings, their limits or their paces.
+// Once the lines have been read, no step changes their landings or their terms.
 spec fn Batch.asks_same(self, earlier: Batch) -> Bool {
-  @count == earlier.count
-    and @landings == earlier.landings
-    and @limits == earlier.limits
-    and @firsts == earlier.firsts
-    and @pacings == earlier.pacings
+  @count == earlier.count and @landings == earlier.landings and @terms == earlier.terms
 }
 
-spec fn Batch.asks_for(
-  self,
-  start: LandingId,
-  finish: LandingId,
-  limit: Length,
-  first: Length?,
-) -> Bool {
-  any i in 0..@count {
-    @landings[i] == [start, finish] and @limits[i] == limit and @firsts[i] == first
-  }
+spec fn Batch.asks_for(self, start: LandingId, finish: LandingId, terms: Terms) -> Bool {
+  any i in 0..@count { @landings[i] == [start, finish] and @terms[i] == terms }
 }
 
 spec fn are_located(
@@ -55,7 +43,7 @@ spec fn Batch.is_summarized(self, river: River) -> Bool {
 
 spec fn Batch.is_planned(self, river: River) -> Bool {
   every i in 0..@count {
-    keeps_rules(river, @landings[i], @limits[i], @firsts[i], @plans[i], @chosen)
+    keeps_rules(river, @landings[i], @terms[i], @plans[i], @chosen)
   }
 }
 
@@ -63,22 +51,28 @@ spec fn Batch.is_planned(self, river: River) -> Bool {
 spec fn keeps_rules(
   river: River,
   ends: [LandingId; 2],
-  limit: u32,
-  first_limit: Length?,
+  terms: Terms,
   plan: ListedPlan,
   chosen: [Mark],
 ) -> Bool {
-  (first, end) = (plan.first_chosen, plan.end_chosen)
-  first >= end
+  (from, end) = (plan.first_chosen, plan.end_chosen)
+  from >= end
     or end <= chosen.size
-      and limit > 0
-      and first_limit is none
-      and is_plan(
-        river.chart.stops(ends[0], ends[1]),
-        Limits<Length> { day: limit },
-        plan.is_possible,
-        waypoints_of(chosen[first..end]),
-      )
+      and is_listed_plan(river, ends[0], ends[1], terms, plan.is_possible, chosen[from..end])
+}
+
+// Only a trip with no pace and no first limit is listed.
+spec fn is_listed_plan(
+  river: River,
+  start: LandingId,
+  finish: LandingId,
+  terms: Terms,
+  is_possible: Bool,
+  chosen: [Mark],
+) -> Bool {
+  terms is :unpaced(some(limits))
+    and limits.first is none
+    and is_plan(river.chart.stops(start, finish), limits, is_possible, waypoints_of(chosen))
 }
 
 spec fn has_legs(river: River, ends: [Position; 2], plan: ListedPlan, legs: [Leg]) -> Bool {
