@@ -432,17 +432,9 @@ pub inline fn River.prefetch_summary(self, start: Position, finish: Position, se
   @grades.prefetch(@obstacle_end(search.meeting()))
 }
 
-// Going back the other way swaps upstream and downstream, and changes nothing else.
-pub proof fn reversing_swaps_directions(river: River, a: Position, b: Position) {
-  claim if river.search(a, b) returns out
-      and river.search(b, a) returns home
-      and river.summary(a, b, out) returns there
-      and river.summary(b, a, home) returns back {
-    back == Summary { ..there, downstream: there.upstream, upstream: there.downstream }
-  }
-}
+// The next three are promises about any true summary, which every printed one is proved to be.
 
-// The same goes for any true summaries, however they were worked out.
+// Going back the other way swaps upstream and downstream, and changes nothing else.
 pub proof fn summaries_reverse(
   river: River,
   a: Position,
