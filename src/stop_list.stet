@@ -1,11 +1,11 @@
 // Plans trips whose stops are few enough to list. Listing one takes a fraction of a nanosecond, so
-// for most trips this is far quicker than the search in days.stet. It gives the same plans,
-// but only where every day has the same limit.
+// for most trips this is far quicker than the search in days.stet. It gives the same plans, but
+// only where every day has the same limit. The promises are the claims of `plan` and `add_leg`.
 import masks
 import ./chart { Waypoint, are_in_order }
 import ./distance { Length }
 import ./paces { Limits }
-import ./plans { gap_ends, is_day, is_plan }
+import ./plans { are_days, gap_ends, is_day, is_gap, is_plan, morning }
 import ./stops {
   Campsites, Leg, Mark, landing_of, mark, meters_of, row_size, waypoint_of, waypoints_of,
 }
@@ -130,20 +130,19 @@ pub inline fn add_padding(edit stops: List<Mark>) { stops.extend([u64(0); row_si
 // returns true, or else adds both ends of each stretch that's too long.
 pub inline fn plan(stops: [Mark], last: Int, limit: Length, edit chosen: List<Mark>) -> Bool {
   require 0 < last < stops.size - row_size
-  spec first = (old chosen).size
-  claim chosen.size > first and chosen[..first] == old chosen
-
-  // No day is longer than the limit, each ends at a stop, and the last ends at the finish.
-  claim if result {
-    are_days(stops, last, limit, chosen, first) and chosen[chosen.size - 1] == stops[last]
-  }
-
-  // It's only refused for neighboring stops that are too far apart, and it names all of those.
   spec trip = up_to(stops, last)
+  proved require are_in_order(trip)
+  spec kept = (old chosen).size
+  claim chosen.size > kept and chosen[..kept] == old chosen
   spec limits = Limits { day: limit }
-  claim result == has_no_gap(stops, last, limit)
-  claim result or waypoints_of(chosen[first..]) == gap_ends(trip, limits, last)
-  claim if are_in_order(trip) { is_plan(trip, limits, result, waypoints_of(chosen[first..])) }
+  claim is_plan(trip, limits, result, waypoints_of(chosen[kept..]))
+
+  // Whatever the rules are, no day is longer than the limit.
+  claim if result {
+    every at in kept..chosen.size {
+      meters_of(chosen[at]) - (if at == kept { 0 } else { meters_of(chosen[at - 1]) }) <= limit
+    }
+  }
 
   proof plans.gaps_are_named(trip, limits, last)
 
@@ -159,47 +158,17 @@ spec fn up_to(stops: [Mark], last: Int) -> [Waypoint] {
   waypoints_of(stops.first_items(max(last + 1, 0)))
 }
 
-spec fn is_gap(stops: [Mark], number: Int, limit: Int) -> Bool {
-  0 <= number < stops.size - 1 and meters_of(stops[number + 1]) - meters_of(stops[number]) > limit
-}
-
-spec fn has_no_gap(stops: [Mark], last: Int, limit: Int) -> Bool {
-  every number in 0..last { not is_gap(stops, number, limit) }
-}
-
-// Where the day that ends at `chosen[i]` begins, in meters.
-spec fn morning(stops: [Mark], chosen: [Mark], first: Int, i: Int) -> Int {
-  if 0 <= first < i <= chosen.size {
-    meters_of(chosen[i - 1])
-  } else {
-    meters_of(stops.first() else 0)
-  }
-}
-
-spec fn are_days(stops: [Mark], last: Int, limit: Int, chosen: [Mark], first: Int) -> Bool {
-  0 <= first and last < stops.size and every i in first..chosen.size {
-    meters_of(chosen[i]) - morning(stops, chosen, first, i) <= limit
-      and any number in 1..last + 1 { chosen[i] == stops[number] }
-  }
-}
-
-spec fn go_farthest(stops: [Mark], last: Int, limit: Int, chosen: [Mark], first: Int) -> Bool {
-  0 <= first and every i in first..chosen.size {
-    is_day(up_to(stops, last), limit, morning(stops, chosen, first, i), waypoint_of(chosen[i]))
-  }
-}
-
 inline fn add_gaps(stops: [Mark], last: Int, limit: Length, edit chosen: List<Mark>) {
   proved require 0 < last < stops.size - row_size
-  spec first = (old chosen).size
-  claim chosen.size >= first and chosen[..first] == old chosen
+  spec kept = (old chosen).size
+  claim chosen.size >= kept and chosen[..kept] == old chosen
   spec trip = up_to(stops, last)
   spec limits = Limits { day: limit }
-  claim waypoints_of(chosen[first..]) == gap_ends(trip, limits, last)
+  claim waypoints_of(chosen[kept..]) == gap_ends(trip, limits, last)
 
   var at = 0
   while at < last {
-    invariant waypoints_of(chosen[first..]) == gap_ends(trip, limits, min(at, last))
+    invariant waypoints_of(chosen[kept..]) == gap_ends(trip, limits, min(at, last))
 
     window = stops[at..at + row_size + 1]
     count = min(last - at, row_size)
@@ -207,18 +176,18 @@ inline fn add_gaps(stops: [Mark], last: Int, limit: Length, edit chosen: List<Ma
     spec var done = 0
     while gaps != 0 {
       invariant 0 <= done <= count
-        and waypoints_of(chosen[first..]) == gap_ends(trip, limits, at + done)
+        and waypoints_of(chosen[kept..]) == gap_ends(trip, limits, at + done)
       invariant every k in 0..64 {
-        has_bit(gaps, k) == (done <= k < count and plans.is_gap(trip, limits, at + k))
+        has_bit(gaps, k) == (done <= k < count and is_gap(trip, limits, at + k))
       }
 
       k = masks.first_set_bit(gaps)
 
       proof plans.passes_no_gap(trip, limits, at + done, at + k)
-      spec named = waypoints_of(chosen[first..])
+      spec named = waypoints_of(chosen[kept..])
       chosen.push(window[k])
       chosen.push(window[k + 1])
-      prove waypoints_of(chosen[first..]) == named + [trip[at + k], trip[at + k + 1]]
+      prove waypoints_of(chosen[kept..]) == named + [trip[at + k], trip[at + k + 1]]
       gaps = masks.clear_first_set_bit(gaps)
       spec done = k + 1
     }
@@ -228,16 +197,20 @@ inline fn add_gaps(stops: [Mark], last: Int, limit: Length, edit chosen: List<Ma
   }
 }
 
+spec fn is_too_far(window: [Mark], k: Int, limit: Int) -> Bool {
+  0 <= k < window.size - 1 and meters_of(window[k + 1]) - meters_of(window[k]) > limit
+}
+
 // Returns a bit for each of the first `count` stops that's too far from the next.
 inline fn gaps_in(window: [Mark], count: Int, limit: Length) -> u64 {
   proved require window.size == row_size + 1, 0 <= count <= row_size
   claim every k in 0..64 {
-    has_bit(result, k) == (k < count and is_gap(window, k, limit))
+    has_bit(result, k) == (k < count and is_too_far(window, k, limit))
   }
 
   var gaps: u64 = 0
   for k in 0..row_size {
-    invariant every j in 0..64 { has_bit(gaps, j) == (j < k and is_gap(window, j, limit)) }
+    invariant every j in 0..64 { has_bit(gaps, j) == (j < k and is_too_far(window, j, limit)) }
 
     gaps = with_bit(gaps, k, meters_of(window[k + 1]) - meters_of(window[k]) > limit)
   }
@@ -261,23 +234,26 @@ inline fn low_bits(word: u64, count: Int) -> u64 {
   word & ((u64(1) << count) - 1)
 }
 
+spec fn go_farthest(trip: [Waypoint], limit: Int, ends: [Waypoint]) -> Bool {
+  every day, end in ends { is_day(trip, limit, morning(ends, day), end) }
+}
+
 // Each day goes as far as it can. Every stop is stored, but only kept if the next is too far.
 inline fn add_days(stops: [Mark], last: Int, limit: Length, edit chosen: List<Mark>) {
-  proved require 0 < last < stops.size, has_no_gap(stops, last, limit)
-  spec first = (old chosen).size
-  claim chosen.size > first and chosen[..first] == old chosen
-  claim are_days(stops, last, limit, chosen, first) and chosen[chosen.size - 1] == stops[last]
   spec trip = up_to(stops, last)
   spec limits = Limits { day: limit }
-  claim if are_in_order(trip) { plans.are_days(trip, limits, waypoints_of(chosen[first..])) }
+  proved require 0 < last < stops.size, are_in_order(trip)
+  proved require every number in 0..last { not is_gap(trip, limits, number) }
+  spec kept = (old chosen).size
+  claim chosen.size > kept and chosen[..kept] == old chosen
+  claim are_days(trip, limits, waypoints_of(chosen[kept..]))
 
   var farthest = meters_of(stops[0]) + limit
   for number in 1..last {
-    invariant farthest == morning(stops, chosen, first, chosen.size) + limit
-    invariant meters_of(stops[number]) <= farthest
-    invariant if are_in_order(trip) {
-      farthest - limit < trip[number].meters and go_farthest(stops, last, limit, chosen, first)
-    }
+    invariant chosen.size >= kept and chosen[..kept] == old chosen
+    invariant farthest == morning(waypoints_of(chosen[kept..]), chosen.size - kept) + limit
+    invariant farthest - limit < trip[number].meters <= farthest
+    invariant go_farthest(trip, limit, waypoints_of(chosen[kept..]))
 
     is_end = meters_of(stops[number + 1]) > farthest
     size = chosen.size + Int(is_end)
@@ -288,5 +264,4 @@ inline fn add_days(stops: [Mark], last: Int, limit: Length, edit chosen: List<Ma
   }
 
   chosen.push(stops[last])
-  prove if are_in_order(trip) { go_farthest(stops, last, limit, chosen, first) }
 }
