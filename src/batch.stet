@@ -68,7 +68,10 @@ simd fn Batch.read_lines(edit self, river: River, block: Block, lines: [Int]) {
     commas = bytes_where(window, byte => byte == ',')
     comma = commas.trailing_zeros()
     @kinds[i] = :unusual
-    if not comma < line_size < 100 or comma > names.max_short_size { continue }
+
+    // The line's last byte is read from the window, so the line has to fit in that. Every usual one
+    // does, with room to spare.
+    if not comma < line_size <= blocks.padding or comma > names.max_short_size { continue }
 
     end = line_size - Int(window[line_size - 1] == '\r')
     to_start = comma + 1 + Int(window[comma + 1] == ' ')
@@ -87,6 +90,7 @@ simd fn Batch.read_lines(edit self, river: River, block: Block, lines: [Int]) {
     limit_count += Int(to_end < end)
   }
 
+  // A limit is read from the block and not the window. The padding covers what's read past its end.
   for (i, after_comma, end) in with_limit[..limit_count] {
     start = after_comma + Int(block.bytes[after_comma] == ' ')
     if distance.parse_usual(block.bytes[start..], end - start) is some(limit) {

@@ -2,7 +2,9 @@
 import io
 import masks
 
-// A block can be read this far past its last line, so that lines can be read a vector at a time.
+// A block can be read this far past its last line. So the quick readers can take a window of this
+// size from the start of any line, and read it a vector at a time. They leave a line that's too
+// long for its window to the full readers.
 pub const padding = 128
 
 // Each line ends with a line feed, even the last of the input.

@@ -1,5 +1,6 @@
 // These tests compare all that the program prints with what its plain version does.
 import server/scenarios { CommandResult, run_command }
+import ./blocks
 import ./main { Excerpt, excerpt, heron, refused, with_map }
 import ./map_file { large_map_bytes }
 import ./model { Shape }
@@ -73,6 +74,16 @@ test "a name is short up to 27 bytes, and is found however its line is spaced" w
       too far     1234.567 km from {lower} to {upper}
       """,
   }
+}
+
+test "a line is answered on either side of the most that the quick reader looks at" with scenarios {
+  (upper, lower) = ("a".repeat(27), "b".repeat(27))
+  var trips = ""
+  for extra in 0..blocks.padding {
+    trips.add("{upper}, {lower}, {"0".repeat(extra)}5 km\r\n{upper}, {lower}{" ".repeat(extra)}\n")
+  }
+
+  expect_plain_answers("{upper} > {lower}, 5 km\n", trips)
 }
 
 test "a blank line is counted, and a bad one outweighs a refusal" with scenarios {

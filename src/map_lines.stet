@@ -63,6 +63,15 @@ pub simd fn read(block: Block) -> MapPart {
   part
 }
 
+// A length can begin anywhere in a line, and all that's read for it has to be in the line's window.
+// Every usual line is shorter than this.
+const max_usual_size = blocks.padding - distance.window_size
+
+// These are spaced as they are in a usual line.
+const camp_ending = ", camp"
+const rapid_prefix = ", rapid "
+const portage_prefix = ", portage "
+
 // Adds the line that's the first `line_size` bytes of `window`, if its names are short and ASCII
 // and it's spaced as at the top of this file. Otherwise it changes nothing, and returns false.
 inline fn MapPart.add_usual_line(edit self, window: [u8], line_size: Int) -> Bool {
@@ -73,11 +82,14 @@ inline fn MapPart.add_usual_line(edit self, window: [u8], line_size: Int) -> Boo
     return false
   }
 
-  if line_size > 110 { return false }
+  if line_size > max_usual_size { return false }
   end = line_size - Int(window[line_size - 1] == '\r')
   arrows = bytes_where(window, byte => byte == '>') & ((u64(1) << comma) - 1)
   if arrows == 0 {
-    if end != comma + 6 or not window[comma..].starts_with(", camp") { return false }
+    if end != comma + camp_ending.size or not window[comma..].starts_with(camp_ending) {
+      return false
+    }
+
     name = usual_name(window, comma) else return false
     campsite = @mention_short(name)
     @campsites.push(campsite)
@@ -113,14 +125,17 @@ inline fn usual_details(window: [u8], size: Int) -> (Length, Obstacles)? {
   var obstacles = Obstacles {}
   if at == size { return (length, obstacles) }
 
-  if size - at >= 9 and window[at..].starts_with(", rapid ") {
-    obstacles.rapid = try RapidClass.of(Int(window[at + 8]) - '0')
-    at += 9
+  // A class is one digit.
+  class_at = at + rapid_prefix.size
+  if class_at < size and window[at..].starts_with(rapid_prefix) {
+    obstacles.rapid = try RapidClass.of(Int(window[class_at]) - '0')
+    at = class_at + 1
   }
 
   if at < size {
-    if not window[at..].starts_with(", portage ") { return none }
-    carried = try distance.parse_usual(window[at + 10..], size - at - 10)
+    if not window[at..].starts_with(portage_prefix) { return none }
+    at += portage_prefix.size
+    carried = try distance.parse_usual(window[at..], size - at)
     if carried > length { return none }
     obstacles.portage = carried
   }

@@ -26,6 +26,16 @@ test "a line that's read the quick way says the same as when it's read in full" 
   }
 }
 
+test "the longest usual line is read the quick way, and a longer one is left to the full way" {
+  name = "n".repeat(names.max_short_size)
+  longest = "{name} > {name}, 1234.567 km, rapid 6, portage 1234.567 km"
+  expect is_read_quickly("{longest}\r")
+  for extra in 1..blocks.padding {
+    expect not is_read_quickly("{longest}{" ".repeat(extra)}")
+    expect not is_read_quickly(longest.replace("portage ", "portage {"0".repeat(extra)}"))
+  }
+}
+
 // Checks the quick way against the full one. The next line is there to be read by mistake.
 fn is_read_quickly(line: [u8]) -> Bool {
   block = Block.new(concat([line, "\n1 km, rapid 1, camp"]))
