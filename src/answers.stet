@@ -17,7 +17,7 @@ import ./question { Question, Terms }
 import ./report
 import ./river as rivers { River, Search, Summary }
 import ./stop_list
-import ./stops { Leg, Mark, landing_of, waypoints_of }
+import ./stops { Leg, PackedStop, landing_of, waypoints_of }
 import ./survey { LandingId }
 
 // A line that was refused. `line_index` counts from the first line of its Answers, and `at` is how
@@ -79,7 +79,7 @@ pub fn to_lines(
 }
 
 // What `stop_list.plan` gave for a trip. `chosen` is empty if the trip wasn't listed.
-data Listing { chosen: [Mark] = [], is_possible: Bool = true }
+data Listing { chosen: [PackedStop] = [], is_possible: Bool = true }
 
 // Adds a trip's summary, and the plan that its terms call for. That's made here, unless a batch has
 // already made it from a list of the stops.

@@ -42,8 +42,8 @@ type Batch {
   summaries: [Summary; batch_size] = [Summary {}; batch_size],
   plans: [ListedPlan; batch_size] = [ListedPlan {}; batch_size],
   legs: List<Leg> = [],
-  stops: List<Mark> = [],
-  chosen: List<Mark> = [],
+  stops: List<PackedStop> = [],
+  chosen: List<PackedStop> = [],
 }
 
 // `lines` has where each line begins in the block, and then where the last one ends.
@@ -124,7 +124,7 @@ simd fn Batch.find_landings(edit self, river: River, block: Block, lines: [Int])
 
     for side in 0..2 {
       @positions[i][side] = river.position(@landings[i][side])
-      river.prefetch_marks(@positions[i][side])
+      river.prefetch_bits(@positions[i][side])
     }
   }
 }
@@ -280,7 +280,7 @@ inline fn is_by_length(terms: Terms) -> Bool {
 
 // Replaces `listed` with a trip's stops and their padding, and returns the finish's number.
 inline fn list_stops(
-  edit listed: List<Mark>,
+  edit listed: List<PackedStop>,
   river: River,
   start: LandingId,
   finish: LandingId,
@@ -298,7 +298,7 @@ inline fn list_stops(
   proof unfold river.are_legs(from, to, legs)
   spec campsites = river.campsites
   listed.clear()
-  listed.push(stops.mark(0, start))
+  listed.push(stops.pack(0, start))
   for done, leg in legs {
     invariant waypoints_of(listed)
       == [Waypoint { landing: start, meters: 0 }] + campsites.along(legs[..done])
@@ -308,7 +308,7 @@ inline fn list_stops(
   }
 
   last = listed.size
-  listed.push(stops.mark(u32(meters), finish))
+  listed.push(stops.pack(u32(meters), finish))
   stop_list.add_padding(edit listed)
   last
 }

@@ -50,7 +50,7 @@ pub simd fn Block.line_starts(self) -> List<Int> {
 }
 
 // Some editors begin a file with a byte-order mark. Files get joined, so any line may have one.
-pub fn without_mark(line: [u8]) -> [u8] { line.strip_prefix("\u{feff}") else line }
+pub fn without_byte_order_mark(line: [u8]) -> [u8] { line.strip_prefix("\u{feff}") else line }
 
 // Returns a bit for each of the first 64 bytes, which is set if it passes the test.
 pub inline fn bytes_where(window: [u8], test: fn(u8) -> Bool) -> u64 {

@@ -7,16 +7,18 @@ type SmallLimit = u32 where 1 <= it <= 60
 fn name(river: River, stop: Stop) -> Text { river.names.list.text(stop.landing).utf8_lossy() }
 
 // Tries every way to end the days. Returns none if no way keeps to the limits.
-fn fewest_days(marks: [Int], first: Int, limit: Int) -> Int? {
+fn fewest_days(distances: [Int], first: Int, limit: Int) -> Int? {
   var fewest: List<Int?> = [0]
-  for to in 1..marks.size {
+  for to in 1..distances.size {
     starts = List
       .filled_by(to, from => from)
-      .filter(from => marks[to] - marks[from] <= limit and (from > 0 or marks[to] <= first))
+      .filter(
+        from => distances[to] - distances[from] <= limit and (from > 0 or distances[to] <= first)
+      )
     fewest.push(starts.filter_map(from => fewest[from]).min().map(count => count + 1))
   }
 
-  fewest[marks.size - 1]
+  fewest[distances.size - 1]
 }
 
 test "a plan has the fewest days within the limits, or else names every gap" (
@@ -32,7 +34,7 @@ test "a plan has the fewest days within the limits, or else names every gap" (
   finish = system.reaches.size
   for start in [0, 1, finish / 2, finish - 1, finish] {
     walked = system.stops(start, finish)
-    marks = walked.map(((_, meters)) => meters)
+    distances = walked.map(((_, meters)) => meters)
     (from, to) = (try river.names.find("L{start}"), try river.names.find("L{finish}"))
     stops = river.stops(from, to, river.search(river.position(from), river.position(to)).meeting())
     match plan(stops, Limits<Length> {
@@ -40,25 +42,25 @@ test "a plan has the fewest days within the limits, or else names every gap" (
       first: own_first.map(meters => Length(meters)),
     }) {
       :days(days) => {
-        expect days.size == fewest_days(marks, first, limit)
+        expect days.size == fewest_days(distances, first, limit)
 
         var here = 0
         for day in days {
           end = try walked.find_where(((landing, _)) => "L{landing}" == name(river, day.to))
           expect name(river, day.from) == "L{walked[here].0}"
           expect 0 < day.meters() <= limit and (here > 0 or day.meters() <= first)
-          expect day.meters() == marks[end] - marks[here]
+          expect day.meters() == distances[end] - distances[here]
           here = end
         }
 
         expect walked[here].0 == finish
       }
       :too_far(gaps) => {
-        expect fewest_days(marks, first, limit) is none
+        expect fewest_days(distances, first, limit) is none
 
         var expected = List<(Text, Text, Int)>()
         for i in 1..walked.size {
-          meters = marks[i] - marks[i - 1]
+          meters = distances[i] - distances[i - 1]
           if meters > limit or (i == 1 and meters > first) {
             expected.push(("L{walked[i - 1].0}", "L{walked[i].0}", meters))
           }

@@ -118,11 +118,11 @@ inline fn usual_name(window: [u8], size: Int) -> Name? {
 }
 
 // Reads the `size` bytes that follow a reach's names, as in ", 6.5 km, rapid 2".
-inline fn usual_details(window: [u8], size: Int) -> (Length, Obstacles)? {
+inline fn usual_details(window: [u8], size: Int) -> (Length, ReachObstacles)? {
   if window[1] != ' ' { return none }
   var at = min(2 + masks.bitmask_x16(k => window[2 + k] == ',').trailing_zeros(), size)
   length = try distance.parse_usual(window[2..], at - 2)
-  var obstacles = Obstacles {}
+  var obstacles = ReachObstacles {}
   if at == size { return (length, obstacles) }
 
   // A class is one digit.
@@ -150,7 +150,7 @@ inline fn MapPart.mention_short(edit self, name: Name) -> Mention {
 }
 
 fn MapPart.add_line(edit self, bytes: [u8]) {
-  line = (blocks.without_mark(bytes).utf8() else fail Mistake.not_utf8).trim()
+  line = (blocks.without_byte_order_mark(bytes).utf8() else fail Mistake.not_utf8).trim()
   if line.is_empty() or line.starts_with("#") { return }
 
   (subject, some(details)) = line.cut(',') else fail Mistake.unknown_line
@@ -160,7 +160,7 @@ fn MapPart.add_line(edit self, bytes: [u8]) {
     lower = @mention(lower_name.trim())
     (length_text, obstacles_text) = details.cut(',')
     length = distance.parse(length_text.trim()) else fail Mistake.bad_length
-    var obstacles = Obstacles {}
+    var obstacles = ReachObstacles {}
     if obstacles_text is some(text) {
       for obstacle in text.split(',') { obstacles.add(obstacle.trim(), length) }
     }
@@ -194,16 +194,16 @@ fn is_invisible(char: Char) -> Bool {
     or char is '\u{ad}' | '\u{200b}' | '\u{200e}' | '\u{200f}' | '\u{2060}' | '\u{feff}'
 }
 
-inline fn MapPart.add_reach(edit self, reach: Reach, obstacles: Obstacles) {
+inline fn MapPart.add_reach(edit self, reach: Reach, obstacles: ReachObstacles) {
   if obstacles.rapid is some(class) { @obstacles.push((u32(@reaches.size), :rapid(class))) }
   if obstacles.portage is some(length) { @obstacles.push((u32(@reaches.size), :portage(length))) }
   @reaches.push(reach)
 }
 
-// A portage is a part of its reach's length.
-data Obstacles { rapid: RapidClass? = none, portage: Length? = none }
+// The obstacles on one reach. A portage is a part of its reach's length.
+data ReachObstacles { rapid: RapidClass? = none, portage: Length? = none }
 
-fn Obstacles.add(edit self, text: Str, reach_length: Length) {
+fn ReachObstacles.add(edit self, text: Str, reach_length: Length) {
   if text.strip_prefix("rapid") is some(class_text) {
     if @rapid is not none { fail Mistake.repeated_obstacle }
     class = class_text.trim().parse_digits(10) else fail Mistake.bad_class

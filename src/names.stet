@@ -8,13 +8,13 @@ pub const max_short_size = 27
 pub type ShortSize = Int where 0 <= it <= max_short_size
 
 // A short name is its bytes and then zeros. A long one is where it starts and ends in its list's
-// `long_text`, and its hash. After either come its size, or `long_mark`, and a value for its owner.
+// `long_text`, and its hash. After either come its size, or `long_flag`, and a value for its owner.
 pub type Name { pub readonly bytes: [u8; 32] }
 
 const long_hash_at = 16
 const size_at = 27
 const value_at = 28
-const long_mark = 255
+const long_flag = 255
 
 pub fn Name.empty() -> Name { Name { bytes: [0; 32] } }
 
@@ -41,7 +41,7 @@ fn lane_row(lane: fn(Int) -> u8) -> [u8; 32] {
 }
 
 pub inline fn Name.hash(self) -> u32 {
-  if @bytes[size_at] == long_mark { return @bytes.load_le32(long_hash_at) }
+  if @bytes[size_at] == long_flag { return @bytes.load_le32(long_hash_at) }
 
   state = mix(@bytes.load_le64(0) ^ salts[0], @bytes.load_le64(8) ^ salts[1])
   finish_hash(state, @bytes.load_le64(16), @bytes.load_le32(24))
@@ -92,7 +92,7 @@ pub spec fn NameList.spelling(self, index: Int) -> [u8]? {
   bytes = (try @items.get(index)).bytes[..]
   if bytes[size_at] <= max_short_size { return bytes[..bytes[size_at]] }
   (start, end) = (bytes.load_le64(0), bytes.load_le64(8))
-  if bytes[size_at] == long_mark and start <= end <= @long_text.size {
+  if bytes[size_at] == long_flag and start <= end <= @long_text.size {
     @long_text[start..end]
   } else {
     none
@@ -103,7 +103,7 @@ pub fn NameList.text(self, index: Int) -> [u8] {
   claim if @spelling(index) is some(text) { result == text }
 
   bytes = @items[index].bytes[..]
-  if bytes[size_at] != long_mark { return bytes[..bytes[size_at]] }
+  if bytes[size_at] != long_flag { return bytes[..bytes[size_at]] }
   @long_text[Int(bytes.load_le64(0))..Int(bytes.load_le64(8))]
 }
 
@@ -130,7 +130,7 @@ fn name_of(text: [u8], start: Size) -> Name {
   claim if text.size <= max_short_size {
     result.bytes[size_at] == text.size and result.bytes[..text.size] == text
   } else {
-    result.bytes[size_at] == long_mark
+    result.bytes[size_at] == long_flag
       and result.bytes.load_le64(0) == start
       and result.bytes.load_le64(8) == start + text.size
   }
@@ -143,7 +143,7 @@ fn name_of(text: [u8], start: Size) -> Name {
 
   bytes.store_le64(0, u64(start))
   bytes.store_le64(8, u64(start + text.size))
-  bytes[size_at] = long_mark
+  bytes[size_at] = long_flag
   bytes.store_le32(long_hash_at, long_hash(text))
   Name { bytes }
 }
@@ -189,7 +189,7 @@ pub simd fn Names.add_all(edit self, more: NameList, hashes: [u32], most: Size) 
       if @guess(later) is some(id) { @prefetch(id) }
     }
 
-    is_short = name.short_size() != long_mark
+    is_short = name.short_size() != long_flag
     known = @search(hashes[index], id => {
       if is_short { @list.items[id].matches(name) } else { @list.text(id) == more.text(index) }
     })

@@ -5,11 +5,11 @@ pub fn River.new(take map: Survey) -> River {
   claim identical(result.chart, (old map).chart())
 
   chart: ProofOnly<Chart> = proof_only(map.chart())
-  ((depths, backward), (is_sound, (obstacle_positions, marked))) = parallel.both_complete(
+  ((depths, backward), (is_sound, (obstacle_positions, bits))) = parallel.both_complete(
     () => measure_reaches(chart, map.layout.nodes, map.layout.positions, map.layout.paths),
     () => (
       soundness.is_sound(map),
-      mark_positions(chart, map.layout.paths, map.obstacles, map.campsites, map.layout.positions),
+      set_bits(chart, map.layout.paths, map.obstacles, map.campsites, map.layout.positions),
     ),
   )
 
@@ -19,28 +19,28 @@ pub fn River.new(take map: Survey) -> River {
   trim_size = 40 * nodes.size  // This is more than any list has taken.
   _ = take nodes
   memory.trim(trim_size)
-  marks = pack_marks(chart, marked, backward)
+  bit_vectors = pack_bit_vectors(chart, bits, backward)
   var placed_names = names
   placed_names.set_values(positions)
   ((graded, grades, listed_grades), (packed_campsites, (carries, backward_carried))) =
     parallel.both_complete(
-      () => pack_grades(chart, obstacles, obstacle_positions, marks),
+      () => pack_grades(chart, obstacles, obstacle_positions, bit_vectors),
       () => (
-        pack_campsites(chart, campsites, positions, marks, depths),
-        pack_portages(chart, obstacles, obstacle_positions, marks),
+        pack_campsites(chart, campsites, positions, bit_vectors, depths),
+        pack_portages(chart, obstacles, obstacle_positions, bit_vectors),
       ),
     )
 
   _ = take positions
-  backward_meters = pack_backward(chart, backward, marks)
+  backward_meters = pack_backward(chart, backward, bit_vectors)
   var river = River {
     chart,
     names: placed_names,
     obstacles: graded,
     listed_grades,
     campsites: packed_campsites,
-    hardest_so_far: running_maximums(chart, listed_grades, grades, paths, marks),
-    marks,
+    hardest_so_far: running_maximums(chart, listed_grades, grades, paths, bit_vectors),
+    bit_vectors,
     depths,
     paths: [],
     carried_meters: carries,
@@ -55,7 +55,7 @@ pub fn River.new(take map: Survey) -> River {
 }
 
 // Returns each obstacle's position, and all the bits but those of backward reaches.
-simd fn mark_positions(
+simd fn set_bits(
   chart: ProofOnly<Chart>,
   paths: [HeavyPath],
   obstacles: Obstacles,
@@ -114,7 +114,7 @@ simd fn mark_positions(
   (found, bits)
 }
 
-fn pack_marks(
+fn pack_bit_vectors(
   chart: ProofOnly<Chart>,
   take bits: [Bits; bit_vector.vector_count],
   backward: [(Position, u32)],
@@ -122,7 +122,7 @@ fn pack_marks(
   proved require are_backward(chart, backward)
   proved require every vector in 0..backward_bits { are_bits(chart, vector, bits[vector]) }
   proved require every position in 0..chart.size() { not bits[backward_bits].has(position) }
-  claim are_marks(chart, result)
+  claim are_bit_vectors(chart, result)
 
   for done, (position, _) in backward {
     // The vectors that are already packed stay as they are.
@@ -142,10 +142,10 @@ simd fn pack_grades(
   chart: ProofOnly<Chart>,
   obstacles: Obstacles,
   found: [Position],
-  marks: BitVectors,
+  bit_vectors: BitVectors,
 ) -> (Graded, List<Grade>, ProofOnly<List<Grade>>) {
   proved require chart.is_sound(), identical(obstacles, chart.obstacles)
-  proved require are_found(chart, found), are_marks(chart, marks)
+  proved require are_found(chart, found), are_bit_vectors(chart, bit_vectors)
   claim result.0.is_for(obstacles, result.2) and are_grades(chart, result.2, result.1)
   claim result.0.has_labels(obstacles)
 
@@ -163,8 +163,8 @@ simd fn pack_grades(
       chart.obstacle_slots_differ(k, index)
     }
 
-    portages = rank(chart, marks, portage_bits, found[index] - u32(item.is_rapid()))
-    grades[rank(chart, marks, rapid_bits, found[index]) + portages - 1] = listed[index]
+    portages = rank(chart, bit_vectors, portage_bits, found[index] - u32(item.is_rapid()))
+    grades[rank(chart, bit_vectors, rapid_bits, found[index]) + portages - 1] = listed[index]
   }
 
   (graded, grades, proof_only(listed))
@@ -175,10 +175,10 @@ simd fn pack_portages(
   chart: ProofOnly<Chart>,
   obstacles: Obstacles,
   found: [Position],
-  marks: BitVectors,
+  bit_vectors: BitVectors,
 ) -> (RunningSum, RunningSum) {
   proved require chart.is_sound(), identical(obstacles, chart.obstacles)
-  proved require are_found(chart, found), are_marks(chart, marks)
+  proved require are_found(chart, found), are_bit_vectors(chart, bit_vectors)
   claim are_sums(chart, :portages, :carried, result.0)
   claim are_sums(chart, :portages, :backward_carried, result.1)
 
@@ -202,9 +202,9 @@ simd fn pack_portages(
     proof chart.obstacle_is_found(index)
     if obstacles.of_kind(item.kind) is :portage(length) {
       proof chart.slot_is_own(:portages, found[index])
-      slot = rank(chart, marks, portage_bits, found[index]) - 1
+      slot = rank(chart, bit_vectors, portage_bits, found[index]) - 1
       lengths[slot] = length
-      backward[slot] = if marks.get(backward_bits, found[index]) { length } else { 0 }
+      backward[slot] = if bit_vectors.get(backward_bits, found[index]) { length } else { 0 }
     }
   }
 
@@ -214,9 +214,9 @@ simd fn pack_portages(
 fn pack_backward(
   chart: ProofOnly<Chart>,
   backward: [(Position, u32)],
-  marks: BitVectors,
+  bit_vectors: BitVectors,
 ) -> RunningSum {
-  proved require are_backward(chart, backward), are_marks(chart, marks)
+  proved require are_backward(chart, backward), are_bit_vectors(chart, bit_vectors)
   claim are_sums(chart, :backward_reaches, :backward_meters, result)
 
   var lengths = List.filled(backward.size, u32(0))
@@ -226,7 +226,7 @@ fn pack_backward(
     }
 
     proof chart.slot_is_own(:backward_reaches, position)
-    lengths[rank(chart, marks, backward_bits, position) - 1] = length
+    lengths[rank(chart, bit_vectors, backward_bits, position) - 1] = length
   }
 
   RunningSum.of(lengths)
@@ -290,38 +290,38 @@ fn add_up_depths(chart: ProofOnly<Chart>, take lengths: List<u32>, paths: [Heavy
   depths
 }
 
-// Counts what a bit vector marks, up to and including a position.
+// Counts a bit vector's set bits, up to and including a position.
 inline fn rank(
   chart: ProofOnly<Chart>,
-  marks: BitVectors,
+  bit_vectors: BitVectors,
   vector: Vector,
   position: Position,
 ) -> Size {
-  proved require are_marks(chart, marks)
-  claim if position < chart.size() { result == chart.through(marked_by(vector), position) }
+  proved require are_bit_vectors(chart, bit_vectors)
+  claim if position < chart.size() { result == chart.through(measure_of(vector), position) }
 
-  proof if position < min(chart.size(), marks.size()) {
-    marks_count(chart, marks, vector, position)
+  proof if position < min(chart.size(), bit_vectors.size()) {
+    bits_add_up(chart, bit_vectors, vector, position)
   }
 
-  marks.rank(vector, position)
+  bit_vectors.rank(vector, position)
 }
 
 simd fn pack_campsites(
   chart: ProofOnly<Chart>,
   listed: [LandingId],
   positions: [Position],
-  marks: BitVectors,
+  bit_vectors: BitVectors,
   depths: Depths,
 ) -> Campsites {
   proved require chart.is_sound(), listed == chart.campsites, positions == chart.positions
-  proved require are_marks(chart, marks), are_depths(chart, depths)
+  proved require are_bit_vectors(chart, bit_vectors), are_depths(chart, depths)
   claim are_campsites(chart, result)
 
   proof chart.landings_are_placed()
-  count = marks.rank(campsite_bits, positions.size - 1)
+  count = bit_vectors.rank(campsite_bits, positions.size - 1)
   var packed = Campsites {
-    marks: List.filled(count, u64(0)),
+    packed: List.filled(count, u64(0)),
     highs: List.filled(if depths.is_narrow() { 0 } else { count }, u32(0)),
   }
 
@@ -331,8 +331,8 @@ simd fn pack_campsites(
     position = positions[landing]
     prove every k in 0..done + 1 { chart.is_campsite(chart.position(listed[k])) }
     proof chart.slot_is_own(:campsites, position)
-    index = rank(chart, marks, campsite_bits, position) - 1
-    packed.marks[index] = stops.mark(depths.lows[position], landing)
+    index = rank(chart, bit_vectors, campsite_bits, position) - 1
+    packed.packed[index] = stops.pack(depths.lows[position], landing)
     if not depths.is_narrow() { packed.highs[index] = u32(depths.get(position) / (1 << 32)) }
   }
 
@@ -344,10 +344,10 @@ simd fn running_maximums(
   listed: ProofOnly<List<Grade>>,
   grades: [Grade],
   paths: [HeavyPath],
-  marks: BitVectors,
+  bit_vectors: BitVectors,
 ) -> List<Grade> {
   proved require chart.is_sound(), paths == chart.paths
-  proved require are_marks(chart, marks), are_grades(chart, listed, grades)
+  proved require are_bit_vectors(chart, bit_vectors), are_grades(chart, listed, grades)
   claim are_maximums(chart, listed, result)
 
   var maximums = List<Grade>(), first = 0
@@ -358,8 +358,8 @@ simd fn running_maximums(
     invariant are_maximums_before(chart, listed, maximums, chart.head(number))
 
     proof chart.path_is_in_order(number)
-    end = rank(chart, marks, rapid_bits, path.end - 1)
-      + rank(chart, marks, portage_bits, path.end - 1)
+    end = rank(chart, bit_vectors, rapid_bits, path.end - 1)
+      + rank(chart, bit_vectors, portage_bits, path.end - 1)
     spec earlier = maximums
     var hardest: Grade = 0
     maximums.push(hardest)

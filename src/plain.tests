@@ -282,8 +282,8 @@ fn Chart.add_plan(
 
   var gaps = "", days = "", day = 0, here = 0
   for i in 1..stops.size {
-    (name, mark) = stops[i]
-    gap = mark - stops[i - 1].1
+    (name, along) = stops[i]
+    gap = along - stops[i - 1].1
     if gap > limit or (i == 1 and gap > first) {
       gaps.add("  too far     {km(gap)} from {stops[i - 1].0} to {name}\n")
     }
@@ -293,8 +293,8 @@ fn Chart.add_plan(
         or (day == 0 and stops[i + 1].1 > first) {
       day += 1
       label = "day {day}".pad_end(11)
-      days.add("  {label} {km(mark - here)} to {name}\n")
-      here = mark
+      days.add("  {label} {km(along - here)} to {name}\n")
+      here = along
     }
   }
 

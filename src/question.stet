@@ -43,7 +43,7 @@ pub fn Question.new(landings: Names, from: Str, to: Str, terms: Terms) -> Questi
 
 // Returns none for a blank line. `pace` is for a line that has none of its own.
 pub fn parse(landings: Names, bytes: [u8], pace: Pace?) -> Question? {
-  line = blocks.without_mark(bytes)
+  line = blocks.without_byte_order_mark(bytes)
   if line.trim().is_empty() { return none }
 
   text = line.utf8() else fail BadInput { message: "the line isn't UTF-8" }

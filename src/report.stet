@@ -10,7 +10,7 @@ import ./plans { is_plan }
 import ./printing { Sheet, name_room, number_room }
 import ./printing { put, put_distance, put_minutes, put_name, put_number, put_padded_number }
 import ./river { River, Summary }
-import ./stops { Mark, TimedStop, landing_of, meters_of, waypoints_of }
+import ./stops { PackedStop, TimedStop, landing_of, meters_of, waypoints_of }
 import ./survey { LandingId }
 
 // No line but a refusal has more than this many bytes besides its names and numbers.
@@ -132,7 +132,7 @@ pub inline fn add_listed_plan(
   river: River,
   start: LandingId,
   finish: LandingId,
-  chosen: [Mark],
+  chosen: [PackedStop],
   is_possible: Bool,
   limit: Length,
 ) {

@@ -18,7 +18,7 @@ import ./soundness
 import ./stops { Campsites, Leg, Stops, TimedStop }
 import ./survey { LandingId, Survey }
 
-// What each of a river's bit vectors marks. A backward reach flows away from the root.
+// What each of a river's bit vectors stands for. A backward reach flows away from the root.
 const head_bits = 0
 const rapid_bits = 1
 const portage_bits = 2
@@ -32,7 +32,7 @@ pub type River {
   pub readonly listed_grades: ProofOnly<List<Grade>>,  // These are in the map's order.
 
   // These have an item for each position.
-  marks: BitVectors,
+  bit_vectors: BitVectors,
   depths: Depths,
 
   // These have an item for each thing of their kind, which the bit vectors' ranks find.
@@ -49,7 +49,7 @@ pub type River {
   // The arrays hold just what the map says. proofs/packing.stet spells that out.
   claim @chart.is_sound()
   claim are_positions(@chart, @names)
-  claim are_marks(@chart, @marks)
+  claim are_bit_vectors(@chart, @bit_vectors)
   claim are_depths(@chart, @depths)
   claim are_sums(@chart, :portages, :carried, @carried_meters)
   claim are_sums(@chart, :portages, :backward_carried, @backward_carried)
@@ -122,15 +122,15 @@ pub inline fn River.position(self, landing: LandingId) -> Position {
 }
 
 inline fn River.rank(self, vector: Vector, position: Position) -> Size {
-  claim if position < @chart.size() { result == @chart.through(marked_by(vector), position) }
+  claim if position < @chart.size() { result == @chart.through(measure_of(vector), position) }
 
-  rank(@chart, @marks, vector, position)
+  rank(@chart, @bit_vectors, vector, position)
 }
 
 inline fn River.is_campsite(self, position: Position) -> Bool {
   claim if position < @chart.size() { result == @chart.is_campsite(position) }
 
-  @marks.get(campsite_bits, position)
+  @bit_vectors.get(campsite_bits, position)
 }
 
 inline fn River.depth(self, position: Position) -> Int {
@@ -263,7 +263,7 @@ pub inline fn River.advance(self, edit search: Search) {
   search.hardest = max(search.hardest, search.ends[later].hardest)
   search.ends[later] = @paths[search.ends[later].path].junction
   @paths.prefetch(search.ends[later].path)
-  @marks.prefetch(search.ends[later].position)
+  @bit_vectors.prefetch(search.ends[later].position)
 }
 
 pub fn River.search(self, a: Position, b: Position) -> Search {
@@ -412,7 +412,7 @@ pub fn River.time(self, start: Position, finish: Position, pace: Pace) -> Ticks 
 
 // These send for memory that a search or a summary will read. Each reads what the one before it
 // sent for.
-pub inline fn River.prefetch_marks(self, position: Position) { @marks.prefetch(position) }
+pub inline fn River.prefetch_bits(self, position: Position) { @bit_vectors.prefetch(position) }
 
 pub inline fn River.prefetch_place(self, position: Position) {
   path = @path_at(position)
@@ -422,7 +422,7 @@ pub inline fn River.prefetch_place(self, position: Position) {
 
 pub inline fn River.prefetch_totals(self, position: Position) {
   @depths.lows.prefetch(position)
-  @carried_meters.prefetch(@marks.rank(portage_bits, position))
+  @carried_meters.prefetch(@bit_vectors.rank(portage_bits, position))
 }
 
 pub inline fn River.prefetch_summary(self, start: Position, finish: Position, search: Search) {

@@ -7,7 +7,7 @@ import ./distance { Length }
 import ./paces { Limits }
 import ./plans { are_days, gap_ends, is_day, is_gap, is_plan, morning }
 import ./stops {
-  Campsites, Leg, Mark, landing_of, mark, meters_of, row_size, waypoint_of, waypoints_of,
+  Campsites, Leg, PackedStop, landing_of, pack, meters_of, row_size, waypoint_of, waypoints_of,
 }
 
 const max_campsites = 1000
@@ -19,29 +19,29 @@ pub inline fn can_list(meters: Int, campsite_count: Int) -> Bool {
 // Adds a leg's campsites, each with its distance from the trip's start. Those fit in 32 bits, so
 // arithmetic on the low halves of the depths gives them exactly. Whole rows are copied, and what's
 // past the leg is cut off afterward.
-pub inline fn add_leg(edit stops: List<Mark>, campsites: Campsites, leg: Leg) {
+pub inline fn add_leg(edit stops: List<PackedStop>, campsites: Campsites, leg: Leg) {
   spec passed = campsites.passed(leg)
   claim if leg.first <= leg.end and every stop in passed { 0 <= stop.meters <= u32.max_value() } {
     waypoints_of(stops) == waypoints_of(old stops) + passed
   }
 
-  spec first = stops.size
-  copy_leg(edit stops, campsites.marks, leg)
+  spec before = stops.size
+  copy_leg(edit stops, campsites.packed, leg)
   prove every k, stop in passed {
-    if 0 <= stop.meters <= u32.max_value() { waypoint_of(stops[first + k]) == stop }
+    if 0 <= stop.meters <= u32.max_value() { waypoint_of(stops[before + k]) == stop }
   } by {
     wraps_exactly(campsites, leg, k)
   }
 }
 
-inline fn copy_leg(edit stops: List<Mark>, campsites: [Mark], leg: Leg) {
+inline fn copy_leg(edit stops: List<PackedStop>, campsites: [PackedStop], leg: Leg) {
   spec before = (old stops).size
   claim if leg.first <= leg.end {
     stops.size == before + leg.end - leg.first and has_copied(old stops, stops, campsites, leg)
   }
 
   size = stops.size + leg.end - leg.first
-  base = mark(u32.wrap(leg.base), 0)
+  base = pack(u32.wrap(leg.base), 0)
   var row = [u64(0); row_size]
   if leg.first < row_size or leg.end > campsites.size - row_size {
     for passed in 0..leg.end - leg.first {
@@ -84,13 +84,13 @@ inline fn copy_leg(edit stops: List<Mark>, campsites: [Mark], leg: Leg) {
   stops.truncate(size)
 }
 
-inline fn rootward_from(base: Mark, campsite: Mark) -> Mark {
+inline fn rootward_from(base: PackedStop, campsite: PackedStop) -> PackedStop {
   (base -% (campsite & 0xffff_ffff_0000_0000)) | (campsite & 0xffff_ffff)
 }
 
 // What's listed for a leg's campsite, once that many have been passed.
-spec fn copied(campsites: [Mark], leg: Leg, passed: Int) -> Mark {
-  base = mark(u32.wrap(leg.base), 0)
+spec fn copied(campsites: [PackedStop], leg: Leg, passed: Int) -> PackedStop {
+  base = pack(u32.wrap(leg.base), 0)
   if leg.is_rootward {
     rootward_from(base, campsites.get(leg.end - 1 - passed) else 0)
   } else {
@@ -98,14 +98,19 @@ spec fn copied(campsites: [Mark], leg: Leg, passed: Int) -> Mark {
   }
 }
 
-spec fn has_copied(before: [Mark], after: [Mark], campsites: [Mark], leg: Leg) -> Bool {
+spec fn has_copied(
+  before: [PackedStop],
+  after: [PackedStop],
+  campsites: [PackedStop],
+  leg: Leg,
+) -> Bool {
   after.starts_with(before) and every at in before.size..after.size {
     after[at] == copied(campsites, leg, at - before.size)
   }
 }
 
-proof fn halves_wrap(base: u32, campsite: Mark) {
-  spec (up, down) = (rootward_from(mark(base, 0), campsite), mark(base, 0) +% campsite)
+proof fn halves_wrap(base: u32, campsite: PackedStop) {
+  spec (up, down) = (rootward_from(pack(base, 0), campsite), pack(base, 0) +% campsite)
   claim landing_of(up) == landing_of(campsite) and landing_of(down) == landing_of(campsite) by bits
   claim meters_of(up) == base -% u32(meters_of(campsite)) by bits
   claim meters_of(down) == base +% u32(meters_of(campsite)) by bits
@@ -116,19 +121,24 @@ proof fn wraps_exactly(campsites: Campsites, leg: Leg, passed: Int) {
 
   spec stop = campsites.passed(leg)[passed]
   claim if 0 <= stop.meters <= u32.max_value() {
-    waypoint_of(copied(campsites.marks, leg, passed)) == stop
+    waypoint_of(copied(campsites.packed, leg, passed)) == stop
   }
 
   spec index = if leg.is_rootward { leg.end - 1 - passed } else { leg.first + passed }
-  halves_wrap(u32.wrap(leg.base), campsites.marks.get(index) else 0)
+  halves_wrap(u32.wrap(leg.base), campsites.packed.get(index) else 0)
 }
 
 // This has to come after the last stop, so that a whole row can be read from any of them.
-pub inline fn add_padding(edit stops: List<Mark>) { stops.extend([u64(0); row_size]) }
+pub inline fn add_padding(edit stops: List<PackedStop>) { stops.extend([u64(0); row_size]) }
 
 // Plans the trip from the first stop to stop `last`. It adds the stop where each day ends, and
 // returns true, or else adds both ends of each stretch that's too long.
-pub inline fn plan(stops: [Mark], last: Int, limit: Length, edit chosen: List<Mark>) -> Bool {
+pub inline fn plan(
+  stops: [PackedStop],
+  last: Int,
+  limit: Length,
+  edit chosen: List<PackedStop>,
+) -> Bool {
   require 0 < last < stops.size - row_size
   spec trip = up_to(stops, last)
   proved require are_in_order(trip)
@@ -154,11 +164,11 @@ pub inline fn plan(stops: [Mark], last: Int, limit: Length, edit chosen: List<Ma
   true
 }
 
-spec fn up_to(stops: [Mark], last: Int) -> [Waypoint] {
+spec fn up_to(stops: [PackedStop], last: Int) -> [Waypoint] {
   waypoints_of(stops.first_items(max(last + 1, 0)))
 }
 
-inline fn add_gaps(stops: [Mark], last: Int, limit: Length, edit chosen: List<Mark>) {
+inline fn add_gaps(stops: [PackedStop], last: Int, limit: Length, edit chosen: List<PackedStop>) {
   proved require 0 < last < stops.size - row_size
   spec kept = (old chosen).size
   claim chosen.size >= kept and chosen[..kept] == old chosen
@@ -197,12 +207,12 @@ inline fn add_gaps(stops: [Mark], last: Int, limit: Length, edit chosen: List<Ma
   }
 }
 
-spec fn is_too_far(window: [Mark], k: Int, limit: Int) -> Bool {
+spec fn is_too_far(window: [PackedStop], k: Int, limit: Int) -> Bool {
   0 <= k < window.size - 1 and meters_of(window[k + 1]) - meters_of(window[k]) > limit
 }
 
 // Returns a bit for each of the first `count` stops that's too far from the next.
-inline fn gaps_in(window: [Mark], count: Int, limit: Length) -> u64 {
+inline fn gaps_in(window: [PackedStop], count: Int, limit: Length) -> u64 {
   proved require window.size == row_size + 1, 0 <= count <= row_size
   claim every k in 0..64 {
     has_bit(result, k) == (k < count and is_too_far(window, k, limit))
@@ -239,7 +249,7 @@ spec fn go_farthest(trip: [Waypoint], limit: Int, ends: [Waypoint]) -> Bool {
 }
 
 // Each day goes as far as it can. Every stop is stored, but only kept if the next is too far.
-inline fn add_days(stops: [Mark], last: Int, limit: Length, edit chosen: List<Mark>) {
+inline fn add_days(stops: [PackedStop], last: Int, limit: Length, edit chosen: List<PackedStop>) {
   spec trip = up_to(stops, last)
   spec limits = Limits { day: limit }
   proved require 0 < last < stops.size, are_in_order(trip)

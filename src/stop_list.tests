@@ -5,7 +5,7 @@ import ./survey
 
 type SmallLimit = u32 where 1 <= it <= 200
 
-fn marked(stop: stops.Stop) -> Mark { mark(u32(stop.meters), stop.landing) }
+fn packed(stop: stops.Stop) -> PackedStop { pack(u32(stop.meters), stop.landing) }
 
 test "a listed trip has the stops and the plan that searching gives" (
   shape: Shape,
@@ -22,20 +22,20 @@ test "a listed trip has the stops and the plan that searching gives" (
     meeting = river.search(from, to).meeting()
     trip = river.stops(start, finish, meeting)
 
-    var list: List<Mark> = [mark(0, start)], legs = List<Leg>()
+    var list: List<PackedStop> = [pack(0, start)], legs = List<Leg>()
     river.add_legs(edit legs, from, to, meeting)
     for leg in legs { add_leg(edit list, river.campsites, leg) }
-    list.push(mark(u32(trip.get(trip.last()).meters), finish))
-    expect list == List.filled_by(trip.last() + 1, number => marked(trip.get(number)))
+    list.push(pack(u32(trip.get(trip.last()).meters), finish))
+    expect list == List.filled_by(trip.last() + 1, number => packed(trip.get(number)))
 
     // An earlier trip's stop comes first.
-    var chosen: List<Mark> = [99]
+    var chosen: List<PackedStop> = [99]
     add_padding(edit list)
     is_possible = plan(list, trip.last(), limit, edit chosen)
     expect (is_possible, chosen[1..].list())
       == match days.plan(trip, Limits<Length> { day: limit }) {
-        :days(planned) => (true, planned.map(day => marked(day.to)))
-        :too_far(gaps) => (false, gaps.flat_map(gap => [marked(gap.from), marked(gap.to)]))
+        :days(planned) => (true, planned.map(day => packed(day.to)))
+        :too_far(gaps) => (false, gaps.flat_map(gap => [packed(gap.from), packed(gap.to)]))
       }
   }
 }

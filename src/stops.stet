@@ -7,33 +7,33 @@ import ./survey { LandingId }
 
 // A landing in the low half, and a distance in meters in the high half. It's a plain number so that
 // vectors can hold it.
-pub type Mark = u64
+pub type PackedStop = u64
 
-pub inline fn mark(meters: u32, landing: LandingId) -> Mark {
+pub inline fn pack(meters: u32, landing: LandingId) -> PackedStop {
   claim meters_of(result) == meters and landing_of(result) == landing
 
   (u64(meters) << 32) | landing
 }
 
-pub inline fn meters_of(marked: Mark) -> Int { Int(marked >> 32) }
+pub inline fn meters_of(stop: PackedStop) -> Int { Int(stop >> 32) }
 
-pub inline fn landing_of(marked: Mark) -> LandingId { u32(marked & 0xffff_ffff) }
+pub inline fn landing_of(stop: PackedStop) -> LandingId { u32(stop & 0xffff_ffff) }
 
-pub spec fn waypoint_of(marked: Mark) -> Waypoint {
-  Waypoint { landing: landing_of(marked), meters: meters_of(marked) }
+pub spec fn waypoint_of(stop: PackedStop) -> Waypoint {
+  Waypoint { landing: landing_of(stop), meters: meters_of(stop) }
 }
 
-pub spec fn waypoints_of(marks: [Mark]) -> [Waypoint] { marks.map(marked => waypoint_of(marked)) }
+pub spec fn waypoints_of(stops: [PackedStop]) -> [Waypoint] { stops.map(stop => waypoint_of(stop)) }
 
-// A river's campsites, in the order of their positions. Each mark has the low half of a depth, and
-// as in a Depths, the high halves are left out if they're all 0.
-pub data Campsites { marks: List<Mark>, highs: List<u32> }
+// A river's campsites, in the order of their positions. In place of a distance, each has the low
+// half of its depth, and as in a Depths, the high halves are left out if they're all 0.
+pub data Campsites { packed: List<PackedStop>, highs: List<u32> }
 
 pub spec fn Campsites.depth(self, index: Int) -> Int {
-  meters_of(@marks.get(index) else 0) + Int(@highs.get(index) else 0) * (1 << 32)
+  meters_of(@packed.get(index) else 0) + Int(@highs.get(index) else 0) * (1 << 32)
 }
 
-pub spec fn Campsites.landing(self, index: Int) -> Int { landing_of(@marks.get(index) else 0) }
+pub spec fn Campsites.landing(self, index: Int) -> Int { landing_of(@packed.get(index) else 0) }
 
 // `meters` is how far it is from the trip's start.
 pub data Stop { number: Size, landing: LandingId, meters: Int }
@@ -86,10 +86,10 @@ pub const row_size = 8
 
 // Sends for the memory that a leg's rows are in, or for both ends of it if the leg is long.
 pub inline fn Campsites.prefetch(self, leg: Leg) {
-  @marks.prefetch(leg.first)
-  @marks.prefetch(leg.first + row_size)
-  @marks.prefetch(leg.end - row_size)
-  @marks.prefetch(leg.end)
+  @packed.prefetch(leg.first)
+  @packed.prefetch(leg.first + row_size)
+  @packed.prefetch(leg.end - row_size)
+  @packed.prefetch(leg.end)
 }
 
 pub type Stops {
@@ -159,10 +159,10 @@ pub fn Stops.get(self, number: Size) -> Stop {
   passed = number - first_stop
   index = if leg.is_rootward { leg.end - 1 - passed } else { leg.first + passed }
   high = if @campsites.highs.is_empty() { 0 } else { Int(@campsites.highs[index]) }
-  depth = meters_of(@campsites.marks[index]) + high * (1 << 32)
+  depth = meters_of(@campsites.packed[index]) + high * (1 << 32)
   Stop {
     number,
-    landing: landing_of(@campsites.marks[index]),
+    landing: landing_of(@campsites.packed[index]),
     meters: if leg.is_rootward { leg.base - depth } else { leg.base + depth },
   }
 }

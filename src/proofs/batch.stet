@@ -53,12 +53,18 @@ spec fn keeps_rules(
   ends: [LandingId; 2],
   terms: Terms,
   plan: ListedPlan,
-  chosen: [Mark],
+  chosen: [PackedStop],
 ) -> Bool {
-  (from, end) = (plan.first_chosen, plan.end_chosen)
-  from >= end
-    or end <= chosen.size
-      and is_listed_plan(river, ends[0], ends[1], terms, plan.is_possible, chosen[from..end])
+  plan.first_chosen >= plan.end_chosen
+    or plan.end_chosen <= chosen.size
+      and is_listed_plan(
+        river,
+        ends[0],
+        ends[1],
+        terms,
+        plan.is_possible,
+        chosen[plan.first_chosen..plan.end_chosen],
+      )
 }
 
 // Only a trip with no pace and no first limit is listed.
@@ -68,7 +74,7 @@ spec fn is_listed_plan(
   finish: LandingId,
   terms: Terms,
   is_possible: Bool,
-  chosen: [Mark],
+  chosen: [PackedStop],
 ) -> Bool {
   terms is :unpaced(some(limits))
     and limits.first is none

@@ -7,7 +7,7 @@ spec fn are_positions(chart: Chart, names: Names) -> Bool {
     and every landing, name in names.list.items { name.value() == chart.position(landing) }
 }
 
-spec fn marked_by(vector: Int) -> Measure {
+spec fn measure_of(vector: Int) -> Measure {
   if vector == head_bits { return :heads }
   if vector == rapid_bits { return :rapids }
   if vector == portage_bits { return :portages }
@@ -16,25 +16,25 @@ spec fn marked_by(vector: Int) -> Measure {
 
 spec fn are_bits(chart: Chart, vector: Int, bits: Bits) -> Bool {
   every position in 0..chart.size() {
-    Int(bits.has(position)) == chart.amount(marked_by(vector), position)
+    Int(bits.has(position)) == chart.amount(measure_of(vector), position)
   }
 }
 
-spec fn are_marks(chart: Chart, marks: BitVectors) -> Bool {
+spec fn are_bit_vectors(chart: Chart, bit_vectors: BitVectors) -> Bool {
   opaque
   every vector in 0..bit_vector.vector_count {
-    every position in 0..min(chart.size(), marks.size()) {
-      Int(marks.has(vector, position)) == chart.amount(marked_by(vector), position)
+    every position in 0..min(chart.size(), bit_vectors.size()) {
+      Int(bit_vectors.has(vector, position)) == chart.amount(measure_of(vector), position)
     }
   }
 }
 
-proof fn marks_count(chart: Chart, marks: BitVectors, vector: Vector, position: Int) {
-  require are_marks(chart, marks), 0 <= position < min(chart.size(), marks.size())
-  claim Int(marks.has(vector, position)) == chart.amount(marked_by(vector), position)
-  claim marks.count_through(vector, position) == chart.through(marked_by(vector), position)
+proof fn bits_add_up(chart: Chart, bit_vectors: BitVectors, vector: Vector, position: Int) {
+  require are_bit_vectors(chart, bit_vectors), 0 <= position < min(chart.size(), bit_vectors.size())
+  claim Int(bit_vectors.has(vector, position)) == chart.amount(measure_of(vector), position)
+  claim bit_vectors.count_through(vector, position) == chart.through(measure_of(vector), position)
 
-  if position > 0 { marks_count(chart, marks, vector, position - 1) }
+  if position > 0 { bits_add_up(chart, bit_vectors, vector, position - 1) }
 }
 
 // The reach of each of the map's obstacles.
@@ -172,7 +172,7 @@ spec fn are_campsites(chart: Chart, campsites: Campsites) -> Bool {
 
 spec fn has_campsite(chart: Chart, campsites: Campsites, position: Int) -> Bool {
   index = chart.through(:campsites, position) - 1
-  index < campsites.marks.size
+  index < campsites.packed.size
     and campsites.landing(index) == chart.landing_at(position)
     and campsites.depth(index) == chart.to_root(:meters, position)
 }
