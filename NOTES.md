@@ -20,7 +20,7 @@ None.
 - A trip may start and finish at any landing. Its count of campsites leaves out those two. A trip from a landing to itself has totals of zero, and no days.
 - A rapid and a portage on the same reach are two obstacles, and both are counted. The hardest obstacle is named with its upper landing first, whichever way the trip goes.
 - A day of exactly the limit is allowed. A limit in km or m is plain distance, so a kilometer counts the same upstream, downstream or carried.
-- Without a pace, each day goes to the farthest campsite within its limits, so the days aren't evened out. With a pace, day 1 is evened out like any other, even if it has a limit of its own.
+- With a pace, day 1 is evened out like any other, even if it has a limit of its own.
 - A plan never leaves the direct route to reach a campsite.
 
 ### Limits and paces
