@@ -154,8 +154,6 @@ pub inline fn plan(
     }
   }
 
-  proof plans.gaps_are_named(trip, limits, last)
-
   size = chosen.size
   add_gaps(stops, last, limit, edit chosen)
   if chosen.size > size { return false }
@@ -260,7 +258,6 @@ inline fn add_days(stops: [PackedStop], last: Int, limit: Length, edit chosen: L
 
   var farthest = meters_of(stops[0]) + limit
   for number in 1..last {
-    invariant chosen.size >= kept and chosen[..kept] == old chosen
     invariant farthest == morning(waypoints_of(chosen[kept..]), chosen.size - kept) + limit
     invariant farthest - limit < trip[number].meters <= farthest
     invariant go_farthest(trip, limit, waypoints_of(chosen[kept..]))

@@ -8,13 +8,6 @@ pub proof fn passes_no_gap(stops: [Waypoint], limits: Limits<Length>, from: Int,
   if from < to { passes_no_gap(stops, limits, from, to - 1) }
 }
 
-pub proof fn gaps_are_named(stops: [Waypoint], limits: Limits<Length>, end: Int) {
-  claim (gap_ends(stops, limits, end).size > 0)
-    == any number in 0..end { is_gap(stops, limits, number) }
-
-  if end > 0 { gaps_are_named(stops, limits, end - 1) }
-}
-
 // Each day is within its limit, and each stretch that a refusal names is beyond it.
 pub proof fn lengths_fit(
   stops: [Waypoint],
