@@ -78,11 +78,8 @@ pub fn to_lines(
   answers
 }
 
-// What `stop_list.plan` gave for a trip. `chosen` is empty if the trip wasn't listed.
-data Listing { chosen: [PackedStop] = [], is_possible: Bool = true }
-
 // Adds a trip's summary, and the plan that its terms call for. That's made here, unless a batch has
-// already made it from a list of the stops.
+// already `listed` it among its `chosen` stops.
 inline fn Answers.add_trip(
   edit self,
   river: River,
@@ -91,21 +88,21 @@ inline fn Answers.add_trip(
   terms: Terms,
   search: Search,
   summary: Summary,
-  listing: Listing = Listing {},
+  listed: ListedPlan = ListedPlan {},
+  chosen: [PackedStop] = [],
 ) {
   spec from = river.chart.position(start)
   spec to = river.chart.position(finish)
   proved require river.is_finished(search, from, to), river.is_summary(from, to, summary)
-  proved require listing.chosen.size == 0
-    or is_listed_plan(river, start, finish, terms, listing.is_possible, listing.chosen)
+  proved require keeps_rules(river, [start, finish], terms, listed, chosen)
 
   match terms {
     :unpaced(most) => {
       report.add_summary(edit @sheet, river, start, finish, summary)
       limits = most else return
-      (chosen, is_possible) = (listing.chosen, listing.is_possible)
-      if chosen.size > 0 {
-        report.add_listed_plan(edit @sheet, river, start, finish, chosen, is_possible, limits.day)
+      if listed.first_chosen < listed.end_chosen {
+        (named, is_possible) = (chosen[listed.first_chosen..listed.end_chosen], listed.is_possible)
+        report.add_listed_plan(edit @sheet, river, start, finish, named, is_possible, limits.day)
         @has_too_far |= not is_possible
       } else {
         proof rivers.search_is_right(river, search, from, to)

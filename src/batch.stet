@@ -345,10 +345,16 @@ simd fn Batch.print(self, edit answers: Answers, river: River, block: Block, lin
       answers.add_any_mistake(river, block.bytes[lines[i]..lines[i + 1] - 1], @default_pace)
     } else {
       [start, finish] = @landings[i]
-      plan = @plans[i]
-      chosen = @chosen[plan.first_chosen..plan.end_chosen]
-      listing = Listing { chosen, is_possible: plan.is_possible }
-      answers.add_trip(river, start, finish, @terms[i], @searches[i], @summaries[i], listing)
+      answers.add_trip(
+        river,
+        start,
+        finish,
+        @terms[i],
+        @searches[i],
+        @summaries[i],
+        @plans[i],
+        @chosen,
+      )
       report.end_line(edit answers.sheet)
     }
 

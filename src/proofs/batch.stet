@@ -47,7 +47,7 @@ spec fn Batch.is_planned(self, river: River) -> Bool {
   }
 }
 
-// A trip that isn't listed is planned as it's printed.
+// Only a trip with no pace and no first limit is listed. Any other is planned as it's printed.
 spec fn keeps_rules(
   river: River,
   ends: [LandingId; 2],
@@ -57,28 +57,14 @@ spec fn keeps_rules(
 ) -> Bool {
   plan.first_chosen >= plan.end_chosen
     or plan.end_chosen <= chosen.size
-      and is_listed_plan(
-        river,
-        ends[0],
-        ends[1],
-        terms,
+      and terms is :unpaced(some(limits))
+      and limits.first is none
+      and is_plan(
+        river.chart.stops(ends[0], ends[1]),
+        limits,
         plan.is_possible,
-        chosen[plan.first_chosen..plan.end_chosen],
+        waypoints_of(chosen[plan.first_chosen..plan.end_chosen]),
       )
-}
-
-// Only a trip with no pace and no first limit is listed.
-spec fn is_listed_plan(
-  river: River,
-  start: LandingId,
-  finish: LandingId,
-  terms: Terms,
-  is_possible: Bool,
-  chosen: [PackedStop],
-) -> Bool {
-  terms is :unpaced(some(limits))
-    and limits.first is none
-    and is_plan(river.chart.stops(start, finish), limits, is_possible, waypoints_of(chosen))
 }
 
 spec fn has_legs(river: River, ends: [Position; 2], plan: ListedPlan, legs: [Leg]) -> Bool {
